@@ -1,0 +1,160 @@
+import sim
+import ./packet { Address, Command, Envelope, Lesson, Packet, Span, Wave }
+
+// A plain band, which takes one packet at a time and has no tricks.
+data PlainEffect { cue: Int, color: Int, start: Int, rise: Int, hold: Int, fall: Int }
+data PlainBand { rate: Int, group: Int = 0, slots: Map<Int, PlainEffect> = Map() }
+
+fn PlainBand.clock(self, now: Int) -> Int { now * @rate / 1_048_576 }
+
+fn PlainBand.hear(edit self, bytes: [u8], now: Int) {
+  match packet.decode(bytes) else return {
+    :lesson(lesson) => if @group == lesson.from { @group = lesson.to }
+    :command(command) => {
+      mask = Int(command.address.mask)
+      if @group == 0 or @group & mask != Int(command.address.group) & mask { return }
+      if @slots.get(command.slot) is some(held) and held.cue >= command.cue { return }
+      @slots[command.slot] = PlainEffect {
+        cue: command.cue,
+        color: command.color,
+        start: @clock(now) + command.wait + command.wave.delay(u16(@group)),
+        rise: packet.span_ms(command.envelope.rise),
+        hold: packet.span_ms(command.envelope.hold),
+        fall: packet.span_ms(command.envelope.fall),
+      }
+    }
+  }
+}
+
+fn PlainEffect.level(self, clock: Int) -> Int {
+  elapsed = clock - @start
+  if elapsed < 0 or elapsed >= @rise + @hold + @fall { return 0 }
+  if elapsed < @rise { return 255 * elapsed / @rise }
+  if elapsed < @rise + @hold { return 255 }
+  255 * (@rise + @hold + @fall - elapsed) / @fall
+}
+
+fn PlainBand.color(self, now: Int) -> Int {
+  var color = 0
+  for shift in [8, 4, 0] {
+    var brightest = 0
+    for _, effect in @slots {
+      brightest = max(brightest, (effect.color >> shift) % 16 * effect.level(@clock(now)) / 15)
+    }
+
+    color = color * 256 + brightest
+  }
+
+  color
+}
+
+fn reach_of(numbers: [Int]) -> Reach {
+  var reach = Reach()
+  for band in numbers { reach.add(band) }
+  reach
+}
+
+fn first_bands(count: Int) -> Reach { reach_of(List.filled_by(count, band => band)) }
+
+const flash = Command {
+  address: packet.everyone,
+  slot: 0,
+  cue: 2,
+  color: 0xf80,
+  wait: 0,
+  envelope: Envelope { rise: 10, hold: 10, fall: 10 },
+  wave: :flat,
+}
+
+fn taught_crowd(size: Int, faults: Faults = Faults {}) -> Crowd {
+  var crowd = Crowd(size, faults)
+  crowd.send(packet.encode(:lesson(Lesson { from: 0, to: 1 })), first_bands(size), 0)
+  crowd
+}
+
+fn Crowd.order(edit self, command: Command, now: Time) {
+  @send(packet.encode(:command(command)), first_bands(@size), now)
+}
+
+// There are few groups, cues and waits, so that packets often meet the same band and slot.
+fn any_packet() -> Packet {
+  groups: [u16; 4] = [0, 1, 0x0103, 0xff02]
+  if Sim.below(3) == 0 {
+    return :lesson(Lesson { from: groups[Sim.below(4)], to: groups[1 + Sim.below(3)] })
+  }
+
+  masks: [u16; 4] = [0, 0, 1, 0xff00]
+  waves: [Wave; 3] = [
+    :flat,
+    :sweep(packet.Sweep { per_column: 900, per_row: -30 }),
+    :ripple(packet.Ripple { column: 2, row: -4, per_cell: 100 }),
+  ]
+
+  :command(Command {
+    address: Address { group: groups[Sim.below(4)], mask: masks[Sim.below(4)] },
+    slot: Sim.below(4),
+    cue: u16(1 + Sim.below(6)),
+    color: u16(Sim.below(4096)),
+    wait: Sim.below(400) - 100,
+    envelope: Envelope { rise: any_span(), hold: any_span(), fall: any_span() },
+    wave: waves[Sim.below(3)],
+  })
+}
+
+fn any_span() -> Span { Span(Sim.below([1, 40, 241][Sim.below(3)])) }
+
+test "packed bands act as plain ones that hear scraps of what they miss" (seed: u64, late: Bool) {
+  faults = Faults { miss: 0.3, drift: 0.1, seed }
+  var crowd = Crowd(70, faults), now = if late { bands.max_time - 10_000 } else { 0 }
+  var plain = List.filled_by(70, band => PlainBand { rate: faults.rate(band) })
+  for draw in 1..=20 {
+    bytes = packet.encode(any_packet())
+    unlit = Sim.below(5)
+    lit = List.filled_by(70, band => band).filter(band => band % 4 != unlit)
+    crowd.send(bytes, reach_of(lit), now)
+    for band in lit {
+      heard = if faults.is_missed(draw, band) { band % bytes.size } else { bytes.size }
+      plain[band].hear(bytes[..heard], now)
+    }
+
+    now += Sim.below(200)
+    expect crowd.shine(now).map(color => Int(color)) == plain.map(band => band.color(now))
+    expect List.filled_by(70, band => Int(crowd.group(band))) == plain.map(band => band.group)
+  }
+}
+
+test "an effect rises, holds and falls" {
+  var crowd = taught_crowd(1)
+  crowd.order(Command { ..flash, wait: 50 }, 1000)
+  expect [1049, 1050, 1100, 1150, 1250, 1300, 1350].map(now => crowd.shine(now)[0])
+    == [0, 0, 0x7f4300, 0xff8800, 0xff8800, 0x7f4300, 0]
+}
+
+test "a repeat doesn't restart an effect, during it, after it or after the next one" {
+  var crowd = taught_crowd(1)
+  crowd.order(flash, 0)
+  crowd.order(flash, 150)
+  expect crowd.shine(200) == [0xff8800] and crowd.shine(300) == [0]
+  crowd.order(flash, 1000)
+  expect crowd.shine(1150) == [0]
+  crowd.order(Command { ..flash, cue: 3, color: 0x00f }, 2000)
+  crowd.order(flash, 2050)
+  expect crowd.shine(2150) == [0x0000ff]
+}
+
+test "about as many bands miss a packet as were asked for" {
+  for (miss, least, most) in [(0.0, 0, 0), (0.25, 440, 560), (1.0, 2000, 2000)] {
+    crowd = taught_crowd(2000, Faults { miss })
+    expect least
+      <= List.filled_by(2000, band => crowd.group(band)).count(group => group == 0)
+      <= most
+  }
+}
+
+test "drifting clocks start a late effect at different times" {
+  var crowd = taught_crowd(500, Faults { drift: 0.01 })
+  envelope = Envelope { rise: 0, hold: 100, fall: 0 }
+  crowd.order(Command { ..flash, wait: 10_000, envelope }, 0)
+  lit = [9899, 10_000, 10_103].map(now => crowd.shine(now).count(color => color != 0))
+  expect lit[0] == 0 and 200 < lit[1] < 300 and lit[2] == 500
+}
