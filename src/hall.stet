@@ -1,0 +1,111 @@
+// A hall's seats and transmitters, as seen from above. x runs to the right, and y up the plan.
+import csv
+
+// The limit only keeps the arithmetic finite and precise.
+pub type Meters = F64 where -1e6 <= it <= 1e6, "must be within a million meters"
+pub type Degrees = F64 where -360.0 <= it <= 360.0, "must be -360 to 360"  // 0 is right, 90 is up
+type Spread = F64 where 0.0 < it <= 360.0, "must be above 0 and at most 360"
+type Range = F64 where 0.0 < it <= 1e6, "must be above 0 and at most a million"
+type Name = Text where not it.is_empty(), "can't be blank"
+
+pub data Point { x: F64, y: F64 }
+pub data Area { left: F64, bottom: F64, right: F64, top: F64 }
+pub data Seat { name: Name, x: Meters, y: Meters }
+
+// A transmitter's beam is a fan, which is `spread` degrees wide and `range` meters long.
+pub data Transmitter {
+  name: Name,
+  x: Meters,
+  y: Meters,
+  aim: Degrees,
+  spread: Spread,
+  range: Range,
+}
+
+pub Seat is csv.Csv
+pub Transmitter is csv.Csv
+
+pub data Hall { seats: List<Seat>, transmitters: List<Transmitter> }
+
+pub type BadList = empty | repeated(Text)
+
+BadList is Shown {
+  fn text(self) -> Text {
+    match self {
+      :empty => "there are no rows"
+      :repeated(name) => "two rows have the name {name}"
+    }
+  }
+}
+
+pub fn read_seats(text: Str) -> List<Seat> {
+  seats = csv.decode<Seat>(text, ',', csv.RecordOptions { trim_cells: true })
+  check_names(seats.map(seat => seat.name))
+  seats
+}
+
+pub fn read_transmitters(text: Str) -> List<Transmitter> {
+  transmitters = csv.decode<Transmitter>(text, ',', csv.RecordOptions { trim_cells: true })
+  check_names(transmitters.map(transmitter => transmitter.name))
+  transmitters
+}
+
+fn check_names(names: [Name]) {
+  if names.is_empty() { fail BadList.empty }
+  var seen = Set<Text>()
+  for name in names {
+    if not seen.add(name) { fail BadList.repeated(name) }
+  }
+}
+
+pub fn Seat.point(self) -> Point { Point { x: @x, y: @y } }
+
+pub fn Point.distance(self, other: Point) -> F64 {
+  ((@x - other.x).powi(2) + (@y - other.y).powi(2)).sqrt()
+}
+
+// Returns the point that's one meter from the origin in a direction.
+pub fn toward(degrees: F64) -> Point {
+  Point { x: degrees.to_radians().cos(), y: degrees.to_radians().sin() }
+}
+
+// Returns the smallest area that has all the points.
+pub fn Area.around(points: [Point]) -> Area {
+  require not points.is_empty()
+
+  var area = Area { left: points[0].x, bottom: points[0].y, right: points[0].x, top: points[0].y }
+  for point in points {
+    (area.left, area.right) = (min(area.left, point.x), max(area.right, point.x))
+    (area.bottom, area.top) = (min(area.bottom, point.y), max(area.top, point.y))
+  }
+
+  area
+}
+
+pub fn Area.width(self) -> F64 { @right - @left }
+pub fn Area.height(self) -> F64 { @top - @bottom }
+
+pub fn Hall.area(self) -> Area { Area.around(@seats.map(seat => seat.point())) }
+
+// A transmitter's fan, with its sines and cosines worked out.
+pub type Beam { source: Point, axis: Point, edge: Point, range: F64 }
+
+pub fn Transmitter.beam(self) -> Beam {
+  Beam {
+    source: Point { x: @x, y: @y },
+    axis: toward(@aim),
+    edge: toward(@spread / 2.0),
+    range: @range,
+  }
+}
+
+// A point on a beam's edge is in it. The margin keeps rounding from deciding otherwise.
+pub const margin = 1e-6
+
+pub fn Beam.reaches(self, point: Point) -> Bool {
+  (x, y) = (point.x - @source.x, point.y - @source.y)
+  ahead = x * @axis.x + y * @axis.y
+  aside = (x * @axis.y - y * @axis.x).abs()
+  past_edge = aside * @edge.x - ahead * @edge.y
+  (past_edge <= margin) & (x * x + y * y <= (@range + margin).powi(2))
+}

@@ -1,0 +1,30 @@
+fn fan(aim: Degrees, spread: Spread) -> Beam {
+  Transmitter { name: "a", x: 1.0, y: 2.0, aim, spread, range: 5.0 }.beam()
+}
+
+test "a beam reaches the points within its angle and range, edges included" {
+  for aim in [-90, 0, 45, 200] {
+    for spread in [2, 90, 180, 270, 360] {
+      beam = fan(F64(aim), F64(spread))
+      expect beam.reaches(Point { x: 1.0, y: 2.0 })
+      for turn in -180..=180 {
+        for distance in [0.1, 5.0, 5.01] {
+          way = toward(F64(aim + turn))
+          point = Point { x: 1.0 + way.x * distance, y: 2.0 + way.y * distance }
+          expect beam.reaches(point) == (2 * turn.abs() <= spread and distance <= 5.0)
+        }
+      }
+    }
+  }
+}
+
+test "seats are read by their columns' names" {
+  expect read_seats("y,name,x\n2, A1 ,-1.5\n") == [Seat { name: "A1", x: -1.5, y: 2.0 }]
+}
+
+test "a list that's empty, repeats a name or has a bad number is refused" {
+  expect read_seats("name,x,y\n") fails BadList.empty
+  expect read_seats("name,x,y\na,0,0\na,1,1\n") fails BadList.repeated("a")
+  expect read_seats("name,x,y\na,{each("NaN", "inf", "1e7", "")},0\n") fails csv.RecordError { .. }
+  expect read_transmitters("name,x,y,aim,spread,range\na,0,0,0,0,1\n") fails csv.RecordError { .. }
+}
