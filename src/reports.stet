@@ -1,0 +1,55 @@
+// The summaries and tables that the commands give to a show's designers.
+import csv
+import ./hall { Hall }
+import ./survey { Survey }
+
+// A group's number is written as its row and then its column, in hex.
+fn group_name(number: u16) -> Text { "0x{Int(number).hex(4)}" }
+
+fn counted(count: Int, noun: Str) -> Text { count.with_noun(noun, "{noun}s") }
+
+pub fn survey_summary(venue: Hall, found: Survey) -> Text {
+  var alike = 0, largest = 0, total_off = 0.0, most_off = 0.0
+  for group in found.groups {
+    if group.seats.size > 1 { alike += group.seats.size }
+    largest = max(largest, group.seats.size)
+    for seat in group.seats {
+      off = venue.seats[seat].point().distance(found.grid.position(group.number))
+      total_off += off
+      most_off = max(most_off, off)
+    }
+  }
+
+  var text = "Hall: {counted(venue.seats.size, "seat")}, "
+  text += "{counted(venue.transmitters.size, "transmitter")}, {counted(found.groups.size, "group")}\n"
+  text += "Can't be told from another seat: {counted(alike, "seat")}\n"
+  text += "Reached by no beam: {counted(found.unreached.size, "seat")}\n"
+  if not found.groups.is_empty() {
+    mean_off = total_off / F64(venue.seats.size - found.unreached.size)
+    text += "Largest group: {counted(largest, "seat")}\n"
+    text += "Positions are off by {mean_off.to_fixed(2)} m on average, "
+    text += "and {most_off.to_fixed(2)} m at most\n"
+  }
+
+  text
+}
+
+// Has a row for each seat, with those that can't be told apart together.
+pub fn groups_table(venue: Hall, found: Survey) -> Text {
+  var table = csv.Writer.for_programs(',', line_ending: :lf)
+  table.write_row(["group", "seats_in_group", "seat", "meters_off", "beams"])
+  for seat in found.unreached {
+    table.write_row(["none", "{found.unreached.size}", venue.seats[seat].name, "", ""])
+  }
+
+  for group in found.groups {
+    beams = group.beams.map(beam => venue.transmitters[beam].name).join(" ")
+    for index in group.seats {
+      seat = venue.seats[index]
+      off = seat.point().distance(found.grid.position(group.number)).to_fixed(2)
+      table.write_row([group_name(group.number), "{group.seats.size}", seat.name, off, beams])
+    }
+  }
+
+  table.take_text()
+}

@@ -1,0 +1,45 @@
+import ./halls { any_hall, row_hall }
+
+test "seats share a number exactly when the same beams reach them" (seed: u64) {
+  venue = any_hall(seed)
+  found = Survey(venue)
+  var numbers = Map<Int, u16>()
+  for seat in found.unreached { expect numbers.put(seat, packet.untaught) is none }
+  for group in found.groups {
+    for seat in group.seats { expect numbers.put(seat, group.number) is none }
+  }
+
+  hears = venue.seats.map(seat => venue.transmitters.map(each => each.beam().reaches(seat.point())))
+  for a in 0..venue.seats.size {
+    expect (numbers.get(a) == packet.untaught) == not hears[a].has(true)
+    for b in 0..a {
+      expect (numbers.get(a) == numbers.get(b)) == (hears[a] == hears[b])
+    }
+  }
+}
+
+test "a group's number is its position" {
+  found = Survey(row_hall(3))
+
+  // A hall this small gets the smallest cells, of a centimeter.
+  expect found.groups.map(group => group.number) == [256 + 1, 256 + 101, 256 + 201]
+  for x, group in found.groups {
+    expect found.grid.position(group.number).distance(Point { x: F64(x), y: 0.0 }) < 1e-9
+  }
+}
+
+test "rings around one center get cells side by side, and the fullest gets the center" {
+  seats = [-3.0, 3.0, -2.0, 2.0, -1.0, 0.0, 1.0].map(x => hall.Seat { name: "{x}", x, y: 0.0 })
+  transmitters = [1.0, 2.0, 3.0].map(range => {
+    hall.Transmitter { name: "{range}", x: 0.0, y: 0.0, aim: 0.0, spread: 360.0, range }
+  })
+
+  groups = Survey(Hall { seats, transmitters }).groups
+  expect groups.map(group => (group.number, group.seats.size)) == [(1, 2), (0x100, 2), (0x101, 3)]
+}
+
+test "the last free number is found from the far corner" {
+  var is_taken = List.filled(1 << 16, true)
+  is_taken[0xff00] = false
+  expect free_number_near(Point { x: 255.0, y: 0.0 }, is_taken) == 0xff00
+}
