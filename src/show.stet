@@ -1,0 +1,190 @@
+// Reads a light show, and works out what it asks of each group. README.md describes the file.
+import json { Json }
+import ./hall { Area, Degrees, Meters, Point }
+import ./packet { Color, Envelope, Span, Wave }
+import ./survey { Grid, Survey }
+
+type Millis = Decimal(3)
+type Seconds = Millis where 0 <= it <= 86_400, "must be 0 to 86400 seconds"
+type Speed = F64 where 0.0 < it <= 1e9, "must be above 0 and at most a billion"
+
+data WrittenShow { pictures: Map<Text, WrittenPicture> = Map(), cues: List<WrittenCue> }
+data WrittenPicture { colors: Map<Text, Text>, rows: List<Text> }
+data WrittenSweep { toward: Degrees, speed: Speed }
+data WrittenRipple { x: Meters, y: Meters, speed: Speed }
+
+data WrittenArea { left: Meters, bottom: Meters, right: Meters, top: Meters }
+  where left <= right and bottom <= top, "must have left <= right and bottom <= top"
+
+data WrittenCue {
+  at: Seconds,
+  color: Text?,
+  picture: Text?,
+  area: WrittenArea?,
+  rise: Seconds = 0,
+  hold: Seconds = 0,
+  fall: Seconds = 0,
+  sweep: WrittenSweep?,
+  ripple: WrittenRipple?,
+}
+
+WrittenShow is Json
+
+// The first row is at the top. A plain color is a picture of one pixel.
+type Picture { rows: List<List<Color?>> }
+
+pub type Cue {
+  pub readonly place: Size,  // in the file's list
+  pub readonly at: Int,      // when its first group starts, in milliseconds
+  pub readonly envelope: Envelope,
+  pub readonly wave: Wave,
+  area: Area,
+  picture: Frozen<Picture>,
+}
+
+// What a cue asks of one group, which is an index into the survey's.
+pub data Part { group: Size, color: Color, start: Int }
+
+// `path` says where in the file, as in cues[3].
+pub data BadShow { path: Text, reason: Text }
+
+BadShow is Shown {
+  fn text(self) -> Text { "{@path}: {@reason}" }
+}
+
+data Mistake { reason: Text }
+
+// Returns the cues in the order that they start.
+pub fn read_cues(source: [u8], whole_hall: Area, grid: Grid) -> List<Cue> {
+  written = json.decode_strict<WrittenShow>(source)
+  var pictures = Map<Text, Frozen<Picture>>()
+  for name, picture in written.pictures {
+    pictures[name] = Frozen.of(picture.parse()) catch e {
+      fail BadShow { path: "pictures.{name}", reason: e.reason }
+    }
+  }
+
+  var cues = List<Cue>()
+  for place, cue in written.cues {
+    cues.push(cue.resolve(place, pictures, whole_hall, grid)) catch e {
+      fail BadShow { path: "cues[{place}]", reason: e.reason }
+    }
+  }
+
+  cues.sort_by_int(cue => cue.at)
+  cues
+}
+
+fn parse_color(text: Str) -> Color {
+  if text.size == 4 and text.strip_prefix("#")?.parse_digits(16) is some(rgb) { return Color(rgb) }
+  fail Mistake { reason: "a color is # and three hex digits, not {text}" }
+}
+
+fn WrittenPicture.parse(self) -> Picture {
+  var legend = Map<Char, Color?>()
+  legend['.'] = none
+  for key, color in @colors {
+    if key.char_count() != 1 or key == "." {
+      fail Mistake { reason: "a color's key is one character other than a dot, not {key}" }
+    }
+
+    legend[key.char_list()[0]] = parse_color(color)
+  }
+
+  rows = @rows.map(row => row.char_list().map(key => {
+    legend.get(key) else fail Mistake { reason: "{key} isn't among its colors" }
+  }))
+
+  if rows.is_empty() or rows.any(row => row.is_empty() or row.size != rows[0].size) {
+    fail Mistake { reason: "it needs rows that are all of one length, and not empty" }
+  }
+
+  Picture { rows }
+}
+
+fn WrittenCue.resolve(
+  self,
+  place: Size,
+  pictures: Map<Text, Frozen<Picture>>,
+  whole_hall: Area,
+  grid: Grid,
+) -> Cue {
+  picture: Frozen<Picture> = match (@color, @picture) {
+    (some(color), none) => Frozen.of(Picture { rows: [[parse_color(color)]] })
+    (none, some(name)) => pictures.get(name)
+      else fail Mistake { reason: "no picture is called {name}" }
+    else => fail Mistake { reason: "it needs a color or a picture, and not both" }
+  }
+
+  wave: Wave = match (@sweep, @ripple) {
+    (none, none) => :flat
+    (some(sweep), none) => :sweep(sweep.on(grid))
+    (none, some(ripple)) => :ripple(ripple.on(grid))
+    else => fail Mistake { reason: "it can't be both a sweep and a ripple" }
+  }
+
+  envelope = Envelope { rise: span(@rise), hold: span(@hold), fall: span(@fall) }
+  if envelope.ms() == 0 { fail Mistake { reason: "it needs a rise, a hold or a fall" } }
+  area = @area.map(it => Area { left: it.left, bottom: it.bottom, right: it.right, top: it.top })
+  Cue { place, at: @at.units, envelope, wave, area: area else whole_hall, picture }
+}
+
+fn span(length: Seconds) -> Span {
+  packet.span_of(length.units) else fail Mistake {
+    reason: "a band can't time {length} s, only steps of 0.01 up to 1, 0.1 up to 10 and 1 up to 60",
+  }
+}
+
+fn pace(speed: Speed, grid: Grid) -> F64 { grid.cell / speed * 1000.0 * F64(packet.pace_per_ms) }
+
+fn whole(number: F64, low: Int, high: Int, or_else: Str) -> Int {
+  number.round().to_int(low, high) else fail Mistake { reason: or_else }
+}
+
+fn signed(number: F64, or_else: Str) -> i16 { i16(whole(number, -32_768, 32_767, or_else)) }
+
+const too_slow = "its wave is too slow for a band to time"
+const too_far = "its ripple starts too far from the seats"
+
+fn WrittenSweep.on(self, grid: Grid) -> packet.Sweep {
+  way = hall.toward(@toward)
+  packet.Sweep {
+    per_column: signed(way.x * pace(@speed, grid), too_slow),
+    per_row: signed(way.y * pace(@speed, grid), too_slow),
+  }
+}
+
+fn WrittenRipple.on(self, grid: Grid) -> packet.Ripple {
+  center = grid.in_cells(Point { x: @x, y: @y })
+  packet.Ripple {
+    column: signed(center.x, too_far),
+    row: signed(center.y, too_far),
+    per_cell: u16(whole(pace(@speed, grid), 0, 65_535, too_slow)),
+  }
+}
+
+// Returns which of `count` equal pixels has a point that's `offset` along a side. Both ends count.
+fn pixel_at(offset: F64, side: F64, count: Size) -> Size? {
+  if not -hall.margin <= offset <= side + hall.margin { return none }
+  if side == 0.0 { return 0 }
+  (offset / side * F64(count)).to_int_clamped(0, count - 1)
+}
+
+fn Cue.color_at(self, point: Point) -> Color? {
+  row = @picture.rows[try pixel_at(@area.top - point.y, @area.height(), @picture.rows.size)]
+  row[try pixel_at(point.x - @area.left, @area.width(), row.size)]
+}
+
+// Returns a part for each group that the cue lights, going by the middle of the group's seats.
+pub fn Cue.parts(self, found: Survey) -> List<Part> {
+  var parts = List<Part>(), least_delay = Int.max_value()
+  for index, group in found.groups {
+    color = @color_at(group.center) else continue
+    delay = @wave.delay(group.number)
+    least_delay = min(least_delay, delay)
+    parts.push(Part { group: index, color, start: @at + delay })
+  }
+
+  for edit part in parts { part.start -= least_delay }
+  parts
+}
