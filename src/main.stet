@@ -2,20 +2,32 @@
 import cli
 import io
 import system
+import ./air
+import ./compiler { Broadcast, Link }
 import ./hall { Hall }
 import ./reports
+import ./show { Cue }
 import ./survey { Survey }
 
 // Plans and simulates a light show on an audience's infrared wristbands.
 type Command =
   | survey(seats: cli.File, transmitters: cli.File, Surveying)  // find the groups of seats
+  // also make the packets
+  | compile(seats: cli.File, transmitters: cli.File, show: cli.File, Compiling)
 
 data Surveying {
   out: cli.File,  // the folder for the results
 }
 
+data Compiling {
+  out: cli.File,                // the folder for the results
+  baud: air.Baud = 38_400,      // the bits that a beam carries each second
+  copies: compiler.Copies = 3,  // how many times each packet is sent
+}
+
 Command is cli.Cli
 Surveying is cli.Cli { out as "-o --out DIR" }
+Compiling is cli.Cli { out as "-o --out DIR" }
 
 // The inputs are wrong, or ask for what the bands can't do.
 data Refusal { message: Text }
@@ -47,9 +59,31 @@ fn survey_of(venue: Hall) -> Survey {
   Survey(venue) catch e { fail Refusal { message: "{e}" } }
 }
 
+// A show that's ready to send, and what it was made from.
+data Production { venue: Hall, found: Survey, cues: List<Cue>, broadcast: Broadcast }
+
+fn produce(take venue: Hall, show_file: Path, link: Link) -> Production {
+  source = io.read(show_file)
+  found = survey_of(venue)
+  {
+    cues = show.read_cues(source, venue.area(), found.grid)
+    broadcast = compiler.compile(venue, found, cues, link)
+    Production { venue, found, cues, broadcast }
+  } catch e {
+    fail Refusal { message: "{show_file}: {e}" }
+  }
+}
+
 fn report_survey(venue: Hall, found: Survey, output: Output) {
   output.save("groups.csv", reports.groups_table(venue, found))
   io.write_stdout(reports.survey_summary(venue, found))
+}
+
+fn report_production(production: Production, output: Output) {
+  Production { venue, found, cues, broadcast } = production
+  report_survey(venue, found, output)
+  output.save("broadcast.csv", reports.broadcast_table(venue, broadcast))
+  io.write_stdout(reports.broadcast_summary(broadcast, cues.size))
 }
 
 fn run(command: Command) {
@@ -58,6 +92,12 @@ fn run(command: Command) {
       output = Output { folder: options.out.path(), inputs: [seats.path(), transmitters.path()] }
       venue = read_hall(seats.path(), transmitters.path())
       report_survey(venue, survey_of(venue), output)
+    }
+    :compile(seats, transmitters, script, options) => {
+      inputs: List<Path> = [seats.path(), transmitters.path(), script.path()]
+      link = Link { baud: options.baud, copies: options.copies }
+      production = produce(read_hall(seats.path(), transmitters.path()), script.path(), link)
+      report_production(production, Output { folder: options.out.path(), inputs })
     }
   }
 }

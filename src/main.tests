@@ -4,6 +4,7 @@ import server/scenarios { CommandResult, read_file, run_command }
 // The left beam reaches a, b and c, the right one c and d, and neither reaches e.
 const seats = "name,x,y\na,0,0\nb,1,0\nc,5,0\nd,10,0\ne,5,9\n"
 const transmitters = "name,x,y,aim,spread,range\nleft,-1,0,0,40,7\nright,11,0,180,40,7\n"
+const flash = `{"cues": [{"at": 0.04, "color": "#f80", "hold": 0.08}]}`
 
 const hall_summary = """
   Hall: 5 seats, 2 transmitters, 3 groups
@@ -15,7 +16,12 @@ const hall_summary = """
   """
 
 fn with_tool(scene: fn()) {
-  files: [(Str, [u8]); 3] = [("seats", seats), ("beams", transmitters), ("groups.csv", seats)]
+  files: [(Str, [u8]); 4] = [
+    ("seats", seats),
+    ("beams", transmitters),
+    ("show", flash),
+    ("groups.csv", seats),
+  ]
   scenarios.run(main, autostart: false, files: files, scene)
 }
 
@@ -52,5 +58,31 @@ test "a result never replaces an input" with scenarios {
     expect run_command("survey groups.csv beams -o .")
       == refusal("./groups.csv: a result would replace this input")
     expect read_file("groups.csv") == seats
+  })
+}
+
+test "compile lists every packet" with scenarios {
+  with_tool(() => {
+    summary = "Teaching: 3 packets in 0.02 s\n"
+      + "Show: 1 cue over 0.12 s, as 1 command, or 12 bytes with repeats\n"
+    expect run_command("compile seats beams show -o out --copies 1 --baud 10000")
+      == CommandResult { stdout: hall_summary + summary }
+    expect read_file("out/broadcast.csv") == """
+      start_ms,end_ms,only_from,bytes,meaning
+      -24,-16,left,0000000101321c,0x0000 becomes 0x0101
+      -16,-8,right,00010101798c07,0x0101 becomes 0x0179
+      -8,0,right,00000001ff3ccd,0x0000 becomes 0x01ff
+      27,40,,20001f80800000000800ca32,cue 1 #f80 for everyone in slot 0
+
+      """
+  })
+}
+
+test "a show that's refused leaves no results" with scenarios {
+  with_tool(() => {
+    scenarios.write_file("bad", `{"cues": [{"at": 0, "color": "#f80"}]}`)
+    expect run_command("compile seats beams bad -o out")
+      == refusal("bad: cues[0]: it needs a rise, a hold or a fall")
+    expect read_file("out/groups.csv") is none
   })
 }

@@ -1,6 +1,9 @@
 // The summaries and tables that the commands give to a show's designers.
+import codec
 import csv
+import ./compiler { Broadcast }
 import ./hall { Hall }
+import ./packet
 import ./survey { Survey }
 
 // A group's number is written as its row and then its column, in hex.
@@ -52,4 +55,44 @@ pub fn groups_table(venue: Hall, found: Survey) -> Text {
   }
 
   table.take_text()
+}
+
+fn seconds(ms: Int) -> Text { "{(F64(ms) / 1000.0).to_fixed(2)} s" }
+
+pub fn broadcast_summary(broadcast: Broadcast, cue_count: Size) -> Text {
+  sent = broadcast.timetable.sent
+  lessons = sent.count(each => each.sender is :only(_))
+  show_bytes = sent.sum(each => if each.sender is :all { each.bytes.size } else { 0 })
+  var text = "Teaching: {counted(lessons, "packet")} in {seconds(broadcast.teaching_end)}\n"
+  text += "Show: {counted(cue_count, "cue")} over {seconds(broadcast.length)}, "
+  text += "as {counted(broadcast.command_count, "command")}, "
+  text += "or {counted(show_bytes, "byte")} with repeats\n"
+  text
+}
+
+// Has a row for each packet, in order. Times count from the show's start, so lessons' are negative.
+pub fn broadcast_table(venue: Hall, broadcast: Broadcast) -> Text {
+  var table = csv.Writer.for_programs(',', line_ending: :lf)
+  table.write_row(["start_ms", "end_ms", "only_from", "bytes", "meaning"])
+  for each in broadcast.timetable.sent.sorted_by(each => each.start) {
+    table.write_cell("{each.start - broadcast.show_start}")
+    table.write_cell("{each.end - broadcast.show_start}")
+    table.write_cell(if each.sender is :only(one) { venue.transmitters[one].name } else { "" })
+    table.write_cell(codec.hex(each.bytes))
+    table.write_cell(meaning(packet.decode(each.bytes) else panic("only whole packets are sent")))
+    table.end_row()
+  }
+
+  table.take_text()
+}
+
+fn meaning(message: packet.Packet) -> Text {
+  match message {
+    :lesson(lesson) => "{group_name(lesson.from)} becomes {group_name(lesson.to)}"
+    :command(command) => {
+      packet.Address { group, mask } = command.address
+      audience = if mask == 0 { "everyone" } else { "{group_name(group)}/{group_name(mask)}" }
+      "cue {command.cue} #{Int(command.color).hex(3)} for {audience} in slot {command.slot}"
+    }
+  }
 }

@@ -1,0 +1,67 @@
+import ./halls { row_hall }
+
+// At this speed a byte takes a millisecond, and so does the gap after a packet.
+fn compiled(cues: [Text], copies: Copies = 1) -> Broadcast {
+  venue = row_hall(4)
+  found = Survey(venue)
+  picture = `"p": {"colors": {"r": "#f00", "g": "#0f0", "b": "#00f"}, "rows": ["rgb."]}`
+  source = `{"pictures": {` + picture + `}, "cues": [` + cues.join(",") + `]}`
+  compile(venue, found, show.read_cues(source, venue.area(), found.grid), Link {
+    baud: 10_000,
+    copies,
+  })
+}
+
+fn cue(at: Str, fields: Str = `"color": "#fff"`) -> Text {
+  "\{\"at\": {at}, \"hold\": 1, {fields}}"
+}
+
+fn one_seat(x: Int) -> Text {
+  "\"color\": \"#fff\", \"area\": \{\"left\": {x}, \"right\": {x}, \"bottom\": 0, \"top\": 0}"
+}
+
+// Returns each command, and when it ends in the show's time.
+fn Broadcast.commands(self) -> List<(Int, Command)> {
+  @timetable.sent.filter_map(each => {
+    some(:command(command)) = packet.decode(each.bytes) else return none
+    (each.end - @show_start, command)
+  })
+}
+
+test "a wave across the hall is one command, whose repeats count down to its start" {
+  broadcast = compiled([cue("2", `"color": "#fff", "ripple": {"x": 0, "y": 0, "speed": 3}`)], 3)
+  expect broadcast.command_count == 1
+  expect broadcast.commands().map(((end, command)) => (end, command.cue, command.wait))
+    == [(1962, 1, 38), (1981, 1, 19), (2000, 1, 0)]
+  expect broadcast.length == 4000
+}
+
+test "a picture's packets flow around an earlier cue's, and start after the teaching" {
+  broadcast = compiled([cue("0.02", `"picture": "p"`), cue("0")], 2)
+  expect broadcast.commands().map(((end, command)) => (end, command.cue))
+    == [(-91, 2), (-74, 2), (-57, 2), (-40, 2), (-27, 1), (-14, 1), (3, 2), (20, 2)]
+  expect broadcast.show_start == broadcast.teaching_end + 108
+}
+
+test "a fifth effect at once is refused, unless one of the four ends before its packet does" {
+  four: List<Text> = [cue("1"), cue("1.1"), cue("1.2"), cue("1.3")]
+  expect compiled(four + [cue("1.999")]) fails BadShow { path: "cues[4]", .. }
+  expect compiled(four + [cue("2")], 2) fails BadShow { path: "cues[4]", .. }
+  expect compiled(four + [cue("2")]).commands().map(each => each.1.slot) == [0, 1, 2, 3, 0]
+}
+
+test "cues for different groups share a slot" {
+  cues = List.filled_by(4, x => cue("1", one_seat(x))) + [cue("1.5")]
+  expect compiled(cues).commands().map(each => each.1.slot) == [0, 0, 0, 0, 1]
+}
+
+test "a cue that lights nobody, or whose wave is hours away, is refused" {
+  expect compiled([cue("1", one_seat(9))]) fails BadShow { reason: "it lights no group", .. }
+  far = `"color": "#fff", "ripple": {"x": 300, "y": 0, "speed": 0.02}`
+  expect compiled([cue("1", far)]) fails BadShow { path: "cues[0]", .. }
+}
+
+test "an empty show only teaches" {
+  broadcast = compiled([])
+  expect broadcast.timetable.sent.size == 4 and broadcast.length == 0
+}
