@@ -20,6 +20,9 @@ pub data Broadcast {
   command_count: Size,  // without repeats
 }
 
+// A show that's ready to send, and what it was made from.
+pub data Production { venue: Hall, found: Survey, cues: List<Cue>, broadcast: Broadcast }
+
 // A cue's commands, which still need their slot and their wait. Times from here on are the show's.
 data Draft {
   commands: List<Command>,

@@ -3,31 +3,50 @@ import cli
 import io
 import system
 import ./air
-import ./compiler { Broadcast, Link }
+import ./compiler { Link, Production }
+import ./crowd { Faults }
 import ./hall { Hall }
+import ./rehearsal { Rehearsal }
 import ./reports
-import ./show { Cue }
+import ./show
 import ./survey { Survey }
 
 // Plans and simulates a light show on an audience's infrared wristbands.
 type Command =
-  | survey(seats: cli.File, transmitters: cli.File, Surveying)  // find the groups of seats
-  // also make the packets
+  // find which seats can be told apart
+  | survey(seats: cli.File, transmitters: cli.File, Surveying)
+  // survey, and list the packets that teach the bands and run the show
   | compile(seats: cli.File, transmitters: cli.File, show: cli.File, Compiling)
+  // compile, and simulate the bands
+  | play(seats: cli.File, transmitters: cli.File, show: cli.File, Playing)
 
 data Surveying {
   out: cli.File,  // the folder for the results
 }
 
+const usual_baud = 38_400
+const usual_copies = 3
+
 data Compiling {
-  out: cli.File,                // the folder for the results
-  baud: air.Baud = 38_400,      // the bits that a beam carries each second
-  copies: compiler.Copies = 3,  // how many times each packet is sent
+  out: cli.File,                           // the folder for the results
+  baud: air.Baud = usual_baud,             // the bits that a beam carries each second
+  copies: compiler.Copies = usual_copies,  // how many times each packet is sent
+}
+
+data Playing {
+  out: cli.File,                           // the folder for the results
+  baud: air.Baud = usual_baud,             // the bits that a beam carries each second
+  copies: compiler.Copies = usual_copies,  // how many times each packet is sent
+  miss: crowd.Chance = 0.1,                // the chance that a band misses a packet
+  drift: crowd.Drift = 0.005,              // the share by which a band's clock may be fast or slow
+  seed: u64 = 1,                           // decides which bands have which faults
+  raw: Bool,                               // also write every band's exact colors to frames.rgb
 }
 
 Command is cli.Cli
 Surveying is cli.Cli { out as "-o --out DIR" }
 Compiling is cli.Cli { out as "-o --out DIR" }
+Playing is cli.Cli { out as "-o --out DIR" }
 
 // The inputs are wrong, or ask for what the bands can't do.
 data Refusal { message: Text }
@@ -35,15 +54,17 @@ data Refusal { message: Text }
 // The folder for the results, and the files that they mustn't replace.
 data Output { folder: Path, inputs: List<Path> }
 
-fn Output.save(self, name: Str, bytes: [u8]) {
+fn Output.save_with(self, name: Str, fill: fn(fn([u8]) fails io.Error) fails io.Error | Refusal) {
   path: Path = "{@folder}/{name}"
   if @inputs.any(input => io.is_same_file(input, path)) {
     fail Refusal { message: "{path}: a result would replace this input" }
   }
 
   io.make_folders(@folder, durable: false)
-  io.save(path, bytes, durable: false)
+  io.save_with(path, durable: false, fill)
 }
+
+fn Output.save(self, name: Str, bytes: [u8]) { @save_with(name, add => add(bytes)) }
 
 fn read_hall(seats_file: Path, transmitters_file: Path) -> Hall {
   (seats_text, transmitters_text) = (io.read_text(seats_file), io.read_text(transmitters_file))
@@ -58,9 +79,6 @@ fn read_hall(seats_file: Path, transmitters_file: Path) -> Hall {
 fn survey_of(venue: Hall) -> Survey {
   Survey(venue) catch e { fail Refusal { message: "{e}" } }
 }
-
-// A show that's ready to send, and what it was made from.
-data Production { venue: Hall, found: Survey, cues: List<Cue>, broadcast: Broadcast }
 
 fn produce(take venue: Hall, show_file: Path, link: Link) -> Production {
   source = io.read(show_file)
@@ -86,6 +104,22 @@ fn report_production(production: Production, output: Output) {
   io.write_stdout(reports.broadcast_summary(broadcast, cues.size))
 }
 
+fn play(production: Production, options: Playing, output: Output) {
+  faults = Faults { miss: options.miss, drift: options.drift, seed: options.seed }
+  var run_through = Rehearsal(production, faults)
+  if options.raw {
+    output.save_with("frames.rgb", add => {
+      while run_through.next_frame() is some(colors) { add(reports.raw_frame(colors)) }
+    })
+  } else {
+    while run_through.next_frame() is not none {}
+  }
+
+  outcomes = run_through.outcomes()
+  output.save("errors.csv", reports.errors_table(production.venue, outcomes))
+  io.write_stdout(reports.errors_summary(outcomes, run_through.frames_played))
+}
+
 fn run(command: Command) {
   match command {
     :survey(seats, transmitters, options) => {
@@ -98,6 +132,14 @@ fn run(command: Command) {
       link = Link { baud: options.baud, copies: options.copies }
       production = produce(read_hall(seats.path(), transmitters.path()), script.path(), link)
       report_production(production, Output { folder: options.out.path(), inputs })
+    }
+    :play(seats, transmitters, script, options) => {
+      inputs: List<Path> = [seats.path(), transmitters.path(), script.path()]
+      output = Output { folder: options.out.path(), inputs }
+      link = Link { baud: options.baud, copies: options.copies }
+      production = produce(read_hall(seats.path(), transmitters.path()), script.path(), link)
+      report_production(production, output)
+      play(production, options, output)
     }
   }
 }

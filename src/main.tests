@@ -1,4 +1,5 @@
 // These tests run the real main on a simulated machine.
+import codec
 import server/scenarios { CommandResult, read_file, run_command }
 
 // The left beam reaches a, b and c, the right one c and d, and neither reaches e.
@@ -84,5 +85,38 @@ test "a show that's refused leaves no results" with scenarios {
     expect run_command("compile seats beams bad -o out")
       == refusal("bad: cues[0]: it needs a rise, a hold or a fall")
     expect read_file("out/groups.csv") is none
+  })
+}
+
+test "play writes the frames, and how each band did" with scenarios {
+  with_tool(() => {
+    result = run_command("play seats beams show -o out --miss 0 --drift 0 --raw")
+    expect result.exit_code == 0 and result.stdout.ends_with("""
+      Played: 4 frames
+      Bands: 4 in place, 0 wrong group, 0 untaught, 1 out of reach
+      Missed a cue: 0 bands
+      Wrong light: 0.0% for the average band in reach, 0.0% at most
+
+      """)
+    (dark, lit) = ("000000".repeat(5), "ff8800".repeat(4) + "000000")
+    expect scenarios.read_file_bytes("out/frames.rgb") == codec.from_hex(dark + lit + lit + dark)
+
+    expect run_command("play seats beams show -o out --miss 1").exit_code == 0
+    expect read_file("out/errors.csv") == """
+      seat,band,group,learned,missed_cues,wrong_light_percent
+      a,untaught,0x0101,0x0000,1,100.0
+      b,untaught,0x0101,0x0000,1,100.0
+      c,untaught,0x0179,0x0000,1,100.0
+      d,untaught,0x01ff,0x0000,1,100.0
+      e,out of reach,,,,
+
+      """
+  })
+}
+
+test "an option that's out of range is refused" with scenarios {
+  option = each("--miss 1.1", "--miss NaN", "--drift 0.2", "--copies 0", "--baud 1")
+  with_tool(() => {
+    expect run_command("play seats beams show -o out {option}").exit_code == 2
   })
 }

@@ -1,9 +1,11 @@
 // The summaries and tables that the commands give to a show's designers.
 import codec
 import csv
+import math
 import ./compiler { Broadcast }
 import ./hall { Hall }
 import ./packet
+import ./rehearsal { Outcome, Verdict }
 import ./survey { Survey }
 
 // A group's number is written as its row and then its column, in hex.
@@ -95,4 +97,51 @@ fn meaning(message: packet.Packet) -> Text {
       "cue {command.cue} #{Int(command.color).hex(3)} for {audience} in slot {command.slot}"
     }
   }
+}
+
+fn percent(share: F64) -> Text { (share * 100.0).to_fixed(1) }
+
+pub fn errors_summary(outcomes: [Outcome], frame_count: Size) -> Text {
+  verdicts = Verdict.all.map(verdict => {
+    "{outcomes.count(outcome => outcome.verdict() == verdict).with_commas()} {verdict.label}"
+  })
+
+  var text = "Played: {counted(frame_count, "frame")}\nBands: {verdicts.join(", ")}\n"
+  text += "Missed a cue: {counted(outcomes.count(outcome => outcome.missed_cues > 0), "band")}\n"
+  errors = outcomes.filter(each => each.verdict() is not :out_of_reach).map(each => each.error)
+  if errors.max() is some(worst) {
+    mean = math.sum(errors) / F64(errors.size)
+    text += "Wrong light: {percent(mean)}% for the average band in reach, {percent(worst)}% at most\n"
+  }
+
+  text
+}
+
+pub fn errors_table(venue: Hall, outcomes: [Outcome]) -> Text {
+  var table = csv.Writer.for_programs(',', line_ending: :lf)
+  table.write_row(["seat", "band", "group", "learned", "missed_cues", "wrong_light_percent"])
+  for index, outcome in outcomes {
+    table.write_cell(venue.seats[index].name)
+    table.write_cell(outcome.verdict().label)
+    is_judged = outcome.verdict() is not :out_of_reach
+    for cell in [
+      group_name(outcome.group),
+      group_name(outcome.learned),
+      "{outcome.missed_cues}",
+      percent(outcome.error),
+    ] {
+      table.write_cell(if is_judged { cell } else { "" })
+    }
+
+    table.end_row()
+  }
+
+  table.take_text()
+}
+
+// Has a byte each for red, green and blue, for each seat in turn.
+pub fn raw_frame(colors: [u32]) -> List<u8> {
+  var bytes = List<u8>()
+  for color in colors { bytes.extend(color.be_bytes()[1..]) }
+  bytes
 }

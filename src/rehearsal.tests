@@ -1,0 +1,87 @@
+import random
+import ./compiler { Link }
+import ./hall { Hall }
+import ./halls { any_hall, row_hall }
+import ./survey { Survey }
+
+fn produce(take venue: Hall, source: Str, copies: compiler.Copies) -> Production {
+  found = Survey(venue)
+  cues = show.read_cues(source, venue.area(), found.grid)
+  broadcast = compiler.compile(venue, found, cues, Link { baud: 38_400, copies })
+  Production { venue, found, cues, broadcast }
+}
+
+fn played(production: Production, faults: Faults) -> (List<List<u32>>, List<Outcome>) {
+  var rehearsal = Rehearsal(production, faults), frames = List<List<u32>>()
+  while rehearsal.next_frame() is some(frame) { frames.push(frame) }
+  (frames, rehearsal.outcomes())
+}
+
+// Its cues come in no order, and are close enough to tie, overlap and reuse slots.
+fn any_show(seed: u64) -> Text {
+  var rng = random.stream(seed, 1), cues = List<Text>()
+  for _ in 0..1 + rng.below(9) {
+    look = [`"color": "#f83"`, `"color": "#09f"`, `"picture": "p"`][rng.below(3)]
+    wave = [
+      "",
+      ", \"sweep\": \{\"toward\": {rng.below(360)}, \"speed\": {30 + rng.below(99)}}",
+      ", \"ripple\": \{\"x\": {rng.below(60) - 30}, \"y\": {rng.below(12)}, \"speed\": 50}",
+    ][rng.below(3)]
+    fades =
+      "\"rise\": 0.{rng.below(2)}, \"hold\": 0.0{1 + rng.below(9)}, \"fall\": 0.{rng.below(3)}"
+    cues.push("\{\"at\": {rng.below(2)}.{rng.below(10)}, {look}, {fades}{wave}}")
+  }
+
+  `{"pictures": {"p": {"colors": {"r": "#f00", "g": "#2e2"}, "rows": ["rgr", "g.g", "rrg"]}}, `
+    + "\"cues\": [{cues.join(",")}]}"
+}
+
+test "with no faults, every band learns its group and shows just what was written" (seed: u64) {
+  production = produce(any_hall(seed), any_show(seed), 1 + Int(seed % 3)) catch show.BadShow(e) {
+    expect e.reason == "it lights no group" or e.reason.starts_with("none of the 4 slots")
+    return
+  }
+
+  (frames, outcomes) = played(production, Faults {})
+  expect frames[frames.size - 1].all(color => color == 0)
+  for seat, outcome in outcomes {
+    expect outcome
+      == Outcome { group: outcome.group, learned: outcome.group, missed_cues: 0, error: 0.0 }
+    expect (outcome.verdict() is :out_of_reach) == production.found.unreached.has(seat)
+  }
+}
+
+const red_wave =
+  `{"cues": [{"at": 0.04, "color": "#f00", "fall": 0.08, "sweep": {"toward": 0, "speed": 20}}]}`
+
+// The seats start at 40, 90 and 140 ms.
+test "a wave passes from seat to seat" {
+  (frames, _) = played(produce(row_hall(3), red_wave, 3), Faults {})
+  expect frames.map(frame => frame.map(color => color / 0x10000))
+    == [[0, 0, 0], [255, 0, 0], [127, 0, 0], [0, 159, 0], [0, 31, 191], [0, 0, 63], [0, 0, 0]]
+}
+
+test "a band that misses every copy is wholly wrong, and one that hears any is wholly right" {
+  production = produce(row_hall(100), red_wave.replace("20", "500"), 2)
+  (_, outcomes) = played(production, Faults { miss: 0.5 })
+  for outcome in outcomes {
+    expect outcome.error == F64(outcome.missed_cues)
+    if outcome.verdict() is :untaught { expect outcome.missed_cues == 1 }
+  }
+
+  // A band hears one of two lessons and one of two commands with a chance of 9 in 16.
+  expect 42 <= outcomes.count(outcome => outcome.error == 0.0) <= 70
+}
+
+test "the seed decides the faults" {
+  production = produce(row_hall(20), red_wave, 1)
+  faults = Faults { miss: 0.3, drift: 0.1, seed: 7 }
+  expect played(production, faults) == played(production, faults)
+  expect played(production, faults).0 != played(production, Faults { ..faults, seed: 8 }).0
+}
+
+test "too much light and too little both count as wrong" {
+  var wrong: [u64; 2] = [0, 1], all: [u64; 2] = [0, 1]
+  compare([0x102030, 0], [0x301030, 0x000005], edit wrong, edit all)
+  expect wrong == [0x30, 6] and all == [0x80, 6]
+}
