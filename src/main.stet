@@ -3,8 +3,10 @@ import cli
 import io
 import system
 import ./air
+import ./canvas { Canvas }
 import ./compiler { Link, Production }
 import ./crowd { Faults }
+import ./gif
 import ./hall { Hall }
 import ./rehearsal { Rehearsal }
 import ./reports
@@ -94,6 +96,7 @@ fn produce(take venue: Hall, show_file: Path, link: Link) -> Production {
 
 fn report_survey(venue: Hall, found: Survey, output: Output) {
   output.save("groups.csv", reports.groups_table(venue, found))
+  output.save("groups.gif", Canvas(venue).groups_map(found))
   io.write_stdout(reports.survey_summary(venue, found))
 }
 
@@ -104,19 +107,48 @@ fn report_production(production: Production, output: Output) {
   io.write_stdout(reports.broadcast_summary(broadcast, cues.size))
 }
 
+// Frames are drawn this many at a time, on all the cores, so a long show needs no more memory.
+const frames_per_batch = 16
+
+fn save_film(
+  edit run_through: Rehearsal,
+  view: Canvas,
+  output: Output,
+  each_frame: fn([u32]) fails io.Error,
+) {
+  output.save_with("show.gif", add => {
+    add(gif.opening(view.extent))
+    var before: List<u32>? = none
+    loop {
+      var batch = List<List<u32>>()
+      while batch.size < frames_per_batch and run_through.next_frame() is some(colors) {
+        each_frame(colors)
+        batch.push(colors)
+      }
+
+      for frame in view.film(before, batch) { add(frame) }
+      before = batch.pop() else break
+    }
+
+    add(gif.closing)
+  })
+}
+
 fn play(production: Production, options: Playing, output: Output) {
   faults = Faults { miss: options.miss, drift: options.drift, seed: options.seed }
+  view = Canvas(production.venue)
   var run_through = Rehearsal(production, faults)
   if options.raw {
     output.save_with("frames.rgb", add => {
-      while run_through.next_frame() is some(colors) { add(reports.raw_frame(colors)) }
+      save_film(edit run_through, view, output, colors => add(reports.raw_frame(colors)))
     })
   } else {
-    while run_through.next_frame() is not none {}
+    save_film(edit run_through, view, output, _ => {})
   }
 
   outcomes = run_through.outcomes()
   output.save("errors.csv", reports.errors_table(production.venue, outcomes))
+  output.save("errors.gif", view.errors_map(outcomes))
   io.write_stdout(reports.errors_summary(outcomes, run_through.frames_played))
 }
 

@@ -1,0 +1,176 @@
+// Draws a hall from above, with a dot for each seat.
+import parallel
+import splitmix
+import ./gif { Extent, Image }
+import ./hall { Hall }
+import ./rehearsal { Outcome, frame_ms }
+import ./survey { Survey }
+
+const background = 0x000000
+const unlit_seat = 0x181820
+const out_of_reach = 0x2060ff
+const wrong_group = 0xff40ff
+const untaught = 0xffffff
+
+// The first two of a palette's colors are the background and an unlit seat.
+const first_free_index = 2
+
+pub type Canvas {
+  pub readonly extent: Extent,
+  corners: List<u32>,  // for each seat, the pixel at the top left of its dot
+  dot: List<u32>,      // a dot's pixels, counted from that corner
+}
+
+// The picture grows with the crowd, so that seats stay a few pixels apart.
+pub fn Canvas.new(venue: Hall) -> Canvas {
+  area = venue.area()
+  (count, longest) = (F64(venue.seats.size), max(area.width(), area.height()))
+  scale = (4.0 * count.sqrt()).clamp(480.0, 2000.0) / max(longest, 1.0)
+  spacing = max((area.width() * area.height() / count).sqrt(), longest / count) * scale
+  side = (0.7 * spacing).round().to_int_clamped(1, 24)
+  border = 8
+  width = pixels(area.width() * scale) + side + 2 * border
+  height = pixels(area.height() * scale) + side + 2 * border
+
+  corners = venue.seats.map(seat => {
+    (x, y) = (pixels((seat.x - area.left) * scale), pixels((area.top - seat.y) * scale))
+    u32((border + y) * width + border + x)
+  })
+
+  var dot = List<u32>()
+  for y in 0..side {
+    for x in 0..side {
+      (across, down) = (2 * x + 1 - side, 2 * y + 1 - side)
+      if across * across + down * down <= side * side { dot.push(u32(y * width + x)) }
+    }
+  }
+
+  Canvas { extent: Extent { width: u16(width), height: u16(height) }, corners, dot }
+}
+
+fn pixels(length: F64) -> Int { length.round().to_int() else panic("a hall is finite") }
+
+data Dot { seat: u32, color: u32 }
+
+// Later dots cover earlier ones. Colors have 5 bits a channel, or fewer if a palette can't hold
+// them.
+fn Canvas.draw(self, dots: [Dot]) -> Image {
+  for bits in reverse 2..=5 {
+    if @draw_with(dots, bits) is some(image) { return image }
+  }
+
+  panic("two bits a channel make only 64 colors")
+}
+
+fn Canvas.draw_with(self, dots: [Dot], bits: Int) -> Image? {
+  require 2 <= bits <= 5
+
+  var palette = [u32(background); 256], used = first_free_index
+  palette[1] = unlit_seat
+  var indexes = List.filled(1 << (3 * bits), u8(0))
+  var drawn = List.filled(Int(@extent.width) * @extent.height, u8(0))
+  for each in dots {
+    var index = u8(1)
+    if each.color != unlit_seat {
+      (key, rounded) = reduce(each.color, bits)
+      if indexes[key] == 0 {
+        indexes[key] = try u8.of(used)
+        palette[used] = rounded
+        used += 1
+      }
+
+      index = indexes[key]
+    }
+
+    corner = @corners[each.seat]
+    for offset in @dot { drawn[corner + offset] = index }
+  }
+
+  Image { palette, pixels: drawn }
+}
+
+// Returns a color's top bits, and the color that stands for all with those bits.
+inline fn reduce(color: u32, bits: Int) -> (u32, u32) {
+  var key = u32(0), rounded = u32(0)
+  for shift in [16, 8, 0] {
+    level = ((color >> shift) & 255) >> (8 - bits)
+    key = (key << bits) | level
+    rounded = (rounded << 8) | (level * 255 / ((u32(1) << bits) - 1))
+  }
+
+  (key, rounded)
+}
+
+fn Canvas.still(self, dots: [Dot]) -> List<u8> {
+  concat([gif.opening(@extent), gif.frame(@extent, @draw(dots), 0, is_overlay: false), gif.closing])
+}
+
+// Returns a GIF in which a group's seats share a color, and those out of reach are blue.
+pub fn Canvas.groups_map(self, found: Survey) -> List<u8> {
+  var dots = List<Dot>()
+  for group in found.groups {
+    // These colors have little blue.
+    color = (u32.wrap(splitmix.mix(group.number)) & 0xe0e040) + 0x181828
+    for seat in group.seats { dots.push(Dot { seat: u32(seat), color }) }
+  }
+
+  for seat in found.unreached { dots.push(Dot { seat: u32(seat), color: out_of_reach }) }
+  @still(dots)
+}
+
+// Returns a GIF of how each band did. Where dots overlap, the worse one is on top.
+pub fn Canvas.errors_map(self, outcomes: [Outcome]) -> List<u8> {
+  var dots = List.filled_by(outcomes.size, seat => Dot {
+    seat: u32(seat),
+    color: error_color(outcomes[seat]),
+  })
+
+  dots.sort_by(each => (Int(outcomes[each.seat].verdict()), outcomes[each.seat].error))
+  @still(dots)
+}
+
+fn error_color(outcome: Outcome) -> u32 {
+  match outcome.verdict() {
+    :in_place => heat(outcome.error)
+    :wrong_group => wrong_group
+    :untaught => untaught
+    :out_of_reach => out_of_reach
+  }
+}
+
+fn heat(error: F64) -> u32 {
+  if error < 0.02 { return 0x104828 }
+  if error < 0.05 { return 0x389038 }
+  if error < 0.1 { return 0xe8e030 }
+  if error < 0.25 { 0xff9020 } else { 0xff2020 }
+}
+
+// Returns a GIF frame for each list of seats' colors. `before` is the list that came before them,
+// if any did. Only the seats that have changed are drawn, which makes the file much smaller.
+pub fn Canvas.film(self, before: [u32]?, frames: [List<u32>]) -> List<List<u8>> {
+  parallel.filled_by(frames.size, index => {
+    previous: [u32]? = if index == 0 { before } else { frames[index - 1] }
+    image = @draw(changes(previous, frames[index]))
+    gif.frame(@extent, image, frame_ms / 10, is_overlay: previous is not none)
+  })
+}
+
+fn changes(previous: [u32]?, colors: [u32]) -> List<Dot> {
+  var dots = List<Dot>()
+  for seat, color in colors {
+    if previous is some(before) and (before[seat] ^ color) & 0xf8f8f8 == 0 { continue }
+    dots.push(Dot { seat: u32(seat), color: lit_seat(color) })
+  }
+
+  dots
+}
+
+// A band's light never makes its seat darker than an unlit one.
+fn lit_seat(color: u32) -> u32 {
+  var seen = u32(0)
+  for channel in [u32(0xf80000), 0x00f800, 0x0000f8] {
+    seen |= max(color & channel, unlit_seat & channel)
+  }
+
+  seen
+}
