@@ -10,6 +10,7 @@ import ./gif
 import ./hall { Hall }
 import ./rehearsal { Rehearsal }
 import ./reports
+import ./sample
 import ./show
 import ./survey { Survey }
 
@@ -21,6 +22,8 @@ type Command =
   | compile(seats: cli.File, transmitters: cli.File, show: cli.File, Compiling)
   // compile, and simulate the bands
   | play(seats: cli.File, transmitters: cli.File, show: cli.File, Playing)
+  // write a made-up arena and a show for it
+  | sample(Sampling)
 
 data Surveying {
   out: cli.File,  // the folder for the results
@@ -45,10 +48,16 @@ data Playing {
   raw: Bool,                               // also write every band's exact colors to frames.rgb
 }
 
+data Sampling {
+  out: cli.File,                     // the folder for the three files
+  seats: sample.SeatCount = 40_000,  // about how many seats
+}
+
 Command is cli.Cli
 Surveying is cli.Cli { out as "-o --out DIR" }
 Compiling is cli.Cli { out as "-o --out DIR" }
 Playing is cli.Cli { out as "-o --out DIR" }
+Sampling is cli.Cli { out as "-o --out DIR" }
 
 // The inputs are wrong, or ask for what the bands can't do.
 data Refusal { message: Text }
@@ -152,6 +161,22 @@ fn play(production: Production, options: Playing, output: Output) {
   io.write_stdout(reports.errors_summary(outcomes, run_through.frames_played))
 }
 
+// A designer's own files may have these names, so none is written if any is there.
+fn write_sample(folder: Path, seats: sample.SeatCount) {
+  files: [(Str, List<u8>); 3] = [
+    ("seats.csv", sample.seats_csv(seats).into_bytes()),
+    ("transmitters.csv", sample.transmitters_csv().into_bytes()),
+    ("show.json", sample.show_json),
+  ]
+
+  for (name, _) in files {
+    if io.exists("{folder}/{name}") { fail io.error("{folder}/{name}", :exists) }
+  }
+
+  io.make_folders(folder)
+  for (name, bytes) in files { io.save_new("{folder}/{name}", bytes) }
+}
+
 fn run(command: Command) {
   match command {
     :survey(seats, transmitters, options) => {
@@ -173,6 +198,7 @@ fn run(command: Command) {
       report_production(production, output)
       play(production, options, output)
     }
+    :sample(options) => write_sample(options.out.path(), options.seats)
   }
 }
 

@@ -120,3 +120,14 @@ test "an option that's out of range is refused" with scenarios {
     expect run_command("play seats beams show -o out {option}").exit_code == 2
   })
 }
+
+test "sample writes nothing over a designer's own files" with scenarios {
+  with_tool(() => {
+    expect run_command("sample -o new --seats 100") == CommandResult {}
+    expect run_command("survey new/seats.csv new/transmitters.csv -o new").exit_code == 0
+
+    scenarios.write_file("show.json", "mine")
+    expect run_command("sample -o . --seats 100").exit_code == 2
+    expect read_file("show.json") == "mine" and read_file("seats.csv") is none
+  })
+}
