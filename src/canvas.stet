@@ -12,7 +12,8 @@ const out_of_reach = 0x2060ff
 const wrong_group = 0xff40ff
 const untaught = 0xffffff
 
-// The first two of a palette's colors are the background and an unlit seat.
+// A palette's first color is the background.
+const unlit_index = 1
 const first_free_index = 2
 
 pub type Canvas {
@@ -52,53 +53,68 @@ fn pixels(length: F64) -> Int { length.round().to_int() else panic("a hall is fi
 
 data Dot { seat: u32, color: u32 }
 
-// Later dots cover earlier ones. Colors have 5 bits a channel, or fewer if a palette can't hold
-// them.
+// Later dots cover earlier ones. Colors are as fine as a palette has room for.
 fn Canvas.draw(self, dots: [Dot]) -> Image {
-  for bits in reverse 2..=5 {
-    if @draw_with(dots, bits) is some(image) { return image }
-  }
-
-  panic("two bits a channel make only 64 colors")
-}
-
-fn Canvas.draw_with(self, dots: [Dot], bits: Int) -> Image? {
-  require 2 <= bits <= 5
-
-  var palette = [u32(background); 256], used = first_free_index
-  palette[1] = unlit_seat
-  var indexes = List.filled(1 << (3 * bits), u8(0))
-  var drawn = List.filled(Int(@extent.width) * @extent.height, u8(0))
-  for each in dots {
-    var index = u8(1)
-    if each.color != unlit_seat {
-      (key, rounded) = reduce(each.color, bits)
-      if indexes[key] == 0 {
-        indexes[key] = try u8.of(used)
-        palette[used] = rounded
-        used += 1
-      }
-
-      index = indexes[key]
+  for levels in [32, 20, 13, 9, 7, 6] {
+    palette = Palette.of(dots, levels) else continue
+    var drawn = List.filled(Int(@extent.width) * @extent.height, u8(0))
+    for each in dots {
+      (corner, index) = (@corners[each.seat], palette.index_of(each.color))
+      for offset in @dot { drawn[corner + offset] = index }
     }
 
-    corner = @corners[each.seat]
-    for offset in @dot { drawn[corner + offset] = index }
+    return Image { palette: palette.colors, pixels: drawn }
   }
 
-  Image { palette, pixels: drawn }
+  panic("six levels a channel make only 216 colors")
 }
 
-// Returns a color's top bits, and the color that stands for all with those bits.
-inline fn reduce(color: u32, bits: Int) -> (u32, u32) {
-  var key = u32(0), rounded = u32(0)
-  for shift in [16, 8, 0] {
-    level = ((color >> shift) & 255) >> (8 - bits)
-    key = (key << bits) | level
-    rounded = (rounded << 8) | (level * 255 / ((u32(1) << bits) - 1))
+// Cuts each of red, green and blue into levels, and has a color for each of those boxes that's in
+// use. That color is the mean of the box's dots.
+data Palette { levels: Int, indexes: List<u8>, colors: [u32; 256] }
+
+// Returns none if too many boxes are in use.
+fn Palette.of(dots: [Dot], levels: Int) -> Palette? {
+  var palette = Palette {
+    levels,
+    indexes: List.filled(levels.pow(3), 0),
+    colors: [background; 256],
   }
 
-  (key, rounded)
+  var used = first_free_index, counts = [0; 256], sums = [[0; 3]; 256]
+  palette.colors[unlit_index] = unlit_seat
+  for each in dots {
+    if each.color == unlit_seat { continue }
+    edit index = palette.indexes[box_of(each.color, levels)]
+    if index == 0 {
+      index = try u8.of(used)
+      used += 1
+    }
+
+    counts[index] += 1
+    for channel in 0..3 { sums[index][channel] += (each.color >> (8 * channel)) & 255 }
+  }
+
+  for index in first_free_index..used {
+    [blue, green, red] = sums[index]
+    count = counts[index]
+    palette.colors[index] = u32(((red / count) << 16) | ((green / count) << 8) | (blue / count))
+  }
+
+  palette
+}
+
+fn Palette.index_of(self, color: u32) -> u8 {
+  if color == unlit_seat { unlit_index } else { @indexes[box_of(color, @levels)] }
+}
+
+fn box_of(color: u32, levels: Int) -> Int {
+  var box = 0
+  for shift in [16, 8, 0] {
+    box = box * levels + ((Int((color >> shift) & 255) * levels) >> 8)
+  }
+
+  box
 }
 
 fn Canvas.still(self, dots: [Dot]) -> List<u8> {

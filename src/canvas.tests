@@ -31,13 +31,13 @@ test "a few colors are kept, and too many for a palette are all kept roughly" {
   view = Canvas(row_hall(400))
   few = view.draw(dots_of([0xff0000, unlit_seat, 0x0084ff]))
   expect [0, 1, 2, 3].map(seat => view.seen(few, seat))
-    == [0xff0000, unlit_seat, 0x0083ff, background]
+    == [0xff0000, unlit_seat, 0x0084ff, background]
 
   colors = List.filled_by(400, seat => u32(seat % 20 * 13 * 256 + seat / 20 * 13))
   many = view.draw(dots_of(colors))
   for seat, color in colors {
     for shift in [0, 8] {
-      expect (Int((view.seen(many, seat) >> shift) & 255) - Int((color >> shift) & 255)).abs() < 32
+      expect (Int((view.seen(many, seat) >> shift) & 255) - Int((color >> shift) & 255)).abs() < 20
     }
   }
 }
@@ -56,4 +56,15 @@ test "the map of errors shows why a band is wrong, or else by how much" {
     ..good,
     error,
   }))).size == 5
+}
+
+test "any colors fit in a palette, and none of them is taken for the background" {
+  dots = dots_of(
+    List.filled_by(
+      4096,
+      rgb => u32(rgb / 256 * 0x110000 + rgb / 16 % 16 * 0x1100 + rgb % 16 * 0x11),
+    )
+  )
+  palette = Palette.of(dots, 6) else panic("they fit")
+  expect Palette.of(dots, 7) is none and dots.all(each => palette.index_of(each.color) >= 2)
 }
