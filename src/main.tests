@@ -131,3 +131,13 @@ test "sample writes nothing over a designer's own files" with scenarios {
     expect read_file("show.json") == "mine" and read_file("seats.csv") is none
   })
 }
+
+test "a hall that no beam reaches is reported, and can play no cue" with scenarios {
+  with_tool(() => {
+    scenarios.write_file("far", "name,x,y\na,0,99\n")
+    scenarios.write_file("quiet", `{"cues": []}`)
+    expect run_command("play far beams quiet -o out").stdout
+      .contains("Reached by no beam: 1 seat\n")
+    expect run_command("play far beams show -o out") == refusal("show: cues[0]: it lights no group")
+  })
+}

@@ -85,3 +85,14 @@ test "too much light and too little both count as wrong" {
   compare([0x102030, 0], [0x301030, 0x000005], edit wrong, edit all)
   expect wrong == [0x30, 6] and all == [0x80, 6]
 }
+
+// Otherwise a compiler that refused every show would pass the test of generated ones.
+test "most generated shows are accepted" {
+  var accepted = 0
+  for seed in 0..50 {
+    _ = produce(any_hall(u64(seed)), any_show(u64(seed)), 2) catch show.BadShow(_) { continue }
+    accepted += 1
+  }
+
+  expect accepted >= 35
+}

@@ -1,0 +1,55 @@
+#!/usr/bin/env python3
+"""Runs the most groups and the most cues that a band can count, and one more of each."""
+import json
+import os
+import subprocess
+
+
+def run(*arguments):
+    return subprocess.run([os.environ["PROGRAM"], *arguments], capture_output=True, text=True, timeout=120)
+
+
+def write(path, lines):
+    with open(path, "w") as file:
+        file.writelines(line + "\n" for line in lines)
+
+
+def write_square(count):
+    write("seats.csv", ["name,x,y", *(f"s{n},{n % 256},{n // 256}" for n in range(count))])
+
+
+def play(cues, pictures={}):
+    write("show.json", [json.dumps({"pictures": pictures, "cues": cues})])
+    return run("play", "seats.csv", "beams.csv", "show.json", "--out", "out", "--miss", "0", "--drift", "0")
+
+
+def expect_exact(result, bands):
+    assert result.returncode == 0, result.stderr
+    assert f"Bands: {bands} in place, 0 wrong group, 0 untaught" in result.stdout, result.stdout
+    assert "Missed a cue: 0 bands" in result.stdout and ", 0.0% at most" in result.stdout, result.stdout
+
+
+def expect_refusal(result, reason):
+    assert result.returncode == 1 and reason in result.stderr, result.stderr
+
+
+# Each row and each column of a square has a beam of its own, from far away.
+columns = [f"c{n},{n},-1000,90,0.01,2000" for n in range(256)]
+rows = [f"r{n},-1000,{n},0,0.01,2000" for n in range(256)]
+write("beams.csv", ["name,x,y,aim,spread,range", *columns, *rows])
+
+# Noise is the picture that needs the most masks.
+noise = {
+    "colors": {"r": "#f00", "g": "#0f0"},
+    "rows": ["".join("rg."[pow(7, y * 256 + x, 65537) % 3] for x in range(256)) for y in range(256)],
+}
+cue = {"at": 0, "picture": "noise", "fall": 1, "ripple": {"x": 99, "y": 99, "speed": 200}}
+write_square(65_535)
+expect_exact(play([cue], {"noise": noise}), "65,535")
+write_square(65_536)
+expect_refusal(play([cue], {"noise": noise}), "the beams make 65536 groups")
+
+write_square(3)
+flashes = [{"at": n * 2 / 100, "color": f"#{n % 4096:03x}", "hold": 0.03} for n in range(32_768)]
+expect_exact(play(flashes[:-1]), "3")
+expect_refusal(play(flashes), "a band can only count to 32767")
