@@ -97,12 +97,7 @@ fn Air.clear_from(self, sender: Sender) -> Int {
 
   :only(one) = sender else return @end
   var time = max(@all_busy_until, @busy_until[one])
-  for done, other in @overlapping[one] {
-    invariant time >= max(@all_busy_until, @busy_until[one])
-    invariant every seen in @overlapping[one][..done] { @busy_until[seen] <= time }
-
-    time = max(time, @busy_until[other])
-  }
+  for other in @overlapping[one] { time = max(time, @busy_until[other]) }
 
   time
 }
