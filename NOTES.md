@@ -12,3 +12,16 @@
 4. Two seats share a group exactly when the same beams reach them. Every such seat is reported, and so is every seat that no beam reaches.
 5. If no packet is missed and no clock drifts, every band in reach learns its group and shows just what the designer wrote, on time. A show that the bands can't play is refused, and never trimmed.
 6. The same files, options and seed give the same frames.
+
+## Other rules
+- A seat on a beam's edge is in the beam. Seats and transmitters need names, which can't repeat.
+- A band that hasn't learned a group plays nothing, even a command for everyone.
+- Teaching happens once, before the show. A band that misses every copy of a lesson keeps a wrong number to the end.
+- Each band misses each packet independently, with one chance however many beams carry it. Its clock is off by a fixed share, drawn evenly within `--drift`.
+- A group takes the color of a picture at the middle of its seats. If two groups want one cell of the grid, the smaller gets a free cell nearby.
+- Cues may be written in any order. broadcast.csv numbers them from 1 in the order that they start, and a message names one by its place in the file, from 0.
+- A cue that lights no group is refused, and so is a wave too slow or too far away for a packet's fields.
+- A wave's pace is rounded to a 64th of a millisecond for each cell, so it may be a few milliseconds off across the hall.
+- The packet format allows 65,535 groups and 32,767 cues. A cue starts within 24 hours, and positions are within a million meters of 0.
+- A band's wrong light is the sum of its differences from the plan in red, green and blue over all frames, as a share of the sum of the larger of each pair.
+- Results replace earlier ones of the same name, but never an input, and other files in the folder are left alone. `sample` replaces nothing.
