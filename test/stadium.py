@@ -1,0 +1,43 @@
+#!/usr/bin/env python3
+"""Plays a five-minute show to 80,000 seats, and checks that every file has just the bytes that the
+first, plain version of the program wrote."""
+import hashlib
+import json
+import os
+import subprocess
+
+EXPECTED = {
+    "broadcast.csv": "c390eb2d02bf385ec4bf406a3a8be4c7",
+    "errors.csv": "076243a040edbf9f393625c03bbde042",
+    "errors.gif": "1bdd9d5f2a1425b2dd22334c86238011",
+    "groups.csv": "3f4da74719c43e7a1908259dc2eb10f0",
+    "groups.gif": "b5c424e35c70a566acf41b76ffe45f22",
+    "show.gif": "f69a0df361a07fcedbf72dad99905bd0",
+}
+
+
+def run(*arguments):
+    subprocess.run([os.environ["PROGRAM"], *arguments], check=True, timeout=300)
+
+
+def digest(path):
+    total = hashlib.sha256()
+    with open(path, "rb") as file:
+        while piece := file.read(1 << 20):
+            total.update(piece)
+    return total.hexdigest()[:32]
+
+
+# The sample's cues come ten times over, with a dark minute in the middle.
+run("sample", "--seats", "80000", "--out", ".")
+with open("show.json") as file:
+    show = json.load(file)
+starts = [24 * turn + (60 if turn >= 5 else 0) for turn in range(10)]
+show["cues"] = [{**cue, "at": round(cue["at"] + start, 3)} for start in starts for cue in show["cues"]]
+with open("long.json", "w") as file:
+    json.dump(show, file)
+
+run("play", "seats.csv", "transmitters.csv", "long.json", "--out", "results")
+found = {name: digest(f"results/{name}") for name in os.listdir("results")}
+os.remove("results/show.gif")  # It's over 300 MB.
+assert found == EXPECTED, found
