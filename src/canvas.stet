@@ -1,7 +1,8 @@
 // Draws a hall from above, with a dot for each seat.
 import parallel
 import splitmix
-import ./gif { Extent, Image }
+import ./gif { Extent }
+import ./lzw { Squeezed }
 import ./hall { Hall }
 import ./rehearsal { Outcome, frame_ms }
 import ./survey { Survey }
@@ -51,6 +52,7 @@ pub fn Canvas.new(venue: Hall) -> Canvas {
 
 fn pixels(length: F64) -> Int { length.round().to_int() else panic("a hall is finite") }
 
+data Image { palette: gif.Palette, pixels: List<u8> }
 data Dot { seat: u32, color: u32 }
 
 // Later dots cover earlier ones. Colors are as fine as a palette has room for.
@@ -118,7 +120,11 @@ fn box_of(color: u32, levels: Int) -> Int {
 }
 
 fn Canvas.still(self, dots: [Dot]) -> List<u8> {
-  concat([gif.opening(@extent), gif.frame(@extent, @draw(dots), 0, is_overlay: false), gif.closing])
+  var image = @draw(dots), bytes = gif.opening(@extent)
+  codes = lzw.compress([Squeezed.lift(edit image.pixels)])
+  gif.add_frame(edit bytes, @extent, image.palette, codes[0], 0, is_overlay: false)
+  bytes.extend(gif.closing)
+  bytes
 }
 
 // Returns a GIF in which a group's seats share a color, and those out of reach are blue.
@@ -161,13 +167,25 @@ fn heat(error: F64) -> u32 {
   if error < 0.25 { 0xff9020 } else { 0xff2020 }
 }
 
-// Returns a GIF frame for each list of seats' colors. `before` is the list that came before them,
-// if any did. Only the seats that have changed are drawn, which makes the file much smaller.
+// Returns the GIF frames for some lists of seats' colors. `before` is the list that came before
+// them, if any did. Only the seats that have changed are drawn, which makes the file much smaller.
 pub fn Canvas.film(self, before: [u32]?, frames: [List<u32>]) -> List<List<u8>> {
-  parallel.filled_by(frames.size, index => {
-    previous: [u32]? = if index == 0 { before } else { frames[index - 1] }
-    image = @draw(changes(previous, frames[index]))
-    gif.frame(@extent, image, frame_ms / 10, is_overlay: previous is not none)
+  parallel.filled_by(frames.size.ceil_div(lzw.together), batch => {
+    first = batch * lzw.together
+    var palettes = List<gif.Palette>(), pictures = List<Squeezed>(), bytes = List<u8>()
+    for index in first..min(first + lzw.together, frames.size) {
+      previous: [u32]? = if index == 0 { before } else { frames[index - 1] }
+      var image = @draw(changes(previous, frames[index]))
+      palettes.push(image.palette)
+      pictures.push(Squeezed.lift(edit image.pixels))
+    }
+
+    for index, codes in lzw.compress(pictures) {
+      is_overlay = first + index > 0 or before is not none
+      gif.add_frame(edit bytes, @extent, palettes[index], codes, frame_ms / 10, is_overlay)
+    }
+
+    bytes
   })
 }
 

@@ -1,0 +1,409 @@
+// GIF's compression, for pictures that are mostly zeros. It writes just the codes that a plain
+// coder would, which lzw.tests has, and is quicker in three ways:
+// - A long stretch of zeros is crossed a whole code at a time.
+// - Other pixels take one lookup each, with no branch to guess.
+// - Several pictures take turns, so that one's lookup needn't wait for another's.
+import cpu/simd512
+import ./bits { Bits }
+
+const clear_code = 256
+const end_code = 257
+const first_code = 258
+const code_limit = 4096
+
+// This many pictures take turns, over a window of this many pixels each.
+pub const together = 4
+const window = 256
+
+// Zeros that are left out of a picture, just before its pixel `at`. The pixel before is a zero too.
+data Gap { at: u32, zeros: u32 }
+
+// A picture's pixels, without their long stretches of zeros. `pixels` goes on past `size`, so that
+// the last window is whole.
+pub type Squeezed { pixels: List<u8>, size: Size, gaps: List<Gap> }
+
+const chunk = 64
+
+inline fn nonzeros_at(pixels: [u8], at: Size) -> u64 {
+  require at + chunk <= pixels.size
+
+  var found = u64(0)
+  for k in 0..chunk {
+    found |= if pixels[at + k] != 0 { u64(1) << k } else { 0 }
+  }
+
+  found
+}
+
+// Takes a picture, and leaves zeros in its place for the next one.
+pub simd fn Squeezed.lift(edit picture: [u8]) -> Squeezed {
+  require not picture.is_empty()
+
+  simd512.enable()
+  var pixels = List<u8>(), gaps = List<Gap>(), at: Size = 0, trailing = 0
+  while at + chunk <= picture.size {
+    var found = nonzeros_at(picture, at)
+    if found != 0 {
+      pixels.extend(picture[at..at + chunk])
+      for k in 0..chunk { picture[at + k] = 0 }
+      trailing = found.leading_zeros()
+      at += chunk
+      continue
+    }
+
+    start = at - trailing
+    while found == 0 and at + 2 * chunk <= picture.size {
+      at += chunk
+      found = nonzeros_at(picture, at)
+    }
+
+    at += found.trailing_zeros()
+    pixels.truncate(pixels.size - trailing)
+    pixels.push(0)
+    gaps.push(Gap { at: u32(pixels.size), zeros: u32(at - start - 1) })
+  }
+
+  pixels.extend(picture[at..])
+  picture[at..].fill(0)
+  size = pixels.size
+  pixels.grow_by(window, 0)
+  Squeezed { pixels, size, gaps }
+}
+
+// A string is known by its prefix's code and its last pixel. The table has a row with a place for
+// each prefix for strings that end in a zero, and another for those that end in two of the same
+// pixel. The rest, which are few, share the last eight rows, and go in `spill` if their place is
+// taken. The rows between are never touched, and let any 16 bits be a place.
+const table_size = 1 << 16
+const repeats_row = code_limit
+const shared_rows = table_size / 2
+const spill_bits = 13
+
+// An entry is a string's code xor the tag of its last pixel. A single pixel is its own code, and
+// has no entry, so an empty entry can stand for it. So whether or not a lookup finds a string, the
+// entry that it reads is the string to go on from.
+inline fn tag_of(pixel: u32) -> u32 { (pixel <<% 24) | pixel }
+
+// Picks one of the shared rows for a pixel, and a shuffle of its places.
+inline fn scatter(pixel: u32) -> u32 { (pixel *% (157 * 16)) % shared_rows }
+
+// Returns what to xor an entry with to make a key, whose low 16 bits are a place in the table.
+// A pixel that shuffles its row is noted above those, for `prefix_of`.
+inline fn probe_of(previous: u32, pixel: u32) -> u32 {
+  shared = shared_rows | scatter(pixel) | (pixel <<% 16)
+  unless_zero = if pixel == previous { repeats_row } else { shared }
+  (if pixel == 0 { 0 } else { unless_zero }) ^ previous
+}
+
+inline fn prefix_of(key: u32) -> u32 { (key ^ scatter((key >> 16) & 255)) % code_limit }
+
+// It's past the limit only until the dictionary is flushed.
+type NextCode = Int where first_code <= it <= code_limit + 1
+
+// The strings that one picture has had since its last clear code.
+type Dictionary {
+  table: [u32; table_size] = [0; table_size],
+  spill: [u32; 1 << spill_bits] = [0; 1 << spill_bits],  // a prefix, a pixel and then a code
+  // The key of each code's string. The prefixes in these are the codes to write.
+  keys: [u32; code_limit + 2 * window] = [0; code_limit + 2 * window],
+  zero_codes: [u16; code_limit] = [0; code_limit],  // for the strings of zeros, by their length
+  most_zeros: Int = 1,
+  next_code: NextCode = first_code,
+  string: u32 = 0,  // the entry for the pixels that no code has been written for
+  probes: [u32; window] = [0; window],
+  tags: [u32; window] = [0; window],
+}
+
+// Gets ready for the pixels of a window, which come after the one before them.
+simd fn Dictionary.look_at(edit self, pixels: [u8]) {
+  require pixels.size == window + 1
+
+  simd512.enable()
+  for at in 0..window {
+    (previous, pixel) = (u32(pixels[at]), u32(pixels[at + 1]))
+    @probes[at] = probe_of(previous, pixel)
+    @tags[at] = tag_of(pixel)
+  }
+}
+
+// Takes the window's pixel `at`. `string` and `next_code` stand in for the fields, so that they can
+// be in registers. Returns the code of the string that ends there, or more than any code if the
+// dictionary is full or the place has another pixel's string.
+inline fn Dictionary.step(edit self, at: Int, edit string: u32, edit next_code: Int) -> u32 {
+  key = string ^ @probes[at]
+  @keys[next_code] = key
+  place = Int(key % table_size)
+  string = @table[place]
+  tag = @tags[at]
+  fresh = tag ^ u32.wrap(next_code)
+  kept = if string == 0 { fresh } else { string }
+  @table[place] = kept
+  next_code += Int(string == 0)
+  kept ^ tag
+}
+
+// Takes n dictionaries through their windows from `start`, and returns how far they got. That's
+// `end`, unless one of them needs `mend`, which this also says.
+inline fn advance<n>(edit all: [Dictionary], start: Int, end: Int) -> (Int, Bool) {
+  require all.size == n, 1 <= n <= together, 0 <= start < end <= window
+
+  var a = all[0].string, b = all[1 % n].string, c = all[2 % n].string, d = all[3 % n].string
+  var next_a: Int = all[0].next_code, next_b: Int = all[1 % n].next_code
+  var next_c: Int = all[2 % n].next_code, next_d: Int = all[3 % n].next_code
+  var at = start, is_amiss = false
+  loop {
+    invariant 0 <= at < end
+    invariant 0 <= next_a <= code_limit + 1 + at and 0 <= next_b <= code_limit + 1 + at
+    invariant 0 <= next_c <= code_limit + 1 + at and 0 <= next_d <= code_limit + 1 + at
+
+    var codes = all[0].step(at, edit a, edit next_a)
+    if n > 1 { codes |= all[1].step(at, edit b, edit next_b) }
+    if n > 2 { codes |= all[2].step(at, edit c, edit next_c) }
+    if n > 3 { codes |= all[3].step(at, edit d, edit next_d) }
+    at += 1
+    if codes >= code_limit {
+      is_amiss = true
+      break
+    }
+
+    if at == end { break }
+  }
+
+  (all[0].string, all[0].next_code) = (a, next_a)
+  if n > 1 { (all[1].string, all[1].next_code) = (b, next_b) }
+  if n > 2 { (all[2].string, all[2].next_code) = (c, next_c) }
+  if n > 3 { (all[3].string, all[3].next_code) = (d, next_d) }
+  (at, is_amiss)
+}
+
+// Packs codes lowest bit first.
+type Codes { bytes: List<u8> = [], pending: u64 = 0, pending_bits: Int = 0 }
+
+fn Codes.put(edit self, code: u32, width: Int) {
+  @pending |= u64(code) << @pending_bits
+  @pending_bits += width
+  while @pending_bits >= 8 {
+    @bytes.push(u8.wrap(@pending))
+    @pending >>= 8
+    @pending_bits -= 8
+  }
+}
+
+// Puts the prefix of each key. Eight codes fill whole bytes, so the same few bits are left over.
+inline fn Codes.put_prefixes(edit self, keys: [u32], width: Int) {
+  require 9 <= width <= 12
+
+  (eights, start, over) = (keys.size / 8, @bytes.size, @pending_bits % 8)
+  @bytes.grow_by(eights * width + 8, 0)
+  edit out = @bytes[start..]
+  var pending = @pending
+  for eight in 0..eights {
+    some_keys = keys[eight * 8..eight * 8 + 8]
+    var codes = [u32(0); 8]
+    for k in 0..8 { codes[k] = prefix_of(some_keys[k]) }
+    var low = u64(0), high = u64(0)
+    for k in 0..4 {
+      low |= u64(codes[k]) <<% (k * width)
+      high |= u64(codes[4 + k]) <<% (k * width)
+    }
+
+    first = pending | (low <<% over)
+    second = first >> 32 | (high <<% (over + 4 * width - 32))
+    out.store_le32(eight * width, u32.wrap(first))
+    out.store_le64(eight * width + 4, second)
+    pending = high >> (4 * width - over)
+  }
+
+  @bytes.truncate(start + eights * width)
+  @pending = pending
+  for key in keys[eights * 8..] { @put(prefix_of(key), width) }
+}
+
+// A code is just wide enough for the highest that's been given out, which is below `next_code`.
+fn width_before(next_code: Int) -> Int { min((next_code - 1).bit_width(), 12) }
+
+// Puts the codes that were found as those below `end` were given out.
+simd fn Codes.put_all(edit self, keys: [u32], end: Int) {
+  @put_prefixes(keys[first_code..min(end, 513)], 9)
+  if end > 513 { @put_prefixes(keys[513..min(end, 1025)], 10) }
+  if end > 1025 { @put_prefixes(keys[1025..min(end, 2049)], 11) }
+  if end > 2049 { @put_prefixes(keys[2049..end], 12) }
+}
+
+// Writes the dictionary's codes, and then a clear code.
+fn Dictionary.flush(edit self, edit codes: Codes) {
+  codes.put_all(@keys, @next_code)
+  codes.put(clear_code, 12)
+  @clear()
+}
+
+fn Dictionary.clear(edit self) {
+  @table[..2 * code_limit].fill(0)
+  @table[shared_rows..].fill(0)
+  @spill.fill(0)
+  (@most_zeros, @next_code, @string) = (1, first_code, 0)
+}
+
+// Whether the step for the window's pixel `at` went on from another pixel's string.
+inline fn Dictionary.has_strayed(self, at: Int) -> Bool {
+  (@string != 0) & ((@string ^ @tags[at]) >= code_limit)
+}
+
+inline fn Dictionary.is_amiss(self, at: Int) -> Bool {
+  @has_strayed(at) | (@next_code > code_limit)
+}
+
+fn Dictionary.mend(edit self, at: Int, edit codes: Codes) {
+  if @has_strayed(at) { @look_in_spill(@tags[at] % 256) }
+  if @next_code > code_limit { @flush(edit codes) }
+}
+
+fn Dictionary.look_in_spill(edit self, pixel: u32) {
+  name = prefix_of(@keys[@next_code]) << 8 | pixel
+  var at = (name *% 0x9e37_79b1) >> (32 - spill_bits)
+  while @spill[at] != 0 and @spill[at] >> 12 != name { at = (at + 1) % (1 << spill_bits) }
+  if @spill[at] != 0 {
+    @string = (@spill[at] % code_limit) ^ tag_of(pixel)
+    return
+  }
+
+  if @next_code < code_limit { @spill[at] = name << 12 | u32(@next_code) }
+  @next_code += 1
+  @string = 0
+}
+
+// Takes more zeros after a zero. Its tag and its probe are 0, so here a string's code is also its
+// entry, and the key of the string that's one longer.
+fn Dictionary.cross(edit self, zeros: Int, edit codes: Codes) {
+  var left = zeros, string = @string
+  while string != 0 {
+    if left == 0 {
+      @string = string
+      return
+    }
+
+    longer = @table[string]
+    if longer == 0 { @add_zero_after(string, edit codes) }
+    (string, left) = (longer, left - 1)
+  }
+
+  // `advance` may have added strings of zeros too.
+  while @table[@zero_codes[@most_zeros]] != 0 {
+    @zero_codes[@most_zeros + 1] = u16(@table[@zero_codes[@most_zeros]])
+    @most_zeros += 1
+  }
+
+  while left >= @most_zeros {
+    left -= @most_zeros
+    longest = @zero_codes[@most_zeros]
+    @most_zeros += 1
+    @zero_codes[@most_zeros] = u16(@next_code)
+    @add_zero_after(longest, edit codes)
+  }
+
+  @string = @zero_codes[left + 1]
+}
+
+inline fn Dictionary.add_zero_after(edit self, code: u32, edit codes: Codes) {
+  @keys[@next_code] = code
+  @table[code] = u32(@next_code)
+  @next_code += 1
+  if @next_code > code_limit { @flush(edit codes) }
+}
+
+// How far a picture has got. Its first pixel needs no lookup, so a step is for each of the others.
+type Progress { codes: Codes = Codes {}, gaps_crossed: Size = 0, next_stop: Int = 0 }
+
+// Crosses any gaps that come after this many steps.
+inline fn Progress.arrive(edit self, steps: Int, picture: Squeezed, edit dictionary: Dictionary) {
+  while picture.gaps.get(@gaps_crossed) is some(gap) {
+    @next_stop = Int(gap.at) - 1
+    if @next_stop > steps { return }
+    dictionary.cross(gap.zeros, edit @codes)
+    @gaps_crossed += 1
+  }
+
+  @next_stop = picture.size - 1
+}
+
+// Tests them all first, since a branch for each would often be guessed wrong.
+inline fn those<n>(test: fn(Int) -> Bool) -> Bits {
+  var found = u64(0)
+  for k in 0..n { found |= u64(test(k)) << k }
+  bits.of(found)
+}
+
+// Takes the first n pictures on from `start` steps, until the last of those ends.
+fn run<n>(
+  pictures: [Squeezed],
+  edit dictionaries: [Dictionary],
+  edit progress: [Progress],
+  start: Int,
+) {
+  require pictures.size == n, dictionaries.size == n, progress.size == n
+
+  end = pictures[n - 1].size - 1
+  for base in start..end by window {
+    for k in 0..n {
+      dictionaries[k].look_at(pictures[k].pixels[base..base + window + 1])
+    }
+
+    var at = 0
+    while at < window and base + at < end {
+      var stop = window
+      for k in 0..n { stop = min(stop, progress[k].next_stop - base) }
+      (reached, is_amiss) = advance<n>(edit dictionaries, at, stop)
+      at = reached
+      if is_amiss {
+        for k in those<n>(k => dictionaries[k].is_amiss(at - 1)) {
+          dictionaries[k].mend(at - 1, edit progress[k].codes)
+        }
+      }
+
+      for k in those<n>(k => progress[k].next_stop == base + at) {
+        progress[k].arrive(base + at, pictures[k], edit dictionaries[k])
+      }
+    }
+  }
+}
+
+// Returns the codes of each picture. It's quickest for `together` of about one size.
+pub fn compress(take pictures: List<Squeezed>) -> List<List<u8>> {
+  require pictures.size <= together
+
+  // The longest come first, so that those which haven't ended are always together.
+  order = List.filled_by(pictures.size, k => k).sorted_by(k => -pictures[k].size)
+  pictures.sort_by(picture => -picture.size)
+  var dictionaries = List.filled(pictures.size, Dictionary {})
+  var progress = List.filled(pictures.size, Progress {})
+  for k, picture in pictures {
+    progress[k].codes.put(clear_code, width_before(first_code))
+    progress[k].arrive(0, picture, edit dictionaries[k])
+  }
+
+  var results = List.filled(pictures.size, List<u8>()), steps = 0
+  for last, picture in reverse pictures {
+    match last + 1 {
+      1 => run<1>(pictures[..1], edit dictionaries[..1], edit progress[..1], steps)
+      2 => run<2>(pictures[..2], edit dictionaries[..2], edit progress[..2], steps)
+      3 => run<3>(pictures[..3], edit dictionaries[..3], edit progress[..3], steps)
+      else => run<4>(pictures, edit dictionaries, edit progress, steps)
+    }
+
+    steps = picture.size - 1
+    var codes = replace(edit progress[last].codes, Codes {})
+    dictionaries[last].finish(picture.pixels[steps], edit codes)
+    results[order[last]] = take codes.bytes
+  }
+
+  results
+}
+
+fn Dictionary.finish(self, last_pixel: u8, edit codes: Codes) {
+  codes.put_all(@keys, @next_code)
+  codes.put((@string ^ u32(last_pixel)) % code_limit, width_before(@next_code))
+
+  // A reader gives out a code for the last string too, before it reads the end.
+  codes.put(end_code, width_before(@next_code + 1))
+  if codes.pending_bits > 0 { codes.bytes.push(u8(codes.pending)) }
+}
