@@ -1,26 +1,27 @@
 // Draws a hall from above, with a dot for each seat.
-import parallel
 import splitmix
+import ./bands { lanes }
 import ./gif { Extent }
 import ./lzw { Squeezed }
 import ./hall { Hall }
-import ./rehearsal { Outcome, frame_ms }
+import ./rehearsal { Outcome }
 import ./survey { Survey }
 
 const background = 0x000000
-const unlit_seat = 0x181820
+pub const unlit_seat = 0x181820
 const out_of_reach = 0x2060ff
 const wrong_group = 0xff40ff
 const untaught = 0xffffff
 
 // A palette's first color is the background.
-const unlit_index = 1
-const first_free_index = 2
+pub const unlit_index = 1
+pub const first_free_index = 2
 
 pub type Canvas {
   pub readonly extent: Extent,
-  corners: List<u32>,  // for each seat, the pixel at the top left of its dot
-  dot: List<u32>,      // a dot's pixels, counted from that corner
+  // For each seat, the pixel at the top left of its dot. Spare ones fill up the last block.
+  pub readonly corners: List<u32>,
+  pub readonly dot: List<u32>,  // a dot's pixels, counted from that corner
 }
 
 // The picture grows with the crowd, so that seats stay a few pixels apart.
@@ -34,11 +35,12 @@ pub fn Canvas.new(venue: Hall) -> Canvas {
   width = pixels(area.width() * scale) + side + 2 * border
   height = pixels(area.height() * scale) + side + 2 * border
 
-  corners = venue.seats.map(seat => {
+  var corners = venue.seats.map(seat => {
     (x, y) = (pixels((seat.x - area.left) * scale), pixels((area.top - seat.y) * scale))
     u32((border + y) * width + border + x)
   })
 
+  corners.grow_to(corners.size.round_up(lanes), corners[0])
   var dot = List<u32>()
   for y in 0..side {
     for x in 0..side {
@@ -55,37 +57,48 @@ fn pixels(length: F64) -> Int { length.round().to_int() else panic("a hall is fi
 data Image { palette: gif.Palette, pixels: List<u8> }
 data Dot { seat: u32, color: u32 }
 
-// Later dots cover earlier ones. Colors are as fine as a palette has room for.
-fn Canvas.draw(self, dots: [Dot]) -> Image {
-  for levels in [32, 20, 13, 9, 7, 6] {
-    palette = Palette.of(dots, levels) else continue
-    var drawn = List.filled(Int(@extent.width) * @extent.height, u8(0))
-    for each in dots {
-      (corner, index) = (@corners[each.seat], palette.index_of(each.color))
-      for offset in @dot { drawn[corner + offset] = index }
-    }
+pub fn Canvas.blank_picture(self) -> List<u8> {
+  List.filled(Int(@extent.width) * @extent.height, u8(0))
+}
 
-    return Image { palette: palette.colors, pixels: drawn }
+// Later dots cover earlier ones.
+fn Canvas.draw(self, dots: [Dot]) -> Image {
+  palette = Palette.finest(dots.map(each => Swatch { color: each.color, count: 1 }))
+  var drawn = @blank_picture()
+  for each in dots {
+    (corner, index) = (@corners[each.seat], palette.index_of(each.color))
+    for offset in @dot { drawn[corner + offset] = index }
   }
+
+  Image { palette: palette.colors, pixels: drawn }
+}
+
+// A color, and how many dots have it.
+pub data Swatch { color: u32, count: u32 }
+
+// Cuts each of red, green and blue into levels, and has a color for each of those boxes that's in
+// use. That color is the mean of the box's dots.
+pub type Palette { levels: Int, indexes: List<u8>, pub readonly colors: gif.Palette }
+
+pub fn bare_palette() -> gif.Palette {
+  var colors = [u32(background); 256]
+  colors[unlit_index] = unlit_seat
+  colors
+}
+
+// Colors are as fine as there's room for.
+pub fn Palette.finest(swatches: [Swatch]) -> Palette {
+  for levels in [32, 20, 13, 9, 7, 6] { return Palette.of(swatches, levels) else continue }
 
   panic("six levels a channel make only 216 colors")
 }
 
-// Cuts each of red, green and blue into levels, and has a color for each of those boxes that's in
-// use. That color is the mean of the box's dots.
-data Palette { levels: Int, indexes: List<u8>, colors: [u32; 256] }
-
 // Returns none if too many boxes are in use.
-fn Palette.of(dots: [Dot], levels: Int) -> Palette? {
-  var palette = Palette {
-    levels,
-    indexes: List.filled(levels.pow(3), 0),
-    colors: [background; 256],
-  }
+fn Palette.of(swatches: [Swatch], levels: Int) -> Palette? {
+  var palette = Palette { levels, indexes: List.filled(levels.pow(3), 0), colors: bare_palette() }
 
   var used = first_free_index, counts = [0; 256], sums = [[0; 3]; 256]
-  palette.colors[unlit_index] = unlit_seat
-  for each in dots {
+  for each in swatches {
     if each.color == unlit_seat { continue }
     edit index = palette.indexes[box_of(each.color, levels)]
     if index == 0 {
@@ -93,8 +106,10 @@ fn Palette.of(dots: [Dot], levels: Int) -> Palette? {
       used += 1
     }
 
-    counts[index] += 1
-    for channel in 0..3 { sums[index][channel] += (each.color >> (8 * channel)) & 255 }
+    counts[index] += each.count
+    for channel in 0..3 {
+      sums[index][channel] += Int((each.color >> (8 * channel)) & 255) * each.count
+    }
   }
 
   for index in first_free_index..used {
@@ -106,7 +121,7 @@ fn Palette.of(dots: [Dot], levels: Int) -> Palette? {
   palette
 }
 
-fn Palette.index_of(self, color: u32) -> u8 {
+pub fn Palette.index_of(self, color: u32) -> u8 {
   if color == unlit_seat { unlit_index } else { @indexes[box_of(color, @levels)] }
 }
 
@@ -165,46 +180,4 @@ fn heat(error: F64) -> u32 {
   if error < 0.05 { return 0x389038 }
   if error < 0.1 { return 0xe8e030 }
   if error < 0.25 { 0xff9020 } else { 0xff2020 }
-}
-
-// Returns the GIF frames for some lists of seats' colors. `before` is the list that came before
-// them, if any did. Only the seats that have changed are drawn, which makes the file much smaller.
-pub fn Canvas.film(self, before: [u32]?, frames: [List<u32>]) -> List<List<u8>> {
-  parallel.filled_by(frames.size.ceil_div(lzw.together), batch => {
-    first = batch * lzw.together
-    var palettes = List<gif.Palette>(), pictures = List<Squeezed>(), bytes = List<u8>()
-    for index in first..min(first + lzw.together, frames.size) {
-      previous: [u32]? = if index == 0 { before } else { frames[index - 1] }
-      var image = @draw(changes(previous, frames[index]))
-      palettes.push(image.palette)
-      pictures.push(Squeezed.lift(edit image.pixels))
-    }
-
-    for index, codes in lzw.compress(pictures) {
-      is_overlay = first + index > 0 or before is not none
-      gif.add_frame(edit bytes, @extent, palettes[index], codes, frame_ms / 10, is_overlay)
-    }
-
-    bytes
-  })
-}
-
-fn changes(previous: [u32]?, colors: [u32]) -> List<Dot> {
-  var dots = List<Dot>()
-  for seat, color in colors {
-    if previous is some(before) and (before[seat] ^ color) & 0xf8f8f8 == 0 { continue }
-    dots.push(Dot { seat: u32(seat), color: lit_seat(color) })
-  }
-
-  dots
-}
-
-// A band's light never makes its seat darker than an unlit one.
-fn lit_seat(color: u32) -> u32 {
-  var seen = u32(0)
-  for channel in [u32(0xf80000), 0x00f800, 0x0000f8] {
-    seen |= max(color & channel, unlit_seat & channel)
-  }
-
-  seen
 }

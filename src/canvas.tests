@@ -24,7 +24,7 @@ test "y runs up the picture, and x to the right" {
   seats: List<Seat> = [Seat { name: "a", x: 0.0, y: 0.0 }, Seat { name: "b", x: 4.0, y: 1.0 }]
   view = Canvas(Hall { seats, transmitters: [] })
   expect view.extent == Extent { width: 520, height: 160 }
-  expect view.corners == [128 * 520 + 8, 8 * 520 + 488]
+  expect view.corners[..2] == [128 * 520 + 8, 8 * 520 + 488]
 }
 
 test "a few colors are kept, and too many for a palette are all kept roughly" {
@@ -42,11 +42,6 @@ test "a few colors are kept, and too many for a palette are all kept roughly" {
   }
 }
 
-test "a frame draws the seats that changed, and the first draws them all" {
-  expect changes(none, [0, 0xff0000]) == dots_of([unlit_seat, 0xf81820])
-  expect changes([0xff0000, 0x808080], [0, 0x818283]) == dots_of([unlit_seat])
-}
-
 test "the map of errors shows why a band is wrong, or else by how much" {
   good = Outcome { group: 1, learned: 1, missed_cues: 0, error: 0.0 }
   expect error_color(Outcome { ..good, learned: 2 }) == wrong_group
@@ -59,12 +54,11 @@ test "the map of errors shows why a band is wrong, or else by how much" {
 }
 
 test "any colors fit in a palette, and none of them is taken for the background" {
-  dots = dots_of(
-    List.filled_by(
-      4096,
-      rgb => u32(rgb / 256 * 0x110000 + rgb / 16 % 16 * 0x1100 + rgb % 16 * 0x11),
-    )
-  )
-  palette = Palette.of(dots, 6) else panic("they fit")
-  expect Palette.of(dots, 7) is none and dots.all(each => palette.index_of(each.color) >= 2)
+  swatches = List.filled_by(4096, rgb => Swatch {
+    color: u32(rgb / 256 * 0x110000 + rgb / 16 % 16 * 0x1100 + rgb % 16 * 0x11),
+    count: 1,
+  })
+
+  palette = Palette.of(swatches, 6) else panic("they fit")
+  expect Palette.of(swatches, 7) is none and swatches.all(each => palette.index_of(each.color) >= 2)
 }

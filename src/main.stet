@@ -1,11 +1,14 @@
 // The command line and the files. No other module reads or writes anything.
 import cli
+import cores
+import file_changes { Writer }
 import io
 import system
 import ./air
 import ./canvas { Canvas }
 import ./compiler { Link, Production }
 import ./crowd { Faults }
+import ./film { Film }
 import ./gif
 import ./hall { Hall }
 import ./rehearsal { Rehearsal }
@@ -65,17 +68,17 @@ data Refusal { message: Text }
 // The folder for the results, and the files that they mustn't replace.
 data Output { folder: Path, inputs: List<Path> }
 
-fn Output.save_with(self, name: Str, fill: fn(fn([u8]) fails io.Error) fails io.Error | Refusal) {
+fn Output.save_by(self, name: Str, fill: fn(edit Writer) fails io.Error | Refusal) {
   path: Path = "{@folder}/{name}"
   if @inputs.any(input => io.is_same_file(input, path)) {
     fail Refusal { message: "{path}: a result would replace this input" }
   }
 
   io.make_folders(@folder, durable: false)
-  io.save_with(path, durable: false, fill)
+  file_changes.save_by_writer(path, durable: false, fill)
 }
 
-fn Output.save(self, name: Str, bytes: [u8]) { @save_with(name, add => add(bytes)) }
+fn Output.save(self, name: Str, bytes: [u8]) { @save_by(name, (edit file) => file.add(bytes)) }
 
 fn read_hall(seats_file: Path, transmitters_file: Path) -> Hall {
   (seats_text, transmitters_text) = (io.read_text(seats_file), io.read_text(transmitters_file))
@@ -116,45 +119,58 @@ fn report_production(production: Production, output: Output) {
   io.write_stdout(reports.broadcast_summary(broadcast, cues.size))
 }
 
-// Frames are drawn this many at a time, on all the cores, so a long show needs no more memory.
-const frames_per_batch = 16
+data FilmFiles { show: Writer, raw: Writer? }
 
+// One core at a time plays the next reel, then draws it while the others play and draw theirs, and
+// writes it in its turn. So a long show needs no more memory. Returns the finished rehearsal.
 fn save_film(
-  edit run_through: Rehearsal,
+  take run_through: Rehearsal,
+  production: Production,
   view: Canvas,
-  output: Output,
-  each_frame: fn([u32]) fails io.Error,
-) {
-  output.save_with("show.gif", add => {
-    add(gif.opening(view.extent))
-    var before: List<u32>? = none
-    loop {
-      var batch = List<List<u32>>()
-      while batch.size < frames_per_batch and run_through.next_frame() is some(colors) {
-        each_frame(colors)
-        batch.push(colors)
-      }
+  edit show_file: Writer,
+  edit raw_file: Writer?,
+) -> Rehearsal {
+  (movie, is_raw) = (Film(view), raw_file is not none)
+  show_file.add(gif.opening(view.extent))
+  (files, finished) = cores.fold_stream(
+    run_through,
+    (edit playing) => playing.next_reel(production, is_exact: is_raw),
+    :in_order,
+    FilmFiles { show: show_file.take(), raw: raw_file.take() },
+    (take reel) => (movie.frames(reel), take reel.exact),
+    (edit open, take drawn) => {
+      if edit open.raw is some(raw) { raw.add(drawn.1) }
+      open.show.add(drawn.0)
+    },
+  )
 
-      for frame in view.film(before, batch) { add(frame) }
-      before = batch.pop() else break
-    }
-
-    add(gif.closing)
-  })
+  show_file = take files.show
+  raw_file = take files.raw
+  show_file.add(gif.closing)
+  finished
 }
 
 fn play(production: Production, options: Playing, output: Output) {
   faults = Faults { miss: options.miss, drift: options.drift, seed: options.seed }
   view = Canvas(production.venue)
-  var run_through = Rehearsal(production, faults)
+  var finished: Rehearsal? = none
   if options.raw {
-    output.save_with("frames.rgb", add => {
-      save_film(edit run_through, view, output, colors => add(reports.raw_frame(colors)))
+    output.save_by("frames.rgb", (edit raw_file) => {
+      var lent: Writer? = raw_file.take()
+      output.save_by("show.gif", (edit file) => {
+        finished = save_film(Rehearsal(production, faults), production, view, edit file, edit lent)
+      })
+
+      raw_file = lent.take() else panic("it's given back")
     })
   } else {
-    save_film(edit run_through, view, output, _ => {})
+    var no_file: Writer? = none
+    output.save_by("show.gif", (edit file) => {
+      finished = save_film(Rehearsal(production, faults), production, view, edit file, edit no_file)
+    })
   }
 
+  run_through = finished else panic("the film was saved")
   outcomes = run_through.outcomes()
   output.save("errors.csv", reports.errors_table(production.venue, outcomes))
   output.save("errors.gif", view.errors_map(outcomes))

@@ -1,6 +1,6 @@
 // Plays a broadcast to a crowd a frame at a time, and compares each band with what the show asked
 // of its seat. The crowd gets nothing but the broadcast's bytes, and the plan never sees those.
-import ./bands { Time }
+import ./bands { Time, lanes }
 import ./compiler { Production }
 import ./crowd { Crowd, Faults, Reach }
 import ./packet { Envelope }
@@ -25,11 +25,30 @@ pub fn Outcome.verdict(self) -> Verdict {
   if @learned == @group { :in_place } else { :wrong_group }
 }
 
+// A color as the film has it, with five bits each for red, green and blue.
+pub const shade_count = 1 << 15
+pub type Shade = u16 where it < shade_count
+
+pub inline fn shade_of(red: u16, green: u16, blue: u16) -> Shade {
+  (((red & 0xf8) <<% 7) | ((green & 0xf8) <<% 2) | (blue >> 3)) % shade_count
+}
+
+// A block of bands in one frame, and those of them whose shades differ from the frame before's.
+pub data Patch { block: Size, changed: u64, shades: [Shade; lanes] }
+
+// Some frames in a row. Each has a patch for each block that has changed.
+pub data Reel {
+  first: Size,  // how many frames came before
+  frames: List<List<Patch>>,
+  exact: List<u8>,  // if they were asked for, each seat's red, green and blue, frame after frame
+}
+
+const frames_per_reel = 8
+
 // A cue that has started, and is over at `end`.
 data Playing { envelope: Envelope, parts: List<Part>, end: Int }
 
 pub type Rehearsal {
-  production: read Production,
   audience: Crowd,
   reaches: List<Reach>,  // for each transmitter
   whole_reach: Reach,
@@ -40,6 +59,7 @@ pub type Rehearsal {
 
   // These have an item for each seat.
   group_of: List<u16>,
+  shades: List<u16>,
   missed_cues: List<Int>,
   wrong_light: List<u64>,
   all_light: List<u64>,
@@ -69,37 +89,59 @@ pub fn Rehearsal.new(production: Production, faults: Faults) -> Rehearsal {
   }
 
   Rehearsal {
-    production,
     audience: Crowd(size, faults),
     reaches,
     whole_reach,
     arrivals,
     group_of,
+    shades: List.filled(size, shade_count),
     missed_cues: List.filled(size, 0),
     wrong_light: List.filled(size, 0),
     all_light: List.filled(size, 0),
   }
 }
 
+pub fn Rehearsal.next_reel(edit self, production: Production, is_exact: Bool) -> Reel? {
+  var reel = Reel { first: @frames_played, frames: [], exact: [] }
+  while reel.frames.size < frames_per_reel and @next_frame(production) is some(colors) {
+    var patches = List<Patch>()
+    for block in 0..colors.size.ceil_div(lanes) {
+      var patch = Patch { block, changed: 0, shades: [0; lanes] }
+      for lane, color in colors.chunk_up_to(block, lanes) {
+        shade = shade_of(u16(color >> 16), u16((color >> 8) & 255), u16(color & 255))
+        patch.shades[lane] = shade
+        patch.changed |= u64(replace(edit @shades[block * lanes + lane], shade) != shade) << lane
+        if is_exact { reel.exact.extend(color.be_bytes()[1..]) }
+      }
+
+      if patch.changed != 0 { patches.push(patch) }
+    }
+
+    reel.frames.push(patches)
+  }
+
+  if reel.frames.is_empty() { none } else { reel }
+}
+
 // Returns each seat's color as 0xRRGGBB. The first frame is at the show's start, and the last is
 // the first that's at or after its end.
-pub fn Rehearsal.next_frame(edit self) -> List<u32>? {
-  if @frames_played > @production.broadcast.length.ceil_div(frame_ms) { return none }
+pub fn Rehearsal.next_frame(edit self, production: Production) -> List<u32>? {
+  if @frames_played > production.broadcast.length.ceil_div(frame_ms) { return none }
   now = @frames_played * frame_ms
   @frames_played += 1
-  while @production.cues.get(@cues_started) is some(cue) and cue.at <= now { @start_cue() }
+  while production.cues.get(@cues_started) is some(cue) and cue.at <= now { @start_cue(production) }
   @playing.retain(each => each.end > now)
-  @deliver_until(now)
+  @deliver_until(production, now)
 
-  shown = @audience.shine(Time(@production.broadcast.show_start + now))
-  by_group = @planned_colors(now)
+  shown = @audience.shine(Time(production.broadcast.show_start + now))
+  by_group = @planned_colors(production, now)
   planned = @group_of.map(group => by_group[group])
   compare(shown, planned, edit @wrong_light, edit @all_light)
   shown
 }
 
-fn Rehearsal.deliver_until(edit self, now: Int) {
-  broadcast = @production.broadcast
+fn Rehearsal.deliver_until(edit self, production: Production, now: Int) {
+  broadcast = production.broadcast
   while @arrivals.first() is some(index) {
     each = broadcast.timetable.sent[index]
     if each.end > broadcast.show_start + now { break }
@@ -110,15 +152,15 @@ fn Rehearsal.deliver_until(edit self, now: Int) {
 }
 
 // All of a cue's packets have arrived by its start, so a band that lacks it then has missed it.
-fn Rehearsal.start_cue(edit self) {
-  (cue, number) = (@production.cues[@cues_started], compiler.cue_number(@cues_started))
+fn Rehearsal.start_cue(edit self, production: Production) {
+  (cue, number) = (production.cues[@cues_started], compiler.cue_number(@cues_started))
   @cues_started += 1
-  @deliver_until(cue.at)
-  parts = cue.parts(@production.found)
+  @deliver_until(production, cue.at)
+  parts = cue.parts(production.found)
   var end = cue.at
   for part in parts {
     end = max(end, part.start + cue.envelope.ms())
-    for seat in @production.found.groups[part.group].seats {
+    for seat in production.found.groups[part.group].seats {
       if not @audience.holds(seat, number) { @missed_cues[seat] += 1 }
     }
   }
@@ -127,7 +169,7 @@ fn Rehearsal.start_cue(edit self) {
 }
 
 // Returns the color that the show asks for, by group number.
-fn Rehearsal.planned_colors(self, now: Int) -> List<u32> {
+fn Rehearsal.planned_colors(self, production: Production, now: Int) -> List<u32> {
   var colors = List.filled(1 << 16, u32(0))
   for each in @playing {
     Envelope { rise, fall, .. } = each.envelope
@@ -143,7 +185,7 @@ fn Rehearsal.planned_colors(self, now: Int) -> List<u32> {
         255
       }
 
-      edit color = colors[@production.found.groups[part.group].number]
+      edit color = colors[production.found.groups[part.group].number]
       color = brighter(color, part.color, level)
     }
   }

@@ -13,7 +13,7 @@ fn produce(take venue: Hall, source: Str, copies: compiler.Copies) -> Production
 
 fn played(production: Production, faults: Faults) -> (List<List<u32>>, List<Outcome>) {
   var rehearsal = Rehearsal(production, faults), frames = List<List<u32>>()
-  while rehearsal.next_frame() is some(frame) { frames.push(frame) }
+  while rehearsal.next_frame(production) is some(frame) { frames.push(frame) }
   (frames, rehearsal.outcomes())
 }
 
@@ -95,4 +95,14 @@ test "most generated shows are accepted" {
   }
 
   expect accepted >= 35
+}
+
+test "a frame has the seats that changed, and the first has them all" {
+  production = produce(row_hall(3), red_wave.replace("#f00", "#100"), 3)
+  var rehearsal = Rehearsal(production, Faults {})
+  reel = rehearsal.next_reel(production, is_exact: false) else panic("there are seven frames")
+
+  // The reds are 0 0 0, 17 0 0, 8 0 0, 0 10 0, 0 2 12, 0 0 4 and 0 0 0, and a shade has eighths.
+  expect reel.frames.map(patches => patches.map(patch => patch.changed))
+    == [[0b111], [0b001], [0b001], [0b011], [0b110], [0b100], []]
 }

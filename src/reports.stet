@@ -138,10 +138,3 @@ pub fn errors_table(venue: Hall, outcomes: [Outcome]) -> Text {
 
   table.take_text()
 }
-
-// Has a byte each for red, green and blue, for each seat in turn.
-pub fn raw_frame(colors: [u32]) -> List<u8> {
-  var bytes = List<u8>()
-  for color in colors { bytes.extend(color.be_bytes()[1..]) }
-  bytes
-}
