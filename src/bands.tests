@@ -11,3 +11,26 @@ test "a fade's levels are those of whole-number division, for every span" {
     }
   }
 }
+
+test "bands wait as long as the packet format says, for any wave" (command: Command, seed: u16) {
+  var groups = [u16(0); lanes]
+  for lane, edit group in groups { group = seed +% u16(lane) *% 40_503 }
+  expect waits_for(command, groups).map(wait => Int(wait))
+    == groups.map(group => command.wait + command.wave.delay(group))
+}
+
+test "a root is right on each side of every square that a ripple can reach" {
+  for root in 1..=46_703 {
+    expect whole_root(u32(root * root)) == root and whole_root(u32(root * root - 1)) == root - 1
+  }
+}
+
+test "a band is never lit outside its slot's spell" (command: Command, now: Time, is_fast: Bool) {
+  rate = Rate(if is_fast { exact_rate + 104_857 } else { exact_rate - 104_857 })
+  var block = Block.new([rate; lanes])
+  block.receive(:lesson(Lesson { from: 0, to: 0x1234 }), 1, now)
+  block.receive(:command(Command { ..command, address: packet.everyone }), 1, now)
+  (spell, start) = (block.spells[command.slot], block.slots[command.slot].start[0])
+  expect spell.start == now or (((spell.start - 1) * rate) >> 20) < start
+  expect (spell.end * rate) >> 20 >= start + command.envelope.ms()
+}

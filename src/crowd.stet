@@ -1,8 +1,10 @@
 // A hall's bands, with the faults of cheap hardware: clocks that drift, and packets that are
 // missed.
 import splitmix
+import cpu/simd512
 import ./bands { Block, Rate, Time, exact_rate, lanes }
-import ./packet
+import ./bits
+import ./packet { Packet }
 
 pub type Chance = F64 where 0.0 <= it <= 1.0
 pub type Drift = F64 where 0.0 <= it <= 0.1
@@ -13,41 +15,37 @@ pub data Faults {
   seed: u64 = 0,
 }
 
-// The bands that a beam lights, as the lanes of each block that has any.
-pub type Reach { blocks: List<(Size, u64)> = [] }
-
-pub fn Reach.new() -> Reach { Reach {} }
-
-pub fn Reach.add(edit self, band: Size) {
-  (block, bit) = (band / lanes, u64(1) << (band % lanes))
-  if edit @blocks.last() is some(last) and last.0 == block {
-    last.1 |= bit
-  } else {
-    @blocks.push((block, bit))
-  }
+// A whole packet that has just ended. Nothing else gets to a band. One that would hear only some of
+// its bytes counts as hearing none, which is the same thing by packet.cut_packet_is_ignored.
+pub type Arrival {
+  pub readonly message: Packet,
+  now: Time,
+  stream: u64,  // decides who misses it
 }
 
 pub type Crowd {
-  pub readonly size: Size,
   faults: Faults,
-  blocks: List<Block>,
+  least_heard: u64,  // A band misses a packet if its roll is below this.
+  pub readonly blocks: List<Block>,
   packets_sent: Size = 0,
 }
 
 // Each fault has a number of its own, so the results don't depend on the order of the work. Draw 0
 // is for the clocks, and draw n for the nth packet.
-fn Faults.roll(self, draw: Size, band: Size) -> F64 {
-  stream = splitmix.mix(splitmix.mix(@seed) +% u64(draw))
-  F64(splitmix.mix(stream +% u64(band) *% splitmix.increment) >> 11) / F64(1 << 53)
+fn Faults.stream(self, draw: Size) -> u64 { splitmix.mix(splitmix.mix(@seed) +% u64(draw)) }
+
+const roll_limit = 1 << 53
+
+inline fn roll(stream: u64, band: Int) -> u64 {
+  splitmix.mix(stream +% u64.wrap(band) *% splitmix.increment) >> 11
 }
 
 fn Faults.rate(self, band: Size) -> Rate {
   most = (@drift * F64(exact_rate)).to_int() else panic("a drift is at most a tenth")
-  offset = (@roll(0, band) * F64(2 * most + 1)).to_int() else panic("a roll is less than 1")
+  share = F64(roll(@stream(0), band)) / F64(roll_limit)
+  offset = (share * F64(2 * most + 1)).to_int() else panic("a share is less than 1")
   Rate(exact_rate - most + offset)
 }
-
-fn Faults.is_missed(self, draw: Size, band: Size) -> Bool { @roll(draw, band) < @miss }
 
 pub fn Crowd.new(size: Size, faults: Faults) -> Crowd {
   blocks = List.filled_by(size.ceil_div(lanes), block => {
@@ -56,42 +54,80 @@ pub fn Crowd.new(size: Size, faults: Faults) -> Crowd {
     Block.new(rates)
   })
 
-  Crowd { size, faults, blocks }
+  least_heard = (faults.miss * F64(roll_limit)).ceil().to_int() else panic("a chance is at most 1")
+  Crowd { faults, least_heard: u64(least_heard), blocks }
 }
 
-// Sends bytes, which end at `now`, to the bands in reach. A band that would hear only some of them
-// counts as hearing none, which is the same thing by packet.cut_packet_is_ignored.
-pub fn Crowd.send(edit self, bytes: [u8], reach: Reach, now: Time) {
-  claim if packet.decode(bytes) is none { identical(@blocks, old @blocks) }
+// Puts bytes on the air, which end at `now`. Each block then has to be given them, in its own time.
+pub fn Crowd.send(edit self, bytes: [u8], now: Time) -> Arrival? {
+  claim identical(@blocks, old @blocks)
+  claim result?.message == packet.decode(bytes)
 
   @packets_sent += 1
-  message = packet.decode(bytes) else return
-  for (index, lit) in reach.blocks {
-    edit block = @blocks[index]
-    var waiting = block.listeners(message) & lit, heard = u64(0)
-    while waiting != 0 {
-      lane = waiting.trailing_zeros()
-      waiting &= waiting - 1
-      heard |= u64(not @faults.is_missed(@packets_sent, index * lanes + lane)) << lane
-    }
+  Arrival { message: try packet.decode(bytes), now, stream: @faults.stream(@packets_sent) }
+}
 
-    if heard != 0 { block.receive(message, heard, now) }
+// Gives a packet to one block, of whose bands those in `lit` are in its beam.
+pub inline fn Crowd.deliver(edit self, index: Size, arrival: Arrival, lit: u64) {
+  deliver_to(edit @blocks[index], index, arrival, lit, @least_heard)
+}
+
+inline fn deliver_to(edit block: Block, index: Size, arrival: Arrival, lit: u64, least_heard: u64) {
+  waiting = block.listeners(arrival.message) & lit
+  if waiting == 0 { return }
+  heard = hearers(waiting, index * lanes, arrival.stream, least_heard)
+  if heard != 0 { block.receive(arrival.message, heard, arrival.now) }
+}
+
+// Up to this many bands, it's quicker to roll for each than for a whole block.
+const few = 8
+
+simd fn hearers(waiting: u64, first_band: Size, stream: u64, least_heard: u64) -> u64 {
+  simd512.enable()
+  var heard = u64(0)
+  if waiting.count_ones() <= few {
+    for lane in bits.of(waiting) {
+      heard |= u64(roll(stream, first_band + lane) >= least_heard) << lane
+    }
+  } else {
+    for lane in 0..lanes {
+      heard |= if roll(stream, first_band + lane) >= least_heard { u64(1) << lane } else { 0 }
+    }
+  }
+
+  heard & waiting
+}
+
+// Gives packets to all the blocks, on all the cores. Each comes from the beam that's at its place
+// in `beams`. `lit_in` returns, for each beam, the bands that it lights in a block.
+pub fn Crowd.deliver_all(
+  edit self,
+  arrivals: [Arrival],
+  beams: [u32],
+  lit_in: pure fn(Size) -> List<u64>,
+) {
+  least_heard = @least_heard
+  @blocks.parallel_each((index, edit block) => {
+    deliver_each(edit block, index, arrivals, beams, lit_in(index), least_heard)
+  })
+}
+
+simd fn deliver_each(
+  edit block: Block,
+  index: Size,
+  arrivals: [Arrival],
+  beams: [u32],
+  lit: [u64],
+  least_heard: u64,
+) {
+  require beams.size == arrivals.size
+
+  simd512.enable()
+  for at, beam in beams {
+    if lit[beam] != 0 {
+      deliver_to(edit block, index, arrivals[at], lit[beam], least_heard)
+    }
   }
 }
 
 pub fn Crowd.group(self, band: Size) -> u16 { @blocks[band / lanes].group[band % lanes] }
-
-pub fn Crowd.holds(self, band: Size, cue: Int) -> Bool {
-  @blocks[band / lanes].holds(band % lanes, cue)
-}
-
-// Returns the color that each band shows at `now`, as 0xRRGGBB.
-pub fn Crowd.shine(self, now: Time) -> List<u32> {
-  var colors = List.filled(@blocks.size * lanes, u32(0))
-  for index, block in @blocks {
-    block.shine(now, edit colors[index * lanes..(index + 1) * lanes])
-  }
-
-  colors.truncate(@size)
-  colors
-}

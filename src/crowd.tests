@@ -1,60 +1,24 @@
 import sim
 import ./packet { Address, Command, Envelope, Lesson, Packet, Span, Wave }
+import ./plain { PlainBand }
 
-// A plain band, which takes one packet at a time and has no tricks.
-data PlainEffect { cue: Int, color: Int, start: Int, rise: Int, hold: Int, fall: Int }
-data PlainBand { rate: Int, group: Int = 0, slots: Map<Int, PlainEffect> = Map() }
+fn first_bands(count: Int) -> List<Int> { List.filled_by(count, band => band) }
 
-fn PlainBand.clock(self, now: Int) -> Int { now * @rate / 1_048_576 }
-
-fn PlainBand.hear(edit self, bytes: [u8], now: Int) {
-  match packet.decode(bytes) else return {
-    :lesson(lesson) => if @group == lesson.from { @group = lesson.to }
-    :command(command) => {
-      mask = Int(command.address.mask)
-      if @group == 0 or @group & mask != Int(command.address.group) & mask { return }
-      if @slots.get(command.slot) is some(held) and held.cue >= command.cue { return }
-      @slots[command.slot] = PlainEffect {
-        cue: command.cue,
-        color: command.color,
-        start: @clock(now) + command.wait + command.wave.delay(u16(@group)),
-        rise: packet.span_ms(command.envelope.rise),
-        hold: packet.span_ms(command.envelope.hold),
-        fall: packet.span_ms(command.envelope.fall),
-      }
-    }
-  }
+fn Crowd.beam(edit self, bytes: [u8], reach: [Int], now: Time) {
+  arrival = @send(bytes, now) else return
+  var lit = List.filled(@blocks.size, u64(0))
+  for band in reach { lit[band / lanes] |= u64(1) << (band % lanes) }
+  for index in 0..lit.size { @deliver(index, arrival, lit[index]) }
 }
 
-fn PlainEffect.level(self, clock: Int) -> Int {
-  elapsed = clock - @start
-  if elapsed < 0 or elapsed >= @rise + @hold + @fall { return 0 }
-  if elapsed < @rise { return 255 * elapsed / @rise }
-  if elapsed < @rise + @hold { return 255 }
-  255 * (@rise + @hold + @fall - elapsed) / @fall
+// Returns the colors of the first bands, as 0xRRGGBB.
+fn Crowd.shine(self, now: Time, count: Int = 1) -> List<u32> {
+  lights = @blocks.map(block => block.shine(now))
+  List.filled_by(count, band => {
+    (light, lane) = (lights[band / lanes], band % lanes)
+    (u32(light.red[lane]) << 16) | (u32(light.green[lane]) << 8) | u32(light.blue[lane])
+  })
 }
-
-fn PlainBand.color(self, now: Int) -> Int {
-  var color = 0
-  for shift in [8, 4, 0] {
-    var brightest = 0
-    for _, effect in @slots {
-      brightest = max(brightest, (effect.color >> shift) % 16 * effect.level(@clock(now)) / 15)
-    }
-
-    color = color * 256 + brightest
-  }
-
-  color
-}
-
-fn reach_of(numbers: [Int]) -> Reach {
-  var reach = Reach()
-  for band in numbers { reach.add(band) }
-  reach
-}
-
-fn first_bands(count: Int) -> Reach { reach_of(List.filled_by(count, band => band)) }
 
 const flash = Command {
   address: packet.everyone,
@@ -68,12 +32,12 @@ const flash = Command {
 
 fn taught_crowd(size: Int, faults: Faults = Faults {}) -> Crowd {
   var crowd = Crowd(size, faults)
-  crowd.send(packet.encode(:lesson(Lesson { from: 0, to: 1 })), first_bands(size), 0)
+  crowd.beam(packet.encode(:lesson(Lesson { from: 0, to: 1 })), first_bands(size), 0)
   crowd
 }
 
 fn Crowd.order(edit self, command: Command, now: Time) {
-  @send(packet.encode(:command(command)), first_bands(@size), now)
+  @beam(packet.encode(:command(command)), first_bands(@blocks.size * lanes), now)
 }
 
 // There are few groups, cues and waits, so that packets often meet the same band and slot.
@@ -106,20 +70,20 @@ fn any_span() -> Span { Span(Sim.below([1, 40, 241][Sim.below(3)])) }
 test "packed bands act as plain ones that hear scraps of what they miss" (seed: u64, late: Bool) {
   faults = Faults { miss: 0.3, drift: 0.1, seed }
   var crowd = Crowd(70, faults), now = if late { bands.max_time - 10_000 } else { 0 }
-  var plain = List.filled_by(70, band => PlainBand { rate: faults.rate(band) })
+  var models = List.filled_by(70, band => PlainBand { rate: plain.rate_of(faults, band) })
   for draw in 1..=20 {
     bytes = packet.encode(any_packet())
     unlit = Sim.below(5)
     lit = List.filled_by(70, band => band).filter(band => band % 4 != unlit)
-    crowd.send(bytes, reach_of(lit), now)
+    crowd.beam(bytes, lit, now)
     for band in lit {
-      heard = if faults.is_missed(draw, band) { band % bytes.size } else { bytes.size }
-      plain[band].hear(bytes[..heard], now)
+      heard = if plain.is_missed(faults, draw, band) { band % bytes.size } else { bytes.size }
+      models[band].hear(bytes[..heard], now)
     }
 
     now += Sim.below(200)
-    expect crowd.shine(now).map(color => Int(color)) == plain.map(band => band.color(now))
-    expect List.filled_by(70, band => Int(crowd.group(band))) == plain.map(band => band.group)
+    expect crowd.shine(now, 70).map(color => Int(color)) == models.map(band => band.color(now))
+    expect List.filled_by(70, band => Int(crowd.group(band))) == models.map(band => band.group)
   }
 }
 
@@ -155,6 +119,6 @@ test "drifting clocks start a late effect at different times" {
   var crowd = taught_crowd(500, Faults { drift: 0.01 })
   envelope = Envelope { rise: 0, hold: 100, fall: 0 }
   crowd.order(Command { ..flash, wait: 10_000, envelope }, 0)
-  lit = [9899, 10_000, 10_103].map(now => crowd.shine(now).count(color => color != 0))
+  lit = [9899, 10_000, 10_103].map(now => crowd.shine(now, 500).count(color => color != 0))
   expect lit[0] == 0 and 200 < lit[1] < 300 and lit[2] == 500
 }

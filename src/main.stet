@@ -171,7 +171,7 @@ fn play(production: Production, options: Playing, output: Output) {
   }
 
   run_through = finished else panic("the film was saved")
-  outcomes = run_through.outcomes()
+  outcomes = run_through.outcomes(production)
   output.save("errors.csv", reports.errors_table(production.venue, outcomes))
   output.save("errors.gif", view.errors_map(outcomes))
   io.write_stdout(reports.errors_summary(outcomes, run_through.frames_played))

@@ -1,10 +1,13 @@
-// Plays a broadcast to a crowd a frame at a time, and compares each band with what the show asked
-// of its seat. The crowd gets nothing but the broadcast's bytes, and the plan never sees those.
-import ./bands { Time, lanes }
+// Plays a broadcast to a crowd, and compares each band with what the show asked of its seat. The
+// crowd gets nothing but the broadcast's bytes, and the plan never sees those. Each block goes
+// through several frames before the next block does, so that it's fetched from memory only once.
+import cpu/simd512
+import ./bands { Block, Level, Light, Time, has_lane, lanes }
+import ./bits
 import ./compiler { Production }
-import ./crowd { Crowd, Faults, Reach }
-import ./packet { Envelope }
-import ./show { Part }
+import ./crowd { Arrival, Crowd, Faults }
+import ./packet
+import ./plan { Layer, Scene }
 
 pub const frame_ms = 40
 
@@ -29,8 +32,8 @@ pub fn Outcome.verdict(self) -> Verdict {
 pub const shade_count = 1 << 15
 pub type Shade = u16 where it < shade_count
 
-pub inline fn shade_of(red: u16, green: u16, blue: u16) -> Shade {
-  (((red & 0xf8) <<% 7) | ((green & 0xf8) <<% 2) | (blue >> 3)) % shade_count
+pub inline fn shade_of(red: Level, green: Level, blue: Level) -> Shade {
+  (red >> 3) * 1024 + (green >> 3) * 32 + (blue >> 3)
 }
 
 // A block of bands in one frame, and those of them whose shades differ from the frame before's.
@@ -45,190 +48,203 @@ pub data Reel {
 
 const frames_per_reel = 8
 
-// A cue that has started, and is over at `end`.
-data Playing { envelope: Envelope, parts: List<Part>, end: Int }
+// What the show asks of one block's seats, and how their bands have done.
+type Sheet {
+  layers: List<Layer> = [],
+  seated: u64,  // The last block may have spare lanes.
+  in_reach: u64,
+  is_known_dark: Bool = false,  // as the last frame left it
+  groups: [u16; lanes],  // indexes into the survey's, and one past those if out of reach
+  shades: [u16; lanes] = [shade_count; lanes],  // At first they differ from every shade.
+  missed_cues: [u16; lanes] = [0; lanes],
+  // A frame adds at most 765, and a show has at most about 2.2 million frames.
+  wrong_light: [u32; lanes] = [0; lanes],
+  all_light: [u32; lanes] = [0; lanes],
+}
+
+// What happens to every block, in order. Times are the show's.
+type Event = packet(Arrival) | cue(Scene) | frame(Int)
 
 pub type Rehearsal {
   audience: Crowd,
-  reaches: List<Reach>,  // for each transmitter
-  whole_reach: Reach,
-  arrivals: Deque<Size>,  // the transmissions still to come, in the order that they end
+  sheets: List<Sheet>,
+  next_packet: Size,  // in the timetable
   cues_started: Size = 0,
-  playing: List<Playing> = [],
   pub readonly frames_played: Size = 0,
-
-  // These have an item for each seat.
-  group_of: List<u16>,
-  shades: List<u16>,
-  missed_cues: List<Int>,
-  wrong_light: List<u64>,
-  all_light: List<u64>,
 }
 
+// Returns a rehearsal whose bands have had their lessons, which all end before the first command.
 pub fn Rehearsal.new(production: Production, faults: Faults) -> Rehearsal {
   Production { venue, found, broadcast, .. } = production
   size = venue.seats.size
-  var group_at: List<Size?> = List.filled(size, none)
-  for index, group in found.groups {
-    for seat in group.seats { group_at[seat] = index }
-  }
+  var sheets = List.filled_by(size.ceil_div(lanes), block => Sheet {
+    seated: u64.max_value() >> max((block + 1) * lanes - size, 0),
+    in_reach: 0,
+    groups: [u16(found.groups.size); lanes],
+  })
 
-  var reaches = List.filled(venue.transmitters.size, Reach()), whole_reach = Reach()
-  var group_of = List.filled(size, packet.untaught)
-  for seat, index in group_at {
-    group = found.groups[index else continue]
-    group_of[seat] = group.number
-    whole_reach.add(seat)
-    for beam in group.beams { reaches[beam].add(seat) }
+  for index, group in found.groups {
+    for seat in group.seats {
+      edit sheet = sheets[seat / lanes]
+      sheet.groups[seat % lanes] = u16(index)
+      sheet.in_reach |= u64(1) << (seat % lanes)
+    }
   }
 
   sent = broadcast.timetable.sent
-  var arrivals = Deque<Size>()
-  for index in List.filled_by(sent.size, index => Size(index)).sorted_by(index => sent[index].end) {
-    arrivals.push_back(index)
+  var order = List.filled_by(sent.count(each => each.sender is :only(_)), index => u32(index))
+  order.sort_by_int(index => sent[index].end)
+  var audience = Crowd(size, faults), lessons = List<Arrival>(), beams = List<u32>()
+  for index in order {
+    :only(beam) = sent[index].sender else panic("the lessons come first")
+    lessons.push(audience.send(sent[index].bytes, Time(sent[index].end)) else continue)
+    beams.push(u32(beam))
   }
 
-  Rehearsal {
-    audience: Crowd(size, faults),
-    reaches,
-    whole_reach,
-    arrivals,
-    group_of,
-    shades: List.filled(size, shade_count),
-    missed_cues: List.filled(size, 0),
-    wrong_light: List.filled(size, 0),
-    all_light: List.filled(size, 0),
-  }
+  audience.deliver_all(lessons, beams, block => {
+    var lit = List.filled(venue.transmitters.size, u64(0))
+    for lane in bits.of(sheets[block].in_reach) {
+      for beam in found.groups[sheets[block].groups[lane]].beams { lit[beam] |= u64(1) << lane }
+    }
+
+    lit
+  })
+
+  Rehearsal { audience, sheets, next_packet: order.size }
 }
 
+// The first frame is at the show's start, and the last is the first that's at or after its end.
 pub fn Rehearsal.next_reel(edit self, production: Production, is_exact: Bool) -> Reel? {
-  var reel = Reel { first: @frames_played, frames: [], exact: [] }
-  while reel.frames.size < frames_per_reel and @next_frame(production) is some(colors) {
-    var patches = List<Patch>()
-    for block in 0..colors.size.ceil_div(lanes) {
-      var patch = Patch { block, changed: 0, shades: [0; lanes] }
-      for lane, color in colors.chunk_up_to(block, lanes) {
-        shade = shade_of(u16(color >> 16), u16((color >> 8) & 255), u16(color & 255))
-        patch.shades[lane] = shade
-        patch.changed |= u64(replace(edit @shades[block * lanes + lane], shade) != shade) << lane
-        if is_exact { reel.exact.extend(color.be_bytes()[1..]) }
-      }
-
-      if patch.changed != 0 { patches.push(patch) }
-    }
-
-    reel.frames.push(patches)
+  count = min(production.broadcast.length.ceil_div(frame_ms) + 1 - @frames_played, frames_per_reel)
+  if count == 0 { return none }
+  var reel = Reel {
+    first: @frames_played,
+    frames: List.filled(count, []),
+    exact: List.filled(if is_exact { count * production.venue.seats.size * 3 } else { 0 }, 0),
   }
 
-  if reel.frames.is_empty() { none } else { reel }
+  var events = List<Event>()
+  for _ in 0..count {
+    now = @frames_played * frame_ms
+    @frames_played += 1
+
+    // All of a cue's packets have arrived by its start, so a band that lacks it then has missed it.
+    while production.cues.get(@cues_started) is some(cue) and cue.at <= now {
+      @send_until(production, cue.at, edit events)
+      events.push(:cue(Scene(cue, compiler.cue_number(@cues_started), production.found)))
+      @cues_started += 1
+    }
+
+    @send_until(production, now, edit events)
+    events.push(:frame(now))
+  }
+
+  @play(events, production.broadcast.show_start, edit reel)
+  reel
 }
 
-// Returns each seat's color as 0xRRGGBB. The first frame is at the show's start, and the last is
-// the first that's at or after its end.
-pub fn Rehearsal.next_frame(edit self, production: Production) -> List<u32>? {
-  if @frames_played > production.broadcast.length.ceil_div(frame_ms) { return none }
-  now = @frames_played * frame_ms
-  @frames_played += 1
-  while production.cues.get(@cues_started) is some(cue) and cue.at <= now { @start_cue(production) }
-  @playing.retain(each => each.end > now)
-  @deliver_until(production, now)
-
-  shown = @audience.shine(Time(production.broadcast.show_start + now))
-  by_group = @planned_colors(production, now)
-  planned = @group_of.map(group => by_group[group])
-  compare(shown, planned, edit @wrong_light, edit @all_light)
-  shown
-}
-
-fn Rehearsal.deliver_until(edit self, production: Production, now: Int) {
+// Commands come from every transmitter, one after another.
+fn Rehearsal.send_until(edit self, production: Production, now: Int, edit events: List<Event>) {
   broadcast = production.broadcast
-  while @arrivals.first() is some(index) {
-    each = broadcast.timetable.sent[index]
+  while broadcast.timetable.sent.get(@next_packet) is some(each) {
     if each.end > broadcast.show_start + now { break }
-    reach = if each.sender is :only(one) { @reaches[one] } else { @whole_reach }
-    @audience.send(each.bytes, reach, Time(each.end))
-    _ = @arrivals.pop_front()
+    if @audience.send(each.bytes, Time(each.end)) is some(arrival) { events.push(:packet(arrival)) }
+    @next_packet += 1
   }
 }
 
-// All of a cue's packets have arrived by its start, so a band that lacks it then has missed it.
-fn Rehearsal.start_cue(edit self, production: Production) {
-  (cue, number) = (production.cues[@cues_started], compiler.cue_number(@cues_started))
-  @cues_started += 1
-  @deliver_until(production, cue.at)
-  parts = cue.parts(production.found)
-  var end = cue.at
-  for part in parts {
-    end = max(end, part.start + cue.envelope.ms())
-    for seat in production.found.groups[part.group].seats {
-      if not @audience.holds(seat, number) { @missed_cues[seat] += 1 }
-    }
-  }
+simd fn Rehearsal.play(edit self, events: [Event], show_start: Int, edit reel: Reel) {
+  simd512.enable()
+  frame_bytes = reel.exact.size / reel.frames.size
+  for index, edit sheet in @sheets {
+    sheet.layers.retain(layer => layer.end > reel.first * frame_ms)
+    var frame = 0
+    for event in events {
+      match event {
+        :packet(arrival) => @audience.deliver(index, arrival, sheet.in_reach)
+        :cue(scene) => sheet.start(scene, @audience.blocks[index])
+        :frame(now) => {
+          block = @audience.blocks[index]
+          is_dark = not block.may_shine(Time(show_start + now))
+          if not (is_dark
+              and sheet.is_known_dark
+              and not sheet.layers.any(layer => layer.has(now))) {
+            shown = block.shine(Time(show_start + now))
+            sheet.compare(shown, plan.light_of(sheet.layers, now))
+            sheet.film(index, shown, edit reel.frames[frame])
+            sheet.is_known_dark = is_dark
+            if frame_bytes > 0 {
+              note_exactly(
+                shown,
+                edit reel.exact.chunk(frame, frame_bytes).chunk_up_to(index, lanes * 3),
+              )
+            }
+          }
 
-  @playing.push(Playing { envelope: cue.envelope, parts, end })
-}
-
-// Returns the color that the show asks for, by group number.
-fn Rehearsal.planned_colors(self, production: Production, now: Int) -> List<u32> {
-  var colors = List.filled(1 << 16, u32(0))
-  for each in @playing {
-    Envelope { rise, fall, .. } = each.envelope
-    (rise_ms, fall_ms, length) = (packet.span_ms(rise), packet.span_ms(fall), each.envelope.ms())
-    for part in each.parts {
-      elapsed = now - part.start
-      if not 0 <= elapsed < length { continue }
-      level = if elapsed < rise_ms {
-        255 * elapsed / rise_ms
-      } else if length - elapsed < fall_ms {
-        255 * (length - elapsed) / fall_ms
-      } else {
-        255
+          frame += 1
+        }
       }
-
-      edit color = colors[production.found.groups[part.group].number]
-      color = brighter(color, part.color, level)
     }
   }
-
-  colors
 }
 
-fn brighter(shown: u32, color: packet.Color, level: Int) -> u32 {
-  var mixed = u32(0)
-  for channel in 0..3 {
-    value = u32(Int((color >> (4 * channel)) & 15) * level / 15)
-    mixed |= max(value, (shown >> (8 * channel)) & 255) << (8 * channel)
+simd fn Sheet.start(edit self, scene: Scene, block: Block) {
+  simd512.enable()
+  (layer, lit) = scene.layer_for(@groups) else return
+  @layers.push(layer)
+  missed = lit & ~block.holders(scene.number)
+  for lane in 0..lanes { @missed_cues[lane] += u16(has_lane(missed, lane)) }
+}
+
+inline fn Sheet.compare(edit self, shown: Light, planned: Light) {
+  var wrong = [u16(0); lanes], all = [u16(0); lanes]
+  for lane in 0..lanes {
+    (red, green, blue) = (planned.red[lane], planned.green[lane], planned.blue[lane])
+    more = max(shown.red[lane], red) + max(shown.green[lane], green) + max(shown.blue[lane], blue)
+    less = min(shown.red[lane], red) + min(shown.green[lane], green) + min(shown.blue[lane], blue)
+    (wrong[lane], all[lane]) = (more - less, more)
   }
 
-  mixed
+  for lane in 0..lanes {
+    @wrong_light[lane] += u32(wrong[lane])
+    @all_light[lane] += u32(all[lane])
+  }
 }
 
-simd fn compare(shown: [u32], planned: [u32], edit wrong_light: [u64], edit all_light: [u64]) {
-  require planned.size == shown.size, wrong_light.size == shown.size, all_light.size == shown.size
+inline fn Sheet.film(edit self, block: Size, shown: Light, edit patches: List<Patch>) {
+  var shades = [Shade(0); lanes], changed = u64(0)
+  for lane in 0..lanes {
+    shades[lane] = shade_of(shown.red[lane], shown.green[lane], shown.blue[lane])
+  }
 
-  for seat in 0..shown.size {
-    var more = u32(0), less = u32(0)
-    for channel in 0..3 {
-      (a, b) = ((shown[seat] >> (8 * channel)) & 255, (planned[seat] >> (8 * channel)) & 255)
-      more += max(a, b)
-      less += min(a, b)
-    }
+  for lane in 0..lanes {
+    changed |= if shades[lane] != @shades[lane] { u64(1) << lane } else { 0 }
+  }
 
-    wrong_light[seat] += more - less
-    all_light[seat] += more
+  for lane in 0..lanes { @shades[lane] = shades[lane] }
+  if changed & @seated != 0 {
+    patches.push(Patch { block, changed: changed & @seated, shades })
+  }
+}
+
+fn note_exactly(shown: Light, edit bytes: [u8]) {
+  for lane in 0..bytes.size / 3 {
+    bytes[3 * lane] = u8(shown.red[lane])
+    bytes[3 * lane + 1] = u8(shown.green[lane])
+    bytes[3 * lane + 2] = u8(shown.blue[lane])
   }
 }
 
 // Returns an outcome for each seat, over the frames so far.
-pub fn Rehearsal.outcomes(self) -> List<Outcome> {
-  List.filled_by(@group_of.size, seat => Outcome {
-    group: @group_of[seat],
-    learned: @audience.group(seat),
-    missed_cues: @missed_cues[seat],
-    error: if @all_light[seat] == 0 {
-      0.0
-    } else {
-      F64(@wrong_light[seat]) / F64(@all_light[seat])
-    },
+pub fn Rehearsal.outcomes(self, production: Production) -> List<Outcome> {
+  List.filled_by(production.venue.seats.size, seat => {
+    (sheet, lane) = (@sheets[seat / lanes], seat % lanes)
+    (wrong, all) = (sheet.wrong_light[lane], sheet.all_light[lane])
+    Outcome {
+      group: production.found.groups.get(sheet.groups[lane])?.number else packet.untaught,
+      learned: @audience.group(seat),
+      missed_cues: sheet.missed_cues[lane],
+      error: if all == 0 { 0.0 } else { F64(wrong) / F64(all) },
+    }
   })
 }

@@ -2,7 +2,9 @@ import random
 import ./compiler { Link }
 import ./hall { Hall }
 import ./halls { any_hall, row_hall }
+import ./plain
 import ./survey { Survey }
+import ./show
 
 fn produce(take venue: Hall, source: Str, copies: compiler.Copies) -> Production {
   found = Survey(venue)
@@ -13,8 +15,27 @@ fn produce(take venue: Hall, source: Str, copies: compiler.Copies) -> Production
 
 fn played(production: Production, faults: Faults) -> (List<List<u32>>, List<Outcome>) {
   var rehearsal = Rehearsal(production, faults), frames = List<List<u32>>()
-  while rehearsal.next_frame(production) is some(frame) { frames.push(frame) }
-  (frames, rehearsal.outcomes())
+  var shades = List.filled(production.venue.seats.size, shade_count)
+  while rehearsal.next_reel(production, is_exact: true) is some(reel) {
+    expect reel.first == frames.size
+    for index, patches in reel.frames {
+      bytes = reel.exact.chunk(index, shades.size * 3)
+      frames.push(bytes.chunks(3).map(rgb => (u32(rgb[0]) * 256 + u32(rgb[1])) * 256 + u32(rgb[2])))
+
+      // The patches have just the seats whose shades have changed.
+      for patch in patches {
+        for lane in bits.of(patch.changed) {
+          expect replace(edit shades[patch.block * lanes + lane], patch.shades[lane])
+            != patch.shades[lane]
+        }
+      }
+
+      expect shades
+        == bytes.chunks(3).map(rgb => Int(rgb[0] / 8) * 1024 + Int(rgb[1] / 8) * 32 + rgb[2] / 8)
+    }
+  }
+
+  (frames, rehearsal.outcomes(production))
 }
 
 // Its cues come in no order, and are close enough to tie, overlap and reuse slots.
@@ -51,6 +72,23 @@ test "with no faults, every band learns its group and shows just what was writte
   }
 }
 
+test "with faults, every band does as a plain one would" (seed: u64, rough: Bool) {
+  production = produce(any_hall(seed), any_show(seed), 1 + Int(seed % 3)) catch show.BadShow(_) {
+    return
+  }
+
+  faults = if rough {
+    Faults { miss: 0.4, drift: 0.1, seed }
+  } else {
+    Faults { miss: 0.1, drift: 0.005, seed }
+  }
+
+  (frames, outcomes) = played(production, faults)
+  for seat, outcome in outcomes {
+    expect (frames.map(frame => frame[seat]), outcome) == plain.play_seat(production, faults, seat)
+  }
+}
+
 const red_wave =
   `{"cues": [{"at": 0.04, "color": "#f00", "fall": 0.08, "sweep": {"toward": 0, "speed": 20}}]}`
 
@@ -80,10 +118,23 @@ test "the seed decides the faults" {
   expect played(production, faults).0 != played(production, Faults { ..faults, seed: 8 }).0
 }
 
+fn light_of(colors: [Int]) -> Light {
+  var light = Light { red: [0; lanes], green: [0; lanes], blue: [0; lanes] }
+  for lane, color in colors {
+    light.red[lane] = Level(color >> 16)
+    light.green[lane] = Level((color >> 8) & 255)
+    light.blue[lane] = Level(color & 255)
+  }
+
+  light
+}
+
 test "too much light and too little both count as wrong" {
-  var wrong: [u64; 2] = [0, 1], all: [u64; 2] = [0, 1]
-  compare([0x102030, 0], [0x301030, 0x000005], edit wrong, edit all)
-  expect wrong == [0x30, 6] and all == [0x80, 6]
+  var sheet = Sheet { seated: 3, in_reach: 3, groups: [0; lanes] }
+  sheet.wrong_light[1] = 1
+  sheet.all_light[1] = 1
+  sheet.compare(light_of([0x102030, 0]), light_of([0x301030, 0x000005]))
+  expect sheet.wrong_light[..2] == [0x30, 6] and sheet.all_light[..2] == [0x80, 6]
 }
 
 // Otherwise a compiler that refused every show would pass the test of generated ones.
