@@ -2,7 +2,7 @@
 import splitmix
 import ./bands { lanes }
 import ./gif { Extent }
-import ./lzw { Squeezed }
+import ./lzw
 import ./hall { Hall }
 import ./rehearsal { Outcome }
 import ./survey { Survey }
@@ -135,9 +135,9 @@ fn box_of(color: u32, levels: Int) -> Int {
 }
 
 fn Canvas.still(self, dots: [Dot]) -> List<u8> {
-  var image = @draw(dots), bytes = gif.opening(@extent)
-  codes = lzw.compress([Squeezed.lift(edit image.pixels)])
-  gif.add_frame(edit bytes, @extent, image.palette, codes[0], 0, is_overlay: false)
+  Image { palette, pixels } = @draw(dots)
+  var bytes = gif.opening(@extent)
+  gif.add_frame(edit bytes, @extent, palette, lzw.codes_of(pixels), 0, is_overlay: false)
   bytes.extend(gif.closing)
   bytes
 }

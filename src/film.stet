@@ -4,7 +4,7 @@ import ./bands { lanes }
 import ./bits
 import ./canvas { Canvas, Palette, Swatch, first_free_index, unlit_index, unlit_seat }
 import ./gif
-import ./lzw { Squeezed }
+import ./lzw { Coder }
 import ./rehearsal { Patch, Reel, Shade, frame_ms, shade_count }
 
 pub type Film {
@@ -13,47 +13,42 @@ pub type Film {
 }
 
 pub fn Film.new(view: Canvas) -> Film {
-  var picture = view.blank_picture(), unchanged = List<u8>()
-  codes = lzw.compress([Squeezed.lift(edit picture)])[0]
-  gif.add_frame(edit unchanged, view.extent, canvas.bare_palette(), codes, frame_ms / 10, true)
-  Film { view, unchanged }
+  codes = lzw.codes_of(view.blank_picture())
+  Film { view, unchanged: frame_of(view, canvas.bare_palette(), codes, is_overlay: true) }
 }
 
+fn frame_of(view: Canvas, palette: gif.Palette, codes: [u8], is_overlay: Bool) -> List<u8> {
+  var bytes = List<u8>()
+  gif.add_frame(edit bytes, view.extent, palette, codes, frame_ms / 10, is_overlay)
+  bytes
+}
+
+// The memory that a core draws in, and keeps from one reel to the next.
+pub type Easel { picture: List<u8>, coder: Coder }
+
+pub fn Film.new_easel(self) -> Easel { Easel { picture: @view.blank_picture(), coder: Coder() } }
+
 // Returns a reel's GIF frames.
-pub fn Film.frames(self, reel: Reel) -> List<u8> {
-  var bytes = List<u8>(), picture = List<u8>(), number = reel.first
-  for frames in reel.frames.chunks(lzw.together) {
-    var palettes = List<gif.Palette>(), pictures = List<Squeezed>()
-    for patches in frames {
-      if patches.is_empty() { continue }
-      if picture.is_empty() { picture = @view.blank_picture() }
-      palettes.push(draw(@view, patches, edit picture))
-      pictures.push(Squeezed.lift(edit picture))
+pub fn Film.frames(self, reel: Reel, edit easel: Easel) -> List<List<u8>> {
+  var frames = List.filled(reel.frames.size, List<u8>()), held = List<(Size, gif.Palette)>()
+  for index, patches in reel.frames {
+    if patches.is_empty() {
+      frames[index] = @unchanged
+    } else {
+      held.push((index, draw(@view, patches, edit easel.picture)))
+      easel.coder.add(edit easel.picture)
     }
 
-    codes = lzw.compress(pictures)
-    var drawn = 0
-    for patches in frames {
-      if patches.is_empty() {
-        bytes.extend(@unchanged)
-      } else {
-        is_overlay = number > 0
-        gif.add_frame(
-          edit bytes,
-          @view.extent,
-          palettes[drawn],
-          codes[drawn],
-          frame_ms / 10,
-          is_overlay,
-        )
-        drawn += 1
-      }
+    if held.size < lzw.together and index + 1 < frames.size { continue }
+    easel.coder.finish((number, codes) => {
+      (at, palette) = held[number]
+      frames[at] = frame_of(@view, palette, codes, is_overlay: reel.first + at > 0)
+    })
 
-      number += 1
-    }
+    held.clear()
   }
 
-  bytes
+  frames
 }
 
 // A band's light never makes its seat darker than an unlit one.

@@ -89,10 +89,11 @@ test "a reel's frames come in order, and all but the show's first are overlays" 
   first = each(0, 8)
   for number, patches in frames {
     (palette, drawn) = plain_draw(view, plain_dots(patches))
-    var picture = copy drawn
-    codes = lzw.compress([Squeezed.lift(edit picture)])[0]
+    codes = lzw.codes_of(drawn)
     gif.add_frame(edit expected, view.extent, palette, codes, 4, is_overlay: first + number > 0)
   }
 
-  expect Film(view).frames(Reel { first, frames, exact: [] }) == expected
+  movie = Film(view)
+  var easel = movie.new_easel()
+  expect movie.frames(Reel { first, frames, exact: [] }, edit easel).flatten() == expected
 }

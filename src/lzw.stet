@@ -18,9 +18,18 @@ const window = 256
 // Zeros that are left out of a picture, just before its pixel `at`. The pixel before is a zero too.
 data Gap { at: u32, zeros: u32 }
 
-// A picture's pixels, without their long stretches of zeros. `pixels` goes on past `size`, so that
-// the last window is whole.
-pub type Squeezed { pixels: List<u8>, size: Size, gaps: List<Gap> }
+// A picture on its way through the coder. Its first pixel needs no lookup, so there's a step for
+// each of the others.
+type Track {
+  number: Size = 0,  // how many pictures were given before it
+  // These leave out the long stretches of zeros, and go on past the last step to fill its window.
+  pixels: List<u8> = [],
+  steps: Size = 0,
+  gaps: List<Gap> = [],
+  gaps_crossed: Size = 0,
+  next_stop: Int = 0,  // the steps before the next gap, or else the end
+  codes: Codes = Codes {},
+}
 
 const chunk = 64
 
@@ -35,16 +44,17 @@ inline fn nonzeros_at(pixels: [u8], at: Size) -> u64 {
   found
 }
 
-// Takes a picture, and leaves zeros in its place for the next one.
-pub simd fn Squeezed.lift(edit picture: [u8]) -> Squeezed {
+simd fn Track.lift(edit self, edit picture: [u8]) {
   require not picture.is_empty()
 
   simd512.enable()
-  var pixels = List<u8>(), gaps = List<Gap>(), at: Size = 0, trailing = 0
+  @pixels.clear()
+  @gaps.clear()
+  var at: Size = 0, trailing = 0
   while at + chunk <= picture.size {
     var found = nonzeros_at(picture, at)
     if found != 0 {
-      pixels.extend(picture[at..at + chunk])
+      @pixels.extend(picture[at..at + chunk])
       for k in 0..chunk { picture[at + k] = 0 }
       trailing = found.leading_zeros()
       at += chunk
@@ -58,16 +68,15 @@ pub simd fn Squeezed.lift(edit picture: [u8]) -> Squeezed {
     }
 
     at += found.trailing_zeros()
-    pixels.truncate(pixels.size - trailing)
-    pixels.push(0)
-    gaps.push(Gap { at: u32(pixels.size), zeros: u32(at - start - 1) })
+    @pixels.truncate(@pixels.size - trailing)
+    @pixels.push(0)
+    @gaps.push(Gap { at: u32(@pixels.size), zeros: u32(at - start - 1) })
   }
 
-  pixels.extend(picture[at..])
+  @pixels.extend(picture[at..])
   picture[at..].fill(0)
-  size = pixels.size
-  pixels.grow_by(window, 0)
-  Squeezed { pixels, size, gaps }
+  @steps = @pixels.size - 1
+  @pixels.grow_by(window, 0)
 }
 
 // A string is known by its prefix's code and its last pixel. The table has a row with a place for
@@ -104,6 +113,8 @@ type NextCode = Int where first_code <= it <= code_limit + 1
 type Dictionary {
   table: [u32; table_size] = [0; table_size],
   spill: [u32; 1 << spill_bits] = [0; 1 << spill_bits],  // a prefix, a pixel and then a code
+  spilled: [u16; code_limit] = [0; code_limit],          // the places in `spill` that are in use
+  spill_count: Int = 0,
   // The key of each code's string. The prefixes in these are the codes to write.
   keys: [u32; code_limit + 2 * window] = [0; code_limit + 2 * window],
   zero_codes: [u16; code_limit] = [0; code_limit],  // for the strings of zeros, by their length
@@ -238,10 +249,14 @@ fn Dictionary.flush(edit self, edit codes: Codes) {
 }
 
 fn Dictionary.clear(edit self) {
-  @table[..2 * code_limit].fill(0)
-  @table[shared_rows..].fill(0)
-  @spill.fill(0)
-  (@most_zeros, @next_code, @string) = (1, first_code, 0)
+  keys = @keys[first_code..@next_code]
+  for eight in 0..keys.size / 8 {
+    for key in keys.chunk(eight, 8) { @table[key % table_size] = 0 }
+  }
+
+  for key in keys.last_items(8) { @table[key % table_size] = 0 }
+  for at in @spilled[..@spill_count] { @spill[at] = 0 }
+  (@spill_count, @most_zeros, @next_code, @string) = (0, 1, first_code, 0)
 }
 
 // Whether the step for the window's pixel `at` went on from another pixel's string.
@@ -267,7 +282,9 @@ fn Dictionary.look_in_spill(edit self, pixel: u32) {
     return
   }
 
-  if @next_code < code_limit { @spill[at] = name << 12 | u32(@next_code) }
+  @spill[at] = (name << 12) | u32(@next_code % code_limit)
+  @spilled[@spill_count] = u16(at)
+  @spill_count += 1
   @next_code += 1
   @string = 0
 }
@@ -311,19 +328,16 @@ inline fn Dictionary.add_zero_after(edit self, code: u32, edit codes: Codes) {
   if @next_code > code_limit { @flush(edit codes) }
 }
 
-// How far a picture has got. Its first pixel needs no lookup, so a step is for each of the others.
-type Progress { codes: Codes = Codes {}, gaps_crossed: Size = 0, next_stop: Int = 0 }
-
 // Crosses any gaps that come after this many steps.
-inline fn Progress.arrive(edit self, steps: Int, picture: Squeezed, edit dictionary: Dictionary) {
-  while picture.gaps.get(@gaps_crossed) is some(gap) {
+inline fn Track.arrive(edit self, steps: Int, edit dictionary: Dictionary) {
+  while @gaps.get(@gaps_crossed) is some(gap) {
     @next_stop = Int(gap.at) - 1
     if @next_stop > steps { return }
     dictionary.cross(gap.zeros, edit @codes)
     @gaps_crossed += 1
   }
 
-  @next_stop = picture.size - 1
+  @next_stop = @steps
 }
 
 // Tests them all first, since a branch for each would often be guessed wrong.
@@ -333,77 +347,109 @@ inline fn those<n>(test: fn(Int) -> Bool) -> Bits {
   bits.of(found)
 }
 
-// Takes the first n pictures on from `start` steps, until the last of those ends.
-fn run<n>(
-  pictures: [Squeezed],
-  edit dictionaries: [Dictionary],
-  edit progress: [Progress],
-  start: Int,
-) {
-  require pictures.size == n, dictionaries.size == n, progress.size == n
+// Takes n pictures on from `start` steps, until the last of them ends.
+fn run<n>(edit tracks: [Track], edit dictionaries: [Dictionary], start: Size) {
+  require tracks.size == n, dictionaries.size == n
 
-  end = pictures[n - 1].size - 1
+  end = tracks[n - 1].steps
   for base in start..end by window {
     for k in 0..n {
-      dictionaries[k].look_at(pictures[k].pixels[base..base + window + 1])
+      dictionaries[k].look_at(tracks[k].pixels[base..base + window + 1])
+    }
+
+    for k in 0..n {
+      for ahead in 0..window by 64 { tracks[k].pixels.prefetch(base + window + 64 + ahead) }
     }
 
     var at = 0
     while at < window and base + at < end {
-      var stop = window
-      for k in 0..n { stop = min(stop, progress[k].next_stop - base) }
-      (reached, is_amiss) = advance<n>(edit dictionaries, at, stop)
+      var stop = base + window
+      for k in 0..n { stop = min(stop, tracks[k].next_stop) }
+      (reached, is_amiss) = advance<n>(edit dictionaries, at, stop - base)
       at = reached
       if is_amiss {
         for k in those<n>(k => dictionaries[k].is_amiss(at - 1)) {
-          dictionaries[k].mend(at - 1, edit progress[k].codes)
+          dictionaries[k].mend(at - 1, edit tracks[k].codes)
         }
       }
 
-      for k in those<n>(k => progress[k].next_stop == base + at) {
-        progress[k].arrive(base + at, pictures[k], edit dictionaries[k])
+      for k in those<n>(k => tracks[k].next_stop == base + at) {
+        tracks[k].arrive(base + at, edit dictionaries[k])
       }
     }
   }
 }
 
-// Returns the codes of each picture. It's quickest for `together` of about one size.
-pub fn compress(take pictures: List<Squeezed>) -> List<List<u8>> {
-  require pictures.size <= together
-
-  // The longest come first, so that those which haven't ended are always together.
-  order = List.filled_by(pictures.size, k => k).sorted_by(k => -pictures[k].size)
-  pictures.sort_by(picture => -picture.size)
-  var dictionaries = List.filled(pictures.size, Dictionary {})
-  var progress = List.filled(pictures.size, Progress {})
-  for k, picture in pictures {
-    progress[k].codes.put(clear_code, width_before(first_code))
-    progress[k].arrive(0, picture, edit dictionaries[k])
-  }
-
-  var results = List.filled(pictures.size, List<u8>()), steps = 0
-  for last, picture in reverse pictures {
-    match last + 1 {
-      1 => run<1>(pictures[..1], edit dictionaries[..1], edit progress[..1], steps)
-      2 => run<2>(pictures[..2], edit dictionaries[..2], edit progress[..2], steps)
-      3 => run<3>(pictures[..3], edit dictionaries[..3], edit progress[..3], steps)
-      else => run<4>(pictures, edit dictionaries, edit progress, steps)
-    }
-
-    steps = picture.size - 1
-    var codes = replace(edit progress[last].codes, Codes {})
-    dictionaries[last].finish(picture.pixels[steps], edit codes)
-    results[order[last]] = take codes.bytes
-  }
-
-  results
+fn Track.begin(edit self, edit dictionary: Dictionary) {
+  @codes.bytes.clear()
+  (@codes.pending, @codes.pending_bits, @gaps_crossed) = (0, 0, 0)
+  @codes.put(clear_code, width_before(first_code))
+  @arrive(0, edit dictionary)
 }
 
-fn Dictionary.finish(self, last_pixel: u8, edit codes: Codes) {
-  codes.put_all(@keys, @next_code)
-  codes.put((@string ^ u32(last_pixel)) % code_limit, width_before(@next_code))
+fn Track.end(edit self, edit dictionary: Dictionary) {
+  last_code = (dictionary.string ^ u32(@pixels[@steps])) % code_limit
+  @codes.put_all(dictionary.keys, dictionary.next_code)
+  @codes.put(last_code, width_before(dictionary.next_code))
 
   // A reader gives out a code for the last string too, before it reads the end.
-  codes.put(end_code, width_before(@next_code + 1))
-  if codes.pending_bits > 0 { codes.bytes.push(u8(codes.pending)) }
+  @codes.put(end_code, width_before(dictionary.next_code + 1))
+  if @codes.pending_bits > 0 { @codes.bytes.push(u8(@codes.pending)) }
+  dictionary.clear()
+}
+
+// Holds up to `together` pictures, and keeps its memory from one lot to the next.
+pub type Coder {
+  tracks: List<Track> = [],
+  dictionaries: List<Dictionary> = [],
+  pub readonly held: Size = 0,
+}
+
+pub fn Coder.new() -> Coder { Coder {} }
+
+// Takes a picture, and leaves zeros in its place for the next one.
+pub fn Coder.add(edit self, edit picture: [u8]) {
+  require @held < together, not picture.is_empty()
+
+  if @held == @tracks.size { @tracks.push(Track {}) }
+  @tracks[@held].number = @held
+  @tracks[@held].lift(edit picture)
+  @held += 1
+}
+
+// Passes on the codes of each picture that it holds, in order, and lets go of them.
+pub fn Coder.finish(edit self, give: fn(Size, [u8])) {
+  if @dictionaries.size < @held { @dictionaries = List.filled(@held, Dictionary {}) }
+  edit tracks = @tracks[..@held]
+  compress(edit tracks, edit @dictionaries)
+  for number, track in tracks { give(number, track.codes.bytes) }
+  @held = 0
+}
+
+fn compress(edit tracks: [Track], edit dictionaries: [Dictionary]) {
+  // The longest come first, so that those which haven't ended are always together.
+  tracks.sort_by(track => -track.steps)
+  for k, edit track in tracks { track.begin(edit dictionaries[k]) }
+  var steps: Size = 0
+  for last in reverse 0..tracks.size {
+    match last + 1 {
+      1 => run<1>(edit tracks[..1], edit dictionaries[..1], steps)
+      2 => run<2>(edit tracks[..2], edit dictionaries[..2], steps)
+      3 => run<3>(edit tracks[..3], edit dictionaries[..3], steps)
+      else => run<4>(edit tracks, edit dictionaries, steps)
+    }
+
+    steps = tracks[last].steps
+    tracks[last].end(edit dictionaries[last])
+  }
+
+  tracks.sort_by(track => track.number)
+}
+
+// Returns the codes of one picture.
+pub fn codes_of(take picture: List<u8>) -> List<u8> {
+  var coder = Coder(), codes = List<u8>()
+  coder.add(edit picture)
+  coder.finish((_, bytes) => codes.extend(bytes))
+  codes
 }

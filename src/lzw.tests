@@ -62,13 +62,21 @@ fn add_bits(edit bits: List<Int>, code: Int, next_code: Int) {
   for bit in 0..min((next_code - 1).bit_width(), 12) { bits.push((code >> bit) & 1) }
 }
 
+// The coder has already had these in the other order, and mustn't be any the worse for it.
 fn compressed(pictures: [List<u8>]) -> List<List<u8>> {
-  compress(pictures.map(pixels => {
-    var picture = copy pixels
-    squeezed = Squeezed.lift(edit picture)
-    expect picture.all(pixel => pixel == 0)
-    squeezed
-  }))
+  var coder = Coder(), codes = List<List<u8>>()
+  for lot in [pictures.reversed(), copy pictures] {
+    for pixels in lot {
+      var picture = copy pixels
+      coder.add(edit picture)
+      expect picture.all(pixel => pixel == 0)
+    }
+
+    codes.clear()
+    coder.finish((_, bytes) => codes.push(bytes))
+  }
+
+  codes
 }
 
 // Has runs of a few colors or of many, with short and long stretches of zeros between them.

@@ -3,15 +3,16 @@ import cli
 import cores
 import file_changes { Writer }
 import io
+import net { ThisCore }
 import system
 import ./air
 import ./canvas { Canvas }
 import ./compiler { Link, Production }
 import ./crowd { Faults }
-import ./film { Film }
+import ./film { Easel, Film }
 import ./gif
 import ./hall { Hall }
-import ./rehearsal { Rehearsal }
+import ./rehearsal { Reel, Rehearsal }
 import ./reports
 import ./sample
 import ./show
@@ -121,6 +122,22 @@ fn report_production(production: Production, output: Output) {
 
 data FilmFiles { show: Writer, raw: Writer? }
 
+// Each core puts its easel here between reels, so that it's still in that core's cache next time.
+type Shelf { easels: Map<Int, Easel> = Map() }
+
+fn Shelf.borrow(edit self, core: Int) -> Easel? { @easels.swap_remove(core) }
+fn Shelf.put_back(edit self, core: Int, take easel: Easel) { @easels[core] = easel }
+
+locked port Easels = Shelf { borrow, put_back }
+
+fn draw_reel(movie: Film, reel: Reel) -> List<List<u8>> {
+  core = ThisCore.me()
+  var easel = Easels.borrow(core) else movie.new_easel()
+  frames = movie.frames(reel, edit easel)
+  Easels.put_back(core, easel)
+  frames
+}
+
 // One core at a time plays the next reel, then draws it while the others play and draw theirs, and
 // writes it in its turn. So a long show needs no more memory. Returns the finished rehearsal.
 fn save_film(
@@ -132,17 +149,19 @@ fn save_film(
 ) -> Rehearsal {
   (movie, is_raw) = (Film(view), raw_file is not none)
   show_file.add(gif.opening(view.extent))
-  (files, finished) = cores.fold_stream(
-    run_through,
-    (edit playing) => playing.next_reel(production, is_exact: is_raw),
-    :in_order,
-    FilmFiles { show: show_file.take(), raw: raw_file.take() },
-    (take reel) => (movie.frames(reel), take reel.exact),
-    (edit open, take drawn) => {
-      if edit open.raw is some(raw) { raw.add(drawn.1) }
-      open.show.add(drawn.0)
-    },
-  )
+  (files, finished) = with Easels = Shelf {} {
+    cores.fold_stream(
+      run_through,
+      (edit playing) => playing.next_reel(production, is_exact: is_raw),
+      :in_order,
+      FilmFiles { show: show_file.take(), raw: raw_file.take() },
+      (take reel) => (draw_reel(movie, reel), take reel.exact),
+      (edit open, take drawn) => {
+        if edit open.raw is some(raw) { raw.add(drawn.1) }
+        for frame in drawn.0 { open.show.add(frame) }
+      },
+    )
+  }
 
   show_file = take files.show
   raw_file = take files.raw

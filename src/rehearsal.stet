@@ -119,7 +119,11 @@ pub fn Rehearsal.next_reel(edit self, production: Production, is_exact: Bool) ->
   if count == 0 { return none }
   var reel = Reel {
     first: @frames_played,
-    frames: List.filled(count, []),
+    frames: List.filled_by(count, _ => {
+      var patches = List<Patch>()
+      patches.reserve(@sheets.size)
+      patches
+    }),
     exact: List.filled(if is_exact { count * production.venue.seats.size * 3 } else { 0 }, 0),
   }
 
