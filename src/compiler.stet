@@ -1,9 +1,10 @@
 // Turns a show into everything that the transmitters send: the lessons, and then the commands.
+import parallel
 import ./air { Air, Baud }
 import ./hall { Hall }
 import ./masks
 import ./packet { Color, Command, CueNumber, Slot, Wait, max_cue, slot_count }
-import ./show { BadShow, Cue }
+import ./show { BadShow, Cue, Part }
 import ./survey { Survey }
 import ./teaching
 
@@ -40,7 +41,7 @@ pub fn compile(venue: Hall, found: Survey, cues: [Cue], link: Link) -> Broadcast
   }
 
   var timetable = Air(found, venue.transmitters.size, link.baud)
-  drafts = List.filled_by(cues.size, index => draft(cues[index], cue_number(index), found))
+  drafts = parallel.filled_by(cues.size, index => draft(cues[index], cue_number(index), found))
   bookings = book(cues, drafts, link.copies, timetable)
   slots = choose_slots(cues, bookings, found)
 
@@ -133,14 +134,27 @@ fn book(cues: [Cue], drafts: [Draft], copies: Copies, timetable: Air) -> List<Bo
   bookings
 }
 
+// The cores work out the parts of this many cues at a time.
+const cues_per_batch = 16
+
 // Gives each cue the first slot that's idle in all its groups when its first packet arrives.
 fn choose_slots(cues: [Cue], bookings: [Booking], found: Survey) -> List<Slot> {
-  var slots: List<Slot?> = List.filled(cues.size, none)
-  var busy_until = List.filled(slot_count, List.filled(found.groups.size, Int.min_value()))
+  var firsts = List<Booking>(), is_booked = List.filled(cues.size, false)
   for booking in bookings {
-    if slots[booking.cue] is not none { continue }
-    cue = cues[booking.cue]
-    parts = cue.parts(found)
+    if not replace(edit is_booked[booking.cue], true) { firsts.push(booking) }
+  }
+
+  var slots: List<Slot?> = List.filled(cues.size, none), batch = List<List<Part>>()
+  var busy_until = List.filled(slot_count, List.filled(found.groups.size, Int.min_value()))
+  for index, booking in firsts {
+    if index % cues_per_batch == 0 {
+      batch = parallel.map(
+        firsts[index..].first_items(cues_per_batch),
+        each => cues[each.cue].parts(found),
+      )
+    }
+
+    (cue, parts) = (cues[booking.cue], batch[index % cues_per_batch])
     slot = busy_until.find_where(ends => parts.all(part => ends[part.group] <= booking.end))
       else fail refusal(
         cue,
@@ -148,9 +162,8 @@ fn choose_slots(cues: [Cue], bookings: [Booking], found: Survey) -> List<Slot> {
           + "{Duration.from_ms(cue.at - booking.start)} ahead of it",
       )
 
-    for part in parts {
-      busy_until[slot][part.group] = part.start + cue.envelope.ms()
-    }
+    length = cue.envelope.ms()
+    for part in parts { busy_until[slot][part.group] = part.start + length }
 
     slots[booking.cue] = Slot(slot)
   }

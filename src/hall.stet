@@ -40,19 +40,20 @@ BadList is Shown {
 
 pub fn read_seats(text: Str) -> List<Seat> {
   seats = csv.decode<Seat>(text, ',', csv.RecordOptions { trim_cells: true })
-  check_names(seats.map(seat => seat.name))
+  check_names(seats.map(seat => seat.name[..]))
   seats
 }
 
 pub fn read_transmitters(text: Str) -> List<Transmitter> {
   transmitters = csv.decode<Transmitter>(text, ',', csv.RecordOptions { trim_cells: true })
-  check_names(transmitters.map(transmitter => transmitter.name))
+  check_names(transmitters.map(transmitter => transmitter.name[..]))
   transmitters
 }
 
-fn check_names(names: [Name]) {
+fn check_names(names: [Str]) {
   if names.is_empty() { fail BadList.empty }
-  var seen = Set<Text>()
+  var seen = Set<Str>()
+  seen.reserve(names.size)
   for name in names {
     if not seen.add(name) { fail BadList.repeated(name) }
   }
@@ -88,24 +89,24 @@ pub fn Area.height(self) -> F64 { @top - @bottom }
 pub fn Hall.area(self) -> Area { Area.around(@seats.map(seat => seat.point())) }
 
 // A transmitter's fan, with its sines and cosines worked out.
-pub type Beam { source: Point, axis: Point, edge: Point, range: F64 }
+pub type Beam { source: Point, axis: Point, edge: Point, range_squared: F64 }
 
 pub fn Transmitter.beam(self) -> Beam {
   Beam {
     source: Point { x: @x, y: @y },
     axis: toward(@aim),
     edge: toward(@spread / 2.0),
-    range: @range,
+    range_squared: (@range + margin).powi(2),
   }
 }
 
 // A point on a beam's edge is in it. The margin keeps rounding from deciding otherwise.
 pub const margin = 1e-6
 
-pub fn Beam.reaches(self, point: Point) -> Bool {
+pub inline fn Beam.reaches(self, point: Point) -> Bool {
   (x, y) = (point.x - @source.x, point.y - @source.y)
   ahead = x * @axis.x + y * @axis.y
   aside = (x * @axis.y - y * @axis.x).abs()
   past_edge = aside * @edge.x - ahead * @edge.y
-  (past_edge <= margin) & (x * x + y * y <= (@range + margin).powi(2))
+  (past_edge <= margin) & (x * x + y * y <= @range_squared)
 }

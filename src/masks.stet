@@ -1,5 +1,6 @@
 // Finds a short list of masked addresses for a set of groups. Most numbers belong to no group, and
 // an address is free to include those, which is what lets a few cover a ragged shape.
+import ./bits
 import ./packet { Address }
 
 // The orders in which to try dropping a mask's bits, so that it grows as a square, along its row or
@@ -10,36 +11,51 @@ const growth_orders: [[u8; 16]; 3] = [
   [8, 9, 10, 11, 12, 13, 14, 15, 0, 1, 2, 3, 4, 5, 6, 7],
 ]
 
-type Role = unused | barred | wanted
+// A set of numbers, with a word for each 64 of them.
+const word_count = 1 << 10
+type Numbers = [u64; word_count]
 
-// What each of the 65,536 numbers is, and how many of the chosen addresses include it.
-type Chart { roles: List<Role>, covers: List<u16> }
+fn numbers_of(groups: [u16]) -> Numbers {
+  var numbers = [u64(0); word_count]
+  for group in groups { numbers[group / 64] |= u64(1) << (group % 64) }
+  numbers
+}
+
+// `open` has the wanted numbers that no chosen address includes yet.
+type Chart { barred: Numbers, open: Numbers }
 
 // No group may be in both lists.
 pub fn cover(wanted: [u16], others: [u16]) -> List<Address> {
   if others.is_empty() and not wanted.is_empty() { return [packet.everyone] }
 
-  var chart = Chart { roles: List.filled(1 << 16, Role.unused), covers: List.filled(1 << 16, 0) }
-  for group in others { chart.roles[group] = :barred }
-  for group in wanted { chart.roles[group] = :wanted }
-
-  var chosen = List<Address>()
+  all_wanted = numbers_of(wanted)
+  var chart = Chart { barred: numbers_of(others), open: all_wanted }, chosen = List<Address>()
   for group in wanted {
-    if chart.covers[group] > 0 { continue }
+    if (chart.open[group / 64] >> (group % 64)) & 1 == 0 { continue }
     grown = growth_orders.map(order => chart.grow(group, order))
     best = grown.max_by(address => chart.gain(address)) else panic("there are three")
-    for number in members(best) { chart.covers[number] += 1 }
+    included = bits_in(best)
+    for word in words_in(best) { chart.open[word] &= ~included }
     chosen.push(best)
   }
 
-  // Later addresses may have made an earlier one needless.
-  var needed = List<Address>()
+  without_needless(chosen, all_wanted)
+}
+
+// Later addresses may have made an earlier one needless.
+fn without_needless(chosen: [Address], wanted: Numbers) -> List<Address> {
+  var covers = List.filled(1 << 16, u16(0)), needed = List<Address>()
   for address in chosen {
-    if members(address)
-        .any(number => chart.roles[number] is :wanted and chart.covers[number] == 1) {
+    each_among(address, wanted, number => { covers[number] += 1 })
+  }
+
+  for address in chosen {
+    var is_needed = false
+    each_among(address, wanted, number => { is_needed = is_needed | (covers[number] == 1) })
+    if is_needed {
       needed.push(address)
     } else {
-      for number in members(address) { chart.covers[number] -= 1 }
+      each_among(address, wanted, number => { covers[number] -= 1 })
     }
   }
 
@@ -52,7 +68,8 @@ fn Chart.grow(self, group: u16, order: [u8; 16]) -> Address {
   for position in order {
     bit = u16(1) << position
     twin = Address { group: address.group ^ bit, mask: address.mask }
-    if not members(twin).any(number => @roles[number] is :barred) {
+    included = bits_in(twin)
+    if not words_in(twin).any(word => @barred[word] & included != 0) {
       address = Address { group: address.group & ~bit, mask: address.mask & ~bit }
     }
   }
@@ -62,11 +79,30 @@ fn Chart.grow(self, group: u16, order: [u8; 16]) -> Address {
 
 fn Chart.gain(self, address: Address) -> Int {
   var gain = 0
-  for number in members(address) {
-    gain += Int((@roles[number] is :wanted) & (@covers[number] == 0))
+  included = bits_in(address)
+  for word in words_in(address) { gain += (@open[word] & included).count_ones() }
+  gain
+}
+
+fn each_among(address: Address, numbers: Numbers, visit: fn(Int)) {
+  included = bits_in(address)
+  for word in words_in(address) {
+    for bit in bits.of(numbers[word] & included) { visit(Int(word) * 64 + bit) }
+  }
+}
+
+// An address includes the same bits of each word that it includes any of.
+fn bits_in(address: Address) -> u64 {
+  var included = u64(1) << (address.group % 64)
+  for position in 0..6 {
+    if (address.mask >> position) & 1 == 0 { included |= included << (1 << position) }
   }
 
-  gain
+  included
+}
+
+fn words_in(address: Address) -> Members {
+  members(Address { group: address.group / 64, mask: (address.mask / 64) | ~u16(word_count - 1) })
 }
 
 // Counts through every setting of the bits that an address's mask leaves free.

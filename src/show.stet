@@ -166,7 +166,7 @@ fn WrittenRipple.on(self, grid: Grid) -> packet.Ripple {
 // Returns which of `count` equal pixels has a point that's `offset` along a side. Both ends count.
 fn pixel_at(offset: F64, side: F64, count: Size) -> Size? {
   if not -hall.margin <= offset <= side + hall.margin { return none }
-  if side == 0.0 { return 0 }
+  if count == 1 or side == 0.0 { return 0 }
   (offset / side * F64(count)).to_int_clamped(0, count - 1)
 }
 
@@ -178,6 +178,7 @@ fn Cue.color_at(self, point: Point) -> Color? {
 // Returns a part for each group that the cue lights, going by the middle of the group's seats.
 pub fn Cue.parts(self, found: Survey) -> List<Part> {
   var parts = List<Part>(), least_delay = Int.max_value()
+  parts.reserve(found.groups.size)
   for index, group in found.groups {
     color = @color_at(group.center) else continue
     delay = @wave.delay(group.number)

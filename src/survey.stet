@@ -1,6 +1,8 @@
 // Finds which seats can be told apart, and gives each group of the others its number.
 import parallel
-import ./hall { Area, Hall, Point }
+import cpu/simd512
+import ./bits
+import ./hall { Area, Beam, Hall, Point, Seat }
 import ./packet
 
 const grid_size = 256
@@ -32,9 +34,13 @@ TooManyGroups is Shown {
 
 pub fn Survey.new(venue: Hall) -> Survey {
   beams = venue.transmitters.map(transmitter => transmitter.beam())
-  signatures = parallel.map(venue.seats, seat => beams_at(beams, seat.point()))
   var alike = Map<List<Size>, List<Size>>()
-  for seat, signature in signatures { alike.get_or_insert(signature, []).push(seat) }
+  for piece in take parallel.filled_by(venue.seats.size.ceil_div(piece_size), piece => {
+    sort_out(venue.seats.chunk_up_to(piece, piece_size), piece * piece_size, beams)
+  }) {
+    for signature, seats in piece { alike.get_or_insert(signature, []).extend(seats) }
+  }
+
   unreached = alike.swap_remove(List<Size>()) else []
   if alike.size > max_groups { fail TooManyGroups { count: alike.size } }
 
@@ -56,13 +62,48 @@ pub fn Survey.new(venue: Hall) -> Survey {
   Survey { groups, unreached, grid }
 }
 
-fn beams_at(beams: [hall.Beam], point: Point) -> List<Size> {
-  var found = List<Size>()
-  for index, beam in beams {
-    if beam.reaches(point) { found.push(index) }
+// A core sorts out this many seats at a time, and tries a beam on a word's worth of them at once.
+const piece_size = 2048
+const side_by_side = 64
+
+// Returns the seats that each set of beams reaches, in the order of their first seats. These are
+// the hall's seats from `first` on.
+simd fn sort_out(seats: [Seat], first: Size, beams: [Beam]) -> Map<List<Size>, List<Size>> {
+  simd512.enable()
+  var alike = Map<List<Size>, List<Size>>(), signature = List<Size>(), lit = List<(Size, u64)>()
+  for start in 0..seats.size by side_by_side {
+    count = min(seats.size - start, side_by_side)
+    var xs = [0.0; side_by_side], ys = [0.0; side_by_side]
+    for lane, seat in seats[start..start + count] { (xs[lane], ys[lane]) = (seat.x, seat.y) }
+
+    // Neighbors mostly have the same beams. This has a bit for the last seat of each such run.
+    var run_ends = u64(1) << (count - 1)
+    lit.clear()
+    for index, beam in beams {
+      var reached = u64(0)
+      for lane in 0..side_by_side {
+        reached |= if beam.reaches(Point { x: xs[lane], y: ys[lane] }) { u64(1) << lane } else { 0 }
+      }
+
+      if reached != 0 { lit.push((index, reached)) }
+      run_ends |= reached ^ (reached >> 1)
+    }
+
+    var next = 0
+    for last in bits.of(run_ends) {
+      if last >= count { break }
+      signature.clear()
+      for (index, reached) in lit {
+        if (reached >> last) & 1 == 1 { signature.push(index) }
+      }
+
+      edit members = alike.get_or_insert(signature[..], [])
+      for lane in next..=last { members.push(first + start + lane) }
+      next = last + 1
+    }
   }
 
-  found
+  alike
 }
 
 fn center_of(venue: Hall, seats: [Size]) -> Point {

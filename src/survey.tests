@@ -43,3 +43,22 @@ test "the last free number is found from the far corner" {
   is_taken[0xff00] = false
   expect free_number_near(Point { x: 255.0, y: 0.0 }, is_taken) == 0xff00
 }
+
+test "seats are sorted out as if one at a time, across words and pieces" {
+  venue = any_hall(each(1, 2, 3))
+  seats = List.filled_by(piece_size + 70, index => {
+    Seat { name: "s", x: F64(index % 97) / 5.0 - 10.0, y: F64(index / 97) / 2.0 }
+  })
+
+  var alike = Map<List<Size>, List<Size>>()
+  for index, seat in seats {
+    beams = List
+      .filled_by(venue.transmitters.size, beam => Size(beam))
+      .filter(beam => venue.transmitters[beam].beam().reaches(seat.point()))
+    alike.get_or_insert(beams, []).push(index)
+  }
+
+  found = Survey(Hall { seats, transmitters: venue.transmitters })
+  expect found.unreached == (alike.swap_remove(List<Size>()) else [])
+  expect Map.of(found.groups, group => (copy group.beams, copy group.seats)) == alike
+}
