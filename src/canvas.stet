@@ -1,4 +1,5 @@
 // Draws a hall from above, with a dot for each seat.
+import parallel
 import splitmix
 import ./bands { lanes }
 import ./gif { Extent }
@@ -162,7 +163,9 @@ pub fn Canvas.errors_map(self, outcomes: [Outcome]) -> List<u8> {
     color: error_color(outcomes[seat]),
   })
 
-  dots.sort_by(each => (Int(outcomes[each.seat].verdict()), outcomes[each.seat].error))
+  // The bits of a float that isn't negative are in the same order as the floats.
+  parallel.sort_by_int(edit dots, each => Int(outcomes[each.seat].error.bits()))
+  dots.sort_by_int(each => Int(outcomes[each.seat].verdict()))
   @still(dots)
 }
 

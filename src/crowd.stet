@@ -98,35 +98,30 @@ simd fn hearers(waiting: u64, first_band: Size, stream: u64, least_heard: u64) -
   heard & waiting
 }
 
-// Gives packets to all the blocks, on all the cores. Each comes from the beam that's at its place
-// in `beams`. `lit_in` returns, for each beam, the bands that it lights in a block.
-pub fn Crowd.deliver_all(
-  edit self,
-  arrivals: [Arrival],
-  beams: [u32],
-  lit_in: pure fn(Size) -> List<u64>,
-) {
+// Some packets in a row from one beam.
+pub data Turn { beam: Size, arrivals: List<Arrival> }
+
+// Gives the turns' packets to all the blocks, on all the cores. `lit_in` returns, for each beam,
+// the bands that it lights in a block.
+pub fn Crowd.deliver_all(edit self, turns: [Turn], lit_in: pure fn(Size) -> List<u64>) {
   least_heard = @least_heard
   @blocks.parallel_each((index, edit block) => {
-    deliver_each(edit block, index, arrivals, beams, lit_in(index), least_heard)
+    deliver_turns(edit block, index, turns, lit_in(index), least_heard)
   })
 }
 
-simd fn deliver_each(
+simd fn deliver_turns(
   edit block: Block,
   index: Size,
-  arrivals: [Arrival],
-  beams: [u32],
-  lit: [u64],
+  turns: [Turn],
+  lit_by: [u64],
   least_heard: u64,
 ) {
-  require beams.size == arrivals.size
-
   simd512.enable()
-  for at, beam in beams {
-    if lit[beam] != 0 {
-      deliver_to(edit block, index, arrivals[at], lit[beam], least_heard)
-    }
+  for turn in turns {
+    lit = lit_by[turn.beam]
+    if lit == 0 { continue }
+    for arrival in turn.arrivals { deliver_to(edit block, index, arrival, lit, least_heard) }
   }
 }
 

@@ -1,5 +1,6 @@
 // A hall's seats and transmitters, as seen from above. x runs to the right, and y up the plan.
 import csv
+import parallel
 
 // The limit only keeps the arithmetic finite and precise.
 pub type Meters = F64 where -1e6 <= it <= 1e6, "must be within a million meters"
@@ -38,14 +39,44 @@ BadList is Shown {
   }
 }
 
+fn rows_of<T: csv.Csv + Owned>(text: Str) -> List<T> {
+  csv.decode<T>(text, ',', csv.RecordOptions { trim_cells: true })
+}
+
+const piece_bytes = 1 << 16
+
+// Reads a piece of the file on each core, under a copy of its first line. Returns none if that
+// isn't the header, if a cut fell inside a quoted cell, or if there's a mistake, whose line only a
+// reading of the whole file can give.
+fn seats_by_pieces(text: Str, piece_size: Size) -> List<Seat>? {
+  var cuts: List<Int> = [1 + try text.find('\n')]
+  while cuts[cuts.size - 1] < text.size {
+    from = min(cuts[cuts.size - 1] + piece_size, text.size)
+    cuts.push(min(from + text.bytes[from..].find_or_end('\n') + 1, text.size))
+  }
+
+  header = text[..cuts[0]]
+  pieces = {
+    if not rows_of<Seat>(header).is_empty() { return none }
+    parallel.filled_by(cuts.size - 1, at => rows_of<Seat>("{header}{text[cuts[at]..cuts[at + 1]]}"))
+  } catch _ {
+    return none
+  }
+
+  var seats = List<Seat>()
+  seats.reserve(pieces.sum(piece => piece.size))
+  for piece in take pieces { seats.append(piece) }
+  seats
+}
+
 pub fn read_seats(text: Str) -> List<Seat> {
-  seats = csv.decode<Seat>(text, ',', csv.RecordOptions { trim_cells: true })
+  seats = seats_by_pieces(text, piece_bytes) else rows_of<Seat>(text)
   check_names(seats.map(seat => seat.name[..]))
   seats
 }
 
 pub fn read_transmitters(text: Str) -> List<Transmitter> {
-  transmitters = csv.decode<Transmitter>(text, ',', csv.RecordOptions { trim_cells: true })
+  transmitters = rows_of<Transmitter>(text)
   check_names(transmitters.map(transmitter => transmitter.name[..]))
   transmitters
 }
@@ -70,12 +101,14 @@ pub fn toward(degrees: F64) -> Point {
   Point { x: degrees.to_radians().cos(), y: degrees.to_radians().sin() }
 }
 
-// Returns the smallest area that has all the points.
-pub fn Area.around(points: [Point]) -> Area {
-  require not points.is_empty()
+// Returns the smallest area that has all the items' points.
+pub fn Area.around<T>(items: [T], point_of: fn(T) -> Point) -> Area {
+  require not items.is_empty()
 
-  var area = Area { left: points[0].x, bottom: points[0].y, right: points[0].x, top: points[0].y }
-  for point in points {
+  first = point_of(items[0])
+  var area = Area { left: first.x, bottom: first.y, right: first.x, top: first.y }
+  for item in items {
+    point = point_of(item)
     (area.left, area.right) = (min(area.left, point.x), max(area.right, point.x))
     (area.bottom, area.top) = (min(area.bottom, point.y), max(area.top, point.y))
   }
@@ -86,7 +119,7 @@ pub fn Area.around(points: [Point]) -> Area {
 pub fn Area.width(self) -> F64 { @right - @left }
 pub fn Area.height(self) -> F64 { @top - @bottom }
 
-pub fn Hall.area(self) -> Area { Area.around(@seats.map(seat => seat.point())) }
+pub fn Hall.area(self) -> Area { Area.around(@seats, seat => seat.point()) }
 
 // A transmitter's fan, with its sines and cosines worked out.
 pub type Beam { source: Point, axis: Point, edge: Point, range_squared: F64 }

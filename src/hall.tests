@@ -28,3 +28,20 @@ test "a list that's empty, repeats a name or has a bad number is refused" {
   expect read_seats("name,x,y\na,{each("NaN", "inf", "1e7", "")},0\n") fails csv.RecordError { .. }
   expect read_transmitters("name,x,y,aim,spread,range\na,0,0,0,0,1\n") fails csv.RecordError { .. }
 }
+
+test "seats that are read in pieces are those of the whole file, or else are left to it" {
+  header = each("name,x,y\n", "\u{feff}y, name,x\r\n", "\nname,x,y\n", "name,x,y\rq,1,1\n")
+  odd = each(
+    "",
+    "\n",
+    ",,\n",
+    "\"5\n6,7,8\n9\",1,2\n",
+    "name,x,y\n",
+    "\u{feff}4,4,4\n",
+    "\"1,1,1\n",
+  )
+  text = "{header}1,1,1\n{odd}2,2,2\n3,3,3"
+  pieces = seats_by_pieces(text, each(0, 7))
+  if pieces is some(seats) { expect seats == rows_of<Seat>(text) }
+  if header == "name,x,y\n" and odd.size <= 3 { expect pieces?.size == 3 }
+}

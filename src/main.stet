@@ -4,6 +4,7 @@ import cores
 import file_changes { Writer }
 import io
 import net { ThisCore }
+import parallel
 import system
 import ./air
 import ./canvas { Canvas }
@@ -81,6 +82,12 @@ fn Output.save_by(self, name: Str, fill: fn(edit Writer) fails io.Error | Refusa
 
 fn Output.save(self, name: Str, bytes: [u8]) { @save_by(name, (edit file) => file.add(bytes)) }
 
+fn Output.save_table(self, name: Str, pieces: [Text]) {
+  @save_by(name, (edit file) => {
+    for piece in pieces { file.add(piece) }
+  })
+}
+
 fn read_hall(seats_file: Path, transmitters_file: Path) -> Hall {
   (seats_text, transmitters_text) = (io.read_text(seats_file), io.read_text(transmitters_file))
   seats = hall.read_seats(seats_text) catch e { fail Refusal { message: "{seats_file}: {e}" } }
@@ -108,15 +115,19 @@ fn produce(take venue: Hall, show_file: Path, link: Link) -> Production {
 }
 
 fn report_survey(venue: Hall, found: Survey, output: Output) {
-  output.save("groups.csv", reports.groups_table(venue, found))
-  output.save("groups.gif", Canvas(venue).groups_map(found))
+  (groups_map, groups_table) = parallel.both_complete(
+    () => Canvas(venue).groups_map(found),
+    () => reports.groups_table(venue, found),
+  )
+  output.save_table("groups.csv", groups_table)
+  output.save("groups.gif", groups_map)
   io.write_stdout(reports.survey_summary(venue, found))
 }
 
 fn report_production(production: Production, output: Output) {
   Production { venue, found, cues, broadcast } = production
   report_survey(venue, found, output)
-  output.save("broadcast.csv", reports.broadcast_table(venue, broadcast))
+  output.save_table("broadcast.csv", reports.broadcast_table(venue, broadcast))
   io.write_stdout(reports.broadcast_summary(broadcast, cues.size))
 }
 
@@ -191,8 +202,12 @@ fn play(production: Production, options: Playing, output: Output) {
 
   run_through = finished else panic("the film was saved")
   outcomes = run_through.outcomes(production)
-  output.save("errors.csv", reports.errors_table(production.venue, outcomes))
-  output.save("errors.gif", view.errors_map(outcomes))
+  (errors_map, errors_table) = parallel.both_complete(
+    () => view.errors_map(outcomes),
+    () => reports.errors_table(production.venue, outcomes),
+  )
+  output.save_table("errors.csv", errors_table)
+  output.save("errors.gif", errors_map)
   io.write_stdout(reports.errors_summary(outcomes, run_through.frames_played))
 }
 

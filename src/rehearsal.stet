@@ -2,10 +2,11 @@
 // crowd gets nothing but the broadcast's bytes, and the plan never sees those. Each block goes
 // through several frames before the next block does, so that it's fetched from memory only once.
 import cpu/simd512
+import ./air { Transmission }
 import ./bands { Block, Level, Light, Time, has_lane, lanes }
 import ./bits
 import ./compiler { Production }
-import ./crowd { Arrival, Crowd, Faults }
+import ./crowd { Arrival, Crowd, Faults, Turn }
 import ./packet
 import ./plan { Layer, Scene }
 
@@ -92,16 +93,10 @@ pub fn Rehearsal.new(production: Production, faults: Faults) -> Rehearsal {
   }
 
   sent = broadcast.timetable.sent
-  var order = List.filled_by(sent.count(each => each.sender is :only(_)), index => u32(index))
-  order.sort_by_int(index => sent[index].end)
-  var audience = Crowd(size, faults), lessons = List<Arrival>(), beams = List<u32>()
-  for index in order {
-    :only(beam) = sent[index].sender else panic("the lessons come first")
-    lessons.push(audience.send(sent[index].bytes, Time(sent[index].end)) else continue)
-    beams.push(u32(beam))
-  }
-
-  audience.deliver_all(lessons, beams, block => {
+  lesson_count = sent.count(each => each.sender is :only(_))
+  var audience = Crowd(size, faults)
+  turns = send_lessons(sent[..lesson_count], edit audience)
+  audience.deliver_all(turns, block => {
     var lit = List.filled(venue.transmitters.size, u64(0))
     for lane in bits.of(sheets[block].in_reach) {
       for beam in found.groups[sheets[block].groups[lane]].beams { lit[beam] |= u64(1) << lane }
@@ -110,7 +105,27 @@ pub fn Rehearsal.new(production: Production, faults: Faults) -> Rehearsal {
     lit
   })
 
-  Rehearsal { audience, sheets, next_packet: order.size }
+  Rehearsal { audience, sheets, next_packet: lesson_count }
+}
+
+// The beams that reach a band all overlap, so it hears their lessons in the timetable's order. Its
+// faults go by the order in which the whole hall's lessons end.
+fn send_lessons(lessons: [Transmission], edit audience: Crowd) -> List<Turn> {
+  var order = List.filled_by(lessons.size, index => u32(index))
+  order.sort_by_int(index => lessons[index].end)
+  var turns = List<Turn>(), turn_of = List<u32>()
+  for each in lessons {
+    :only(beam) = each.sender else panic("the lessons come first")
+    if turns.last()?.beam != beam { turns.push(Turn { beam, arrivals: [] }) }
+    turn_of.push(u32(turns.size - 1))
+  }
+
+  for index in order {
+    arrival = audience.send(lessons[index].bytes, Time(lessons[index].end)) else continue
+    turns[turn_of[index]].arrivals.push(arrival)
+  }
+
+  turns
 }
 
 // The first frame is at the show's start, and the last is the first that's at or after its end.

@@ -2,11 +2,33 @@
 import codec
 import csv
 import math
+import parallel
 import ./compiler { Broadcast }
 import ./hall { Hall }
 import ./packet
 import ./rehearsal { Outcome, Verdict }
-import ./survey { Survey }
+import ./survey { Grid, Group, Survey }
+
+// Returns a CSV file in pieces, which are made on all the cores. `write` adds an item's rows.
+fn table_of(
+  header: [Text],
+  count: Size,
+  per_piece: Size,
+  write: pure fn(edit csv.Writer, Size),
+) -> List<Text> {
+  parallel.filled_by(max(count.ceil_div(per_piece), 1), piece => {
+    var table = csv.Writer.for_programs(',', line_ending: :lf)
+    table.write_row(header)
+    if piece > 0 { _ = table.take_text() }
+    for item in piece * per_piece..min((piece + 1) * per_piece, count) { write(edit table, item) }
+    var text = table.take_text()
+    text.shrink_to_fit()
+    text
+  })
+}
+
+const rows_per_piece = 1024
+const groups_per_piece = 64
 
 // A group's number is written as its row and then its column, in hex.
 fn group_name(number: u16) -> Text { "0x{Int(number).hex(4)}" }
@@ -40,23 +62,32 @@ pub fn survey_summary(venue: Hall, found: Survey) -> Text {
 }
 
 // Has a row for each seat, with those that can't be told apart together.
-pub fn groups_table(venue: Hall, found: Survey) -> Text {
-  var table = csv.Writer.for_programs(',', line_ending: :lf)
-  table.write_row(["group", "seats_in_group", "seat", "meters_off", "beams"])
-  for seat in found.unreached {
-    table.write_row(["none", "{found.unreached.size}", venue.seats[seat].name, "", ""])
-  }
-
-  for group in found.groups {
-    beams = group.beams.map(beam => venue.transmitters[beam].name).join(" ")
-    for index in group.seats {
-      seat = venue.seats[index]
-      off = seat.point().distance(found.grid.position(group.number)).to_fixed(2)
-      table.write_row([group_name(group.number), "{group.seats.size}", seat.name, off, beams])
+pub fn groups_table(venue: Hall, found: Survey) -> List<Text> {
+  header: List<Text> = ["group", "seats_in_group", "seat", "meters_off", "beams"]
+  table_of(header, 1 + found.groups.size, groups_per_piece, (edit table, item) => {
+    if item > 0 {
+      return write_group(edit table, venue, found.groups[item - 1], found.grid)
     }
-  }
 
-  table.take_text()
+    for seat in found.unreached {
+      table.write_row(["none", "{found.unreached.size}", venue.seats[seat].name, "", ""])
+    }
+  })
+}
+
+fn write_group(edit table: csv.Writer, venue: Hall, group: Group, grid: Grid) {
+  (name, size, position) =
+    (group_name(group.number), "{group.seats.size}", grid.position(group.number))
+  beams = group.beams.map(beam => venue.transmitters[beam].name[..]).join(" ")
+  for index in group.seats {
+    seat = venue.seats[index]
+    table.write_cell(name)
+    table.write_cell(size)
+    table.write_cell(seat.name)
+    table.write_cell(seat.point().distance(position).to_fixed(2))
+    table.write_cell(beams)
+    table.end_row()
+  }
 }
 
 fn seconds(ms: Int) -> Text { "{(F64(ms) / 1000.0).to_fixed(2)} s" }
@@ -73,19 +104,20 @@ pub fn broadcast_summary(broadcast: Broadcast, cue_count: Size) -> Text {
 }
 
 // Has a row for each packet, in order. Times count from the show's start, so lessons' are negative.
-pub fn broadcast_table(venue: Hall, broadcast: Broadcast) -> Text {
-  var table = csv.Writer.for_programs(',', line_ending: :lf)
-  table.write_row(["start_ms", "end_ms", "only_from", "bytes", "meaning"])
-  for each in broadcast.timetable.sent.sorted_by(each => each.start) {
+pub fn broadcast_table(venue: Hall, broadcast: Broadcast) -> List<Text> {
+  sent = broadcast.timetable.sent
+  var order = List.filled_by(sent.size, index => u32(index))
+  order.sort_by_int(index => sent[index].start)
+  header: List<Text> = ["start_ms", "end_ms", "only_from", "bytes", "meaning"]
+  table_of(header, order.size, rows_per_piece, (edit table, item) => {
+    each = sent[order[item]]
     table.write_cell("{each.start - broadcast.show_start}")
     table.write_cell("{each.end - broadcast.show_start}")
     table.write_cell(if each.sender is :only(one) { venue.transmitters[one].name } else { "" })
     table.write_cell(codec.hex(each.bytes))
     table.write_cell(meaning(packet.decode(each.bytes) else panic("only whole packets are sent")))
     table.end_row()
-  }
-
-  table.take_text()
+  })
 }
 
 fn meaning(message: packet.Packet) -> Text {
@@ -108,7 +140,8 @@ pub fn errors_summary(outcomes: [Outcome], frame_count: Size) -> Text {
 
   var text = "Played: {counted(frame_count, "frame")}\nBands: {verdicts.join(", ")}\n"
   text += "Missed a cue: {counted(outcomes.count(outcome => outcome.missed_cues > 0), "band")}\n"
-  errors = outcomes.filter(each => each.verdict() is not :out_of_reach).map(each => each.error)
+  errors =
+    outcomes.filter_map(each => if each.verdict() is :out_of_reach { none } else { each.error })
   if errors.max() is some(worst) {
     mean = math.sum(errors) / F64(errors.size)
     text += "Wrong light: {percent(mean)}% for the average band in reach, {percent(worst)}% at most\n"
@@ -117,10 +150,10 @@ pub fn errors_summary(outcomes: [Outcome], frame_count: Size) -> Text {
   text
 }
 
-pub fn errors_table(venue: Hall, outcomes: [Outcome]) -> Text {
-  var table = csv.Writer.for_programs(',', line_ending: :lf)
-  table.write_row(["seat", "band", "group", "learned", "missed_cues", "wrong_light_percent"])
-  for index, outcome in outcomes {
+pub fn errors_table(venue: Hall, outcomes: [Outcome]) -> List<Text> {
+  header: List<Text> = ["seat", "band", "group", "learned", "missed_cues", "wrong_light_percent"]
+  table_of(header, outcomes.size, rows_per_piece, (edit table, index) => {
+    outcome = outcomes[index]
     table.write_cell(venue.seats[index].name)
     table.write_cell(outcome.verdict().label)
     is_judged = outcome.verdict() is not :out_of_reach
@@ -134,7 +167,5 @@ pub fn errors_table(venue: Hall, outcomes: [Outcome]) -> Text {
     }
 
     table.end_row()
-  }
-
-  table.take_text()
+  })
 }

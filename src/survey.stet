@@ -118,7 +118,8 @@ fn center_of(venue: Hall, seats: [Size]) -> Point {
 
 // The points fall in rows and columns from 1 up, so that none is in the untaught bands' cell.
 fn Grid.over(points: [Point]) -> Grid {
-  area = Area.around(if points.is_empty() { [Point { x: 0.0, y: 0.0 }] } else { points })
+  area =
+    Area.around(if points.is_empty() { [Point { x: 0.0, y: 0.0 }] } else { points }, point => point)
   cell = max(max(area.width(), area.height()) / F64(grid_size - 2), least_cell)
   Grid { origin: Point { x: area.left - cell, y: area.bottom - cell }, cell }
 }
