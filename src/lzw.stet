@@ -3,6 +3,7 @@
 // - A long stretch of zeros is crossed a whole code at a time.
 // - Other pixels take one lookup each, with no branch to guess.
 // - Several pictures take turns, so that one's lookup needn't wait for another's.
+import hint
 import cpu/simd512
 import ./bits { Bits }
 
@@ -13,7 +14,7 @@ const code_limit = 4096
 
 // This many pictures take turns, over a window of this many pixels each.
 pub const together = 4
-const window = 256
+const window = 512
 
 // Zeros that are left out of a picture, just before its pixel `at`. The pixel before is a zero too.
 data Gap { at: u32, zeros: u32 }
@@ -79,32 +80,30 @@ simd fn Track.lift(edit self, edit picture: [u8]) {
   @pixels.grow_by(window, 0)
 }
 
-// A string is known by its prefix's code and its last pixel. The table has a row with a place for
-// each prefix for strings that end in a zero, and another for those that end in two of the same
-// pixel. The rest, which are few, share the last eight rows, and go in `spill` if their place is
-// taken. The rows between are never touched, and let any 16 bits be a place.
-const table_size = 1 << 16
+// A string is known by its prefix's code and its last pixel, and its place in the table is that
+// code plus the start of a row. There's a row for the strings that end in a zero, and one for those
+// that end in two of the same pixel. The rest, which are few, have a row for each pixel. Those rows
+// overlap, and a string whose place is taken goes in `spill`.
+const table_size = 1 << 16  // The end isn't used, but lets any 16 bits be a place.
 const repeats_row = code_limit
-const shared_rows = table_size / 2
 const spill_bits = 13
 
-// An entry is a string's code xor the tag of its last pixel. A single pixel is its own code, and
-// has no entry, so an empty entry can stand for it. So whether or not a lookup finds a string, the
-// entry that it reads is the string to go on from.
-inline fn tag_of(pixel: u32) -> u32 { (pixel <<% 24) | pixel }
+inline fn row_for(pixel: u32) -> u32 { 2 * code_limit + (pixel *% 20_251) % (1 << 15) }
 
-// Picks one of the shared rows for a pixel, and a shuffle of its places.
-inline fn scatter(pixel: u32) -> u32 { (pixel *% (157 * 16)) % shared_rows }
+// An entry is a string's code plus the tag of its last pixel. A single pixel is its own code, so
+// its entry would have zeros in its low bits, and an empty entry can stand for it. So whether or
+// not a lookup finds a string, the entry that it reads is the string to go on from.
+inline fn tag_of(pixel: u32) -> u32 { (pixel <<% 24) -% pixel }
 
-// Returns what to xor an entry with to make a key, whose low 16 bits are a place in the table.
-// A pixel that shuffles its row is noted above those, for `prefix_of`.
+// Returns what to add to an entry to make a key, whose low 16 bits are a place in the table. A
+// pixel that has its own row is noted above those, for `prefix_of`.
 inline fn probe_of(previous: u32, pixel: u32) -> u32 {
-  shared = shared_rows | scatter(pixel) | (pixel <<% 16)
-  unless_zero = if pixel == previous { repeats_row } else { shared }
-  (if pixel == 0 { 0 } else { unless_zero }) ^ previous
+  own_row = row_for(pixel) | (pixel <<% 16)
+  unless_zero = if pixel == previous { repeats_row } else { own_row }
+  (if pixel == 0 { 0 } else { unless_zero }) +% previous
 }
 
-inline fn prefix_of(key: u32) -> u32 { (key ^ scatter((key >> 16) & 255)) % code_limit }
+inline fn prefix_of(key: u32) -> u32 { (key -% row_for((key >> 16) & 255)) % code_limit }
 
 // It's past the limit only until the dictionary is flushed.
 type NextCode = Int where first_code <= it <= code_limit + 1
@@ -141,23 +140,24 @@ simd fn Dictionary.look_at(edit self, pixels: [u8]) {
 // be in registers. Returns the code of the string that ends there, or more than any code if the
 // dictionary is full or the place has another pixel's string.
 inline fn Dictionary.step(edit self, at: Int, edit string: u32, edit next_code: Int) -> u32 {
-  key = string ^ @probes[at]
+  key = string +% @probes[at]
   @keys[next_code] = key
   place = Int(key % table_size)
   string = @table[place]
   tag = @tags[at]
-  fresh = tag ^ u32.wrap(next_code)
+  fresh = tag +% u32.wrap(next_code)
   kept = if string == 0 { fresh } else { string }
   @table[place] = kept
   next_code += Int(string == 0)
-  kept ^ tag
+  kept -% tag
 }
 
 // Takes n dictionaries through their windows from `start`, and returns how far they got. That's
 // `end`, unless one of them needs `mend`, which this also says.
-inline fn advance<n>(edit all: [Dictionary], start: Int, end: Int) -> (Int, Bool) {
+fn advance<n>(edit all: [Dictionary], start: Int, end: Int) -> (Int, Bool) {
   require all.size == n, 1 <= n <= together, 0 <= start < end <= window
 
+  hint.no_inline()
   var a = all[0].string, b = all[1 % n].string, c = all[2 % n].string, d = all[3 % n].string
   var next_a: Int = all[0].next_code, next_b: Int = all[1 % n].next_code
   var next_c: Int = all[2 % n].next_code, next_d: Int = all[3 % n].next_code
@@ -261,7 +261,7 @@ fn Dictionary.clear(edit self) {
 
 // Whether the step for the window's pixel `at` went on from another pixel's string.
 inline fn Dictionary.has_strayed(self, at: Int) -> Bool {
-  (@string != 0) & ((@string ^ @tags[at]) >= code_limit)
+  (@string != 0) & ((@string -% @tags[at]) >= code_limit)
 }
 
 inline fn Dictionary.is_amiss(self, at: Int) -> Bool {
@@ -269,7 +269,7 @@ inline fn Dictionary.is_amiss(self, at: Int) -> Bool {
 }
 
 fn Dictionary.mend(edit self, at: Int, edit codes: Codes) {
-  if @has_strayed(at) { @look_in_spill(@tags[at] % 256) }
+  if @has_strayed(at) { @look_in_spill((@tags[at] +% 255) >> 24) }
   if @next_code > code_limit { @flush(edit codes) }
 }
 
@@ -278,7 +278,7 @@ fn Dictionary.look_in_spill(edit self, pixel: u32) {
   var at = (name *% 0x9e37_79b1) >> (32 - spill_bits)
   while @spill[at] != 0 and @spill[at] >> 12 != name { at = (at + 1) % (1 << spill_bits) }
   if @spill[at] != 0 {
-    @string = (@spill[at] % code_limit) ^ tag_of(pixel)
+    @string = (@spill[at] % code_limit) +% tag_of(pixel)
     return
   }
 
@@ -388,7 +388,7 @@ fn Track.begin(edit self, edit dictionary: Dictionary) {
 }
 
 fn Track.end(edit self, edit dictionary: Dictionary) {
-  last_code = (dictionary.string ^ u32(@pixels[@steps])) % code_limit
+  last_code = (dictionary.string + u32(@pixels[@steps])) % code_limit
   @codes.put_all(dictionary.keys, dictionary.next_code)
   @codes.put(last_code, width_before(dictionary.next_code))
 
