@@ -5,7 +5,7 @@ import ./bands { lanes }
 import ./gif { Extent }
 import ./lzw
 import ./hall { Hall }
-import ./rehearsal { Outcome }
+import ./section { Outcome }
 import ./survey { Survey }
 
 const background = 0x000000

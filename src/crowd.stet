@@ -15,21 +15,6 @@ pub data Faults {
   seed: u64 = 0,
 }
 
-// A whole packet that has just ended. Nothing else gets to a band. One that would hear only some of
-// its bytes counts as hearing none, which is the same thing by packet.cut_packet_is_ignored.
-pub type Arrival {
-  pub readonly message: Packet,
-  now: Time,
-  stream: u64,  // decides who misses it
-}
-
-pub type Crowd {
-  faults: Faults,
-  least_heard: u64,  // A band misses a packet if its roll is below this.
-  pub readonly blocks: List<Block>,
-  packets_sent: Size = 0,
-}
-
 // Each fault has a number of its own, so the results don't depend on the order of the work. Draw 0
 // is for the clocks, and draw n for the nth packet.
 fn Faults.stream(self, draw: Size) -> u64 { splitmix.mix(splitmix.mix(@seed) +% u64(draw)) }
@@ -47,35 +32,53 @@ fn Faults.rate(self, band: Size) -> Rate {
   Rate(exact_rate - most + offset)
 }
 
-pub fn Crowd.new(size: Size, faults: Faults) -> Crowd {
-  blocks = List.filled_by(size.ceil_div(lanes), block => {
-    var rates = [Rate(exact_rate); lanes]
-    for lane, edit rate in rates { rate = faults.rate(block * lanes + lane) }
-    Block.new(rates)
-  })
-
-  least_heard = (faults.miss * F64(roll_limit)).ceil().to_int() else panic("a chance is at most 1")
-  Crowd { faults, least_heard: u64(least_heard), blocks }
+// A whole packet that has just ended. Nothing else gets to a band. One that would hear only some of
+// its bytes counts as hearing none, which is the same thing by packet.cut_packet_is_ignored.
+pub type Arrival {
+  pub readonly message: Packet,
+  now: Time,
+  stream: u64,
+  least_heard: u64,  // A band misses it if the band's roll is below this.
 }
 
-// Puts bytes on the air, which end at `now`. Each block then has to be given them, in its own time.
-pub fn Crowd.send(edit self, bytes: [u8], now: Time) -> Arrival? {
-  claim identical(@blocks, old @blocks)
+// Numbers the packets of a whole hall, in the order that they end.
+pub type Ether { faults: Faults, packets_sent: Size = 0 }
+
+pub fn Ether.new(faults: Faults) -> Ether { Ether { faults } }
+
+// Carries bytes, which end at `now`. Each block then has to be given them, in its own time.
+pub fn Ether.carry(edit self, bytes: [u8], now: Time) -> Arrival? {
   claim result?.message == packet.decode(bytes)
 
   @packets_sent += 1
-  Arrival { message: try packet.decode(bytes), now, stream: @faults.stream(@packets_sent) }
+  least_heard = (@faults.miss * F64(roll_limit)).ceil().to_int() else panic("a chance is at most 1")
+  Arrival {
+    message: try packet.decode(bytes),
+    now,
+    stream: @faults.stream(@packets_sent),
+    least_heard: u64(least_heard),
+  }
+}
+
+// Some of a hall's blocks in a row.
+pub type Crowd { pub readonly first_block: Size, pub readonly blocks: List<Block> }
+
+pub fn Crowd.new(first_block: Size, block_count: Size, faults: Faults) -> Crowd {
+  blocks = List.filled_by(block_count, index => {
+    var rates = [Rate(exact_rate); lanes]
+    for lane, edit rate in rates { rate = faults.rate((first_block + index) * lanes + lane) }
+    Block.new(rates)
+  })
+
+  Crowd { first_block, blocks }
 }
 
 // Gives a packet to one block, of whose bands those in `lit` are in its beam.
 pub inline fn Crowd.deliver(edit self, index: Size, arrival: Arrival, lit: u64) {
-  deliver_to(edit @blocks[index], index, arrival, lit, @least_heard)
-}
-
-inline fn deliver_to(edit block: Block, index: Size, arrival: Arrival, lit: u64, least_heard: u64) {
+  edit block = @blocks[index]
   waiting = block.listeners(arrival.message) & lit
   if waiting == 0 { return }
-  heard = hearers(waiting, index * lanes, arrival.stream, least_heard)
+  heard = hearers(waiting, (@first_block + index) * lanes, arrival.stream, arrival.least_heard)
   if heard != 0 { block.receive(arrival.message, heard, arrival.now) }
 }
 
@@ -101,28 +104,12 @@ simd fn hearers(waiting: u64, first_band: Size, stream: u64, least_heard: u64) -
 // Some packets in a row from one beam.
 pub data Turn { beam: Size, arrivals: List<Arrival> }
 
-// Gives the turns' packets to all the blocks, on all the cores. `lit_in` returns, for each beam,
-// the bands that it lights in a block.
-pub fn Crowd.deliver_all(edit self, turns: [Turn], lit_in: pure fn(Size) -> List<u64>) {
-  least_heard = @least_heard
-  @blocks.parallel_each((index, edit block) => {
-    deliver_turns(edit block, index, turns, lit_in(index), least_heard)
-  })
-}
-
-simd fn deliver_turns(
-  edit block: Block,
-  index: Size,
-  turns: [Turn],
-  lit_by: [u64],
-  least_heard: u64,
-) {
+// Gives the turns' packets to one block. `lit_by` has the bands that each beam lights.
+pub simd fn Crowd.deliver_turns(edit self, index: Size, turns: [Turn], lit_by: [u64]) {
   simd512.enable()
   for turn in turns {
     lit = lit_by[turn.beam]
     if lit == 0 { continue }
-    for arrival in turn.arrivals { deliver_to(edit block, index, arrival, lit, least_heard) }
+    for arrival in turn.arrivals { @deliver(index, arrival, lit) }
   }
 }
-
-pub fn Crowd.group(self, band: Size) -> u16 { @blocks[band / lanes].group[band % lanes] }

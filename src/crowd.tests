@@ -4,16 +4,24 @@ import ./plain { PlainBand }
 
 fn first_bands(count: Int) -> List<Int> { List.filled_by(count, band => band) }
 
-fn Crowd.beam(edit self, bytes: [u8], reach: [Int], now: Time) {
-  arrival = @send(bytes, now) else return
-  var lit = List.filled(@blocks.size, u64(0))
+data Hall { ether: Ether, crowd: Crowd }
+
+fn Hall.new(size: Int, faults: Faults) -> Hall {
+  Hall { ether: Ether(faults), crowd: Crowd(0, size.ceil_div(lanes), faults) }
+}
+
+fn Hall.group(self, band: Int) -> u16 { @crowd.blocks[band / lanes].group[band % lanes] }
+
+fn Hall.beam(edit self, bytes: [u8], reach: [Int], now: Time) {
+  arrival = @ether.carry(bytes, now) else return
+  var lit = List.filled(@crowd.blocks.size, u64(0))
   for band in reach { lit[band / lanes] |= u64(1) << (band % lanes) }
-  for index in 0..lit.size { @deliver(index, arrival, lit[index]) }
+  for index in 0..lit.size { @crowd.deliver(index, arrival, lit[index]) }
 }
 
 // Returns the colors of the first bands, as 0xRRGGBB.
-fn Crowd.shine(self, now: Time, count: Int = 1) -> List<u32> {
-  lights = @blocks.map(block => block.shine(now))
+fn Hall.shine(self, now: Time, count: Int = 1) -> List<u32> {
+  lights = @crowd.blocks.map(block => block.shine(now))
   List.filled_by(count, band => {
     (light, lane) = (lights[band / lanes], band % lanes)
     (u32(light.red[lane]) << 16) | (u32(light.green[lane]) << 8) | u32(light.blue[lane])
@@ -30,14 +38,14 @@ const flash = Command {
   wave: :flat,
 }
 
-fn taught_crowd(size: Int, faults: Faults = Faults {}) -> Crowd {
-  var crowd = Crowd(size, faults)
+fn taught_crowd(size: Int, faults: Faults = Faults {}) -> Hall {
+  var crowd = Hall(size, faults)
   crowd.beam(packet.encode(:lesson(Lesson { from: 0, to: 1 })), first_bands(size), 0)
   crowd
 }
 
-fn Crowd.order(edit self, command: Command, now: Time) {
-  @beam(packet.encode(:command(command)), first_bands(@blocks.size * lanes), now)
+fn Hall.order(edit self, command: Command, now: Time) {
+  @beam(packet.encode(:command(command)), first_bands(@crowd.blocks.size * lanes), now)
 }
 
 // There are few groups, cues and waits, so that packets often meet the same band and slot.
@@ -69,7 +77,7 @@ fn any_span() -> Span { Span(Sim.below([1, 40, 241][Sim.below(3)])) }
 
 test "packed bands act as plain ones that hear scraps of what they miss" (seed: u64, late: Bool) {
   faults = Faults { miss: 0.3, drift: 0.1, seed }
-  var crowd = Crowd(70, faults), now = if late { bands.max_time - 10_000 } else { 0 }
+  var crowd = Hall(70, faults), now = if late { bands.max_time - 10_000 } else { 0 }
   var models = List.filled_by(70, band => PlainBand { rate: plain.rate_of(faults, band) })
   for draw in 1..=20 {
     bytes = packet.encode(any_packet())

@@ -5,7 +5,8 @@ import ./bits
 import ./canvas { Canvas, Palette, Swatch, first_free_index, unlit_index, unlit_seat }
 import ./gif
 import ./lzw { Coder }
-import ./rehearsal { Patch, Reel, Shade, frame_ms, shade_count }
+import ./rehearsal { Reel, frame_ms }
+import ./section { Shade, Strip, shade_count }
 
 pub type Film {
   view: read Canvas,
@@ -31,11 +32,11 @@ pub fn Film.new_easel(self) -> Easel { Easel { picture: @view.blank_picture(), c
 // Returns a reel's GIF frames.
 pub fn Film.frames(self, reel: Reel, edit easel: Easel) -> List<List<u8>> {
   var frames = List.filled(reel.frames.size, List<u8>()), held = List<(Size, gif.Palette)>()
-  for index, patches in reel.frames {
-    if patches.is_empty() {
+  for index, strips in reel.frames {
+    if strips.all(strip => strip.patches.is_empty()) {
       frames[index] = @unchanged
     } else {
-      held.push((index, draw(@view, patches, edit easel.picture)))
+      held.push((index, draw(@view, strips, edit easel.picture)))
       easel.coder.add(edit easel.picture)
     }
 
@@ -72,7 +73,7 @@ type Inks {
 // Gives a shade just its own color. Returns none if the palette has no room for that.
 fn Inks.add(edit self, shade: Shade) -> u8? {
   color = lit_seat(shade)
-  seen = rehearsal.shade_of(u16(color >> 16), u16((color >> 8) & 255), u16(color & 255))
+  seen = section.shade_of(u16(color >> 16), u16((color >> 8) & 255), u16(color & 255))
   if color == unlit_seat {
     @indexes[seen] = unlit_index
   } else if @indexes[seen] == 0 {
@@ -85,15 +86,17 @@ fn Inks.add(edit self, shade: Shade) -> u8? {
   @indexes[seen]
 }
 
-// Makes a palette that has room for all the patches' shades, by letting the nearest share a color.
-fn Inks.share(edit self, patches: [Patch]) {
+// Makes a palette that has room for all the strips' shades, by letting the nearest share a color.
+fn Inks.share(edit self, strips: [Strip]) {
   var counts = List.filled(shade_count, u32(0)), shades = List<Shade>()
   edit count_of = counts[..shade_count]
-  for patch in patches {
-    for lane in bits.of(patch.changed) {
-      shade = patch.shades[lane]
-      if count_of[shade] == 0 { shades.push(shade) }
-      count_of[shade] += 1
+  for strip in strips {
+    for patch in strip.patches {
+      for lane in bits.of(patch.changed) {
+        shade = patch.shades[lane]
+        if count_of[shade] == 0 { shades.push(shade) }
+        count_of[shade] += 1
+      }
     }
   }
 
@@ -104,46 +107,48 @@ fn Inks.share(edit self, patches: [Patch]) {
 }
 
 // Most frames have room for every color, and take one pass.
-fn draw(view: Canvas, patches: [Patch], edit picture: [u8]) -> gif.Palette {
+fn draw(view: Canvas, strips: [Strip], edit picture: [u8]) -> gif.Palette {
   var inks = Inks {}
-  if not paint(view, patches, edit inks, edit picture) {
-    inks.share(patches)
-    if not paint(view, patches, edit inks, edit picture) { panic("every shade has an index") }
+  if not paint(view, strips, edit inks, edit picture) {
+    inks.share(strips)
+    if not paint(view, strips, edit inks, edit picture) { panic("every shade has an index") }
   }
 
   inks.colors
 }
 
 // Returns false if it stopped for want of room in the palette.
-fn paint(view: Canvas, patches: [Patch], edit inks: Inks, edit picture: [u8]) -> Bool {
+fn paint(view: Canvas, strips: [Strip], edit inks: Inks, edit picture: [u8]) -> Bool {
   width = Int(view.extent.width)
   match view.dot.size {
     // Small dots are squares, and are the ones that a large hall has.
-    1 => each_dot(view, patches, edit inks, (corner, index) => { picture[corner] = index })
-    4 => each_dot(view, patches, edit inks, (corner, index) => {
+    1 => each_dot(view, strips, edit inks, (corner, index) => { picture[corner] = index })
+    4 => each_dot(view, strips, edit inks, (corner, index) => {
       picture.store_le16(corner + width, u16(index) * 257)
       picture.store_le16(corner, u16(index) * 257)
     })
-    9 => each_dot(view, patches, edit inks, (corner, index) => {
+    9 => each_dot(view, strips, edit inks, (corner, index) => {
       for start in [corner + 2 * width, corner + width, corner] {
         picture[start + 2] = index
         picture.store_le16(start, u16(index) * 257)
       }
     })
-    else => each_dot(view, patches, edit inks, (corner, index) => {
+    else => each_dot(view, strips, edit inks, (corner, index) => {
       for offset in view.dot { picture[corner + offset] = index }
     })
   }
 }
 
-inline fn each_dot(view: Canvas, patches: [Patch], edit inks: Inks, put: fn(Int, u8)) -> Bool {
-  for patch in patches {
-    corners = view.corners.chunk(patch.block, lanes)
-    for lane in bits.of(patch.changed) {
-      shade = patch.shades[lane]
-      var index = inks.indexes[shade]
-      if index == 0 { index = inks.add(shade) else return false }
-      put(corners[lane], index)
+inline fn each_dot(view: Canvas, strips: [Strip], edit inks: Inks, put: fn(Int, u8)) -> Bool {
+  for strip in strips {
+    for patch in strip.patches {
+      corners = view.corners.chunk(patch.block, lanes)
+      for lane in bits.of(patch.changed) {
+        shade = patch.shades[lane]
+        var index = inks.indexes[shade]
+        if index == 0 { index = inks.add(shade) else return false }
+        put(corners[lane], index)
+      }
     }
   }
 

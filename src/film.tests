@@ -1,5 +1,6 @@
 import random
 import ./hall { Hall, Seat }
+import ./section { Patch }
 
 data PlainDot { seat: Int, rgb: [Int; 3] }
 
@@ -71,13 +72,17 @@ fn any_patches(edit rng: random.Rng, shade_bits: u16) -> List<Patch> {
   })
 }
 
+fn strips_of(patches: [Patch]) -> List<Strip> {
+  patches.chunks(4).map(some_patches => Strip { patches: some_patches }) + [Strip {}]
+}
+
 test "a frame is drawn as a plain painter would, whatever its dots' size and its count of colors" {
   (depth, dot_size) = each((3.0, 1), (10.0, 4), (24.0, 9), (44.0, 12))
   view = strip_view(depth)
   expect view.dot.size == dot_size
   var rng = random.new(2), picture = view.blank_picture()
   patches = any_patches(edit rng, each(0x1ce7, 0x0067, 0x03ff, 0x7fff))
-  palette = draw(view, patches, edit picture)
+  palette = draw(view, strips_of(patches), edit picture)
   expect (palette, picture) == plain_draw(view, plain_dots(patches))
 }
 
@@ -95,5 +100,7 @@ test "a reel's frames come in order, and all but the show's first are overlays" 
 
   movie = Film(view)
   var easel = movie.new_easel()
-  expect movie.frames(Reel { first, frames, exact: [] }, edit easel).flatten() == expected
+  expect movie.frames(Reel { first, frames: frames.map(patches => strips_of(patches)) }, edit easel)
+      .flatten()
+    == expected
 }

@@ -1,22 +1,21 @@
 // The command line and the files. No other module reads or writes anything.
 import cli
-import cores
 import file_changes { Writer }
 import io
-import net { ThisCore }
 import parallel
 import system
 import ./air
 import ./canvas { Canvas }
 import ./compiler { Link, Production }
 import ./crowd { Faults }
-import ./film { Easel, Film }
+import ./film { Film }
 import ./gif
 import ./hall { Hall }
-import ./rehearsal { Reel, Rehearsal }
+import ./rehearsal { Rehearsal }
 import ./reports
 import ./sample
 import ./show
+import ./stage
 import ./survey { Survey }
 
 // Plans and simulates a light show on an audience's infrared wristbands.
@@ -133,24 +132,7 @@ fn report_production(production: Production, output: Output) {
 
 data FilmFiles { show: Writer, raw: Writer? }
 
-// Each core puts its easel here between reels, so that it's still in that core's cache next time.
-type Shelf { easels: Map<Int, Easel> = Map() }
-
-fn Shelf.borrow(edit self, core: Int) -> Easel? { @easels.swap_remove(core) }
-fn Shelf.put_back(edit self, core: Int, take easel: Easel) { @easels[core] = easel }
-
-locked port Easels = Shelf { borrow, put_back }
-
-fn draw_reel(movie: Film, reel: Reel) -> List<List<u8>> {
-  core = ThisCore.me()
-  var easel = Easels.borrow(core) else movie.new_easel()
-  frames = movie.frames(reel, edit easel)
-  Easels.put_back(core, easel)
-  frames
-}
-
-// One core at a time plays the next reel, then draws it while the others play and draw theirs, and
-// writes it in its turn. So a long show needs no more memory. Returns the finished rehearsal.
+// Returns the finished rehearsal.
 fn save_film(
   take run_through: Rehearsal,
   production: Production,
@@ -158,21 +140,20 @@ fn save_film(
   edit show_file: Writer,
   edit raw_file: Writer?,
 ) -> Rehearsal {
-  (movie, is_raw) = (Film(view), raw_file is not none)
   show_file.add(gif.opening(view.extent))
-  (files, finished) = with Easels = Shelf {} {
-    cores.fold_stream(
-      run_through,
-      (edit playing) => playing.next_reel(production, is_exact: is_raw),
-      :in_order,
-      FilmFiles { show: show_file.take(), raw: raw_file.take() },
-      (take reel) => (draw_reel(movie, reel), take reel.exact),
-      (edit open, take drawn) => {
-        if edit open.raw is some(raw) { raw.add(drawn.1) }
-        for frame in drawn.0 { open.show.add(frame) }
-      },
-    )
-  }
+  is_exact = raw_file is not none
+  lent = FilmFiles { show: show_file.take(), raw: raw_file.take() }
+  (files, finished) = stage.perform(
+    run_through,
+    production,
+    Film(view),
+    is_exact,
+    lent,
+    (edit open, footage) => {
+      if edit open.raw is some(raw) { raw.add(footage.raw) }
+      for frame in footage.frames { open.show.add(frame) }
+    },
+  )
 
   show_file = take files.show
   raw_file = take files.raw
@@ -208,7 +189,7 @@ fn play(production: Production, options: Playing, output: Output) {
   )
   output.save_table("errors.csv", errors_table)
   output.save("errors.gif", errors_map)
-  io.write_stdout(reports.errors_summary(outcomes, run_through.frames_played))
+  io.write_stdout(reports.errors_summary(outcomes, run_through.caller.frames_played))
 }
 
 // A designer's own files may have these names, so none is written if any is there.

@@ -4,7 +4,8 @@ import splitmix
 import ./compiler { Production }
 import ./crowd { Faults }
 import ./packet
-import ./rehearsal { Outcome }
+import ./rehearsal { Reel, Rehearsal }
+import ./section { Outcome }
 
 fn roll(faults: Faults, draw: Int, band: Int) -> F64 {
   stream = splitmix.mix(splitmix.mix(faults.seed) +% u64(draw))
@@ -121,4 +122,12 @@ pub fn play_seat(production: Production, faults: Faults, seat: Size) -> (List<u3
   group = if index is some(at) { found.groups[at].number } else { packet.untaught }
   error = if all_light == 0 { 0.0 } else { F64(wrong_light) / F64(all_light) }
   (colors, Outcome { group, learned: u16(band.group), missed_cues, error })
+}
+
+// Plays the next script to each section, all on one core.
+pub fn next_reel(edit run_through: Rehearsal, production: Production, is_exact: Bool) -> Reel? {
+  script = try run_through.caller.next_script(production, is_exact)
+  var reel = Reel.blank(script)
+  for edit section in run_through.sections { reel.add(script.play(edit section)) }
+  reel
 }

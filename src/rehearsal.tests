@@ -1,8 +1,10 @@
 import random
+import ./bits
 import ./compiler { Link }
 import ./hall { Hall }
 import ./halls { any_hall, row_hall }
 import ./plain
+import ./section { shade_count }
 import ./survey { Survey }
 import ./show
 
@@ -16,10 +18,11 @@ fn produce(take venue: Hall, source: Str, copies: compiler.Copies) -> Production
 fn played(production: Production, faults: Faults) -> (List<List<u32>>, List<Outcome>) {
   var rehearsal = Rehearsal(production, faults), frames = List<List<u32>>()
   var shades = List.filled(production.venue.seats.size, shade_count)
-  while rehearsal.next_reel(production, is_exact: true) is some(reel) {
+  while plain.next_reel(edit rehearsal, production, is_exact: true) is some(reel) {
     expect reel.first == frames.size
-    for index, patches in reel.frames {
-      bytes = reel.exact.chunk(index, shades.size * 3)
+    for strips in reel.frames {
+      (bytes, patches) =
+        (strips.flat_map(strip => copy strip.exact), strips.flat_map(strip => copy strip.patches))
       frames.push(bytes.chunks(3).map(rgb => (u32(rgb[0]) * 256 + u32(rgb[1])) * 256 + u32(rgb[2])))
 
       // The patches have just the seats whose shades have changed.
@@ -89,6 +92,17 @@ test "with faults, every band does as a plain one would" (seed: u64, rough: Bool
   }
 }
 
+test "bands on each side of a section's end do as plain ones would" {
+  seats = List.filled_by(section_size + 2, x => hall.Seat { name: "s", x: F64(x % 3), y: 0.0 })
+  production = produce(Hall { ..row_hall(3), seats }, red_wave, 2)
+  faults = Faults { miss: 0.3, drift: 0.1, seed: 4 }
+  (frames, outcomes) = played(production, faults)
+  for seat in section_size - 2..seats.size {
+    expect (frames.map(frame => frame[seat]), outcomes[seat])
+      == plain.play_seat(production, faults, seat)
+  }
+}
+
 const red_wave =
   `{"cues": [{"at": 0.04, "color": "#f00", "fall": 0.08, "sweep": {"toward": 0, "speed": 20}}]}`
 
@@ -118,25 +132,6 @@ test "the seed decides the faults" {
   expect played(production, faults).0 != played(production, Faults { ..faults, seed: 8 }).0
 }
 
-fn light_of(colors: [Int]) -> Light {
-  var light = Light { red: [0; lanes], green: [0; lanes], blue: [0; lanes] }
-  for lane, color in colors {
-    light.red[lane] = Level(color >> 16)
-    light.green[lane] = Level((color >> 8) & 255)
-    light.blue[lane] = Level(color & 255)
-  }
-
-  light
-}
-
-test "too much light and too little both count as wrong" {
-  var sheet = Sheet { seated: 3, in_reach: 3, groups: [0; lanes] }
-  sheet.wrong_light[1] = 1
-  sheet.all_light[1] = 1
-  sheet.compare(light_of([0x102030, 0]), light_of([0x301030, 0x000005]))
-  expect sheet.wrong_light[..2] == [0x30, 6] and sheet.all_light[..2] == [0x80, 6]
-}
-
 // Otherwise a compiler that refused every show would pass the test of generated ones.
 test "most generated shows are accepted" {
   var accepted = 0
@@ -151,9 +146,10 @@ test "most generated shows are accepted" {
 test "a frame has the seats that changed, and the first has them all" {
   production = produce(row_hall(3), red_wave.replace("#f00", "#100"), 3)
   var rehearsal = Rehearsal(production, Faults {})
-  reel = rehearsal.next_reel(production, is_exact: false) else panic("there are seven frames")
+  reel = plain.next_reel(edit rehearsal, production, is_exact: false)
+    else panic("there are seven frames")
 
   // The reds are 0 0 0, 17 0 0, 8 0 0, 0 10 0, 0 2 12, 0 0 4 and 0 0 0, and a shade has eighths.
-  expect reel.frames.map(patches => patches.map(patch => patch.changed))
+  expect reel.frames.map(strips => strips[0].patches.map(patch => patch.changed))
     == [[0b111], [0b001], [0b001], [0b011], [0b110], [0b100], []]
 }

@@ -6,7 +6,8 @@ import parallel
 import ./compiler { Broadcast }
 import ./hall { Hall }
 import ./packet
-import ./rehearsal { Outcome, Verdict }
+import ./rehearsal { Reel }
+import ./section { Outcome, Verdict }
 import ./survey { Grid, Group, Survey }
 
 // Returns a CSV file in pieces, which are made on all the cores. `write` adds an item's rows.
@@ -168,4 +169,15 @@ pub fn errors_table(venue: Hall, outcomes: [Outcome]) -> List<Text> {
 
     table.end_row()
   })
+}
+
+// Has a byte each for red, green and blue, for each seat in turn, frame after frame.
+pub fn raw_frames(reel: Reel) -> List<u8> {
+  var bytes = List<u8>()
+  bytes.reserve(reel.frames.sum(strips => strips.sum(strip => strip.exact.size)))
+  for strips in reel.frames {
+    for strip in strips { bytes.extend(strip.exact) }
+  }
+
+  bytes
 }

@@ -1,6 +1,7 @@
 import ./compiler { Link, Production }
 import ./crowd { Faults }
 import ./hall { Hall }
+import ./plain
 import ./rehearsal { Rehearsal }
 import ./show
 import ./survey { Survey }
@@ -20,7 +21,7 @@ test "with no faults, the sample's show plays exactly as written, and its box is
   broadcast = compiler.compile(venue, found, cues, Link { baud: 38_400, copies: 3 })
   production = Production { venue, found, cues, broadcast }
   var run_through = Rehearsal(production, Faults {})
-  while run_through.next_reel(production, is_exact: false) is not none {}
+  while plain.next_reel(edit run_through, production, is_exact: false) is not none {}
   expect run_through.outcomes(production)
     .all(each => each.learned == each.group and each.error == 0.0)
 }

@@ -1,0 +1,204 @@
+// A stretch of the hall's seats, which one core plays by itself: their bands, what the show asks of
+// them, and how they've done. Each block goes through all of a reel's events before the next block
+// does, so that it's fetched from memory only once.
+import cpu/simd512
+import ./bands { Block, Level, Light, Time, has_lane, lanes }
+import ./crowd { Arrival, Crowd, Faults, Turn }
+import ./packet
+import ./plan { Layer, Scene }
+import ./survey { Survey }
+
+// How a seat's band did. `error` is the share of the light that was wrong: the differences from the
+// plan in red, green and blue, over the larger of each pair, with both summed over all the frames.
+pub data Outcome { group: u16, learned: u16, missed_cues: Int, error: F64 }
+
+pub table Verdict | label: Str {
+  in_place        | "in place"
+  wrong_group     | "wrong group"
+  untaught        | "untaught"
+  out_of_reach    | "out of reach"
+}
+
+pub fn Outcome.verdict(self) -> Verdict {
+  if @group == packet.untaught { return :out_of_reach }
+  if @learned == packet.untaught { return :untaught }
+  if @learned == @group { :in_place } else { :wrong_group }
+}
+
+// A color as the film has it, with five bits each for red, green and blue.
+pub const shade_count = 1 << 15
+pub type Shade = u16 where it < shade_count
+
+pub inline fn shade_of(red: Level, green: Level, blue: Level) -> Shade {
+  (red >> 3) * 1024 + (green >> 3) * 32 + (blue >> 3)
+}
+
+// A block of bands in one frame, and those of them whose shades differ from the frame before's.
+pub data Patch { block: Size, changed: u64, shades: [Shade; lanes] }
+
+// What a section showed in one frame.
+pub data Strip {
+  patches: List<Patch> = [],  // for the blocks that changed
+  exact: List<u8> = [],       // if they were asked for, each seat's red, green and blue
+}
+
+// What the show asks of one block's seats, and how their bands have done.
+type Sheet {
+  layers: List<Layer> = [],
+  in_reach: u64,
+  is_known_dark: Bool = false,  // as the last frame left it
+  groups: [u16; lanes],
+  shades: [Shade; lanes] = [0; lanes],
+  unfilmed: u64 = u64.max_value(),  // Every band is in the first frame.
+  missed_cues: [u16; lanes] = [0; lanes],
+  // A frame adds at most 765, and a show has at most about 2.2 million frames.
+  wrong_light: [u32; lanes] = [0; lanes],
+  all_light: [u32; lanes] = [0; lanes],
+}
+
+// What happens to every block, in order. Times are the show's.
+pub type Event = packet(Arrival) | cue(Scene) | frame(Int)
+
+pub type Section { size: Size, audience: Crowd, sheets: List<Sheet> }
+
+// Returns a section whose bands have had their lessons. For each of its seats, `groups` has an
+// index into the survey's, or one past those if it's out of reach.
+pub fn Section.new(
+  first_block: Size,
+  groups: [u16],
+  found: Survey,
+  beam_count: Size,
+  lessons: [Turn],
+  faults: Faults,
+) -> Section {
+  count = groups.size.ceil_div(lanes)
+  var audience = Crowd(first_block, count, faults), lit_by = List.filled(beam_count, u64(0))
+  sheets = List.filled_by(count, index => {
+    var sheet = Sheet { in_reach: 0, groups: [u16(found.groups.size); lanes] }
+    lit_by.fill(0)
+    for lane, at in groups.chunk_up_to(index, lanes) {
+      group = found.groups.get(at) else continue
+      sheet.groups[lane] = at
+      sheet.in_reach |= u64(1) << lane
+      for beam in group.beams { lit_by[beam] |= u64(1) << lane }
+    }
+
+    audience.deliver_turns(index, lessons, lit_by)
+    sheet
+  })
+
+  Section { size: groups.size, audience, sheets }
+}
+
+// Returns a strip for each of the events that's a frame. None of them is before `start`.
+pub simd fn Section.play(
+  edit self,
+  events: [Event],
+  start: Int,
+  show_start: Int,
+  is_exact: Bool,
+) -> List<Strip> {
+  simd512.enable()
+  var strips = List.filled(events.count(event => event is :frame(_)), Strip {})
+  for edit strip in strips {
+    if is_exact { strip.exact = List.filled(@size * 3, 0) }
+  }
+
+  for index, edit sheet in @sheets {
+    sheet.layers.retain(layer => layer.end > start)
+    seated = u64.max_value() >> max((index + 1) * lanes - @size, 0)
+    var frame = 0
+    for event in events {
+      match event {
+        :packet(arrival) => @audience.deliver(index, arrival, sheet.in_reach)
+        :cue(scene) => sheet.start(scene, @audience.blocks[index])
+        :frame(now) => {
+          edit strip = strips[frame]
+          frame += 1
+          (block, time) = (@audience.blocks[index], Time(show_start + now))
+          is_dark = not block.may_shine(time)
+          if is_dark and sheet.is_known_dark and not sheet.layers.any(layer => layer.has(now)) {
+            continue
+          }
+
+          sheet.is_known_dark = is_dark
+          shown = block.shine(time)
+          sheet.compare(shown, plan.light_of(sheet.layers, now))
+          changed = sheet.note_shades(shown) & seated
+          if changed != 0 {
+            if strip.patches.is_empty() { strip.patches.reserve(@sheets.size - index) }
+            strip.patches.push(Patch {
+              block: @audience.first_block + index,
+              changed,
+              shades: sheet.shades,
+            })
+          }
+
+          if is_exact {
+            note_exactly(shown, edit strip.exact.chunk_up_to(index, lanes * 3))
+          }
+        }
+      }
+    }
+  }
+
+  strips
+}
+
+simd fn Sheet.start(edit self, scene: Scene, block: Block) {
+  simd512.enable()
+  (layer, lit) = scene.layer_for(@groups) else return
+  @layers.push(layer)
+  missed = lit & ~block.holders(scene.number)
+  for lane in 0..lanes { @missed_cues[lane] += u16(has_lane(missed, lane)) }
+}
+
+inline fn Sheet.compare(edit self, shown: Light, planned: Light) {
+  var wrong = [u16(0); lanes], all = [u16(0); lanes]
+  for lane in 0..lanes {
+    (red, green, blue) = (planned.red[lane], planned.green[lane], planned.blue[lane])
+    more = max(shown.red[lane], red) + max(shown.green[lane], green) + max(shown.blue[lane], blue)
+    less = min(shown.red[lane], red) + min(shown.green[lane], green) + min(shown.blue[lane], blue)
+    (wrong[lane], all[lane]) = (more - less, more)
+  }
+
+  for lane in 0..lanes {
+    @wrong_light[lane] += u32(wrong[lane])
+    @all_light[lane] += u32(all[lane])
+  }
+}
+
+// Returns the bands whose shades have changed.
+inline fn Sheet.note_shades(edit self, shown: Light) -> u64 {
+  var shades = [Shade(0); lanes], changed = @unfilmed
+  for lane in 0..lanes {
+    shades[lane] = shade_of(shown.red[lane], shown.green[lane], shown.blue[lane])
+  }
+
+  for lane in 0..lanes {
+    changed |= if shades[lane] != @shades[lane] { u64(1) << lane } else { 0 }
+  }
+
+  (@shades, @unfilmed) = (shades, 0)
+  changed
+}
+
+fn note_exactly(shown: Light, edit bytes: [u8]) {
+  for lane in 0..bytes.size / 3 {
+    bytes[3 * lane] = u8(shown.red[lane])
+    bytes[3 * lane + 1] = u8(shown.green[lane])
+    bytes[3 * lane + 2] = u8(shown.blue[lane])
+  }
+}
+
+// Returns how the section's seat did, over the frames so far.
+pub fn Section.outcome(self, seat: Size, found: Survey) -> Outcome {
+  (sheet, lane) = (@sheets[seat / lanes], seat % lanes)
+  (wrong, all) = (sheet.wrong_light[lane], sheet.all_light[lane])
+  Outcome {
+    group: found.groups.get(sheet.groups[lane])?.number else packet.untaught,
+    learned: @audience.blocks[seat / lanes].group[lane],
+    missed_cues: sheet.missed_cues[lane],
+    error: if all == 0 { 0.0 } else { F64(wrong) / F64(all) },
+  }
+}

@@ -1,0 +1,34 @@
+import ./compiler { Link }
+import ./crowd { Faults }
+import ./halls { row_hall }
+import ./plain
+import ./show
+import ./survey { Survey }
+
+fn short_show() -> Production {
+  venue = row_hall(3)
+  found = Survey(venue)
+  source = `{"cues": [{"at": 0, "color": "#f80", "rise": 0.3, "fall": 0.6}]}`
+  cues = show.read_cues(source, venue.area(), found.grid)
+  broadcast = compiler.compile(venue, found, cues, Link { baud: 38_400, copies: 2 })
+  Production { venue, found, cues, broadcast }
+}
+
+test "reels that are played at the same time, and started in any order, take their turns" {
+  production = short_show()
+  var in_turn = Rehearsal(production, Faults { drift: 0.1 })
+  in_turn.sections.push(copy in_turn.sections[0])
+  var at_once = copy in_turn, expected = List<Reel>(), scripts = List<Script>()
+  while plain.next_reel(edit in_turn, production, true) is some(reel) { expected.push(reel) }
+  while at_once.caller.next_script(production, true) is some(script) { scripts.push(script) }
+  expect scripts.size == 3
+
+  order: List<Int> = each([0, 1, 2], [2, 1, 0], [1, 2, 0])
+  simulate(() => {
+    returned = Notify.new()
+    with Shelves = Shelf(copy at_once.sections, returned) {
+      reels = tasks.map(order, at => play(scripts[at], 2, returned) else panic("none is canceled"))
+      expect reels == order.map(at => copy expected[at])
+    }
+  })
+}
