@@ -45,39 +45,63 @@ inline fn nonzeros_at(pixels: [u8], at: Size) -> u64 {
   found
 }
 
-simd fn Track.lift(edit self, edit picture: [u8]) {
-  require not picture.is_empty()
+// Writes down where each chunk starts that isn't all zeros, and returns how many there are.
+simd fn find_lit(picture: [u8], edit starts: [u32]) -> Size {
+  require picture.size == starts.size * chunk
 
   simd512.enable()
-  @pixels.clear()
-  @gaps.clear()
-  var at: Size = 0, trailing = 0
-  while at + chunk <= picture.size {
-    var found = nonzeros_at(picture, at)
-    if found != 0 {
-      @pixels.extend(picture[at..at + chunk])
-      for k in 0..chunk { picture[at + k] = 0 }
-      trailing = found.leading_zeros()
-      at += chunk
-      continue
-    }
-
-    start = at - trailing
-    while found == 0 and at + 2 * chunk <= picture.size {
-      at += chunk
-      found = nonzeros_at(picture, at)
-    }
-
-    at += found.trailing_zeros()
-    @pixels.truncate(@pixels.size - trailing)
-    @pixels.push(0)
-    @gaps.push(Gap { at: u32(@pixels.size), zeros: u32(at - start - 1) })
+  var count: Size = 0
+  for index in 0..starts.size {
+    starts[count] = u32(index * chunk)
+    count += Int(nonzeros_at(picture, index * chunk) != 0)
   }
 
-  @pixels.extend(picture[at..])
-  picture[at..].fill(0)
-  @steps = @pixels.size - 1
-  @pixels.grow_by(window, 0)
+  count
+}
+
+// Moves in the chunks at `starts`, and then all that's from `rest` on. Chunks that are side by side
+// are kept whole, and otherwise a gap takes all the zeros between them but one. Which it will be is
+// hard to guess, so both take the same steps.
+simd fn Track.lift(edit self, edit picture: [u8], starts: [u32], rest: Size) {
+  simd512.enable()
+  if @pixels.is_empty() {
+    @pixels.reserve(picture.size + picture.size / chunk + window + 1)
+  }
+
+  @pixels.grow_to(starts.size * (chunk + 1) + picture.size - rest + window + 1, 0)
+  @gaps.grow_to(starts.size, Gap { at: 0, zeros: 0 })
+  edit pixels = @pixels[..]
+  edit gaps = @gaps[..]
+  var size: Size = 0, gap_count: Size = 0, taken: Size = 0, trailing = 0
+  for start in starts {
+    found = nonzeros_at(picture, start)
+    is_gap = Int(start > taken)
+    (before, after) = (trailing & -is_gap, found.trailing_zeros() & -is_gap)
+    size -= before
+    pixels[size] = 0
+    size += is_gap
+    gaps[gap_count] = Gap { at: u32(size), zeros: u32(before + (start - taken) + after - is_gap) }
+    gap_count += is_gap
+
+    from = picture[start + after..start + after + chunk]
+    var row = [u8(0); chunk]
+    for k in 0..chunk { row[k] = from[k] }
+    edit to = pixels[size..size + chunk]
+    for k in 0..chunk { to[k] = row[k] }
+    for k in 0..chunk { picture[start + k] = 0 }
+    (size, taken, trailing) = (size + chunk - after, start + chunk, found.leading_zeros())
+  }
+
+  @gaps.truncate(gap_count)
+  if rest > taken {
+    @pixels[size] = 0
+    size += 1
+    @gaps.push(Gap { at: u32(size), zeros: u32(rest - taken - 1) })
+  }
+
+  @pixels[size..size + picture.size - rest].copy_from(picture[rest..])
+  @steps = size + picture.size - rest - 1
+  picture[rest..].fill(0)
 }
 
 // A string is known by its prefix's code and its last pixel, and its place in the table is that
@@ -402,6 +426,7 @@ fn Track.end(edit self, edit dictionary: Dictionary) {
 pub type Coder {
   tracks: List<Track> = [],
   dictionaries: List<Dictionary> = [],
+  starts: List<u32> = [],  // for `find_lit`
   pub readonly held: Size = 0,
 }
 
@@ -413,7 +438,12 @@ pub fn Coder.add(edit self, edit picture: [u8]) {
 
   if @held == @tracks.size { @tracks.push(Track {}) }
   @tracks[@held].number = @held
-  @tracks[@held].lift(edit picture)
+
+  // A chunk is read along with some of the next, so the last whole one is left with the rest.
+  chunks = max(picture.size / chunk - 1, 0)
+  @starts.grow_to(chunks, 0)
+  lit = find_lit(picture[..chunks * chunk], edit @starts[..chunks])
+  @tracks[@held].lift(edit picture, @starts[..lit], chunks * chunk)
   @held += 1
 }
 

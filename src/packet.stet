@@ -66,6 +66,21 @@ pub fn Address.includes(self, group: u16) -> Bool {
   (group != untaught) & ((group ^ @group) & @mask == 0)
 }
 
+// Returns the narrowest address that includes all these groups.
+pub fn Address.around(groups: [u16]) -> Address {
+  var in_all = u16.max_value(), in_any = u16(0)
+  for group in groups {
+    if group != untaught { (in_all, in_any) = (in_all & group, in_any | group) }
+  }
+
+  Address { group: in_all, mask: ~(in_all ^ in_any) }
+}
+
+// If this is false, no group is included in both.
+pub fn Address.meets(self, other: Address) -> Bool {
+  (@group ^ other.group) & @mask & other.mask == 0
+}
+
 pub fn span_ms(span: Span) -> u16 {
   code = u16(span)
   if code < 100 { code * 10 } else if code < 190 { (code - 90) * 100 } else { (code - 180) * 1000 }

@@ -58,3 +58,15 @@ test "a wave's delay depends on the position in a group's number" {
   expect Wave.sweep(Sweep { per_column: -1, per_row: 0 }).delay(0x0403) == -1
   expect Wave.ripple(Ripple { column: -1, row: 1, per_cell: 128 }).delay(0x0403) == 10
 }
+
+test "an address that includes one of some groups meets the one around them" (
+  groups: List<u16>,
+  mask: u16,
+) {
+  around = Address.around(groups)
+  for group in groups {
+    if group != untaught {
+      expect around.includes(group) and Address { group, mask }.meets(around)
+    }
+  }
+}

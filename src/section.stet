@@ -4,7 +4,7 @@
 import cpu/simd512
 import ./bands { Block, Level, Light, Time, has_lane, lanes }
 import ./crowd { Arrival, Crowd, Faults, Turn }
-import ./packet
+import ./packet { Address }
 import ./plan { Layer, Scene }
 import ./survey { Survey }
 
@@ -46,7 +46,8 @@ pub data Strip {
 type Sheet {
   layers: List<Layer> = [],
   in_reach: u64,
-  is_known_dark: Bool = false,  // as the last frame left it
+  around: Address = packet.everyone,  // includes each of its bands that has learned a group
+  is_known_dark: Bool = false,        // as the last frame left it
   groups: [u16; lanes],
   shades: [Shade; lanes] = [0; lanes],
   unfilmed: u64 = u64.max_value(),  // Every band is in the first frame.
@@ -84,6 +85,7 @@ pub fn Section.new(
     }
 
     audience.deliver_turns(index, lessons, lit_by)
+    sheet.around = Address.around(audience.blocks[index].group)
     sheet
   })
 
@@ -107,10 +109,16 @@ pub simd fn Section.play(
   for index, edit sheet in @sheets {
     sheet.layers.retain(layer => layer.end > start)
     seated = u64.max_value() >> max((index + 1) * lanes - @size, 0)
-    var frame = 0
+    var frame = 0, tally = Tally {}
     for event in events {
       match event {
-        :packet(arrival) => @audience.deliver(index, arrival, sheet.in_reach)
+        :packet(arrival) => {
+          if arrival.message is :command(command) and not command.address.meets(sheet.around) {
+            continue
+          }
+
+          @audience.deliver(index, arrival, sheet.in_reach)
+        }
         :cue(scene) => sheet.start(scene, @audience.blocks[index])
         :frame(now) => {
           edit strip = strips[frame]
@@ -123,7 +131,7 @@ pub simd fn Section.play(
 
           sheet.is_known_dark = is_dark
           shown = block.shine(time)
-          sheet.compare(shown, plan.light_of(sheet.layers, now))
+          tally.compare(shown, plan.light_of(sheet.layers, now))
           changed = sheet.note_shades(shown) & seated
           if changed != 0 {
             if strip.patches.is_empty() { strip.patches.reserve(@sheets.size - index) }
@@ -140,6 +148,8 @@ pub simd fn Section.play(
         }
       }
     }
+
+    if tally.is_used { sheet.add(tally) }
   }
 
   strips
@@ -153,18 +163,29 @@ simd fn Sheet.start(edit self, scene: Scene, block: Block) {
   for lane in 0..lanes { @missed_cues[lane] += u16(has_lane(missed, lane)) }
 }
 
-inline fn Sheet.compare(edit self, shown: Light, planned: Light) {
-  var wrong = [u16(0); lanes], all = [u16(0); lanes]
+// A block's light in one reel, which is short enough for narrower lanes than a whole show's.
+data Tally {
+  wrong_light: [u16; lanes] = [0; lanes],
+  all_light: [u16; lanes] = [0; lanes],
+  is_used: Bool = false,
+}
+
+inline fn Tally.compare(edit self, shown: Light, planned: Light) {
   for lane in 0..lanes {
     (red, green, blue) = (planned.red[lane], planned.green[lane], planned.blue[lane])
     more = max(shown.red[lane], red) + max(shown.green[lane], green) + max(shown.blue[lane], blue)
     less = min(shown.red[lane], red) + min(shown.green[lane], green) + min(shown.blue[lane], blue)
-    (wrong[lane], all[lane]) = (more - less, more)
+    @wrong_light[lane] += more - less
+    @all_light[lane] += more
   }
 
+  @is_used = true
+}
+
+inline fn Sheet.add(edit self, tally: Tally) {
   for lane in 0..lanes {
-    @wrong_light[lane] += u32(wrong[lane])
-    @all_light[lane] += u32(all[lane])
+    @wrong_light[lane] += u32(tally.wrong_light[lane])
+    @all_light[lane] += u32(tally.all_light[lane])
   }
 }
 
