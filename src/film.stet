@@ -10,18 +10,11 @@ import ./section { Shade, Strip, shade_count }
 
 pub type Film {
   view: read Canvas,
-  unchanged: List<u8>,  // the frame in which no seat has changed
+  no_change: List<u8>,  // the codes of a frame in which no seat has changed
 }
 
 pub fn Film.new(view: Canvas) -> Film {
-  codes = lzw.codes_of(view.blank_picture())
-  Film { view, unchanged: frame_of(view, canvas.bare_palette(), codes, is_overlay: true) }
-}
-
-fn frame_of(view: Canvas, palette: gif.Palette, codes: [u8], is_overlay: Bool) -> List<u8> {
-  var bytes = List<u8>()
-  gif.add_frame(edit bytes, view.extent, palette, codes, frame_ms / 10, is_overlay)
-  bytes
+  Film { view, no_change: lzw.codes_of(view.blank_picture()) }
 }
 
 // The memory that a core draws in, and keeps from one reel to the next.
@@ -29,27 +22,46 @@ pub type Easel { picture: List<u8>, coder: Coder }
 
 pub fn Film.new_easel(self) -> Easel { Easel { picture: @view.blank_picture(), coder: Coder() } }
 
-// Returns a reel's GIF frames.
+// Returns a reel's GIF frames, a few to each list.
 pub fn Film.frames(self, reel: Reel, edit easel: Easel) -> List<List<u8>> {
-  var frames = List.filled(reel.frames.size, List<u8>()), held = List<(Size, gif.Palette)>()
+  var lots = List<List<u8>>(), palettes = List<gif.Palette?>()
   for index, strips in reel.frames {
     if strips.all(strip => strip.patches.is_empty()) {
-      frames[index] = @unchanged
+      palettes.push(none)
     } else {
-      held.push((index, draw(@view, strips, edit easel.picture)))
+      palettes.push(draw(@view, strips, edit easel.picture))
       easel.coder.add(edit easel.picture)
     }
 
-    if held.size < lzw.together and index + 1 < frames.size { continue }
-    easel.coder.finish((number, codes) => {
-      (at, palette) = held[number]
-      frames[at] = frame_of(@view, palette, codes, is_overlay: reel.first + at > 0)
-    })
-
-    held.clear()
+    if easel.coder.has_room() and index + 1 < reel.frames.size { continue }
+    first = reel.first + index + 1 - palettes.size
+    lots.push(easel.coder.finish(codes => @join(first, palettes, codes)))
+    palettes.clear()
   }
 
-  frames
+  lots
+}
+
+// Returns the frames from `first` on. Only those in which a seat changed have a palette and codes.
+fn Film.join(self, first: Int, palettes: [gif.Palette?], codes: [[u8]]) -> List<u8> {
+  var bytes = List<u8>(), drawn = 0
+  unchanged_size = (palettes.size - codes.size) * gif.frame_size(@no_change)
+  bytes.reserve(unchanged_size + codes.sum(each => gif.frame_size(each)))
+  for index, palette in palettes {
+    pixels: [u8] = if palette is none { @no_change } else { codes[drawn] }
+    drawn += Int(palette is not none)
+    colors = palette else canvas.bare_palette()
+    gif.add_frame(
+      edit bytes,
+      @view.extent,
+      colors,
+      pixels,
+      frame_ms / 10,
+      is_overlay: first + index > 0,
+    )
+  }
+
+  bytes
 }
 
 // A band's light never makes its seat darker than an unlit one.
@@ -91,9 +103,10 @@ fn Inks.share(edit self, strips: [Strip]) {
   var counts = List.filled(shade_count, u32(0)), shades = List<Shade>()
   edit count_of = counts[..shade_count]
   for strip in strips {
-    for patch in strip.patches {
+    for at, patch in strip.patches {
+      row = strip.shades[at]
       for lane in bits.of(patch.changed) {
-        shade = patch.shades[lane]
+        shade = row[lane]
         if count_of[shade] == 0 { shades.push(shade) }
         count_of[shade] += 1
       }
@@ -141,10 +154,11 @@ fn paint(view: Canvas, strips: [Strip], edit inks: Inks, edit picture: [u8]) -> 
 
 inline fn each_dot(view: Canvas, strips: [Strip], edit inks: Inks, put: fn(Int, u8)) -> Bool {
   for strip in strips {
-    for patch in strip.patches {
+    for at, patch in strip.patches {
+      row = strip.shades[at]
       corners = view.corners.chunk(patch.block, lanes)
       for lane in bits.of(patch.changed) {
-        shade = patch.shades[lane]
+        shade = row[lane]
         var index = inks.indexes[shade]
         if index == 0 { index = inks.add(shade) else return false }
         put(corners[lane], index)

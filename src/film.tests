@@ -2,11 +2,12 @@ import random
 import ./hall { Hall, Seat }
 import ./section { Patch }
 
+data PlainPatch { block: Size, changed: u64, shades: [Shade; lanes] }
 data PlainDot { seat: Int, rgb: [Int; 3] }
 
 const unlit_rgb = [0x18, 0x18, 0x20]
 
-fn plain_dots(patches: [Patch]) -> List<PlainDot> {
+fn plain_dots(patches: [PlainPatch]) -> List<PlainDot> {
   var dots = List<PlainDot>()
   for patch in patches {
     for lane, shade in patch.shades {
@@ -63,17 +64,20 @@ fn strip_view(depth: F64) -> Canvas {
   Canvas(Hall { seats, transmitters: [] })
 }
 
-fn any_patches(edit rng: random.Rng, shade_bits: u16) -> List<Patch> {
+fn any_patches(edit rng: random.Rng, shade_bits: u16) -> List<PlainPatch> {
   List.filled_by(10, block => {
-    var patch = Patch { block, changed: 0, shades: [0; lanes] }
+    var patch = PlainPatch { block, changed: 0, shades: [0; lanes] }
     for lane, edit shade in patch.shades { shade = u16(rng.below(shade_count)) & shade_bits }
     for lane in 0..lanes { patch.changed |= u64(rng.chance(0.8)) << lane }
     patch
   })
 }
 
-fn strips_of(patches: [Patch]) -> List<Strip> {
-  patches.chunks(4).map(some_patches => Strip { patches: some_patches }) + [Strip {}]
+fn strips_of(patches: [PlainPatch]) -> List<Strip> {
+  patches.chunks(4).map(some_patches => Strip {
+    patches: some_patches.map(each => Patch { block: each.block, changed: each.changed }),
+    shades: some_patches.map(each => each.shades),
+  }) + [Strip {}]
 }
 
 test "a frame is drawn as a plain painter would, whatever its dots' size and its count of colors" {

@@ -8,8 +8,6 @@ pub type Palette = [u32; 256]
 
 pub const closing: [u8; 1] = [0x3b]
 
-const frame_overhead = 20 + 3 * 256
-
 pub fn opening(extent: Extent) -> List<u8> {
   var bytes = copy "GIF89a".bytes
   bytes.put_le16(extent.width)
@@ -21,6 +19,8 @@ pub fn opening(extent: Extent) -> List<u8> {
   bytes
 }
 
+pub fn frame_size(codes: [u8]) -> Int { 20 + 3 * 256 + codes.size + codes.size.ceil_div(255) }
+
 // Adds a frame whose pixels `lzw` has turned into `codes`. If it's an overlay, the frame before
 // shows through wherever a pixel is 0.
 pub fn add_frame(
@@ -31,7 +31,6 @@ pub fn add_frame(
   centiseconds: u16,
   is_overlay: Bool,
 ) {
-  bytes.reserve(frame_overhead + codes.size + codes.size.ceil_div(255))
   bytes.extend([0x21, 0xf9, 4, if is_overlay { 5 } else { 4 }])
   bytes.put_le16(centiseconds)
   bytes.extend([0, 0, 0x2c, 0, 0, 0, 0])

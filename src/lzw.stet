@@ -45,13 +45,14 @@ inline fn nonzeros_at(pixels: [u8], at: Size) -> u64 {
   found
 }
 
-// Writes down where each chunk starts that isn't all zeros, and returns how many there are.
-simd fn find_lit(picture: [u8], edit starts: [u32]) -> Size {
-  require picture.size == starts.size * chunk
+// Looks at as many chunks as `starts` has room for. Writes down where each one starts that isn't
+// all zeros, and returns how many those are.
+simd fn find_lit(picture: [u8], first: Size, edit starts: [u32]) -> Size {
+  require (first + starts.size) * chunk <= picture.size <= u32.max_value()
 
   simd512.enable()
   var count: Size = 0
-  for index in 0..starts.size {
+  for index in first..first + starts.size {
     starts[count] = u32(index * chunk)
     count += Int(nonzeros_at(picture, index * chunk) != 0)
   }
@@ -59,20 +60,30 @@ simd fn find_lit(picture: [u8], edit starts: [u32]) -> Size {
   count
 }
 
-// Moves in the chunks at `starts`, and then all that's from `rest` on. Chunks that are side by side
-// are kept whole, and otherwise a gap takes all the zeros between them but one. Which it will be is
-// hard to guess, so both take the same steps.
-simd fn Track.lift(edit self, edit picture: [u8], starts: [u32], rest: Size) {
-  simd512.enable()
-  if @pixels.is_empty() {
-    @pixels.reserve(picture.size + picture.size / chunk + window + 1)
-  }
+// How much of a track is filled, and how much of its picture that has taken.
+data Lifted {
+  size: Size = 0,
+  gap_count: Size = 0,
+  taken: Size = 0,
+  trailing: Int = 0,  // the zeros that end the last chunk
+}
 
-  @pixels.grow_to(starts.size * (chunk + 1) + picture.size - rest + window + 1, 0)
-  @gaps.grow_to(starts.size, Gap { at: 0, zeros: 0 })
+// Moves in the chunks at `starts`. Chunks that are side by side are kept whole, and otherwise a gap
+// takes all the zeros between them but one. Which it will be is hard to guess, so both take the
+// same steps.
+simd fn Track.lift_chunks(
+  edit self,
+  edit picture: [u8],
+  starts: [u32],
+  before_these: Lifted,
+) -> Lifted {
+  simd512.enable()
+  @pixels.grow_to(before_these.size + starts.size * (chunk + 1), 0)
+  @gaps.grow_to(before_these.gap_count + starts.size, Gap { at: 0, zeros: 0 })
   edit pixels = @pixels[..]
   edit gaps = @gaps[..]
-  var size: Size = 0, gap_count: Size = 0, taken: Size = 0, trailing = 0
+  var size = before_these.size, gap_count = before_these.gap_count
+  var taken = before_these.taken, trailing = before_these.trailing
   for start in starts {
     found = nonzeros_at(picture, start)
     is_gap = Int(start > taken)
@@ -92,11 +103,29 @@ simd fn Track.lift(edit self, edit picture: [u8], starts: [u32], rest: Size) {
     (size, taken, trailing) = (size + chunk - after, start + chunk, found.leading_zeros())
   }
 
-  @gaps.truncate(gap_count)
-  if rest > taken {
+  Lifted { size, gap_count, taken, trailing }
+}
+
+// A picture is lifted this many chunks at a time, so that a track is never much too long.
+const chunks_per_lift = 256
+
+fn Track.lift(edit self, edit picture: [u8]) {
+  // A chunk is read along with some of the next, so the last whole one is left with the rest.
+  chunks = max(picture.size / chunk - 1, 0)
+  rest = chunks * chunk
+  var lifted = Lifted {}, starts = [u32(0); chunks_per_lift]
+  for first in 0..chunks by chunks_per_lift {
+    count = find_lit(picture, first, edit starts[..min(chunks - first, chunks_per_lift)])
+    lifted = @lift_chunks(edit picture, starts[..count], lifted)
+  }
+
+  var size = lifted.size
+  @pixels.grow_to(size + 1 + picture.size - rest + window, 0)
+  @gaps.truncate(lifted.gap_count)
+  if rest > lifted.taken {
     @pixels[size] = 0
     size += 1
-    @gaps.push(Gap { at: u32(size), zeros: u32(rest - taken - 1) })
+    @gaps.push(Gap { at: u32(size), zeros: u32(rest - lifted.taken - 1) })
   }
 
   @pixels[size..size + picture.size - rest].copy_from(picture[rest..])
@@ -130,7 +159,7 @@ inline fn probe_of(previous: u32, pixel: u32) -> u32 {
 inline fn prefix_of(key: u32) -> u32 { (key -% row_for((key >> 16) & 255)) % code_limit }
 
 // It's past the limit only until the dictionary is flushed.
-type NextCode = Int where first_code <= it <= code_limit + 1
+type NextCode = Int where 0 <= it <= code_limit + 1
 
 // The strings that one picture has had since its last clear code.
 type Dictionary {
@@ -141,8 +170,8 @@ type Dictionary {
   // The key of each code's string. The prefixes in these are the codes to write.
   keys: [u32; code_limit + 2 * window] = [0; code_limit + 2 * window],
   zero_codes: [u16; code_limit] = [0; code_limit],  // for the strings of zeros, by their length
-  most_zeros: Int = 1,
-  next_code: NextCode = first_code,
+  most_zeros: Int = 0,
+  next_code: NextCode = 0,
   string: u32 = 0,  // the entry for the pixels that no code has been written for
   probes: [u32; window] = [0; window],
   tags: [u32; window] = [0; window],
@@ -280,6 +309,11 @@ fn Dictionary.clear(edit self) {
 
   for key in keys.last_items(8) { @table[key % table_size] = 0 }
   for at in @spilled[..@spill_count] { @spill[at] = 0 }
+  @open()
+}
+
+// A new dictionary is all zeros, so that the memory which it never uses is never touched.
+fn Dictionary.open(edit self) {
   (@spill_count, @most_zeros, @next_code, @string) = (0, 1, first_code, 0)
 }
 
@@ -405,6 +439,7 @@ fn run<n>(edit tracks: [Track], edit dictionaries: [Dictionary], start: Size) {
 }
 
 fn Track.begin(edit self, edit dictionary: Dictionary) {
+  dictionary.open()
   @codes.bytes.clear()
   (@codes.pending, @codes.pending_bits, @gaps_crossed) = (0, 0, 0)
   @codes.put(clear_code, width_before(first_code))
@@ -423,37 +458,28 @@ fn Track.end(edit self, edit dictionary: Dictionary) {
 }
 
 // Holds up to `together` pictures, and keeps its memory from one lot to the next.
-pub type Coder {
-  tracks: List<Track> = [],
-  dictionaries: List<Dictionary> = [],
-  starts: List<u32> = [],  // for `find_lit`
-  pub readonly held: Size = 0,
-}
+pub type Coder { tracks: List<Track> = [], dictionaries: List<Dictionary> = [], held: Size = 0 }
 
 pub fn Coder.new() -> Coder { Coder {} }
 
+pub fn Coder.has_room(self) -> Bool { @held < together }
+
 // Takes a picture, and leaves zeros in its place for the next one.
 pub fn Coder.add(edit self, edit picture: [u8]) {
-  require @held < together, not picture.is_empty()
+  require @has_room(), not picture.is_empty()
 
   if @held == @tracks.size { @tracks.push(Track {}) }
   @tracks[@held].number = @held
-
-  // A chunk is read along with some of the next, so the last whole one is left with the rest.
-  chunks = max(picture.size / chunk - 1, 0)
-  @starts.grow_to(chunks, 0)
-  lit = find_lit(picture[..chunks * chunk], edit @starts[..chunks])
-  @tracks[@held].lift(edit picture, @starts[..lit], chunks * chunk)
+  @tracks[@held].lift(edit picture)
   @held += 1
 }
 
-// Passes on the codes of each picture that it holds, in order, and lets go of them.
-pub fn Coder.finish(edit self, give: fn(Size, [u8])) {
+// Passes on the codes of the pictures that it holds, in order, and lets go of them.
+pub fn Coder.finish<R: Owned>(edit self, use: fn([[u8]]) -> R) -> R {
   if @dictionaries.size < @held { @dictionaries = List.filled(@held, Dictionary {}) }
-  edit tracks = @tracks[..@held]
+  edit tracks = @tracks[..replace(edit @held, 0)]
   compress(edit tracks, edit @dictionaries)
-  for number, track in tracks { give(number, track.codes.bytes) }
-  @held = 0
+  use(tracks.map(track => track.codes.bytes[..]))
 }
 
 fn compress(edit tracks: [Track], edit dictionaries: [Dictionary]) {
@@ -478,8 +504,7 @@ fn compress(edit tracks: [Track], edit dictionaries: [Dictionary]) {
 
 // Returns the codes of one picture.
 pub fn codes_of(take picture: List<u8>) -> List<u8> {
-  var coder = Coder(), codes = List<u8>()
+  var coder = Coder()
   coder.add(edit picture)
-  coder.finish((_, bytes) => codes.extend(bytes))
-  codes
+  coder.finish(codes => copy codes[0])
 }

@@ -72,8 +72,7 @@ fn compressed(pictures: [List<u8>]) -> List<List<u8>> {
       expect picture.all(pixel => pixel == 0)
     }
 
-    codes.clear()
-    coder.finish((_, bytes) => codes.push(bytes))
+    codes = coder.finish(all => all.map(bytes => copy bytes))
   }
 
   codes

@@ -11,7 +11,7 @@ import ./section { Event, Outcome, Section, Strip }
 
 pub const frame_ms = 40
 const frames_per_reel = 8
-const blocks_per_section = 64
+const blocks_per_section = 128
 const section_size = blocks_per_section * lanes
 
 // What happens to every section in some frames in a row.

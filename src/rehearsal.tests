@@ -26,10 +26,10 @@ fn played(production: Production, faults: Faults) -> (List<List<u32>>, List<Outc
       frames.push(bytes.chunks(3).map(rgb => (u32(rgb[0]) * 256 + u32(rgb[1])) * 256 + u32(rgb[2])))
 
       // The patches have just the seats whose shades have changed.
-      for patch in patches {
+      rows = strips.flat_map(strip => copy strip.shades)
+      for at, patch in patches {
         for lane in bits.of(patch.changed) {
-          expect replace(edit shades[patch.block * lanes + lane], patch.shades[lane])
-            != patch.shades[lane]
+          expect replace(edit shades[patch.block * lanes + lane], rows[at][lane]) != rows[at][lane]
         }
       }
 

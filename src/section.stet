@@ -34,12 +34,23 @@ pub inline fn shade_of(red: Level, green: Level, blue: Level) -> Shade {
 }
 
 // A block of bands in one frame, and those of them whose shades differ from the frame before's.
-pub data Patch { block: Size, changed: u64, shades: [Shade; lanes] }
+pub data Patch { block: Size, changed: u64 }
 
 // What a section showed in one frame.
 pub data Strip {
-  patches: List<Patch> = [],  // for the blocks that changed
-  exact: List<u8> = [],       // if they were asked for, each seat's red, green and blue
+  patches: List<Patch> = [],          // for the blocks that changed
+  shades: List<[Shade; lanes]> = [],  // for each of those
+  exact: List<u8> = [],               // if they were asked for, each seat's red, green and blue
+}
+
+inline fn Strip.add(edit self, patch: Patch, shades: [Shade; lanes], most: Size) {
+  if @patches.is_empty() {
+    @patches.reserve(most)
+    @shades.reserve(most)
+  }
+
+  @patches.push(patch)
+  @shades.push(shades)
 }
 
 // What the show asks of one block's seats, and how their bands have done.
@@ -134,12 +145,11 @@ pub simd fn Section.play(
           tally.compare(shown, plan.light_of(sheet.layers, now))
           changed = sheet.note_shades(shown) & seated
           if changed != 0 {
-            if strip.patches.is_empty() { strip.patches.reserve(@sheets.size - index) }
-            strip.patches.push(Patch {
-              block: @audience.first_block + index,
-              changed,
-              shades: sheet.shades,
-            })
+            strip.add(
+              Patch { block: @audience.first_block + index, changed },
+              sheet.shades,
+              @sheets.size,
+            )
           }
 
           if is_exact {
