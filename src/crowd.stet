@@ -36,7 +36,7 @@ fn Faults.rate(self, band: Size) -> Rate {
 // its bytes counts as hearing none, which is the same thing by packet.cut_packet_is_ignored.
 pub type Arrival {
   pub readonly message: Packet,
-  now: Time,
+  pub readonly now: Time,
   stream: u64,
   least_heard: u64,  // A band misses it if the band's roll is below this.
 }

@@ -90,6 +90,22 @@ fn check_names(names: [Str]) {
   }
 }
 
+// The seats' names end to end, which takes far less memory than the seats.
+pub type Names { text: Text, bounds: List<Size> }
+
+pub fn Names.of(seats: [Seat]) -> Names {
+  var names = Names { text: "", bounds: List.filled(seats.size + 1, 0) }
+  names.text.reserve(seats.sum(seat => seat.name.size))
+  for index, seat in seats {
+    names.text.add(seat.name)
+    names.bounds[index + 1] = names.text.size
+  }
+
+  names
+}
+
+pub fn Names.at(self, seat: Size) -> Str { @text[@bounds[seat]..@bounds[seat + 1]] }
+
 pub fn Seat.point(self) -> Point { Point { x: @x, y: @y } }
 
 pub fn Point.distance(self, other: Point) -> F64 {

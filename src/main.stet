@@ -132,64 +132,44 @@ fn report_production(production: Production, output: Output) {
 
 data FilmFiles { show: Writer, raw: Writer? }
 
-// Returns the finished rehearsal.
-fn save_film(
-  take run_through: Rehearsal,
-  production: Production,
-  view: Canvas,
-  edit show_file: Writer,
-  edit raw_file: Writer?,
-) -> Rehearsal {
-  show_file.add(gif.opening(view.extent))
-  is_exact = raw_file is not none
-  lent = FilmFiles { show: show_file.take(), raw: raw_file.take() }
-  (files, finished) = stage.perform(
-    run_through,
-    production,
-    Film(view),
-    is_exact,
-    lent,
-    (edit open, footage) => {
+fn save_film(edit run_through: Rehearsal, view: Canvas, output: Output, edit raw_file: Writer?) {
+  output.save_by("show.gif", (edit show_file) => {
+    show_file.add(gif.opening(view.extent))
+    is_exact = raw_file is not none
+    lent = FilmFiles { show: show_file.take(), raw: raw_file.take() }
+    files = stage.perform(edit run_through, Film(view), is_exact, lent, (edit open, footage) => {
       if edit open.raw is some(raw) { raw.add(footage.raw) }
-      for frame in footage.frames { open.show.add(frame) }
-    },
-  )
+      for lot in footage.frames { open.show.add(lot) }
+    })
 
-  show_file = take files.show
-  raw_file = take files.raw
-  show_file.add(gif.closing)
-  finished
+    show_file = take files.show
+    raw_file = take files.raw
+    show_file.add(gif.closing)
+  })
 }
 
-fn play(production: Production, options: Playing, output: Output) {
+fn play(take production: Production, options: Playing, output: Output) {
   faults = Faults { miss: options.miss, drift: options.drift, seed: options.seed }
-  view = Canvas(production.venue)
-  var finished: Rehearsal? = none
+  (view, names) = (Canvas(production.venue), hall.Names.of(production.venue.seats))
+  var run_through = Rehearsal(production, faults), raw_file: Writer? = none
   if options.raw {
-    output.save_by("frames.rgb", (edit raw_file) => {
-      var lent: Writer? = raw_file.take()
-      output.save_by("show.gif", (edit file) => {
-        finished = save_film(Rehearsal(production, faults), production, view, edit file, edit lent)
-      })
-
-      raw_file = lent.take() else panic("it's given back")
+    output.save_by("frames.rgb", (edit file) => {
+      raw_file = file.take()
+      save_film(edit run_through, view, output, edit raw_file)
+      file = raw_file.take() else panic("it's given back")
     })
   } else {
-    var no_file: Writer? = none
-    output.save_by("show.gif", (edit file) => {
-      finished = save_film(Rehearsal(production, faults), production, view, edit file, edit no_file)
-    })
+    save_film(edit run_through, view, output, edit raw_file)
   }
 
-  run_through = finished else panic("the film was saved")
-  outcomes = run_through.outcomes(production)
+  outcomes = run_through.outcomes()
   (errors_map, errors_table) = parallel.both_complete(
     () => view.errors_map(outcomes),
-    () => reports.errors_table(production.venue, outcomes),
+    () => reports.errors_table(names, outcomes),
   )
   output.save_table("errors.csv", errors_table)
   output.save("errors.gif", errors_map)
-  io.write_stdout(reports.errors_summary(outcomes, run_through.caller.frames_played))
+  io.write_stdout(reports.errors_summary(outcomes, run_through.caller.frame_count))
 }
 
 // A designer's own files may have these names, so none is written if any is there.

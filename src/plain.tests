@@ -4,7 +4,7 @@ import splitmix
 import ./compiler { Production }
 import ./crowd { Faults }
 import ./packet
-import ./rehearsal { Reel, Rehearsal }
+import ./rehearsal { Bookmark, Reel, Rehearsal }
 import ./section { Outcome }
 
 fn roll(faults: Faults, draw: Int, band: Int) -> F64 {
@@ -124,10 +124,14 @@ pub fn play_seat(production: Production, faults: Faults, seat: Size) -> (List<u3
   (colors, Outcome { group, learned: u16(band.group), missed_cues, error })
 }
 
-// Plays the next script to each section, all on one core.
-pub fn next_reel(edit run_through: Rehearsal, production: Production, is_exact: Bool) -> Reel? {
-  script = try run_through.caller.next_script(production, is_exact)
-  var reel = Reel.blank(script)
-  for edit section in run_through.sections { reel.add(script.play(edit section)) }
-  reel
+// Plays each script to each section, all on one core.
+pub fn reels_of(edit run_through: Rehearsal, is_exact: Bool) -> List<Reel> {
+  var mark = Bookmark {}, reels = List<Reel>()
+  while run_through.caller.next_script(edit mark, is_exact) is some(script) {
+    var reel = Reel.blank(script)
+    for edit section in run_through.sections { reel.add(script.play(edit section)) }
+    reels.push(reel)
+  }
+
+  reels
 }

@@ -5,9 +5,11 @@ import parallel
 import ./air { Transmission }
 import ./bands { Time, lanes }
 import ./compiler { Production }
-import ./crowd { Ether, Faults, Turn }
+import ./crowd { Arrival, Ether, Faults, Turn }
 import ./plan { Scene }
 import ./section { Event, Outcome, Section, Strip }
+import ./show { Cue }
+import ./survey { Survey }
 
 pub const frame_ms = 40
 const frames_per_reel = 8
@@ -42,17 +44,22 @@ pub fn Reel.add(edit self, take strips: List<Strip>) {
 
 // Goes through the show's cues and commands, and makes the scripts.
 pub type Caller {
-  ether: Ether,
-  next_packet: Size,  // in the timetable
-  cues_started: Size = 0,
-  pub readonly frames_played: Size = 0,
+  found: Survey,
+  cues: List<Cue>,
+  commands: List<Arrival>,  // They come from every transmitter, one after another.
+  show_start: Int,
+  pub readonly frame_count: Int,
 }
+
+// How much of the show is in the scripts so far.
+pub data Bookmark { frames: Size = 0, cues: Size = 0, commands: Size = 0 }
 
 pub data Rehearsal { caller: Caller, sections: List<Section> }
 
 // Returns a rehearsal whose bands have had their lessons, which all end before the first command.
-pub fn Rehearsal.new(production: Production, faults: Faults) -> Rehearsal {
-  Production { venue, found, broadcast, .. } = production
+// It keeps only what it needs of the production, to leave more memory for the film.
+pub fn Rehearsal.new(take production: Production, faults: Faults) -> Rehearsal {
+  Production { venue, found, cues, broadcast } = take production
   var groups = List.filled(venue.seats.size, u16(found.groups.size))
   for index, group in found.groups {
     for seat in group.seats { groups[seat] = u16(index) }
@@ -67,7 +74,16 @@ pub fn Rehearsal.new(production: Production, faults: Faults) -> Rehearsal {
     Section(index * blocks_per_section, seated, found, venue.transmitters.size, lessons, faults)
   })
 
-  Rehearsal { caller: Caller { ether, next_packet: lesson_count }, sections }
+  var commands = List<Arrival>()
+  commands.reserve(sent.size - lesson_count)
+  for each in sent[lesson_count..] {
+    commands.push(ether.carry(each.bytes, Time(each.end)) else continue)
+  }
+
+  // The first frame is at the show's start, and the last is the first that's at or after its end.
+  frame_count = broadcast.length.ceil_div(frame_ms) + 1
+  caller = Caller { found, cues, commands, show_start: broadcast.show_start, frame_count }
+  Rehearsal { caller, sections }
 }
 
 // The beams that reach a band all overlap, so it hears their lessons in the timetable's order. Its
@@ -90,49 +106,38 @@ fn send_lessons(lessons: [Transmission], edit ether: Ether) -> List<Turn> {
   turns
 }
 
-// The first frame is at the show's start, and the last is the first that's at or after its end.
-pub fn Caller.next_script(edit self, production: Production, is_exact: Bool) -> Script? {
-  count = min(production.broadcast.length.ceil_div(frame_ms) + 1 - @frames_played, frames_per_reel)
+pub fn Caller.next_script(self, edit mark: Bookmark, is_exact: Bool) -> Script? {
+  (first, count) = (mark.frames, min(@frame_count - mark.frames, frames_per_reel))
   if count == 0 { return none }
-  first = @frames_played
   var events = List<Event>()
-  for _ in 0..count {
-    now = @frames_played * frame_ms
-    @frames_played += 1
+  for frame in first..first + count {
+    now = frame * frame_ms
 
     // All of a cue's packets have arrived by its start, so a band that lacks it then has missed it.
-    while production.cues.get(@cues_started) is some(cue) and cue.at <= now {
-      @send_until(production, cue.at, edit events)
-      events.push(:cue(Scene(cue, compiler.cue_number(@cues_started), production.found)))
-      @cues_started += 1
+    while @cues.get(mark.cues)?.at is some(at) and at <= now {
+      @send_until(at, edit mark, edit events)
+      events.push(:cue(Scene(@cues[mark.cues], compiler.cue_number(mark.cues), @found)))
+      mark.cues += 1
     }
 
-    @send_until(production, now, edit events)
+    @send_until(now, edit mark, edit events)
     events.push(:frame(now))
   }
 
-  Script {
-    first,
-    frame_count: count,
-    events,
-    show_start: production.broadcast.show_start,
-    is_exact,
-  }
+  mark.frames += count
+  Script { first, frame_count: count, events, show_start: @show_start, is_exact }
 }
 
-// Commands come from every transmitter, one after another.
-fn Caller.send_until(edit self, production: Production, now: Int, edit events: List<Event>) {
-  broadcast = production.broadcast
-  while broadcast.timetable.sent.get(@next_packet) is some(each) {
-    if each.end > broadcast.show_start + now { break }
-    if @ether.carry(each.bytes, Time(each.end)) is some(arrival) { events.push(:packet(arrival)) }
-    @next_packet += 1
+fn Caller.send_until(self, now: Int, edit mark: Bookmark, edit events: List<Event>) {
+  while @commands.get(mark.commands) is some(arrival) and arrival.now <= @show_start + now {
+    events.push(:packet(arrival))
+    mark.commands += 1
   }
 }
 
 // Returns an outcome for each seat, over the frames so far.
-pub fn Rehearsal.outcomes(self, production: Production) -> List<Outcome> {
-  List.filled_by(production.venue.seats.size, seat => {
-    @sections[seat / section_size].outcome(seat % section_size, production.found)
+pub fn Rehearsal.outcomes(self) -> List<Outcome> {
+  List.filled_by(@sections.sum(section => section.size), seat => {
+    @sections[seat / section_size].outcome(seat % section_size, @caller.found)
   })
 }

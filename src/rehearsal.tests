@@ -18,7 +18,7 @@ fn produce(take venue: Hall, source: Str, copies: compiler.Copies) -> Production
 fn played(production: Production, faults: Faults) -> (List<List<u32>>, List<Outcome>) {
   var rehearsal = Rehearsal(production, faults), frames = List<List<u32>>()
   var shades = List.filled(production.venue.seats.size, shade_count)
-  while plain.next_reel(edit rehearsal, production, is_exact: true) is some(reel) {
+  for reel in plain.reels_of(edit rehearsal, is_exact: true) {
     expect reel.first == frames.size
     for strips in reel.frames {
       (bytes, patches) =
@@ -38,7 +38,7 @@ fn played(production: Production, faults: Faults) -> (List<List<u32>>, List<Outc
     }
   }
 
-  (frames, rehearsal.outcomes(production))
+  (frames, rehearsal.outcomes())
 }
 
 // Its cues come in no order, and are close enough to tie, overlap and reuse slots.
@@ -146,8 +146,7 @@ test "most generated shows are accepted" {
 test "a frame has the seats that changed, and the first has them all" {
   production = produce(row_hall(3), red_wave.replace("#f00", "#100"), 3)
   var rehearsal = Rehearsal(production, Faults {})
-  reel = plain.next_reel(edit rehearsal, production, is_exact: false)
-    else panic("there are seven frames")
+  reel = plain.reels_of(edit rehearsal, is_exact: false)[0]
 
   // The reds are 0 0 0, 17 0 0, 8 0 0, 0 10 0, 0 2 12, 0 0 4 and 0 0 0, and a shade has eighths.
   expect reel.frames.map(strips => strips[0].patches.map(patch => patch.changed))

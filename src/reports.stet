@@ -4,7 +4,7 @@ import csv
 import math
 import parallel
 import ./compiler { Broadcast }
-import ./hall { Hall }
+import ./hall { Hall, Names }
 import ./packet
 import ./rehearsal { Reel }
 import ./section { Outcome, Verdict }
@@ -151,11 +151,11 @@ pub fn errors_summary(outcomes: [Outcome], frame_count: Size) -> Text {
   text
 }
 
-pub fn errors_table(venue: Hall, outcomes: [Outcome]) -> List<Text> {
+pub fn errors_table(names: Names, outcomes: [Outcome]) -> List<Text> {
   header: List<Text> = ["seat", "band", "group", "learned", "missed_cues", "wrong_light_percent"]
   table_of(header, outcomes.size, rows_per_piece, (edit table, index) => {
     outcome = outcomes[index]
-    table.write_cell(venue.seats[index].name)
+    table.write_cell(names.at(index))
     table.write_cell(outcome.verdict().label)
     is_judged = outcome.verdict() is not :out_of_reach
     for cell in [

@@ -21,7 +21,6 @@ test "with no faults, the sample's show plays exactly as written, and its box is
   broadcast = compiler.compile(venue, found, cues, Link { baud: 38_400, copies: 3 })
   production = Production { venue, found, cues, broadcast }
   var run_through = Rehearsal(production, Faults {})
-  while plain.next_reel(edit run_through, production, is_exact: false) is not none {}
-  expect run_through.outcomes(production)
-    .all(each => each.learned == each.group and each.error == 0.0)
+  _ = plain.reels_of(edit run_through, is_exact: false)
+  expect run_through.outcomes().all(each => each.learned == each.group and each.error == 0.0)
 }

@@ -71,7 +71,7 @@ type Sheet {
 // What happens to every block, in order. Times are the show's.
 pub type Event = packet(Arrival) | cue(Scene) | frame(Int)
 
-pub type Section { size: Size, audience: Crowd, sheets: List<Sheet> }
+pub type Section { pub readonly size: Size, audience: Crowd, sheets: List<Sheet> }
 
 // Returns a section whose bands have had their lessons. For each of its seats, `groups` has an
 // index into the survey's, or one past those if it's out of reach.

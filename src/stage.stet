@@ -5,9 +5,8 @@
 import cores
 import net { ThisCore }
 import tasks { Notify }
-import ./compiler { Production }
 import ./film { Easel, Film }
-import ./rehearsal { Caller, Reel, Rehearsal, Script }
+import ./rehearsal { Bookmark, Reel, Rehearsal, Script }
 import ./reports
 import ./section { Section }
 
@@ -68,31 +67,30 @@ fn develop(reel: Reel, movie: Film) -> Footage {
   Footage { frames, raw: reports.raw_frames(reel) }
 }
 
-// Passes each reel to `save` in order, and returns the files and the finished rehearsal.
+// Plays the whole rehearsal, passes each reel to `save` in order, and returns the files.
 pub fn perform<F: Owned, E: Copy>(
-  take run_through: Rehearsal,
-  production: Production,
+  edit run_through: Rehearsal,
   movie: Film,
   is_exact: Bool,
   take files: F,
   save: concurrent fn(edit F, Footage) fails E,
-) -> (F, Rehearsal) {
-  Rehearsal { caller, sections } = take run_through
-  (count, returned) = (sections.size, Notify.new())
-  with Shelves = Shelf(sections, returned) {
-    (saved, finished) = cores.fold_stream(
-      caller,
-      (edit calling) => calling.next_script(production, is_exact),
+) -> F {
+  (count, returned) = (run_through.sections.size, Notify.new())
+  with Shelves = Shelf(replace(edit run_through.sections, []), returned) {
+    caller = run_through.caller
+    (saved, _) = cores.fold_stream(
+      Bookmark {},
+      (edit mark) => caller.next_script(edit mark, is_exact),
       :in_order,
       files,
       (take script) => play(script, count, returned).map(reel => develop(reel, movie)),
       (edit open, take footage) => save(edit open, footage else panic("only a failure cancels")),
     )
 
-    played = List.filled_by(count, index => {
-      Shelves.borrow_section(index, finished.frames_played) else panic("every reel was played")
+    run_through.sections = List.filled_by(count, index => {
+      Shelves.borrow_section(index, caller.frame_count) else panic("every reel was played")
     })
 
-    (saved, Rehearsal { caller: finished, sections: played })
+    saved
   }
 }

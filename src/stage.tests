@@ -1,4 +1,4 @@
-import ./compiler { Link }
+import ./compiler { Link, Production }
 import ./crowd { Faults }
 import ./halls { row_hall }
 import ./plain
@@ -18,9 +18,9 @@ test "reels that are played at the same time, and started in any order, take the
   production = short_show()
   var in_turn = Rehearsal(production, Faults { drift: 0.1 })
   in_turn.sections.push(copy in_turn.sections[0])
-  var at_once = copy in_turn, expected = List<Reel>(), scripts = List<Script>()
-  while plain.next_reel(edit in_turn, production, true) is some(reel) { expected.push(reel) }
-  while at_once.caller.next_script(production, true) is some(script) { scripts.push(script) }
+  var at_once = copy in_turn, mark = Bookmark {}, scripts = List<Script>()
+  expected = plain.reels_of(edit in_turn, is_exact: true)
+  while at_once.caller.next_script(edit mark, true) is some(script) { scripts.push(script) }
   expect scripts.size == 3
 
   order: List<Int> = each([0, 1, 2], [2, 1, 0], [1, 2, 0])
