@@ -3,7 +3,6 @@
 // - A long stretch of zeros is crossed a whole code at a time.
 // - Other pixels take one lookup each, with no branch to guess.
 // - Several pictures take turns, so that one's lookup needn't wait for another's.
-import hint
 import cpu/simd512
 import ./bits { Bits }
 
@@ -141,25 +140,27 @@ const table_size = 1 << 16  // The end isn't used, but lets any 16 bits be a pla
 const repeats_row = code_limit
 const spill_bits = 13
 
-inline fn row_for(pixel: u32) -> u32 { 2 * code_limit + (pixel *% 20_251) % (1 << 15) }
+type Pixel = u32 where it <= 255
+
+inline fn row_for(pixel: Pixel) -> u32 { 2 * code_limit + (pixel * 20_251) % (1 << 15) }
 
 // An entry is a string's code plus the tag of its last pixel. A single pixel is its own code, so
 // its entry would have zeros in its low bits, and an empty entry can stand for it. So whether or
 // not a lookup finds a string, the entry that it reads is the string to go on from.
-inline fn tag_of(pixel: u32) -> u32 { (pixel <<% 24) -% pixel }
+inline fn tag_of(pixel: Pixel) -> u32 { (pixel << 24) - pixel }
 
 // Returns what to add to an entry to make a key, whose low 16 bits are a place in the table. A
 // pixel that has its own row is noted above those, for `prefix_of`.
-inline fn probe_of(previous: u32, pixel: u32) -> u32 {
-  own_row = row_for(pixel) | (pixel <<% 16)
+inline fn probe_of(previous: Pixel, pixel: Pixel) -> u32 {
+  own_row = row_for(pixel) | (pixel << 16)
   unless_zero = if pixel == previous { repeats_row } else { own_row }
-  (if pixel == 0 { 0 } else { unless_zero }) +% previous
+  (if pixel == 0 { 0 } else { unless_zero }) + previous
 }
 
 inline fn prefix_of(key: u32) -> u32 { (key -% row_for((key >> 16) & 255)) % code_limit }
 
 // It's past the limit only until the dictionary is flushed.
-type NextCode = Int where 0 <= it <= code_limit + 1
+type NextCode = Int where first_code <= it <= code_limit + 1
 
 // The strings that one picture has had since its last clear code.
 type Dictionary {
@@ -170,8 +171,8 @@ type Dictionary {
   // The key of each code's string. The prefixes in these are the codes to write.
   keys: [u32; code_limit + 2 * window] = [0; code_limit + 2 * window],
   zero_codes: [u16; code_limit] = [0; code_limit],  // for the strings of zeros, by their length
-  most_zeros: Int = 0,
-  next_code: NextCode = 0,
+  most_zeros: Int = 1,
+  next_code: NextCode = first_code,
   string: u32 = 0,  // the entry for the pixels that no code has been written for
   probes: [u32; window] = [0; window],
   tags: [u32; window] = [0; window],
@@ -206,11 +207,11 @@ inline fn Dictionary.step(edit self, at: Int, edit string: u32, edit next_code: 
 }
 
 // Takes n dictionaries through their windows from `start`, and returns how far they got. That's
-// `end`, unless one of them needs `mend`, which this also says.
-fn advance<n>(edit all: [Dictionary], start: Int, end: Int) -> (Int, Bool) {
+// `end`, unless one of them needs `mend`, which this also says. A `simd fn` is never inlined,
+// which leaves all the registers to this loop.
+simd fn advance<n>(edit all: [Dictionary], start: Int, end: Int) -> (Int, Bool) {
   require all.size == n, 1 <= n <= together, 0 <= start < end <= window
 
-  hint.no_inline()
   var a = all[0].string, b = all[1 % n].string, c = all[2 % n].string, d = all[3 % n].string
   var next_a: Int = all[0].next_code, next_b: Int = all[1 % n].next_code
   var next_c: Int = all[2 % n].next_code, next_d: Int = all[3 % n].next_code
@@ -267,11 +268,11 @@ inline fn Codes.put_prefixes(edit self, keys: [u32], width: Int) {
     for k in 0..8 { codes[k] = prefix_of(some_keys[k]) }
     var low = u64(0), high = u64(0)
     for k in 0..4 {
-      low |= u64(codes[k]) <<% (k * width)
-      high |= u64(codes[4 + k]) <<% (k * width)
+      low |= u64(codes[k]) << (k * width)
+      high |= u64(codes[4 + k]) << (k * width)
     }
 
-    first = pending | (low <<% over)
+    first = pending | (low << over)
     second = first >> 32 | (high <<% (over + 4 * width - 32))
     out.store_le32(eight * width, u32.wrap(first))
     out.store_le64(eight * width + 4, second)
@@ -309,11 +310,6 @@ fn Dictionary.clear(edit self) {
 
   for key in keys.last_items(8) { @table[key % table_size] = 0 }
   for at in @spilled[..@spill_count] { @spill[at] = 0 }
-  @open()
-}
-
-// A new dictionary is all zeros, so that the memory which it never uses is never touched.
-fn Dictionary.open(edit self) {
   (@spill_count, @most_zeros, @next_code, @string) = (0, 1, first_code, 0)
 }
 
@@ -327,16 +323,16 @@ inline fn Dictionary.is_amiss(self, at: Int) -> Bool {
 }
 
 fn Dictionary.mend(edit self, at: Int, edit codes: Codes) {
-  if @has_strayed(at) { @look_in_spill((@tags[at] +% 255) >> 24) }
+  if @has_strayed(at) { @look_in_spill((@tags[at] + 255) >> 24) }
   if @next_code > code_limit { @flush(edit codes) }
 }
 
-fn Dictionary.look_in_spill(edit self, pixel: u32) {
+fn Dictionary.look_in_spill(edit self, pixel: Pixel) {
   name = prefix_of(@keys[@next_code]) << 8 | pixel
   var at = (name *% 0x9e37_79b1) >> (32 - spill_bits)
   while @spill[at] != 0 and @spill[at] >> 12 != name { at = (at + 1) % (1 << spill_bits) }
   if @spill[at] != 0 {
-    @string = (@spill[at] % code_limit) +% tag_of(pixel)
+    @string = (@spill[at] % code_limit) + tag_of(pixel)
     return
   }
 
@@ -439,7 +435,6 @@ fn run<n>(edit tracks: [Track], edit dictionaries: [Dictionary], start: Size) {
 }
 
 fn Track.begin(edit self, edit dictionary: Dictionary) {
-  dictionary.open()
   @codes.bytes.clear()
   (@codes.pending, @codes.pending_bits, @gaps_crossed) = (0, 0, 0)
   @codes.put(clear_code, width_before(first_code))

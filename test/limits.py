@@ -1,5 +1,6 @@
 #!/usr/bin/env python3
-"""Runs the most groups and the most cues that a band can count, and one more of each."""
+"""Runs the most groups and the most cues that a band can count, and one more of each, and then the
+longest cue."""
 import json
 import os
 import subprocess
@@ -53,3 +54,8 @@ write_square(3)
 flashes = [{"at": n * 2 / 100, "color": f"#{n % 4096:03x}", "hold": 0.03} for n in range(32_768)]
 expect_exact(play(flashes[:-1]), "3")
 expect_refusal(play(flashes), "a band can only count to 32767")
+
+# The slowest ripple takes six minutes from corner to corner, and the longest fades three more.
+write("seats.csv", ["name,x,y", "near,0,0", "far,254,254"])
+slowest = {"at": 0, "color": "#fff", "rise": 60, "hold": 60, "fall": 60, "ripple": {"x": 0, "y": 0, "speed": 0.9766}}
+expect_exact(play([slowest]), "2")
