@@ -7,7 +7,7 @@ Plans and simulates a light show on an audience's infrared wristbands. You suppl
     cd tmp/arena
     ../wristbands play seats.csv transmitters.csv show.json --out results
 
-Then open results/show.gif. That's 40,000 bands and a 23-second show, and it takes under a second on four cores.
+Then open results/show.gif. That's 40,000 bands and a 23-second show, and it takes about a tenth of a second on four cores. Five minutes for 80,000 bands take a little over a second and 56 MB, and make a GIF of 320 MB.
 
 | Command | Writes, as well as what's above it | |
 |-|-|-|
@@ -39,12 +39,13 @@ A cue has a `color` or a `picture`, which is stretched over its `area`, or else 
 - **A group's number is its position,** as a row and a column on a 256 by 256 grid. So each band works out a wave's delay for itself, and a ripple across the whole hall is one packet of 18 bytes. A picture takes a few masks for each patch of color.
 - **Teaching takes one lesson for each group.** A lesson says "if your number is A, it's now B", and goes out on a single beam, so it splits the bands in that beam from those outside it.
 - **A band has four slots for effects.** A cue holds one from its first packet to the end of its fade. A show that needs a fifth is refused, and a higher `--baud` or fewer `--copies` may make it fit.
+- **The show is played eight frames at a time,** and each core plays, draws and compresses its own eight. The hall goes from core to core in sections, so the files are the same on any number of cores. Most of the time goes to GIF's compression.
 
-The packet format is at the top of src/packet.stet, and the packed bands are in src/bands.stet.
+The packet format is at the top of src/packet.stet, the packed bands are in src/bands.stet, the cores' turns in src/stage.stet and the compression in src/lzw.stet.
 
 ## What's proved
-- Every packet reads back as it was written, one that's cut short is never taken for a packet, and no bytes can crash the decoder. Bytes that aren't a packet change no band.
-- When a block of bands is given a packet, a band changes only if it heard it and it's addressed to that band. Working out who hears is only tested.
+- Every packet reads back as it was written, one that's cut short is never taken for a packet, and no bytes can crash the decoder. What's passed on for the bands is just what the bytes decode to, so bytes that aren't a packet pass on nothing.
+- When a block of bands is given a packet, a band changes only if it heard it and it's addressed to that band. Working out who hears, and which blocks need to be given it, is only tested.
 - A band notes each cue that it takes. From then on, it ignores that cue and all earlier ones for that slot, so a repeat never restarts an effect. That the compiler gives repeats the same cue and slot is only tested.
 - In the timetable, transmitters that were found to overlap never send different packets at the same time. Finding them, and writing the timetable out, are only tested.
 
@@ -52,6 +53,7 @@ The packet format is at the top of src/packet.stet, and the packed bands are in 
 - Seats share a group exactly when the same beams reach them, and all are reported.
 - With no faults, every band in reach learns its group and shows just what the show asks of it. That's tried on generated halls and shows, the sample, 65,535 groups and 32,767 cues.
 - The vector code gives the same colors as a plain band, with drift and with packets cut short. A packet with one wrong bit is ignored.
+- The tuned code gives the same answers as plain versions that the tests keep: for the survey, the masks, a whole rehearsal with faults, the drawing of a frame and its compression.
 - The masks, the waves' directions and speeds, the pictures, and that a seed gives the same files each time.
 
-test/arena.py checks the full-size sample's groups, collisions and frames with geometry and a band of its own. Outside the decoder, indexes and sums are checked as the program runs.
+test/arena.py checks the full-size sample's groups, collisions and frames with geometry and a band of its own. test/stadium.py checks that the five-minute show's files have the same bytes as before the program was tuned. Outside the decoder, indexes and sums are checked as the program runs.

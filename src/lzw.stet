@@ -217,6 +217,7 @@ simd fn advance<n>(edit all: [Dictionary], start: Int, end: Int) -> (Int, Bool) 
   var next_c: Int = all[2 % n].next_code, next_d: Int = all[3 % n].next_code
   var at = start, is_amiss = false
   loop {
+    // No claim needs these. They show that `keys` has room, so that a step needs no guard.
     invariant 0 <= at < end
     invariant 0 <= next_a <= code_limit + 1 + at and 0 <= next_b <= code_limit + 1 + at
     invariant 0 <= next_c <= code_limit + 1 + at and 0 <= next_d <= code_limit + 1 + at
