@@ -1,7 +1,7 @@
 // The wristbands themselves, 64 to a block. Each register is an array with a lane for each band, so
 // that a block works out its colors in vector instructions.
 import cpu/simd512
-import ./packet { Command, Lesson, Packet, Slot, slot_count }
+import ./packet { Address, Command, Lesson, Packet, Slot, slot_count }
 
 pub const lanes = 64
 
@@ -31,12 +31,16 @@ data Spell { start: Int = 0, end: Int = 0 }
 pub type Block {
   // When each slot may light a band. The rest of the time, the slot needn't be looked at.
   spells: [Spell; slot_count] = [Spell {}; slot_count],
+  around: Address = packet.everyone,  // A command that doesn't meet this is for other blocks.
   slowest: Rate,
   fastest: Rate,
   rate: [Rate; lanes],
   pub readonly group: [u16; lanes] = [packet.untaught; lanes],
   slots: [Effects; slot_count] = [Effects {}; slot_count],
 }
+  claim every lane in 0..lanes {
+    @group[lane] == packet.untaught or @around.includes(@group[lane])
+  }
 
 pub fn Block.new(rate: [Rate; lanes]) -> Block {
   Block { rate, slowest: rate.min() else exact_rate, fastest: rate.max() else exact_rate }
@@ -73,6 +77,16 @@ spec fn is_addressed(message: Packet, group: u16) -> Bool {
   }
 }
 
+// Whether the packet is addressed to a band, and isn't a cue that the band has had or passed.
+pub spec fn Block.wants(self, lane: Int, message: Packet) -> Bool {
+  is_addressed(message, @group[lane])
+    and if message is :command(command) {
+      command.cue > @slots[command.slot].cue[lane]
+    } else {
+      true
+    }
+}
+
 // Gives a whole packet, which ended at `now`, to the bands in `heard`.
 pub fn Block.receive(edit self, message: Packet, heard: u64, now: Time) {
   // A band changes only on hearing a packet that's addressed to it.
@@ -102,7 +116,10 @@ pub fn Block.receive(edit self, message: Packet, heard: u64, now: Time) {
   }
 
   match message {
-    :lesson(lesson) => learn(edit @group, lesson, heard)
+    :lesson(lesson) => {
+      learn(edit @group, lesson, heard)
+      @around = Address.around(@group)
+    }
     :command(command) => {
       waits = waits_for(command, @group)
       @slots[command.slot].load(command, @group, @rate, waits, heard, now)
@@ -203,14 +220,24 @@ simd fn Block.spell_after(
 // Returns the bands that a packet would change if they heard it. Most packets change few, and it
 // doesn't matter whether the others hear.
 pub inline fn Block.listeners(self, message: Packet) -> u64 {
+  claim every lane in 0..lanes { has_bit(result, lane) == @wants(lane, message) }
+
   var found = u64(0)
   match message {
     :lesson(lesson) => for lane in 0..lanes {
+      invariant every at in 0..lanes { has_bit(found, at) == (at < lane and @wants(at, message)) }
+
+      proof set_bit_if(found, lane, @group[lane] == lesson.from)
       found |= if @group[lane] == lesson.from { u64(1) << lane } else { 0 }
     }
-    :command(command) => for lane in 0..lanes {
-      is_new = command.cue > @slots[command.slot].cue[lane]
-      found |= if command.address.includes(@group[lane]) & is_new { u64(1) << lane } else { 0 }
+    :command(command) => if command.address.meets(@around) {
+      for lane in 0..lanes {
+        invariant every at in 0..lanes { has_bit(found, at) == (at < lane and @wants(at, message)) }
+
+        is_new = command.cue > @slots[command.slot].cue[lane]
+        proof set_bit_if(found, lane, command.address.includes(@group[lane]) and is_new)
+        found |= if command.address.includes(@group[lane]) & is_new { u64(1) << lane } else { 0 }
+      }
     }
   }
 

@@ -63,14 +63,23 @@ pub const everyone = Address { group: 0, mask: 0 }
 
 // A band that hasn't learned where it is takes no part in the show.
 pub fn Address.includes(self, group: u16) -> Bool {
+  claim result == (group != 0 and group & @mask == @group & @mask)
+
   (group != untaught) & ((group ^ @group) & @mask == 0)
 }
 
 // Returns the narrowest address that includes all these groups.
 pub fn Address.around(groups: [u16]) -> Address {
+  claim every group in groups { group == untaught or result.includes(group) }
+
   var in_all = u16.max_value(), in_any = u16(0)
-  for group in groups {
-    if group != untaught { (in_all, in_any) = (in_all & group, in_any | group) }
+  for at, group in groups {
+    invariant every seen in groups[..at] {
+      seen == untaught or (in_all & seen == in_all and in_any | seen == in_any)
+    }
+
+    in_all &= if group == untaught { u16.max_value() } else { group }
+    in_any |= group
   }
 
   Address { group: in_all, mask: ~(in_all ^ in_any) }
@@ -78,6 +87,10 @@ pub fn Address.around(groups: [u16]) -> Address {
 
 // If this is false, no group is included in both.
 pub fn Address.meets(self, other: Address) -> Bool {
+  claim every group: u16 {
+    if @includes(group) and other.includes(group) { result }
+  }
+
   (@group ^ other.group) & @mask & other.mask == 0
 }
 

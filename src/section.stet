@@ -4,7 +4,7 @@
 import cpu/simd512
 import ./bands { Block, Level, Light, Time, has_lane, lanes }
 import ./crowd { Arrival, Crowd, Faults, Turn }
-import ./packet { Address }
+import ./packet
 import ./plan { Layer, Scene }
 import ./survey { Survey }
 
@@ -57,8 +57,7 @@ inline fn Strip.add(edit self, patch: Patch, shades: [Shade; lanes], most: Size)
 type Sheet {
   layers: List<Layer> = [],
   in_reach: u64,
-  around: Address = packet.everyone,  // includes each of its bands that has learned a group
-  is_known_dark: Bool = false,        // as the last frame left it
+  is_known_dark: Bool = false,  // as the last frame left it
   groups: [u16; lanes],
   shades: [Shade; lanes] = [0; lanes],
   unfilmed: u64 = u64.max_value(),  // Every band is in the first frame.
@@ -96,7 +95,6 @@ pub fn Section.new(
     }
 
     audience.deliver_turns(index, lessons, lit_by)
-    sheet.around = Address.around(audience.blocks[index].group)
     sheet
   })
 
@@ -123,13 +121,7 @@ pub simd fn Section.play(
     var frame = 0, tally = Tally {}
     for event in events {
       match event {
-        :packet(arrival) => {
-          if arrival.message is :command(command) and not command.address.meets(sheet.around) {
-            continue
-          }
-
-          @audience.deliver(index, arrival, sheet.in_reach)
-        }
+        :packet(arrival) => @audience.deliver(index, arrival, sheet.in_reach)
         :cue(scene) => sheet.start(scene, @audience.blocks[index])
         :frame(now) => {
           edit strip = strips[frame]
