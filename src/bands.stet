@@ -1,5 +1,7 @@
 // The wristbands themselves, 64 to a block. Each register is an array with a lane for each band, so
 // that a block works out its colors in vector instructions.
+part band
+
 import cpu/simd512
 import ./packet { Address, Command, Lesson, Packet, Slot, slot_count }
 
@@ -28,10 +30,19 @@ type Effects {
 // A stretch of true time, from `start` until just before `end`.
 data Spell { start: Int = 0, end: Int = 0 }
 
+inline fn Spell.has(self, now: Int) -> Bool { (@start <= now) & (now < @end) }
+
+// Returns a spell that has the other, and what's left of this one after `now`.
+inline fn Spell.joined(self, other: Spell, now: Time) -> Spell {
+  if @end <= now { return other }
+  Spell { start: min(@start, other.start), end: max(@end, other.end) }
+}
+
 pub type Block {
   // When each slot may light a band. The rest of the time, the slot needn't be looked at.
   spells: [Spell; slot_count] = [Spell {}; slot_count],
   around: Address = packet.everyone,  // A command that doesn't meet this is for other blocks.
+  pub readonly latest: Time = 0,      // when the latest packet ended
   slowest: Rate,
   fastest: Rate,
   rate: [Rate; lanes],
@@ -41,6 +52,11 @@ pub type Block {
   claim every lane in 0..lanes {
     @group[lane] == packet.untaught or @around.includes(@group[lane])
   }
+  claim every lane in 0..lanes { @slowest <= @rate[lane] <= @fastest }
+  claim every slot in 0..slot_count { @spells[slot].covers(@slots[slot], @rate, @latest) }
+  claim every slot in 0..slot_count {
+    every lane in 0..lanes { @slots[slot].start[lane] >= -max_pause }
+  }
 
 pub fn Block.new(rate: [Rate; lanes]) -> Block {
   Block { rate, slowest: rate.min() else exact_rate, fastest: rate.max() else exact_rate }
@@ -49,70 +65,40 @@ pub fn Block.new(rate: [Rate; lanes]) -> Block {
 // A set of a block's bands is a word with a bit for each lane.
 pub fn has_lane(set: u64, lane: Int) -> Bool {
   require 0 <= lane < lanes
+  claim result == has_bit(set, lane)
 
   (set >> lane) & 1 == 1
 }
 
-fn local_time(rate: Rate, now: Time) -> i32 { i32((u64(now) * u64(rate)) >> 20) }
+fn local_time(rate: Rate, now: Time) -> i32 {
+  claim result == clock_at(rate, now)
 
-spec fn same_effect(a: Effects, b: Effects, lane: Int) -> Bool {
-  a.cue[lane] == b.cue[lane]
-    and a.color[lane] == b.color[lane]
-    and a.start[lane] == b.start[lane]
-    and a.rise[lane] == b.rise[lane]
-    and a.hold[lane] == b.hold[lane]
-    and a.fall[lane] == b.fall[lane]
-}
-
-spec fn same_band(a: Block, b: Block, lane: Int) -> Bool {
-  a.group[lane] == b.group[lane]
-    and every slot in 0..slot_count { same_effect(a.slots[slot], b.slots[slot], lane) }
-}
-
-spec fn is_addressed(message: Packet, group: u16) -> Bool {
-  match message {
-    :lesson(lesson) => group == lesson.from
-    :command(command) =>
-      group != 0 and group & command.address.mask == command.address.group & command.address.mask
-  }
-}
-
-// Whether the packet is addressed to a band, and isn't a cue that the band has had or passed.
-pub spec fn Block.wants(self, lane: Int, message: Packet) -> Bool {
-  is_addressed(message, @group[lane])
-    and if message is :command(command) {
-      command.cue > @slots[command.slot].cue[lane]
-    } else {
-      true
-    }
+  i32((u64(now) * u64(rate)) >> 20)
 }
 
 // Gives a whole packet, which ended at `now`, to the bands in `heard`.
 pub fn Block.receive(edit self, message: Packet, heard: u64, now: Time) {
   // A band changes only on hearing a packet that's addressed to it.
   claim every lane in 0..lanes {
-    if not (has_lane(heard, lane) and is_addressed(message, (old @group)[lane])) {
-      same_band(self, old self, lane)
+    if not (has_bit(heard, lane) and is_addressed(message, (old @group)[lane])) {
+      @band(lane) == (old self).band(lane)
     }
   }
 
   // A repeat never restarts an effect: a band that hears a cue notes it, no packet ever makes it
   // forget, and it then ignores that cue and all earlier ones.
   claim every lane in 0..lanes {
-    if message is :command(command) {
-      noted = (old @slots)[command.slot].cue[lane]
-      if noted >= command.cue {
-        same_band(self, old self, lane)
-      } else if has_lane(heard, lane) and is_addressed(message, @group[lane]) {
-        @slots[command.slot].cue[lane] == command.cue
-      } else {
-        true
-      }
+    if message is :command(_) and has_bit(heard, lane) and is_addressed(message, @group[lane]) {
+      @band(lane).is_repeat(message)
     }
   }
 
   claim every slot in 0..slot_count {
     every lane in 0..lanes { @slots[slot].cue[lane] >= (old @slots)[slot].cue[lane] }
+  }
+
+  claim every lane in 0..lanes {
+    if (old self).band(lane).is_repeat(message) { @band(lane) == (old self).band(lane) }
   }
 
   match message {
@@ -122,10 +108,13 @@ pub fn Block.receive(edit self, message: Packet, heard: u64, now: Time) {
     }
     :command(command) => {
       waits = waits_for(command, @group)
+      spell = @spell_for(command, waits, heard, now)
       @slots[command.slot].load(command, @group, @rate, waits, heard, now)
-      @spells[command.slot] = @spell_after(command, waits, heard, now)
+      @spells[command.slot] = @spells[command.slot].joined(spell, now)
     }
   }
+
+  @latest = max(@latest, now)
 }
 
 simd fn learn(edit group: [u16; lanes], lesson: Lesson, heard: u64) {
@@ -136,7 +125,8 @@ simd fn learn(edit group: [u16; lanes], lesson: Lesson, heard: u64) {
   }
 }
 
-type Pause = i32 where -(1 << 27) <= it <= 1 << 27  // room for any wait and any delay
+const max_pause = 1 << 27  // room for any wait and any delay
+type Pause = i32 where -max_pause <= it <= max_pause
 
 // Returns how long each band would wait after a command. That's `packet.Wave.delay`, in lanes.
 simd fn waits_for(command: Command, group: [u16; lanes]) -> [Pause; lanes] {
@@ -178,6 +168,14 @@ simd fn Effects.load(
   heard: u64,
   now: Time,
 ) {
+  claim every lane in 0..lanes {
+    before = (old self).of(lane)
+    takes =
+      has_bit(heard, lane) and command.address.includes(group[lane]) and command.cue > before.cue
+    @of(lane)
+      == if takes { Effect.of(command, clock_at(rate[lane], now) + waits[lane]) } else { before }
+  }
+
   simd512.enable()
   rise = packet.span_ms(command.envelope.rise)
   hold = packet.span_ms(command.envelope.hold)
@@ -195,44 +193,86 @@ simd fn Effects.load(
   }
 }
 
-// Returns a slot's spell, with room for the bands in `heard`. A clock's rounding may add a tick.
-simd fn Block.spell_after(
+// Returns a spell with room for a command in the bands in `heard`. A clock's rounding may add a
+// tick.
+simd fn Block.spell_for(
   self,
   command: Command,
   waits: [Pause; lanes],
   heard: u64,
   now: Time,
 ) -> Spell {
+  claim every lane in 0..lanes {
+    every time: Time {
+      elapsed = clock_at(@rate[lane], time) - clock_at(@rate[lane], now) - waits[lane]
+      if has_bit(heard, lane) and time >= now and 0 <= elapsed < command.envelope.ms() {
+        result.has(time)
+      }
+    }
+  }
+
   simd512.enable()
   var least = i32.max_value(), most = i32.min_value()
   for lane in 0..lanes {
+    invariant every at in 0..lane {
+      if has_bit(heard, at) { least <= waits[at] <= most }
+    }
+
     least = min(least, if has_lane(heard, lane) { waits[lane] } else { i32.max_value() })
     most = max(most, if has_lane(heard, lane) { waits[lane] } else { i32.min_value() })
   }
 
-  start = now + max(Int(least) - 1, 0) * exact_rate / @fastest
-  end = now + (max(Int(most) + command.envelope.ms() + 1, 0) * exact_rate).ceil_div(@slowest)
-  before = @spells[command.slot]
-  if before.end <= now { return Spell { start, end } }
-  Spell { start: min(start, before.start), end: max(end, before.end) }
+  (fewest_ticks, most_ticks) =
+    (max(Int(least) - 1, 0), max(Int(most) + command.envelope.ms() + 1, 0))
+  start = now + fewest_ticks * exact_rate / @fastest
+  end = now + (most_ticks * exact_rate).ceil_div(@slowest)
+  prove every lane in 0..lanes {
+    every time in now..=max_time {
+      ticks = clock_at(@rate[lane], time) - clock_at(@rate[lane], now)
+      (if ticks > fewest_ticks { time >= start }) and (if ticks < most_ticks { time < end })
+    }
+  } by {
+    ticks_take_a_while(@rate[lane], @fastest, now, time, fewest_ticks)
+    ticks_pass(@rate[lane], @slowest, now, time, most_ticks)
+  }
+
+  Spell { start, end }
+}
+
+proof fn ticks_take_a_while(rate: Rate, fastest: Rate, now: Time, time: Time, ticks: Int) {
+  require rate <= fastest, now <= time, ticks >= 0
+  claim if clock_at(rate, time) - clock_at(rate, now) > ticks {
+    time >= now + ticks * exact_rate / fastest
+  }
+}
+
+proof fn ticks_pass(rate: Rate, slowest: Rate, now: Time, time: Time, ticks: Int) {
+  require slowest <= rate, now <= time, ticks >= 0
+  claim if clock_at(rate, time) - clock_at(rate, now) < ticks {
+    time < now + (ticks * exact_rate).ceil_div(slowest)
+  }
 }
 
 // Returns the bands that a packet would change if they heard it. Most packets change few, and it
 // doesn't matter whether the others hear.
 pub inline fn Block.listeners(self, message: Packet) -> u64 {
-  claim every lane in 0..lanes { has_bit(result, lane) == @wants(lane, message) }
+  claim every lane in 0..lanes { has_bit(result, lane) == @band(lane).wants(message) }
 
   var found = u64(0)
   match message {
     :lesson(lesson) => for lane in 0..lanes {
-      invariant every at in 0..lanes { has_bit(found, at) == (at < lane and @wants(at, message)) }
+      invariant every at in 0..lanes {
+        has_bit(found, at) == (at < lane and @band(at).wants(message))
+      }
 
       proof set_bit_if(found, lane, @group[lane] == lesson.from)
       found |= if @group[lane] == lesson.from { u64(1) << lane } else { 0 }
     }
     :command(command) => if command.address.meets(@around) {
       for lane in 0..lanes {
-        invariant every at in 0..lanes { has_bit(found, at) == (at < lane and @wants(at, message)) }
+        invariant every at in 0..lanes {
+          has_bit(found, at) == (at < lane and @band(at).wants(message))
+        }
 
         is_new = command.cue > @slots[command.slot].cue[lane]
         proof set_bit_if(found, lane, command.address.includes(@group[lane]) and is_new)
@@ -267,21 +307,35 @@ pub inline fn levels_of(strengths: [Strength; lanes]) -> [Level; lanes] {
   levels
 }
 
-// If this is false, every band is dark. Like `shine`, it's for times since the last packet.
+// If this is false, every band is dark.
 pub inline fn Block.may_shine(self, now: Time) -> Bool {
+  require now >= @latest
+  claim result or every lane in 0..lanes { @band(lane).light(now) == (0, 0, 0) }
+
   var may = false
-  for spell in @spells { may = may | ((spell.start <= now) & (now < spell.end)) }
+  for spell in @spells { may = may | spell.has(now) }
   may
 }
 
 // Returns the color that each band shows at `now`, from 0 to 255 in each channel.
 pub inline fn Block.shine(self, now: Time) -> Light {
+  require now >= @latest
+
+  // A band's light depends on that band alone, whatever the others in its block have heard.
+  claim every lane in 0..lanes { result.of(lane) == @band(lane).light(now) }
+
   var clock = [i32(0); lanes]
   for lane in 0..lanes { clock[lane] = local_time(@rate[lane], now) }
 
   var red = [Strength(0); lanes], green = [Strength(0); lanes], blue = [Strength(0); lanes]
   for slot, effects in @slots {
-    if not @spells[slot].start <= now < @spells[slot].end { continue }
+    invariant every lane in 0..lanes {
+      red[lane] == @band(lane).strength(slot, 8, now)
+        and green[lane] == @band(lane).strength(slot, 4, now)
+        and blue[lane] == @band(lane).strength(slot, 0, now)
+    }
+
+    if not @spells[slot].has(now) { continue }
     var level = [Level(0); lanes]
     for lane in 0..lanes {
       elapsed = clock[lane] -% effects.start[lane]
@@ -302,6 +356,8 @@ pub inline fn Block.shine(self, now: Time) -> Light {
 // Vectors can't divide integers. These numbers are small enough that an F32 quotient rounds down to
 // the same answer.
 inline fn brightness(elapsed: i32, rise: u16, hold: u16, fall: u16) -> u8 {
+  claim if not 0 <= elapsed < Int(rise) + hold + fall { result == 0 }
+
   left = (i32(rise) + i32(hold) + i32(fall)) -% elapsed
   is_rising = elapsed < i32(rise)
   part = if is_rising { elapsed } else { left }

@@ -34,3 +34,27 @@ test "a band is never lit outside its slot's spell" (command: Command, now: Time
   expect spell.start == now or (((spell.start - 1) * rate) >> 20) < start
   expect (spell.end * rate) >> 20 >= start + command.envelope.ms()
 }
+
+// Each lane has its own clock, and the first effect is still playing when the others' comes.
+test "a band's light is the same whatever the others in its block hear" (
+  first: Command,
+  second: Command,
+  gap: u16,
+) {
+  var rates = [Rate(exact_rate); lanes]
+  for lane, edit rate in rates { rate = Rate(exact_rate + (lane - 32) * 3000) }
+  var alone = Block.new(rates)
+  alone.receive(:lesson(Lesson { from: 0, to: 0x0101 }), u64.max_value(), 0)
+  envelope = packet.Envelope { rise: 200, hold: 240, fall: 200 }
+  own = Command { ..first, address: packet.everyone, cue: 1, wait: 0, envelope, wave: :flat }
+  alone.receive(:command(own), u64.max_value(), 10)
+
+  var crowded = copy alone
+  (slot, now) = (first.slot, 10 + Int(gap))
+  crowded.receive(:command(Command { ..second, address: packet.everyone, slot }), ~u64(1), now)
+  crowded.receive(:command(own), u64.max_value(), now)
+  for time in now..130_000 by 4999 {
+    (a, b) = (alone.shine(time), crowded.shine(time))
+    expect (a.red[0], a.green[0], a.blue[0]) == (b.red[0], b.green[0], b.blue[0])
+  }
+}
