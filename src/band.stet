@@ -95,3 +95,18 @@ pub spec fn Band.is_repeat(self, message: Packet) -> Bool {
 pub spec fn Band.wants(self, message: Packet) -> Bool {
   is_addressed(message, @group) and not @is_repeat(message)
 }
+
+// The band once it has heard a whole packet, which ended at `now`.
+pub spec fn Band.after(self, message: Packet, now: Time) -> Band {
+  if not @wants(message) { return self }
+  var band = copy self
+  match message {
+    :lesson(lesson) => band.group = lesson.to
+    :command(command) => {
+      start = clock_at(@rate, now) + command.wait + command.wave.delay(@group)
+      band.slots[command.slot] = Effect.of(command, start)
+    }
+  }
+
+  band
+}

@@ -78,6 +78,11 @@ fn local_time(rate: Rate, now: Time) -> i32 {
 
 // Gives a whole packet, which ended at `now`, to the bands in `heard`.
 pub fn Block.receive(edit self, message: Packet, heard: u64, now: Time) {
+  claim every lane in 0..lanes {
+    before = (old self).band(lane)
+    @band(lane) == if has_bit(heard, lane) { before.after(message, now) } else { before }
+  }
+
   // A band changes only on hearing a packet that's addressed to it.
   claim every lane in 0..lanes {
     if not (has_bit(heard, lane) and is_addressed(message, (old @group)[lane])) {
@@ -130,6 +135,10 @@ type Pause = i32 where -max_pause <= it <= max_pause
 
 // Returns how long each band would wait after a command. That's `packet.Wave.delay`, in lanes.
 simd fn waits_for(command: Command, group: [u16; lanes]) -> [Pause; lanes] {
+  claim every lane in 0..lanes {
+    result[lane] == command.wait + command.wave.delay(group[lane])
+  }
+
   simd512.enable()
   wait = i32(command.wait)
   var waits = [Pause(wait); lanes]
@@ -141,9 +150,14 @@ simd fn waits_for(command: Command, group: [u16; lanes]) -> [Pause; lanes] {
         wait + ((column * i32(sweep.per_column) + row * i32(sweep.per_row)) >> pace_bits)
     }
     :ripple(ripple) => for lane in 0..lanes {
+      invariant every at in 0..lane { waits[at] == command.wait + command.wave.delay(group[at]) }
+
       across = i32(group[lane] & 255) - i32(ripple.column)
       up = i32(group[lane] >> 8) - i32(ripple.row)
+      prove across.abs() * across.abs() == across * across <= 33_023 * 33_023
+      prove up.abs() * up.abs() == up * up <= 33_023 * 33_023
       cells = whole_root(u32(across.abs()) * u32(across.abs()) + u32(up.abs()) * u32(up.abs()))
+      prove cells == (Int(across) * across + Int(up) * up).isqrt()
       waits[lane] = wait + i32((u32(cells) * u32(ripple.per_cell)) >> pace_bits)
     }
   }
@@ -155,7 +169,16 @@ const pace_bits = packet.pace_per_ms.trailing_zeros()
 
 // An F32's root is at most 1 off.
 inline fn whole_root(square: u32) -> u16 {
-  near = u32((F32(i32(square >> 1)) * 2.0).sqrt().to_int_clamped(1, 65_534))
+  proved require square < 3 << 30
+  claim result == Int(square).isqrt()
+
+  half = i32(square >> 1)
+  root = (F32(half) * 2.0).sqrt()
+  near = u32(root.to_int_clamped(1, 65_534))
+  prove (F64(root) * F64(root) - 2.0 * F64(half)).abs() <= F64(half) * 1e-6 + 1e-6
+  prove 0.0 <= root <= 60_000.0
+  prove F64(near) - 1.01 <= F64(root) <= F64(near) + 1.01
+  prove (near - 1) * (near - 1) <= square < (near + 2) * (near + 2)
   u16(near + u32((near + 1) * (near + 1) <= square) - u32(near * near > square))
 }
 
