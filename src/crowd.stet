@@ -2,7 +2,7 @@
 // missed.
 import splitmix
 import cpu/simd512
-import ./bands { Block, Rate, Time, exact_rate, lanes }
+import ./bands { Band, Block, Rate, Time, exact_rate, lanes }
 import ./bits
 import ./packet { Packet }
 
@@ -32,13 +32,24 @@ fn Faults.rate(self, band: Size) -> Rate {
   Rate(exact_rate - most + offset)
 }
 
-// A whole packet that has just ended. Nothing else gets to a band. One that would hear only some of
-// its bytes counts as hearing none, which is the same thing by packet.cut_packet_is_ignored.
+// Bytes that have just ended. Nothing else gets to a band. One that would hear only some of a
+// packet counts as hearing none, which is the same thing by packet.cut_packet_is_ignored.
 pub type Arrival {
-  pub readonly message: Packet,
+  pub readonly bytes: ProofOnly<List<u8>>,
+  message: Packet?,
   pub readonly now: Time,
   stream: u64,
   least_heard: u64,  // A band misses it if the band's roll is below this.
+}
+  claim @message == packet.decode(@bytes)
+
+// `seat` counts from the start of the hall.
+pub spec fn Arrival.is_missed_at(self, seat: Int) -> Bool { roll(@stream, seat) < @least_heard }
+
+// What the bytes make of a seat's band.
+pub spec fn Arrival.effect_on(self, band: Band, seat: Int, is_in_beam: Bool) -> Band {
+  message = packet.decode(@bytes) else return band
+  if is_in_beam and not @is_missed_at(seat) { band.after(message, @now) } else { band }
 }
 
 // Numbers the packets of a whole hall, in the order that they end.
@@ -47,13 +58,14 @@ pub type Ether { faults: Faults, packets_sent: Size = 0 }
 pub fn Ether.new(faults: Faults) -> Ether { Ether { faults } }
 
 // Carries bytes, which end at `now`. Each block then has to be given them, in its own time.
-pub fn Ether.carry(edit self, bytes: [u8], now: Time) -> Arrival? {
-  claim result?.message == packet.decode(bytes)
+pub fn Ether.carry(edit self, bytes: [u8], now: Time) -> Arrival {
+  claim result.bytes == bytes and result.now == now
 
   @packets_sent += 1
   least_heard = (@faults.miss * F64(roll_limit)).ceil().to_int() else panic("a chance is at most 1")
   Arrival {
-    message: try packet.decode(bytes),
+    bytes: proof_only(bytes),
+    message: packet.decode(bytes),
     now,
     stream: @faults.stream(@packets_sent),
     least_heard: u64(least_heard),
@@ -73,27 +85,80 @@ pub fn Crowd.new(first_block: Size, block_count: Size, faults: Faults) -> Crowd 
   Crowd { first_block, blocks }
 }
 
-// Gives a packet to one block, of whose bands those in `lit` are in its beam.
+pub spec fn Crowd.seat(self, index: Int, lane: Int) -> Int { (@first_block + index) * lanes + lane }
+
+// The crowds are the same, except perhaps for one block.
+pub spec fn Crowd.differs_only_at(self, other: Crowd, index: Int) -> Bool {
+  @first_block == other.first_block
+    and @blocks.size == other.blocks.size
+    and every at in 0..@blocks.size { at == index or @blocks[at] == other.blocks[at] }
+}
+
+// Gives bytes to one block, of whose bands those in `lit` are in its beam.
 pub inline fn Crowd.deliver(edit self, index: Size, arrival: Arrival, lit: u64) {
+  require index < @blocks.size
+
+  // Bytes that aren't a packet change no band.
+  claim if packet.decode(arrival.bytes) is none { self == old self }
+
+  // A band is left alone if it's outside the beam, misses the packet, isn't addressed or has had
+  // the cue already.
+  claim @differs_only_at(old self, index)
+  claim every lane in 0..lanes {
+    before = (old @blocks)[index].band(lane)
+    if not has_bit(lit, lane)
+        or arrival.is_missed_at(@seat(index, lane))
+        or (packet.decode(arrival.bytes) is some(message) and not before.wants(message)) {
+      @blocks[index].band(lane) == before
+    }
+  }
+
+  // Every other band takes it, whatever shortcuts there are.
+  claim every lane in 0..lanes {
+    before = (old @blocks)[index].band(lane)
+    @blocks[index].band(lane) == arrival.effect_on(before, @seat(index, lane), has_bit(lit, lane))
+  }
+
+  message = arrival.message else return
   edit block = @blocks[index]
-  waiting = block.listeners(arrival.message) & lit
+  waiting = block.listeners(message) & lit
   if waiting == 0 { return }
   heard = hearers(waiting, (@first_block + index) * lanes, arrival.stream, arrival.least_heard)
-  if heard != 0 { block.receive(arrival.message, heard, arrival.now) }
+  if heard != 0 { block.receive(message, heard, arrival.now) }
 }
 
 // Up to this many bands, it's quicker to roll for each than for a whole block.
 const few = 8
 
 simd fn hearers(waiting: u64, first_band: Size, stream: u64, least_heard: u64) -> u64 {
+  claim every lane in 0..lanes {
+    has_bit(result, lane)
+      == (has_bit(waiting, lane) and roll(stream, first_band + lane) >= least_heard)
+  }
+
   simd512.enable()
   var heard = u64(0)
   if waiting.count_ones() <= few {
     for lane in bits.of(waiting) {
+      invariant every at in 0..lanes {
+        if has_bit(_rest.left, at) { has_bit(waiting, at) }
+      }
+
+      invariant every at in 0..lanes {
+        is_done = has_bit(waiting, at) and not has_bit(_rest.left, at)
+        has_bit(heard, at) == (is_done and roll(stream, first_band + at) >= least_heard)
+      }
+
+      proof set_bit_if(heard, lane, roll(stream, first_band + lane) >= least_heard)
       heard |= u64(roll(stream, first_band + lane) >= least_heard) << lane
     }
   } else {
     for lane in 0..lanes {
+      invariant every at in 0..lanes {
+        has_bit(heard, at) == (at < lane and roll(stream, first_band + at) >= least_heard)
+      }
+
+      proof set_bit_if(heard, lane, roll(stream, first_band + lane) >= least_heard)
       heard |= if roll(stream, first_band + lane) >= least_heard { u64(1) << lane } else { 0 }
     }
   }

@@ -13,7 +13,7 @@ fn Hall.new(size: Int, faults: Faults) -> Hall {
 fn Hall.group(self, band: Int) -> u16 { @crowd.blocks[band / lanes].group[band % lanes] }
 
 fn Hall.beam(edit self, bytes: [u8], reach: [Int], now: Time) {
-  arrival = @ether.carry(bytes, now) else return
+  arrival = @ether.carry(bytes, now)
   var lit = List.filled(@crowd.blocks.size, u64(0))
   for band in reach { lit[band / lanes] |= u64(1) << (band % lanes) }
   for index in 0..lit.size { @crowd.deliver(index, arrival, lit[index]) }
@@ -129,4 +129,15 @@ test "drifting clocks start a late effect at different times" {
   crowd.order(Command { ..flash, wait: 10_000, envelope }, 0)
   lit = [9899, 10_000, 10_103].map(now => crowd.shine(now, 500).count(color => color != 0))
   expect lit[0] == 0 and 200 < lit[1] < 300 and lit[2] == 500
+}
+
+test "damaged bytes change no band, and nor does a packet outside its beam" {
+  var crowd = taught_crowd(3)
+  (blocks, bytes) = (copy crowd.crowd.blocks, packet.encode(:command(flash)))
+  crowd.beam(bytes[..bytes.size - 1], [0, 1, 2], 0)
+  crowd.beam(bytes.reversed(), [0, 1, 2], 0)
+  crowd.beam(bytes, [], 0)
+  expect crowd.crowd.blocks == blocks
+  crowd.beam(bytes, [1], 0)
+  expect crowd.shine(150, 3) == [0, 0xff8800, 0]
 }

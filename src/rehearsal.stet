@@ -76,9 +76,7 @@ pub fn Rehearsal.new(take production: Production, faults: Faults) -> Rehearsal {
 
   var commands = List<Arrival>()
   commands.reserve(sent.size - lesson_count)
-  for each in sent[lesson_count..] {
-    commands.push(ether.carry(each.bytes, Time(each.end)) else continue)
-  }
+  for each in sent[lesson_count..] { commands.push(ether.carry(each.bytes, Time(each.end))) }
 
   // The first frame is at the show's start, and the last is the first that's at or after its end.
   frame_count = broadcast.length.ceil_div(frame_ms) + 1
@@ -99,7 +97,7 @@ fn send_lessons(lessons: [Transmission], edit ether: Ether) -> List<Turn> {
   }
 
   for index in order {
-    arrival = ether.carry(lessons[index].bytes, Time(lessons[index].end)) else continue
+    arrival = ether.carry(lessons[index].bytes, Time(lessons[index].end))
     turns[turn_of[index]].arrivals.push(arrival)
   }
 
