@@ -7,6 +7,12 @@ pub spec data Effect { cue: u16, color: u16, start: Int, rise: u16, hold: u16, f
 // All that a band has. Its light depends on nothing else, though a block keeps more.
 pub spec data Band { rate: Rate, group: u16, slots: [Effect; slot_count] }
 
+// A band as it's handed out.
+pub spec fn Band.new(rate: Rate) -> Band {
+  blank = Effect { cue: 0, color: 0, start: 0, rise: 0, hold: 0, fall: 0 }
+  Band { rate, group: 0, slots: [blank; slot_count] }
+}
+
 pub spec fn Effect.of(command: Command, start: Int) -> Effect {
   Effect {
     cue: command.cue,

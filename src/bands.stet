@@ -59,6 +59,8 @@ pub type Block {
   }
 
 pub fn Block.new(rate: [Rate; lanes]) -> Block {
+  claim every lane in 0..lanes { result.band(lane) == Band.new(rate[lane]) }
+
   Block { rate, slowest: rate.min() else exact_rate, fastest: rate.max() else exact_rate }
 }
 

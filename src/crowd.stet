@@ -76,6 +76,11 @@ pub fn Ether.carry(edit self, bytes: [u8], now: Time) -> Arrival {
 pub type Crowd { pub readonly first_block: Size, pub readonly blocks: List<Block> }
 
 pub fn Crowd.new(first_block: Size, block_count: Size, faults: Faults) -> Crowd {
+  claim result.first_block == first_block and result.blocks.size == block_count
+  claim every block in result.blocks {
+    every lane in 0..lanes { block.band(lane) == Band.new(block.band(lane).rate) }
+  }
+
   blocks = List.filled_by(block_count, index => {
     var rates = [Rate(exact_rate); lanes]
     for lane, edit rate in rates { rate = faults.rate((first_block + index) * lanes + lane) }
@@ -169,12 +174,78 @@ simd fn hearers(waiting: u64, first_band: Size, stream: u64, least_heard: u64) -
 // Some packets in a row from one beam.
 pub data Turn { beam: Size, arrivals: List<Arrival> }
 
+// What some arrivals in a row make of a seat's band.
+pub spec fn after_arrivals(arrivals: [Arrival], band: Band, seat: Int, is_in_beam: Bool) -> Band {
+  claim is_in_beam or result == band
+
+  last = arrivals.last() else return band
+  before = after_arrivals(arrivals[..arrivals.size - 1], band, seat, is_in_beam)
+  last.effect_on(before, seat, is_in_beam)
+}
+
+// The same for some turns, at a seat that just these beams reach.
+pub spec fn after_turns(turns: [Turn], band: Band, seat: Int, beams: [Size]) -> Band {
+  last = turns.last() else return band
+  before = after_turns(turns[..turns.size - 1], band, seat, beams)
+  after_arrivals(last.arrivals, before, seat, beams.has(last.beam))
+}
+
+// Whether `lit_by` has a lane for just these beams.
+pub spec fn is_lit_by(lit_by: [u64], lane: Int, beams: [Size]) -> Bool {
+  every beam in 0..lit_by.size { has_bit(lit_by[beam], lane) == beams.has(beam) }
+}
+
 // Gives the turns' packets to one block. `lit_by` has the bands that each beam lights.
 pub simd fn Crowd.deliver_turns(edit self, index: Size, turns: [Turn], lit_by: [u64]) {
+  require index < @blocks.size
+  claim @differs_only_at(old self, index)
+  claim every lane in 0..lanes {
+    every beams: List<Size> {
+      if is_lit_by(lit_by, lane, beams) {
+        @blocks[index].band(lane)
+          == after_turns(turns, (old @blocks)[index].band(lane), @seat(index, lane), beams)
+      }
+    }
+  }
+
   simd512.enable()
-  for turn in turns {
+  for done, turn in turns {
+    invariant @differs_only_at(old self, index)
+    invariant every lane in 0..lanes {
+      every beams: List<Size> {
+        if is_lit_by(lit_by, lane, beams) {
+          @blocks[index].band(lane) == after_turns(
+            turns[..done],
+            (old @blocks)[index].band(lane),
+            @seat(index, lane),
+            beams,
+          )
+        }
+      }
+    }
+
     lit = lit_by[turn.beam]
-    if lit == 0 { continue }
-    for arrival in turn.arrivals { @deliver(index, arrival, lit) }
+    if lit != 0 { @deliver_all(index, turn.arrivals, lit) }
+  }
+}
+
+inline fn Crowd.deliver_all(edit self, index: Size, arrivals: [Arrival], lit: u64) {
+  require index < @blocks.size
+  claim @differs_only_at(old self, index)
+  claim every lane in 0..lanes {
+    before = (old @blocks)[index].band(lane)
+    @blocks[index].band(lane)
+      == after_arrivals(arrivals, before, @seat(index, lane), has_bit(lit, lane))
+  }
+
+  for done, arrival in arrivals {
+    invariant @differs_only_at(old self, index)
+    invariant every lane in 0..lanes {
+      before = (old @blocks)[index].band(lane)
+      @blocks[index].band(lane)
+        == after_arrivals(arrivals[..done], before, @seat(index, lane), has_bit(lit, lane))
+    }
+
+    @deliver(index, arrival, lit)
   }
 }

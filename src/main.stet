@@ -5,6 +5,7 @@ import io
 import parallel
 import system
 import ./air
+import ./bands
 import ./canvas { Canvas }
 import ./compiler { Link, Production }
 import ./crowd { Faults }
@@ -14,9 +15,14 @@ import ./hall { Hall }
 import ./rehearsal { Rehearsal }
 import ./reports
 import ./sample
+import ./section
 import ./show
 import ./stage
 import ./survey { Survey }
+
+// Nothing reaches a band except by the calls whose claims say what becomes of it.
+claim never uses bands.Block.receive except [crowd.Crowd.deliver]
+claim never uses crowd.Crowd.deliver except [section.Section.new, section.Section.play]
 
 // Plans and simulates a light show on an audience's infrared wristbands.
 type Command =

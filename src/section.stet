@@ -2,8 +2,8 @@
 // them, and how they've done. Each block goes through all of a reel's events before the next block
 // does, so that it's fetched from memory only once.
 import cpu/simd512
-import ./bands { Block, Level, Light, Time, has_lane, lanes }
-import ./crowd { Arrival, Crowd, Faults, Turn }
+import ./bands { Band, Block, Level, Light, Time, has_lane, lanes }
+import ./crowd { Arrival, Crowd, Faults, Turn, after_turns, is_lit_by }
 import ./packet
 import ./plan { Layer, Scene }
 import ./survey { Survey }
@@ -70,7 +70,21 @@ type Sheet {
 // What happens to every block, in order. Times are the show's.
 pub type Event = packet(Arrival) | cue(Scene) | frame(Int)
 
-pub type Section { pub readonly size: Size, audience: Crowd, sheets: List<Sheet> }
+pub type Section { pub readonly size: Size, pub readonly audience: Crowd, sheets: List<Sheet> }
+  claim @sheets.size == @audience.blocks.size
+
+// The beams that reach a seat, where `groups` is as for `Section.new`.
+pub spec fn beams_at(groups: [u16], seat: Int, found: Survey) -> [Size] {
+  if groups.get(seat) is some(at) and found.groups.get(at) is some(group) {
+    group.beams
+  } else {
+    []
+  }
+}
+
+pub spec fn Section.is_in_reach(self, index: Int, lane: Int) -> Bool {
+  @sheets.get(index) is some(sheet) and has_bit(sheet.in_reach, lane)
+}
 
 // Returns a section whose bands have had their lessons. For each of its seats, `groups` has an
 // index into the survey's, or one past those if it's out of reach.
@@ -82,23 +96,115 @@ pub fn Section.new(
   lessons: [Turn],
   faults: Faults,
 ) -> Section {
+  // Each band has had the lessons of its own seat's beams, and no others.
+  claim every index, block in result.audience.blocks {
+    every lane in 0..lanes {
+      (band, beams) = (block.band(lane), beams_at(groups, index * lanes + lane, found))
+      band == after_turns(lessons, Band.new(band.rate), (first_block + index) * lanes + lane, beams)
+    }
+  }
+
+  // The commands will reach just the seats that are in a group.
+  claim every index in 0..result.audience.blocks.size {
+    every lane in 0..lanes {
+      result.is_in_reach(index, lane)
+        == (groups.get(index * lanes + lane) is some(at) and at < found.groups.size)
+    }
+  }
+
   count = groups.size.ceil_div(lanes)
   var audience = Crowd(first_block, count, faults), lit_by = List.filled(beam_count, u64(0))
-  sheets = List.filled_by(count, index => {
-    var sheet = Sheet { in_reach: 0, groups: [u16(found.groups.size); lanes] }
-    lit_by.fill(0)
-    for lane, at in groups.chunk_up_to(index, lanes) {
-      group = found.groups.get(at) else continue
-      sheet.groups[lane] = at
-      sheet.in_reach |= u64(1) << lane
-      for beam in group.beams { lit_by[beam] |= u64(1) << lane }
+  var sheets = List<Sheet>()
+  sheets.reserve(count)
+  for index in 0..count {
+    invariant sheets.size == index and audience.blocks.size == count
+    invariant audience.first_block == first_block
+    invariant every at, block in audience.blocks {
+      every lane in 0..lanes {
+        (band, beams) = (block.band(lane), beams_at(groups, at * lanes + lane, found))
+        band
+          == if at < index {
+            after_turns(lessons, Band.new(band.rate), (first_block + at) * lanes + lane, beams)
+          } else {
+            Band.new(band.rate)
+          }
+      }
     }
 
+    invariant every at, sheet in sheets {
+      every lane in 0..lanes {
+        has_bit(sheet.in_reach, lane)
+          == (groups.get(at * lanes + lane) is some(group) and group < found.groups.size)
+      }
+    }
+
+    seated = groups.chunk_up_to(index, lanes)
+    prove every lane in 0..lanes { seated.get(lane) == groups.get(index * lanes + lane) }
+    sheets.push(Sheet(seated, found, edit lit_by))
     audience.deliver_turns(index, lessons, lit_by)
-    sheet
-  })
+  }
 
   Section { size: groups.size, audience, sheets }
+}
+
+// Returns the sheet for one block's seats, and fills `lit_by` with those that each beam lights.
+fn Sheet.new(groups: [u16], found: Survey, edit lit_by: [u64]) -> Sheet {
+  require groups.size <= lanes
+  claim every lane in 0..lanes { is_lit_by(lit_by, lane, beams_at(groups, lane, found)) }
+  claim every lane in 0..lanes {
+    has_bit(result.in_reach, lane) == (groups.get(lane) is some(at) and at < found.groups.size)
+  }
+
+  var sheet = Sheet { in_reach: 0, groups: [u16(found.groups.size); lanes] }
+  lit_by.fill(0)
+  for lane, at in groups {
+    invariant every each in 0..lanes {
+      has_bit(sheet.in_reach, each) == (each < lane and groups[each] < found.groups.size)
+    }
+
+    invariant every beam in 0..lit_by.size {
+      every each in 0..lanes {
+        has_bit(lit_by[beam], each) == (each < lane and beams_at(groups, each, found).has(beam))
+      }
+    }
+
+    group = found.groups.get(at) else continue
+    sheet.groups[lane] = at
+    sheet.in_reach |= u64(1) << lane
+    add_lane(edit lit_by, lane, group.beams)
+  }
+
+  sheet
+}
+
+inline fn add_lane(edit lit_by: [u64], lane: Int, beams: [Size]) {
+  require 0 <= lane < lanes
+  claim every beam in 0..lit_by.size {
+    every each in 0..lanes {
+      has_bit(lit_by[beam], each)
+        == (has_bit((old lit_by)[beam], each) or (each == lane and beams.has(beam)))
+    }
+  }
+
+  for done, beam in beams {
+    invariant every at in 0..lit_by.size {
+      every each in 0..lanes {
+        has_bit(lit_by[at], each)
+          == (has_bit((old lit_by)[at], each) or (each == lane and beams[..done].has(at)))
+      }
+    }
+
+    lit_by[beam] |= u64(1) << lane
+  }
+}
+
+// What the events make of a seat's band. Only their packets count.
+pub spec fn after_events(events: [Event], band: Band, seat: Int, is_in_reach: Bool) -> Band {
+  claim is_in_reach or result == band
+
+  last = events.last() else return band
+  before = after_events(events[..events.size - 1], band, seat, is_in_reach)
+  if last is :packet(arrival) { arrival.effect_on(before, seat, is_in_reach) } else { before }
 }
 
 // Returns a strip for each of the events that's a frame. None of them is before `start`.
@@ -109,6 +215,22 @@ pub simd fn Section.play(
   show_start: Int,
   is_exact: Bool,
 ) -> List<Strip> {
+  // Each band is given each packet once and in order, and nothing else changes it.
+  claim @audience.blocks.size == old @audience.blocks.size
+  claim every index, block in old @audience.blocks {
+    every lane in 0..lanes {
+      @audience.blocks[index].band(lane) == after_events(
+        events,
+        block.band(lane),
+        @audience.seat(index, lane),
+        @is_in_reach(index, lane),
+      )
+    }
+  }
+
+  claim @audience.first_block == old @audience.first_block
+  claim every index, sheet in old @sheets { @sheets[index].in_reach == sheet.in_reach }
+
   simd512.enable()
   var strips = List.filled(events.count(event => event is :frame(_)), Strip {})
   for edit strip in strips {
@@ -116,10 +238,41 @@ pub simd fn Section.play(
   }
 
   for index, edit sheet in @sheets {
+    invariant @audience.first_block == old @audience.first_block
+    invariant @audience.blocks.size == @sheets.size == old @sheets.size
+    invariant every at in 0..@sheets.size { @sheets[at].in_reach == (old @sheets)[at].in_reach }
+    invariant every at, block in old @audience.blocks {
+      every lane in 0..lanes {
+        @audience.blocks[at].band(lane)
+          == if at < index {
+            after_events(
+              events,
+              block.band(lane),
+              @audience.seat(at, lane),
+              (old self).is_in_reach(at, lane),
+            )
+          } else {
+            block.band(lane)
+          }
+      }
+    }
+
+    spec before = @audience
     sheet.layers.retain(layer => layer.end > start)
     seated = u64.max_value() >> max((index + 1) * lanes - @size, 0)
     var frame = 0, tally = Tally {}
-    for event in events {
+    for done, event in events {
+      invariant @audience.differs_only_at(before, index)
+      invariant sheet.in_reach == (old @sheets)[index].in_reach
+      invariant every lane in 0..lanes {
+        @audience.blocks[index].band(lane) == after_events(
+          events[..done],
+          before.blocks[index].band(lane),
+          before.seat(index, lane),
+          has_bit(sheet.in_reach, lane),
+        )
+      }
+
       match event {
         :packet(arrival) => @audience.deliver(index, arrival, sheet.in_reach)
         :cue(scene) => sheet.start(scene, @audience.blocks[index])
