@@ -152,6 +152,13 @@ pub fn Transmitter.beam(self) -> Beam {
 // A point on a beam's edge is in it. The margin keeps rounding from deciding otherwise.
 pub const margin = 1e-6
 
+// Both are indexes into the hall's lists.
+pub spec fn Hall.reaches(self, transmitter: Int, seat: Int) -> Bool {
+  @transmitters.get(transmitter) is some(from)
+    and @seats.get(seat) is some(to)
+    and from.beam().reaches(to.point())
+}
+
 pub inline fn Beam.reaches(self, point: Point) -> Bool {
   (x, y) = (point.x - @source.x, point.y - @source.y)
   ahead = x * @axis.x + y * @axis.y

@@ -1,4 +1,6 @@
 // Finds which seats can be told apart, and gives each group of the others its number.
+part proofs/survey
+
 import parallel
 import cpu/simd512
 import ./bits
@@ -18,11 +20,16 @@ pub data Grid {
   cell: F64,      // meters
 }
 
-pub data Survey {
-  groups: List<Group>,  // in order of their numbers
-  unreached: List<Size>,
-  grid: Grid,
+pub type Survey {
+  pub readonly groups: List<Group>,
+  pub readonly unreached: List<Size>,
+  pub readonly grid: Grid,
 }
+  // Each group has a number of its own, and they're in that order.
+  claim every later, group in @groups {
+    group.number != packet.untaught
+      and every earlier in 0..later { @groups[earlier].number < group.number }
+  }
 
 pub data TooManyGroups { count: Size }
 
@@ -32,15 +39,63 @@ TooManyGroups is Shown {
   }
 }
 
+spec fn have_same_beams(venue: Hall, seat: Int, other: Int) -> Bool {
+  every beam in 0..venue.transmitters.size {
+    venue.reaches(beam, seat) == venue.reaches(beam, other)
+  }
+}
+
+spec fn is_reached(venue: Hall, seat: Int) -> Bool {
+  any beam in 0..venue.transmitters.size { venue.reaches(beam, seat) }
+}
+
+// Every seat that a beam reaches is in a group, which lists just the beams that reach it.
+pub spec fn Survey.is_of(self, venue: Hall) -> Bool {
+  (every seat in 0..venue.seats.size {
+    is_reached(venue, seat) == any group in @groups { group.seats.has(seat) }
+  })
+    and every group in @groups {
+      every seat in group.seats {
+        every beam: Size { group.beams.has(beam) == venue.reaches(beam, seat) }
+      }
+    }
+}
+
 pub fn Survey.new(venue: Hall) -> Survey {
-  beams = venue.transmitters.map(transmitter => transmitter.beam())
-  var alike = Map<List<Size>, List<Size>>()
-  for piece in take parallel.filled_by(venue.seats.size.ceil_div(piece_size), piece => {
-    sort_out(venue.seats.chunk_up_to(piece, piece_size), piece * piece_size, beams)
-  }) {
-    for signature, seats in piece { alike.get_or_insert(signature, []).extend(seats) }
+  claim if succeeds { result.is_of(venue) }
+
+  // Two seats share a group exactly when the same beams reach them.
+  claim if succeeds {
+    every group in result.groups {
+      every seat in group.seats {
+        every other in 0..venue.seats.size {
+          group.seats.has(other) == have_same_beams(venue, seat, other)
+        }
+      }
+    }
   }
 
+  // The seats that no beam reaches are listed apart.
+  claim if succeeds {
+    every seat: Size {
+      result.unreached.has(seat) == (seat < venue.seats.size and not is_reached(venue, seat))
+    }
+  }
+
+  // No seat is listed twice, and no group is empty.
+  claim if succeeds {
+    result.unreached.all_distinct(seat => seat) and every later, group in result.groups {
+      group.seats.size > 0
+        and group.seats.all_distinct(seat => seat)
+        and every earlier in 0..later {
+          every seat in group.seats { not result.groups[earlier].seats.has(seat) }
+        }
+    }
+  }
+
+  beams = venue.transmitters.map(transmitter => transmitter.beam())
+  var alike = sort_all_out(venue.seats, beams)
+  proof every_seat_is_sorted_out(alike, venue.seats, beams)
   unreached = alike.swap_remove(List<Size>()) else []
   if alike.size > max_groups { fail TooManyGroups { count: alike.size } }
 
@@ -48,62 +103,240 @@ pub fn Survey.new(venue: Hall) -> Survey {
     Group { number: packet.untaught, beams: signature, seats, center: center_of(venue, seats) }
   })
 
+  prove unreached == seats_with([], venue.seats, beams, 0, venue.seats.size)
+  prove are_groups(groups, venue.seats, beams)
+  grid = place(edit groups)
+  proof unreached_tell(unreached, venue, beams)
+  proof groups_tell(groups, venue, beams)
+  Survey { groups, unreached, grid }
+}
+
+// Numbers the groups by a grid over them, and puts them in that order.
+fn place(edit groups: [Group]) -> Grid {
+  claim every later, group in groups {
+    group.number != packet.untaught
+      and every earlier in 0..later { groups[earlier].number < group.number }
+  }
+
+  claim every seats: List<Seat> {
+    every beams: List<Beam> {
+      if are_groups(old groups, seats, beams) { are_groups(groups, seats, beams) }
+    }
+  }
+
   // Where groups want the same cell, the one with the most people gets it.
   groups.sort_by_int(group => -group.seats.size)
   grid = Grid.over(groups.map(group => group.center))
+  give_numbers(edit groups, grid)
+  groups.sort_by_int(group => group.number)
+  grid
+}
+
+fn give_numbers(edit groups: [Group], grid: Grid) {
+  claim every at, group in groups {
+    group.beams == (old groups)[at].beams and group.seats == (old groups)[at].seats
+  }
+
+  claim every group in groups { group.number != packet.untaught }
+  claim groups.all_distinct(group => group.number)
+
   var is_taken = List.filled(grid_size * grid_size, false)
   is_taken[packet.untaught] = true
-  for edit group in groups {
+  for done, edit group in groups {
+    invariant is_taken.size == grid_size * grid_size and is_taken[packet.untaught]
+    invariant every at, each in groups {
+      each.beams == (old groups)[at].beams and each.seats == (old groups)[at].seats
+    }
+
+    invariant every at in 0..done {
+      groups[at].number != packet.untaught
+        and is_taken[groups[at].number]
+        and every earlier in 0..at { groups[earlier].number != groups[at].number }
+    }
+
     group.number = free_number_near(grid.in_cells(group.center), is_taken)
     is_taken[group.number] = true
   }
-
-  groups.sort_by_int(group => group.number)
-  Survey { groups, unreached, grid }
 }
 
 // A core sorts out this many seats at a time, and tries a beam on a word's worth of them at once.
 const piece_size = 2048
 const side_by_side = 64
 
-// Returns the seats that each set of beams reaches, in the order of their first seats. These are
-// the hall's seats from `first` on.
-simd fn sort_out(seats: [Seat], first: Size, beams: [Beam]) -> Map<List<Size>, List<Size>> {
-  simd512.enable()
-  var alike = Map<List<Size>, List<Size>>(), signature = List<Size>(), lit = List<(Size, u64)>()
-  for start in 0..seats.size by side_by_side {
-    count = min(seats.size - start, side_by_side)
-    var xs = [0.0; side_by_side], ys = [0.0; side_by_side]
-    for lane, seat in seats[start..start + count] { (xs[lane], ys[lane]) = (seat.x, seat.y) }
+// The seats that each set of beams reaches.
+type Alike = Map<List<Size>, List<Size>>
 
-    // Neighbors mostly have the same beams. This has a bit for the last seat of each such run.
-    var run_ends = u64(1) << (count - 1)
-    lit.clear()
-    for index, beam in beams {
-      var reached = u64(0)
-      for lane in 0..side_by_side {
-        reached |= if beam.reaches(Point { x: xs[lane], y: ys[lane] }) { u64(1) << lane } else { 0 }
-      }
+// Returns the seats that each set of beams reaches, in the order of their first seats.
+fn sort_all_out(seats: [Seat], beams: [Beam]) -> Alike {
+  claim is_sorted_out(result, seats, beams, 0, seats.size)
 
-      if reached != 0 { lit.push((index, reached)) }
-      run_ends |= reached ^ (reached >> 1)
-    }
+  pieces = parallel.filled_by(seats.size.ceil_div(piece_size), piece => {
+    sort_out(seats, beams, piece * piece_size, min((piece + 1) * piece_size, seats.size))
+  })
 
-    var next = 0
-    for last in bits.of(run_ends) {
-      if last >= count { break }
-      signature.clear()
-      for (index, reached) in lit {
-        if (reached >> last) & 1 == 1 { signature.push(index) }
-      }
+  var alike = Alike()
+  for done, piece in pieces {
+    spec from = min(done * piece_size, seats.size)
 
-      edit members = alike.get_or_insert(signature[..], [])
-      for lane in next..=last { members.push(first + start + lane) }
-      next = last + 1
+    invariant is_sorted_out(alike, seats, beams, 0, from)
+
+    spec to = min((done + 1) * piece_size, seats.size)
+    spec before = alike
+    prove is_sorted_out(piece, seats, beams, from, to)
+    merge(edit alike, piece)
+    prove every signature: List<Size> {
+      seats_with(signature, seats, beams, 0, to)
+        == seats_with(signature, seats, beams, 0, from)
+          + seats_with(signature, seats, beams, from, to)
+    } by {
+      seats_join(signature, seats, beams, from, to)
     }
   }
 
   alike
+}
+
+fn merge(edit alike: Alike, piece: Alike) {
+  claim every signature: List<Size> {
+    alike.has(signature) == ((old alike).has(signature) or piece.has(signature))
+      and (alike.get(signature) else [])
+        == ((old alike).get(signature) else []) + (piece.get(signature) else [])
+  }
+
+  for signature, seats in piece { alike.get_or_insert(signature, []).extend(seats) }
+}
+
+// The same for the seats in `from..to`, on one core.
+simd fn sort_out(seats: [Seat], beams: [Beam], from: Size, to: Size) -> Alike {
+  require from <= to <= seats.size
+  claim is_sorted_out(result, seats, beams, from, to)
+
+  simd512.enable()
+  var alike = Alike(), signature = List<Size>(), lit = List<(Size, u64)>()
+  for start in from..to by side_by_side {
+    invariant is_sorted_out(alike, seats, beams, from, min(start, to))
+
+    row = seats[start..min(start + side_by_side, to)]
+    run_ends = try_beams(row, beams, edit lit)
+    var next = 0
+    for last in bits.of(run_ends) {
+      invariant 0 <= next <= row.size
+      invariant every lane in 0..64 {
+        has_bit(_rest.left, lane) == (lane >= next and has_bit(run_ends, lane))
+      }
+
+      invariant is_sorted_out(alike, seats, beams, from, start + next)
+
+      if last >= row.size { break }
+      signature.clear()
+      for done, (index, reached) in lit {
+        invariant signature == signature_in(lit[..done], last)
+
+        if (reached >> last) & 1 == 1 { signature.push(index) }
+      }
+
+      prove every lane in next..last { not has_bit(run_ends, lane) }
+      proof one_run(lit, run_ends, next, last)
+      prove every seat in start + next..start + last + 1 {
+        signature_of(seats[seat], beams) == signature
+      } by {
+        prove signature_in(lit, seat - start) == signature_of(row[seat - start], beams)
+      }
+
+      spec before = alike
+      add_run(edit alike, signature, start + next, start + last + 1)
+      prove every other: List<Size> {
+        seats_with(other, seats, beams, from, start + last + 1)
+          == seats_with(other, seats, beams, from, start + next)
+            + if other == signature { range_list(start + next, start + last + 1) } else { [] }
+      } by {
+        run_joins(other, signature, seats, beams, from, start + next, start + last + 1)
+      }
+
+      next = last + 1
+    }
+
+    prove next == row.size
+  }
+
+  alike
+}
+
+inline fn add_run(edit alike: Alike, signature: [Size], from: Size, to: Size) {
+  claim alike.get(signature) == ((old alike).get(signature) else []) + range_list(from, to)
+  claim every other: List<Size> {
+    other == signature or alike.get(other) == (old alike).get(other)
+  }
+
+  edit members = alike.get_or_insert(signature, [])
+  spec before = members
+  for seat in from..to {
+    invariant members == before + range_list(from, seat)
+
+    members.push(seat)
+  }
+}
+
+// Fills `lit` with beams and the seats that they reach, leaving out those that reach none.
+// Neighbors mostly have the same beams, and the result has a bit for the last seat of each such
+// run.
+inline fn try_beams(row: [Seat], beams: [Beam], edit lit: List<(Size, u64)>) -> u64 {
+  require 1 <= row.size <= side_by_side
+  claim every lane, seat in row { signature_in(lit, lane) == signature_of(seat, beams) }
+  claim has_run_ends(lit, result) and has_bit(result, row.size - 1)
+
+  var xs = [0.0; side_by_side], ys = [0.0; side_by_side]
+  for lane, seat in row {
+    invariant every at in 0..lane {
+      identical(xs[at], row[at].x) and identical(ys[at], row[at].y)
+    }
+
+    (xs[lane], ys[lane]) = (seat.x, seat.y)
+  }
+
+  var run_ends = u64(1) << (row.size - 1)
+  lit.clear()
+  for index, beam in beams {
+    invariant every lane, seat in row {
+      signature_in(lit, lane) == signature_of(seat, beams[..index])
+    }
+
+    invariant has_run_ends(lit, run_ends) and has_bit(run_ends, row.size - 1)
+
+    reached = lanes_reached(beam, xs, ys)
+    prove every lane, seat in row { has_bit(reached, lane) == beam.reaches(seat.point()) }
+    spec before = lit
+    if reached != 0 { lit.push((index, reached)) }
+    prove every lane in 0..64 {
+      signature_in(lit, lane)
+        == if has_bit(reached, lane) {
+          signature_in(before, lane) + [index]
+        } else {
+          signature_in(before, lane)
+        }
+    }
+
+    run_ends |= reached ^ (reached >> 1)
+  }
+
+  run_ends
+}
+
+inline fn lanes_reached(beam: Beam, xs: [F64; side_by_side], ys: [F64; side_by_side]) -> u64 {
+  claim every lane in 0..side_by_side {
+    has_bit(result, lane) == beam.reaches(Point { x: xs[lane], y: ys[lane] })
+  }
+
+  var reached = u64(0)
+  for lane in 0..side_by_side {
+    invariant every at in 0..side_by_side {
+      has_bit(reached, at) == (at < lane and beam.reaches(Point { x: xs[at], y: ys[at] }))
+    }
+
+    reached |= if beam.reaches(Point { x: xs[lane], y: ys[lane] }) { u64(1) << lane } else { 0 }
+  }
+
+  reached
 }
 
 fn center_of(venue: Hall, seats: [Size]) -> Point {
@@ -137,6 +370,8 @@ pub fn Grid.position(self, number: u16) -> Point {
 // Searches ever larger squares around the wanted cell, and takes the nearest free cell on the first
 // square that has one.
 fn free_number_near(wanted: Point, is_taken: [Bool]) -> u16 {
+  claim result < is_taken.size and not is_taken[result]
+
   home_column = wanted.x.round().to_int(0, grid_size - 1) else panic("the grid covers each group")
   home_row = wanted.y.round().to_int(0, grid_size - 1) else panic("the grid covers each group")
   for radius in 0..grid_size {
