@@ -1,7 +1,8 @@
 // The timetable of who sends what, and when. It's the only way onto the air, and it holds a packet
 // back until every transmitter that overlaps the sender has finished.
 import bitset { BitSet }
-import ./survey { Survey }
+import ./hall { Hall }
+import ./survey { Group, Survey }
 
 pub type Baud = Int where 300 <= it <= 1_000_000
 
@@ -15,6 +16,7 @@ pub type Sender = all | only(Size)
 pub data Transmission { sender: Sender, start: Int, end: Int, bytes: List<u8> }
 
 pub type Air {
+  pub readonly venue: ProofOnly<Hall>,
   baud: Baud,
   // For each transmitter, those that share a seat with it.
   pub readonly overlapping: List<List<Size>>,
@@ -26,38 +28,88 @@ pub type Air {
   // Overlapping transmitters never send different packets together, and nor does one transmitter.
   claim every later in 0..@sent.size {
     every earlier in 0..later {
-      if interferes(@overlapping, @sent[later].sender, @sent[earlier].sender) {
+      if interferes(@venue, @sent[later].sender, @sent[earlier].sender) {
         @sent[earlier].end <= @sent[later].start
       }
     }
   }
+  claim lists_overlaps(@overlapping, @venue)
   claim every each in @sent {
     each.start < each.end <= @end and match each.sender {
       :all => each.end <= @all_busy_until
       :only(one) => one < @busy_until.size and each.end <= @busy_until[one]
     }
   }
+  claim every method { identical(@venue, old @venue) }
 
-spec fn interferes(overlapping: [List<Size>], a: Sender, b: Sender) -> Bool {
+spec fn overlap(venue: Hall, one: Int, other: Int) -> Bool {
+  any seat in 0..venue.seats.size { venue.reaches(one, seat) and venue.reaches(other, seat) }
+}
+
+spec fn interferes(venue: Hall, a: Sender, b: Sender) -> Bool {
   match (a, b) {
-    (:only(one), :only(other)) =>
-      one == other or (one < overlapping.size and overlapping[one].has(other))
+    (:only(one), :only(other)) => one == other or overlap(venue, one, other)
     else => true
   }
 }
 
-pub fn Air.new(found: Survey, transmitter_count: Size, baud: Baud) -> Air {
-  var overlapping = List.filled(transmitter_count, BitSet())
-  for group in found.groups {
-    together = BitSet.of(group.beams)
-    for beam in group.beams { overlapping[beam].add_all(together) }
+spec fn lists_overlaps(overlapping: [List<Size>], venue: Hall) -> Bool {
+  overlapping.size == venue.transmitters.size and every one, others in overlapping {
+    every other: Size { others.has(other) == overlap(venue, one, other) }
+  }
+}
+
+pub fn Air.new(venue: Hall, found: Survey, baud: Baud) -> Air {
+  proved require found.is_of(venue)
+  claim identical(result.venue, venue) and result.sent.is_empty()
+
+  count = venue.transmitters.size
+  overlapping = sharing_a_group(found.groups, count)
+  prove every one in 0..count {
+    every other: Size {
+      share_a_group(found.groups, one, other) == overlap(venue, one, other)
+    }
   }
 
-  Air {
-    baud,
-    overlapping: overlapping.map(others => others.list()),
-    busy_until: List.filled(transmitter_count, 0),
+  Air { venue: proof_only(venue), baud, overlapping, busy_until: List.filled(count, 0) }
+}
+
+spec fn share_a_group(groups: [Group], one: Int, other: Int) -> Bool {
+  any group in groups { group.beams.has(one) and group.beams.has(other) }
+}
+
+// Returns, for each transmitter, those that it shares a group with.
+fn sharing_a_group(groups: [Group], transmitter_count: Size) -> List<List<Size>> {
+  claim result.size == transmitter_count
+  claim every one, others in result {
+    every other: Size { others.has(other) == share_a_group(groups, one, other) }
   }
+
+  var sharing = List.filled(transmitter_count, BitSet())
+  for done, group in groups {
+    invariant sharing.size == transmitter_count
+    invariant every one, others in sharing {
+      every other: Size {
+        others.has(other) == share_a_group(groups[..done], one, other)
+      }
+    }
+
+    together = BitSet.of(group.beams)
+    for at, beam in group.beams {
+      invariant sharing.size == transmitter_count
+      invariant every one, others in sharing {
+        every other: Size {
+          others.has(other)
+            == (share_a_group(groups[..done], one, other)
+              or (group.beams[..at].has(one) and group.beams.has(other)))
+        }
+      }
+
+      sharing[beam].add_all(together)
+    }
+  }
+
+  sharing.map(others => others.list())
 }
 
 // Returns the milliseconds that a packet of this many bytes takes.
@@ -92,12 +144,17 @@ pub fn Air.send(edit self, sender: Sender, take bytes: List<u8>, not_before: Int
 
 fn Air.clear_from(self, sender: Sender) -> Int {
   claim every each in @sent {
-    if interferes(@overlapping, sender, each.sender) { each.end <= result }
+    if interferes(@venue, sender, each.sender) { each.end <= result }
   }
 
   :only(one) = sender else return @end
   var time = max(@all_busy_until, @busy_until[one])
   for other in @overlapping[one] { time = max(time, @busy_until[other]) }
+  prove every other: Size {
+    if overlap(@venue, one, other) { @overlapping[one].has(other) }
+  }
+
+  prove every other in @overlapping[one] { @busy_until[other] <= time }
 
   time
 }

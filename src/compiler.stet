@@ -36,11 +36,16 @@ data Booking { cue: Size, command: Command, start: Int, end: Int }
 
 // The cues have to be in the order that they start.
 pub fn compile(venue: Hall, found: Survey, cues: [Cue], link: Link) -> Broadcast {
+  proved require found.is_of(venue)
+
+  // So the timetable's claim against collisions is about this hall's seats.
+  claim if succeeds { identical(result.timetable.venue, venue) }
+
   if cues.size > max_cue {
     fail BadShow { path: "cues", reason: "a band can only count to {max_cue}" }
   }
 
-  var timetable = Air(found, venue.transmitters.size, link.baud)
+  var timetable = Air(venue, found, link.baud)
   drafts = parallel.filled_by(cues.size, index => draft(cues[index], cue_number(index), found))
   bookings = book(cues, drafts, link.copies, timetable)
   slots = choose_slots(cues, bookings, found)

@@ -55,7 +55,7 @@ pub spec fn Survey.is_of(self, venue: Hall) -> Bool {
     is_reached(venue, seat) == any group in @groups { group.seats.has(seat) }
   })
     and every group in @groups {
-      every seat in group.seats {
+      group.seats.size > 0 and every seat in group.seats {
         every beam: Size { group.beams.has(beam) == venue.reaches(beam, seat) }
       }
     }

@@ -3,7 +3,7 @@ import ./halls { any_hall, row_hall }
 
 fn taught(venue: Hall, copies: Int) -> Air {
   found = Survey(venue)
-  var timetable = Air(found, venue.transmitters.size, 9600)
+  var timetable = Air(venue, found, 9600)
   teach(found, copies, edit timetable)
   timetable
 }
