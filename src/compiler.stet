@@ -3,7 +3,7 @@ import parallel
 import ./air { Air, Baud }
 import ./hall { Hall }
 import ./masks
-import ./packet { Color, Command, CueNumber, Slot, Wait, max_cue, slot_count }
+import ./packet { Address, Color, Command, CueNumber, Slot, Wait, max_cue, slot_count }
 import ./show { BadShow, Cue, Part }
 import ./survey { Survey }
 import ./teaching
@@ -73,37 +73,108 @@ pub fn cue_number(index: Size) -> CueNumber { CueNumber(index + 1) }
 
 fn refusal(cue: Cue, reason: Str) -> BadShow { BadShow { path: "cues[{cue.place}]", reason } }
 
+// The command has the cue's fade and wave, and takes in only groups that the cue gives its color.
+spec fn is_part_of(command: Command, cue: Cue, found: Survey) -> Bool {
+  command.envelope == cue.envelope and command.wave == cue.wave and every group in found.groups {
+    if command.address.includes(group.number) { cue.color_for(group) == command.color }
+  }
+}
+
+spec fn Draft.is_of(self, cue: Cue, number: Int, found: Survey) -> Bool {
+  @origin == cue.origin(found)
+    and (every command in @commands { command.cue == number and is_part_of(command, cue, found) })
+    and every group in found.groups {
+      if cue.color_for(group) is not none {
+        cue.start_for(group, found) + cue.envelope.ms() <= @end
+          and any command in @commands { command.address.includes(group.number) }
+      }
+    }
+}
+
 fn draft(cue: Cue, number: CueNumber, found: Survey) -> Draft {
+  // A cue's masks take in just the groups that it lights, each with its own color.
+  claim if succeeds { result.is_of(cue, number, found) }
+  claim fails == every group in found.groups { cue.color_for(group) is none }
+
   parts = cue.parts(found)
   first = parts.first() else fail refusal(cue, "it lights no group")
   var colors: List<Color?> = List.filled(found.groups.size, none)
   var end = cue.at
-  for part in parts {
+  for done, part in parts {
+    invariant colors.size == found.groups.size
+    invariant every index, color in colors {
+      color is none or color == cue.color_for(found.groups[index])
+    }
+
+    invariant every each in parts[..done] {
+      colors[each.group] == each.color and each.start + cue.envelope.ms() <= end
+    }
+
     colors[part.group] = part.color
     end = max(end, part.start + cue.envelope.ms())
   }
 
+  prove every index, group in found.groups { colors[index] == cue.color_for(group) }
+  palette = Set.of(parts.map(part => part.color)).keys()
+  prove every group in found.groups {
+    if cue.color_for(group) is some(color) { palette.has(color) }
+  }
+
   var commands = List<Command>()
-  for color in Set.of(parts.map(part => part.color)) {
-    var wanted = List<u16>(), others = List<u16>()
-    for index, group in found.groups {
-      if colors[index] == color { wanted.push(group.number) } else { others.push(group.number) }
+  for done, color in palette {
+    invariant every command in commands {
+      command.cue == number and is_part_of(command, cue, found)
     }
 
-    for address in masks.cover(wanted, others) {
-      commands.push(Command {
-        address,
-        slot: 0,
-        cue: number,
-        color,
-        wait: 0,
-        envelope: cue.envelope,
-        wave: cue.wave,
-      })
+    invariant every group in found.groups {
+      if cue.color_for(group) is some(own) and palette[..done].has(own) {
+        any command in commands { command.address.includes(group.number) }
+      }
     }
+
+    commands.append(addresses_for(color, colors, found).map(address => Command {
+      address,
+      slot: 0,
+      cue: number,
+      color,
+      wait: 0,
+      envelope: cue.envelope,
+      wave: cue.wave,
+    }))
   }
 
   Draft { commands, origin: first.start - cue.wave.delay(found.groups[first.group].number), end }
+}
+
+// `colors` has each group's.
+fn addresses_for(color: Color, colors: [Color?], found: Survey) -> List<Address> {
+  require colors.size == found.groups.size
+  claim every index, group in found.groups {
+    (colors[index] == color) == any address in result { address.includes(group.number) }
+  }
+
+  var wanted = List<u16>(), others = List<u16>()
+  for index, group in found.groups {
+    invariant every number in wanted {
+      any at in 0..index { found.groups[at].number == number and colors[at] == color }
+    }
+
+    invariant every number in others {
+      any at in 0..index { found.groups[at].number == number and colors[at] != color }
+    }
+
+    invariant every at in 0..index {
+      if colors[at] == color {
+        wanted.has(found.groups[at].number)
+      } else {
+        others.has(found.groups[at].number)
+      }
+    }
+
+    if colors[index] == color { wanted.push(group.number) } else { others.push(group.number) }
+  }
+
+  masks.cover(wanted, others)
 }
 
 // Fills the air from the end of the show back, so that every copy ends by the time that its cue

@@ -2,7 +2,7 @@
 import json { Json }
 import ./hall { Area, Degrees, Meters, Point }
 import ./packet { Color, Envelope, Span, Wave }
-import ./survey { Grid, Survey }
+import ./survey { Grid, Group, Survey }
 
 type Millis = Decimal(3)
 type Seconds = Millis where 0 <= it <= 86_400, "must be 0 to 86400 seconds"
@@ -32,6 +32,7 @@ WrittenShow is Json
 
 // The first row is at the top. A plain color is a picture of one pixel.
 type Picture { rows: List<List<Color?>> }
+  claim @rows.size > 0 and every row in @rows { row.size > 0 }
 
 pub type Cue {
   pub readonly place: Size,  // in the file's list
@@ -41,6 +42,7 @@ pub type Cue {
   area: Area,
   picture: Frozen<Picture>,
 }
+  claim @envelope.ms() > 0
 
 // What a cue asks of one group, which is an index into the survey's.
 pub data Part { group: Size, color: Color, start: Int }
@@ -175,11 +177,69 @@ fn Cue.color_at(self, point: Point) -> Color? {
   row[try pixel_at(point.x - @area.left, @area.width(), row.size)]
 }
 
-// Returns a part for each group that the cue lights, going by the middle of the group's seats.
+// A group takes the color at the middle of its seats, and is dark if there's none.
+pub spec fn Cue.color_for(self, group: Group) -> Color? {
+  opaque
+  @color_at(group.center)
+}
+
+// The wave's least delay among the groups that the cue lights.
+spec fn Cue.least_delay(self, groups: [Group]) -> Int {
+  claim every group in groups {
+    @color_for(group) is none or result <= @wave.delay(group.number)
+  }
+
+  last = groups.last() else return Int.max_value()
+  before = @least_delay(groups[..groups.size - 1])
+  if @color_for(last) is none { before } else { min(before, @wave.delay(last.number)) }
+}
+
+// When a band would start if the wave had no delay. The first group that's lit starts at `at`.
+pub spec fn Cue.origin(self, found: Survey) -> Int { @at - @least_delay(found.groups) }
+
+pub spec fn Cue.start_for(self, group: Group, found: Survey) -> Int {
+  @origin(found) + @wave.delay(group.number)
+}
+
+pub spec fn Cue.has_parts(self, parts: [Part], found: Survey) -> Bool {
+  (every part in parts {
+    found.groups.get(part.group) is some(group)
+      and @color_for(group) == part.color
+      and part.start == @start_for(group, found)
+  })
+    and every index, group in found.groups {
+      @color_for(group) is none or any part in parts { part.group == index }
+    }
+}
+
+// Returns a part for each group that the cue lights.
 pub fn Cue.parts(self, found: Survey) -> List<Part> {
+  claim @has_parts(result, found)
+
+  // The cue starts on time.
+  claim every part in result { part.start >= @at }
+  claim result.is_empty() or any part in result { part.start == @at }
+
   var parts = List<Part>(), least_delay = Int.max_value()
   parts.reserve(found.groups.size)
   for index, group in found.groups {
+    invariant least_delay == @least_delay(found.groups[..index])
+    invariant every part in parts {
+      part.group < index
+        and @color_for(found.groups[part.group]) == part.color
+        and part.start == @at + @wave.delay(found.groups[part.group].number)
+    }
+
+    invariant every at in 0..index {
+      @color_for(found.groups[at]) is none or any part in parts { part.group == at }
+    }
+
+    invariant if parts.is_empty() {
+      least_delay == Int.max_value()
+    } else {
+      any part in parts { part.start == @at + least_delay }
+    }
+
     color = @color_at(group.center) else continue
     delay = @wave.delay(group.number)
     least_delay = min(least_delay, delay)
