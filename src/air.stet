@@ -17,7 +17,7 @@ pub data Transmission { sender: Sender, start: Int, end: Int, bytes: List<u8> }
 
 pub type Air {
   pub readonly venue: ProofOnly<Hall>,
-  baud: Baud,
+  pub readonly baud: Baud,
   // For each transmitter, those that share a seat with it.
   pub readonly overlapping: List<List<Size>>,
   pub readonly sent: List<Transmission> = [],
@@ -33,6 +33,7 @@ pub type Air {
       }
     }
   }
+  claim @all_busy_until <= @end and every time in @busy_until { time <= @end }
   claim lists_overlaps(@overlapping, @venue)
   claim every each in @sent {
     each.start < each.end <= @end and match each.sender {
@@ -40,7 +41,7 @@ pub type Air {
       :only(one) => one < @busy_until.size and each.end <= @busy_until[one]
     }
   }
-  claim every method { identical(@venue, old @venue) }
+  claim every method { identical(@venue, old @venue) and @baud == old @baud }
 
 spec fn overlap(venue: Hall, one: Int, other: Int) -> Bool {
   any seat in 0..venue.seats.size { venue.reaches(one, seat) and venue.reaches(other, seat) }
@@ -61,7 +62,7 @@ spec fn lists_overlaps(overlapping: [List<Size>], venue: Hall) -> Bool {
 
 pub fn Air.new(venue: Hall, found: Survey, baud: Baud) -> Air {
   proved require found.is_of(venue)
-  claim identical(result.venue, venue) and result.sent.is_empty()
+  claim identical(result.venue, venue) and result.baud == baud and result.sent.is_empty()
 
   count = venue.transmitters.size
   overlapping = sharing_a_group(found.groups, count)
@@ -113,25 +114,27 @@ fn sharing_a_group(groups: [Group], transmitter_count: Size) -> List<List<Size>>
 }
 
 // Returns the milliseconds that a packet of this many bytes takes.
-pub fn Air.time_for(self, size: Size) -> Int {
-  (size * bits_per_byte * 1000).ceil_div(@baud) + gap_ms
+pub fn time_for(size: Size, baud: Baud) -> Int {
+  (size * bits_per_byte * 1000).ceil_div(baud) + gap_ms
 }
 
 // Sends the bytes as soon as it's safe, from `not_before` on, and returns when they start.
 pub fn Air.send(edit self, sender: Sender, take bytes: List<u8>, not_before: Int) -> Int {
   claim result >= not_before
+  claim if not_before >= old @end { result == not_before }
+  claim @end == max(old @end, result + time_for(old bytes.size, @baud))
   claim @sent
     == old @sent + [
       Transmission {
         sender,
         start: result,
-        end: result + @time_for(old bytes.size),
+        end: result + time_for(old bytes.size, @baud),
         bytes: old bytes,
       },
     ]
 
   start = max(not_before, @clear_from(sender))
-  end = start + @time_for(bytes.size)
+  end = start + time_for(bytes.size, @baud)
   match sender {
     :all => @all_busy_until = end
     :only(one) => @busy_until[one] = end
@@ -143,6 +146,7 @@ pub fn Air.send(edit self, sender: Sender, take bytes: List<u8>, not_before: Int
 }
 
 fn Air.clear_from(self, sender: Sender) -> Int {
+  claim result <= @end
   claim every each in @sent {
     if interferes(@venue, sender, each.sender) { each.end <= result }
   }

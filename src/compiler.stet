@@ -1,6 +1,8 @@
 // Turns a show into everything that the transmitters send: the lessons, and then the commands.
+part proofs/compiler
+
 import parallel
-import ./air { Air, Baud }
+import ./air { Air, Baud, Transmission }
 import ./hall { Hall }
 import ./masks
 import ./packet { Address, Color, Command, CueNumber, Slot, Wait, max_cue, slot_count }
@@ -34,6 +36,16 @@ data Draft {
 // One copy of a command, with its place on the air.
 data Booking { cue: Size, command: Command, start: Int, end: Int }
 
+// A command that ends at `end` gives each group that it includes the cue's color and fade, at the
+// time that the cue has for that group. It also comes before the cue starts.
+spec fn carries_out(command: Command, end: Int, cue: Cue, found: Survey) -> Bool {
+  is_part_of(command, cue, found) and end + command.wait == cue.origin(found) and end <= cue.at
+}
+
+spec fn command_in(each: Transmission) -> Command? {
+  if packet.decode(each.bytes) is some(:command(command)) { command } else { none }
+}
+
 // The cues have to be in the order that they start.
 pub fn compile(venue: Hall, found: Survey, cues: [Cue], link: Link) -> Broadcast {
   proved require found.is_of(venue)
@@ -41,23 +53,62 @@ pub fn compile(venue: Hall, found: Survey, cues: [Cue], link: Link) -> Broadcast
   // So the timetable's claim against collisions is about this hall's seats.
   claim if succeeds { identical(result.timetable.venue, venue) }
 
+  // Every command carries out the cue whose number it has, so it makes no difference which of its
+  // repeats a band hears.
+  claim if succeeds {
+    every each in result.timetable.sent {
+      if command_in(each) is some(command) {
+        each.sender is :all
+          and cues.get(command.cue - 1) is some(cue)
+          and carries_out(command, each.end - result.show_start, cue, found)
+      }
+    }
+  }
+
+  // Nothing is trimmed: each group that a cue lights is sent a command for it, and is dark again by
+  // the end of the show.
+  claim if succeeds {
+    every index, cue in cues {
+      every group in found.groups {
+        if cue.color_for(group) is not none {
+          cue.start_for(group, found) + cue.envelope.ms() <= result.length
+            and any each in result.timetable.sent {
+              command_in(each) is some(command)
+                and command.cue == index + 1
+                and command.address.includes(group.number)
+            }
+        }
+      }
+    }
+  }
+
+  // All of a cue's commands, and all their repeats, are for one slot.
+  claim if succeeds {
+    every one in result.timetable.sent {
+      every other in result.timetable.sent {
+        if command_in(one) is some(a) and command_in(other) is some(b) and a.cue == b.cue {
+          a.slot == b.slot
+        }
+      }
+    }
+  }
+
   if cues.size > max_cue {
     fail BadShow { path: "cues", reason: "a band can only count to {max_cue}" }
   }
 
   var timetable = Air(venue, found, link.baud)
-  drafts = parallel.filled_by(cues.size, index => draft(cues[index], cue_number(index), found))
-  bookings = book(cues, drafts, link.copies, timetable)
+  drafts = draft_all(cues, found)
+  bookings = book(cues, drafts, link.copies, link.baud)
   slots = choose_slots(cues, bookings, found)
 
   teaching.teach(found, link.copies, edit timetable)
   teaching_end = timetable.end
   show_start = teaching_end + max(0, -(bookings.first()?.start else 0))
-  for booking in bookings {
-    bytes = packet.encode(:command(Command { ..booking.command, slot: slots[booking.cue] }))
-    start = timetable.send(:all, bytes, not_before: show_start + booking.start)
-    if start != show_start + booking.start { panic("bookings don't overlap") }
-  }
+  spec lesson_count = timetable.sent.size
+  send_all(bookings, slots, show_start, edit timetable)
+  proof bookings_carry_out(bookings, drafts, cues, found)
+  proof sent_as_booked(timetable.sent, lesson_count, bookings, slots, show_start)
 
   Broadcast {
     timetable,
@@ -66,6 +117,42 @@ pub fn compile(venue: Hall, found: Survey, cues: [Cue], link: Link) -> Broadcast
     length: drafts.map(each => each.end).max() else 0,
     command_count: Size(drafts.sum(each => each.commands.size)),
   }
+}
+
+fn send_all(bookings: [Booking], slots: [Slot], show_start: Int, edit timetable: Air) {
+  proved require are_in_turn(bookings, timetable.baud)
+  proved require bookings.is_empty() or timetable.end <= show_start + bookings[0].start
+  proved require every each in timetable.sent { command_in(each) is none }
+  claim identical(timetable.venue, old timetable.venue)
+  claim ends_with(timetable.sent, old timetable.sent.size, bookings, slots, show_start)
+
+  for done, booking in bookings {
+    invariant identical(timetable.venue, old timetable.venue)
+      and timetable.baud == old timetable.baud
+    invariant done == bookings.size or timetable.end <= show_start + bookings[done].start
+    invariant ends_with(
+      timetable.sent,
+      old timetable.sent.size,
+      bookings[..done],
+      slots,
+      show_start,
+    )
+
+    bytes = packet.encode(:command(Command { ..booking.command, slot: slots[booking.cue] }))
+    _ = timetable.send(:all, bytes, not_before: show_start + booking.start)
+  }
+}
+
+fn draft_all(cues: [Cue], found: Survey) -> List<Draft> {
+  claim if succeeds { are_drafts_of(result, cues, found) }
+
+  tried = parallel.filled_by(cues.size, index => draft(cues[index], cue_number(index), found))
+  var drafts = List<Draft>()
+  for index, each in take tried {
+    drafts.push(each else fail refusal(cues[index], "it lights no group"))
+  }
+
+  drafts
 }
 
 // Later cues have higher numbers, since a band ignores a number below the one in its slot.
@@ -80,24 +167,14 @@ spec fn is_part_of(command: Command, cue: Cue, found: Survey) -> Bool {
   }
 }
 
-spec fn Draft.is_of(self, cue: Cue, number: Int, found: Survey) -> Bool {
-  @origin == cue.origin(found)
-    and (every command in @commands { command.cue == number and is_part_of(command, cue, found) })
-    and every group in found.groups {
-      if cue.color_for(group) is not none {
-        cue.start_for(group, found) + cue.envelope.ms() <= @end
-          and any command in @commands { command.address.includes(group.number) }
-      }
-    }
-}
-
-fn draft(cue: Cue, number: CueNumber, found: Survey) -> Draft {
+// Returns none if the cue lights no group.
+fn draft(cue: Cue, number: CueNumber, found: Survey) -> Draft? {
   // A cue's masks take in just the groups that it lights, each with its own color.
-  claim if succeeds { result.is_of(cue, number, found) }
-  claim fails == every group in found.groups { cue.color_for(group) is none }
+  claim if result is some(made) { made.is_of(cue, number, found) }
+  claim (result is none) == every group in found.groups { cue.color_for(group) is none }
 
   parts = cue.parts(found)
-  first = parts.first() else fail refusal(cue, "it lights no group")
+  first = try parts.first()
   var colors: List<Color?> = List.filled(found.groups.size, none)
   var end = cue.at
   for done, part in parts {
@@ -181,13 +258,27 @@ fn addresses_for(color: Color, colors: [Color?], found: Survey) -> List<Address>
 // starts, and as late as it can: a band's clock drifts while it waits. Where cues compete, the
 // earlier one goes next to its start, so a large picture's packets flow around the cues before it.
 // Each copy has its own wait, so it makes no difference which one a band hears.
-fn book(cues: [Cue], drafts: [Draft], copies: Copies, timetable: Air) -> List<Booking> {
+fn book(cues: [Cue], drafts: [Draft], copies: Copies, baud: Baud) -> List<Booking> {
+  require drafts.size == cues.size
+  claim if succeeds { are_bookings_of(result, drafts, cues) }
+  claim if succeeds { are_in_turn(result, baud) }
+
   var bookings = List<Booking>(), end = Int.max_value()
   var unopened = cues.size
   var open = List<(Size, Int)>()  // a cue, and how many of its packets are left
   while unopened > 0 or not open.is_empty() {
+    invariant 0 <= unopened <= cues.size
+    invariant every (cue, _) in open { cue < cues.size and end <= cues[cue].at }
+    invariant every booking in bookings { booking.is_from(drafts, cues) }
+    invariant is_booked_back_to(end, bookings, baud)
+    invariant is_booked_or_open(unopened, drafts, bookings, open)
+
     if open.is_empty() { end = min(end, cues[unopened - 1].at) }
     while unopened > 0 and cues[unopened - 1].at >= end {
+      invariant 0 <= unopened <= cues.size
+      invariant every (cue, _) in open { cue < cues.size and end <= cues[cue].at }
+      invariant is_booked_or_open(unopened, drafts, bookings, open)
+
       unopened -= 1
       open.push((unopened, drafts[unopened].commands.size * copies))
     }
@@ -201,7 +292,7 @@ fn book(cues: [Cue], drafts: [Draft], copies: Copies, timetable: Air) -> List<Bo
     )
 
     command = Command { ..commands[(left - 1) % commands.size], wait }
-    start = end - timetable.time_for(packet.encode(:command(command)).size)
+    start = end - air.time_for(packet.encode(:command(command)).size, baud)
     bookings.push(Booking { cue, command, start, end })
     end = start
   }

@@ -140,7 +140,19 @@ fn size_for(first: u8) -> Int? {
   }
 }
 
+// A command's size depends only on its address and its wave.
+pub spec fn Command.size(self) -> Int {
+  wave_size = match @wave {
+    :flat => 0
+    :sweep(_) => 4
+    :ripple(_) => 6
+  }
+
+  12 + wave_size + if @address == everyone { 0 } else { 4 }
+}
+
 pub fn encode(packet: Packet) -> List<u8> {
+  claim if packet is :command(command) { result.size == command.size() }
   claim result.size >= 7 and size_for(result[0]) == result.size
   claim decode(result) == packet
 
@@ -160,6 +172,7 @@ pub fn encode(packet: Packet) -> List<u8> {
 
 fn command_bytes(command: Command) -> List<u8> {
   claim result.size >= 10 and size_for(result[0]) == result.size + 2
+  claim result.size + 2 == command.size()
   claim read_command(result) == command
 
   has_address = command.address != everyone

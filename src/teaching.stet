@@ -12,6 +12,11 @@ import ./survey { Survey }
 data Split { from: Size, to: Size }
 
 pub fn teach(found: Survey, copies: Int, edit timetable: Air) {
+  claim identical(timetable.venue, old timetable.venue) and timetable.baud == old timetable.baud
+  claim if (old timetable.sent).is_empty() {
+    every each in timetable.sent { packet.decode(each.bytes) is some(:lesson(_)) }
+  }
+
   order = turn_order(timetable.overlapping)
   for turn, lessons in lessons_by_turn(found, order) {
     // A repeat comes after the turn's other lessons, so a moment's shadow costs only one copy.

@@ -1,0 +1,127 @@
+// What each of the compiler's stages hands to the next.
+part of compiler
+
+spec fn Draft.is_of(self, cue: Cue, number: Int, found: Survey) -> Bool {
+  @origin == cue.origin(found)
+    and (every command in @commands { command.cue == number and is_part_of(command, cue, found) })
+    and every group in found.groups {
+      if cue.color_for(group) is not none {
+        cue.start_for(group, found) + cue.envelope.ms() <= @end
+          and any command in @commands { command.address.includes(group.number) }
+      }
+    }
+}
+
+spec fn are_drafts_of(drafts: [Draft], cues: [Cue], found: Survey) -> Bool {
+  drafts.size == cues.size
+    and every index, each in drafts { each.is_of(cues[index], index + 1, found) }
+}
+
+spec fn Booking.is_copy_of(self, command: Command, cue: Int) -> Bool {
+  @cue == cue and @command == Command { ..command, wait: @command.wait }
+}
+
+spec fn Booking.is_from(self, drafts: [Draft], cues: [Cue]) -> Bool {
+  @cue < min(cues.size, drafts.size)
+    and @end <= cues[@cue].at
+    and @end + @command.wait == drafts[@cue].origin
+    and any command in drafts[@cue].commands { @is_copy_of(command, @cue) }
+}
+
+spec fn is_booked(command: Command, cue: Int, bookings: [Booking]) -> Bool {
+  any booking in bookings { booking.is_copy_of(command, cue) }
+}
+
+spec fn are_bookings_of(bookings: [Booking], drafts: [Draft], cues: [Cue]) -> Bool {
+  (every booking in bookings { booking.is_from(drafts, cues) }) and every cue, each in drafts {
+    every command in each.commands { is_booked(command, cue, bookings) }
+  }
+}
+
+spec fn is_booked_or_open(
+  unopened: Int,
+  drafts: [Draft],
+  bookings: [Booking],
+  open: [(Size, Int)],
+) -> Bool {
+  every cue, each in drafts {
+    every at, command in each.commands {
+      cue < unopened
+        or is_booked(command, cue, bookings)
+        or any entry in open { entry.0 == cue and entry.1 > at }
+    }
+  }
+}
+
+// Each booking is just long enough for its packet, and they're one after another.
+spec fn are_in_turn(bookings: [Booking], baud: Baud) -> Bool {
+  every later, booking in bookings {
+    booking.end == booking.start + air.time_for(booking.command.size(), baud)
+      and every earlier in 0..later { bookings[earlier].end <= booking.start }
+  }
+}
+
+spec fn is_booked_back_to(end: Int, bookings: [Booking], baud: Baud) -> Bool {
+  every at, booking in bookings {
+    end <= booking.start
+      and booking.end == booking.start + air.time_for(booking.command.size(), baud)
+      and every later in 0..at { booking.end <= bookings[later].start }
+  }
+}
+
+proof fn bookings_carry_out(bookings: [Booking], drafts: [Draft], cues: [Cue], found: Survey) {
+  require are_drafts_of(drafts, cues, found), are_bookings_of(bookings, drafts, cues)
+  claim every booking in bookings {
+    booking.cue < cues.size
+      and booking.command.cue == booking.cue + 1
+      and carries_out(booking.command, booking.end, cues[booking.cue], found)
+  }
+
+  claim every index, cue in cues {
+    every group in found.groups {
+      if cue.color_for(group) is not none {
+        any booking in bookings {
+          booking.cue == index and booking.command.address.includes(group.number)
+        }
+      }
+    }
+  }
+}
+
+spec fn is_sent_as(each: Transmission, booking: Booking, slots: [Slot], show_start: Int) -> Bool {
+  each.sender is :all
+    and each.end == show_start + booking.end
+    and slots.get(booking.cue) is some(slot)
+    and command_in(each) == Command { ..booking.command, slot }
+}
+
+// The lessons are followed by just the bookings.
+spec fn ends_with(
+  sent: [Transmission],
+  lesson_count: Int,
+  bookings: [Booking],
+  slots: [Slot],
+  show_start: Int,
+) -> Bool {
+  lesson_count >= 0
+    and sent.size == lesson_count + bookings.size
+    and (every at in 0..lesson_count { command_in(sent[at]) is none })
+    and every at, booking in bookings {
+      is_sent_as(sent[lesson_count + at], booking, slots, show_start)
+    }
+}
+
+proof fn sent_as_booked(
+  sent: [Transmission],
+  lesson_count: Int,
+  bookings: [Booking],
+  slots: [Slot],
+  show_start: Int,
+) {
+  require ends_with(sent, lesson_count, bookings, slots, show_start)
+  claim every at, each in sent {
+    if command_in(each) is not none {
+      at >= lesson_count and is_sent_as(each, bookings[at - lesson_count], slots, show_start)
+    }
+  }
+}
