@@ -6,7 +6,7 @@ import ./air { Air, Baud, Transmission }
 import ./hall { Hall }
 import ./masks
 import ./packet { Address, Color, Command, CueNumber, Slot, Wait, max_cue, slot_count }
-import ./show { BadShow, Cue, Part }
+import ./show { BadShow, Cue, Part, start_in_order }
 import ./survey { Survey }
 import ./teaching
 
@@ -46,9 +46,22 @@ spec fn command_in(each: Transmission) -> Command? {
   if packet.decode(each.bytes) is some(:command(command)) { command } else { none }
 }
 
-// The cues have to be in the order that they start.
+// If both are commands for one slot of this group's bands, the first is over when the next cue's
+// arrives. That cue has a higher number too, or the bands would take it for a repeat.
+spec fn leaves_room(first: Transmission, next: Transmission, group: u16) -> Bool {
+  (some(a), some(b)) = (command_in(first), command_in(next)) else return true
+  if a.slot == b.slot
+      and a.cue != b.cue
+      and a.address.includes(group)
+      and b.address.includes(group) {
+    first.end + a.wait + a.wave.delay(group) + a.envelope.ms() <= next.end and a.cue < b.cue
+  } else {
+    true
+  }
+}
+
 pub fn compile(venue: Hall, found: Survey, cues: [Cue], link: Link) -> Broadcast {
-  proved require found.is_of(venue)
+  proved require found.is_of(venue), start_in_order(cues)
 
   // So the timetable's claim against collisions is about this hall's seats.
   claim if succeeds { identical(result.timetable.venue, venue) }
@@ -71,12 +84,11 @@ pub fn compile(venue: Hall, found: Survey, cues: [Cue], link: Link) -> Broadcast
     every index, cue in cues {
       every group in found.groups {
         if cue.color_for(group) is not none {
-          cue.start_for(group, found) + cue.envelope.ms() <= result.length
-            and any each in result.timetable.sent {
-              command_in(each) is some(command)
-                and command.cue == index + 1
-                and command.address.includes(group.number)
-            }
+          cue.end_for(group, found) <= result.length and any each in result.timetable.sent {
+            command_in(each) is some(command)
+              and command.cue == index + 1
+              and command.address.includes(group.number)
+          }
         }
       }
     }
@@ -93,6 +105,17 @@ pub fn compile(venue: Hall, found: Survey, cues: [Cue], link: Link) -> Broadcast
     }
   }
 
+  // A slot is never reused while it's playing.
+  claim if succeeds {
+    every later, next in result.timetable.sent {
+      every earlier in 0..later {
+        every group in found.groups {
+          leaves_room(result.timetable.sent[earlier], next, group.number)
+        }
+      }
+    }
+  }
+
   if cues.size > max_cue {
     fail BadShow { path: "cues", reason: "a band can only count to {max_cue}" }
   }
@@ -100,6 +123,7 @@ pub fn compile(venue: Hall, found: Survey, cues: [Cue], link: Link) -> Broadcast
   var timetable = Air(venue, found, link.baud)
   drafts = draft_all(cues, found)
   bookings = book(cues, drafts, link.copies, link.baud)
+  proof bookings_carry_out(bookings, drafts, cues, found)
   slots = choose_slots(cues, bookings, found)
 
   teaching.teach(found, link.copies, edit timetable)
@@ -107,8 +131,8 @@ pub fn compile(venue: Hall, found: Survey, cues: [Cue], link: Link) -> Broadcast
   show_start = teaching_end + max(0, -(bookings.first()?.start else 0))
   spec lesson_count = timetable.sent.size
   send_all(bookings, slots, show_start, edit timetable)
-  proof bookings_carry_out(bookings, drafts, cues, found)
   proof sent_as_booked(timetable.sent, lesson_count, bookings, slots, show_start)
+  proof slots_are_safe(timetable.sent, lesson_count, bookings, slots, show_start, cues, found)
 
   Broadcast {
     timetable,
@@ -306,14 +330,67 @@ const cues_per_batch = 16
 
 // Gives each cue the first slot that's idle in all its groups when its first packet arrives.
 fn choose_slots(cues: [Cue], bookings: [Booking], found: Survey) -> List<Slot> {
-  var firsts = List<Booking>(), is_booked = List.filled(cues.size, false)
-  for booking in bookings {
+  proved require are_in_order(bookings, cues)
+  claim if succeeds {
+    result.size == cues.size and take_turns(bookings, result, cues, found)
+  }
+
+  firsts = first_of_each(bookings, cues.size)
+  chosen = slots_in_turn(firsts, cues, found)
+  var slots: List<Slot?> = List.filled(cues.size, none)
+  for done, booking in firsts {
+    invariant slots.size == cues.size
+    invariant every at in 0..done { slots[firsts[at].cue] == chosen[at] }
+
+    slots[booking.cue] = chosen[done]
+  }
+
+  given = slots.map(slot => slot else panic("every cue has a packet"))
+  prove every at, first in firsts { given[first.cue] == chosen[at] }
+  proof firsts_decide(bookings, firsts, chosen, given, cues, found)
+  given
+}
+
+// Returns each cue's first booking.
+fn first_of_each(bookings: [Booking], cue_count: Size) -> List<Booking> {
+  proved require every later, booking in bookings {
+    every earlier in 0..later { bookings[earlier].end <= booking.end }
+  }
+
+  claim are_firsts_of(result, bookings)
+
+  var firsts = List<Booking>(), is_booked = List.filled(cue_count, false)
+  for done, booking in bookings {
+    invariant are_firsts_of(firsts, bookings[..done])
+    invariant every cue, has_first in is_booked {
+      has_first == any first in firsts { first.cue == cue }
+    }
+
     if not replace(edit is_booked[booking.cue], true) { firsts.push(booking) }
   }
 
-  var slots: List<Slot?> = List.filled(cues.size, none), batch = List<List<Part>>()
+  firsts
+}
+
+// Returns a slot for each of these bookings' cues.
+fn slots_in_turn(firsts: [Booking], cues: [Cue], found: Survey) -> List<Slot> {
+  proved require every first in firsts { first.cue < cues.size and first.end <= cues[first.cue].at }
+  claim if succeeds {
+    result.size == firsts.size and are_idle_in_time(result, firsts, cues, found)
+  }
+
+  var chosen = List<Slot>(), batch = List<List<Part>>()
   var busy_until = List.filled(slot_count, List.filled(found.groups.size, Int.min_value()))
   for index, booking in firsts {
+    spec batch_start = index - index % cues_per_batch
+
+    invariant chosen.size == index and are_idle_in_time(chosen, firsts, cues, found)
+    invariant busy_until.size == slot_count
+    invariant every at, slot in chosen { outlasts(busy_until[slot], cues[firsts[at].cue], found) }
+    invariant index == batch_start or every at, parts in batch {
+      firsts.get(batch_start + at) is some(first) and cues[first.cue].has_parts(parts, found)
+    }
+
     if index % cues_per_batch == 0 {
       batch = parallel.map(
         firsts[index..].first_items(cues_per_batch),
@@ -322,6 +399,7 @@ fn choose_slots(cues: [Cue], bookings: [Booking], found: Survey) -> List<Slot> {
     }
 
     (cue, parts) = (cues[booking.cue], batch[index % cues_per_batch])
+    prove cue.has_parts(parts, found)
     slot = busy_until.find_where(ends => parts.all(part => ends[part.group] <= booking.end))
       else fail refusal(
         cue,
@@ -329,11 +407,30 @@ fn choose_slots(cues: [Cue], bookings: [Booking], found: Survey) -> List<Slot> {
           + "{Duration.from_ms(cue.at - booking.start)} ahead of it",
       )
 
-    length = cue.envelope.ms()
-    for part in parts { busy_until[slot][part.group] = part.start + length }
+    prove every at, taken in chosen {
+      if taken == slot { is_over_by(booking.end, cues[firsts[at].cue], cue, found) }
+    }
 
-    slots[booking.cue] = Slot(slot)
+    occupy(edit busy_until[slot], cue, parts, found)
+    chosen.push(Slot(slot))
   }
 
-  slots.map(slot => slot else panic("every cue has a packet"))
+  chosen
+}
+
+// Notes when each of the cue's parts will end.
+inline fn occupy(edit ends: [Int], cue: Cue, parts: [Part], found: Survey) {
+  proved require cue.has_parts(parts, found)
+  claim outlasts(ends, cue, found)
+  claim every at, end in ends { end >= (old ends)[at] }
+
+  length = cue.envelope.ms()
+  for done, part in parts {
+    invariant every at, end in ends { end >= (old ends)[at] }
+    invariant every each in parts[..done] {
+      each.group < ends.size and ends[each.group] >= each.start + length
+    }
+
+    ends[part.group] = max(ends[part.group], part.start + length)
+  }
 }

@@ -56,8 +56,15 @@ BadShow is Shown {
 
 data Mistake { reason: Text }
 
-// Returns the cues in the order that they start.
+pub spec fn start_in_order(cues: [Cue]) -> Bool {
+  every later, cue in cues {
+    every earlier in 0..later { cues[earlier].at <= cue.at }
+  }
+}
+
 pub fn read_cues(source: [u8], whole_hall: Area, grid: Grid) -> List<Cue> {
+  claim if succeeds { start_in_order(result) }
+
   written = json.decode_strict<WrittenShow>(source)
   var pictures = Map<Text, Frozen<Picture>>()
   for name, picture in written.pictures {
@@ -199,6 +206,10 @@ pub spec fn Cue.origin(self, found: Survey) -> Int { @at - @least_delay(found.gr
 
 pub spec fn Cue.start_for(self, group: Group, found: Survey) -> Int {
   @origin(found) + @wave.delay(group.number)
+}
+
+pub spec fn Cue.end_for(self, group: Group, found: Survey) -> Int {
+  @start_for(group, found) + @envelope.ms()
 }
 
 pub spec fn Cue.has_parts(self, parts: [Part], found: Survey) -> Bool {

@@ -6,7 +6,7 @@ spec fn Draft.is_of(self, cue: Cue, number: Int, found: Survey) -> Bool {
     and (every command in @commands { command.cue == number and is_part_of(command, cue, found) })
     and every group in found.groups {
       if cue.color_for(group) is not none {
-        cue.start_for(group, found) + cue.envelope.ms() <= @end
+        cue.end_for(group, found) <= @end
           and any command in @commands { command.address.includes(group.number) }
       }
     }
@@ -122,6 +122,125 @@ proof fn sent_as_booked(
   claim every at, each in sent {
     if command_in(each) is not none {
       at >= lesson_count and is_sent_as(each, bookings[at - lesson_count], slots, show_start)
+    }
+  }
+}
+
+spec fn are_in_order(bookings: [Booking], cues: [Cue]) -> Bool {
+  every later, booking in bookings {
+    booking.cue < cues.size
+      and booking.end <= cues[booking.cue].at
+      and every earlier in 0..later { bookings[earlier].end <= booking.end }
+  }
+}
+
+spec fn are_firsts_of(firsts: [Booking], bookings: [Booking]) -> Bool {
+  firsts.all_distinct(first => first.cue)
+    and (every first in firsts { bookings.has(first) })
+    and every booking in bookings {
+      any first in firsts { first.cue == booking.cue and first.end <= booking.end }
+    }
+}
+
+// Each group that the cue lights is noted as busy until the cue is over there.
+spec fn outlasts(ends: [Int], cue: Cue, found: Survey) -> Bool {
+  every at, group in found.groups {
+    cue.color_for(group) is none or (at < ends.size and cue.end_for(group, found) <= ends[at])
+  }
+}
+
+// By that time, a cue is over in all the groups that it shares with the next.
+spec fn is_over_by(time: Int, cue: Cue, next: Cue, found: Survey) -> Bool {
+  every group in found.groups {
+    cue.color_for(group) is none
+      or next.color_for(group) is none
+      or cue.end_for(group, found) <= time
+  }
+}
+
+spec fn are_idle_in_time(chosen: [Slot], firsts: [Booking], cues: [Cue], found: Survey) -> Bool {
+  require chosen.size <= firsts.size, every first in firsts { first.cue < cues.size }
+
+  every later, slot in chosen {
+    every earlier in 0..later {
+      if chosen[earlier] == slot {
+        is_over_by(firsts[later].end, cues[firsts[earlier].cue], cues[firsts[later].cue], found)
+      }
+    }
+  }
+}
+
+// A cue is over in a slot before any packet of another cue comes for it.
+spec fn take_turns(bookings: [Booking], slots: [Slot], cues: [Cue], found: Survey) -> Bool {
+  require slots.size == cues.size, every booking in bookings { booking.cue < cues.size }
+
+  every later, next in bookings {
+    every earlier in 0..later {
+      cue = bookings[earlier].cue
+      if cue != next.cue and slots[cue] == slots[next.cue] {
+        is_over_by(next.end, cues[cue], cues[next.cue], found)
+      }
+    }
+  }
+}
+
+// If the later booking's cue had gone first, it would have been over before it started.
+proof fn firsts_decide(
+  bookings: [Booking],
+  firsts: [Booking],
+  chosen: [Slot],
+  slots: [Slot],
+  cues: [Cue],
+  found: Survey,
+) {
+  require are_in_order(bookings, cues), are_firsts_of(firsts, bookings)
+  require chosen.size == firsts.size, slots.size == cues.size
+  require every at, first in firsts { first.cue < cues.size and slots[first.cue] == chosen[at] }
+  require are_idle_in_time(chosen, firsts, cues, found)
+  claim take_turns(bookings, slots, cues, found)
+
+  prove every cue in cues {
+    every group in found.groups {
+      cue.color_for(group) is none or cue.end_for(group, found) > cue.at
+    }
+  }
+}
+
+proof fn slots_are_safe(
+  sent: [Transmission],
+  lesson_count: Int,
+  bookings: [Booking],
+  slots: [Slot],
+  show_start: Int,
+  cues: [Cue],
+  found: Survey,
+) {
+  require ends_with(sent, lesson_count, bookings, slots, show_start), slots.size == cues.size
+  require every booking in bookings {
+    booking.cue < cues.size
+      and booking.command.cue == booking.cue + 1
+      and carries_out(booking.command, booking.end, cues[booking.cue], found)
+  }
+
+  require take_turns(bookings, slots, cues, found), start_in_order(cues)
+  claim every later, next in sent {
+    every earlier in 0..later {
+      every group in found.groups { leaves_room(sent[earlier], next, group.number) }
+    }
+  } by {
+    if command_in(sent[earlier]) is some(a) and command_in(next) is some(b) {
+      sent_as_booked(sent, lesson_count, bookings, slots, show_start)
+      spec one = bookings[earlier - lesson_count]
+      spec other = bookings[later - lesson_count]
+      prove is_sent_as(sent[earlier], one, slots, show_start)
+        and is_sent_as(next, other, slots, show_start)
+      if a.slot == b.slot
+          and a.cue != b.cue
+          and a.address.includes(group.number)
+          and b.address.includes(group.number) {
+        prove is_over_by(other.end, cues[one.cue], cues[other.cue], found)
+        prove cues[one.cue].at < cues[one.cue].end_for(group, found) <= other.end
+      }
     }
   }
 }
