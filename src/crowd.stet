@@ -174,9 +174,19 @@ simd fn hearers(waiting: u64, first_band: Size, stream: u64, least_heard: u64) -
 // Some packets in a row from one beam.
 pub data Turn { beam: Size, arrivals: List<Arrival> }
 
+pub spec fn teaches(bytes: [u8], number: u16) -> Bool {
+  packet.decode(bytes) is some(:lesson(lesson)) and lesson.to == number
+}
+
+pub spec fn Turn.teaches(self, number: u16) -> Bool {
+  any arrival in @arrivals { teaches(arrival.bytes, number) }
+}
+
 // What some arrivals in a row make of a seat's band.
 pub spec fn after_arrivals(arrivals: [Arrival], band: Band, seat: Int, is_in_beam: Bool) -> Band {
   claim is_in_beam or result == band
+  claim result.group == band.group
+    or any arrival in arrivals { teaches(arrival.bytes, result.group) }
 
   last = arrivals.last() else return band
   before = after_arrivals(arrivals[..arrivals.size - 1], band, seat, is_in_beam)
@@ -185,6 +195,9 @@ pub spec fn after_arrivals(arrivals: [Arrival], band: Band, seat: Int, is_in_bea
 
 // The same for some turns, at a seat that just these beams reach.
 pub spec fn after_turns(turns: [Turn], band: Band, seat: Int, beams: [Size]) -> Band {
+  claim result.group == band.group
+    or any turn in turns { beams.has(turn.beam) and turn.teaches(result.group) }
+
   last = turns.last() else return band
   before = after_turns(turns[..turns.size - 1], band, seat, beams)
   after_arrivals(last.arrivals, before, seat, beams.has(last.beam))

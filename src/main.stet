@@ -108,6 +108,8 @@ fn survey_of(venue: Hall) -> Survey {
 }
 
 fn produce(take venue: Hall, show_file: Path, link: Link) -> Production {
+  claim if succeeds { result.found.is_of(result.venue) }
+
   source = io.read(show_file)
   found = survey_of(venue)
   {
@@ -155,6 +157,8 @@ fn save_film(edit run_through: Rehearsal, view: Canvas, output: Output, edit raw
 }
 
 fn play(take production: Production, options: Playing, output: Output) {
+  proved require production.found.is_of(production.venue)
+
   faults = Faults { miss: options.miss, drift: options.drift, seed: options.seed }
   (view, names) = (Canvas(production.venue), hall.Names.of(production.venue.seats))
   var run_through = Rehearsal(production, faults), raw_file: Writer? = none

@@ -6,10 +6,12 @@ import ./air { Transmission }
 import ./bands { Time, lanes }
 import ./compiler { Production }
 import ./crowd { Arrival, Ether, Faults, Turn }
+import ./hall { Hall }
 import ./plan { Scene }
 import ./section { Event, Outcome, Section, Strip }
 import ./show { Cue }
 import ./survey { Survey }
+import ./packet
 
 pub const frame_ms = 40
 const frames_per_reel = 8
@@ -56,27 +58,58 @@ pub data Bookmark { frames: Size = 0, cues: Size = 0, commands: Size = 0 }
 
 pub data Rehearsal { caller: Caller, sections: List<Section> }
 
+// A lesson with this number went out on a beam that reaches the seat.
+spec fn was_sent_to(seat: Int, number: u16, venue: Hall, sent: [Transmission]) -> Bool {
+  any each in sent {
+    each.sender is :only(beam) and venue.reaches(beam, seat) and crowd.teaches(each.bytes, number)
+  }
+}
+
 // Returns a rehearsal whose bands have had their lessons, which all end before the first command.
 // It keeps only what it needs of the production, to leave more memory for the film.
 pub fn Rehearsal.new(take production: Production, faults: Faults) -> Rehearsal {
-  Production { venue, found, cues, broadcast } = take production
-  var groups = List.filled(venue.seats.size, u16(found.groups.size))
-  for index, group in found.groups {
-    for seat in group.seats { groups[seat] = u16(index) }
+  spec whole_hall = (old production).venue
+  spec timetable = (old production).broadcast.timetable
+  proved require production.found.is_of(production.venue)
+
+  // A band gets a number only from a beam that reaches its seat, and the commands will get to just
+  // the seats that some beam reaches.
+  claim every at, each in result.sections {
+    every index, block in each.audience.blocks {
+      every lane in 0..lanes {
+        (seat, number) = (at * section_size + index * lanes + lane, block.band(lane).group)
+        (number == packet.untaught or was_sent_to(seat, number, whole_hall, timetable.sent))
+          and each.is_in_reach(index, lane) == survey.is_reached(whole_hall, seat)
+      }
+    }
   }
 
+  // The commands are the last of the timetable's bytes, at their times.
+  claim every at, arrival in result.caller.commands {
+    timetable.sent.get(timetable.sent.size - result.caller.commands.size + at) is some(each)
+      and arrival.bytes == each.bytes
+      and arrival.now == each.end
+  }
+
+  Production { venue, found, cues, broadcast } = take production
   sent = broadcast.timetable.sent
   lesson_count = sent.count(each => each.sender is :only(_))
   var ether = Ether(faults)
   lessons = send_lessons(sent[..lesson_count], edit ether)
+  groups = groups_by_seat(venue, found)
   sections = parallel.filled_by(groups.size.ceil_div(section_size), index => {
-    seated = groups.chunk_up_to(index, section_size)
-    Section(index * blocks_per_section, seated, found, venue.transmitters.size, lessons, faults)
+    section_at(index, groups, venue, found, lessons, faults)
   })
 
   var commands = List<Arrival>()
   commands.reserve(sent.size - lesson_count)
-  for each in sent[lesson_count..] { commands.push(ether.carry(each.bytes, Time(each.end))) }
+  for done, each in sent[lesson_count..] {
+    invariant commands.size == done and every at, arrival in commands {
+      arrival.bytes == sent[lesson_count + at].bytes and arrival.now == sent[lesson_count + at].end
+    }
+
+    commands.push(ether.carry(each.bytes, Time(each.end)))
+  }
 
   // The first frame is at the show's start, and the last is the first that's at or after its end.
   frame_count = broadcast.length.ceil_div(frame_ms) + 1
@@ -84,19 +117,108 @@ pub fn Rehearsal.new(take production: Production, faults: Faults) -> Rehearsal {
   Rehearsal { caller, sections }
 }
 
+spec fn is_map_of(groups: [u16], venue: Hall, found: Survey) -> Bool {
+  groups.size == venue.seats.size and every seat, at in groups {
+    if found.groups.get(at) is some(group) {
+      group.seats.has(seat)
+    } else {
+      not survey.is_reached(venue, seat)
+    }
+  }
+}
+
+// Returns an index into the survey's groups for each seat, or one past them if it's out of reach.
+fn groups_by_seat(venue: Hall, found: Survey) -> List<u16> {
+  proved require found.is_of(venue)
+  claim is_map_of(result, venue, found)
+
+  var groups = List.filled(venue.seats.size, u16(found.groups.size))
+  for index, group in found.groups {
+    invariant groups.size == venue.seats.size and every seat, at in groups {
+      if found.groups.get(at) is some(own) {
+        own.seats.has(seat)
+      } else {
+        every other in 0..index { not found.groups[other].seats.has(seat) }
+      }
+    }
+
+    spec before = groups
+    for done, seat in group.seats {
+      invariant groups.size == before.size and every each, at in groups {
+        at == if group.seats[..done].has(each) { index } else { before[each] }
+      }
+
+      groups[seat] = u16(index)
+    }
+  }
+
+  groups
+}
+
+fn section_at(
+  at: Size,
+  groups: [u16],
+  venue: Hall,
+  found: Survey,
+  lessons: [Turn],
+  faults: Faults,
+) -> Section {
+  proved require found.is_of(venue), is_map_of(groups, venue, found)
+  claim every index, block in result.audience.blocks {
+    every lane in 0..lanes {
+      (seat, number) = (at * section_size + index * lanes + lane, block.band(lane).group)
+      (number == packet.untaught
+          or any turn in lessons { venue.reaches(turn.beam, seat) and turn.teaches(number) })
+        and result.is_in_reach(index, lane) == survey.is_reached(venue, seat)
+    }
+  }
+
+  seated = groups.chunk_up_to(at, section_size)
+  prove every seat in 0..section_size { seated.get(seat) == groups.get(at * section_size + seat) }
+  prove every seat in 0..section_size {
+    every beam in section.beams_at(seated, seat, found) {
+      venue.reaches(beam, at * section_size + seat)
+    }
+  }
+
+  Section(at * blocks_per_section, seated, found, venue.transmitters.size, lessons, faults)
+}
+
+spec fn are_from(turns: [Turn], lessons: [Transmission]) -> Bool {
+  every turn in turns {
+    every arrival in turn.arrivals {
+      any each in lessons {
+        each.sender == :only(turn.beam) and each.bytes == arrival.bytes and each.end == arrival.now
+      }
+    }
+  }
+}
+
 // The beams that reach a band all overlap, so it hears their lessons in the timetable's order. Its
 // faults go by the order in which the whole hall's lessons end.
 fn send_lessons(lessons: [Transmission], edit ether: Ether) -> List<Turn> {
+  claim are_from(result, lessons)
+
   var order = List.filled_by(lessons.size, index => u32(index))
   order.sort_by_int(index => lessons[index].end)
   var turns = List<Turn>(), turn_of = List<u32>()
-  for each in lessons {
+  for done, each in lessons {
+    invariant every turn in turns { turn.arrivals.is_empty() }
+    invariant turn_of.size == done and every at, turn in turn_of {
+      turn < turns.size and lessons[at].sender == :only(turns[turn].beam)
+    }
+
     :only(beam) = each.sender else panic("the lessons come first")
     if turns.last()?.beam != beam { turns.push(Turn { beam, arrivals: [] }) }
     turn_of.push(u32(turns.size - 1))
   }
 
   for index in order {
+    invariant are_from(turns, lessons)
+    invariant every at, turn in turn_of {
+      turn < turns.size and lessons[at].sender == :only(turns[turn].beam)
+    }
+
     arrival = ether.carry(lessons[index].bytes, Time(lessons[index].end))
     turns[turn_of[index]].arrivals.push(arrival)
   }

@@ -96,6 +96,8 @@ pub fn Section.new(
   lessons: [Turn],
   faults: Faults,
 ) -> Section {
+  claim result.audience.blocks.size == groups.size.ceil_div(lanes)
+
   // Each band has had the lessons of its own seat's beams, and no others.
   claim every index, block in result.audience.blocks {
     every lane in 0..lanes {

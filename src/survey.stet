@@ -45,7 +45,7 @@ spec fn have_same_beams(venue: Hall, seat: Int, other: Int) -> Bool {
   }
 }
 
-spec fn is_reached(venue: Hall, seat: Int) -> Bool {
+pub spec fn is_reached(venue: Hall, seat: Int) -> Bool {
   any beam in 0..venue.transmitters.size { venue.reaches(beam, seat) }
 }
 
