@@ -138,7 +138,13 @@ pub fn Area.height(self) -> F64 { @top - @bottom }
 pub fn Hall.area(self) -> Area { Area.around(@seats, seat => seat.point()) }
 
 // A transmitter's fan, with its sines and cosines worked out.
-pub type Beam { source: Point, axis: Point, edge: Point, range_squared: F64 }
+pub type Beam {
+  source: Point,
+  axis: Point,
+  edge: Point,
+  range_squared: F64,
+  least_ahead: F64,  // Without this, the margin would let a narrow fan reach far behind its source.
+}
 
 pub fn Transmitter.beam(self) -> Beam {
   Beam {
@@ -146,6 +152,7 @@ pub fn Transmitter.beam(self) -> Beam {
     axis: toward(@aim),
     edge: toward(@spread / 2.0),
     range_squared: (@range + margin).powi(2),
+    least_ahead: if @spread <= 180.0 { -margin } else { -F64.infinity() },
   }
 }
 
@@ -164,5 +171,5 @@ pub inline fn Beam.reaches(self, point: Point) -> Bool {
   ahead = x * @axis.x + y * @axis.y
   aside = (x * @axis.y - y * @axis.x).abs()
   past_edge = aside * @edge.x - ahead * @edge.y
-  (past_edge <= margin) & (x * x + y * y <= @range_squared)
+  (past_edge <= margin) & (ahead >= @least_ahead) & (x * x + y * y <= @range_squared)
 }

@@ -18,6 +18,13 @@ test "a beam reaches the points within its angle and range, edges included" {
   }
 }
 
+// Behind a narrow beam, a point on its axis is very near the lines through its edges.
+test "a beam doesn't reach behind its transmitter, however narrow it is" {
+  beam = fan(0.0, each(1e-9, 1e-4, 0.01, 90.0, 180.0))
+  expect beam.reaches(Point { x: 1.0, y: 2.0 }) and beam.reaches(Point { x: 6.0, y: 2.0 })
+  for behind in [0.001, 1.0, 5.0] { expect not beam.reaches(Point { x: 1.0 - behind, y: 2.0 }) }
+}
+
 test "seats are read by their columns' names" {
   expect read_seats("y,name,x\n2, A1 ,-1.5\n") == [Seat { name: "A1", x: -1.5, y: 2.0 }]
 }
