@@ -115,6 +115,9 @@ fn sharing_a_group(groups: [Group], transmitter_count: Size) -> List<List<Size>>
 
 // Returns the milliseconds that a packet of this many bytes takes.
 pub fn time_for(size: Size, baud: Baud) -> Int {
+  // There's time for all its bits, and then for a silence.
+  claim (result - 1) * baud >= size * 10 * 1000
+
   (size * bits_per_byte * 1000).ceil_div(baud) + gap_ms
 }
 

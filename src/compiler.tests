@@ -61,6 +61,22 @@ test "a cue that lights nobody, or whose wave is hours away, is refused" {
   expect compiled([cue("1", far)]) fails BadShow { path: "cues[0]", .. }
 }
 
+// The picture's packets go out first, though it starts last. Were it in the flash's slot, the bands
+// would take that for a repeat.
+test "a later cue that's sent first keeps a slot to itself" {
+  commands = compiled([cue("0.02", `"picture": "p"`), cue("0")], 2).commands()
+  expect commands.map(((_, command)) => (command.cue, command.slot))
+    == [(2, 0), (2, 0), (2, 0), (2, 0), (1, 1), (1, 1), (2, 0), (2, 0)]
+}
+
+test "each command is sent as often as was asked, even when cues tie or start a day in" {
+  (copies, at) = (each(1, 2, 50), each("0", "86400"))
+  broadcast = compiled([cue(at, `"picture": "p"`), cue(at), cue(at)], copies)
+  var counts = Map<(u16, Address), Int>()
+  for (_, command) in broadcast.commands() { counts.increment((command.cue, command.address)) }
+  expect counts.values() == List.filled(5, copies)
+}
+
 test "an empty show only teaches" {
   broadcast = compiled([])
   expect broadcast.timetable.sent.size == 4 and broadcast.length == 0

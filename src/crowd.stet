@@ -60,6 +60,9 @@ pub fn Ether.new(faults: Faults) -> Ether { Ether { faults } }
 // Carries bytes, which end at `now`. Each block then has to be given them, in its own time.
 pub fn Ether.carry(edit self, bytes: [u8], now: Time) -> Arrival {
   claim result.bytes == bytes and result.now == now
+  claim if old @faults.miss == 0.0 {
+    every seat: Size { not result.is_missed_at(seat) }
+  }
 
   @packets_sent += 1
   least_heard = (@faults.miss * F64(roll_limit)).ceil().to_int() else panic("a chance is at most 1")

@@ -132,8 +132,10 @@ for seat in range(0, len(seats) - 12, 101):
         assert frames[at : at + 3] == color_at(effects, frame * 40), (seat, frame)
 assert {row["wrong_light_percent"] for row in rows("exact/errors.csv")} == {"0.0", ""}
 
-# With faults, a few bands go astray, and the same ones each time.
+# With faults, a few bands go astray, and the same ones each time, even on one core.
 run("play", *INPUTS, "--out", "first")
+if hasattr(os, "sched_setaffinity"):
+    os.sched_setaffinity(0, {min(os.sched_getaffinity(0))})
 run("play", *INPUTS, "--out", "second")
 for name in os.listdir("first"):
     assert filecmp.cmp(f"first/{name}", f"second/{name}", shallow=False), name
