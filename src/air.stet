@@ -88,7 +88,6 @@ fn sharing_a_group(groups: [Group], transmitter_count: Size) -> List<List<Size>>
 
   var sharing = List.filled(transmitter_count, BitSet())
   for done, group in groups {
-    invariant sharing.size == transmitter_count
     invariant every one, others in sharing {
       every other: Size {
         others.has(other) == share_a_group(groups[..done], one, other)
@@ -97,7 +96,6 @@ fn sharing_a_group(groups: [Group], transmitter_count: Size) -> List<List<Size>>
 
     together = BitSet.of(group.beams)
     for at, beam in group.beams {
-      invariant sharing.size == transmitter_count
       invariant every one, others in sharing {
         every other: Size {
           others.has(other)

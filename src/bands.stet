@@ -53,7 +53,9 @@ pub type Block {
     @group[lane] == packet.untaught or @around.includes(@group[lane])
   }
   claim every lane in 0..lanes { @slowest <= @rate[lane] <= @fastest }
+  // One band's packet never hides another's light.
   claim every slot in 0..slot_count { @spells[slot].covers(@slots[slot], @rate, @latest) }
+  // So the time since an effect's start fits in 32 bits.
   claim every slot in 0..slot_count {
     every lane in 0..lanes { @slots[slot].start[lane] >= -max_pause }
   }
@@ -256,26 +258,9 @@ simd fn Block.spell_for(
       ticks = clock_at(@rate[lane], time) - clock_at(@rate[lane], now)
       (if ticks > fewest_ticks { time >= start }) and (if ticks < most_ticks { time < end })
     }
-  } by {
-    ticks_take_a_while(@rate[lane], @fastest, now, time, fewest_ticks)
-    ticks_pass(@rate[lane], @slowest, now, time, most_ticks)
   }
 
   Spell { start, end }
-}
-
-proof fn ticks_take_a_while(rate: Rate, fastest: Rate, now: Time, time: Time, ticks: Int) {
-  require rate <= fastest, now <= time, ticks >= 0
-  claim if clock_at(rate, time) - clock_at(rate, now) > ticks {
-    time >= now + ticks * exact_rate / fastest
-  }
-}
-
-proof fn ticks_pass(rate: Rate, slowest: Rate, now: Time, time: Time, ticks: Int) {
-  require slowest <= rate, now <= time, ticks >= 0
-  claim if clock_at(rate, time) - clock_at(rate, now) < ticks {
-    time < now + (ticks * exact_rate).ceil_div(slowest)
-  }
 }
 
 // Returns the bands that a packet would change if they heard it. Most packets change few, and it
@@ -300,7 +285,6 @@ pub inline fn Block.listeners(self, message: Packet) -> u64 {
         }
 
         is_new = command.cue > @slots[command.slot].cue[lane]
-        proof set_bit_if(found, lane, command.address.includes(@group[lane]) and is_new)
         found |= if command.address.includes(@group[lane]) & is_new { u64(1) << lane } else { 0 }
       }
     }

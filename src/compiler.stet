@@ -78,8 +78,8 @@ pub fn compile(venue: Hall, found: Survey, cues: [Cue], link: Link) -> Broadcast
     }
   }
 
-  // Nothing is trimmed: each group that a cue lights is sent a command for it, and is dark again by
-  // the end of the show.
+  // Nothing is trimmed: each group that a cue lights is sent a command for it, and the cue is over
+  // there by the end of the show.
   claim if succeeds {
     every index, cue in cues {
       every group in found.groups {
@@ -151,16 +151,7 @@ fn send_all(bookings: [Booking], slots: [Slot], show_start: Int, edit timetable:
   claim ends_with(timetable.sent, old timetable.sent.size, bookings, slots, show_start)
 
   for done, booking in bookings {
-    invariant identical(timetable.venue, old timetable.venue)
-      and timetable.baud == old timetable.baud
     invariant done == bookings.size or timetable.end <= show_start + bookings[done].start
-    invariant ends_with(
-      timetable.sent,
-      old timetable.sent.size,
-      bookings[..done],
-      slots,
-      show_start,
-    )
 
     bytes = packet.encode(:command(Command { ..booking.command, slot: slots[booking.cue] }))
     _ = timetable.send(:all, bytes, not_before: show_start + booking.start)
@@ -202,7 +193,6 @@ fn draft(cue: Cue, number: CueNumber, found: Survey) -> Draft? {
   var colors: List<Color?> = List.filled(found.groups.size, none)
   var end = cue.at
   for done, part in parts {
-    invariant colors.size == found.groups.size
     invariant every index, color in colors {
       color is none or color == cue.color_for(found.groups[index])
     }
@@ -223,10 +213,6 @@ fn draft(cue: Cue, number: CueNumber, found: Survey) -> Draft? {
 
   var commands = List<Command>()
   for done, color in palette {
-    invariant every command in commands {
-      command.cue == number and is_part_of(command, cue, found)
-    }
-
     invariant every group in found.groups {
       if cue.color_for(group) is some(own) and palette[..done].has(own) {
         any command in commands { command.address.includes(group.number) }
@@ -291,15 +277,14 @@ fn book(cues: [Cue], drafts: [Draft], copies: Copies, baud: Baud) -> List<Bookin
   var unopened = cues.size
   var open = List<(Size, Int)>()  // a cue, and how many of its packets are left
   while unopened > 0 or not open.is_empty() {
-    invariant 0 <= unopened <= cues.size
-    invariant every (cue, _) in open { cue < cues.size and end <= cues[cue].at }
     invariant every booking in bookings { booking.is_from(drafts, cues) }
     invariant is_booked_back_to(end, bookings, baud)
+
+    // No command is dropped: one that isn't booked yet is among its cue's packets that are left.
     invariant is_booked_or_open(unopened, drafts, bookings, open)
 
     if open.is_empty() { end = min(end, cues[unopened - 1].at) }
     while unopened > 0 and cues[unopened - 1].at >= end {
-      invariant 0 <= unopened <= cues.size
       invariant every (cue, _) in open { cue < cues.size and end <= cues[cue].at }
       invariant is_booked_or_open(unopened, drafts, bookings, open)
 
@@ -339,16 +324,12 @@ fn choose_slots(cues: [Cue], bookings: [Booking], found: Survey) -> List<Slot> {
   chosen = slots_in_turn(firsts, cues, found)
   var slots: List<Slot?> = List.filled(cues.size, none)
   for done, booking in firsts {
-    invariant slots.size == cues.size
     invariant every at in 0..done { slots[firsts[at].cue] == chosen[at] }
 
     slots[booking.cue] = chosen[done]
   }
 
-  given = slots.map(slot => slot else panic("every cue has a packet"))
-  prove every at, first in firsts { given[first.cue] == chosen[at] }
-  proof firsts_decide(bookings, firsts, chosen, given, cues, found)
-  given
+  slots.map(slot => slot else panic("every cue has a packet"))
 }
 
 // Returns each cue's first booking.
@@ -360,8 +341,7 @@ fn first_of_each(bookings: [Booking], cue_count: Size) -> List<Booking> {
   claim are_firsts_of(result, bookings)
 
   var firsts = List<Booking>(), is_booked = List.filled(cue_count, false)
-  for done, booking in bookings {
-    invariant are_firsts_of(firsts, bookings[..done])
+  for booking in bookings {
     invariant every cue, has_first in is_booked {
       has_first == any first in firsts { first.cue == cue }
     }
@@ -385,7 +365,6 @@ fn slots_in_turn(firsts: [Booking], cues: [Cue], found: Survey) -> List<Slot> {
     spec batch_start = index - index % cues_per_batch
 
     invariant chosen.size == index and are_idle_in_time(chosen, firsts, cues, found)
-    invariant busy_until.size == slot_count
     invariant every at, slot in chosen { outlasts(busy_until[slot], cues[firsts[at].cue], found) }
     invariant index == batch_start or every at, parts in batch {
       firsts.get(batch_start + at) is some(first) and cues[first.cue].has_parts(parts, found)
@@ -399,7 +378,6 @@ fn slots_in_turn(firsts: [Booking], cues: [Cue], found: Survey) -> List<Slot> {
     }
 
     (cue, parts) = (cues[booking.cue], batch[index % cues_per_batch])
-    prove cue.has_parts(parts, found)
     slot = busy_until.find_where(ends => parts.all(part => ends[part.group] <= booking.end))
       else fail refusal(
         cue,
@@ -407,6 +385,7 @@ fn slots_in_turn(firsts: [Booking], cues: [Cue], found: Survey) -> List<Slot> {
           + "{Duration.from_ms(cue.at - booking.start)} ahead of it",
       )
 
+    // Every cue that had this slot is over, in the groups that matter, when the packet arrives.
     prove every at, taken in chosen {
       if taken == slot { is_over_by(booking.end, cues[firsts[at].cue], cue, found) }
     }
@@ -425,12 +404,7 @@ inline fn occupy(edit ends: [Int], cue: Cue, parts: [Part], found: Survey) {
   claim every at, end in ends { end >= (old ends)[at] }
 
   length = cue.envelope.ms()
-  for done, part in parts {
-    invariant every at, end in ends { end >= (old ends)[at] }
-    invariant every each in parts[..done] {
-      each.group < ends.size and ends[each.group] >= each.start + length
-    }
-
+  for part in parts {
     ends[part.group] = max(ends[part.group], part.start + length)
   }
 }

@@ -157,7 +157,6 @@ simd fn hearers(waiting: u64, first_band: Size, stream: u64, least_heard: u64) -
         has_bit(heard, at) == (is_done and roll(stream, first_band + at) >= least_heard)
       }
 
-      proof set_bit_if(heard, lane, roll(stream, first_band + lane) >= least_heard)
       heard |= u64(roll(stream, first_band + lane) >= least_heard) << lane
     }
   } else {
@@ -166,7 +165,6 @@ simd fn hearers(waiting: u64, first_band: Size, stream: u64, least_heard: u64) -
         has_bit(heard, at) == (at < lane and roll(stream, first_band + at) >= least_heard)
       }
 
-      proof set_bit_if(heard, lane, roll(stream, first_band + lane) >= least_heard)
       heard |= if roll(stream, first_band + lane) >= least_heard { u64(1) << lane } else { 0 }
     }
   }
@@ -255,7 +253,6 @@ inline fn Crowd.deliver_all(edit self, index: Size, arrivals: [Arrival], lit: u6
   }
 
   for done, arrival in arrivals {
-    invariant @differs_only_at(old self, index)
     invariant every lane in 0..lanes {
       before = (old @blocks)[index].band(lane)
       @blocks[index].band(lane)

@@ -219,7 +219,11 @@ simd fn advance<n>(edit all: [Dictionary], start: Int, end: Int) -> (Int, Bool) 
   loop {
     // No claim needs these. They show that `keys` has room, so that a step needs no guard.
     invariant 0 <= at < end
+
+    // The first two dictionaries' codes grow by at most one a step.
     invariant 0 <= next_a <= code_limit + 1 + at and 0 <= next_b <= code_limit + 1 + at
+
+    // So do the others'.
     invariant 0 <= next_c <= code_limit + 1 + at and 0 <= next_d <= code_limit + 1 + at
 
     var codes = all[0].step(at, edit a, edit next_a)

@@ -33,11 +33,7 @@ fn numbers_of(groups: [u16]) -> Numbers {
   claim every number: u16 { has_number(result, number) == groups.has(number) }
 
   var numbers = [u64(0); word_count]
-  for done, group in groups {
-    invariant every number: u16 { has_number(numbers, number) == groups[..done].has(number) }
-
-    numbers[group / 64] |= u64(1) << (group % 64)
-  }
+  for group in groups { numbers[group / 64] |= u64(1) << (group % 64) }
 
   numbers
 }
@@ -62,7 +58,6 @@ pub fn cover(wanted: [u16], others: [u16]) -> List<Address> {
   all_wanted = numbers_of(wanted)
   var chart = Chart { barred: numbers_of(others), open: all_wanted }, chosen = List<Address>()
   for done, group in wanted {
-    invariant every number: u16 { has_number(chart.barred, number) == others.has(number) }
     invariant every address in chosen { is_tidy(address) and avoids(address, chart.barred) }
     invariant every each in wanted[..done] { not has_number(chart.open, each) }
     invariant every each in wanted {
@@ -86,10 +81,6 @@ fn remove(edit numbers: Numbers, address: Address) {
 
   included = bits_in(address)
   for word in words_in(address) {
-    invariant every at: u16 {
-      if _rest.has(at) { has_word(address, at) }
-    }
-
     invariant every at in 0..word_count {
       is_done = has_word(address, u16(at)) and not _rest.has(u16(at))
       numbers[at] == if is_done { (old numbers)[at] & ~included } else { (old numbers)[at] }
@@ -117,7 +108,6 @@ fn without_needless(chosen: [Address], wanted: Numbers) -> List<Address> {
 
   var covers = List.filled(1 << 16, u16(0)), needed = List<Address>(), numbers = List<u16>()
   for done, address in chosen {
-    invariant covers.size == 1 << 16
     invariant every number: u16 {
       if has_number(wanted, number) { covers[number] == count_fits(chosen[..done], number) }
     }
@@ -127,8 +117,6 @@ fn without_needless(chosen: [Address], wanted: Numbers) -> List<Address> {
   }
 
   for done, address in chosen {
-    invariant covers.size == 1 << 16
-    invariant every each in needed { chosen.has(each) }
     invariant every number: u16 {
       if has_number(wanted, number) {
         covers[number] == count_fits(needed, number) + count_fits(chosen[done..], number)
@@ -153,13 +141,7 @@ inline fn add_to_each(edit counts: [u16], numbers: [u16], change: Int) {
     counts[number] == (old counts)[number] + if numbers.has(number) { change } else { 0 }
   }
 
-  for done, number in numbers {
-    invariant every each: u16 {
-      counts[each] == (old counts)[each] + if numbers[..done].has(each) { change } else { 0 }
-    }
-
-    counts[number] = u16(counts[number] + change)
-  }
+  for number in numbers { counts[number] = u16(counts[number] + change) }
 }
 
 // Returns the address around a group that includes the most open numbers.
@@ -179,6 +161,7 @@ fn Chart.grow(self, group: u16, order: [u8; 16]) -> Address {
 
   var address = Address { group, mask: 0xffff }
   for done, position in order {
+    // However it grows, it keeps its group and takes in no barred one.
     invariant fits(address, group) and avoids(address, @barred)
     invariant every at in 0..16 { order[..done].has(at) or has_bit(address.mask, at) }
 
@@ -211,7 +194,6 @@ inline fn includes_any(address: Address, numbers: Numbers) -> Bool {
     if numbers[word] & included != 0 { return true }
   }
 
-  proof fits_by_parts(address, included)
   false
 }
 
@@ -241,7 +223,6 @@ fn list_among(address: Address, numbers: Numbers, edit found: List<u16>) {
       if _rest.has(at) { has_word(address, at) }
     }
 
-    invariant found.all_distinct(number => number)
     invariant every number: u16 {
       found.has(number)
         == (fits(address, number) and has_number(numbers, number) and not _rest.has(number / 64))
@@ -266,7 +247,6 @@ inline fn list_word(word: u16, set: u64, edit found: List<u16>) {
       if has_bit(_rest.left, at) { has_bit(set, at) }
     }
 
-    invariant found.all_distinct(number => number)
     invariant every number: u16 {
       is_done = has_bit(set, number % 64) and not has_bit(_rest.left, number % 64)
       found.has(number) == ((old found).has(number) or (number / 64 == word and is_done))

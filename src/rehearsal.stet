@@ -174,7 +174,6 @@ fn section_at(
   }
 
   seated = groups.chunk_up_to(at, section_size)
-  prove every seat in 0..section_size { seated.get(seat) == groups.get(at * section_size + seat) }
   prove every seat in 0..section_size {
     every beam in section.beams_at(seated, seat, found) {
       venue.reaches(beam, at * section_size + seat)
@@ -203,7 +202,6 @@ fn send_lessons(lessons: [Transmission], edit ether: Ether) -> List<Turn> {
   order.sort_by_int(index => lessons[index].end)
   var turns = List<Turn>(), turn_of = List<u32>()
   for done, each in lessons {
-    invariant every turn in turns { turn.arrivals.is_empty() }
     invariant turn_of.size == done and every at, turn in turn_of {
       turn < turns.size and lessons[at].sender == :only(turns[turn].beam)
     }
@@ -215,9 +213,6 @@ fn send_lessons(lessons: [Transmission], edit ether: Ether) -> List<Turn> {
 
   for index in order {
     invariant are_from(turns, lessons)
-    invariant every at, turn in turn_of {
-      turn < turns.size and lessons[at].sender == :only(turns[turn].beam)
-    }
 
     arrival = ether.carry(lessons[index].bytes, Time(lessons[index].end))
     turns[turn_of[index]].arrivals.push(arrival)

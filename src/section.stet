@@ -160,10 +160,6 @@ fn Sheet.new(groups: [u16], found: Survey, edit lit_by: [u64]) -> Sheet {
   var sheet = Sheet { in_reach: 0, groups: [u16(found.groups.size); lanes] }
   lit_by.fill(0)
   for lane, at in groups {
-    invariant every each in 0..lanes {
-      has_bit(sheet.in_reach, each) == (each < lane and groups[each] < found.groups.size)
-    }
-
     invariant every beam in 0..lit_by.size {
       every each in 0..lanes {
         has_bit(lit_by[beam], each) == (each < lane and beams_at(groups, each, found).has(beam))
@@ -188,16 +184,7 @@ inline fn add_lane(edit lit_by: [u64], lane: Int, beams: [Size]) {
     }
   }
 
-  for done, beam in beams {
-    invariant every at in 0..lit_by.size {
-      every each in 0..lanes {
-        has_bit(lit_by[at], each)
-          == (has_bit((old lit_by)[at], each) or (each == lane and beams[..done].has(at)))
-      }
-    }
-
-    lit_by[beam] |= u64(1) << lane
-  }
+  for beam in beams { lit_by[beam] |= u64(1) << lane }
 }
 
 // What the events make of a seat's band. Only their packets count.
@@ -240,9 +227,7 @@ pub simd fn Section.play(
   }
 
   for index, edit sheet in @sheets {
-    invariant @audience.first_block == old @audience.first_block
     invariant @audience.blocks.size == @sheets.size == old @sheets.size
-    invariant every at in 0..@sheets.size { @sheets[at].in_reach == (old @sheets)[at].in_reach }
     invariant every at, block in old @audience.blocks {
       every lane in 0..lanes {
         @audience.blocks[at].band(lane)

@@ -144,9 +144,6 @@ fn give_numbers(edit groups: [Group], grid: Grid) {
   is_taken[packet.untaught] = true
   for done, edit group in groups {
     invariant is_taken.size == grid_size * grid_size and is_taken[packet.untaught]
-    invariant every at, each in groups {
-      each.beams == (old groups)[at].beams and each.seats == (old groups)[at].seats
-    }
 
     invariant every at in 0..done {
       groups[at].number != packet.untaught
@@ -166,7 +163,7 @@ const side_by_side = 64
 // The seats that each set of beams reaches.
 type Alike = Map<List<Size>, List<Size>>
 
-// Returns the seats that each set of beams reaches, in the order of their first seats.
+// The sets of beams come in the order of their first seats.
 fn sort_all_out(seats: [Seat], beams: [Beam]) -> Alike {
   claim is_sorted_out(result, seats, beams, 0, seats.size)
 
@@ -181,8 +178,6 @@ fn sort_all_out(seats: [Seat], beams: [Beam]) -> Alike {
     invariant is_sorted_out(alike, seats, beams, 0, from)
 
     spec to = min((done + 1) * piece_size, seats.size)
-    spec before = alike
-    prove is_sorted_out(piece, seats, beams, from, to)
     merge(edit alike, piece)
     prove every signature: List<Size> {
       seats_with(signature, seats, beams, 0, to)
@@ -206,7 +201,7 @@ fn merge(edit alike: Alike, piece: Alike) {
   for signature, seats in piece { alike.get_or_insert(signature, []).extend(seats) }
 }
 
-// The same for the seats in `from..to`, on one core.
+// Sorts out the seats in `from..to`, on one core.
 simd fn sort_out(seats: [Seat], beams: [Beam], from: Size, to: Size) -> Alike {
   require from <= to <= seats.size
   claim is_sorted_out(result, seats, beams, from, to)
@@ -214,6 +209,7 @@ simd fn sort_out(seats: [Seat], beams: [Beam], from: Size, to: Size) -> Alike {
   simd512.enable()
   var alike = Alike(), signature = List<Size>(), lit = List<(Size, u64)>()
   for start in from..to by side_by_side {
+    // The map is right for all the rows so far.
     invariant is_sorted_out(alike, seats, beams, from, min(start, to))
 
     row = seats[start..min(start + side_by_side, to)]
@@ -235,15 +231,11 @@ simd fn sort_out(seats: [Seat], beams: [Beam], from: Size, to: Size) -> Alike {
         if (reached >> last) & 1 == 1 { signature.push(index) }
       }
 
-      prove every lane in next..last { not has_bit(run_ends, lane) }
       proof one_run(lit, run_ends, next, last)
       prove every seat in start + next..start + last + 1 {
         signature_of(seats[seat], beams) == signature
-      } by {
-        prove signature_in(lit, seat - start) == signature_of(row[seat - start], beams)
       }
 
-      spec before = alike
       add_run(edit alike, signature, start + next, start + last + 1)
       prove every other: List<Size> {
         seats_with(other, seats, beams, from, start + last + 1)
@@ -255,8 +247,6 @@ simd fn sort_out(seats: [Seat], beams: [Beam], from: Size, to: Size) -> Alike {
 
       next = last + 1
     }
-
-    prove next == row.size
   }
 
   alike
@@ -286,13 +276,7 @@ inline fn try_beams(row: [Seat], beams: [Beam], edit lit: List<(Size, u64)>) -> 
   claim has_run_ends(lit, result) and has_bit(result, row.size - 1)
 
   var xs = [0.0; side_by_side], ys = [0.0; side_by_side]
-  for lane, seat in row {
-    invariant every at in 0..lane {
-      identical(xs[at], row[at].x) and identical(ys[at], row[at].y)
-    }
-
-    (xs[lane], ys[lane]) = (seat.x, seat.y)
-  }
+  for lane, seat in row { (xs[lane], ys[lane]) = (seat.x, seat.y) }
 
   var run_ends = u64(1) << (row.size - 1)
   lit.clear()
@@ -301,21 +285,8 @@ inline fn try_beams(row: [Seat], beams: [Beam], edit lit: List<(Size, u64)>) -> 
       signature_in(lit, lane) == signature_of(seat, beams[..index])
     }
 
-    invariant has_run_ends(lit, run_ends) and has_bit(run_ends, row.size - 1)
-
     reached = lanes_reached(beam, xs, ys)
-    prove every lane, seat in row { has_bit(reached, lane) == beam.reaches(seat.point()) }
-    spec before = lit
     if reached != 0 { lit.push((index, reached)) }
-    prove every lane in 0..64 {
-      signature_in(lit, lane)
-        == if has_bit(reached, lane) {
-          signature_in(before, lane) + [index]
-        } else {
-          signature_in(before, lane)
-        }
-    }
-
     run_ends |= reached ^ (reached >> 1)
   }
 

@@ -184,28 +184,6 @@ spec fn take_turns(bookings: [Booking], slots: [Slot], cues: [Cue], found: Surve
   }
 }
 
-// If the later booking's cue had gone first, it would have been over before it started.
-proof fn firsts_decide(
-  bookings: [Booking],
-  firsts: [Booking],
-  chosen: [Slot],
-  slots: [Slot],
-  cues: [Cue],
-  found: Survey,
-) {
-  require are_in_order(bookings, cues), are_firsts_of(firsts, bookings)
-  require chosen.size == firsts.size, slots.size == cues.size
-  require every at, first in firsts { first.cue < cues.size and slots[first.cue] == chosen[at] }
-  require are_idle_in_time(chosen, firsts, cues, found)
-  claim take_turns(bookings, slots, cues, found)
-
-  prove every cue in cues {
-    every group in found.groups {
-      cue.color_for(group) is none or cue.end_for(group, found) > cue.at
-    }
-  }
-}
-
 proof fn slots_are_safe(
   sent: [Transmission],
   lesson_count: Int,
@@ -229,7 +207,6 @@ proof fn slots_are_safe(
     }
   } by {
     if command_in(sent[earlier]) is some(a) and command_in(next) is some(b) {
-      sent_as_booked(sent, lesson_count, bookings, slots, show_start)
       spec one = bookings[earlier - lesson_count]
       spec other = bookings[later - lesson_count]
       prove is_sent_as(sent[earlier], one, slots, show_start)

@@ -134,7 +134,6 @@ proof fn signatures_tell(venue: Hall, beams: [Beam], a: Int, b: Int) {
   claim have_same_beams(venue, a, b)
     == (signature_of(venue.seats[a], beams) == signature_of(venue.seats[b], beams))
 
-  signature_tells(venue, beams, a)
   signature_tells(venue, beams, b)
   if have_same_beams(venue, a, b) {
     same_beams_same_signature(venue.seats[a], venue.seats[b], beams)
