@@ -14,7 +14,7 @@
 6. The same files, options and seed give the same frames.
 
 ## Other rules
-- A seat on a beam's edge is in the beam. Seats and transmitters need names, which can't repeat.
+- A seat on a beam's edge is in the beam, and one behind a fan of up to 180 degrees isn't, however narrow it is. Seats and transmitters need names, which can't repeat.
 - A band that hasn't learned a group plays nothing, even a command for everyone.
 - Teaching happens once, before the show. A band that misses every copy of a lesson keeps a wrong number to the end.
 - Each band misses each packet independently, with one chance however many beams carry it. Its clock is off by a fixed share, drawn evenly within `--drift`.

@@ -41,19 +41,44 @@ A cue has a `color` or a `picture`, which is stretched over its `area`, or else 
 - **A band has four slots for effects.** A cue holds one from its first packet to the end of its fade. A show that needs a fifth is refused, and a higher `--baud` or fewer `--copies` may make it fit.
 - **The show is played eight frames at a time,** and each core plays, draws and compresses its own eight. The hall goes from core to core in sections, so the files are the same on any number of cores. Most of the time goes to GIF's compression.
 
-The packet format is at the top of src/packet.stet, the packed bands are in src/bands.stet, the cores' turns in src/stage.stet and the compression in src/lzw.stet.
+The packet format is at the top of src/packet.stet, the packed bands are in src/bands.stet, one band as the claims see it in src/band.stet, the cores' turns in src/stage.stet and the compression in src/lzw.stet.
 
 ## What's proved
-- Every packet reads back as it was written, one that's cut short is never taken for a packet, and no bytes can crash the decoder. What's passed on for the bands is just what the bytes decode to, so bytes that aren't a packet pass on nothing.
-- When a block of bands is given a packet, a band changes only if it heard it and it's addressed to that band. Working out who hears, and which blocks need to be given it, is only tested.
-- A band notes each cue that it takes. From then on, it ignores that cue and all earlier ones for that slot, so a repeat never restarts an effect. That the compiler gives repeats the same cue and slot is only tested.
-- In the timetable, transmitters that were found to overlap never send different packets at the same time. Finding them, and writing the timetable out, are only tested.
+These hold for every hall and show that's accepted. `stet prove --list-claims` has the claims themselves.
+
+**Packets.** Every packet reads back as it was written, one that's cut short is never taken for a packet, and no bytes can crash the decoder.
+
+**Bands.** This is about the packed code that `play` calls, and nothing else can change a band.
+- Bytes that aren't a packet change no band. Nor does a packet change a band that's outside its beam, misses it or isn't addressed.
+- Every other band takes the packet's number, or its color, fade and start, unless it's a repeat. No shortcut keeps a packet from a band that it would change.
+- A band notes each cue that it takes. From then on, it ignores that cue and all earlier ones for that slot, so a repeat never restarts an effect.
+- A band's light depends only on its own clock and effects, whatever the bands beside it have heard. So a repeat, or a packet that it never heard, can't change its light.
+- A band gets a number only from a beam that reaches its seat, and commands go to just the seats that some beam reaches.
+
+The proof stops at the packets that each stretch of the hall is handed, and at the light that a block of bands returns. That it's handed all of the timetable's packets, in order, and that the light gets into the frames, are only tested. So are a fade's levels, and the dice that decide who misses a packet.
+
+**Groups.** Two seats share a group exactly when the same beams reach them. Each seat is in one group, or else among those that no beam reaches, and each group has a number of its own. Writing them to groups.csv and groups.gif is only tested, and so is that a number is near its group's position.
+
+**Collisions.** In the timetable, two transmitters that reach one seat never send different packets at the same time, and each packet has time for all its bits. Writing the timetable to broadcast.csv is only tested.
+
+**The show.** This is about the bytes in the timetable.
+- A cue's masks take in every group that it lights, and no other, each with its own color.
+- Each command arrives by the time that its cue starts, and has that cue's number, fade and wave. It gives each group the start that the cue has for it, and a cue's commands all have one slot. So a command's repeats have one cue, slot and start.
+- A slot is never reused while it's playing, and the next cue in it has a higher number. That goes by the true time, so a band with a slow clock may still lose the end of a fade.
+
+A compiler that refused every show would meet those, so it's only tested that a show which fits is accepted. So is the number of copies.
+
+**What the claims take as given.** They share three things with the code, each of which is only tested: whether a beam reaches a point (`Beam.reaches`), a picture's color at a point (`Cue.color_at`), and a wave's delay at a number (`Wave.delay`). They start from the hall and the cues as they were read.
+
+## What's checked as it runs
+- A block of bands is never asked for its light at a time before its latest packet, where the proof about light wouldn't hold.
+- Outside the packet format, indexes and sums stay in range.
 
 ## What's only tested
-- Seats share a group exactly when the same beams reach them, and all are reported.
-- With no faults, every band in reach learns its group and shows just what the show asks of it. That's tried on generated halls and shows, the sample, 65,535 groups and 32,767 cues.
+Besides what's named above:
+- With no faults, every band in reach learns its group and shows just what the show asks of it. That's tried on generated halls and shows, the sample, 65,535 groups and 32,767 cues. Nothing is proved about which lessons are chosen.
 - The vector code gives the same colors as a plain band, with drift and with packets cut short. A packet with one wrong bit is ignored.
-- The tuned code gives the same answers as plain versions that the tests keep: for the survey, the masks, a whole rehearsal with faults, the drawing of a frame and its compression.
-- The masks, the waves' directions and speeds, the pictures, and that a seed gives the same files each time.
+- The tuned code gives the same answers as plain versions that the tests keep: for the choice of masks, a whole rehearsal with faults and its errors, the drawing of a frame and its compression.
+- Reading the inputs, the waves' directions and speeds, and that a seed gives the same files each time, on one core or several.
 
-test/arena.py checks the full-size sample's groups, collisions and frames with geometry and a band of its own. test/stadium.py checks that the five-minute show's files have the same bytes as before the program was tuned. Outside the decoder, indexes and sums are checked as the program runs.
+test/arena.py checks the full-size sample's groups, collisions and frames with geometry and a band of its own. test/stadium.py checks that the five-minute show's files have the same bytes as before the program was tuned.
