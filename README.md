@@ -48,14 +48,14 @@ These hold for every hall and show that's accepted. `stet prove --list-claims` h
 
 **Packets.** Every packet reads back as it was written, one that's cut short is never taken for a packet, and no bytes can crash the decoder.
 
-**Bands.** This is about the packed code that `play` calls, and nothing else can change a band.
+**Bands.** This is about the packed code that `play` calls, and a packet has no other way to a band.
 - Bytes that aren't a packet change no band. Nor does a packet change a band that's outside its beam, misses it or isn't addressed.
 - Every other band takes the packet's number, or its color, fade and start, unless it's a repeat. No shortcut keeps a packet from a band that it would change.
 - A band notes each cue that it takes. From then on, it ignores that cue and all earlier ones for that slot, so a repeat never restarts an effect.
 - A band's light depends only on its own clock and effects, whatever the bands beside it have heard. So a repeat, or a packet that it never heard, can't change its light.
-- A band gets a number only from a beam that reaches its seat, and commands go to just the seats that some beam reaches.
+- In the teaching, a band gets a number only from a beam that reaches its seat. After it, packets go to just the seats that some beam reaches.
 
-The proof stops at the packets that each stretch of the hall is handed, and at the light that a block of bands returns. That it's handed all of the timetable's packets, in order, and that the light gets into the frames, are only tested. So are a fade's levels, and the dice that decide who misses a packet.
+The proof stops at the packets that each stretch of the hall is handed, and at the light that a block of bands returns. That it's handed just the timetable's packets, once each and in order, and that the light gets into the frames, are only tested. So are a fade's levels, and the dice that decide who misses a packet.
 
 **Groups.** Two seats share a group exactly when the same beams reach them. Each seat is in one group, or else among those that no beam reaches, and each group has a number of its own. Writing them to groups.csv and groups.gif is only tested, and so is that a number is near its group's position.
 
