@@ -1,6 +1,6 @@
 // Halls for other modules' tests.
 import random
-import ./hall { Hall, Seat, Transmitter }
+import ./hall { Hall, Point, Seat, Transmitter }
 
 // Has a few seats on whole meters, some in the same place, and beams that cross at random.
 pub fn any_hall(seed: u64) -> Hall {
@@ -29,4 +29,19 @@ pub fn row_hall(size: Int) -> Hall {
       Transmitter { name: "t{x}", x: F64(x), y: 0.0, aim: 0.0, spread: 360.0, range: 0.4 }
     }),
   }
+}
+
+// Has a block of seats this far apart, and a far-off beam for each column and each row.
+pub fn block_hall(columns: Int, rows: Int, pitch: Point) -> Hall {
+  seats = List.filled_by(columns * rows, at => {
+    Seat { name: "s{at}", x: F64(at % columns) * pitch.x, y: F64(at / columns) * pitch.y }
+  })
+
+  transmitters = List.filled_by(columns, at => narrow("c{at}", F64(at) * pitch.x, -1000.0, 90.0))
+    + List.filled_by(rows, at => narrow("r{at}", -1000.0, F64(at) * pitch.y, 0.0))
+  Hall { seats, transmitters }
+}
+
+fn narrow(name: Str, x: F64, y: F64, aim: F64) -> Transmitter {
+  Transmitter { name, x, y, aim, spread: 0.01, range: 2000.0 }
 }

@@ -1,4 +1,4 @@
-import ./halls { any_hall, row_hall }
+import ./halls { any_hall, block_hall, row_hall }
 
 test "seats share a number exactly when the same beams reach them" (seed: u64) {
   venue = any_hall(seed)
@@ -61,4 +61,13 @@ test "seats are sorted out as if one at a time, across words and pieces" {
   found = Survey(Hall { seats, transmitters: venue.transmitters })
   expect found.unreached == (alike.swap_remove(List<Size>()) else [])
   expect Map.of(found.groups, group => (copy group.beams, copy group.seats)) == alike
+}
+
+// Its seats are closer than a cell is wide, so its 200 columns need 157 of the grid's, and
+// want 142. The last of them has to be about 11 meters off.
+test "a crowded hall's groups all stay near their seats" {
+  found = Survey(block_hall(200, 200, Point { x: 0.5, y: 0.9 }))
+  expect found.groups.size == 40_000
+  offs = found.groups.map(group => found.grid.position(group.number).distance(group.center))
+  expect offs.max() is some(furthest) and furthest < 12.0
 }

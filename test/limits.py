@@ -3,6 +3,7 @@
 longest cue."""
 import json
 import os
+import re
 import subprocess
 
 
@@ -46,7 +47,10 @@ noise = {
 }
 cue = {"at": 0, "picture": "noise", "fall": 1, "ripple": {"x": 99, "y": 99, "speed": 200}}
 write_square(65_535)
-expect_exact(play([cue], {"noise": noise}), "65,535")
+fullest = play([cue], {"noise": noise})
+expect_exact(fullest, "65,535")
+# Every cell of the grid is taken, and there's one within two meters for each seat.
+assert float(re.search(r"and (\S+) m at most", fullest.stdout)[1]) < 2, fullest.stdout
 write_square(65_536)
 expect_refusal(play([cue], {"noise": noise}), "the beams make 65536 groups")
 
