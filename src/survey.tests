@@ -1,3 +1,4 @@
+import random
 import ./halls { any_hall, block_hall, row_hall }
 
 test "seats share a number exactly when the same beams reach them" (seed: u64) {
@@ -70,4 +71,41 @@ test "a crowded hall's groups all stay near their seats" {
   expect found.groups.size == 40_000
   offs = found.groups.map(group => found.grid.position(group.number).distance(group.center))
   expect offs.max() is some(furthest) and furthest < 12.0
+}
+
+// Returns groups that could each have a cell of their own, and how far the furthest is from it.
+// They fill most or all of a block or an oval, which is then squeezed and shaken.
+fn any_crowd(seed: u64) -> (List<Group>, F64) {
+  var rng = random.new(seed), groups = List<Group>(), furthest = 0.0
+  (width, height) = (rng.between(1, 120), rng.between(1, 120))
+  (left, bottom) = (rng.between(1, grid_size - width), rng.between(1, grid_size - height))
+  middle = Point { x: F64(2 * left + width - 1) / 2.0, y: F64(2 * bottom + height - 1) / 2.0 }
+  squeeze = Point { x: rng.float().powi(4), y: rng.float().powi(4) }
+  (shake, fill, is_oval) = (rng.float(), min(0.8 + rng.float(), 1.0), rng.chance(0.5))
+  for at in 0..width * height {
+    cell = Point { x: F64(left + at % width), y: F64(bottom + at / width) }
+    (across, up) = (cell.x - middle.x, cell.y - middle.y)
+    is_corner = (across / F64(width)).powi(2) + (up / F64(height)).powi(2) > 0.25
+    if (is_oval and is_corner) or not rng.chance(fill) { continue }
+    center = Point {
+      x: cell.x - across * squeeze.x + shake * (rng.float() - 0.5),
+      y: cell.y - up * squeeze.y + shake * (rng.float() - 0.5),
+    }
+
+    furthest = max(furthest, center.distance(cell))
+    groups.push(Group { number: packet.untaught, beams: [], seats: [], center })
+  }
+
+  if rng.chance(0.5) { rng.shuffle(edit groups) }
+  (groups, furthest)
+}
+
+test "no group is much further from its number than it has to be" (seed: u64) {
+  (crowd, needed) = any_crowd(seed)
+  var groups = crowd
+  grid = Grid { origin: Point { x: 0.0, y: 0.0 }, cell: 1.0 }
+  give_numbers(edit groups, grid)
+  for group in groups {
+    expect grid.position(group.number).distance(group.center) <= 4.0 * needed + 8.0
+  }
 }
