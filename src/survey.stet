@@ -6,6 +6,7 @@ import cpu/simd512
 import ./bits
 import ./hall { Area, Beam, Hall, Point, Seat }
 import ./packet
+import ./spread
 
 const grid_size = 256
 const max_groups = grid_size * grid_size - 1  // One number means "untaught".
@@ -140,20 +141,58 @@ fn give_numbers(edit groups: [Group], grid: Grid) {
   claim every group in groups { group.number != packet.untaught }
   claim groups.all_distinct(group => group.number)
 
-  var is_taken = List.filled(grid_size * grid_size, false)
-  is_taken[packet.untaught] = true
-  for done, edit group in groups {
-    invariant is_taken.size == grid_size * grid_size and is_taken[packet.untaught]
+  numbers = numbers_for(groups.map(group => grid.in_cells(group.center)))
+  for at, edit group in groups { group.number = numbers[at] }
+}
 
-    invariant every at in 0..done {
-      groups[at].number != packet.untaught
-        and is_taken[groups[at].number]
-        and every earlier in 0..at { groups[earlier].number != groups[at].number }
-    }
+// Up to this many cells from its position, a group isn't worth moving others for.
+const near_enough = 4.0
 
-    group.number = free_number_near(grid.in_cells(group.center), is_taken)
-    is_taken[group.number] = true
+// Returns a number for each point, which is in columns and rows.
+fn numbers_for(wanted: [Point]) -> List<u16> {
+  claim are_numbers(result, wanted.size)
+
+  in_turn = numbers_in_turn(wanted)
+  if furthest_off(in_turn, wanted) <= near_enough { return in_turn }
+  spread_out = numbers_in_turn(spread.over_grid(wanted, grid_size))
+  if furthest_off(spread_out, wanted) < furthest_off(in_turn, wanted) {
+    spread_out
+  } else {
+    in_turn
   }
+}
+
+spec fn are_numbers(numbers: [u16], count: Int) -> Bool {
+  numbers.size == count and every later, number in numbers {
+    number != packet.untaught and every earlier in 0..later { numbers[earlier] != number }
+  }
+}
+
+fn furthest_off(numbers: [u16], wanted: [Point]) -> F64 {
+  var furthest = 0.0
+  for at, number in numbers {
+    furthest = max(furthest, wanted[at].distance(cell_of(number)))
+  }
+
+  furthest
+}
+
+// Each point takes the nearest cell that the ones before it have left.
+fn numbers_in_turn(wanted: [Point]) -> List<u16> {
+  claim are_numbers(result, wanted.size)
+
+  var numbers = List<u16>(), is_taken = List.filled(grid_size * grid_size, false)
+  is_taken[packet.untaught] = true
+  for done, point in wanted {
+    invariant is_taken.size == grid_size * grid_size and is_taken[packet.untaught]
+    invariant are_numbers(numbers, done) and every number in numbers { is_taken[number] }
+
+    number = free_number_near(point, is_taken)
+    is_taken[number] = true
+    numbers.push(number)
+  }
+
+  numbers
 }
 
 // A core sorts out this many seats at a time, and tries a beam on a word's worth of them at once.
@@ -333,9 +372,12 @@ pub fn Grid.in_cells(self, point: Point) -> Point {
   Point { x: (point.x - @origin.x) / @cell, y: (point.y - @origin.y) / @cell }
 }
 
+fn cell_of(number: u16) -> Point { Point { x: F64(number & 255), y: F64(number >> 8) } }
+
 // Returns where the bands with this number take themselves to be.
 pub fn Grid.position(self, number: u16) -> Point {
-  Point { x: @origin.x + F64(number & 255) * @cell, y: @origin.y + F64(number >> 8) * @cell }
+  place = cell_of(number)
+  Point { x: @origin.x + place.x * @cell, y: @origin.y + place.y * @cell }
 }
 
 // Searches ever larger squares around the wanted cell, and takes the nearest free cell on the first
