@@ -20,6 +20,12 @@ fn one_seat(x: Int) -> Text {
   "\"color\": \"#fff\", \"area\": \{\"left\": {x}, \"right\": {x}, \"bottom\": 0, \"top\": 0}"
 }
 
+// Lights the seats from `left` to `right`. Its times are in tenths of a second.
+fn stretch(at: Int, hold: Int, left: Int, right: Int) -> Text {
+  area = "\{\"left\": {left}, \"right\": {right}, \"bottom\": 0, \"top\": 0}"
+  "\{\"at\": {at}e-1, \"hold\": {hold}e-1, \"color\": \"#fff\", \"area\": {area}}"
+}
+
 // Returns each command, and when it ends in the show's time.
 fn Broadcast.commands(self) -> List<(Int, Command)> {
   @timetable.sent.filter_map(each => {
@@ -53,6 +59,13 @@ test "a fifth effect at once is refused, unless one of the four ends before its 
 test "cues for different groups share a slot" {
   cues = List.filled_by(4, x => cue("1", one_seat(x))) + [cue("1.5")]
   expect compiled(cues).commands().map(each => each.1.slot) == [0, 0, 0, 0, 1]
+}
+
+// No band has more than three of these at once. The first free slots would be 0 and 1 for the long
+// cues on the left, and 2 and 3 for those on the right, which leaves none for the whole row.
+test "cues on two sides of the hall leave a slot for one across it" {
+  (left, brief, right) = (stretch(0, 100, 0, 1), stretch(0, 10, 2, 3), stretch(5, 100, 2, 3))
+  expect compiled([left, left, brief, brief, right, right, stretch(50, 10, 0, 3)]) succeeds
 }
 
 test "a cue that lights nobody, or whose wave is hours away, is refused" {
