@@ -1,3 +1,4 @@
+import random
 import ./halls { row_hall }
 
 // At this speed a byte takes a millisecond, and so does the gap after a packet.
@@ -66,6 +67,21 @@ test "cues for different groups share a slot" {
 test "cues on two sides of the hall leave a slot for one across it" {
   (left, brief, right) = (stretch(0, 100, 0, 1), stretch(0, 10, 2, 3), stretch(5, 100, 2, 3))
   expect compiled([left, left, brief, brief, right, right, stretch(50, 10, 0, 3)]) succeeds
+}
+
+// Each cue is made to fit a slot that's drawn for it. Its packets take under a tenth of a second.
+test "a show is accepted if its cues have a way to share the slots" (seed: u64) {
+  var rng = random.new(seed), cues = List<Text>(), busy_until = [[-1; 4]; slot_count]
+  for at in 0..60 {
+    (left, hold) = (rng.below(4), rng.between(1, 30))
+    right = rng.between(left, 3)
+    edit ends = busy_until[rng.below(slot_count)][left..right + 1]
+    if ends.any(end => end >= at) { continue }
+    ends.fill(at + hold)
+    cues.push(stretch(at, hold, left, right))
+  }
+
+  expect compiled(cues) succeeds
 }
 
 test "a cue that lights nobody, or whose wave is hours away, is refused" {
