@@ -38,7 +38,7 @@ A cue has a `color` or a `picture`, which is stretched over its `area`, or else 
 ## How it works
 - **A group's number is its position,** as a row and a column on a 256 by 256 grid. So each band works out a wave's delay for itself, and a ripple across the whole hall is one packet of 18 bytes. A picture takes a few masks for each patch of color.
 - **Teaching takes one lesson for each group.** A lesson says "if your number is A, it's now B", and goes out on a single beam, so it splits the bands in that beam from those outside it.
-- **A band has four slots for effects.** A cue holds one from its first packet to the end of its fade. A show that needs a fifth is refused, and a higher `--baud` or fewer `--copies` may make it fit.
+- **A band has four slots for effects.** A cue holds one, the same in all its bands, from its first packet to the end of its fade. The compiler searches for a way to share them. A show that needs a fifth is refused, and a higher `--baud` or fewer `--copies` may make it fit.
 - **The show is played eight frames at a time,** and each core plays, draws and compresses its own eight. The hall goes from core to core in sections, so the files are the same on any number of cores. Most of the time goes to GIF's compression.
 
 The packet format is at the top of src/packet.stet, the packed bands are in src/bands.stet, one band as the claims see it in src/band.stet, the cores' turns in src/stage.stet and the compression in src/lzw.stet.

@@ -1,12 +1,14 @@
 // Turns a show into everything that the transmitters send: the lessons, and then the commands.
 part proofs/compiler
 
+import bitset { BitSet }
 import parallel
 import ./air { Air, Baud, Transmission }
 import ./hall { Hall }
 import ./masks
 import ./packet { Address, Color, Command, CueNumber, Slot, Wait, max_cue, slot_count }
 import ./show { BadShow, Cue, Part, start_in_order }
+import ./slot_search
 import ./survey { Survey }
 import ./teaching
 
@@ -313,7 +315,7 @@ fn book(cues: [Cue], drafts: [Draft], copies: Copies, baud: Baud) -> List<Bookin
 // The cores work out the parts of this many cues at a time.
 const cues_per_batch = 16
 
-// Gives each cue the first slot that's idle in all its groups when its first packet arrives.
+// Gives each cue a slot that's idle in all its groups when its first packet arrives.
 fn choose_slots(cues: [Cue], bookings: [Booking], found: Survey) -> List<Slot> {
   proved require are_in_order(bookings, cues)
   claim if succeeds {
@@ -354,57 +356,85 @@ fn first_of_each(bookings: [Booking], cue_count: Size) -> List<Booking> {
 
 // Returns a slot for each of these bookings' cues.
 fn slots_in_turn(firsts: [Booking], cues: [Cue], found: Survey) -> List<Slot> {
-  proved require every first in firsts { first.cue < cues.size and first.end <= cues[first.cue].at }
+  proved require are_in_order(firsts, cues)
   claim if succeeds {
     result.size == firsts.size and are_idle_in_time(result, firsts, cues, found)
   }
 
-  var chosen = List<Slot>(), batch = List<List<Part>>()
-  var busy_until = List.filled(slot_count, List.filled(found.groups.size, Int.min_value()))
-  for index, booking in firsts {
-    spec batch_start = index - index % cues_per_batch
+  rivals = rivals_of(firsts, cues, found)
+  slot_search.choose(rivals) catch e {
+    fail refusal(
+      cues[firsts[e.at].cue],
+      "none of the {slot_count} slots could be kept free in all its bands, though each band has one",
+    )
+  }
+}
 
-    invariant chosen.size == index and are_idle_in_time(chosen, firsts, cues, found)
-    invariant every at, slot in chosen { outlasts(busy_until[slot], cues[firsts[at].cue], found) }
-    invariant index == batch_start or every at, parts in batch {
+// A cue has a slot in some group until this time. `turn` is an index into the first bookings.
+data Hold { turn: Size, end: Int }
+
+// Returns, for each of these bookings, the earlier ones whose cues aren't over in all its groups.
+fn rivals_of(firsts: [Booking], cues: [Cue], found: Survey) -> List<List<Size>> {
+  proved require are_in_order(firsts, cues)
+  claim if succeeds {
+    result.size == firsts.size and are_rivals(result, firsts, cues, found)
+  }
+
+  var rivals = List<List<Size>>(), batch = List<List<Part>>()
+  var holds = List.filled(found.groups.size, List<Hold>())
+  for turn, booking in firsts {
+    spec batch_start = turn - turn % cues_per_batch
+
+    invariant rivals.size == turn and are_rivals(rivals, firsts, cues, found)
+    invariant every earlier in 0..turn {
+      is_held(holds, earlier, cues[firsts[earlier].cue], firsts[turn - 1].end, found)
+    }
+
+    invariant turn == batch_start or every at, parts in batch {
       firsts.get(batch_start + at) is some(first) and cues[first.cue].has_parts(parts, found)
     }
 
-    if index % cues_per_batch == 0 {
+    if turn % cues_per_batch == 0 {
       batch = parallel.map(
-        firsts[index..].first_items(cues_per_batch),
+        firsts[turn..].first_items(cues_per_batch),
         each => cues[each.cue].parts(found),
       )
     }
 
-    (cue, parts) = (cues[booking.cue], batch[index % cues_per_batch])
-    slot = busy_until.find_where(ends => parts.all(part => ends[part.group] <= booking.end))
-      else fail refusal(
-        cue,
-        "none of the {slot_count} slots is free in all its bands when its packets start, "
-          + "{Duration.from_ms(cue.at - booking.start)} ahead of it",
-      )
+    (cue, parts) = (cues[booking.cue], batch[turn % cues_per_batch])
+    others = occupy(edit holds, turn, parts, cue.envelope.ms(), booking.end) else fail refusal(
+      cue,
+      "none of the {slot_count} slots is free in some of its bands when its packets start, "
+        + "{Duration.from_ms(cue.at - booking.start)} ahead of it",
+    )
 
-    // Every cue that had this slot is over, in the groups that matter, when the packet arrives.
-    prove every at, taken in chosen {
-      if taken == slot { is_over_by(booking.end, cues[firsts[at].cue], cue, found) }
-    }
-
-    occupy(edit busy_until[slot], cue, parts, found)
-    chosen.push(Slot(slot))
+    rivals.push(others.list())
   }
 
-  chosen
+  rivals
 }
 
-// Notes when each of the cue's parts will end.
-inline fn occupy(edit ends: [Int], cue: Cue, parts: [Part], found: Survey) {
-  proved require cue.has_parts(parts, found)
-  claim outlasts(ends, cue, found)
-  claim every at, end in ends { end >= (old ends)[at] }
-
-  length = cue.envelope.ms()
-  for part in parts {
-    ends[part.group] = max(ends[part.group], part.start + length)
+// Holds a slot in each part's group, and lets go of the holds there that are over by `now`. Returns
+// the turns of the others, or none if a group has no slot to spare.
+fn occupy(edit holds: [List<Hold>], turn: Size, parts: [Part], length: Int, now: Int) -> BitSet? {
+  claim keeps_holds(holds, old holds, now)
+  claim if result is some(met) {
+    every part in parts { is_occupied(part, holds, old holds, met, turn, length, now) }
   }
+
+  var others = BitSet()
+  for done, part in parts {
+    invariant keeps_holds(holds, old holds, now)
+    invariant every each in parts[..done] {
+      is_occupied(each, holds, old holds, others, turn, length, now)
+    }
+
+    edit held = holds[part.group]
+    held.retain(hold => hold.end > now)
+    if held.size >= slot_count { return none }
+    for hold in held { others.add(hold.turn) }
+    held.push(Hold { turn, end: part.start + length })
+  }
+
+  others
 }

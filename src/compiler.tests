@@ -6,7 +6,8 @@ fn compiled(cues: [Text], copies: Copies = 1) -> Broadcast {
   venue = row_hall(4)
   found = Survey(venue)
   picture = `"p": {"colors": {"r": "#f00", "g": "#0f0", "b": "#00f"}, "rows": ["rgb."]}`
-  source = `{"pictures": {` + picture + `}, "cues": [` + cues.join(",") + `]}`
+  ends = `"ends": {"colors": {"r": "#f00"}, "rows": ["r..r"]}`
+  source = `{"pictures": {` + picture + "," + ends + `}, "cues": [` + cues.join(",") + `]}`
   compile(venue, found, show.read_cues(source, venue.area(), found.grid), Link {
     baud: 10_000,
     copies,
@@ -82,6 +83,14 @@ test "a show is accepted if its cues have a way to share the slots" (seed: u64) 
   }
 
   expect compiled(cues) succeeds
+}
+
+// No band has over four. But the first three leave one slot for the other two, which meet in the
+// last seat.
+test "a show is refused if its cues have no way to share the slots" {
+  first_three = List.filled(3, stretch(0, 10, 0, 1))
+  cues = first_three + [cue("0.5", `"picture": "ends"`), stretch(6, 10, 1, 3)]
+  expect compiled(cues) fails BadShow { path: "cues[4]", .. }
 }
 
 test "a cue that lights nobody, or whose wave is hours away, is refused" {

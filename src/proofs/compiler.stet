@@ -142,11 +142,37 @@ spec fn are_firsts_of(firsts: [Booking], bookings: [Booking]) -> Bool {
     }
 }
 
-// Each group that the cue lights is noted as busy until the cue is over there.
-spec fn outlasts(ends: [Int], cue: Cue, found: Survey) -> Bool {
+// Each group that the cue lights has a hold for it, unless it's over there by `now`.
+spec fn is_held(holds: [List<Hold>], turn: Int, cue: Cue, now: Int, found: Survey) -> Bool {
   every at, group in found.groups {
-    cue.color_for(group) is none or (at < ends.size and cue.end_for(group, found) <= ends[at])
+    cue.color_for(group) is none
+      or cue.end_for(group, found) <= now
+      or (at < holds.size
+        and any hold in holds[at] { hold.turn == turn and hold.end == cue.end_for(group, found) })
   }
+}
+
+// Only the holds that are over by `now` have gone.
+spec fn keeps_holds(holds: [List<Hold>], before: [List<Hold>], now: Int) -> Bool {
+  holds.size == before.size and every at, held in before {
+    every hold in held { hold.end <= now or holds[at].has(hold) }
+  }
+}
+
+// The part has a hold in its group, and `met` has the turns of those that were still there.
+spec fn is_occupied(
+  part: Part,
+  holds: [List<Hold>],
+  before: [List<Hold>],
+  met: BitSet,
+  turn: Int,
+  length: Int,
+  now: Int,
+) -> Bool {
+  part.group < min(holds.size, before.size)
+    and (every hold in before[part.group] { hold.end <= now or met.has(hold.turn) })
+    and (part.start + length <= now
+      or any hold in holds[part.group] { hold.turn == turn and hold.end == part.start + length })
 }
 
 // By that time, a cue is over in all the groups that it shares with the next.
@@ -155,6 +181,17 @@ spec fn is_over_by(time: Int, cue: Cue, next: Cue, found: Survey) -> Bool {
     cue.color_for(group) is none
       or next.color_for(group) is none
       or cue.end_for(group, found) <= time
+  }
+}
+
+spec fn are_rivals(rivals: [List<Size>], firsts: [Booking], cues: [Cue], found: Survey) -> Bool {
+  require rivals.size <= firsts.size, every first in firsts { first.cue < cues.size }
+
+  every later, others in rivals {
+    every earlier in 0..later {
+      others.has(earlier)
+        or is_over_by(firsts[later].end, cues[firsts[earlier].cue], cues[firsts[later].cue], found)
+    }
   }
 }
 
