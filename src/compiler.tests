@@ -107,6 +107,12 @@ test "a later cue that's sent first keeps a slot to itself" {
     == [(2, 0), (2, 0), (2, 0), (2, 0), (1, 1), (1, 1), (2, 0), (2, 0)]
 }
 
+// Each picture's packets take 510 ms. Sent one picture after another, they hold two slots at most.
+test "pictures that come a little faster than their packets are accepted" {
+  beats = List.filled_by(8, beat => `{"picture": "p", "hold": 0.1, "at": ` + "{beat * 5}e-1}")
+  expect compiled(beats, 10) succeeds
+}
+
 test "each command is sent as often as was asked, even when cues tie or start a day in" {
   (copies, at) = (each(1, 2, 50), each("0", "86400"))
   broadcast = compiled([cue(at, `"picture": "p"`), cue(at), cue(at)], copies)
