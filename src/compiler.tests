@@ -113,6 +113,35 @@ test "pictures that come a little faster than their packets are accepted" {
   expect compiled(beats, 10) succeeds
 }
 
+// The show is made from a timetable that works. The air is kept busy, with a packet of 17 ms for
+// one slot or another, and each cue starts as its last packet ends.
+test "a show is accepted if its packets have a way to share the air" (seed: u64) {
+  var rng = random.new(seed), cues = List<Text>(), copies = Copies(rng.between(1, 9)), slot = 0
+  var looks: List<Text> = List.filled(slot_count, "")
+  var left = [0; slot_count]
+  var busy_until = [0; slot_count]
+  for now in 0..5000 by 17 {
+    if rng.chance(0.1) { slot = rng.below(slot_count) }
+    if busy_until[slot] > now { slot = (slot + 1) % slot_count }
+    if busy_until[slot] > now { continue }
+    if left[slot] == 0 {
+      (looks[slot], left[slot]) = if rng.chance(0.7) {
+        (`"picture": "p"`, 3 * copies)
+      } else {
+        (one_seat(0), Int(copies))
+      }
+    }
+
+    left[slot] -= 1
+    if left[slot] > 0 { continue }
+    (at, hold) = (now + 17, 10 * rng.between(1, 20))
+    busy_until[slot] = at + hold
+    cues.push("\{\"at\": {at}e-3, \"hold\": {hold}e-3, {looks[slot]}}")
+  }
+
+  expect compiled(cues, copies) succeeds
+}
+
 test "each command is sent as often as was asked, even when cues tie or start a day in" {
   (copies, at) = (each(1, 2, 50), each("0", "86400"))
   broadcast = compiled([cue(at, `"picture": "p"`), cue(at), cue(at)], copies)
