@@ -124,9 +124,11 @@ pub fn compile(venue: Hall, found: Survey, cues: [Cue], link: Link) -> Broadcast
 
   var timetable = Air(venue, found, link.baud)
   drafts = draft_all(cues, found)
-  bookings = book(cues, drafts, link.copies, link.baud)
+  (bookings, slots) = arrange(cues, drafts, link, found, :earliest) catch BadShow(_) {
+    arrange(cues, drafts, link, found, :shortest)
+  }
+
   proof bookings_carry_out(bookings, drafts, cues, found)
-  slots = choose_slots(cues, bookings, found)
 
   teaching.teach(found, link.copies, edit timetable)
   teaching_end = timetable.end
@@ -266,18 +268,52 @@ fn addresses_for(color: Color, colors: [Color?], found: Survey) -> List<Address>
   masks.cover(wanted, others)
 }
 
+// Which cue goes next to its start, when several want the air.
+type Priority =
+  // A large picture's packets flow around the cues before it, which then wait very little.
+  | earliest
+  // The one with the fewest packets left, so that the fewest cues hold a slot while they wait.
+  | shortest
+
+// Returns the bookings, and a slot for each cue.
+fn arrange(
+  cues: [Cue],
+  drafts: [Draft],
+  link: Link,
+  found: Survey,
+  priority: Priority,
+) -> (List<Booking>, List<Slot>) {
+  require drafts.size == cues.size
+  claim if succeeds {
+    (bookings, slots) = result
+    are_bookings_of(bookings, drafts, cues)
+      and are_in_turn(bookings, link.baud)
+      and slots.size == cues.size
+      and take_turns(bookings, slots, cues, found)
+  }
+
+  booked = book(cues, drafts, link.copies, link.baud, priority)
+  chosen = choose_slots(cues, booked, found)
+  (booked, chosen)
+}
+
 // Fills the air from the end of the show back, so that every copy ends by the time that its cue
-// starts, and as late as it can: a band's clock drifts while it waits. Where cues compete, the
-// earlier one goes next to its start, so a large picture's packets flow around the cues before it.
-// Each copy has its own wait, so it makes no difference which one a band hears.
-fn book(cues: [Cue], drafts: [Draft], copies: Copies, baud: Baud) -> List<Booking> {
+// starts, and as late as it can: a band's clock drifts while it waits. Each copy has its own wait,
+// so it makes no difference which one a band hears.
+fn book(
+  cues: [Cue],
+  drafts: [Draft],
+  copies: Copies,
+  baud: Baud,
+  priority: Priority,
+) -> List<Booking> {
   require drafts.size == cues.size
   claim if succeeds { are_bookings_of(result, drafts, cues) }
   claim if succeeds { are_in_turn(result, baud) }
 
   var bookings = List<Booking>(), end = Int.max_value()
   var unopened = cues.size
-  var open = List<(Size, Int)>()  // a cue, and how many of its packets are left
+  var open = List<(Size, Int)>()  // a cue and how many of its packets are left, with the next last
   while unopened > 0 or not open.is_empty() {
     invariant every booking in bookings { booking.is_from(drafts, cues) }
     invariant is_booked_back_to(end, bookings, baud)
@@ -291,7 +327,13 @@ fn book(cues: [Cue], drafts: [Draft], copies: Copies, baud: Baud) -> List<Bookin
       invariant is_booked_or_open(unopened, drafts, bookings, open)
 
       unopened -= 1
-      open.push((unopened, drafts[unopened].commands.size * copies))
+      packets = drafts[unopened].commands.size * copies
+      place = match priority {
+        :earliest => open.size
+        :shortest => open.partition_point(((_, left)) => left >= packets)
+      }
+
+      open.insert(place, (unopened, packets))
     }
 
     (cue, left) = open.pop() else panic("a cue was just opened")

@@ -110,7 +110,7 @@ test "a later cue that's sent first keeps a slot to itself" {
 // Each picture's packets take 510 ms. Sent one picture after another, they hold two slots at most.
 test "pictures that come a little faster than their packets are accepted" {
   beats = List.filled_by(8, beat => `{"picture": "p", "hold": 0.1, "at": ` + "{beat * 5}e-1}")
-  expect compiled(beats, 10) succeeds
+  expect compiled(beats, 10).commands().size == 8 * 3 * 10
 }
 
 // The show is made from a timetable that works. The air is kept busy, with a packet of 17 ms for
