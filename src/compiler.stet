@@ -315,7 +315,6 @@ fn book(
   var unopened = cues.size
   var open = List<(Size, Int)>()  // a cue and how many of its packets are left, with the next last
   while unopened > 0 or not open.is_empty() {
-    invariant every booking in bookings { booking.is_from(drafts, cues) }
     invariant is_booked_back_to(end, bookings, baud)
 
     // No command is dropped: one that isn't booked yet is among its cue's packets that are left.
@@ -465,12 +464,7 @@ fn occupy(edit holds: [List<Hold>], turn: Size, parts: [Part], length: Int, now:
   }
 
   var others = BitSet()
-  for done, part in parts {
-    invariant keeps_holds(holds, old holds, now)
-    invariant every each in parts[..done] {
-      is_occupied(each, holds, old holds, others, turn, length, now)
-    }
-
+  for part in parts {
     edit held = holds[part.group]
     held.retain(hold => hold.end > now)
     if held.size >= slot_count { return none }

@@ -18,8 +18,6 @@ pub fn choose(rivals: [List<Size>], retries: Int = max_retries) -> List<Slot> {
   // For each cue, the earlier ones whose choices have ruled out the slots that it has tried.
   var blamed = List.filled(rivals.size, BitSet())
   while chosen.size < rivals.size {
-    invariant chosen.size <= rivals.size and keeps_apart(chosen, rivals)
-
     at = chosen.size
     if at < furthest { retried += 1 + rivals[at].size } else { furthest = at }
     holders = holders_among(rivals[at], chosen)

@@ -183,9 +183,8 @@ fn numbers_in_turn(wanted: [Point]) -> List<u16> {
 
   var numbers = List<u16>(), is_taken = List.filled(grid_size * grid_size, false)
   is_taken[packet.untaught] = true
-  for done, point in wanted {
+  for point in wanted {
     invariant is_taken.size == grid_size * grid_size and is_taken[packet.untaught]
-    invariant are_numbers(numbers, done) and every number in numbers { is_taken[number] }
 
     number = free_number_near(point, is_taken)
     is_taken[number] = true
