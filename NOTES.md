@@ -2,7 +2,11 @@
 
 ## Open questions about the spec
 - **When do two transmitters overlap?** Here, when some seat is in both beams. Beams that only cross over an aisle may send different packets together, since no band is there.
-- **What is an error measured against?** Here, against what a faultless band of that seat's group would show. The blur that comes from seats sharing a group is reported by the survey, and isn't counted again.
+- **What is an error measured against?** Here, against what a faultless band of that seat's group would show. How far a seat is from its group's position is reported by the survey, and isn't counted again. So a show can look wrong and still have 0.0% wrong light. The alternative is to measure against each seat's own position. Two cases matter:
+  - Circular beams around one point make rings, which all have their middle there. A ripple from that point lights them all at once, and a small area there lights the whole hall.
+  - Where groups are closer together than the grid's cells, they have to be spread out, and waves reach them early or late. With 55,000 groups in the sample's arena, they're off by 18 m on average and 56 m at most.
+- **May a cue use different slots in different bands?** Here it may not, so that a wave stays one packet. Some shows with overlapping areas are then refused though no band needs a fifth slot. The alternative is to split such a cue into more commands.
+- **Should a slot be left idle for slow clocks?** Here it's reused as soon as it's free by the true time, even if others are empty. A slow band then loses what it hasn't yet played, which may be a whole flash that comes late in a long wave. That counts as wrong light, and not as a missed cue. The alternative is to take the slot that's been idle longest.
 - **What does a band show when effects overlap?** Here, the brightest red, green and blue among them, as a lighting desk does.
 
 ## Rules that must always hold
@@ -22,7 +26,7 @@
 - Cues may be written in any order. broadcast.csv numbers them from 1 in the order that they start, and a message names one by its place in the file, from 0.
 - Where cues compete for the air, the earlier one is sent next to its start. If the slots can't be shared that way, the whole show is booked again with the cue that has the fewest packets left in that place, and a refusal is about this second try.
 - A cue that lights no group is refused, and so is a wave too slow or too far away for a packet's fields.
-- A wave's pace is rounded to a 64th of a millisecond for each cell, so it may be a few milliseconds off across the hall.
+- A wave's pace is rounded to a 64th of a millisecond for each cell, so it may be a few milliseconds off across the hall. It also goes by whole cells, from the position that a group's number stands for.
 - The packet format allows 65,535 groups and 32,767 cues. A cue starts within 24 hours, and positions are within a million meters of 0.
 - A band's wrong light is the sum of its differences from the plan in red, green and blue over all frames, as a share of the sum of the larger of each pair.
 - Results replace earlier ones of the same name, but never an input, and other files in the folder are left alone. `sample` replaces nothing.

@@ -36,7 +36,7 @@ Seats are a CSV file with the columns `name,x,y`. Transmitters have `name,x,y,ai
 A cue has a `color` or a `picture`, which is stretched over its `area`, or else over the whole hall. A dot is dark. Each band fades in for `rise`, stays on for `hold` and fades out for `fall`, which go in steps of 0.01 up to 1, 0.1 up to 10 and 1 up to 60. The first band starts `at` that time, and with a `sweep` or a `ripple` the others wait for the wave.
 
 ## How it works
-- **A group's number is its position,** as a row and a column on a 256 by 256 grid. So each band works out a wave's delay for itself, and a ripple across the whole hall is one packet of 18 bytes. A picture takes a few masks for each patch of color.
+- **A group's number is its position,** as a row and a column on a 256 by 256 grid. So each band works out a wave's delay for itself, and a ripple across the whole hall is one packet of 18 bytes. A picture takes a few masks for each patch of color. Groups that are closer together than the cells get spread out, which bends the waves. The survey says how far off they are, and the map of errors doesn't show it.
 - **Teaching takes one lesson for each group.** A lesson says "if your number is A, it's now B", and goes out on a single beam, so it splits the bands in that beam from those outside it.
 - **A band has four slots for effects.** A cue holds one, the same in all its bands, from its first packet to the end of its fade. The compiler searches for a way to share them. A show that needs a fifth is refused, and a higher `--baud` or fewer `--copies` may make it fit.
 - **The show is played eight frames at a time,** and each core plays, draws and compresses its own eight. The hall goes from core to core in sections, so the files are the same on any number of cores. Most of the time goes to GIF's compression.
@@ -57,16 +57,16 @@ These hold for every hall and show that's accepted. `stet prove --list-claims` h
 
 The proof stops at the packets that each stretch of the hall is handed, and at the light that a block of bands returns. That it's handed just the timetable's packets, once each and in order, and that the light gets into the frames, are only tested. So are a fade's levels, and the dice that decide who misses a packet.
 
-**Groups.** Two seats share a group exactly when the same beams reach them. Each seat is in one group, or else among those that no beam reaches, and each group has a number of its own. Writing them to groups.csv and groups.gif is only tested, and so is that a number is near its group's position.
+**Groups.** Two seats share a group exactly when the same beams reach them. Each seat is in one group, or else among those that no beam reaches, and each group has a number of its own. Writing them to groups.csv and groups.gif is only tested, and so is that a number is about as near its group's position as there's room for.
 
 **Collisions.** In the timetable, two transmitters that reach one seat never send different packets at the same time, and each packet has time for all its bits. Writing the timetable to broadcast.csv is only tested.
 
 **The show.** This is about the bytes in the timetable.
 - A cue's masks take in every group that it lights, and no other, each with its own color.
 - Each command arrives by the time that its cue starts, and has that cue's number, fade and wave. It gives each group the start that the cue has for it, and a cue's commands all have one slot. So a command's repeats have one cue, slot and start.
-- A slot is never reused while it's playing, and the next cue in it has a higher number. That goes by the true time, so a band with a slow clock may still lose the end of a fade.
+- A slot is never reused while it's playing, and the next cue in it has a higher number. That goes by the true time, so a band with a slow clock may still lose the end of an effect, or all of a short one.
 
-A compiler that refused every show would meet those, so it's only tested that a show which fits is accepted. So is the number of copies.
+A compiler that refused every show would meet those. That a show which fits is accepted is only tested, and isn't certain: the compiler tries two orders for the packets, and limits its search for slots. The number of copies is only tested too.
 
 **What the claims take as given.** They share three things with the code, each of which is only tested: whether a beam reaches a point (`Beam.reaches`), a picture's color at a point (`Cue.color_at`), and a wave's delay at a number (`Wave.delay`). They start from the hall and the cues as they were read.
 
