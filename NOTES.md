@@ -1,13 +1,8 @@
 # Notes
 
 ## Open questions about the spec
-- **When do two transmitters overlap?** Here, when some seat is in both beams. Beams that only cross over an aisle may send different packets together, since no band is there.
-- **What is an error measured against?** Here, against what a faultless band of that seat's group would show. How far a seat is from its group's position is reported by the survey, and isn't counted again. So a show can look wrong and still have 0.0% wrong light. The alternative is to measure against each seat's own position. Two cases matter:
-  - Circular beams around one point make rings, which all have their middle there. A ripple from that point lights them all at once, and a small area there lights the whole hall.
-  - Where groups are closer together than the grid's cells, they have to be spread out, and waves reach them early or late. With 55,000 groups in the sample's arena, they're off by 18 m on average and 56 m at most.
-- **May a cue use different slots in different bands?** Here it may not, so that a wave stays one packet. Some shows with overlapping areas are then refused though no band needs a fifth slot. The alternative is to split such a cue into more commands.
 - **Should a slot be left idle for slow clocks?** Here it's reused as soon as it's free by the true time, even if others are empty. A slow band then loses what it hasn't yet played, which may be a whole flash that comes late in a long wave. That counts as wrong light, and not as a missed cue. The alternative is to take the slot that's been idle longest.
-- **What does a band show when effects overlap?** Here, the brightest red, green and blue among them, as a lighting desk does.
+- **Where is a wave rounded for blur?** Here, a seat's wait after the cue's first seat is rounded once, and half a millisecond goes up. Rounding each seat's time from a ripple's center, and then subtracting, could differ by a millisecond.
 
 ## Rules that must always hold
 1. A band changes its instructions only on hearing a complete packet addressed to it.
@@ -16,8 +11,12 @@
 4. Two seats share a group exactly when the same beams reach them. Every such seat is reported, and so is every seat that no beam reaches.
 5. If no packet is missed and no clock drifts, every band in reach learns its group and shows just what the designer wrote, on time. A show that the bands can't play is refused, and never trimmed.
 6. The same files, options and seed give the same frames.
+7. Blur depends only on the seats, the transmitters and the show, and never on an option.
 
 ## Other rules
+- Two transmitters overlap when some seat is in both beams. Beams that only cross over an aisle may send different packets together.
+- Where effects overlap, a band shows the brightest red, green and blue among them.
+- A cue has one slot in all its bands, so some shows with overlapping areas are refused though no band needs a fifth slot.
 - A seat on a beam's edge is in the beam, and one behind a fan of up to 180 degrees isn't, however narrow it is. Seats and transmitters need names, which can't repeat.
 - A band that hasn't learned a group plays nothing, even a command for everyone.
 - Teaching happens once, before the show. A band that misses every copy of a lesson keeps a wrong number to the end.
@@ -28,5 +27,7 @@
 - A cue that lights no group is refused, and so is a wave too slow or too far away for a packet's fields.
 - A wave's pace is rounded to a 64th of a millisecond for each cell, so it may be a few milliseconds off across the hall. It also goes by whole cells, from the position that a group's number stands for.
 - The packet format allows 65,535 groups and 32,767 cues. A cue starts within 24 hours, and positions are within a million meters of 0.
-- A band's wrong light is the sum of its differences from the plan in red, green and blue over all frames, as a share of the sum of the larger of each pair.
+- A band's wrong light is the sum of its differences from a faultless band of its seat's group, in red, green and blue over all frames, as a share of the sum of the larger of each pair.
+- A seat's blur is worked out in the same way and over the same frames, between that faultless band and what the show asks of the seat's own position. It's 0 if both are dark throughout, and a seat out of reach has none. Only `play` reports it.
+- At its own position, a seat takes each cue's color at its x and y, or is dark. A wave reaches it at the written speed, by meters, to the nearest millisecond. Of the seats in reach that the cue lights in this way, the first starts at `at`. Fades and overlaps are as for a band.
 - Results replace earlier ones of the same name, but never an input, and other files in the folder are left alone. `sample` replaces nothing.
