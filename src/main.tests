@@ -114,6 +114,37 @@ test "play writes the frames, and how each band did" with scenarios {
   })
 }
 
+// Plays a hall and a show to the folder `out`.
+fn play_files(seat_rows: Str, beam_rows: Str, script: Str, options: Str) -> CommandResult {
+  scenarios.write_file("seats", "name,x,y\n{seat_rows}")
+  scenarios.write_file("beams", "name,x,y,aim,spread,range\n{beam_rows}")
+  scenarios.write_file("show", script)
+  run_command("play seats beams show -o out {options}")
+}
+
+const west_and_east = "west,0,0,0,360,5\neast,50,0,0,360,5\n"
+
+test "slow bands still flash at the end of a long sweep, though another cue follows"
+    with scenarios {
+  seat_rows = "A1,0,0\n" + List.filled_by(8, at => "B{at + 1},50,0\n").join("")
+  script = `{"cues": [{"at": 0, "color": "#f00", "hold": 0.1, "sweep": {"toward": 0, "speed": 1}},`
+    + `{"at": 50.15, "color": "#00f", "hold": 10}]}`
+  with_tool(() => {
+    result = play_files(seat_rows, west_and_east, script, "--miss 0 --raw")
+    frames = scenarios.read_file_bytes("out/frames.rgb") else panic("it was asked for")
+    flashed = List.filled_by(9, seat => frames.chunks(9 * 3).any(frame => frame[seat * 3] == 255))
+    expect flashed == List.filled(9, true)
+    expect result.stdout.ends_with("""
+      Show: 2 cues over 60.15 s, as 2 commands, or 84 bytes with repeats
+      Played: 1,505 frames
+      Bands: 9 in place, 0 wrong group, 0 untaught, 0 out of reach
+      Missed a cue: 0 bands
+      Wrong light: 1.5% for the average band in reach, 2.7% at most
+
+      """)
+  })
+}
+
 test "an option that's out of range is refused" with scenarios {
   option = each("--miss 1.1", "--miss NaN", "--drift 0.2", "--copies 0", "--baud 1")
   with_tool(() => {
