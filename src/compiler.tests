@@ -85,6 +85,66 @@ test "a show is accepted if its cues have a way to share the slots" (seed: u64) 
   expect compiled(cues) succeeds
 }
 
+// A cue as the bands get it: when its first packet ends, and when it's over in each group.
+data Heard { slot: Int, arrival: Int, ends: Map<u16, Int> = Map() }
+
+fn Broadcast.heard(self) -> List<Heard> {
+  var cues = Map<u16, Heard>()
+  numbers = Survey(row_hall(4)).groups.map(group => group.number)
+  for (end, command) in @commands() {
+    edit heard = cues.get_or_insert(command.cue, Heard { slot: command.slot, arrival: end })
+    for number in numbers.filter(each => command.address.includes(each)) {
+      heard.ends[number] = end + command.wait + command.wave.delay(number) + command.envelope.ms()
+    }
+  }
+
+  cues.values()
+}
+
+// Tries each cue's free slots, from the one that's been idle longest, until every cue has one.
+fn can_finish(edit slots: List<Int>, cues: [Heard]) -> Bool {
+  next = cues.get(slots.size) else return true
+  var last_ends = List.filled_by(slot_count, slot => (Int.min_value(), slot))
+  for earlier, slot in slots {
+    for number, end in cues[earlier].ends {
+      if next.ends.has(number) { last_ends[slot].0 = max(last_ends[slot].0, end) }
+    }
+  }
+
+  for (end, slot) in last_ends.sorted() {
+    if end > next.arrival { break }
+    slots.push(slot)
+    if can_finish(edit slots, cues) { return true }
+    _ = slots.pop()
+  }
+
+  false
+}
+
+// These shows are crowded enough that a cue often has to leave its first choice to a later one.
+test "a cue takes the longest idle slot that leaves a way to play the rest" (seed: u64) {
+  var rng = random.new(seed), cues = List<Text>(), busy_until = [[-1; 4]; slot_count]
+  for at in 0..24 {
+    (left, hold, is_wave) = (rng.below(4), rng.between(1, 12), rng.chance(0.3))
+    right = rng.between(left, 3)
+    edit ends = busy_until[rng.below(slot_count)][left..right + 1]
+    if ends.any(end => end >= at) { continue }
+    ends.fill(at + hold + 3 * Int(is_wave))
+    wave = if is_wave {
+      "\"sweep\": \{\"toward\": {rng.below(2) * 180}, \"speed\": 10}, "
+    } else {
+      ""
+    }
+
+    cues.push(stretch(at, hold, left, right).replace(`"color"`, wave + `"color"`))
+  }
+
+  heard = compiled(cues, Copies(rng.between(1, 3))).heard()
+  var slots = List<Int>()
+  expect can_finish(edit slots, heard)
+  expect heard.map(each => each.slot) == slots
+}
+
 // No band has over four. But the first three leave one slot for the other two, which meet in the
 // last seat.
 test "a show is refused if its cues have no way to share the slots" {

@@ -92,6 +92,38 @@ test "with faults, every band does as a plain one would" (seed: u64, rough: Bool
   }
 }
 
+// Each cue's packet comes as the one before it ends. A slow band is then up to a fifth of a second
+// behind, which is less than three cues take.
+test "a slow band plays all of each effect, if its cues come one at a time" (seed: u64) {
+  var rng = random.new(seed), cues = List<Text>(), at = 0
+  for _ in 0..rng.between(2, 9) {
+    (crossing, hold) = (rng.between(1, 15), rng.between(1, 3))
+    wave = "\"sweep\": \{\"toward\": {rng.below(2) * 180}, \"speed\": {50.0 / F64(crossing)}}"
+    cues.push(
+      "\{\"at\": {at}e-2, \"color\": \"#{rng.below(4096).hex(3)}\", \"hold\": 0.{hold}, {wave}}"
+    )
+    at += 10 * (crossing + hold) + 1
+  }
+
+  production = produce(row_hall(6), "\{\"cues\": [{cues.join(",")}]}", 1)
+  faults = Faults { drift: 0.1, seed }
+  (frames, _) = played(production, faults)
+  for seat, group in production.found.groups {
+    // This band has a slot for every cue.
+    var band = plain.PlainBand { rate: plain.rate_of(faults, seat), group: group.number }
+    var effects = List<plain.PlainEffect>()
+    for each in production.broadcast.timetable.sent.filter(each => each.sender is :all) {
+      band.hear(each.bytes, each.end)
+      effects.append(replace(edit band.slots, Map()).values())
+    }
+
+    for index, effect in effects { band.slots[index] = effect }
+    for index, frame in frames {
+      expect frame[seat] == band.color(production.broadcast.show_start + index * frame_ms)
+    }
+  }
+}
+
 test "bands on each side of a section's end do as plain ones would" {
   seats = List.filled_by(section_size + 2, x => hall.Seat { name: "s", x: F64(x % 3), y: 0.0 })
   production = produce(Hall { ..row_hall(3), seats }, red_wave, 2)
