@@ -1,7 +1,7 @@
 # Notes
 
 ## Open questions about the spec
-- **Should a slot be left idle for slow clocks?** Here it's reused as soon as it's free by the true time, even if others are empty. A slow band then loses what it hasn't yet played, which may be a whole flash that comes late in a long wave. That counts as wrong light, and not as a missed cue. The alternative is to take the slot that's been idle longest.
+- **If the longest idle slots would get a show refused, which cues may take others?** Here, only those that have to: cue by cue, each takes the longest idle slot that leaves a way to play the rest. So one crowded moment doesn't cost slow bands their flashes elsewhere in the show.
 - **Where is a wave rounded for blur?** Here, a seat's wait after the cue's first seat is rounded once, and half a millisecond goes up. Rounding each seat's time from a ripple's center, and then subtracting, could differ by a millisecond.
 
 ## Rules that must always hold
@@ -15,6 +15,7 @@
 
 ## Other rules
 - Two transmitters overlap when some seat is in both beams. Beams that only cross over an aisle may send different packets together.
+- Cues take their slots in the order of their first packets. Of the slots that are free in all its bands, a cue takes the one whose last effect in those bands ended longest ago. One that's never been used there comes first, and the lowest wins a tie. It takes another only if the show would otherwise be refused.
 - Where effects overlap, a band shows the brightest red, green and blue among them.
 - A cue has one slot in all its bands, so some shows with overlapping areas are refused though no band needs a fifth slot.
 - A seat on a beam's edge is in the beam, and one behind a fan of up to 180 degrees isn't, however narrow it is. Seats and transmitters need names, which can't repeat.
@@ -23,7 +24,7 @@
 - Each band misses each packet independently, with one chance however many beams carry it. Its clock is off by a fixed share, drawn evenly within `--drift`.
 - A group takes the color of a picture at the middle of its seats. If two groups want one cell of the grid, the smaller gets the nearest free one. Where that would put some group over four cells away, all the groups make room for each other instead, if that brings the furthest closer.
 - Cues may be written in any order. broadcast.csv numbers them from 1 in the order that they start, and a message names one by its place in the file, from 0.
-- Where cues compete for the air, the earlier one is sent next to its start. If the slots can't be shared that way, the whole show is booked again with the cue that has the fewest packets left in that place, and a refusal is about this second try.
+- Where cues compete for the air, the earlier one is sent next to its start. If the slots can't be shared that way, the whole show is booked again with the cue that has the fewest packets left in that place, and a refusal is about this second try. No packet is moved to give a cue a longer idle slot.
 - A cue that lights no group is refused, and so is a wave too slow or too far away for a packet's fields.
 - A wave's pace is rounded to a 64th of a millisecond for each cell, so it may be a few milliseconds off across the hall. It also goes by whole cells, from the position that a group's number stands for.
 - The packet format allows 65,535 groups and 32,767 cues. A cue starts within 24 hours, and positions are within a million meters of 0.

@@ -38,7 +38,8 @@ A cue has a `color` or a `picture`, which is stretched over its `area`, or else 
 ## How it works
 - **A group's number is its position,** as a row and a column on a 256 by 256 grid. So each band works out a wave's delay for itself, and a ripple across the whole hall is one packet of 18 bytes. A picture takes a few masks for each patch of color. Groups that are closer together than the cells get spread out, which bends the waves. The survey says how far off they are, and the map of errors doesn't show it.
 - **Teaching takes one lesson for each group.** A lesson says "if your number is A, it's now B", and goes out on a single beam, so it splits the bands in that beam from those outside it.
-- **A band has four slots for effects.** A cue holds one, the same in all its bands, from its first packet to the end of its fade. The compiler searches for a way to share them. A show that needs a fifth is refused, and a higher `--baud` or fewer `--copies` may make it fit.
+- **A band has four slots for effects.** A cue holds one, the same in all its bands, from its first packet to the end of its fade. It takes the free slot whose last effect in those bands ended longest ago, unless that would leave a later cue with none. A show that needs a fifth is refused, and a higher `--baud` or fewer `--copies` may make it fit.
+- **A slow band can still lose light** if a slot is reused sooner after its effect's true end than the band is behind. It falls behind from the packet on, by up to 0.25 s in a 50 s wave at the default drift. So this happens when its other slots are busy or have only just been used, or when the cue's other bands or a later cue rule them out. It then loses the end of the effect, or all of a short one. The frames also stop at the show's true end, so they leave out whatever a slow band plays after that.
 - **The show is played eight frames at a time,** and each core plays, draws and compresses its own eight. The hall goes from core to core in sections, so the files are the same on any number of cores. Most of the time goes to GIF's compression.
 
 The packet format is at the top of src/packet.stet, the packed bands are in src/bands.stet, one band as the claims see it in src/band.stet, the cores' turns in src/stage.stet and the compression in src/lzw.stet.
@@ -64,9 +65,9 @@ The proof stops at the packets that each stretch of the hall is handed, and at t
 **The show.** This is about the bytes in the timetable.
 - A cue's masks take in every group that it lights, and no other, each with its own color.
 - Each command arrives by the time that its cue starts, and has that cue's number, fade and wave. It gives each group the start that the cue has for it, and a cue's commands all have one slot. So a command's repeats have one cue, slot and start.
-- A slot is never reused while it's playing, and the next cue in it has a higher number. That goes by the true time, so a band with a slow clock may still lose the end of an effect, or all of a short one.
+- A slot is never reused while it's playing, and the next cue in it has a higher number. That goes by the true time, so a band with a slow clock may still lose light, as described above.
 
-A compiler that refused every show would meet those. That a show which fits is accepted is only tested, and isn't certain: the compiler tries two orders for the packets, and limits its search for slots. The number of copies is only tested too.
+A compiler that refused every show would meet those. That a show which fits is accepted is only tested, and isn't certain: the compiler tries two orders for the packets, and limits its search for slots. The number of copies is only tested too, and so is that a cue takes the longest idle slot. In a show that can't be played that way throughout, the search that looks ahead is limited as well, so a cue may pass over a slot that would have done.
 
 **What the claims take as given.** They share three things with the code, each of which is only tested: whether a beam reaches a point (`Beam.reaches`), a picture's color at a point (`Cue.color_at`), and a wave's delay at a number (`Wave.delay`). They start from the hall and the cues as they were read.
 
@@ -81,4 +82,4 @@ Besides what's named above:
 - The tuned code gives the same answers as plain versions that the tests keep: for the choice of masks, a whole rehearsal with faults and its errors, the drawing of a frame and its compression.
 - Reading the inputs, the waves' directions and speeds, and that a seed gives the same files each time, on one core or several.
 
-test/arena.py checks the full-size sample's groups, collisions and frames with geometry and a band of its own. test/stadium.py checks that the five-minute show's files have the same bytes as before the program was tuned.
+test/arena.py checks the full-size sample's groups, collisions and frames with geometry and a band of its own. test/stadium.py pins the bytes of the five-minute show's files.

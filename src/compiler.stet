@@ -5,10 +5,11 @@ import bitset { BitSet }
 import parallel
 import ./air { Air, Baud, Transmission }
 import ./hall { Hall }
+import ./idle_slots
 import ./masks
 import ./packet { Address, Color, Command, CueNumber, Slot, Wait, max_cue, slot_count }
-import ./show { BadShow, Cue, Part, start_in_order }
-import ./slot_search
+import ./show { BadShow, Cue, Part, cues_per_batch, start_in_order }
+import ./slot_search { Way }
 import ./survey { Survey }
 import ./teaching
 
@@ -124,8 +125,11 @@ pub fn compile(venue: Hall, found: Survey, cues: [Cue], link: Link) -> Broadcast
 
   var timetable = Air(venue, found, link.baud)
   drafts = draft_all(cues, found)
-  (bookings, slots) = arrange(cues, drafts, link, found, :earliest) catch BadShow(_) {
-    arrange(cues, drafts, link, found, :shortest)
+
+  // The search may give up on a crowded show that the longest idle slots happen to suit. Those are
+  // tried alone only at the end, so that they never move the packets of a show that it accepts.
+  (bookings, slots) = arrange(cues, drafts, link, found, :searched) catch BadShow(why) {
+    arrange(cues, drafts, link, found, :unsearched) catch BadShow(_) { fail why }
   }
 
   proof bookings_carry_out(bookings, drafts, cues, found)
@@ -275,13 +279,16 @@ type Priority =
   // The one with the fewest packets left, so that the fewest cues hold a slot while they wait.
   | shortest
 
+// Whether a search has to find some way to share the slots, before the longest idle ones are tried.
+type Sharing = searched | unsearched
+
 // Returns the bookings, and a slot for each cue.
 fn arrange(
   cues: [Cue],
   drafts: [Draft],
   link: Link,
   found: Survey,
-  priority: Priority,
+  sharing: Sharing,
 ) -> (List<Booking>, List<Slot>) {
   require drafts.size == cues.size
   claim if succeeds {
@@ -292,9 +299,15 @@ fn arrange(
       and take_turns(bookings, slots, cues, found)
   }
 
-  booked = book(cues, drafts, link.copies, link.baud, priority)
-  chosen = choose_slots(cues, booked, found)
-  (booked, chosen)
+  {
+    booked = book(cues, drafts, link.copies, link.baud, :earliest)
+    chosen = choose_slots(cues, booked, found, sharing)
+    (booked, chosen)
+  } catch BadShow(_) {
+    booked = book(cues, drafts, link.copies, link.baud, :shortest)
+    chosen = choose_slots(cues, booked, found, sharing)
+    (booked, chosen)
+  }
 }
 
 // Fills the air from the end of the show back, so that every copy ends by the time that its cue
@@ -353,18 +366,15 @@ fn book(
   bookings
 }
 
-// The cores work out the parts of this many cues at a time.
-const cues_per_batch = 16
-
 // Gives each cue a slot that's idle in all its groups when its first packet arrives.
-fn choose_slots(cues: [Cue], bookings: [Booking], found: Survey) -> List<Slot> {
+fn choose_slots(cues: [Cue], bookings: [Booking], found: Survey, sharing: Sharing) -> List<Slot> {
   proved require are_in_order(bookings, cues)
   claim if succeeds {
     result.size == cues.size and take_turns(bookings, result, cues, found)
   }
 
   firsts = first_of_each(bookings, cues.size)
-  chosen = slots_in_turn(firsts, cues, found)
+  chosen = slots_in_turn(firsts, cues, found, sharing)
   var slots: List<Slot?> = List.filled(cues.size, none)
   for done, booking in firsts {
     invariant every at in 0..done { slots[firsts[at].cue] == chosen[at] }
@@ -396,16 +406,26 @@ fn first_of_each(bookings: [Booking], cue_count: Size) -> List<Booking> {
 }
 
 // Returns a slot for each of these bookings' cues.
-fn slots_in_turn(firsts: [Booking], cues: [Cue], found: Survey) -> List<Slot> {
+fn slots_in_turn(firsts: [Booking], cues: [Cue], found: Survey, sharing: Sharing) -> List<Slot> {
   proved require are_in_order(firsts, cues)
   claim if succeeds {
     result.size == firsts.size and are_idle_in_time(result, firsts, cues, found)
   }
 
-  rivals = rivals_of(firsts, cues, found)
-  slot_search.choose(rivals) catch e {
+  (turns, rivals) = (firsts.map(each => each.cue), rivals_of(firsts, cues, found))
+  {
+    possible: List<Slot>? = match sharing {
+      :searched => slot_search.choose(rivals)
+      :unsearched => none
+    }
+
+    // Looking ahead may give up on a slot that would do, so it's only for a show that needs it.
+    idle_slots.choose(turns, cues, found, rivals, none) catch stuck {
+      idle_slots.choose(turns, cues, found, rivals, Way(possible else fail stuck, rivals))
+    }
+  } catch e {
     fail refusal(
-      cues[firsts[e.at].cue],
+      cues[turns[e.at]],
       "none of the {slot_count} slots could be kept free in all its bands, though each band has one",
     )
   }

@@ -2,8 +2,8 @@ import random
 import ./halls { row_hall }
 
 // At this speed a byte takes a millisecond, and so does the gap after a packet.
-fn compiled(cues: [Text], copies: Copies = 1) -> Broadcast {
-  venue = row_hall(4)
+fn compiled(cues: [Text], copies: Copies = 1, seats: Int = 4) -> Broadcast {
+  venue = row_hall(seats)
   found = Survey(venue)
   picture = `"p": {"colors": {"r": "#f00", "g": "#0f0", "b": "#00f"}, "rows": ["rgb."]}`
   ends = `"ends": {"colors": {"r": "#f00"}, "rows": ["r..r"]}`
@@ -119,6 +119,45 @@ fn can_finish(edit slots: List<Int>, cues: [Heard]) -> Bool {
   }
 
   false
+}
+
+test "a cue takes a slot that's never been used, and then the one that ended longest ago" {
+  cues = [stretch(0, 30, 0, 3), stretch(1, 9, 0, 3), stretch(20, 1, 0, 3), stretch(22, 8, 0, 3)]
+  later = List.filled_by(4, turn => stretch(40 + 10 * turn, 1, 0, 3))
+  expect compiled(later + cues).heard().map(each => each.slot) == [0, 1, 2, 3, 1, 2, 0, 3]
+}
+
+// The long cues on the left would take slots 2 and 3, and those on the right 0 and 1.
+test "a cue passes over the longest idle slot only where a later cue needs it" {
+  cues = [
+    stretch(0, 2, 0, 0),
+    stretch(5, 2, 0, 0),
+    stretch(10, 100, 0, 0),
+    stretch(15, 100, 0, 0),
+    stretch(20, 100, 3, 3),
+    stretch(25, 100, 3, 3),
+    stretch(50, 10, 0, 3),
+  ]
+
+  expect compiled(cues).heard().map(each => each.slot) == [0, 1, 2, 3, 0, 2, 1]
+}
+
+// Each cue is made to fit the slot that's been idle longest. Its packets take under 0.1 s.
+test "a crowded show that's too much for the search is accepted, if the idlest slots suit it" {
+  var rng = random.new(1), cues = List<Text>(), slots = List<Int>()
+  var busy_until = [[-1; 30]; slot_count]
+  for at in 0..15_000 {
+    (left, hold) = (rng.below(25), rng.between(1, 99))
+    right = left + rng.below(6)
+    last_ends = List.filled_by(slot_count, slot => busy_until[slot][left..right + 1].max() else -1)
+    slot = last_ends.find_min_by(end => end) else panic("there are slots")
+    if last_ends[slot] >= at { continue }
+    busy_until[slot][left..right + 1].fill(at + hold)
+    cues.push(stretch(at, hold, left, right))
+    slots.push(slot)
+  }
+
+  expect compiled(cues, seats: 30).heard().map(each => each.slot) == slots
 }
 
 // These shows are crowded enough that a cue often has to leave its first choice to a later one.

@@ -47,6 +47,9 @@ pub type Cue {
 // What a cue asks of one group, which is an index into the survey's.
 pub data Part { group: Size, color: Color, start: Int }
 
+// The cores work out the parts of this many cues at a time.
+pub const cues_per_batch = 16
+
 // `path` says where in the file, as in cues[3].
 pub data BadShow { path: Text, reason: Text }
 

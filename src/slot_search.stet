@@ -1,5 +1,5 @@
-// Shares the slots among cues. Each takes the first that none of its rivals has, and when there's
-// none, the search goes back to the latest cue whose choice is to blame.
+// Finds a way to share the slots among cues. Each takes one that none of its rivals has, and when
+// there's none, the search goes back to the latest cue whose choice is to blame.
 import bitset { BitSet }
 import ./packet { Slot, slot_count }
 
@@ -13,34 +13,76 @@ const max_retries = 20_000_000
 pub fn choose(rivals: [List<Size>], retries: Int = max_retries) -> List<Slot> {
   claim if succeeds { result.size == rivals.size and keeps_apart(result, rivals) }
 
-  var chosen = List<Slot>(), first_untried = 0, furthest: Size = 0, retried = 0
+  var chosen = List<Slot>()
+  Way(List.filled(rivals.size, 0), rivals).search(edit chosen, rivals, rivals.size, retries)
+  chosen
+}
 
-  // For each cue, the earlier ones whose choices have ruled out the slots that it has tried.
-  var blamed = List.filled(rivals.size, BitSet())
-  while chosen.size < rivals.size {
+// A slot for each cue, which a search keeps to where it can.
+pub type Way {
+  slots: List<Slot>,
+  reaches: List<Size>,  // For each cue, the last that has it for a rival is just before this.
+}
+
+pub fn Way.new(take slots: List<Slot>, rivals: [List<Size>]) -> Way {
+  var reaches = List.filled(rivals.size, Size(0))
+  for at, others in rivals {
+    for rival in others { reaches[rival] = at + 1 }
+  }
+
+  Way { slots, reaches }
+}
+
+// Changes the way so that a cue has this slot, which none of its rivals has. Only later cues make
+// room. Returns false, and changes nothing, if it finds no way for them to.
+pub fn Way.give(edit self, cue: Size, slot: Slot, rivals: [List<Size>]) -> Bool {
+  if @slots[cue] == slot { return true }
+  var chosen = copy @slots[..cue]
+  chosen.push(slot)
+  @search(edit chosen, rivals, @reaches[cue], max_retries / rivals.size) catch Stuck(_) {
+    return false
+  }
+
+  @slots[cue..chosen.size].copy_from(chosen[cue..])
+  true
+}
+
+// Adds to the chosen slots until there are `least`, and the way's own will do for the rest.
+fn Way.search(self, edit chosen: List<Slot>, rivals: [List<Size>], least: Size, retries: Int) {
+  claim if succeeds and keeps_apart(old chosen, rivals) {
+    chosen.size >= least and keeps_apart(chosen, rivals)
+  }
+
+  given = chosen.size
+  var needed = least, tried = 0, furthest = given, retried = 0
+
+  // For each added cue, the earlier ones whose choices have ruled out the slots that it has tried.
+  var blamed: List<BitSet> = [BitSet()]
+  while chosen.size < needed {
     at = chosen.size
     if at < furthest { retried += 1 + rivals[at].size } else { furthest = at }
     holders = holders_among(rivals[at], chosen)
-    if free_slot(holders, first_untried) is some(slot) {
+    if free_slot(holders, @slots[at], tried) is some(slot) {
+      if slot != @slots[at] { needed = max(needed, @reaches[at]) }
       chosen.push(slot)
-      first_untried = 0
+      blamed.push(BitSet())
+      tried = 0
       continue
     }
 
+    var causes = blamed.pop() else panic("each cue has a set")
     for holder in holders {
-      if holder is some(rival) { blamed[at].add(rival) }
+      if holder is some(rival) and rival >= given { causes.add(rival - given) }
     }
 
-    culprit = blamed[at].last() else fail Stuck { at: furthest }
+    culprit = causes.last() else fail Stuck { at: furthest }
     if retried > retries { fail Stuck { at: furthest } }
-    blamed[at].remove(culprit)
-    blamed[culprit].add_all(blamed[at])
-    for edit forgotten in blamed[culprit + 1..at + 1] { forgotten.clear() }
-    first_untried = chosen[culprit] + 1
-    chosen.truncate(culprit)
+    causes.remove(culprit)
+    blamed.truncate(culprit + 1)
+    blamed[culprit].add_all(causes)
+    tried = (chosen[given + culprit] - @slots[given + culprit]).floor_mod(slot_count) + 1
+    chosen.truncate(given + culprit)
   }
-
-  chosen
 }
 
 pub spec fn keeps_apart(chosen: [Slot], rivals: [List<Size>]) -> Bool {
@@ -50,7 +92,7 @@ pub spec fn keeps_apart(chosen: [Slot], rivals: [List<Size>]) -> Bool {
 }
 
 // Returns the first of the rivals that has each slot.
-fn holders_among(rivals: [Size], chosen: [Slot]) -> [Size?; slot_count] {
+pub fn holders_among(rivals: [Size], chosen: [Slot]) -> [Size?; slot_count] {
   claim every rival in rivals { rival < chosen.size and result[chosen[rival]] is not none }
 
   var holders: [Size?; slot_count] = [none; slot_count]
@@ -61,11 +103,13 @@ fn holders_among(rivals: [Size], chosen: [Slot]) -> [Size?; slot_count] {
   holders
 }
 
-fn free_slot(holders: [Size?; slot_count], from: Int) -> Slot? {
+// Goes around the slots from `first`, and passes over those that have been tried.
+fn free_slot(holders: [Size?; slot_count], first: Slot, tried: Int) -> Slot? {
   claim if result is some(slot) { holders[slot] is none }
 
-  for slot in from..slot_count {
-    if holders[slot] is none { return Slot(slot) }
+  for step in tried..slot_count {
+    slot = Slot((first + step) % slot_count)
+    if holders[slot] is none { return slot }
   }
 
   none

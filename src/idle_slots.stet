@@ -1,0 +1,60 @@
+// Gives each cue the slot that has been idle longest in its bands, since a band with a slow clock
+// may still be playing what's in the others.
+import parallel
+import ./packet { Slot, slot_count }
+import ./show { Cue, Part, cues_per_batch }
+import ./slot_search { Stuck, Way, holders_among, keeps_apart }
+import ./survey { Survey }
+
+// When each slot's last effect ends in one group.
+type Ends = [Int; slot_count]
+const never_used = Int.min_value()
+
+// `turns` has the cues in the order of their first packets, as do `rivals` and the result. Given a
+// way, a cue passes over a slot that would leave a later cue with none. Without one, that fails.
+pub fn choose(
+  turns: [Size],
+  cues: [Cue],
+  found: Survey,
+  rivals: [List<Size>],
+  take way: Way?,
+) -> List<Slot> {
+  require turns.size == rivals.size
+  claim if succeeds { result.size == rivals.size and keeps_apart(result, rivals) }
+
+  var chosen = List<Slot>(), batch = List<List<Part>>()
+  var ends: List<Ends> = List.filled(found.groups.size, [never_used; slot_count])
+  for turn, cue in turns {
+    if turn % cues_per_batch == 0 {
+      batch =
+        parallel.map(turns[turn..].first_items(cues_per_batch), each => cues[each].parts(found))
+    }
+
+    parts = batch[turn % cues_per_batch]
+    holders = holders_among(rivals[turn], chosen)
+    var taken: Slot? = none
+    for slot in idlest_first(parts, ends) {
+      if holders[slot] is not none { continue }
+      if edit way is some(ahead) and not ahead.give(turn, slot, rivals) { continue }
+      taken = slot
+      break
+    }
+
+    slot = taken else fail Stuck { at: turn }
+    length = cues[cue].envelope.ms()
+    for part in parts { ends[part.group][slot] = part.start + length }
+    chosen.push(slot)
+  }
+
+  chosen
+}
+
+// Orders the slots by when their last effects end in these parts' groups. The lowest wins a tie.
+fn idlest_first(parts: [Part], ends: [Ends]) -> List<Slot> {
+  var last: Ends = [never_used; slot_count]
+  for part in parts {
+    for slot in 0..slot_count { last[slot] = max(last[slot], ends[part.group][slot]) }
+  }
+
+  List.filled_by(slot_count, slot => Slot(slot)).sorted_by(slot => last[slot])
+}
