@@ -1,5 +1,6 @@
 // These tests run the real main on a simulated machine.
 import codec
+import csv
 import server/scenarios { CommandResult, read_file, run_command }
 
 // The left beam reaches a, b and c, the right one c and d, and neither reaches e.
@@ -42,6 +43,30 @@ test "survey reports the seats that can't be told apart" with scenarios {
       0x01ff,1,d,0.00,right
 
       """
+  })
+}
+
+test "a beam's name stands in quotes if it has a space or a quote" with scenarios {
+  with_tool(() => {
+    scenarios.write_file("seats", "name,x,y\nA1,0,0\nA2,10,0\nA3,20,0\n")
+    scenarios.write_file(
+      "beams",
+      "name,x,y,aim,spread,range\nStage Left,0,0,0,360,1\n"
+        + "Stage,10,0,0,360,1\nLeft,10,0,0,360,1\n\"12\"\"\",20,0,0,360,1\n",
+    )
+    expect run_command("survey seats beams -o out") == CommandResult {
+      stdout: """
+        Hall: 3 seats, 4 transmitters, 3 groups
+        Can't be told from another seat: 0 seats
+        Reached by no beam: 0 seats
+        Largest group: 1 seat
+        Positions are off by 0.00 m on average, and 0.00 m at most
+
+        """,
+    }
+
+    rows = csv.rows(read_file("out/groups.csv") else panic("it was written"), ',')
+    expect rows[1..].map(row => copy row[4]) == [`"Stage Left"`, "Stage Left", `"12"""`]
   })
 }
 
