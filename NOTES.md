@@ -12,6 +12,7 @@
 5. If no packet is missed and no clock drifts, every band in reach learns its group and shows just what the designer wrote, on time. A show that the bands can't play is refused, and never trimmed.
 6. The same files, options and seed give the same frames.
 7. Blur depends only on the seats, the transmitters and the show, and never on an option.
+8. No two groups have the same `beams` in groups.csv.
 
 ## Other rules
 - Two transmitters overlap when some seat is in both beams. Beams that only cross over an aisle may send different packets together.

@@ -17,6 +17,8 @@ Then open results/show.gif. That's 40,000 bands and a 23-second show, and it tak
 
 `--baud` and `--copies` set the beams' speed and how often each packet is sent. `--miss`, `--drift` and `--seed` set the faults. `--raw` also writes frames.rgb, which has the exact red, green and blue bytes of each seat in turn, frame after frame. `wristbands play --help` has the defaults. The exit code is 1 if an input is refused, and 2 for a wrong option or a file that can't be read or written. A run that's stopped may leave new results beside old ones.
 
+In groups.csv, spaces separate the names in `beams`. Within that cell, a name that has a space or a double quote stands in double quotes, with its own doubled, as in `"Stage Left" Wing "12"""`.
+
 On the map of errors, a band is dark green if under 2% of its light was wrong, and then green (under 5%), yellow (10%), orange (25%) or red. It's magenta if it learned the wrong group, white if it learned none, and blue if no beam reaches it.
 
 ## The inputs
@@ -58,7 +60,7 @@ These hold for every hall and show that's accepted. `stet prove --list-claims` h
 
 The proof stops at the packets that each stretch of the hall is handed, and at the light that a block of bands returns. That it's handed just the timetable's packets, once each and in order, and that the light gets into the frames, are only tested. So are a fade's levels, and the dice that decide who misses a packet.
 
-**Groups.** Two seats share a group exactly when the same beams reach them. Each seat is in one group, or else among those that no beam reaches, and each group has a number of its own. Writing them to groups.csv and groups.gif is only tested, and so is that a number is about as near its group's position as there's room for.
+**Groups.** Two seats share a group exactly when the same beams reach them. Each seat is in one group, or else among those that no beam reaches, and each group has a number of its own. Writing them to groups.csv and groups.gif is only tested, as are that `beams` reads back as just a group's own, and that a number is about as near its group's position as there's room for.
 
 **Collisions.** In the timetable, two transmitters that reach one seat never send different packets at the same time, and each packet has time for all its bits. Writing the timetable to broadcast.csv is only tested.
 

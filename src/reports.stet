@@ -76,10 +76,15 @@ pub fn groups_table(venue: Hall, found: Survey) -> List<Text> {
   })
 }
 
+// Spaces separate a group's beams, so a name that could be misread stands in quotes.
+fn listed_name(name: Str) -> Text {
+  if name.has(' ') or name.has('"') { `"` + name.replace(`"`, `""`) + `"` } else { name }
+}
+
 fn write_group(edit table: csv.Writer, venue: Hall, group: Group, grid: Grid) {
   (name, size, position) =
     (group_name(group.number), "{group.seats.size}", grid.position(group.number))
-  beams = group.beams.map(beam => venue.transmitters[beam].name[..]).join(" ")
+  beams = group.beams.map(beam => listed_name(venue.transmitters[beam].name)).join(" ")
   for index in group.seats {
     seat = venue.seats[index]
     table.write_cell(name)
