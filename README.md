@@ -17,6 +17,10 @@ Then open results/show.gif. That's 40,000 bands and a 23-second show, and it tak
 
 `--baud` and `--copies` set the beams' speed and how often each packet is sent. `--miss`, `--drift` and `--seed` set the faults. `--raw` also writes frames.rgb, which has the exact red, green and blue bytes of each seat in turn, frame after frame. `wristbands play --help` has the defaults. The exit code is 1 if an input is refused, and 2 for a wrong option or a file that can't be read or written. A run that's stopped may leave new results beside old ones.
 
+`play` prints two measures of the light, each as a share of it over all the frames:
+- **Wrong light** is how far a band was from a faultless band of its seat's group. It comes from missed packets and drift.
+- **Blur** is how far that faultless band is from what the show asks of the seat's own position, with each color taken at the seat and each wave timed by meters. It comes from coarse groups, and no option changes it. The sample's is 4.8% on average. With only its first 29 transmitters that rises to 62.7%, though wrong light falls from 1.6% to 0.8%.
+
 In groups.csv, spaces separate the names in `beams`. Within that cell, a name that has a space or a double quote stands in double quotes, with its own doubled, as in `"Stage Left" Wing "12"""`.
 
 On the map of errors, a band is dark green if under 2% of its light was wrong, and then green (under 5%), yellow (10%), orange (25%) or red. It's magenta if it learned the wrong group, white if it learned none, and blue if no beam reaches it.
@@ -38,7 +42,7 @@ Seats are a CSV file with the columns `name,x,y`. Transmitters have `name,x,y,ai
 A cue has a `color` or a `picture`, which is stretched over its `area`, or else over the whole hall. A dot is dark. Each band fades in for `rise`, stays on for `hold` and fades out for `fall`, which go in steps of 0.01 up to 1, 0.1 up to 10 and 1 up to 60. The first band starts `at` that time, and with a `sweep` or a `ripple` the others wait for the wave.
 
 ## How it works
-- **A group's number is its position,** as a row and a column on a 256 by 256 grid. So each band works out a wave's delay for itself, and a ripple across the whole hall is one packet of 18 bytes. A picture takes a few masks for each patch of color. Groups that are closer together than the cells get spread out, which bends the waves. The survey says how far off they are, and the map of errors doesn't show it.
+- **A group's number is its position,** as a row and a column on a 256 by 256 grid. So each band works out a wave's delay for itself, and a ripple across the whole hall is one packet of 18 bytes. A picture takes a few masks for each patch of color. Groups that are closer together than the cells get spread out, which bends the waves. The survey says how far off they are, and it counts as blur and not as wrong light.
 - **Teaching takes one lesson for each group.** A lesson says "if your number is A, it's now B", and goes out on a single beam, so it splits the bands in that beam from those outside it.
 - **A band has four slots for effects.** A cue holds one, the same in all its bands, from its first packet to the end of its fade. It takes the free slot whose last effect in those bands ended longest ago, unless that would leave a later cue with none. A show that needs a fifth is refused, and a higher `--baud` or fewer `--copies` may make it fit.
 - **A slow band can still lose light** if a slot is reused sooner after its effect's true end than the band is behind. It falls behind from the packet on, by up to 0.25 s in a 50 s wave at the default drift. So this happens when its other slots are busy or have only just been used, or when the cue's other bands or a later cue rule them out. It then loses the end of the effect, or all of a short one. The frames also stop at the show's true end, so they leave out whatever a slow band plays after that.

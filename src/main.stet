@@ -6,6 +6,7 @@ import parallel
 import system
 import ./air
 import ./bands
+import ./blur
 import ./canvas { Canvas }
 import ./compiler { Link, Production }
 import ./crowd { Faults }
@@ -161,6 +162,8 @@ fn play(take production: Production, options: Playing, output: Output) {
 
   faults = Faults { miss: options.miss, drift: options.drift, seed: options.seed }
   (view, names) = (Canvas(production.venue), hall.Names.of(production.venue.seats))
+  frame_count = rehearsal.frame_count_for(production.broadcast.length)
+  blurs = blur.of_seats(production.venue, production.found, production.cues, frame_count)
   var run_through = Rehearsal(production, faults), raw_file: Writer? = none
   if options.raw {
     output.save_by("frames.rgb", (edit file) => {
@@ -179,7 +182,7 @@ fn play(take production: Production, options: Playing, output: Output) {
   )
   output.save_table("errors.csv", errors_table)
   output.save("errors.gif", errors_map)
-  io.write_stdout(reports.errors_summary(outcomes, run_through.caller.frame_count))
+  io.write_stdout(reports.errors_summary(outcomes, blurs, frame_count))
 }
 
 // A designer's own files may have these names, so none is written if any is there.

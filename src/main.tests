@@ -121,6 +121,7 @@ test "play writes the frames, and how each band did" with scenarios {
       Bands: 4 in place, 0 wrong group, 0 untaught, 1 out of reach
       Missed a cue: 0 bands
       Wrong light: 0.0% for the average band in reach, 0.0% at most
+      Blur: 0.0% for the average band in reach, 0.0% at most
 
       """)
     (dark, lit) = ("000000".repeat(5), "ff8800".repeat(4) + "000000")
@@ -165,6 +166,85 @@ test "slow bands still flash at the end of a long sweep, though another cue foll
       Bands: 9 in place, 0 wrong group, 0 untaught, 0 out of reach
       Missed a cue: 0 bands
       Wrong light: 1.5% for the average band in reach, 2.7% at most
+      Blur: 0.0% for the average band in reach, 0.0% at most
+
+      """)
+  })
+}
+
+const faultless = "--miss 0 --drift 0"
+
+fn light_lines(wrong: Str, blur: Str, most_blur: Str) -> Text {
+  "Wrong light: {wrong}% for the average band in reach, {wrong}% at most\n"
+    + "Blur: {blur}% for the average band in reach, {most_blur}% at most\n"
+}
+
+test "a show that the longest idle slots wouldn't fit still plays as written" with scenarios {
+  left = `"area": {"left": -1, "right": 1, "bottom": -1, "top": 1}`
+  right = `"area": {"left": 49, "right": 51, "bottom": -1, "top": 1}`
+  cues: List<Text> = [
+    `"at": 0, "color": "#100", "hold": 0.2, ` + left,
+    `"at": 0.5, "color": "#200", "hold": 0.2, ` + left,
+    `"at": 1, "color": "#300", "hold": 10, ` + left,
+    `"at": 1.5, "color": "#030", "hold": 10, ` + left,
+    `"at": 2, "color": "#003", "hold": 10, ` + right,
+    `"at": 2.5, "color": "#400", "hold": 10, ` + right,
+    `"at": 5, "color": "#fff", "hold": 1`,
+  ]
+
+  script = `{"cues": [{` + cues.join("}, \{") + `}]}`
+  with_tool(() => {
+    expect play_files("L,0,0\nR,50,0\n", west_and_east, script, faultless).stdout.ends_with("""
+      Show: 7 cues over 12.50 s, as 7 commands, or 324 bytes with repeats
+      Played: 314 frames
+      Bands: 2 in place, 0 wrong group, 0 untaught, 0 out of reach
+      Missed a cue: 0 bands
+      {light_lines("0.0", "0.0", "0.0")}
+      """)
+  })
+}
+
+test "rings around a small area are blurred, though no light is wrong" with scenarios {
+  seat_rows = "C,0,0\nW1,-10,0\nE1,10,0\nW2,-20,0\nE2,20,0\n"
+  rings = "near,0,0,0,360,5\nmid,0,0,0,360,15\nfar,0,0,0,360,25\n"
+  script = `{"cues": [{"at": 0, "color": "#fff", "hold": 1, `
+    + `"area": {"left": -1, "right": 1, "bottom": -1, "top": 1}}]}`
+  with_tool(() => {
+    expect play_files(seat_rows, rings, script, faultless).stdout
+      .ends_with(light_lines("0.0", "80.0", "100.0"))
+  })
+}
+
+test "a sweep's blur starts from the first seat in reach, whatever the options" with scenarios {
+  script = `{"cues": [{"at": 1, "color": "#0f0", "hold": 1, "sweep": {"toward": 0, "speed": 20}}]}`
+  (options, wrong) = each(
+    (faultless, "0.0"),
+    ("--miss 1 --drift 0.1 --seed 7", "100.0"),
+    ("{faultless} --baud 1200 --copies 50 --raw", "0.0"),
+  )
+
+  with_tool(() => {
+    result =
+      play_files("Far,-100,0\nA1,0,0\nA2,4,0\nA3,8,0\n", "all,4,0,0,360,5\n", script, options)
+    expect result.stdout.ends_with(light_lines(wrong, "21.8", "42.3"))
+  })
+}
+
+test "a seat is blurred where its own pixel differs from its group's" with scenarios {
+  script = `{"pictures": {"p": {"colors": {"r": "#f00", "b": "#00f"}, "rows": ["rb"]}}, "cues": [`
+    + `{"at": 0, "picture": "p", "hold": 1}, {"at": 0, "color": "#f00", "hold": 0.4}]}`
+  with_tool(() => {
+    result = play_files("A1,0,0\nA2,8,0\nA3,10,0\n", "all,5,0,0,360,6\n", script, faultless)
+    expect result.stdout.ends_with(light_lines("0.0", "26.7", "80.0"))
+  })
+}
+
+test "with no band in reach, there's no line on wrong light or blur" with scenarios {
+  with_tool(() => {
+    expect play_files("A1,0,0\n", "t,50,0,0,360,1\n", `{"cues": []}`, "").stdout.ends_with("""
+      Played: 1 frame
+      Bands: 0 in place, 0 wrong group, 0 untaught, 1 out of reach
+      Missed a cue: 0 bands
 
       """)
   })

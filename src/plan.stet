@@ -10,11 +10,11 @@ import ./survey { Survey }
 const color_bits = 12
 const unlit = u32.max_value()
 
-type Millis = i32 where -(1 << 20) <= it <= 1 << 20
+pub type Millis = i32 where -(1 << 20) <= it <= 1 << 20
 
 // A level rises with the time since the start, and falls with the time that's left. These slopes
 // are in levels for each millisecond.
-data Fade { length: Millis, rise: F32, lift: F32, fall: F32 }
+pub type Fade { pub readonly length: Millis, rise: F32, lift: F32, fall: F32 }
 
 // A cue that's starting.
 pub type Scene {
@@ -37,7 +37,7 @@ pub fn Scene.new(cue: Cue, number: CueNumber, found: Survey) -> Scene {
 // half of that. So with this added, each rounds down to what whole numbers would give.
 const nudge: F32 = 1.0 / 24_000.0
 
-fn Fade.of(envelope: packet.Envelope) -> Fade {
+pub fn Fade.of(envelope: packet.Envelope) -> Fade {
   (rise, fall) = (packet.span_ms(envelope.rise), packet.span_ms(envelope.fall))
   Fade {
     length: i32(envelope.ms()),
@@ -47,7 +47,7 @@ fn Fade.of(envelope: packet.Envelope) -> Fade {
   }
 }
 
-inline fn Fade.level(self, since: Millis, delay: Millis) -> u8 {
+pub inline fn Fade.level(self, since: Millis, delay: Millis) -> u8 {
   elapsed = since - delay
   up = F32(elapsed) * @rise + @lift
   down = F32(@length - elapsed) * @fall + nudge

@@ -18,6 +18,9 @@ const frames_per_reel = 8
 const blocks_per_section = 128
 const section_size = blocks_per_section * lanes
 
+// The first frame is at the show's start, and the last is the first that's at or after its end.
+pub fn frame_count_for(length: Int) -> Size { length.ceil_div(frame_ms) + 1 }
+
 // What happens to every section in some frames in a row.
 pub type Script {
   pub readonly first: Size,  // how many frames came before
@@ -111,8 +114,7 @@ pub fn Rehearsal.new(take production: Production, faults: Faults) -> Rehearsal {
     commands.push(ether.carry(each.bytes, Time(each.end)))
   }
 
-  // The first frame is at the show's start, and the last is the first that's at or after its end.
-  frame_count = broadcast.length.ceil_div(frame_ms) + 1
+  frame_count = frame_count_for(broadcast.length)
   caller = Caller { found, cues, commands, show_start: broadcast.show_start, frame_count }
   Rehearsal { caller, sections }
 }

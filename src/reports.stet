@@ -139,7 +139,7 @@ fn meaning(message: packet.Packet) -> Text {
 
 fn percent(share: F64) -> Text { (share * 100.0).to_fixed(1) }
 
-pub fn errors_summary(outcomes: [Outcome], frame_count: Size) -> Text {
+pub fn errors_summary(outcomes: [Outcome], blurs: [F64?], frame_count: Size) -> Text {
   verdicts = Verdict.all.map(verdict => {
     "{outcomes.count(outcome => outcome.verdict() == verdict).with_commas()} {verdict.label}"
   })
@@ -148,12 +148,14 @@ pub fn errors_summary(outcomes: [Outcome], frame_count: Size) -> Text {
   text += "Missed a cue: {counted(outcomes.count(outcome => outcome.missed_cues > 0), "band")}\n"
   errors =
     outcomes.filter_map(each => if each.verdict() is :out_of_reach { none } else { each.error })
-  if errors.max() is some(worst) {
-    mean = math.sum(errors) / F64(errors.size)
-    text += "Wrong light: {percent(mean)}% for the average band in reach, {percent(worst)}% at most\n"
-  }
+  text + shares_line("Wrong light", errors) + shares_line("Blur", blurs.filter_map(blur => blur))
+}
 
-  text
+// There's a share for each band in reach, and no line if there are none.
+fn shares_line(title: Str, shares: [F64]) -> Text {
+  worst = shares.max() else return ""
+  mean = math.sum(shares) / F64(shares.size)
+  "{title}: {percent(mean)}% for the average band in reach, {percent(worst)}% at most\n"
 }
 
 pub fn errors_table(names: Names, outcomes: [Outcome]) -> List<Text> {

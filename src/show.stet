@@ -34,11 +34,15 @@ WrittenShow is Json
 type Picture { rows: List<List<Color?>> }
   claim @rows.size > 0 and every row in @rows { row.size > 0 }
 
+// A wave as it was written, in meters and seconds. `way` is a meter long.
+type Course = flat | sweep(way: Point, speed: Speed) | ripple(center: Point, speed: Speed)
+
 pub type Cue {
   pub readonly place: Size,  // in the file's list
   pub readonly at: Int,      // when its first group starts, in milliseconds
   pub readonly envelope: Envelope,
   pub readonly wave: Wave,
+  course: Course,
   area: Area,
   picture: Frozen<Picture>,
 }
@@ -128,17 +132,18 @@ fn WrittenCue.resolve(
     else => fail Mistake { reason: "it needs a color or a picture, and not both" }
   }
 
-  wave: Wave = match (@sweep, @ripple) {
-    (none, none) => :flat
-    (some(sweep), none) => :sweep(sweep.on(grid))
-    (none, some(ripple)) => :ripple(ripple.on(grid))
+  (wave, course) = match (@sweep, @ripple) {
+    (none, none) => (Wave.flat, Course.flat)
+    (some(sweep), none) => (:sweep(sweep.on(grid)), :sweep(hall.toward(sweep.toward), sweep.speed))
+    (none, some(ripple)) =>
+      (:ripple(ripple.on(grid)), :ripple(Point { x: ripple.x, y: ripple.y }, ripple.speed))
     else => fail Mistake { reason: "it can't be both a sweep and a ripple" }
   }
 
   envelope = Envelope { rise: span(@rise), hold: span(@hold), fall: span(@fall) }
   if envelope.ms() == 0 { fail Mistake { reason: "it needs a rise, a hold or a fall" } }
   area = @area.map(it => Area { left: it.left, bottom: it.bottom, right: it.right, top: it.top })
-  Cue { place, at: @at.units, envelope, wave, area: area else whole_hall, picture }
+  Cue { place, at: @at.units, envelope, wave, course, area: area else whole_hall, picture }
 }
 
 fn span(length: Seconds) -> Span {
@@ -182,9 +187,19 @@ fn pixel_at(offset: F64, side: F64, count: Size) -> Size? {
   (offset / side * F64(count)).to_int_clamped(0, count - 1)
 }
 
-fn Cue.color_at(self, point: Point) -> Color? {
+pub fn Cue.color_at(self, point: Point) -> Color? {
   row = @picture.rows[try pixel_at(@area.top - point.y, @area.height(), @picture.rows.size)]
   row[try pixel_at(point.x - @area.left, @area.width(), row.size)]
+}
+
+// Returns how many milliseconds the wave takes to reach a point, as it was written and with no
+// rounding. A sweep's may be negative.
+pub fn Cue.travel_ms(self, point: Point) -> F64 {
+  match @course {
+    :flat => 0.0
+    :sweep(way, speed) => (point.x * way.x + point.y * way.y) * 1000.0 / speed
+    :ripple(center, speed) => point.distance(center) * 1000.0 / speed
+  }
 }
 
 // A group takes the color at the middle of its seats, and is dark if there's none.

@@ -28,7 +28,8 @@ def play(cues, pictures={}):
 def expect_exact(result, bands):
     assert result.returncode == 0, result.stderr
     assert f"Bands: {bands} in place, 0 wrong group, 0 untaught" in result.stdout, result.stdout
-    assert "Missed a cue: 0 bands" in result.stdout and ", 0.0% at most" in result.stdout, result.stdout
+    assert "Missed a cue: 0 bands" in result.stdout, result.stdout
+    assert "Wrong light: 0.0% for the average band in reach, 0.0% at most" in result.stdout, result.stdout
 
 
 def expect_refusal(result, reason):
