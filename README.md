@@ -13,7 +13,7 @@ Then open results/show.gif. That's 40,000 bands and a 23-second show, and it tak
 |-|-|-|
 | `survey SEATS TRANSMITTERS` | groups.csv, groups.gif | Each seat's group, and how far off its position is. Seats in one group can't be told apart. Those that no beam reaches are in group `none`, and blue. |
 | `compile SEATS TRANSMITTERS SHOW` | broadcast.csv | Each packet's bytes and time. `only_from` is blank if all the transmitters send it in step. |
-| `play SEATS TRANSMITTERS SHOW` | show.gif, errors.csv, errors.gif | The show at 25 frames a second, and how each band did. |
+| `play SEATS TRANSMITTERS SHOW` | show.gif, errors.csv, errors.gif | The show at 25 frames a second, and how each band did. `blur_percent` is blank for a seat out of reach. |
 
 `--baud` and `--copies` set the beams' speed and how often each packet is sent. `--miss`, `--drift` and `--seed` set the faults. `--raw` also writes frames.rgb, which has the exact red, green and blue bytes of each seat in turn, frame after frame. `wristbands play --help` has the defaults. The exit code is 1 if an input is refused, and 2 for a wrong option or a file that can't be read or written. A run that's stopped may leave new results beside old ones.
 

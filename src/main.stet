@@ -178,7 +178,7 @@ fn play(take production: Production, options: Playing, output: Output) {
   outcomes = run_through.outcomes()
   (errors_map, errors_table) = parallel.both_complete(
     () => view.errors_map(outcomes),
-    () => reports.errors_table(names, outcomes),
+    () => reports.errors_table(names, outcomes, blurs),
   )
   output.save_table("errors.csv", errors_table)
   output.save("errors.gif", errors_map)

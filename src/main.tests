@@ -31,6 +31,11 @@ fn refusal(message: Str) -> CommandResult {
   CommandResult { exit_code: 1, stderr: "wristbands: {message}\n" }
 }
 
+fn last_column(path: Str) -> List<Text> {
+  rows = csv.rows(read_file(path) else panic("it was written"), ',')
+  rows[1..].map(row => copy row[row.size - 1])
+}
+
 test "survey reports the seats that can't be told apart" with scenarios {
   with_tool(() => {
     expect run_command("survey seats beams -o out") == CommandResult { stdout: hall_summary }
@@ -65,8 +70,7 @@ test "a beam's name stands in quotes if it has a space or a quote" with scenario
         """,
     }
 
-    rows = csv.rows(read_file("out/groups.csv") else panic("it was written"), ',')
-    expect rows[1..].map(row => copy row[4]) == [`"Stage Left"`, "Stage Left", `"12"""`]
+    expect last_column("out/groups.csv") == [`"Stage Left"`, "Stage Left", `"12"""`]
   })
 }
 
@@ -129,12 +133,12 @@ test "play writes the frames, and how each band did" with scenarios {
 
     expect run_command("play seats beams show -o out --miss 1").exit_code == 0
     expect read_file("out/errors.csv") == """
-      seat,band,group,learned,missed_cues,wrong_light_percent
-      a,untaught,0x0101,0x0000,1,100.0
-      b,untaught,0x0101,0x0000,1,100.0
-      c,untaught,0x0179,0x0000,1,100.0
-      d,untaught,0x01ff,0x0000,1,100.0
-      e,out of reach,,,,
+      seat,band,group,learned,missed_cues,wrong_light_percent,blur_percent
+      a,untaught,0x0101,0x0000,1,100.0,0.0
+      b,untaught,0x0101,0x0000,1,100.0,0.0
+      c,untaught,0x0179,0x0000,1,100.0,0.0
+      d,untaught,0x01ff,0x0000,1,100.0,0.0
+      e,out of reach,,,,,
 
       """
   })
@@ -227,6 +231,7 @@ test "a sweep's blur starts from the first seat in reach, whatever the options" 
     result =
       play_files("Far,-100,0\nA1,0,0\nA2,4,0\nA3,8,0\n", "all,4,0,0,360,5\n", script, options)
     expect result.stdout.ends_with(light_lines(wrong, "21.8", "42.3"))
+    expect last_column("out/errors.csv") == ["", "0.0", "23.1", "42.3"]
   })
 }
 
@@ -236,6 +241,7 @@ test "a seat is blurred where its own pixel differs from its group's" with scena
   with_tool(() => {
     result = play_files("A1,0,0\nA2,8,0\nA3,10,0\n", "all,5,0,0,360,6\n", script, faultless)
     expect result.stdout.ends_with(light_lines("0.0", "26.7", "80.0"))
+    expect last_column("out/errors.csv") == ["80.0", "0.0", "0.0"]
   })
 }
 

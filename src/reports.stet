@@ -158,8 +158,10 @@ fn shares_line(title: Str, shares: [F64]) -> Text {
   "{title}: {percent(mean)}% for the average band in reach, {percent(worst)}% at most\n"
 }
 
-pub fn errors_table(names: Names, outcomes: [Outcome]) -> List<Text> {
-  header: List<Text> = ["seat", "band", "group", "learned", "missed_cues", "wrong_light_percent"]
+pub fn errors_table(names: Names, outcomes: [Outcome], blurs: [F64?]) -> List<Text> {
+  header: List<Text> = [
+    "seat", "band", "group", "learned", "missed_cues", "wrong_light_percent", "blur_percent",
+  ]
   table_of(header, outcomes.size, rows_per_piece, (edit table, index) => {
     outcome = outcomes[index]
     table.write_cell(names.at(index))
@@ -174,6 +176,7 @@ pub fn errors_table(names: Names, outcomes: [Outcome]) -> List<Text> {
       table.write_cell(if is_judged { cell } else { "" })
     }
 
+    table.write_cell(if blurs[index] is some(blur) { percent(blur) } else { "" })
     table.end_row()
   })
 }

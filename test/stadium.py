@@ -1,6 +1,6 @@
 #!/usr/bin/env python3
 """Plays a five-minute show to 80,000 seats, and checks that every file has just the bytes that are
-pinned here. The frames and the errors are those that the first, plain version of the program wrote."""
+pinned here. The frames and the wrong light are those that the first, plain version of the program wrote."""
 import hashlib
 import json
 import os
@@ -8,7 +8,7 @@ import subprocess
 
 EXPECTED = {
     "broadcast.csv": "aaeadfd9ff5bfdd4c61b8b3ac2e7c01c",
-    "errors.csv": "076243a040edbf9f393625c03bbde042",
+    "errors.csv": "870858b408813d03083e51a9428728a5",
     "errors.gif": "1bdd9d5f2a1425b2dd22334c86238011",
     "groups.csv": "3f4da74719c43e7a1908259dc2eb10f0",
     "groups.gif": "b5c424e35c70a566acf41b76ffe45f22",
