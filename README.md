@@ -13,7 +13,7 @@ Then open results/show.gif. That's 40,000 bands and a 23-second show, and it tak
 |-|-|-|
 | `survey SEATS TRANSMITTERS` | groups.csv, groups.gif | Each seat's group, and how far off its position is. Seats in one group can't be told apart. Those that no beam reaches are in group `none`, and blue. |
 | `compile SEATS TRANSMITTERS SHOW` | broadcast.csv | Each packet's bytes and time. `only_from` is blank if all the transmitters send it in step. |
-| `play SEATS TRANSMITTERS SHOW` | show.gif, errors.csv, errors.gif | The show at 25 frames a second, and how each band did. `blur_percent` is blank for a seat out of reach. |
+| `play SEATS TRANSMITTERS SHOW` | show.gif, errors.csv, errors.gif, blur.gif | The show at 25 frames a second, and how each band did. `blur_percent` is blank for a seat out of reach. |
 
 `--baud` and `--copies` set the beams' speed and how often each packet is sent. `--miss`, `--drift` and `--seed` set the faults. `--raw` also writes frames.rgb, which has the exact red, green and blue bytes of each seat in turn, frame after frame. `wristbands play --help` has the defaults. The exit code is 1 if an input is refused, and 2 for a wrong option or a file that can't be read or written. A run that's stopped may leave new results beside old ones.
 
@@ -23,7 +23,7 @@ Then open results/show.gif. That's 40,000 bands and a 23-second show, and it tak
 
 In groups.csv, spaces separate the names in `beams`. Within that cell, a name that has a space or a double quote stands in double quotes, with its own doubled, as in `"Stage Left" Wing "12"""`.
 
-On the map of errors, a band is dark green if under 2% of its light was wrong, and then green (under 5%), yellow (10%), orange (25%) or red. It's magenta if it learned the wrong group, white if it learned none, and blue if no beam reaches it.
+On the map of errors, a band is dark green if under 2% of its light was wrong, and then green (under 5%), yellow (10%), orange (25%) or red. It's magenta if it learned the wrong group, white if it learned none, and blue if no beam reaches it. blur.gif has the same five colors for a seat's blur, at the same steps, and the same blue.
 
 ## The inputs
 Lengths are in meters, on a plan with x to the right and y up. Angles are in degrees, with 0 to the right and 90 up. Times are in seconds.

@@ -178,6 +178,17 @@ fn error_color(outcome: Outcome) -> u32 {
   }
 }
 
+// Returns a GIF of each seat's blur, which is none if it's out of reach. The worse dot is on top.
+pub fn Canvas.blur_map(self, blurs: [F64?]) -> List<u8> {
+  var dots = List.filled_by(blurs.size, seat => Dot {
+    seat: u32(seat),
+    color: if blurs[seat] is some(blur) { heat(blur) } else { out_of_reach },
+  })
+
+  parallel.sort_by_int(edit dots, each => Int((blurs[each.seat] else F64.infinity()).bits()))
+  @still(dots)
+}
+
 fn heat(error: F64) -> u32 {
   if error < 0.02 { return 0x104828 }
   if error < 0.05 { return 0x389038 }

@@ -1,3 +1,4 @@
+import random
 import ./hall { Seat }
 import ./halls { any_hall, row_hall }
 
@@ -51,6 +52,20 @@ test "the map of errors shows why a band is wrong, or else by how much" {
     ..good,
     error,
   }))).size == 5
+}
+
+// Some of these halls' seats are in one place, where one dot covers another.
+test "blur is mapped just as that much wrong light would be" (seed: u64) {
+  var rng = random.stream(seed, 1), venue = any_hall(seed)
+  shares: List<F64?> = [none, 0.0, 0.019, 0.02, 0.049, 0.05, 0.099, 0.1, 0.249, 0.25, 1.0]
+  blurs = venue.seats.map(_ => shares[rng.below(shares.size)])
+  outcomes = blurs.map(blur => {
+    group = u16(blur is not none)
+    Outcome { group, learned: group, missed_cues: 0, error: blur else 0.0 }
+  })
+
+  view = Canvas(venue)
+  expect view.blur_map(blurs) == view.errors_map(outcomes)
 }
 
 test "any colors fit in a palette, and none of them is taken for the background" {

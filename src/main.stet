@@ -182,6 +182,7 @@ fn play(take production: Production, options: Playing, output: Output) {
   )
   output.save_table("errors.csv", errors_table)
   output.save("errors.gif", errors_map)
+  output.save("blur.gif", view.blur_map(blurs))
   io.write_stdout(reports.errors_summary(outcomes, blurs, frame_count))
 }
 

@@ -7,6 +7,7 @@ import os
 import subprocess
 
 EXPECTED = {
+    "blur.gif": "0a14889d02af1d1f6c71ebf5103c6fbf",
     "broadcast.csv": "aaeadfd9ff5bfdd4c61b8b3ac2e7c01c",
     "errors.csv": "870858b408813d03083e51a9428728a5",
     "errors.gif": "1bdd9d5f2a1425b2dd22334c86238011",
