@@ -7,7 +7,7 @@ Plans and simulates a light show on an audience's infrared wristbands. You suppl
     cd tmp/arena
     ../wristbands play seats.csv transmitters.csv show.json --out results
 
-Then open results/show.gif. That's 40,000 bands and a 23-second show, and it takes about a tenth of a second on four cores. Five minutes for 80,000 bands take a little over a second and 56 MB, and make a GIF of 320 MB.
+Then open results/show.gif. That's 40,000 bands and a 23-second show, and it takes about a tenth of a second on four cores. Five minutes for 80,000 bands take about a second and a half and 57 MB, and make a GIF of 320 MB.
 
 | Command | Writes, as well as what's above it | |
 |-|-|-|
@@ -84,8 +84,9 @@ A compiler that refused every show would meet those. That a show which fits is a
 ## What's only tested
 Besides what's named above:
 - With no faults, every band in reach learns its group and shows just what the show asks of it. That's tried on generated halls and shows, the sample, 65,535 groups and 32,767 cues. Nothing is proved about which lessons are chosen.
+- Blur is what a plain band and a plain reading of the show make it, and is the same with any options.
 - The vector code gives the same colors as a plain band, with drift and with packets cut short. A packet with one wrong bit is ignored.
 - The tuned code gives the same answers as plain versions that the tests keep: for the choice of masks, a whole rehearsal with faults and its errors, the drawing of a frame and its compression.
 - Reading the inputs, the waves' directions and speeds, and that a seed gives the same files each time, on one core or several.
 
-test/arena.py checks the full-size sample's groups, collisions and frames with geometry and a band of its own. test/stadium.py pins the bytes of the five-minute show's files.
+test/arena.py checks the full-size sample's groups, collisions, frames and blur with geometry and a band of its own. test/stadium.py pins the bytes of the five-minute show's files.

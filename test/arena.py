@@ -4,6 +4,7 @@ the packet format, with its own geometry and its own wristband."""
 import binascii
 import csv
 import filecmp
+import json
 import math
 import os
 import struct
@@ -78,6 +79,33 @@ def color_at(effects, now):
     return bytes(color)
 
 
+def asked_by(cue, pictures, points, in_reach):
+    """Returns the effect that a cue asks of each seat in reach that it lights, at its own position."""
+    xs, ys = zip(*points)
+    area = cue.get("area", {"left": min(xs), "right": max(xs), "bottom": min(ys), "top": max(ys)})
+    picture = pictures[cue["picture"]] if "picture" in cue else {"colors": {"c": cue["color"]}, "rows": ["c"]}
+    lit = {}
+    for seat in in_reach:
+        x, y = points[seat]
+        across = (x - area["left"]) / (area["right"] - area["left"])
+        down = (area["top"] - y) / (area["top"] - area["bottom"])
+        if not (0 <= across <= 1 and 0 <= down <= 1):
+            continue
+        row = picture["rows"][min(int(down * len(picture["rows"])), len(picture["rows"]) - 1)]
+        key = row[min(int(across * len(row)), len(row) - 1)]
+        seconds = 0
+        if sweep := cue.get("sweep"):
+            angle = math.radians(sweep["toward"])
+            seconds = (x * math.cos(angle) + y * math.sin(angle)) / sweep["speed"]
+        if ripple := cue.get("ripple"):
+            seconds = math.hypot(x - ripple["x"], y - ripple["y"]) / ripple["speed"]
+        if key != ".":
+            lit[seat] = (seconds, int(picture["colors"][key][1:], 16))
+    first = min(seconds for seconds, _ in lit.values())
+    fades = [round(cue.get(key, 0) * 1000) for key in ("rise", "hold", "fall")]
+    return {seat: (round((cue["at"] + seconds - first) * 1000), rgb, *fades) for seat, (seconds, rgb) in lit.items()}
+
+
 def gif_frame_count(path):
     with open(path, "rb") as file:
         data = file.read()
@@ -123,7 +151,7 @@ with open("exact/frames.rgb", "rb") as file:
     frames = file.read()
 frame_count = gif_frame_count("exact/show.gif")
 assert len(frames) == frame_count * len(seats) * 3 and frame_count > 500
-assert gif_frame_count("exact/errors.gif") == gif_frame_count("exact/groups.gif") == 1
+assert [gif_frame_count(f"exact/{name}.gif") for name in ("errors", "groups", "blur")] == [1, 1, 1]
 for seat in range(0, len(seats) - 12, 101):
     number, effects = effects_of(beams[seat])
     assert number == int(groups[seat], 16)
@@ -131,6 +159,31 @@ for seat in range(0, len(seats) - 12, 101):
         at = (frame * len(seats) + seat) * 3
         assert frames[at : at + 3] == color_at(effects, frame * 40), (seat, frame)
 assert {row["wrong_light_percent"] for row in rows("exact/errors.csv")} == {"0.0", ""}
+
+# Blur is how far those frames are from what the show asks of each seat's own position.
+with open("show.json") as file:
+    show = json.load(file)
+points = [(float(seat["x"]), float(seat["y"])) for seat in seats]
+in_reach = [seat for seat, heard in enumerate(beams) if heard]
+asked = [asked_by(cue, show["pictures"], points, in_reach) for cue in show["cues"]]
+blurs = [row["blur_percent"] for row in rows("exact/errors.csv")]
+assert [seat for seat, blur in enumerate(blurs) if blur] == in_reach
+for seat in in_reach[::101]:
+    effects = [cue[seat] for cue in asked if seat in cue]
+    pairs = []
+    for frame in range(frame_count):
+        at = (frame * len(seats) + seat) * 3
+        pairs += zip(frames[at : at + 3], color_at(effects, frame * 40))
+    share = sum(abs(shown - wanted) for shown, wanted in pairs) / sum(map(max, pairs))
+    assert abs(float(blurs[seat]) - 100 * share) <= 0.05 + 1e-9, (seat, share)
+
+# A rig of one tower has far more blur.
+with open("transmitters.csv") as whole, open("few.csv", "w") as few:
+    few.writelines(whole.readlines()[:30])
+run("play", "seats.csv", "few.csv", "show.json", "--out", "coarse")
+for folder, percent in (("exact", 5), ("coarse", 63)):
+    figures = [float(row["blur_percent"]) for row in rows(f"{folder}/errors.csv") if row["blur_percent"]]
+    assert round(sum(figures) / len(figures)) == percent, folder
 
 # With faults, a few bands go astray, and the same ones each time, even on one core.
 run("play", *INPUTS, "--out", "first")
@@ -141,3 +194,5 @@ for name in os.listdir("first"):
     assert filecmp.cmp(f"first/{name}", f"second/{name}", shallow=False), name
 astray = sum(row["band"] in ("wrong group", "untaught") for row in rows("first/errors.csv"))
 assert 50 < astray < 400, astray
+assert [row["blur_percent"] for row in rows("first/errors.csv")] == blurs
+assert filecmp.cmp("first/blur.gif", "exact/blur.gif", shallow=False)
