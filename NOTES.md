@@ -1,8 +1,7 @@
 # Notes
 
 ## Open questions about the spec
-- **If the longest idle slots would get a show refused, which cues may take others?** Here, only those that have to: cue by cue, each takes the longest idle slot that leaves a way to play the rest. So one crowded moment doesn't cost slow bands their flashes elsewhere in the show.
-- **Where is a wave rounded for blur?** Here, a seat's wait after the cue's first seat is rounded once, and half a millisecond goes up. Rounding each seat's time from a ripple's center, and then subtracting, could differ by a millisecond.
+- **What does a band show while it waits for the show in the middle of a pulse?** Here, it keeps the light that it had when it heard the mark, and goes on from there. Going dark for the wait would make one pulse look like two.
 
 ## Rules that must always hold
 1. A band changes its instructions only on hearing a complete packet addressed to it.
@@ -13,10 +12,18 @@
 6. The same files, options and seed give the same frames.
 7. Blur depends only on the seats, the transmitters and the show, and never on an option.
 8. No two groups have the same `beams` in groups.csv.
+9. No band plays any part of a pulse twice, or more pulses than `count`, whatever it hears or misses and however its clock drifts.
+10. With no faults, a beat gives the same frames as its pulses written out one by one.
+11. A time mark never moves a command or gets a show refused. It's addressed to the bands that hold its beat, and changes nothing else: no plain cue, no band that missed the cue, and no band with an exact clock.
+12. Beats and marks make no difference to the files of a show that has no beat.
 
 ## Other rules
 - Two transmitters overlap when some seat is in both beams. Beams that only cross over an aisle may send different packets together.
-- Cues take their slots in the order of their first packets. Of the slots that are free in all its bands, a cue takes the one whose last effect in those bands ended longest ago. One that's never been used there comes first, and the lowest wins a tie. It takes another only if the show would otherwise be refused.
+- Cues take their slots in the order of their first packets. Of the slots that are free in all its bands, a cue takes the one whose last effect in those bands ended longest ago. One that's never been used there comes first, and the lowest wins a tie. It takes another only if the show would otherwise be refused, and that goes cue by cue: each takes the longest idle slot that leaves a way to play the rest.
+- A beat's effect ends in a band when its last pulse does, for its slot, for the longest idle slot and for the show's length. The limit of 86,400 s is on the last pulse's offset as it's rounded.
+- A refusal for want of a free slot names the four cues that hold them, in the file's order, in the first group of groups.csv that has none free.
+- Each beat has marks of its own, from its `at` until a faultless band would be dark in all its groups. They go out in rounds, with one mark for each beat that's playing. A round begins when a beat does, and otherwise as late as lets it end within a second of the last one's start. If the air hasn't room for that, the beats take turns in what there is.
+- A mark is sent once, whatever `--copies` is. Marks don't change which bands miss a command.
 - Where effects overlap, a band shows the brightest red, green and blue among them.
 - A cue has one slot in all its bands, so some shows with overlapping areas are refused though no band needs a fifth slot.
 - A seat on a beam's edge is in the beam, and one behind a fan of up to 180 degrees isn't, however narrow it is. Seats and transmitters need names, which can't repeat.
@@ -31,5 +38,5 @@
 - The packet format allows 65,535 groups and 32,767 cues. A cue starts within 24 hours, and positions are within a million meters of 0.
 - A band's wrong light is the sum of its differences from a faultless band of its seat's group, in red, green and blue over all frames, as a share of the sum of the larger of each pair.
 - A seat's blur is worked out in the same way and over the same frames, between that faultless band and what the show asks of the seat's own position. It's 0 if both are dark throughout, and a seat out of reach has none. Only `play` reports it.
-- At its own position, a seat takes each cue's color at its x and y, or is dark. A wave reaches it at the written speed, by meters, to the nearest millisecond. Of the seats in reach that the cue lights in this way, the first starts at `at`. Fades and overlaps are as for a band.
+- At its own position, a seat takes each cue's color at its x and y, or is dark. A wave reaches it at the written speed, by meters. Of the seats in reach that the cue lights in this way, the first starts at `at`. Each other's wait after that one is rounded once, to the nearest millisecond, and a half goes up. Fades, pulses and overlaps are as for a band.
 - Results replace earlier ones of the same name, but never an input, and other files in the folder are left alone. `sample` replaces nothing.
