@@ -44,7 +44,7 @@ A cue has a `color` or a `picture`, which is stretched over its `area`, or else 
 ## How it works
 - **A group's number is its position,** as a row and a column on a 256 by 256 grid. So each band works out a wave's delay for itself, and a ripple across the whole hall is one packet of 18 bytes. A picture takes a few masks for each patch of color. Groups that are closer together than the cells get spread out, which bends the waves. The survey says how far off they are, and it counts as blur and not as wrong light.
 - **Teaching takes one lesson for each group.** A lesson says "if your number is A, it's now B", and goes out on a single beam, so it splits the bands in that beam from those outside it.
-- **A band has four slots for effects.** A cue holds one, the same in all its bands, from its first packet to the end of its fade. It takes the free slot whose last effect in those bands ended longest ago, unless that would leave a later cue with none. A show that needs a fifth is refused, and a higher `--baud` or fewer `--copies` may make it fit.
+- **A band has four slots for effects.** A cue holds one, the same in all its bands, from its first packet to the end of its fade. It takes the free slot whose last effect in those bands ended longest ago, unless that would leave a later cue with none. A show that needs a fifth is refused, with the four cues that hold the slots in the first such group of groups.csv. A higher `--baud` or fewer `--copies` may make it fit.
 - **A slow band can still lose light** if a slot is reused sooner after its effect's true end than the band is behind. It falls behind from the packet on, by up to 0.25 s in a 50 s wave at the default drift. So this happens when its other slots are busy or have only just been used, or when the cue's other bands or a later cue rule them out. It then loses the end of the effect, or all of a short one. The frames also stop at the show's true end, so they leave out whatever a slow band plays after that.
 - **The show is played eight frames at a time,** and each core plays, draws and compresses its own eight. The hall goes from core to core in sections, so the files are the same on any number of cores. Most of the time goes to GIF's compression.
 

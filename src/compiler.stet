@@ -181,7 +181,8 @@ fn draft_all(cues: [Cue], found: Survey) -> List<Draft> {
 // Later cues have higher numbers, since a band ignores a number below the one in its slot.
 pub fn cue_number(index: Size) -> CueNumber { CueNumber(index + 1) }
 
-fn refusal(cue: Cue, reason: Str) -> BadShow { BadShow { path: "cues[{cue.place}]", reason } }
+fn path_of(cue: Cue) -> Text { "cues[{cue.place}]" }
+fn refusal(cue: Cue, reason: Str) -> BadShow { BadShow { path: path_of(cue), reason } }
 
 // The command has the cue's fade and wave, and takes in only groups that the cue gives its color.
 spec fn is_part_of(command: Command, cue: Cue, found: Survey) -> Bool {
@@ -434,6 +435,9 @@ fn slots_in_turn(firsts: [Booking], cues: [Cue], found: Survey, sharing: Sharing
 // A cue has a slot in some group until this time. `turn` is an index into the first bookings.
 data Hold { turn: Size, end: Int }
 
+// All of a group's slots are taken.
+data Full { held: List<Hold> }
+
 // Returns, for each of these bookings, the earlier ones whose cues aren't over in all its groups.
 fn rivals_of(firsts: [Booking], cues: [Cue], found: Survey) -> List<List<Size>> {
   proved require are_in_order(firsts, cues)
@@ -463,11 +467,15 @@ fn rivals_of(firsts: [Booking], cues: [Cue], found: Survey) -> List<List<Size>> 
     }
 
     (cue, parts) = (cues[booking.cue], batch[turn % cues_per_batch])
-    others = occupy(edit holds, turn, parts, cue.envelope.ms(), booking.end) else fail refusal(
-      cue,
-      "none of the {slot_count} slots is free in some of its bands when its packets start, "
-        + "{Duration.from_ms(cue.at - booking.start)} ahead of it",
-    )
+    others = occupy(edit holds, turn, parts, cue.envelope.ms(), booking.end) catch full {
+      holders = full.held.map(hold => firsts[hold.turn].cue).sorted_by(each => cues[each].place)
+      fail refusal(
+        cue,
+        "none of the {slot_count} slots is free in some of its bands when its packets start, "
+          + "{Duration.from_ms(cue.at - booking.start)} ahead of it: "
+          + "they're held by {holders.map(each => path_of(cues[each])).join(", ")}",
+      )
+    }
 
     rivals.push(others.list())
   }
@@ -476,18 +484,20 @@ fn rivals_of(firsts: [Booking], cues: [Cue], found: Survey) -> List<List<Size>> 
 }
 
 // Holds a slot in each part's group, and lets go of the holds there that are over by `now`. Returns
-// the turns of the others, or none if a group has no slot to spare.
-fn occupy(edit holds: [List<Hold>], turn: Size, parts: [Part], length: Int, now: Int) -> BitSet? {
+// the turns of the others, or fails at the first group that has no slot to spare.
+fn occupy(edit holds: [List<Hold>], turn: Size, parts: [Part], length: Int, now: Int) -> BitSet {
   claim keeps_holds(holds, old holds, now)
-  claim if result is some(met) {
-    every part in parts { is_occupied(part, holds, old holds, met, turn, length, now) }
+  claim if succeeds {
+    every part in parts {
+      is_occupied(part, holds, old holds, result, turn, length, now)
+    }
   }
 
   var others = BitSet()
   for part in parts {
     edit held = holds[part.group]
     held.retain(hold => hold.end > now)
-    if held.size >= slot_count { return none }
+    if held.size >= slot_count { fail Full { held } }
     for hold in held { others.add(hold.turn) }
     held.push(Hold { turn, end: part.start + length })
   }

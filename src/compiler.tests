@@ -58,6 +58,28 @@ test "a fifth effect at once is refused, unless one of the four ends before its 
   expect compiled(four + [cue("2")]).commands().map(each => each.1.slot) == [0, 1, 2, 3, 0]
 }
 
+fn complaint(cues: [Text]) -> Text {
+  _ = compiled(cues) catch e { return "{e}" }
+  "none"
+}
+
+// Seats 1 and 3 have no slot free. Seat 0 has one, and the last cue is over in time.
+test "a refusal names the cues that hold the first full group's slots, in the file's order" {
+  cues = [
+    stretch(1, 90, 3, 3),
+    stretch(50, 10, 0, 3),
+    stretch(9, 90, 1, 1),
+    stretch(8, 90, 0, 3),
+    stretch(6, 90, 0, 3),
+    stretch(7, 90, 0, 3),
+    stretch(0, 5, 0, 3),
+  ]
+
+  expect complaint(cues)
+    == "cues[1]: none of the 4 slots is free in some of its bands when its packets start, "
+      + "13ms ahead of it: they're held by cues[2], cues[3], cues[4], cues[5]"
+}
+
 test "cues for different groups share a slot" {
   cues = List.filled_by(4, x => cue("1", one_seat(x))) + [cue("1.5")]
   expect compiled(cues).commands().map(each => each.1.slot) == [0, 0, 0, 0, 1]
