@@ -1,17 +1,23 @@
 // One band by itself, as the claims see it. None of this is built.
 part of bands
 
-// Times are by the band's own clock.
-pub spec data Effect { cue: u16, color: u16, start: Int, rise: u16, hold: u16, fall: u16 }
+// Times are by the band's own clock. Without a beat, `tempo` and `last` are 0.
+pub spec data Effect {
+  cue: u16 = 0,
+  color: u16 = 0,
+  start: Int = 0,
+  rise: u16 = 0,
+  hold: u16 = 0,
+  fall: u16 = 0,
+  tempo: u16 = 0,
+  last: Offset = 0,
+}
 
 // All that a band has. Its light depends on nothing else, though a block keeps more.
 pub spec data Band { rate: Rate, group: u16, slots: [Effect; slot_count] }
 
 // A band as it's handed out.
-pub spec fn Band.new(rate: Rate) -> Band {
-  blank = Effect { cue: 0, color: 0, start: 0, rise: 0, hold: 0, fall: 0 }
-  Band { rate, group: 0, slots: [blank; slot_count] }
-}
+pub spec fn Band.new(rate: Rate) -> Band { Band { rate, group: 0, slots: [Effect {}; slot_count] } }
 
 pub spec fn Effect.of(command: Command, start: Int) -> Effect {
   Effect {
@@ -21,6 +27,8 @@ pub spec fn Effect.of(command: Command, start: Int) -> Effect {
     rise: packet.span_ms(command.envelope.rise),
     hold: packet.span_ms(command.envelope.hold),
     fall: packet.span_ms(command.envelope.fall),
+    tempo: command.beat?.tempo else 0,
+    last: beat.last_offset(command.beat),
   }
 }
 
@@ -32,6 +40,8 @@ spec fn Effects.of(self, lane: Int) -> Effect {
     rise: @rise[lane],
     hold: @hold[lane],
     fall: @fall[lane],
+    tempo: @tempo[lane],
+    last: @last[lane],
   }
 }
 
@@ -45,14 +55,19 @@ pub spec fn Block.band(self, lane: Int) -> Band {
 
 spec fn clock_at(rate: Int, now: Int) -> Int { now * rate / exact_rate }
 
+// How far the band has got, from the start of its first pulse.
+spec fn Effect.position(self, clock: Int) -> Int { clock - @start }
+
+// The gaps between pulses count too.
 spec fn Effect.is_playing(self, clock: Int) -> Bool {
-  @start <= clock < @start + @rise + @hold + @fall
+  0 <= @position(clock) < Int(@last) + @rise + @hold + @fall
 }
 
 // `shift` picks red, green or blue from the color.
 spec fn Effect.strength(self, shift: Shift, clock: Int) -> Int {
   if not @is_playing(clock) { return 0 }
-  Int((@color >> shift) & 15) * brightness(i32(clock - @start), @rise, @hold, @fall)
+  elapsed = beat.since_pulse(i32(@position(clock)), @tempo, @last)
+  Int((@color >> shift) & 15) * brightness(elapsed, @rise, @hold, @fall)
 }
 
 type Shift = Int where 0 <= it <= 8

@@ -3,6 +3,7 @@
 part band
 
 import cpu/simd512
+import ./beat { Offset }
 import ./packet { Address, Command, Lesson, Packet, Slot, slot_count }
 
 pub const lanes = 64
@@ -25,6 +26,8 @@ type Effects {
   rise: [u16; lanes] = [0; lanes],
   hold: [u16; lanes] = [0; lanes],
   fall: [u16; lanes] = [0; lanes],
+  tempo: [u16; lanes] = [0; lanes],    // It's 0 for a cue without a beat.
+  last: [Offset; lanes] = [0; lanes],  // when the last pulse starts, after the first
 }
 
 // A stretch of true time, from `start` until just before `end`.
@@ -207,6 +210,7 @@ simd fn Effects.load(
   rise = packet.span_ms(command.envelope.rise)
   hold = packet.span_ms(command.envelope.hold)
   fall = packet.span_ms(command.envelope.fall)
+  (tempo, last) = (u16(command.beat?.tempo else 0), beat.last_offset(command.beat))
   for lane in 0..lanes {
     is_new = command.cue > @cue[lane]
     takes = has_lane(heard, lane) & command.address.includes(group[lane]) & is_new
@@ -217,7 +221,22 @@ simd fn Effects.load(
     @rise[lane] = if takes { rise } else { @rise[lane] }
     @hold[lane] = if takes { hold } else { @hold[lane] }
     @fall[lane] = if takes { fall } else { @fall[lane] }
+    @tempo[lane] = if takes { tempo } else { @tempo[lane] }
+    @last[lane] = if takes { last } else { @last[lane] }
   }
+}
+
+// Returns how long ago each band's latest pulse started. Most slots have no beat to count.
+inline fn Effects.elapsed(self, clock: [i32; lanes]) -> [i32; lanes] {
+  var elapsed = [i32(0); lanes], fastest = u16(0)
+  for lane in 0..lanes { elapsed[lane] = clock[lane] -% @start[lane] }
+  for lane in 0..lanes { fastest = max(fastest, @tempo[lane]) }
+  if fastest == 0 { return elapsed }
+  for lane in 0..lanes {
+    elapsed[lane] = beat.since_pulse(elapsed[lane], @tempo[lane], @last[lane])
+  }
+
+  elapsed
 }
 
 // Returns a spell with room for a command in the bands in `heard`. A clock's rounding may add a
@@ -232,7 +251,7 @@ simd fn Block.spell_for(
   claim every lane in 0..lanes {
     every time: Time {
       elapsed = clock_at(@rate[lane], time) - clock_at(@rate[lane], now) - waits[lane]
-      if has_bit(heard, lane) and time >= now and 0 <= elapsed < command.envelope.ms() {
+      if has_bit(heard, lane) and time >= now and 0 <= elapsed < command.length() {
         result.has(time)
       }
     }
@@ -249,8 +268,7 @@ simd fn Block.spell_for(
     most = max(most, if has_lane(heard, lane) { waits[lane] } else { i32.min_value() })
   }
 
-  (fewest_ticks, most_ticks) =
-    (max(Int(least) - 1, 0), max(Int(most) + command.envelope.ms() + 1, 0))
+  (fewest_ticks, most_ticks) = (max(Int(least) - 1, 0), max(Int(most) + command.length() + 1, 0))
   start = now + fewest_ticks * exact_rate / @fastest
   end = now + (most_ticks * exact_rate).ceil_div(@slowest)
   prove every lane in 0..lanes {
@@ -345,10 +363,11 @@ pub inline fn Block.shine(self, now: Time) -> Light {
     }
 
     if not @spells[slot].has(now) { continue }
+    elapsed = effects.elapsed(clock)
     var level = [Level(0); lanes]
     for lane in 0..lanes {
-      elapsed = clock[lane] -% effects.start[lane]
-      level[lane] = brightness(elapsed, effects.rise[lane], effects.hold[lane], effects.fall[lane])
+      level[lane] =
+        brightness(elapsed[lane], effects.rise[lane], effects.hold[lane], effects.fall[lane])
     }
 
     for lane in 0..lanes {

@@ -32,7 +32,7 @@ test "a band is never lit outside its slot's spell" (command: Command, now: Time
   block.receive(:command(Command { ..command, address: packet.everyone }), 1, now)
   (spell, start) = (block.spells[command.slot], block.slots[command.slot].start[0])
   expect spell.start == now or (((spell.start - 1) * rate) >> 20) < start
-  expect (spell.end * rate) >> 20 >= start + command.envelope.ms()
+  expect (spell.end * rate) >> 20 >= start + command.length()
 }
 
 // Each lane has its own clock, and the first effect is still playing when the others' comes.

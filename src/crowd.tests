@@ -1,4 +1,5 @@
 import sim
+import ./beat { Beat }
 import ./packet { Address, Command, Envelope, Lesson, Packet, Span, Wave }
 import ./plain { PlainBand }
 
@@ -70,7 +71,12 @@ fn any_packet() -> Packet {
     wait: Sim.below(400) - 100,
     envelope: Envelope { rise: any_span(), hold: any_span(), fall: any_span() },
     wave: waves[Sim.below(3)],
+    beat: if Sim.below(2) == 0 { none } else { any_beat() },
   })
+}
+
+fn any_beat() -> Beat {
+  Beat { tempo: u16(60_000 - Sim.below(50_000)), count: u16(1 + Sim.below(9)) }
 }
 
 fn any_span() -> Span { Span(Sim.below([1, 40, 241][Sim.below(3)])) }
@@ -100,6 +106,25 @@ test "an effect rises, holds and falls" {
   crowd.order(Command { ..flash, wait: 50 }, 1000)
   expect [1049, 1050, 1100, 1150, 1250, 1300, 1350].map(now => crowd.shine(now)[0])
     == [0, 0, 0x7f4300, 0xff8800, 0xff8800, 0x7f4300, 0]
+}
+
+// It's lit for a tenth of a second, at 0, 469 and 938 ms.
+const pulses = Command {
+  ..flash,
+  envelope: Envelope { rise: 0, hold: 10, fall: 0 },
+  beat: Beat { tempo: 12_800, count: 3 },
+}
+
+fn Hall.is_lit_at(self, times: [Int]) -> List<Bool> { times.map(now => @shine(now)[0] != 0) }
+
+test "a band counts a beat's pulses by itself, and a repeat adds none" {
+  var crowd = taught_crowd(1)
+  crowd.order(pulses, 0)
+  expect crowd.is_lit_at([0, 99, 469, 568]) == [true, true, true, true]
+  expect crowd.is_lit_at([100, 468, 569]) == [false, false, false]
+  crowd.order(pulses, 600)
+  expect crowd.is_lit_at([600, 937, 938, 1037, 1038, 1406])
+    == [false, false, true, true, false, false]
 }
 
 test "a repeat doesn't restart an effect, during it, after it or after the next one" {

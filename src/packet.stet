@@ -11,14 +11,21 @@
 //   6  only for a ripple: the column and row of its center, and its pace for each cell
 //   2  CRC-16/CCITT-FALSE of all the bytes before it
 //
+// A command with a beat has 5 more bytes in front of those:
+//   1  the size of the whole packet, which is less than any other command's first byte
+//   2  the tempo, in hundredths of a beat in each minute
+//   2  the number of pulses
+//
 // The first byte gives the size, so a packet that's cut short never passes for a shorter one.
 must not panic
 
 import crc
+import ./beat { Beat, Count, Tempo }
 
 pub const slot_count = 4
 pub const max_cue = (1 << 15) - 1
 const wait_bias = 1 << 23
+const beat_size = 5
 const ccitt = crc.HighCrc.of(0x1021, 16)
 
 // A group's number is also its rough position: a row in the high byte, and a column in the low.
@@ -46,7 +53,7 @@ pub type Wave = flat | sweep(Sweep) | ripple(Ripple)
 pub data Lesson { from: u16, to: u16 }
 
 // Tells bands to fade a color in and out. Each starts `wait` milliseconds after the packet ends,
-// plus the wave's delay at its own position.
+// plus the wave's delay at its own position. With a beat, it does that again for each pulse.
 pub data Command {
   address: Address,
   slot: Slot,
@@ -55,6 +62,7 @@ pub data Command {
   wait: Wait,
   envelope: Envelope,
   wave: Wave,
+  beat: Beat? = none,
 }
 
 pub type Packet = lesson(Lesson) | command(Command)
@@ -114,6 +122,9 @@ pub fn span_of(ms: Int) -> Span? {
 
 pub fn Envelope.ms(self) -> Int { Int(span_ms(@rise)) + span_ms(@hold) + span_ms(@fall) }
 
+// From a band's start until it's dark for good.
+pub fn Command.length(self) -> Int { beat.last_offset(@beat) + @envelope.ms() }
+
 // Returns how many milliseconds the wave takes to reach a group. A sweep's may be negative.
 pub fn Wave.delay(self, group: u16) -> Int {
   (column, row) = (Int(group & 255), Int(group >> 8))
@@ -133,14 +144,18 @@ fn checksum(bytes: [u8]) -> u16 { u16.wrap(ccitt.update_raw(0xffff, bytes)) }
 fn size_for(first: u8) -> Int? {
   address_size = if first >= 128 { 4 } else { 0 }
   match first / 32 % 4 {
-    0 => if first == 0 { 7 } else { none }
+    0 => match first {
+      0 => 7
+      17..=27 => Int(first)
+      else => none
+    }
     1 => 12 + address_size
     2 => 16 + address_size
     else => 18 + address_size
   }
 }
 
-// A command's size depends only on its address and its wave.
+// A command's size depends only on its address, its wave and whether it has a beat.
 pub spec fn Command.size(self) -> Int {
   wave_size = match @wave {
     :flat => 0
@@ -148,7 +163,7 @@ pub spec fn Command.size(self) -> Int {
     :ripple(_) => 6
   }
 
-  12 + wave_size + if @address == everyone { 0 } else { 4 }
+  12 + wave_size + (if @address == everyone { 0 } else { 4 }) + if @beat is none { 0 } else { 5 }
 }
 
 pub fn encode(packet: Packet) -> List<u8> {
@@ -163,15 +178,33 @@ pub fn encode(packet: Packet) -> List<u8> {
       bytes.put_be16(lesson.from)
       bytes.put_be16(lesson.to)
     }
-    :command(command) => bytes = command_bytes(command)
+    :command(command) => {
+      plain = command_bytes(Command { ..command, beat: none })
+      bytes = if command.beat is some(it) { with_beat(plain, it) } else { plain }
+    }
   }
 
   bytes.put_be16(checksum(bytes))
   bytes
 }
 
+fn with_beat(plain: [u8], pulses: Beat) -> List<u8> {
+  proved require 10 <= plain.size <= 20
+  claim result.size == beat_size + plain.size and result[0] == result.size + 2
+  claim result.be16(1) == pulses.tempo and result.be16(3) == pulses.count
+  claim result[beat_size..] == plain
+
+  var bytes: List<u8> = [u8(beat_size + plain.size + 2)]
+  bytes.put_be16(pulses.tempo)
+  bytes.put_be16(pulses.count)
+  bytes.extend(plain)
+  bytes
+}
+
 fn command_bytes(command: Command) -> List<u8> {
-  claim result.size >= 10 and size_for(result[0]) == result.size + 2
+  proved require command.beat is none
+  claim result.size >= 10 and result[0] >= 32
+  claim size_for(result[0]) == result.size + 2
   claim result.size + 2 == command.size()
   claim read_command(result) == command
 
@@ -218,11 +251,18 @@ pub fn decode(bytes: [u8]) -> Packet? {
   if size_for(try bytes.first()) != bytes.size { return none }
   body = bytes[..bytes.size - 2]
   if bytes.be16(body.size) != checksum(body) { return none }
-  if body[0] == 0 {
-    return :lesson(Lesson { from: try body.be16(1), to: try body.be16(3) })
+  match body[0] {
+    0 => :lesson(Lesson { from: try body.be16(1), to: try body.be16(3) })
+    17..=27 => :command(try read_with_beat(body))
+    else => :command(try read_command(body))
   }
+}
 
-  :command(try read_command(body))
+fn read_with_beat(body: [u8]) -> Command? {
+  first = try body.get(beat_size)
+  if first < 32 or size_for(first) != body.size - beat_size + 2 { return none }
+  pulses = Beat { tempo: try Tempo.of(try body.be16(1)), count: try Count.of(try body.be16(3)) }
+  Command { ..try read_command(body[beat_size..]), beat: pulses }
 }
 
 fn read_command(body: [u8]) -> Command? {

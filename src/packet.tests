@@ -28,6 +28,22 @@ test "the format, worked by hand" {
   expect codec.hex(encode(:command(ripple))) == "f80011237fffff0001001200ff00fffe000300409894"
 }
 
+test "a beat goes in front of its command" {
+  pulsing = Command { ..flash, beat: Beat { tempo: 12_800, count: 64 } }
+  expect codec.hex(encode(:command(pulsing))) == "113200004028005f808003e80a64bef062"
+}
+
+// Their checksums are right. The tempo is too slow, there are no pulses, and the sizes disagree.
+test "a beat that's out of range or out of shape is ignored" {
+  hex = each(
+    "1107cf004028005f808003e80a64be03bc",
+    "113200000028005f808003e80a64beb4b7",
+    "123200004028005f808003e80a64be006552",
+  )
+
+  expect decode(codec.from_hex(hex) else panic("it's hex")) is none
+}
+
 test "a packet with a wrong bit or an extra byte is ignored" (packet: Packet, extra: u8) {
   bytes = encode(packet)
   expect decode(bytes + [extra]) is none

@@ -1,6 +1,7 @@
 // The simulation at its plainest, a band and a frame at a time, for the packed one to be tried
 // against.
 import splitmix
+import ./beat { Beat }
 import ./compiler { Production }
 import ./crowd { Faults }
 import ./packet
@@ -23,7 +24,16 @@ pub fn is_missed(faults: Faults, draw: Int, band: Int) -> Bool {
 }
 
 // A plain band, which takes one packet at a time and has no tricks.
-pub data PlainEffect { cue: Int, color: Int, start: Int, rise: Int, hold: Int, fall: Int }
+pub data PlainEffect {
+  cue: Int,
+  color: Int,
+  start: Int,
+  rise: Int,
+  hold: Int,
+  fall: Int,
+  beat: Beat? = none,
+}
+
 pub data PlainBand { rate: Int, group: Int = 0, slots: Map<Int, PlainEffect> = Map() }
 
 fn PlainBand.clock(self, now: Int) -> Int { now * @rate / 1_048_576 }
@@ -42,13 +52,23 @@ pub fn PlainBand.hear(edit self, bytes: [u8], now: Int) {
         rise: packet.span_ms(command.envelope.rise),
         hold: packet.span_ms(command.envelope.hold),
         fall: packet.span_ms(command.envelope.fall),
+        beat: command.beat,
       }
     }
   }
 }
 
+// Returns when each pulse starts, after the first.
+pub fn offsets_of(pulses: Beat?) -> List<Int> {
+  Beat { tempo, count } = pulses else return [0]
+  List.filled_by(count, pulse => {
+    pulse.mul_div(60_000 * 100, tempo, :half_up) else panic("a beat takes less than a day")
+  })
+}
+
 fn PlainEffect.level(self, clock: Int) -> Int {
-  elapsed = clock - @start
+  position = clock - @start
+  elapsed = position - (offsets_of(@beat).last_where(offset => offset <= position) else 0)
   if elapsed < 0 or elapsed >= @rise + @hold + @fall { return 0 }
   if elapsed < @rise { return 255 * elapsed / @rise }
   if elapsed < @rise + @hold { return 255 }

@@ -1,0 +1,44 @@
+// When a beat's pulses start. The show and the bands both count them this way.
+must not panic
+
+// Hundredths of a beat in each minute.
+pub type Tempo = u16 where 2000 <= it <= 60_000
+pub type Count = u16 where 1 <= it <= 10_000
+
+pub data Beat { tempo: Tempo, count: Count }
+
+// A tempo is the number of pulses in this many milliseconds.
+const cycle = 100 * 60_000
+
+// How many milliseconds after a beat's first pulse another starts.
+pub const max_offset = 30_000_000
+pub type Offset = i32 where 0 <= it <= max_offset
+
+// Pulse k starts k * 60,000 / bpm ms after the first, to the nearest, and a half goes up.
+pub spec fn is_offset_of(pulse: Int, tempo: Int, offset: Int) -> Bool {
+  (2 * offset - 1) * tempo <= 2 * pulse * 6_000_000 < (2 * offset + 1) * tempo
+}
+
+// Pulses count from 0. Each is rounded by itself, so that the errors don't add up.
+pub fn Beat.offset(self, pulse: Int) -> Offset {
+  require 0 <= pulse < @count
+  claim is_offset_of(pulse, @tempo, result)
+
+  Offset((2 * pulse * cycle + @tempo) / (2 * Int(@tempo)))
+}
+
+// A cue without a beat has one pulse.
+pub fn last_offset(beat: Beat?) -> Offset {
+  if beat is some(it) { it.offset(it.count - 1) } else { 0 }
+}
+
+// Returns how long ago the latest pulse started, `position` ms after the first did. That's negative
+// before the first, and keeps growing after the one at `last`.
+pub inline fn since_pulse(position: i32, tempo: u16, last: Offset) -> i32 {
+  if position < 0 or tempo == 0 { return position }
+  if position >= last { return position - last }
+
+  // Each millisecond adds the tempo to this, and it wraps around just as a pulse starts.
+  progress = (u64(position) * u64(tempo) + u64((tempo - 1) / 2)) % cycle
+  i32(u32(progress) / u32(tempo))
+}
