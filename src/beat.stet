@@ -27,6 +27,9 @@ pub fn Beat.offset(self, pulse: Int) -> Offset {
   Offset((2 * pulse * cycle + @tempo) / (2 * Int(@tempo)))
 }
 
+// Whether each pulse can be this long, and be over by the time that the next starts.
+pub fn Beat.has_room_for(self, ms: Int) -> Bool { ms <= cycle / Int(@tempo) }
+
 // A cue without a beat has one pulse.
 pub fn last_offset(beat: Beat?) -> Offset {
   if beat is some(it) { it.offset(it.count - 1) } else { 0 }

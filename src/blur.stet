@@ -4,6 +4,7 @@
 // A wave may take far longer over the seats than over their groups, so that any number of cues are
 // on their way to a seat. It therefore works a seat at a time, and only on the frames that are lit.
 import parallel
+import ./beat { Beat }
 import ./hall { Hall, Point }
 import ./packet { Color }
 import ./plan { Fade, Millis }
@@ -84,13 +85,18 @@ fn measure(
       Group { center, number, .. } = found.groups[place.group]
       for index, cue in cues {
         color = cue.color_at(center) else continue
-        band.add(color, timings[index].origin + cue.wave.delay(number), timings[index].fade)
+        band.add(
+          color,
+          timings[index].origin + cue.wave.delay(number),
+          timings[index].fade,
+          cue.beat,
+        )
       }
     }
 
     for index, cue in cues {
       color = cue.color_at(place.point) else continue
-      asked.add(color, timings[index].start_at(place.point, cue), timings[index].fade)
+      asked.add(color, timings[index].start_at(place.point, cue), timings[index].fade, cue.beat)
     }
 
     // The larger of two is their sum less the smaller, and the smaller is 0 wherever one is dark.
@@ -117,8 +123,13 @@ fn Track.new(frame_count: Size) -> Track {
   Track { red: dark, green: dark, blue: dark }
 }
 
+inline fn Track.add(edit self, color: Color, start: Int, fade: Fade, beat: Beat?) {
+  pulses = beat else return @add_pulse(color, start, fade)
+  for pulse in 0..Int(pulses.count) { @add_pulse(color, start + pulses.offset(pulse), fade) }
+}
+
 // Where effects overlap, it keeps the brightest red, green and blue.
-simd fn Track.add(edit self, color: Color, start: Int, fade: Fade) {
+simd fn Track.add_pulse(edit self, color: Color, start: Int, fade: Fade) {
   (first, end) =
     (start.ceil_div(frame_ms), min((start + fade.length).ceil_div(frame_ms), @red.size))
   if first >= end { return }

@@ -1,4 +1,5 @@
 import random
+import ./beat { Beat }
 import ./compiler { Link, Production }
 import ./crowd { Faults }
 import ./hall { Area, Seat, Transmitter }
@@ -29,6 +30,7 @@ data Idea {
   rise: Int,
   hold: Int,
   fall: Int,
+  beat: Beat?,
 }
 
 type Shape = flat | sweep(Int) | ripple(Point)
@@ -53,6 +55,11 @@ fn any_idea(edit rng: random.Rng) -> Idea {
     rise: 30 * rng.below(4),
     hold: 10 * rng.between(1, 20),
     fall: 70 * rng.below(4),
+    beat: if rng.chance(0.3) {
+      Beat { tempo: u16(rng.between(8000, 12_000)), count: u16(rng.between(1, 4)) }
+    } else {
+      none
+    },
   }
 }
 
@@ -67,7 +74,13 @@ fn Idea.written(self) -> Text {
   Area { left, bottom, right, top } = @area
   area = "\"area\": \{\"left\": {left}, \"bottom\": {bottom}, \"right\": {right}, \"top\": {top}}"
   fades = "\"rise\": {@rise}e-3, \"hold\": {@hold}e-3, \"fall\": {@fall}e-3"
-  "\{\"at\": {@at}e-3, {look}, {area}, {fades}{wave}}"
+  pulses = if @beat is some(it) {
+    ", \"beat\": \{\"bpm\": {it.tempo}e-2, \"count\": {it.count}}"
+  } else {
+    ""
+  }
+
+  "\{\"at\": {@at}e-3, {look}, {area}, {fades}{wave}{pulses}}"
 }
 
 fn Idea.color_of(self, seat: Seat) -> Int? {
@@ -104,6 +117,7 @@ fn ideal_band(seat: Seat, ideas: [Idea], in_reach: [Seat]) -> PlainBand {
       rise: idea.rise,
       hold: idea.hold,
       fall: idea.fall,
+      beat: idea.beat,
     }
   }
 

@@ -39,8 +39,8 @@ data Draft {
 // One copy of a command, with its place on the air.
 data Booking { cue: Size, command: Command, start: Int, end: Int }
 
-// A command that ends at `end` gives each group that it includes the cue's color and fade, at the
-// time that the cue has for that group. It also comes before the cue starts.
+// A command that ends at `end` gives each group that it includes the cue's color, fade and beat, at
+// the time that the cue has for that group. It also comes before the cue starts.
 spec fn carries_out(command: Command, end: Int, cue: Cue, found: Survey) -> Bool {
   is_part_of(command, cue, found) and end + command.wait == cue.origin(found) and end <= cue.at
 }
@@ -57,7 +57,7 @@ spec fn leaves_room(first: Transmission, next: Transmission, group: u16) -> Bool
       and a.cue != b.cue
       and a.address.includes(group)
       and b.address.includes(group) {
-    first.end + a.wait + a.wave.delay(group) + a.envelope.ms() <= next.end and a.cue < b.cue
+    first.end + a.wait + a.wave.delay(group) + a.length() <= next.end and a.cue < b.cue
   } else {
     true
   }
@@ -184,11 +184,15 @@ pub fn cue_number(index: Size) -> CueNumber { CueNumber(index + 1) }
 fn path_of(cue: Cue) -> Text { "cues[{cue.place}]" }
 fn refusal(cue: Cue, reason: Str) -> BadShow { BadShow { path: path_of(cue), reason } }
 
-// The command has the cue's fade and wave, and takes in only groups that the cue gives its color.
+// The command has the cue's fade, wave and beat, and takes in only groups that the cue gives its
+// color.
 spec fn is_part_of(command: Command, cue: Cue, found: Survey) -> Bool {
-  command.envelope == cue.envelope and command.wave == cue.wave and every group in found.groups {
-    if command.address.includes(group.number) { cue.color_for(group) == command.color }
-  }
+  command.envelope == cue.envelope
+    and command.wave == cue.wave
+    and command.beat == cue.beat
+    and every group in found.groups {
+      if command.address.includes(group.number) { cue.color_for(group) == command.color }
+    }
 }
 
 // Returns none if the cue lights no group.
@@ -201,17 +205,18 @@ fn draft(cue: Cue, number: CueNumber, found: Survey) -> Draft? {
   first = try parts.first()
   var colors: List<Color?> = List.filled(found.groups.size, none)
   var end = cue.at
+  length = cue.length()
   for done, part in parts {
     invariant every index, color in colors {
       color is none or color == cue.color_for(found.groups[index])
     }
 
     invariant every each in parts[..done] {
-      colors[each.group] == each.color and each.start + cue.envelope.ms() <= end
+      colors[each.group] == each.color and each.start + length <= end
     }
 
     colors[part.group] = part.color
-    end = max(end, part.start + cue.envelope.ms())
+    end = max(end, part.start + length)
   }
 
   prove every index, group in found.groups { colors[index] == cue.color_for(group) }
@@ -236,6 +241,7 @@ fn draft(cue: Cue, number: CueNumber, found: Survey) -> Draft? {
       wait: 0,
       envelope: cue.envelope,
       wave: cue.wave,
+      beat: cue.beat,
     }))
   }
 
@@ -467,7 +473,7 @@ fn rivals_of(firsts: [Booking], cues: [Cue], found: Survey) -> List<List<Size>> 
     }
 
     (cue, parts) = (cues[booking.cue], batch[turn % cues_per_batch])
-    others = occupy(edit holds, turn, parts, cue.envelope.ms(), booking.end) catch full {
+    others = occupy(edit holds, turn, parts, cue.length(), booking.end) catch full {
       holders = full.held.map(hold => firsts[hold.turn].cue).sorted_by(each => cues[each].place)
       fail refusal(
         cue,

@@ -116,7 +116,7 @@ fn Broadcast.heard(self) -> List<Heard> {
   for (end, command) in @commands() {
     edit heard = cues.get_or_insert(command.cue, Heard { slot: command.slot, arrival: end })
     for number in numbers.filter(each => command.address.includes(each)) {
-      heard.ends[number] = end + command.wait + command.wave.delay(number) + command.envelope.ms()
+      heard.ends[number] = end + command.wait + command.wave.delay(number) + command.length()
     }
   }
 
@@ -269,6 +269,36 @@ test "each command is sent as often as was asked, even when cues tie or start a 
   var counts = Map<(u16, Address), Int>()
   for (_, command) in broadcast.commands() { counts.increment((command.cue, command.address)) }
   expect counts.values() == List.filled(5, copies)
+}
+
+fn with_beat(plain: Str, bpm: Int, count: Int) -> Text {
+  plain.replace(`"hold"`, "\"beat\": \{\"bpm\": {bpm}, \"count\": {count}}, \"hold\"")
+}
+
+test "a beat sends its cue's commands, each five bytes longer, whatever its count" {
+  plain = cue("1", `"picture": "p", "sweep": {"toward": 0, "speed": 3}`)
+  (once, often) = (compiled([plain]), compiled([with_beat(plain, 60, each(1, 10_000))]))
+  expect often.commands().map(each => Command { ..each.1, wait: 0, beat: none })
+    == once.commands().map(each => Command { ..each.1, wait: 0 })
+  expect often.commands().map(each => packet.encode(:command(each.1)).size)
+    == once.commands().map(each => packet.encode(:command(each.1)).size + 5)
+}
+
+// The first beat's last pulse ends at 6.1 s in the first seat, and at 9.1 s in the last.
+test "a beat holds its slot in each band until its last pulse ends there" {
+  sweep = `"sweep": {"toward": 0, "speed": 1}, "color"`
+  first = with_beat(stretch(0, 1, 0, 3), 30, 4).replace(`"color"`, sweep)
+  cues = [first] + List.filled(3, stretch(5, 100, 0, 3))
+  expect compiled(cues + [stretch(61, 1, 0, 0)]) succeeds
+  expect compiled(cues + [stretch(each(6, 60), 1, 0, 0)]) fails BadShow { path: "cues[4]", .. }
+  expect compiled(cues + [stretch(90, 1, 3, 3)]) fails BadShow { path: "cues[4]", .. }
+}
+
+test "a beat's slot is idle only from the end of its last pulse" {
+  plain = List.filled_by(3, turn => stretch(10 + 10 * turn, 1, 0, 3))
+  later = List.filled_by(4, turn => stretch(70 + 10 * turn, 1, 0, 3))
+  heard = compiled([with_beat(stretch(0, 1, 0, 3), 30, 4)] + plain + later).heard()
+  expect heard.map(each => each.slot) == [0, 1, 2, 3, 1, 2, 3, 0]
 }
 
 test "an empty show only teaches" {

@@ -41,7 +41,7 @@ pub fn choose(
     }
 
     slot = taken else fail Stuck { at: turn }
-    length = cues[cue].envelope.ms()
+    length = cues[cue].length()
     for part in parts { ends[part.group][slot] = part.start + length }
     chosen.push(slot)
   }

@@ -245,6 +245,108 @@ test "a seat is blurred where its own pixel differs from its group's" with scena
   })
 }
 
+// Plays a show to two seats that are 254 m apart, each with a beam of its own.
+fn play_far_apart(script: Str, options: Str = faultless) -> CommandResult {
+  play_files("L,0,0\nR,254,0\n", "west,0,0,0,360,5\neast,254,0,0,360,5\n", script, options)
+}
+
+fn exact_summary(show_line: Str, frames: Int) -> CommandResult {
+  CommandResult {
+    stdout: """
+      Hall: 2 seats, 2 transmitters, 2 groups
+      Can't be told from another seat: 0 seats
+      Reached by no beam: 0 seats
+      Largest group: 1 seat
+      Positions are off by 0.00 m on average, and 0.00 m at most
+      Teaching: 6 packets in 0.01 s
+      Show: {show_line} bytes with repeats
+      Played: {frames} frames
+      Bands: 2 in place, 0 wrong group, 0 untaught, 0 out of reach
+      Missed a cue: 0 bands
+      {light_lines("0.0", "0.0", "0.0")}
+      """,
+  }
+}
+
+const steady_beat =
+  `{"cues": [{"at": 0, "color": "#fff", "hold": 0.1, "beat": {"bpm": 128, "count": 64}}]}`
+
+test "a beat is one cue, and lasts until its last pulse ends" with scenarios {
+  sweep = `{"cues": [{"at": 1, "color": "#0af", "rise": 0.1, "fall": 0.3, `
+    + `"sweep": {"toward": 0, "speed": 25}, "beat": {"bpm": 120, "count": 16}}]}`
+  picture = `{"pictures": {"p": {"colors": {"r": "#f00", "b": "#00f"}, "rows": ["rb"]}}, `
+    + `"cues": [{"at": 0.003, "picture": "p", "hold": 0.02, "beat": {"bpm": 128, "count": 3}}]}`
+  with_tool(() => {
+    expect play_far_apart(steady_beat)
+      == exact_summary("1 cue over 29.63 s, as 1 command, or 51", 742)
+    expect play_far_apart(sweep) == exact_summary("1 cue over 19.06 s, as 1 command, or 63", 478)
+    expect play_far_apart(picture) == exact_summary("1 cue over 0.96 s, as 2 commands, or 126", 26)
+  })
+}
+
+test "a beat that's missed counts as one cue" with scenarios {
+  with_tool(() => {
+    expect play_far_apart(steady_beat, "--miss 1").exit_code == 0
+    expect read_file("out/errors.csv")?.ends_with("\nR,untaught,0x01ff,0x0000,1,100.0,0.0\n")
+      == true
+  })
+}
+
+test "blur takes in every pulse" with scenarios {
+  script = `{"cues": [{"at": 1, "color": "#0f0", "hold": 0.2, "sweep": {"toward": 0, "speed": 10}, `
+    + `"beat": {"bpm": 150, "count": 5}}]}`
+  with_tool(() => {
+    result =
+      play_files("Far,-100,0\nA1,0,0\nA2,4,0\nA3,8,0\n", "all,4,0,0,360,5\n", script, faultless)
+    expect result.stdout.ends_with("""
+      Show: 1 cue over 2.80 s, as 1 command, or 63 bytes with repeats
+      Played: 71 frames
+      Bands: 3 in place, 0 wrong group, 0 untaught, 1 out of reach
+      Missed a cue: 0 bands
+      {light_lines("0.0", "20.0", "40.0")}
+      """)
+  })
+}
+
+fn four_beats_and(first_hold: Str, fifth: Str) -> Text {
+  cues: List<Text> = [
+    `"at": 0.0, "color": "#f00", "hold": ` + first_hold,
+    `"at": 0.5, "color": "#0f0", "hold": 0.1`,
+    `"at": 1.0, "color": "#00f", "hold": 0.1`,
+    `"at": 1.5, "color": "#fff", "hold": 0.1`,
+  ]
+
+  beats = cues.map(cue => `{` + cue + `, "beat": {"bpm": 30, "count": 4}}, `)
+  `{"cues": [` + beats.join("") + fifth + `]}`
+}
+
+test "a beat keeps its slot between pulses, and frees it after the last" with scenarios {
+  with_tool(() => {
+    expect play_far_apart(four_beats_and("2", `{"at": 6.7, "color": "#ff0", "hold": 1}`))
+      == exact_summary("5 cues over 8.00 s, as 5 commands, or 240", 201)
+    expect play_far_apart(four_beats_and("0.1", `{"at": 3.2, "color": "#ff0", "hold": 0.1}`))
+      == refusal(
+        "show: cues[4]: none of the 4 slots is free in some of its bands when its packets start, "
+          + "15ms ahead of it: they're held by cues[0], cues[1], cues[2], cues[3]"
+      )
+  })
+}
+
+test "a pulse has to fit in its beat, and the last may start a day in" with scenarios {
+  long_pulse = `{"cues": [{"at": 0, "color": "#fff", "rise": 0.07, "fall": 0.4, `
+    + `"beat": {"bpm": 127.66, "count": 8}}]}`
+  late =
+    `{"cues": [{"at": 56403, "color": "#fff", "hold": 0.1, "beat": {"bpm": 20, "count": 10000}}]}`
+  with_tool(() => {
+    expect play_far_apart(long_pulse) == refusal(
+      "show: cues[0]: its rise, hold and fall take longer than a beat, which is 60 / 127.66 s"
+    )
+    scenarios.write_file("show", late)
+    expect run_command("compile seats beams show -o out").stdout
+      .ends_with("Show: 1 cue over 86400.10 s, as 1 command, or 51 bytes with repeats\n")
+  })
+}
+
 test "with no band in reach, there's no line on wrong light or blur" with scenarios {
   with_tool(() => {
     expect play_files("A1,0,0\n", "t,50,0,0,360,1\n", `{"cues": []}`, "").stdout.ends_with("""

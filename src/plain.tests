@@ -103,6 +103,7 @@ fn asked_of(production: Production, group: Int?) -> List<PlainEffect> {
       rise: packet.span_ms(cue.envelope.rise),
       hold: packet.span_ms(cue.envelope.hold),
       fall: packet.span_ms(cue.envelope.fall),
+      beat: cue.beat,
     })
   }
 

@@ -1,6 +1,7 @@
 // The light that a show asks of each seat. It's worked out from the cues alone, and has its own
 // way to find a fade's level, since it's there to judge the bands.
 import ./bands { Level, Light, Strength, lanes, levels_of }
+import ./beat { Offset }
 import ./packet { CueNumber }
 import ./show { Cue }
 import ./survey { Survey }
@@ -16,11 +17,15 @@ pub type Millis = i32 where -(1 << 20) <= it <= 1 << 20
 // are in levels for each millisecond.
 pub type Fade { pub readonly length: Millis, rise: F32, lift: F32, fall: F32 }
 
+// A cue's beat, as `beat.since_pulse` takes it.
+data Rhythm { tempo: u16, last: Offset }
+
 // A cue that's starting.
 pub type Scene {
   pub readonly number: CueNumber,
   at: Int,
   fade: Fade,
+  rhythm: Rhythm,
   asks: List<u32>,  // for each group, and then for the seats that no beam reaches
 }
 
@@ -30,7 +35,8 @@ pub fn Scene.new(cue: Cue, number: CueNumber, found: Survey) -> Scene {
     asks[part.group] = u32(((part.start - cue.at) << color_bits) + part.color)
   }
 
-  Scene { number, at: cue.at, fade: Fade.of(cue.envelope), asks }
+  rhythm = Rhythm { tempo: cue.beat?.tempo else 0, last: beat.last_offset(cue.beat) }
+  Scene { number, at: cue.at, fade: Fade.of(cue.envelope), rhythm, asks }
 }
 
 // A level that isn't whole is at least 1/12,000 short of the next, and F32s are off by less than
@@ -55,7 +61,14 @@ pub inline fn Fade.level(self, since: Millis, delay: Millis) -> u8 {
 }
 
 // What a cue asks of one block's seats. They're all dark before `start`, and from `end` on.
-pub type Layer { start: Int, pub readonly end: Int, at: Int, fade: Fade, asks: [u32; lanes] }
+pub type Layer {
+  start: Int,
+  pub readonly end: Int,
+  at: Int,
+  fade: Fade,
+  rhythm: Rhythm,
+  asks: [u32; lanes],
+}
 
 // Returns the layer for seats in these groups, and which of them it lights, unless it lights none.
 pub inline fn Scene.layer_for(self, groups: [u16; lanes]) -> (Layer, u64)? {
@@ -72,24 +85,41 @@ pub inline fn Scene.layer_for(self, groups: [u16; lanes]) -> (Layer, u64)? {
   }
 
   for lane in 0..lanes { last = max(last, asks[lane]) }
-  (start, end) = (@at + (first >> color_bits), @at + (last >> color_bits) + @fade.length)
-  (Layer { start, end, at: @at, fade: @fade, asks }, lit)
+  (start, end) =
+    (@at + (first >> color_bits), @at + (last >> color_bits) + @rhythm.last + @fade.length)
+  (Layer { start, end, at: @at, fade: @fade, rhythm: @rhythm, asks }, lit)
 }
 
 pub inline fn Layer.has(self, now: Int) -> Bool { (@start <= now) & (now < @end) }
+
+inline fn Layer.levels(self, now: Int) -> [Level; lanes] {
+  var levels = [Level(0); lanes]
+  if @rhythm.last == 0 {
+    since = Millis(now - @at)
+    for lane in 0..lanes {
+      levels[lane] = @fade.level(since, i32(@asks[lane] >> color_bits))
+    }
+
+    return levels
+  }
+
+  since = i32(now - @at)
+  for lane in 0..lanes {
+    position = since - i32(@asks[lane] >> color_bits)
+    levels[lane] = @fade.level(Millis(beat.since_pulse(position, @rhythm.tempo, @rhythm.last)), 0)
+  }
+
+  levels
+}
 
 // Where cues overlap, a seat has the brightest red, green and blue among them.
 pub inline fn light_of(layers: [Layer], now: Int) -> Light {
   var red = [Strength(0); lanes], green = [Strength(0); lanes], blue = [Strength(0); lanes]
   for layer in layers {
     if not layer.has(now) { continue }
-    since = Millis(now - layer.at)
-    var levels = [Level(0); lanes], colors = [u16(0); lanes]
-    for lane in 0..lanes {
-      levels[lane] = layer.fade.level(since, i32(layer.asks[lane] >> color_bits))
-      colors[lane] = u16.wrap(layer.asks[lane])
-    }
-
+    levels = layer.levels(now)
+    var colors = [u16(0); lanes]
+    for lane in 0..lanes { colors[lane] = u16.wrap(layer.asks[lane]) }
     for lane in 0..lanes {
       red[lane] = max(red[lane], ((colors[lane] >> 8) & 15) * levels[lane])
       green[lane] = max(green[lane], ((colors[lane] >> 4) & 15) * levels[lane])

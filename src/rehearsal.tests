@@ -1,4 +1,5 @@
 import random
+import ./beat { Beat }
 import ./bits
 import ./compiler { Link }
 import ./hall { Hall }
@@ -41,9 +42,10 @@ fn played(production: Production, faults: Faults) -> (List<List<u32>>, List<Outc
   (frames, rehearsal.outcomes())
 }
 
-// Its cues come in no order, and are close enough to tie, overlap and reuse slots.
-fn any_show(seed: u64) -> Text {
-  var rng = random.stream(seed, 1), cues = List<Text>()
+// Its cues come in no order, and are close enough to tie, overlap and reuse slots. Some have a
+// beat, whose pulses may be written out as cues of their own.
+fn any_show(seed: u64, is_written_out: Bool = false) -> Text {
+  var rng = random.stream(seed, 1), beat_rng = random.stream(seed, 2), cues = List<Text>()
   for _ in 0..1 + rng.below(9) {
     look = [`"color": "#f83"`, `"color": "#09f"`, `"picture": "p"`][rng.below(3)]
     wave = [
@@ -51,13 +53,41 @@ fn any_show(seed: u64) -> Text {
       ", \"sweep\": \{\"toward\": {rng.below(360)}, \"speed\": {30 + rng.below(99)}}",
       ", \"ripple\": \{\"x\": {rng.below(60) - 30}, \"y\": {rng.below(12)}, \"speed\": 50}",
     ][rng.below(3)]
-    fades =
-      "\"rise\": 0.{rng.below(2)}, \"hold\": 0.0{1 + rng.below(9)}, \"fall\": 0.{rng.below(3)}"
-    cues.push("\{\"at\": {rng.below(2)}.{rng.below(10)}, {look}, {fades}{wave}}")
+    (rise, hold, fall) = (100 * rng.below(2), 10 + 10 * rng.below(9), 100 * rng.below(3))
+    fields = "{look}, \"rise\": {rise}e-3, \"hold\": {hold}e-3, \"fall\": {fall}e-3{wave}"
+    at = 1000 * rng.below(2) + 100 * rng.below(10)
+    pulses = any_beat(rise + hold + fall, edit beat_rng)
+    if pulses is some(it) and not is_written_out {
+      written = "\"beat\": \{\"bpm\": {it.tempo}e-2, \"count\": {it.count}}"
+      cues.push("\{\"at\": {at}e-3, {fields}, {written}}")
+    } else {
+      for offset in plain.offsets_of(pulses) { cues.push("\{\"at\": {at + offset}e-3, {fields}}") }
+    }
   }
 
   `{"pictures": {"p": {"colors": {"r": "#f00", "g": "#2e2"}, "rows": ["rgr", "g.g", "rrg"]}}, `
     + "\"cues\": [{cues.join(",")}]}"
+}
+
+// Half of these leave no gap between their pulses, or as little as a tempo can.
+fn any_beat(length: Int, edit rng: random.Rng) -> Beat? {
+  if not rng.chance(0.25) { return none }
+  fastest = min(6_000_000 / length, 60_000)
+  tempo = if rng.chance(0.5) { fastest } else { rng.between(12_000, fastest) }
+  Beat { tempo: u16(tempo), count: u16(rng.between(1, 6)) }
+}
+
+test "with no faults, a beat gives the same frames as its pulses written out" (seed: u64) {
+  long = produce(any_hall(seed), any_show(seed, is_written_out: true), 1) catch show.BadShow(_) {
+    return
+  }
+
+  short = produce(any_hall(seed), any_show(seed), 1) catch show.BadShow(e) {
+    expect e.reason.starts_with("none of the 4 slots")
+    return
+  }
+
+  expect played(short, Faults {}).0 == played(long, Faults {}).0
 }
 
 test "with no faults, every band learns its group and shows just what was written" (seed: u64) {
@@ -173,6 +203,18 @@ test "most generated shows are accepted" {
   }
 
   expect accepted >= 35
+}
+
+test "many generated shows have a beat, and are accepted both with it and written out" {
+  var accepted = 0
+  for seed in u64(0)..50 {
+    (short, long) = (any_show(seed), any_show(seed, is_written_out: true))
+    _ = produce(any_hall(seed), short, 1) catch show.BadShow(_) { continue }
+    _ = produce(any_hall(seed), long, 1) catch show.BadShow(_) { continue }
+    accepted += Int(short != long)
+  }
+
+  expect accepted >= 15
 }
 
 test "a frame has the seats that changed, and the first has them all" {

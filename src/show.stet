@@ -1,17 +1,23 @@
 // Reads a light show, and works out what it asks of each group. README.md describes the file.
 import json { Json }
+import ./beat { Beat, Count, Tempo }
 import ./hall { Area, Degrees, Meters, Point }
 import ./packet { Color, Envelope, Span, Wave }
 import ./survey { Grid, Group, Survey }
 
 type Millis = Decimal(3)
 type Seconds = Millis where 0 <= it <= 86_400, "must be 0 to 86400 seconds"
+type Hundredths = Decimal(2)
+type Bpm = Hundredths where 20 <= it <= 600, "must be 20 to 600"
+type Whole = Decimal(0)
+type Pulses = Whole where 1 <= it <= 10_000, "must be 1 to 10000"
 type Speed = F64 where 0.0 < it <= 1e9, "must be above 0 and at most a billion"
 
 data WrittenShow { pictures: Map<Text, WrittenPicture> = Map(), cues: List<WrittenCue> }
 data WrittenPicture { colors: Map<Text, Text>, rows: List<Text> }
 data WrittenSweep { toward: Degrees, speed: Speed }
 data WrittenRipple { x: Meters, y: Meters, speed: Speed }
+data WrittenBeat { bpm: Bpm, count: Pulses }
 
 data WrittenArea { left: Meters, bottom: Meters, right: Meters, top: Meters }
   where left <= right and bottom <= top, "must have left <= right and bottom <= top"
@@ -26,6 +32,7 @@ data WrittenCue {
   fall: Seconds = 0,
   sweep: WrittenSweep?,
   ripple: WrittenRipple?,
+  beat: WrittenBeat?,
 }
 
 WrittenShow is Json
@@ -42,11 +49,15 @@ pub type Cue {
   pub readonly at: Int,      // when its first group starts, in milliseconds
   pub readonly envelope: Envelope,
   pub readonly wave: Wave,
+  pub readonly beat: Beat?,
   course: Course,
   area: Area,
   picture: Frozen<Picture>,
 }
   claim @envelope.ms() > 0
+
+// From a band's start until its last pulse ends.
+pub fn Cue.length(self) -> Int { beat.last_offset(@beat) + @envelope.ms() }
 
 // What a cue asks of one group, which is an index into the survey's.
 pub data Part { group: Size, color: Color, start: Int }
@@ -143,7 +154,31 @@ fn WrittenCue.resolve(
   envelope = Envelope { rise: span(@rise), hold: span(@hold), fall: span(@fall) }
   if envelope.ms() == 0 { fail Mistake { reason: "it needs a rise, a hold or a fall" } }
   area = @area.map(it => Area { left: it.left, bottom: it.bottom, right: it.right, top: it.top })
-  Cue { place, at: @at.units, envelope, wave, course, area: area else whole_hall, picture }
+  Cue {
+    place,
+    at: @at.units,
+    envelope,
+    wave,
+    beat: @beat.map(it => it.resolve(@at, envelope)),
+    course,
+    area: area else whole_hall,
+    picture,
+  }
+}
+
+fn WrittenBeat.resolve(self, at: Seconds, envelope: Envelope) -> Beat {
+  pulses = Beat { tempo: Tempo(@bpm.units), count: Count(@count.units) }
+  if not pulses.has_room_for(envelope.ms()) {
+    fail Mistake {
+      reason: "its rise, hold and fall take longer than a beat, which is 60 / {@bpm} s",
+    }
+  }
+
+  if Seconds.of(at + Millis.units(beat.last_offset(pulses))) is none {
+    fail Mistake { reason: "its beat's last pulse would start after 86400 seconds" }
+  }
+
+  pulses
 }
 
 fn span(length: Seconds) -> Span {
@@ -227,7 +262,7 @@ pub spec fn Cue.start_for(self, group: Group, found: Survey) -> Int {
 }
 
 pub spec fn Cue.end_for(self, group: Group, found: Survey) -> Int {
-  @start_for(group, found) + @envelope.ms()
+  @start_for(group, found) + @length()
 }
 
 pub spec fn Cue.has_parts(self, parts: [Part], found: Survey) -> Bool {

@@ -80,6 +80,44 @@ test "a mistake in a cue is named" {
   }
 }
 
+fn beat_cue(at: Str, hold: Str, fields: Str) -> Text {
+  "\{\"cues\": [\{\"at\": {at}, \"color\": \"#f00\", \"hold\": {hold}, \"beat\": \{{fields}}}]}"
+}
+
+// At 20.01, the last of 10,000 pulses is 29,982,008.996 ms after the first.
+test "a beat may go right up to its limits" {
+  for source in [
+    beat_cue("0", "3", `"bpm": 20, "count": 1`),
+    beat_cue("0", "0.1", `"bpm": 600.00, "count": 10000`),
+    beat_cue("0", "0.47", `"bpm": 127.65, "count": 8.0`),
+    beat_cue("86400", "1", `"bpm": 60, "count": 1`),
+    beat_cue("56417.991", "1", `"bpm": 20.01, "count": 10000`),
+  ] {
+    expect complaint(source) == "none"
+  }
+}
+
+test "a beat that's outside its limits is refused, with its place" {
+  expect complaint(beat_cue("0", "0.47", `"bpm": 127.66, "count": 1`))
+    == "cues[0]: its rise, hold and fall take longer than a beat, which is 60 / 127.66 s"
+  expect complaint(beat_cue("56417.992", "1", `"bpm": 20.01, "count": 10000`))
+    == "cues[0]: its beat's last pulse would start after 86400 seconds"
+  for fields in [
+    `"bpm": 19.99, "count": 1`,
+    `"bpm": 600.01, "count": 1`,
+    `"bpm": 60.001, "count": 1`,
+    `"bpm": 1e30, "count": 1`,
+    `"bpm": 60, "count": 0`,
+    `"bpm": 60, "count": 10001`,
+    `"bpm": 60, "count": 1.5`,
+    `"bpm": 60, "count": 1, "swing": 1`,
+    `"bpm": 60`,
+    `"count": 1`,
+  ] {
+    expect complaint(beat_cue("0", "0.1", fields)).contains("cues[0].beat")
+  }
+}
+
 test "a mistake in a picture is named" {
   uneven = "it needs rows that are all of one length, and not empty"
   for (picture, reason) in [
