@@ -11,6 +11,8 @@ pub spec data Effect {
   fall: u16 = 0,
   tempo: u16 = 0,
   last: Offset = 0,
+  delay: Int = 0,
+  reached: Int = not_started,
 }
 
 // All that a band has. Its light depends on nothing else, though a block keeps more.
@@ -19,16 +21,18 @@ pub spec data Band { rate: Rate, group: u16, slots: [Effect; slot_count] }
 // A band as it's handed out.
 pub spec fn Band.new(rate: Rate) -> Band { Band { rate, group: 0, slots: [Effect {}; slot_count] } }
 
-pub spec fn Effect.of(command: Command, start: Int) -> Effect {
+// `clock` is the band's own as the packet ends, and `wait` has the wave's delay in it.
+pub spec fn Effect.of(command: Command, clock: Int, wait: Int) -> Effect {
   Effect {
     cue: command.cue,
     color: command.color,
-    start,
+    start: clock + wait,
     rise: packet.span_ms(command.envelope.rise),
     hold: packet.span_ms(command.envelope.hold),
     fall: packet.span_ms(command.envelope.fall),
     tempo: command.beat?.tempo else 0,
     last: beat.last_offset(command.beat),
+    delay: wait - command.wait,
   }
 }
 
@@ -42,6 +46,8 @@ spec fn Effects.of(self, lane: Int) -> Effect {
     fall: @fall[lane],
     tempo: @tempo[lane],
     last: @last[lane],
+    delay: @delay[lane],
+    reached: @reached[lane],
   }
 }
 
@@ -56,12 +62,22 @@ pub spec fn Block.band(self, lane: Int) -> Band {
 spec fn clock_at(rate: Int, now: Int) -> Int { now * rate / exact_rate }
 
 // How far the band has got, from the start of its first pulse.
-spec fn Effect.position(self, clock: Int) -> Int { clock - @start }
+pub spec fn Effect.position(self, clock: Int) -> Int {
+  if @tempo == 0 { clock - @start } else { max(clock - @start, @reached) }
+}
+
+// A mark is addressed to the bands that hold its cue, if that has a beat.
+pub spec fn Effect.is_named_by(self, mark: Mark) -> Bool { @cue == mark.cue and @tempo != 0 }
+
+// A band that's ahead of the show stays where it is until the show gets there.
+spec fn Effect.after(self, mark: Mark, clock: Int) -> Effect {
+  start = clock - mark.elapsed + @delay
+  Effect { ..self, start, reached: if start > @start { @position(clock) } else { @reached } }
+}
 
 // The gaps between pulses count too.
-spec fn Effect.is_playing(self, clock: Int) -> Bool {
-  0 <= @position(clock) < Int(@last) + @rise + @hold + @fall
-}
+spec fn Effect.length(self) -> Int { Int(@last) + @rise + @hold + @fall }
+spec fn Effect.is_playing(self, clock: Int) -> Bool { 0 <= @position(clock) < @length() }
 
 // `shift` picks red, green or blue from the color.
 spec fn Effect.strength(self, shift: Shift, clock: Int) -> Int {
@@ -100,11 +116,12 @@ spec fn Spell.covers(self, effects: Effects, rate: [Rate; lanes], since: Int) ->
   }
 }
 
-pub spec fn is_addressed(message: Packet, group: u16) -> Bool {
+pub spec fn Band.is_addressed(self, message: Packet) -> Bool {
   match message {
-    :lesson(lesson) => group == lesson.from
+    :lesson(lesson) => @group == lesson.from
     :command(command) =>
-      group != 0 and group & command.address.mask == command.address.group & command.address.mask
+      @group != 0 and @group & command.address.mask == command.address.group & command.address.mask
+    :mark(mark) => @slots[mark.slot].is_named_by(mark)
   }
 }
 
@@ -114,7 +131,7 @@ pub spec fn Band.is_repeat(self, message: Packet) -> Bool {
 }
 
 pub spec fn Band.wants(self, message: Packet) -> Bool {
-  is_addressed(message, @group) and not @is_repeat(message)
+  @is_addressed(message) and not @is_repeat(message)
 }
 
 // The band once it has heard a whole packet, which ended at `now`.
@@ -124,9 +141,10 @@ pub spec fn Band.after(self, message: Packet, now: Time) -> Band {
   match message {
     :lesson(lesson) => band.group = lesson.to
     :command(command) => {
-      start = clock_at(@rate, now) + command.wait + command.wave.delay(@group)
-      band.slots[command.slot] = Effect.of(command, start)
+      wait = command.wait + command.wave.delay(@group)
+      band.slots[command.slot] = Effect.of(command, clock_at(@rate, now), wait)
     }
+    :mark(mark) => band.slots[mark.slot] = @slots[mark.slot].after(mark, clock_at(@rate, now))
   }
 
   band

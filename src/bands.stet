@@ -4,7 +4,7 @@ part band
 
 import cpu/simd512
 import ./beat { Offset }
-import ./packet { Address, Command, Lesson, Packet, Slot, slot_count }
+import ./packet { Address, Command, Lesson, Mark, Packet, Slot, slot_count }
 
 pub const lanes = 64
 
@@ -28,7 +28,13 @@ type Effects {
   fall: [u16; lanes] = [0; lanes],
   tempo: [u16; lanes] = [0; lanes],    // It's 0 for a cue without a beat.
   last: [Offset; lanes] = [0; lanes],  // when the last pulse starts, after the first
+  delay: [Delay; lanes] = [0; lanes],  // the wave's, which a mark doesn't have in it
+  // The position at which it last waited for the show. It never goes back before that.
+  reached: [i32; lanes] = [not_started; lanes],
 }
+
+const not_started = -1
+type Delay = i32 where -(1 << 19) <= it <= 1 << 26
 
 // A stretch of true time, from `start` until just before `end`.
 data Spell { start: Int = 0, end: Int = 0 }
@@ -92,7 +98,7 @@ pub fn Block.receive(edit self, message: Packet, heard: u64, now: Time) {
 
   // A band changes only on hearing a packet that's addressed to it.
   claim every lane in 0..lanes {
-    if not (has_bit(heard, lane) and is_addressed(message, (old @group)[lane])) {
+    if not (has_bit(heard, lane) and (old self).band(lane).is_addressed(message)) {
       @band(lane) == (old self).band(lane)
     }
   }
@@ -100,7 +106,7 @@ pub fn Block.receive(edit self, message: Packet, heard: u64, now: Time) {
   // A repeat never restarts an effect: a band that hears a cue notes it, no packet ever makes it
   // forget, and it then ignores that cue and all earlier ones.
   claim every lane in 0..lanes {
-    if message is :command(_) and has_bit(heard, lane) and is_addressed(message, @group[lane]) {
+    if message is :command(_) and has_bit(heard, lane) and @band(lane).is_addressed(message) {
       @band(lane).is_repeat(message)
     }
   }
@@ -123,6 +129,11 @@ pub fn Block.receive(edit self, message: Packet, heard: u64, now: Time) {
       spell = @spell_for(command, waits, heard, now)
       @slots[command.slot].load(command, @group, @rate, waits, heard, now)
       @spells[command.slot] = @spells[command.slot].joined(spell, now)
+    }
+    :mark(mark) => {
+      ticks_left = @slots[mark.slot].set_time(mark, @rate, heard, now)
+      spell = Spell { start: now, end: now + ((ticks_left + 1) * exact_rate).ceil_div(@slowest) }
+      @spells[mark.slot] = @spells[mark.slot].joined(spell, now)
     }
   }
 
@@ -203,7 +214,7 @@ simd fn Effects.load(
     takes =
       has_bit(heard, lane) and command.address.includes(group[lane]) and command.cue > before.cue
     @of(lane)
-      == if takes { Effect.of(command, clock_at(rate[lane], now) + waits[lane]) } else { before }
+      == if takes { Effect.of(command, clock_at(rate[lane], now), waits[lane]) } else { before }
   }
 
   simd512.enable()
@@ -223,7 +234,47 @@ simd fn Effects.load(
     @fall[lane] = if takes { fall } else { @fall[lane] }
     @tempo[lane] = if takes { tempo } else { @tempo[lane] }
     @last[lane] = if takes { last } else { @last[lane] }
+    @delay[lane] = if takes { Delay(waits[lane] - i32(command.wait)) } else { @delay[lane] }
+    @reached[lane] = if takes { not_started } else { @reached[lane] }
   }
+}
+
+inline fn Effects.is_named_by(self, mark: Mark, lane: Int) -> Bool {
+  require 0 <= lane < lanes
+
+  (@cue[lane] == mark.cue) & (@tempo[lane] != 0)
+}
+
+// Puts the bands that hear a mark for their beat on the show's time. Returns the most ticks that
+// any of them then has left to play.
+simd fn Effects.set_time(edit self, mark: Mark, rate: [Rate; lanes], heard: u64, now: Time) -> Int {
+  claim every lane in 0..lanes {
+    (before, clock) = ((old self).of(lane), clock_at(rate[lane], now))
+    if has_bit(heard, lane) and before.is_named_by(mark) {
+      @of(lane) == before.after(mark, clock) and @start[lane] + before.length() <= clock + result
+    } else {
+      @of(lane) == before
+    }
+  }
+
+  simd512.enable()
+  var most_left = i32(0)
+  for lane in 0..lanes {
+    takes = has_lane(heard, lane) & @is_named_by(mark, lane)
+    (clock, position) = (local_time(rate[lane], now), i32(mark.elapsed) - @delay[lane])
+    own = clock -% @start[lane]
+    @reached[lane] = if takes & (own > position) {
+      max(own, @reached[lane])
+    } else {
+      @reached[lane]
+    }
+
+    @start[lane] = if takes { clock - position } else { @start[lane] }
+    length = @last[lane] + i32(@rise[lane]) + i32(@hold[lane]) + i32(@fall[lane])
+    most_left = max(most_left, if takes { length - position } else { 0 })
+  }
+
+  most_left
 }
 
 // Returns how long ago each band's latest pulse started. Most slots have no beat to count.
@@ -233,7 +284,8 @@ inline fn Effects.elapsed(self, clock: [i32; lanes]) -> [i32; lanes] {
   for lane in 0..lanes { fastest = max(fastest, @tempo[lane]) }
   if fastest == 0 { return elapsed }
   for lane in 0..lanes {
-    elapsed[lane] = beat.since_pulse(elapsed[lane], @tempo[lane], @last[lane])
+    position = if @tempo[lane] == 0 { elapsed[lane] } else { max(elapsed[lane], @reached[lane]) }
+    elapsed[lane] = beat.since_pulse(position, @tempo[lane], @last[lane])
   }
 
   elapsed
@@ -305,6 +357,13 @@ pub inline fn Block.listeners(self, message: Packet) -> u64 {
         is_new = command.cue > @slots[command.slot].cue[lane]
         found |= if command.address.includes(@group[lane]) & is_new { u64(1) << lane } else { 0 }
       }
+    }
+    :mark(mark) => for lane in 0..lanes {
+      invariant every at in 0..lanes {
+        has_bit(found, at) == (at < lane and @band(at).wants(message))
+      }
+
+      found |= if @slots[mark.slot].is_named_by(mark, lane) { u64(1) << lane } else { 0 }
     }
   }
 

@@ -16,8 +16,9 @@ pub data Faults {
 }
 
 // Each fault has a number of its own, so the results don't depend on the order of the work. Draw 0
-// is for the clocks, and draw n for the nth packet.
-fn Faults.stream(self, draw: Size) -> u64 { splitmix.mix(splitmix.mix(@seed) +% u64(draw)) }
+// is for the clocks, draw -n for the nth time mark, and draw n for the nth of the other packets. So
+// marks don't change who misses a command.
+fn Faults.stream(self, draw: Int) -> u64 { splitmix.mix(splitmix.mix(@seed) +% u64.wrap(draw)) }
 
 const roll_limit = 1 << 53
 
@@ -53,7 +54,7 @@ pub spec fn Arrival.effect_on(self, band: Band, seat: Int, is_in_beam: Bool) -> 
 }
 
 // Numbers the packets of a whole hall, in the order that they end.
-pub type Ether { faults: Faults, packets_sent: Size = 0 }
+pub type Ether { faults: Faults, marks_sent: Size = 0, others_sent: Size = 0 }
 
 pub fn Ether.new(faults: Faults) -> Ether { Ether { faults } }
 
@@ -64,13 +65,15 @@ pub fn Ether.carry(edit self, bytes: [u8], now: Time) -> Arrival {
     every seat: Size { not result.is_missed_at(seat) }
   }
 
-  @packets_sent += 1
+  message = packet.decode(bytes)
+  is_mark = message is some(:mark(_))
+  if is_mark { @marks_sent += 1 } else { @others_sent += 1 }
   least_heard = (@faults.miss * F64(roll_limit)).ceil().to_int() else panic("a chance is at most 1")
   Arrival {
     bytes: proof_only(bytes),
-    message: packet.decode(bytes),
+    message,
     now,
-    stream: @faults.stream(@packets_sent),
+    stream: @faults.stream(if is_mark { -@marks_sent } else { @others_sent }),
     least_heard: u64(least_heard),
   }
 }

@@ -1,6 +1,6 @@
 import sim
 import ./beat { Beat }
-import ./packet { Address, Command, Envelope, Lesson, Packet, Span, Wave }
+import ./packet { Address, Command, Envelope, Lesson, Mark, Packet, Span, Wave }
 import ./plain { PlainBand }
 
 fn first_bands(count: Int) -> List<Int> { List.filled_by(count, band => band) }
@@ -56,6 +56,11 @@ fn any_packet() -> Packet {
     return :lesson(Lesson { from: groups[Sim.below(4)], to: groups[1 + Sim.below(3)] })
   }
 
+  if Sim.below(3) == 0 {
+    elapsed = Sim.below(1000) - 200
+    return :mark(Mark { slot: Sim.below(4), cue: u16(1 + Sim.below(6)), elapsed })
+  }
+
   masks: [u16; 4] = [0, 0, 1, 0xff00]
   waves: [Wave; 3] = [
     :flat,
@@ -85,8 +90,18 @@ test "packed bands act as plain ones that hear scraps of what they miss" (seed: 
   faults = Faults { miss: 0.3, drift: 0.1, seed }
   var crowd = Hall(70, faults), now = if late { bands.max_time - 10_000 } else { 0 }
   var models = List.filled_by(70, band => PlainBand { rate: plain.rate_of(faults, band) })
-  for draw in 1..=20 {
-    bytes = packet.encode(any_packet())
+  var dice = plain.Dice {}, last = any_packet()
+  for _ in 0..30 {
+    // A mark that's drawn by itself seldom names a cue that the bands hold.
+    message: Packet = if last is :command(command) and Sim.below(2) == 0 {
+      :mark(Mark { slot: command.slot, cue: command.cue, elapsed: Sim.below(1000) - 200 })
+    } else {
+      last = any_packet()
+      last
+    }
+
+    bytes = packet.encode(message)
+    draw = dice.draw_for(bytes)
     unlit = Sim.below(5)
     lit = List.filled_by(70, band => band).filter(band => band % 4 != unlit)
     crowd.beam(bytes, lit, now)
@@ -125,6 +140,60 @@ test "a band counts a beat's pulses by itself, and a repeat adds none" {
   crowd.order(pulses, 600)
   expect crowd.is_lit_at([600, 937, 938, 1037, 1038, 1406])
     == [false, false, true, true, false, false]
+}
+
+fn Hall.mark(edit self, elapsed: Int, now: Time, cue: u16 = flash.cue) {
+  bytes = packet.encode(:mark(Mark { slot: flash.slot, cue, elapsed }))
+  @beam(bytes, first_bands(@crowd.blocks.size * lanes), now)
+}
+
+test "a band that's behind a mark skips ahead" {
+  var crowd = taught_crowd(1)
+  crowd.order(pulses, 0)
+  crowd.mark(500, 200)
+  expect crowd.is_lit_at([200, 268, 269, 637, 638, 738]) == [true, true, false, false, true, false]
+}
+
+// The wave reaches the band's cell after 100 ms.
+test "a band that's ahead of a mark keeps its light until the show gets there" {
+  var crowd = taught_crowd(1)
+  wave = Wave.sweep(packet.Sweep { per_column: 6400, per_row: 0 })
+  crowd.order(Command { ..pulses, envelope: Envelope { rise: 0, hold: 0, fall: 10 }, wave }, 0)
+  crowd.mark(110, 150)
+  expect [150, 170, 190, 215, 240, 609].map(now => crowd.shine(now)[0] >> 16)
+    == [127, 127, 127, 63, 0, 255]
+}
+
+test "a band that has finished stays dark, whatever a mark says" {
+  var crowd = taught_crowd(1)
+  crowd.order(pulses, 0)
+  crowd.mark(each(-50, 0, 950), 1038)
+  expect not crowd.is_lit_at(List.filled_by(2000, at => 1038 + at)).has(true)
+}
+
+test "a mark changes no plain cue, no other beat and no band without its cue" {
+  var crowd = taught_crowd(1)
+  held: Command? = each(none, flash, Command { ..pulses, cue: 1 }, Command { ..pulses, cue: 3 })
+  if held is some(command) { crowd.order(command, 0) }
+  before = copy crowd.crowd.blocks
+  crowd.mark(each(0, 500), 50)
+  expect crowd.crowd.blocks == before
+}
+
+// Each pulse fades out, so a band that went back would get brighter.
+test "no marks make a band play more pulses than the count" (seed: u64) {
+  var crowd = taught_crowd(lanes, Faults { miss: 0.3, drift: 0.1, seed })
+  command = Command { ..pulses, envelope: Envelope { rise: 0, hold: 0, fall: 40 } }
+  var reds = [u32(0); lanes], rises = [0; lanes]
+  for now in 0..3000 by 20 {
+    if Sim.below(10) == 0 { crowd.order(command, now) }
+    if Sim.below(5) == 0 { crowd.mark(now - Sim.below(1000), now) }
+    for band, color in crowd.shine(now, lanes) {
+      rises[band] += Int(color >> 16 > replace(edit reds[band], color >> 16))
+    }
+  }
+
+  expect rises.all(count => count <= 3)
 }
 
 test "a repeat doesn't restart an effect, during it, after it or after the next one" {

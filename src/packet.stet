@@ -16,6 +16,12 @@
 //   2  the tempo, in hundredths of a beat in each minute
 //   2  the number of pulses
 //
+// A time mark, 9 bytes:
+//   1  4, plus the slot
+//   2  the cue
+//   4  the milliseconds that the cue has run, plus 2^23
+//   2  CRC
+//
 // The first byte gives the size, so a packet that's cut short never passes for a shorter one.
 must not panic
 
@@ -26,6 +32,7 @@ pub const slot_count = 4
 pub const max_cue = (1 << 15) - 1
 const wait_bias = 1 << 23
 const beat_size = 5
+pub const mark_size = 9
 const ccitt = crc.HighCrc.of(0x1021, 16)
 
 // A group's number is also its rough position: a row in the high byte, and a column in the low.
@@ -39,6 +46,7 @@ pub type Slot = Int where 0 <= it < slot_count
 pub type CueNumber = u16 where 1 <= it <= max_cue
 pub type Color = u16 where it <= 0xfff  // 0xRGB
 pub type Wait = Int where -wait_bias <= it < wait_bias
+pub type Elapsed = Int where -wait_bias <= it < (1 << 27) - wait_bias
 
 // A length of time with two significant digits, from 0 to 60 seconds, in one byte.
 pub type Span = u8 where it <= 240
@@ -65,7 +73,11 @@ pub data Command {
   beat: Beat? = none,
 }
 
-pub type Packet = lesson(Lesson) | command(Command)
+// Tells the bands that hold a beat how far into it the show is, as the packet ends. Each takes off
+// the wave's delay at its own position.
+pub data Mark { slot: Slot, cue: CueNumber, elapsed: Elapsed }
+
+pub type Packet = lesson(Lesson) | command(Command) | mark(Mark)
 
 pub const everyone = Address { group: 0, mask: 0 }
 
@@ -146,6 +158,7 @@ fn size_for(first: u8) -> Int? {
   match first / 32 % 4 {
     0 => match first {
       0 => 7
+      4..=7 => mark_size
       17..=27 => Int(first)
       else => none
     }
@@ -168,6 +181,7 @@ pub spec fn Command.size(self) -> Int {
 
 pub fn encode(packet: Packet) -> List<u8> {
   claim if packet is :command(command) { result.size == command.size() }
+  claim if packet is :mark(_) { result.size == mark_size }
   claim result.size >= 7 and size_for(result[0]) == result.size
   claim decode(result) == packet
 
@@ -181,6 +195,11 @@ pub fn encode(packet: Packet) -> List<u8> {
     :command(command) => {
       plain = command_bytes(Command { ..command, beat: none })
       bytes = if command.beat is some(it) { with_beat(plain, it) } else { plain }
+    }
+    :mark(mark) => {
+      bytes.push(u8(4 + mark.slot))
+      bytes.put_be16(mark.cue)
+      bytes.put_be32(u32(mark.elapsed + wait_bias))
     }
   }
 
@@ -253,6 +272,11 @@ pub fn decode(bytes: [u8]) -> Packet? {
   if bytes.be16(body.size) != checksum(body) { return none }
   match body[0] {
     0 => :lesson(Lesson { from: try body.be16(1), to: try body.be16(3) })
+    4..=7 => :mark(Mark {
+      slot: body[0] - 4,
+      cue: try CueNumber.of(try body.be16(1)),
+      elapsed: try Elapsed.of(Int(try body.be32(3)) - wait_bias),
+    })
     17..=27 => :command(try read_with_beat(body))
     else => :command(try read_command(body))
   }

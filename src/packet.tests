@@ -33,6 +33,10 @@ test "a beat goes in front of its command" {
   expect codec.hex(encode(:command(pulsing))) == "113200004028005f808003e80a64bef062"
 }
 
+test "a time mark, worked by hand" {
+  expect codec.hex(encode(:mark(Mark { slot: 2, cue: 5, elapsed: 1000 }))) == "060005008003e86193"
+}
+
 // Their checksums are right. The tempo is too slow, there are no pulses, and the sizes disagree.
 test "a beat that's out of range or out of shape is ignored" {
   hex = each(

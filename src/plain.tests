@@ -9,7 +9,7 @@ import ./rehearsal { Bookmark, Reel, Rehearsal }
 import ./section { Outcome }
 
 fn roll(faults: Faults, draw: Int, band: Int) -> F64 {
-  stream = splitmix.mix(splitmix.mix(faults.seed) +% u64(draw))
+  stream = splitmix.mix(splitmix.mix(faults.seed) +% u64.wrap(draw))
   F64(splitmix.mix(stream +% u64(band) *% splitmix.increment) >> 11) / F64(1 << 53)
 }
 
@@ -23,6 +23,19 @@ pub fn is_missed(faults: Faults, draw: Int, band: Int) -> Bool {
   roll(faults, draw, band) < faults.miss
 }
 
+// Time marks have dice of their own.
+pub data Dice { marks: Int = 0, others: Int = 0 }
+
+pub fn Dice.draw_for(edit self, bytes: [u8]) -> Int {
+  if packet.decode(bytes) is some(:mark(_)) {
+    @marks += 1
+    return -@marks
+  }
+
+  @others += 1
+  @others
+}
+
 // A plain band, which takes one packet at a time and has no tricks.
 pub data PlainEffect {
   cue: Int,
@@ -32,6 +45,8 @@ pub data PlainEffect {
   hold: Int,
   fall: Int,
   beat: Beat? = none,
+  delay: Int = 0,
+  furthest: Int = Int.min_value(),  // where it was when it last heard a mark
 }
 
 pub data PlainBand { rate: Int, group: Int = 0, slots: Map<Int, PlainEffect> = Map() }
@@ -53,7 +68,15 @@ pub fn PlainBand.hear(edit self, bytes: [u8], now: Int) {
         hold: packet.span_ms(command.envelope.hold),
         fall: packet.span_ms(command.envelope.fall),
         beat: command.beat,
+        delay: command.wave.delay(u16(@group)),
       }
+    }
+    :mark(mark) => {
+      clock = @clock(now)
+      edit held = @slots.get(mark.slot) else return
+      if held.cue != mark.cue or held.beat is none { return }
+      held.furthest = held.position(clock)
+      held.start = clock - (mark.elapsed - held.delay)
     }
   }
 }
@@ -66,8 +89,10 @@ pub fn offsets_of(pulses: Beat?) -> List<Int> {
   })
 }
 
+fn PlainEffect.position(self, clock: Int) -> Int { max(clock - @start, @furthest) }
+
 fn PlainEffect.level(self, clock: Int) -> Int {
-  position = clock - @start
+  position = @position(clock)
   elapsed = position - (offsets_of(@beat).last_where(offset => offset <= position) else 0)
   if elapsed < 0 or elapsed >= @rise + @hold + @fall { return 0 }
   if elapsed < @rise { return 255 * elapsed / @rise }
@@ -118,13 +143,14 @@ pub fn play_seat(production: Production, faults: Faults, seat: Size) -> (List<u3
   asked = asked_of(production, index)
   sent = broadcast.timetable.sent.sorted_by(each => each.end)
   var band = PlainBand { rate: rate_of(faults, seat) }, colors = List<u32>(), next = 0
-  var missed_cues = 0, wrong_light = 0, all_light = 0
+  var dice = Dice {}, missed_cues = 0, wrong_light = 0, all_light = 0
   frames = List.filled_by(broadcast.length.ceil_div(40) + 1, frame => (frame * 40, 0))
   for (now, cue) in (asked.map(effect => (cues[effect.cue - 1].at, effect.cue)) + frames).sorted() {
     while sent.get(next) is some(each) and each.end <= broadcast.show_start + now {
       next += 1
       is_lit = if each.sender is :only(one) { beams.has(one) } else { not beams.is_empty() }
-      if is_lit and not is_missed(faults, next, seat) { band.hear(each.bytes, each.end) }
+      draw = dice.draw_for(each.bytes)
+      if is_lit and not is_missed(faults, draw, seat) { band.hear(each.bytes, each.end) }
     }
 
     if cue != 0 {

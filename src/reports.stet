@@ -134,6 +134,7 @@ fn meaning(message: packet.Packet) -> Text {
       audience = if mask == 0 { "everyone" } else { "{group_name(group)}/{group_name(mask)}" }
       "cue {command.cue} #{Int(command.color).hex(3)} for {audience} in slot {command.slot}"
     }
+    :mark(mark) => "time mark for cue {mark.cue} in slot {mark.slot}"
   }
 }
 
