@@ -1,4 +1,5 @@
-// Turns a show into everything that the transmitters send: the lessons, and then the commands.
+// Turns a show into everything that the transmitters send: the lessons, and then the commands,
+// with the beats' time marks between them.
 part proofs/compiler
 
 import bitset { BitSet }
@@ -6,8 +7,11 @@ import parallel
 import ./air { Air, Baud, Transmission }
 import ./hall { Hall }
 import ./idle_slots
+import ./marks { Place, Stretch }
 import ./masks
-import ./packet { Address, Color, Command, CueNumber, Slot, Wait, max_cue, slot_count }
+import ./packet {
+  Address, Color, Command, CueNumber, Elapsed, Mark, Slot, Wait, max_cue, slot_count,
+}
 import ./show { BadShow, Cue, Part, cues_per_batch, start_in_order }
 import ./slot_search { Way }
 import ./survey { Survey }
@@ -39,6 +43,9 @@ data Draft {
 // One copy of a command, with its place on the air.
 data Booking { cue: Size, command: Command, start: Int, end: Int }
 
+// A time mark, with its place on the air.
+data MarkBooking { mark: Mark, start: Int, end: Int }
+
 // A command that ends at `end` gives each group that it includes the cue's color, fade and beat, at
 // the time that the cue has for that group. It also comes before the cue starts.
 spec fn carries_out(command: Command, end: Int, cue: Cue, found: Survey) -> Bool {
@@ -47,6 +54,18 @@ spec fn carries_out(command: Command, end: Int, cue: Cue, found: Survey) -> Bool
 
 spec fn command_in(each: Transmission) -> Command? {
   if packet.decode(each.bytes) is some(:command(command)) { command } else { none }
+}
+
+spec fn mark_in(each: Transmission) -> Mark? {
+  if packet.decode(each.bytes) is some(:mark(mark)) { mark } else { none }
+}
+
+// A mark that ends at `end` is for a beat that has started, and gives the show's true time in it.
+spec fn tells_the_time(mark: Mark, end: Int, cues: [Cue], found: Survey) -> Bool {
+  cues.get(mark.cue - 1) is some(cue)
+    and cue.beat is not none
+    and cue.at < end
+    and end - mark.elapsed == cue.origin(found)
 }
 
 // If both are commands for one slot of this group's bands, the first is over when the next cue's
@@ -119,6 +138,21 @@ pub fn compile(venue: Hall, found: Survey, cues: [Cue], link: Link) -> Broadcast
     }
   }
 
+  // Every mark is right, and is for the slot that its cue's commands are.
+  claim if succeeds {
+    every each in result.timetable.sent {
+      if mark_in(each) is some(mark) {
+        each.sender is :all
+          and tells_the_time(mark, each.end - result.show_start, cues, found)
+          and every other in result.timetable.sent {
+            if command_in(other) is some(command) and command.cue == mark.cue {
+              command.slot == mark.slot
+            }
+          }
+      }
+    }
+  }
+
   if cues.size > max_cue {
     fail BadShow { path: "cues", reason: "a band can only count to {max_cue}" }
   }
@@ -134,11 +168,12 @@ pub fn compile(venue: Hall, found: Survey, cues: [Cue], link: Link) -> Broadcast
 
   proof bookings_carry_out(bookings, drafts, cues, found)
 
+  time_marks = book_marks(cues, drafts, bookings, slots, link.baud)
   teaching.teach(found, link.copies, edit timetable)
   teaching_end = timetable.end
   show_start = teaching_end + max(0, -(bookings.first()?.start else 0))
   spec lesson_count = timetable.sent.size
-  send_all(bookings, slots, show_start, edit timetable)
+  send_all(bookings, slots, time_marks, show_start, edit timetable)
   proof sent_as_booked(timetable.sent, lesson_count, bookings, slots, show_start)
   proof slots_are_safe(timetable.sent, lesson_count, bookings, slots, show_start, cues, found)
 
@@ -151,19 +186,57 @@ pub fn compile(venue: Hall, found: Survey, cues: [Cue], link: Link) -> Broadcast
   }
 }
 
-fn send_all(bookings: [Booking], slots: [Slot], show_start: Int, edit timetable: Air) {
+fn send_all(
+  bookings: [Booking],
+  slots: [Slot],
+  time_marks: [MarkBooking],
+  show_start: Int,
+  edit timetable: Air,
+) {
   proved require are_in_turn(bookings, timetable.baud)
   proved require bookings.is_empty() or timetable.end <= show_start + bookings[0].start
   proved require every each in timetable.sent { command_in(each) is none }
   claim identical(timetable.venue, old timetable.venue)
   claim ends_with(timetable.sent, old timetable.sent.size, bookings, slots, show_start)
 
-  for done, booking in bookings {
+  var done: Size = 0, marked: Size = 0
+  while done < bookings.size or marked < time_marks.size {
     invariant done == bookings.size or timetable.end <= show_start + bookings[done].start
 
-    bytes = packet.encode(:command(Command { ..booking.command, slot: slots[booking.cue] }))
-    _ = timetable.send(:all, bytes, not_before: show_start + booking.start)
+    if time_marks.get(marked) is some(next)
+        and (done == bookings.size or next.start < bookings[done].start) {
+      _ = timetable.send(:all, packet.encode(:mark(next.mark)), not_before: show_start + next.start)
+      marked += 1
+    } else {
+      booking = bookings[done]
+      bytes = packet.encode(:command(Command { ..booking.command, slot: slots[booking.cue] }))
+      _ = timetable.send(:all, bytes, not_before: show_start + booking.start)
+      done += 1
+    }
   }
+}
+
+// The commands have their places by now, so a mark can't move one, and there's no way to fail.
+fn book_marks(
+  cues: [Cue],
+  drafts: [Draft],
+  bookings: [Booking],
+  slots: [Slot],
+  baud: Baud,
+) -> List<MarkBooking> {
+  var beat_cues = List<Size>()
+  for index, cue in cues {
+    if cue.beat is not none { beat_cues.push(index) }
+  }
+
+  beats = beat_cues.map(cue => Stretch { start: cues[cue].at, end: drafts[cue].end })
+  busy = bookings.map(each => Stretch { start: each.start, end: each.end })
+  marks.places_for(beats, busy, air.time_for(packet.mark_size, baud)).map(place => {
+    cue = beat_cues[place.beat]
+    elapsed = Elapsed(place.end - drafts[cue].origin)
+    mark = Mark { slot: slots[cue], cue: cue_number(cue), elapsed }
+    MarkBooking { mark, start: place.start, end: place.end }
+  })
 }
 
 fn draft_all(cues: [Cue], found: Survey) -> List<Draft> {

@@ -301,6 +301,29 @@ test "a beat's slot is idle only from the end of its last pulse" {
   expect heard.map(each => each.slot) == [0, 1, 2, 3, 1, 2, 3, 0]
 }
 
+// The second cue's packet is on the air from 987 ms, and a mark takes 10.
+test "marks keep out of the commands' way, and go on until the last band is dark" {
+  pulsing = with_beat(stretch(0, 1, 0, 3), 120, 2)
+    .replace(`"color"`, `"sweep": {"toward": 180, "speed": 1}, "color"`)
+  broadcast = compiled([cue("1"), pulsing])
+  expect broadcast.commands().map(each => each.0) == [0, 1000] and broadcast.length == 3601
+  ends = broadcast.timetable.sent.filter_map(each => {
+    some(:mark(mark)) = packet.decode(each.bytes) else return none
+    expect mark.cue == 1 and mark.slot == 0
+    each.end - broadcast.show_start
+  })
+
+  expect ends == [10, 987, 1977, 2967]
+}
+
+// The far center gives the marks their largest time, and the sweep their smallest.
+test "the longest beat with the furthest wave has marks to its end" {
+  wave =
+    each(`"ripple": {"x": 95, "y": 0, "speed": 0.012}`, `"sweep": {"toward": 180, "speed": 0.024}`)
+  broadcast = compiled([with_beat(cue("0", `"color": "#fff", ` + wave), 20, 10_000)])
+  expect broadcast.show_start + broadcast.length - broadcast.timetable.end < 1000
+}
+
 test "an empty show only teaches" {
   broadcast = compiled([])
   expect broadcast.timetable.sent.size == 4 and broadcast.length == 0

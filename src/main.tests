@@ -284,6 +284,15 @@ test "a beat is one cue, and lasts until its last pulse ends" with scenarios {
   })
 }
 
+test "broadcast.csv lists the time marks, and the summary leaves them out" with scenarios {
+  with_tool(() => {
+    expect play_far_apart(steady_beat.replace("64", "4"), "--copies 2").stdout
+      .contains("Show: 1 cue over 1.51 s, as 1 command, or 34 bytes with repeats\n")
+    (command, mark) = ("cue 1 #fff for everyone in slot 0", "time mark for cue 1 in slot 0")
+    expect last_column("out/broadcast.csv")[4..] == [command, command, mark, mark]
+  })
+}
+
 test "a beat that's missed counts as one cue" with scenarios {
   with_tool(() => {
     expect play_far_apart(steady_beat, "--miss 1").exit_code == 0

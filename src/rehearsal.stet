@@ -51,7 +51,7 @@ pub fn Reel.add(edit self, take strips: List<Strip>) {
 pub type Caller {
   found: Survey,
   cues: List<Cue>,
-  commands: List<Arrival>,  // They come from every transmitter, one after another.
+  commands: List<Arrival>,  // and time marks. They come from every transmitter, one after another.
   show_start: Int,
   pub readonly frame_count: Int,
 }
@@ -87,7 +87,7 @@ pub fn Rehearsal.new(take production: Production, faults: Faults) -> Rehearsal {
     }
   }
 
-  // The commands are the last of the timetable's bytes, at their times.
+  // The commands and time marks are the last of the timetable's bytes, at their times.
   claim every at, arrival in result.caller.commands {
     timetable.sent.get(timetable.sent.size - result.caller.commands.size + at) is some(each)
       and arrival.bytes == each.bytes

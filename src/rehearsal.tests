@@ -154,6 +154,34 @@ test "a slow band plays all of each effect, if its cues come one at a time" (see
   }
 }
 
+// A level here is a millisecond's worth of the fade, or a little more. The last seat's wait for the
+// wave would put it 25 ms off by itself.
+test "with the default drift, marks keep every band within 10 ms of the show" (seed: u64) {
+  source = `{"cues": [{"at": 0, "color": "#f00", "rise": 0.25, "fall": 0.25, `
+    + `"sweep": {"toward": 0, "speed": 1}, "beat": {"bpm": 120, "count": 12}}]}`
+  production = produce(row_hall(6), source, 3)
+  (exact, drifting) =
+    (played(production, Faults {}), played(production, Faults { drift: 0.005, seed }))
+  for index, frame in drifting.0 {
+    for seat, color in frame {
+      expect (Int(color >> 16) - Int(exact.0[index][seat] >> 16)).abs() <= 10
+    }
+  }
+}
+
+// The beats have the same commands, but for their counts, and the longer has more marks.
+test "marks change nothing for a plain cue, not even who misses it" (seed: u64) {
+  blues = [1, 6].map(count => {
+    source = `{"cues": [{"at": 0, "color": "#f00", "hold": 0.1, "beat": {"bpm": 120, "count": `
+      + "{count}"
+      + `}}, {"at": 1.5, "color": "#00f", "fall": 1.5}]}`
+    (frames, _) = played(produce(row_hall(8), source, 1), Faults { miss: 0.3, drift: 0.1, seed })
+    frames.map(frame => frame.map(color => color & 255))
+  })
+
+  expect blues[0] == blues[1]
+}
+
 test "bands on each side of a section's end do as plain ones would" {
   seats = List.filled_by(section_size + 2, x => hall.Seat { name: "s", x: F64(x % 3), y: 0.0 })
   production = produce(Hall { ..row_hall(3), seats }, red_wave, 2)

@@ -3,6 +3,7 @@ import codec
 import csv
 import math
 import parallel
+import ./air { Transmission }
 import ./compiler { Broadcast }
 import ./hall { Hall, Names }
 import ./packet
@@ -98,10 +99,14 @@ fn write_group(edit table: csv.Writer, venue: Hall, group: Group, grid: Grid) {
 
 fn seconds(ms: Int) -> Text { "{(F64(ms) / 1000.0).to_fixed(2)} s" }
 
+fn is_command(each: Transmission) -> Bool {
+  each.sender is :all and packet.decode(each.bytes) is some(:command(_))
+}
+
 pub fn broadcast_summary(broadcast: Broadcast, cue_count: Size) -> Text {
   sent = broadcast.timetable.sent
   lessons = sent.count(each => each.sender is :only(_))
-  show_bytes = sent.sum(each => if each.sender is :all { each.bytes.size } else { 0 })
+  show_bytes = sent.sum(each => if is_command(each) { each.bytes.size } else { 0 })
   var text = "Teaching: {counted(lessons, "packet")} in {seconds(broadcast.teaching_end)}\n"
   text += "Show: {counted(cue_count, "cue")} over {seconds(broadcast.length)}, "
   text += "as {counted(broadcast.command_count, "command")}, "
