@@ -1,7 +1,8 @@
 // One band by itself, as the claims see it. None of this is built.
 part of bands
 
-// Times are by the band's own clock. Without a beat, `tempo` and `last` are 0.
+// Times are by the band's own clock. Without a beat, the fields from `tempo` on stay as they are
+// here.
 pub spec data Effect {
   cue: u16 = 0,
   color: u16 = 0,
@@ -32,7 +33,7 @@ pub spec fn Effect.of(command: Command, clock: Int, wait: Int) -> Effect {
     fall: packet.span_ms(command.envelope.fall),
     tempo: command.beat?.tempo else 0,
     last: beat.last_offset(command.beat),
-    delay: wait - command.wait,
+    delay: if command.beat is none { 0 } else { wait - command.wait },
   }
 }
 

@@ -26,12 +26,16 @@ type Effects {
   rise: [u16; lanes] = [0; lanes],
   hold: [u16; lanes] = [0; lanes],
   fall: [u16; lanes] = [0; lanes],
-  tempo: [u16; lanes] = [0; lanes],    // It's 0 for a cue without a beat.
+  has_beats: Bool = false,  // Until a beat comes, the registers below needn't be looked at.
+  tempo: [u16; lanes] = [0; lanes],  // It's 0 for a cue without a beat.
   last: [Offset; lanes] = [0; lanes],  // when the last pulse starts, after the first
   delay: [Delay; lanes] = [0; lanes],  // the wave's, which a mark doesn't have in it
   // The position at which it last waited for the show. It never goes back before that.
   reached: [i32; lanes] = [not_started; lanes],
 }
+  claim @has_beats or every lane in 0..lanes {
+    @tempo[lane] == 0 and @last[lane] == 0 and @delay[lane] == 0 and @reached[lane] == not_started
+  }
 
 const not_started = -1
 type Delay = i32 where -(1 << 19) <= it <= 1 << 26
@@ -221,7 +225,20 @@ simd fn Effects.load(
   rise = packet.span_ms(command.envelope.rise)
   hold = packet.span_ms(command.envelope.hold)
   fall = packet.span_ms(command.envelope.fall)
-  (tempo, last) = (u16(command.beat?.tempo else 0), beat.last_offset(command.beat))
+  @has_beats = @has_beats or command.beat is not none
+  if @has_beats {
+    (tempo, last) = (u16(command.beat?.tempo else 0), beat.last_offset(command.beat))
+    for lane in 0..lanes {
+      is_new = command.cue > @cue[lane]
+      takes = has_lane(heard, lane) & command.address.includes(group[lane]) & is_new
+      delay = if tempo == 0 { 0 } else { waits[lane] - i32(command.wait) }
+      @tempo[lane] = if takes { tempo } else { @tempo[lane] }
+      @last[lane] = if takes { last } else { @last[lane] }
+      @delay[lane] = if takes { delay } else { @delay[lane] }
+      @reached[lane] = if takes { not_started } else { @reached[lane] }
+    }
+  }
+
   for lane in 0..lanes {
     is_new = command.cue > @cue[lane]
     takes = has_lane(heard, lane) & command.address.includes(group[lane]) & is_new
@@ -232,10 +249,6 @@ simd fn Effects.load(
     @rise[lane] = if takes { rise } else { @rise[lane] }
     @hold[lane] = if takes { hold } else { @hold[lane] }
     @fall[lane] = if takes { fall } else { @fall[lane] }
-    @tempo[lane] = if takes { tempo } else { @tempo[lane] }
-    @last[lane] = if takes { last } else { @last[lane] }
-    @delay[lane] = if takes { Delay(waits[lane] - i32(command.wait)) } else { @delay[lane] }
-    @reached[lane] = if takes { not_started } else { @reached[lane] }
   }
 }
 
@@ -277,12 +290,11 @@ simd fn Effects.set_time(edit self, mark: Mark, rate: [Rate; lanes], heard: u64,
   most_left
 }
 
-// Returns how long ago each band's latest pulse started. Most slots have no beat to count.
+// Returns how long ago each band's latest pulse started.
 inline fn Effects.elapsed(self, clock: [i32; lanes]) -> [i32; lanes] {
-  var elapsed = [i32(0); lanes], fastest = u16(0)
+  var elapsed = [i32(0); lanes]
   for lane in 0..lanes { elapsed[lane] = clock[lane] -% @start[lane] }
-  for lane in 0..lanes { fastest = max(fastest, @tempo[lane]) }
-  if fastest == 0 { return elapsed }
+  if not @has_beats { return elapsed }
   for lane in 0..lanes {
     position = if @tempo[lane] == 0 { elapsed[lane] } else { max(elapsed[lane], @reached[lane]) }
     elapsed[lane] = beat.since_pulse(position, @tempo[lane], @last[lane])

@@ -41,7 +41,19 @@ pub inline fn since_pulse(position: i32, tempo: u16, last: Offset) -> i32 {
   if position < 0 or tempo == 0 { return position }
   if position >= last { return position - last }
 
-  // Each millisecond adds the tempo to this, and it wraps around just as a pulse starts.
-  progress = (u64(position) * u64(tempo) + u64((tempo - 1) / 2)) % cycle
-  i32(u32(progress) / u32(tempo))
+  // Each millisecond adds the tempo to `progress`, which wraps around just as a pulse starts. Whole
+  // seconds are taken apart so that it's worked out in 32 bits.
+  (seconds, ms, step) = (u32(position) / 1000, u32(position) % 1000, u32(tempo))
+  progress = (seconds * step % (cycle / 1000) * 1000 + ms * step + (step - 1) / 2) % cycle
+  quotient(i32(progress), tempo)
+}
+
+// Vectors can't divide integers. An F32's quotient is at most 1 off.
+inline fn quotient(progress: i32, tempo: u16) -> i32 {
+  proved require 0 <= progress < cycle and tempo > 0
+  claim result == progress / Int(tempo)
+
+  near = i32((F32(progress) / F32(tempo)).to_int_clamped(0, cycle))
+  left = progress -% near *% i32(tempo)
+  near + i32(left >= i32(tempo)) - i32(left < 0)
 }

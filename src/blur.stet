@@ -135,7 +135,7 @@ simd fn Track.add_pulse(edit self, color: Color, start: Int, fade: Fade) {
   if first >= end { return }
   @lit.push((first, end))
   for frame in first..end {
-    level = u16(fade.level(Millis(frame * frame_ms - start), 0))
+    level = u16(fade.level(Millis(frame * frame_ms - start)))
     @total += brighten(edit @red[frame], color >> 8, level)
     @total += brighten(edit @green[frame], color >> 4, level)
     @total += brighten(edit @blue[frame], color, level)

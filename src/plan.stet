@@ -11,7 +11,9 @@ import ./survey { Survey }
 const color_bits = 12
 const unlit = u32.max_value()
 
-pub type Millis = i32 where -(1 << 20) <= it <= 1 << 20
+// The longest beat takes 30,000 seconds, so these have room for it and its wave.
+pub type Millis = i32 where -(1 << 25) <= it <= 1 << 25
+type Since = Millis where it >= 0
 
 // A level rises with the time since the start, and falls with the time that's left. These slopes
 // are in levels for each millisecond.
@@ -53,8 +55,7 @@ pub fn Fade.of(envelope: packet.Envelope) -> Fade {
   }
 }
 
-pub inline fn Fade.level(self, since: Millis, delay: Millis) -> u8 {
-  elapsed = since - delay
+pub inline fn Fade.level(self, elapsed: Millis) -> u8 {
   up = F32(elapsed) * @rise + @lift
   down = F32(@length - elapsed) * @fall + nudge
   u8((if up < down { up } else { down }).to_int_clamped(0, 255))
@@ -92,23 +93,18 @@ pub inline fn Scene.layer_for(self, groups: [u16; lanes]) -> (Layer, u64)? {
 
 pub inline fn Layer.has(self, now: Int) -> Bool { (@start <= now) & (now < @end) }
 
+// Section.play only gets the widest vectors if beats and plain cues share the last loop here.
 inline fn Layer.levels(self, now: Int) -> [Level; lanes] {
-  var levels = [Level(0); lanes]
-  if @rhythm.last == 0 {
-    since = Millis(now - @at)
+  since = Since(now - @at)
+  var elapsed = [Millis(0); lanes], levels = [Level(0); lanes]
+  for lane in 0..lanes { elapsed[lane] = since - i32(@asks[lane] >> color_bits) }
+  if @rhythm.last > 0 {
     for lane in 0..lanes {
-      levels[lane] = @fade.level(since, i32(@asks[lane] >> color_bits))
+      elapsed[lane] = beat.since_pulse(elapsed[lane], @rhythm.tempo, @rhythm.last)
     }
-
-    return levels
   }
 
-  since = i32(now - @at)
-  for lane in 0..lanes {
-    position = since - i32(@asks[lane] >> color_bits)
-    levels[lane] = @fade.level(Millis(beat.since_pulse(position, @rhythm.tempo, @rhythm.last)), 0)
-  }
-
+  for lane in 0..lanes { levels[lane] = @fade.level(elapsed[lane]) }
   levels
 }
 
