@@ -1,6 +1,6 @@
 #!/usr/bin/env python3
 """Runs the most groups and the most cues that a band can count, and one more of each, and then the
-longest cue."""
+longest cue and the most pulses."""
 import json
 import os
 import re
@@ -64,3 +64,6 @@ expect_refusal(play(flashes), "a band can only count to 32767")
 write("seats.csv", ["name,x,y", "near,0,0", "far,254,254"])
 slowest = {"at": 0, "color": "#fff", "rise": 60, "hold": 60, "fall": 60, "ripple": {"x": 0, "y": 0, "speed": 0.9766}}
 expect_exact(play([slowest]), "2")
+
+# The most pulses, at the fastest tempo and with no gap between them, ride on that ripple.
+expect_exact(play([{**slowest, "rise": 0.03, "hold": 0.02, "fall": 0.05, "beat": {"bpm": 600, "count": 10_000}}]), "2")
