@@ -150,3 +150,60 @@ pub spec fn Band.after(self, message: Packet, now: Time) -> Band {
 
   band
 }
+
+spec fn Block.has_heard(self, before: Block, message: Packet, heard: u64, now: Time) -> Bool {
+  every lane in 0..lanes {
+    @band(lane)
+      == if has_bit(heard, lane) {
+        before.band(lane).after(message, now)
+      } else {
+        before.band(lane)
+      }
+  }
+}
+
+// No packet takes a band back in an effect, so it never plays a part twice, and stays dark once it
+// has finished. It can only leave the effect for a later cue.
+pub proof fn never_goes_back(band: Band, message: Packet, slot: Slot, now: Time, later: Time) {
+  require later >= now
+  claim {
+    (before, after) = (band.slots[slot], band.after(message, now).slots[slot])
+    after.cue > before.cue
+      or (after == Effect { ..before, start: after.start, reached: after.reached }
+        and after.position(clock_at(band.rate, later)) >= before.position(clock_at(band.rate, now)))
+  }
+}
+
+// A band that's behind skips to the mark's time, and one that's ahead waits for it.
+pub proof fn mark_sets_the_time(band: Band, mark: Mark, now: Time, ticks: Size) {
+  require band.slots[mark.slot].is_named_by(mark)
+  claim {
+    (before, clock) = (band.slots[mark.slot], clock_at(band.rate, now))
+    band.after(:mark(mark), now).slots[mark.slot].position(clock + ticks)
+      == max(before.position(clock), mark.elapsed - before.delay + ticks)
+  }
+}
+
+// A mark leaves alone a band's group, its plain cues and its other beats.
+pub proof fn mark_changes_only_its_beat(band: Band, mark: Mark, now: Time) {
+  claim band.after(:mark(mark), now).group == band.group
+  claim every slot, effect in band.slots {
+    if effect.cue != mark.cue or effect.tempo == 0 {
+      band.after(:mark(mark), now).slots[slot] == effect
+    }
+  }
+}
+
+// The compiler's marks agree with its commands in this way.
+pub proof fn mark_leaves_an_exact_clock(
+  band: Band,
+  command: Command,
+  sent: Time,
+  mark: Mark,
+  now: Time,
+) {
+  require band.rate == exact_rate, band.wants(:command(command))
+  require mark.slot == command.slot, now - mark.elapsed == sent + command.wait
+  claim band.after(:command(command), sent).after(:mark(mark), now)
+    == band.after(:command(command), sent)
+}

@@ -127,17 +127,20 @@ pub fn Block.receive(edit self, message: Packet, heard: u64, now: Time) {
     :lesson(lesson) => {
       learn(edit @group, lesson, heard)
       @around = Address.around(@group)
+      prove @has_heard(old self, message, heard, now)
     }
     :command(command) => {
       waits = waits_for(command, @group)
       spell = @spell_for(command, waits, heard, now)
       @slots[command.slot].load(command, @group, @rate, waits, heard, now)
       @spells[command.slot] = @spells[command.slot].joined(spell, now)
+      prove @has_heard(old self, message, heard, now)
     }
     :mark(mark) => {
       ticks_left = @slots[mark.slot].set_time(mark, @rate, heard, now)
-      spell = Spell { start: now, end: now + ((ticks_left + 1) * exact_rate).ceil_div(@slowest) }
+      spell = spell_of(ticks_left, now, @slowest)
       @spells[mark.slot] = @spells[mark.slot].joined(spell, now)
+      prove @has_heard(old self, message, heard, now)
     }
   }
 
@@ -145,6 +148,15 @@ pub fn Block.receive(edit self, message: Packet, heard: u64, now: Time) {
 }
 
 simd fn learn(edit group: [u16; lanes], lesson: Lesson, heard: u64) {
+  claim every lane in 0..lanes {
+    group[lane]
+      == if has_bit(heard, lane) and (old group)[lane] == lesson.from {
+        lesson.to
+      } else {
+        (old group)[lane]
+      }
+  }
+
   simd512.enable()
   for lane in 0..lanes {
     is_pupil = has_lane(heard, lane) & (group[lane] == lesson.from)
@@ -261,6 +273,9 @@ inline fn Effects.is_named_by(self, mark: Mark, lane: Int) -> Bool {
 // Puts the bands that hear a mark for their beat on the show's time. Returns the most ticks that
 // any of them then has left to play.
 simd fn Effects.set_time(edit self, mark: Mark, rate: [Rate; lanes], heard: u64, now: Time) -> Int {
+  proved require every lane in 0..lanes { @start[lane] >= -max_pause }
+  claim every lane in 0..lanes { @start[lane] >= -max_pause }
+  claim result >= 0
   claim every lane in 0..lanes {
     (before, clock) = ((old self).of(lane), clock_at(rate[lane], now))
     if has_bit(heard, lane) and before.is_named_by(mark) {
@@ -288,6 +303,19 @@ simd fn Effects.set_time(edit self, mark: Mark, rate: [Rate; lanes], heard: u64,
   }
 
   most_left
+}
+
+// Returns a spell from `now` until every clock that's at least this fast has counted the ticks.
+fn spell_of(ticks: Size, now: Time, slowest: Rate) -> Spell {
+  claim every rate: Rate {
+    every time: Time {
+      if rate >= slowest and time >= now and clock_at(rate, time) < clock_at(rate, now) + ticks {
+        result.has(time)
+      }
+    }
+  }
+
+  Spell { start: now, end: now + ((ticks + 1) * exact_rate).ceil_div(slowest) }
 }
 
 // Returns how long ago each band's latest pulse started.

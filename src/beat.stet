@@ -1,8 +1,10 @@
 // When a beat's pulses start. The show and the bands both count them this way.
 must not panic
 
+const min_tempo = 2000
+
 // Hundredths of a beat in each minute.
-pub type Tempo = u16 where 2000 <= it <= 60_000
+pub type Tempo = u16 where min_tempo <= it <= 60_000
 pub type Count = u16 where 1 <= it <= 10_000
 
 pub data Beat { tempo: Tempo, count: Count }
@@ -36,9 +38,10 @@ pub fn last_offset(beat: Beat?) -> Offset {
 }
 
 // Returns how long ago the latest pulse started, `position` ms after the first did. That's negative
-// before the first, and keeps growing after the one at `last`.
+// before the first, and keeps growing after the one at `last`. A cue without a beat has a tempo
+// of 0.
 pub inline fn since_pulse(position: i32, tempo: u16, last: Offset) -> i32 {
-  if position < 0 or tempo == 0 { return position }
+  if position < 0 or tempo < min_tempo { return position }
   if position >= last { return position - last }
 
   // Each millisecond adds the tempo to `progress`, which wraps around just as a pulse starts. Whole
@@ -50,10 +53,23 @@ pub inline fn since_pulse(position: i32, tempo: u16, last: Offset) -> i32 {
 
 // Vectors can't divide integers. An F32's quotient is at most 1 off.
 inline fn quotient(progress: i32, tempo: u16) -> i32 {
-  proved require 0 <= progress < cycle and tempo > 0
+  proved require 0 <= progress < cycle and tempo >= min_tempo
   claim result == progress / Int(tempo)
 
-  near = i32((F32(progress) / F32(tempo)).to_int_clamped(0, cycle))
-  left = progress -% near *% i32(tempo)
+  ratio = F32(progress) / F32(tempo)
+  near = i32(ratio.to_int_clamped(0, cycle / min_tempo))
+  prove 0.0 <= ratio <= 3001.0
+  prove (F64(ratio) * F64(tempo) - F64(progress)).abs() <= 10.0
+  prove F64(near) - 0.01 <= F64(ratio) <= F64(near) + 1.01
+  prove (Int(near) - 1) * tempo <= progress < (Int(near) + 2) * tempo
+  left = progress - near * i32(tempo)
   near + i32(left >= i32(tempo)) - i32(left < 0)
+}
+
+// From a pulse's start until the next one's, the time counts from that pulse. After the last, it
+// never starts again.
+pub proof fn counts_each_pulse_once(beat: Beat, pulse: Size, position: i32) {
+  require pulse < beat.count, beat.offset(pulse) <= position
+  require pulse == beat.count - 1 or position < beat.offset(pulse + 1)
+  claim since_pulse(position, beat.tempo, last_offset(beat)) == position - beat.offset(pulse)
 }

@@ -169,13 +169,12 @@ pub fn compile(venue: Hall, found: Survey, cues: [Cue], link: Link) -> Broadcast
   proof bookings_carry_out(bookings, drafts, cues, found)
 
   time_marks = book_marks(cues, drafts, bookings, slots, link.baud)
+  proof marks_tell_the_time(time_marks, drafts, slots, cues, found)
   teaching.teach(found, link.copies, edit timetable)
   teaching_end = timetable.end
   show_start = teaching_end + max(0, -(bookings.first()?.start else 0))
-  spec lesson_count = timetable.sent.size
   send_all(bookings, slots, time_marks, show_start, edit timetable)
-  proof sent_as_booked(timetable.sent, lesson_count, bookings, slots, show_start)
-  proof slots_are_safe(timetable.sent, lesson_count, bookings, slots, show_start, cues, found)
+  proof slots_are_safe(timetable, bookings, slots, show_start, cues, found)
 
   Broadcast {
     timetable,
@@ -195,13 +194,22 @@ fn send_all(
 ) {
   proved require are_in_turn(bookings, timetable.baud)
   proved require bookings.is_empty() or timetable.end <= show_start + bookings[0].start
-  proved require every each in timetable.sent { command_in(each) is none }
-  claim identical(timetable.venue, old timetable.venue)
-  claim ends_with(timetable.sent, old timetable.sent.size, bookings, slots, show_start)
+  proved require fit_between(time_marks, bookings, timetable.baud)
+  proved require every each in time_marks { timetable.end <= show_start + each.start }
+  proved require every each in timetable.sent { command_in(each) is none and mark_in(each) is none }
+  claim identical(timetable.venue, old timetable.venue) and timetable.baud == old timetable.baud
+
+  // Each command goes out just when it was booked to, whatever marks there are.
+  claim has_commands(timetable.sent, bookings, slots, show_start)
+  claim has_only_marks(timetable.sent, time_marks, show_start)
 
   var done: Size = 0, marked: Size = 0
   while done < bookings.size or marked < time_marks.size {
     invariant done == bookings.size or timetable.end <= show_start + bookings[done].start
+    invariant marked >= time_marks.size or timetable.end <= show_start + time_marks[marked].start
+    invariant done <= bookings.size and marked <= time_marks.size
+    invariant has_commands(timetable.sent, bookings[..done], slots, show_start)
+    invariant has_only_marks(timetable.sent, time_marks, show_start)
 
     if time_marks.get(marked) is some(next)
         and (done == bookings.size or next.start < bookings[done].start) {
@@ -224,6 +232,10 @@ fn book_marks(
   slots: [Slot],
   baud: Baud,
 ) -> List<MarkBooking> {
+  proved require are_in_turn(bookings, baud)
+  claim fit_between(result, bookings, baud)
+  claim every each in result { each.is_from(drafts, slots, cues) }
+
   var beat_cues = List<Size>()
   for index, cue in cues {
     if cue.beat is not none { beat_cues.push(index) }

@@ -21,7 +21,8 @@ pub spec fn are_in_turn(busy: [Stretch]) -> Bool {
 // The places are one after another, and none of them is in a busy stretch.
 pub spec fn are_free(places: [Place], busy: [Stretch], length: Int) -> Bool {
   every later, place in places {
-    place.end == place.start + length
+    place.start >= 0
+      and place.end == place.start + length
       and (every earlier in 0..later { places[earlier].end <= place.start })
       and every each in busy { each.end <= place.start or place.end <= each.start }
   }
@@ -46,6 +47,12 @@ pub fn places_for(beats: [Stretch], busy: [Stretch], length: Int) -> List<Place>
   var now = 0, started: Size = 0, passed: Size = 0
   var left_in_round = 0
   while started < beats.size or not line.is_empty() {
+    invariant now >= 0 and passed <= busy.size and started <= beats.size
+    invariant every at in 0..passed { busy[at].end <= now }
+    invariant every each in line { each.beat < beats.size and beats[each.beat].start <= now }
+    invariant every place in places { place.end <= now and place.is_during(beats) }
+    invariant are_free(places, busy, length)
+
     if left_in_round == 0 {
       var next_round = beats.get(started)?.start else Int.max_value()
       if line.first() is some(first) {

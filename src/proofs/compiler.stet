@@ -95,34 +95,62 @@ spec fn is_sent_as(each: Transmission, booking: Booking, slots: [Slot], show_sta
     and command_in(each) == Command { ..booking.command, slot }
 }
 
-// The lessons are followed by just the bookings.
-spec fn ends_with(
+// The commands among the packets are just the bookings.
+spec fn has_commands(
   sent: [Transmission],
-  lesson_count: Int,
   bookings: [Booking],
   slots: [Slot],
   show_start: Int,
 ) -> Bool {
-  lesson_count >= 0
-    and sent.size == lesson_count + bookings.size
-    and (every at in 0..lesson_count { command_in(sent[at]) is none })
-    and every at, booking in bookings {
-      is_sent_as(sent[lesson_count + at], booking, slots, show_start)
+  (every each in sent {
+    command_in(each) is none
+      or any booking in bookings { is_sent_as(each, booking, slots, show_start) }
+  })
+    and every booking in bookings {
+      any each in sent { is_sent_as(each, booking, slots, show_start) }
     }
 }
 
-proof fn sent_as_booked(
-  sent: [Transmission],
-  lesson_count: Int,
-  bookings: [Booking],
-  slots: [Slot],
-  show_start: Int,
-) {
-  require ends_with(sent, lesson_count, bookings, slots, show_start)
-  claim every at, each in sent {
-    if command_in(each) is not none {
-      at >= lesson_count and is_sent_as(each, bookings[at - lesson_count], slots, show_start)
+spec fn has_only_marks(sent: [Transmission], time_marks: [MarkBooking], show_start: Int) -> Bool {
+  every each in sent {
+    if mark_in(each) is some(mark) {
+      each.sender is :all
+        and any booked in time_marks { booked.mark == mark and each.end == show_start + booked.end }
     }
+  }
+}
+
+// The marks are one after another, and each has air of its own from the show's start on.
+spec fn fit_between(time_marks: [MarkBooking], bookings: [Booking], baud: Baud) -> Bool {
+  every later, each in time_marks {
+    each.start >= 0
+      and each.end == each.start + air.time_for(packet.mark_size, baud)
+      and (every earlier in 0..later { time_marks[earlier].end <= each.start })
+      and every booking in bookings { booking.end <= each.start or each.end <= booking.start }
+  }
+}
+
+spec fn MarkBooking.is_from(self, drafts: [Draft], slots: [Slot], cues: [Cue]) -> Bool {
+  cue = Int(@mark.cue) - 1
+  cue < min(cues.size, min(drafts.size, slots.size))
+    and cues[cue].beat is not none
+    and cues[cue].at < @end
+    and @end - @mark.elapsed == drafts[cue].origin
+    and @mark.slot == slots[cue]
+}
+
+proof fn marks_tell_the_time(
+  time_marks: [MarkBooking],
+  drafts: [Draft],
+  slots: [Slot],
+  cues: [Cue],
+  found: Survey,
+) {
+  require are_drafts_of(drafts, cues, found)
+  require every each in time_marks { each.is_from(drafts, slots, cues) }
+  claim every each in time_marks {
+    tells_the_time(each.mark, each.end, cues, found)
+      and slots.get(each.mark.cue - 1) == each.mark.slot
   }
 }
 
@@ -222,15 +250,16 @@ spec fn take_turns(bookings: [Booking], slots: [Slot], cues: [Cue], found: Surve
 }
 
 proof fn slots_are_safe(
-  sent: [Transmission],
-  lesson_count: Int,
+  timetable: Air,
   bookings: [Booking],
   slots: [Slot],
   show_start: Int,
   cues: [Cue],
   found: Survey,
 ) {
-  require ends_with(sent, lesson_count, bookings, slots, show_start), slots.size == cues.size
+  spec sent = timetable.sent
+
+  require has_commands(timetable.sent, bookings, slots, show_start), slots.size == cues.size
   require every booking in bookings {
     booking.cue < cues.size
       and booking.command.cue == booking.cue + 1
@@ -238,16 +267,23 @@ proof fn slots_are_safe(
   }
 
   require take_turns(bookings, slots, cues, found), start_in_order(cues)
+  require are_in_turn(bookings, timetable.baud)
+
   claim every later, next in sent {
     every earlier in 0..later {
       every group in found.groups { leaves_room(sent[earlier], next, group.number) }
     }
   } by {
     if command_in(sent[earlier]) is some(a) and command_in(next) is some(b) {
-      spec one = bookings[earlier - lesson_count]
-      spec other = bookings[later - lesson_count]
+      spec first =
+        bookings.find_where(each => is_sent_as(sent[earlier], each, slots, show_start)) else 0
+      spec second = bookings.find_where(each => is_sent_as(next, each, slots, show_start)) else 0
+      spec one = bookings[first]
+      spec other = bookings[second]
       prove is_sent_as(sent[earlier], one, slots, show_start)
         and is_sent_as(next, other, slots, show_start)
+      prove sent[earlier].end < next.end
+      prove first < second
       if a.slot == b.slot
           and a.cue != b.cue
           and a.address.includes(group.number)
