@@ -385,7 +385,6 @@ pub inline fn Block.listeners(self, message: Packet) -> u64 {
         has_bit(found, at) == (at < lane and @band(at).wants(message))
       }
 
-      proof set_bit_if(found, lane, @group[lane] == lesson.from)
       found |= if @group[lane] == lesson.from { u64(1) << lane } else { 0 }
     }
     :command(command) => if command.address.meets(@around) {

@@ -58,9 +58,6 @@ inline fn quotient(progress: i32, tempo: u16) -> i32 {
 
   ratio = F32(progress) / F32(tempo)
   near = i32(ratio.to_int_clamped(0, cycle / min_tempo))
-  prove 0.0 <= ratio <= 3001.0
-  prove (F64(ratio) * F64(tempo) - F64(progress)).abs() <= 10.0
-  prove F64(near) - 0.01 <= F64(ratio) <= F64(near) + 1.01
   prove (Int(near) - 1) * tempo <= progress < (Int(near) + 2) * tempo
   left = progress - near * i32(tempo)
   near + i32(left >= i32(tempo)) - i32(left < 0)

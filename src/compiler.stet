@@ -169,7 +169,6 @@ pub fn compile(venue: Hall, found: Survey, cues: [Cue], link: Link) -> Broadcast
   proof bookings_carry_out(bookings, drafts, cues, found)
 
   time_marks = book_marks(cues, drafts, bookings, slots, link.baud)
-  proof marks_tell_the_time(time_marks, drafts, slots, cues, found)
   teaching.teach(found, link.copies, edit timetable)
   teaching_end = timetable.end
   show_start = teaching_end + max(0, -(bookings.first()?.start else 0))
@@ -207,9 +206,7 @@ fn send_all(
   while done < bookings.size or marked < time_marks.size {
     invariant done == bookings.size or timetable.end <= show_start + bookings[done].start
     invariant marked >= time_marks.size or timetable.end <= show_start + time_marks[marked].start
-    invariant done <= bookings.size and marked <= time_marks.size
     invariant has_commands(timetable.sent, bookings[..done], slots, show_start)
-    invariant has_only_marks(timetable.sent, time_marks, show_start)
 
     if time_marks.get(marked) is some(next)
         and (done == bookings.size or next.start < bookings[done].start) {

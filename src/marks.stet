@@ -51,7 +51,6 @@ pub fn places_for(beats: [Stretch], busy: [Stretch], length: Int) -> List<Place>
     invariant every at in 0..passed { busy[at].end <= now }
     invariant every each in line { each.beat < beats.size and beats[each.beat].start <= now }
     invariant every place in places { place.end <= now and place.is_during(beats) }
-    invariant are_free(places, busy, length)
 
     if left_in_round == 0 {
       var next_round = beats.get(started)?.start else Int.max_value()

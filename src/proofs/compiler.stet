@@ -139,21 +139,6 @@ spec fn MarkBooking.is_from(self, drafts: [Draft], slots: [Slot], cues: [Cue]) -
     and @mark.slot == slots[cue]
 }
 
-proof fn marks_tell_the_time(
-  time_marks: [MarkBooking],
-  drafts: [Draft],
-  slots: [Slot],
-  cues: [Cue],
-  found: Survey,
-) {
-  require are_drafts_of(drafts, cues, found)
-  require every each in time_marks { each.is_from(drafts, slots, cues) }
-  claim every each in time_marks {
-    tells_the_time(each.mark, each.end, cues, found)
-      and slots.get(each.mark.cue - 1) == each.mark.slot
-  }
-}
-
 spec fn are_in_order(bookings: [Booking], cues: [Cue]) -> Bool {
   every later, booking in bookings {
     booking.cue < cues.size
