@@ -9,8 +9,10 @@ type Millis = Decimal(3)
 type Seconds = Millis where 0 <= it <= 86_400, "must be 0 to 86400 seconds"
 type Hundredths = Decimal(2)
 type Bpm = Hundredths where 20 <= it <= 600, "must be 20 to 600"
-type Whole = Decimal(0)
-type Pulses = Whole where 1 <= it <= 10_000, "must be 1 to 10000"
+
+type Pulses = F64
+  where 1.0 <= it <= 10_000.0 and it == it.floor(), "must be a whole number from 1 to 10000"
+
 type Speed = F64 where 0.0 < it <= 1e9, "must be above 0 and at most a billion"
 
 data WrittenShow { pictures: Map<Text, WrittenPicture> = Map(), cues: List<WrittenCue> }
@@ -167,7 +169,8 @@ fn WrittenCue.resolve(
 }
 
 fn WrittenBeat.resolve(self, at: Seconds, envelope: Envelope) -> Beat {
-  pulses = Beat { tempo: Tempo(@bpm.units), count: Count(@count.units) }
+  count = @count.to_int() else panic("a count is at most 10,000")
+  pulses = Beat { tempo: Tempo(@bpm.units), count: Count(count) }
   if not pulses.has_room_for(envelope.ms()) {
     fail Mistake {
       reason: "its rise, hold and fall take longer than a beat, which is 60 / {@bpm} s",

@@ -110,6 +110,8 @@ test "a beat that's outside its limits is refused, with its place" {
     `"bpm": 60, "count": 0`,
     `"bpm": 60, "count": 10001`,
     `"bpm": 60, "count": 1.5`,
+    `"bpm": 60, "count": "1"`,
+    `"bpm": 60, "count": 65537`,
     `"bpm": 60, "count": 1, "swing": 1`,
     `"bpm": 60`,
     `"count": 1`,
