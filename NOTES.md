@@ -23,7 +23,7 @@
 - A beat's effect ends in a band when its last pulse does, for its slot, for the longest idle slot and for the show's length. The limit of 86,400 s is on the last pulse's offset as it's rounded.
 - A refusal for want of a free slot names the four cues that hold them, in the file's order, in the first group of groups.csv that has none free.
 - Each beat has marks of its own, from its `at` until a faultless band would be dark in all its groups. They go out in rounds, with one mark for each beat that's playing. A round begins when a beat does, and otherwise as late as lets it end within a second of the last one's start. If the air hasn't room for that, the beats take turns in what there is.
-- A mark is sent once, whatever `--copies` is. Marks don't change which bands miss a command.
+- Marks aren't repeated, whatever `--copies` is, and they don't change which bands miss a command.
 - Where effects overlap, a band shows the brightest red, green and blue among them.
 - A cue has one slot in all its bands, so some shows with overlapping areas are refused though no band needs a fifth slot.
 - A seat on a beam's edge is in the beam, and one behind a fan of up to 180 degrees isn't, however narrow it is. Seats and transmitters need names, which can't repeat.

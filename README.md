@@ -7,15 +7,15 @@ Plans and simulates a light show on an audience's infrared wristbands. You suppl
     cd tmp/arena
     ../wristbands play seats.csv transmitters.csv show.json --out results
 
-Then open results/show.gif. That's 40,000 bands and a 23-second show, and it takes about a tenth of a second on four cores. Five minutes for 80,000 bands take about a second and a half and 57 MB, and make a GIF of 320 MB.
+Then open results/show.gif. That's 40,000 bands and a 23-second show, and it takes about a tenth of a second on four cores. Five minutes for 80,000 bands take about a second and a half and 65 MB, and make a GIF of 320 MB.
 
 | Command | Writes, as well as what's above it | |
 |-|-|-|
 | `survey SEATS TRANSMITTERS` | groups.csv, groups.gif | Each seat's group, and how far off its position is. Seats in one group can't be told apart. Those that no beam reaches are in group `none`, and blue. |
-| `compile SEATS TRANSMITTERS SHOW` | broadcast.csv | Each packet's bytes and time. `only_from` is blank if all the transmitters send it in step. |
+| `compile SEATS TRANSMITTERS SHOW` | broadcast.csv | Each packet's bytes and time, time marks included. `only_from` is blank if all the transmitters send it in step. |
 | `play SEATS TRANSMITTERS SHOW` | show.gif, errors.csv, errors.gif, blur.gif | The show at 25 frames a second, and how each band did. `blur_percent` is blank for a seat out of reach. |
 
-`--baud` and `--copies` set the beams' speed and how often each packet is sent. `--miss`, `--drift` and `--seed` set the faults. `--raw` also writes frames.rgb, which has the exact red, green and blue bytes of each seat in turn, frame after frame. `wristbands play --help` has the defaults. The exit code is 1 if an input is refused, and 2 for a wrong option or a file that can't be read or written. A run that's stopped may leave new results beside old ones.
+`--baud` and `--copies` set the beams' speed and how often each lesson and command is sent. `--miss`, `--drift` and `--seed` set the faults. `--raw` also writes frames.rgb, which has the exact red, green and blue bytes of each seat in turn, frame after frame. `wristbands play --help` has the defaults. The exit code is 1 if an input is refused, and 2 for a wrong option or a file that can't be read or written. A run that's stopped may leave new results beside old ones.
 
 `play` prints two measures of the light, each as a share of it over all the frames:
 - **Wrong light** is how far a band was from a faultless band of its seat's group. It comes from missed packets and drift.
@@ -41,14 +41,31 @@ Seats are a CSV file with the columns `name,x,y`. Transmitters have `name,x,y,ai
 
 A cue has a `color` or a `picture`, which is stretched over its `area`, or else over the whole hall. A dot is dark. Each band fades in for `rise`, stays on for `hold` and fades out for `fall`, which go in steps of 0.01 up to 1, 0.1 up to 10 and 1 up to 60. The first band starts `at` that time, and with a `sweep` or a `ripple` the others wait for the wave.
 
+### Beats
+Any cue may have a `beat`, and the bands then count its pulses themselves. This is a ripple on each of 64 beats, at 128 a minute:
+
+    {"at": 4, "color": "#0af", "rise": 0.05, "fall": 0.3, "ripple": {"x": 0, "y": 0, "speed": 50},
+     "beat": {"bpm": 128, "count": 64}}
+
+- `bpm` is 20 to 600, with at most two decimals, and `count` is a whole number from 1 to 10,000. Both are required.
+- A band's first pulse starts when the plain cue would. Pulse k, from 0, starts k × 60,000 / `bpm` ms after that, rounded by itself with a half going up: here 0, 469, 938 and 1406.
+- `rise`, `hold` and `fall` together may take 60 / `bpm` seconds at most, and `at` plus the last pulse's offset may be 86,400 s at most.
+- The cue sends its usual commands, each five bytes longer, and counts as one cue. It holds one slot in a band until its last pulse ends there, even between pulses.
+
+Clocks drift, so from a beat's `at` until its last band is dark, the transmitters send it a **time mark** at least once a second. A band that holds the cue and hears the mark skips ahead if it's behind. If it's ahead, it keeps the light that it has until the show gets there, so it stays dark if it has finished. Plain cues get no marks.
+
+Marks use only the air that commands leave free, so a beat goes without them while a large picture is being sent. Each beat has its own, which take 4 ms each at the default `--baud`, and if there's no room for all of them, the beats take turns. The summary's commands and bytes leave them out.
+
+With the default faults, the sample's heart pulses 384 times at 128 with under 1% wrong light on average. A five-minute ripple at that tempo for 80,000 bands plays in about three seconds, and makes a GIF of 1 GB.
+
 ## How it works
 - **A group's number is its position,** as a row and a column on a 256 by 256 grid. So each band works out a wave's delay for itself, and a ripple across the whole hall is one packet of 18 bytes. A picture takes a few masks for each patch of color. Groups that are closer together than the cells get spread out, which bends the waves. The survey says how far off they are, and it counts as blur and not as wrong light.
 - **Teaching takes one lesson for each group.** A lesson says "if your number is A, it's now B", and goes out on a single beam, so it splits the bands in that beam from those outside it.
-- **A band has four slots for effects.** A cue holds one, the same in all its bands, from its first packet to the end of its fade. It takes the free slot whose last effect in those bands ended longest ago, unless that would leave a later cue with none. A show that needs a fifth is refused, with the four cues that hold the slots in the first such group of groups.csv. A higher `--baud` or fewer `--copies` may make it fit.
-- **A slow band can still lose light** if a slot is reused sooner after its effect's true end than the band is behind. It falls behind from the packet on, by up to 0.25 s in a 50 s wave at the default drift. So this happens when its other slots are busy or have only just been used, or when the cue's other bands or a later cue rule them out. It then loses the end of the effect, or all of a short one. The frames also stop at the show's true end, so they leave out whatever a slow band plays after that.
+- **A band has four slots for effects.** A cue holds one, the same in all its bands, from its first packet to the end of its last fade. It takes the free slot whose last effect in those bands ended longest ago, unless that would leave a later cue with none. A show that needs a fifth is refused, with the four cues that hold the slots in the first such group of groups.csv. A higher `--baud` or fewer `--copies` may make it fit.
+- **A slow band can still lose light** if a slot is reused sooner after its effect's true end than the band is behind. It falls behind from the packet on, or from a beat's latest mark, by up to 0.25 s in a 50 s wave at the default drift. So this happens when its other slots are busy or have only just been used, or when the cue's other bands or a later cue rule them out. It then loses the end of the effect, or all of a short one. The frames also stop at the show's true end, so they leave out whatever a slow band plays after that.
 - **The show is played eight frames at a time,** and each core plays, draws and compresses its own eight. The hall goes from core to core in sections, so the files are the same on any number of cores. Most of the time goes to GIF's compression.
 
-The packet format is at the top of src/packet.stet, the packed bands are in src/bands.stet, one band as the claims see it in src/band.stet, the cores' turns in src/stage.stet and the compression in src/lzw.stet.
+The packet format is at the top of src/packet.stet, the packed bands are in src/bands.stet, one band as the claims see it in src/band.stet, a beat's arithmetic in src/beat.stet, the marks' turns in src/marks.stet, the cores' turns in src/stage.stet and the compression in src/lzw.stet.
 
 ## What's proved
 These hold for every hall and show that's accepted. `stet prove --list-claims` has the claims themselves.
@@ -57,10 +74,16 @@ These hold for every hall and show that's accepted. `stet prove --list-claims` h
 
 **Bands.** This is about the packed code that `play` calls, and a packet has no other way to a band.
 - Bytes that aren't a packet change no band. Nor does a packet change a band that's outside its beam, misses it or isn't addressed.
-- Every other band takes the packet's number, or its color, fade and start, unless it's a repeat. No shortcut keeps a packet from a band that it would change.
+- Every other band takes the packet's number, or its color, fade, beat and start, or its time, unless it's a repeat. No shortcut keeps a packet from a band that it would change.
 - A band notes each cue that it takes. From then on, it ignores that cue and all earlier ones for that slot, so a repeat never restarts an effect.
 - A band's light depends only on its own clock and effects, whatever the bands beside it have heard. So a repeat, or a packet that it never heard, can't change its light.
 - In the teaching, a band gets a number only from a beam that reaches its seat. After it, packets go to just the seats that some beam reaches.
+
+**Beats.** These are about the same code.
+- Each pulse starts at its own rounded offset, and no more than `count` of them start.
+- No packet takes a band back in an effect, and nor does time, at any drift. So it never plays part of a pulse twice, and stays dark once it has finished.
+- A band that holds a beat and hears its mark skips to the mark's time, or waits for it.
+- A mark changes no plain cue, no other beat and no band that lacks its cue. One that gives the true time doesn't change a band with an exact clock.
 
 The proof stops at the packets that each stretch of the hall is handed, and at the light that a block of bands returns. That it's handed just the timetable's packets, once each and in order, and that the light gets into the frames, are only tested. So are a fade's levels, and the dice that decide who misses a packet.
 
@@ -70,10 +93,11 @@ The proof stops at the packets that each stretch of the hall is handed, and at t
 
 **The show.** This is about the bytes in the timetable.
 - A cue's masks take in every group that it lights, and no other, each with its own color.
-- Each command arrives by the time that its cue starts, and has that cue's number, fade and wave. It gives each group the start that the cue has for it, and a cue's commands all have one slot. So a command's repeats have one cue, slot and start.
-- A slot is never reused while it's playing, and the next cue in it has a higher number. That goes by the true time, so a band with a slow clock may still lose light, as described above.
+- Each command arrives by the time that its cue starts, and has that cue's number, fade, wave and beat. It gives each group the start that the cue has for it, and a cue's commands all have one slot. So a command's repeats have one cue, slot and start.
+- Each time mark goes out from all the transmitters, for a beat that has started, with that cue's slot and the true time. Commands get their times before there are any marks, and each goes out at just that time.
+- A slot is never reused while it's playing, up to the end of a beat's last pulse, and the next cue in it has a higher number. That goes by the true time, so a band with a slow clock may still lose light, as described above.
 
-A compiler that refused every show would meet those. That a show which fits is accepted is only tested, and isn't certain: the compiler tries two orders for the packets, and limits its search for slots. The number of copies is only tested too, and so is that a cue takes the longest idle slot. In a show that can't be played that way throughout, the search that looks ahead is limited as well, so a cue may pass over a slot that would have done.
+A compiler that refused every show would meet those. That a show which fits is accepted is only tested, and isn't certain: the compiler tries two orders for the packets, and limits its search for slots. The number of copies is only tested too. So are that a beat gets a mark in every second that has room, which cues a refusal names, and that a cue takes the longest idle slot. In a show that can't be played that way throughout, the search that looks ahead is limited as well, so a cue may pass over a slot that would have done.
 
 **What the claims take as given.** They share three things with the code, each of which is only tested: whether a beam reaches a point (`Beam.reaches`), a picture's color at a point (`Cue.color_at`), and a wave's delay at a number (`Wave.delay`). They start from the hall and the cues as they were read.
 
@@ -83,10 +107,11 @@ A compiler that refused every show would meet those. That a show which fits is a
 
 ## What's only tested
 Besides what's named above:
-- With no faults, every band in reach learns its group and shows just what the show asks of it. That's tried on generated halls and shows, the sample, 65,535 groups and 32,767 cues. Nothing is proved about which lessons are chosen.
+- With no faults, every band in reach learns its group and shows just what the show asks of it. That's tried on generated halls and shows, the sample, 65,535 groups, 32,767 cues and 10,000 pulses. Nothing is proved about which lessons are chosen.
+- With no faults, a beat gives the same frames as its pulses written out. With the default drift and no misses, marks keep a band within 10 ms of the show.
 - Blur is what a plain band and a plain reading of the show make it, and is the same with any options.
 - The vector code gives the same colors as a plain band, with drift and with packets cut short. A packet with one wrong bit is ignored.
 - The tuned code gives the same answers as plain versions that the tests keep: for the choice of masks, a whole rehearsal with faults and its errors, the drawing of a frame and its compression.
-- Reading the inputs, the waves' directions and speeds, and that a seed gives the same files each time, on one core or several.
+- Reading the inputs and a beat's limits, the waves' directions and speeds, and that a seed gives the same files each time, on one core or several.
 
-test/arena.py checks the full-size sample's groups, collisions, frames and blur with geometry and a band of its own. test/stadium.py pins the bytes of the five-minute show's files.
+test/arena.py checks the full-size sample's groups, collisions, frames and blur with geometry and a band of its own. test/stadium.py pins the bytes of the five-minute show's files. test/beats.py plays long beats at full size, and reads their marks from broadcast.csv.
