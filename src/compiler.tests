@@ -1,17 +1,14 @@
 import random
 import ./halls { row_hall }
 
-// At this speed a byte takes a millisecond, and so does the gap after a packet.
-fn compiled(cues: [Text], copies: Copies = 1, seats: Int = 4) -> Broadcast {
+// At the usual speed here, a byte takes a millisecond, and so does the gap after a packet.
+fn compiled(cues: [Text], copies: Copies = 1, seats: Int = 4, baud: Baud = 10_000) -> Broadcast {
   venue = row_hall(seats)
   found = Survey(venue)
   picture = `"p": {"colors": {"r": "#f00", "g": "#0f0", "b": "#00f"}, "rows": ["rgb."]}`
   ends = `"ends": {"colors": {"r": "#f00"}, "rows": ["r..r"]}`
   source = `{"pictures": {` + picture + "," + ends + `}, "cues": [` + cues.join(",") + `]}`
-  compile(venue, found, show.read_cues(source, venue.area(), found.grid), Link {
-    baud: 10_000,
-    copies,
-  })
+  compile(venue, found, show.read_cues(source, venue.area(), found.grid), Link { baud, copies })
 }
 
 fn cue(at: Str, fields: Str = `"color": "#fff"`) -> Text {
@@ -183,6 +180,7 @@ test "a crowded show that's too much for the search is accepted, if the idlest s
 }
 
 // These shows are crowded enough that a cue often has to leave its first choice to a later one.
+// They leave 0.1 s for a cue's packets, and at this speed the most that one needs is 90 ms.
 test "a cue takes the longest idle slot that leaves a way to play the rest" (seed: u64) {
   var rng = random.new(seed), cues = List<Text>(), busy_until = [[-1; 4]; slot_count]
   for at in 0..24 {
@@ -200,10 +198,18 @@ test "a cue takes the longest idle slot that leaves a way to play the rest" (see
     cues.push(stretch(at, hold, left, right).replace(`"color"`, wave + `"color"`))
   }
 
-  heard = compiled(cues, Copies(rng.between(1, 3))).heard()
+  heard = compiled(cues, Copies(rng.between(1, 3)), baud: 15_000).heard()
   var slots = List<Int>()
   expect can_finish(edit slots, heard)
   expect heard.map(each => each.slot) == slots
+}
+
+// The sweep needs two masks. At the lower speed, their first copy ends 5 ms before the others do.
+test "a cue is refused if its slot is free at its start, but not for its first packet" {
+  sweep = stretch(17, 3, 1, 2).replace(`"color"`, `"sweep": {"toward": 0, "speed": 10}, "color"`)
+  cues = List.filled(4, stretch(6, 10, 2, 2)) + [sweep]
+  expect compiled(cues, 3) fails BadShow { path: "cues[4]", .. }
+  expect compiled(cues, 3, baud: 15_000) succeeds
 }
 
 // No band has over four. But the first three leave one slot for the other two, which meet in the
