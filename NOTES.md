@@ -1,7 +1,7 @@
 # Notes
 
 ## Open questions about the spec
-- **What does a band show while it waits for the show in the middle of a pulse?** Here, it keeps the light that it had when it heard the mark, and goes on from there. Going dark for the wait would make one pulse look like two.
+- **Should a part have its own blur?** The ticket for parts takes "the measures of the light" over just the frames played, but rule 7 says that no option changes blur, and the ticket doesn't name that rule. Here, rule 7 holds: with `--from` or `--to`, wrong light is the part's and blur is still the whole show's. So a good song can still hide a blurred chorus. To change that, rule 7 needs an exception for these two options.
 
 ## Rules that must always hold
 1. A band changes its instructions only on hearing a complete packet addressed to it.
@@ -16,6 +16,8 @@
 10. With no faults, a beat gives the same frames as its pulses written out one by one.
 11. A time mark never moves a command or gets a show refused. It's addressed to the bands that hold its beat, and changes nothing else: no plain cue, no band that missed the cue, and no band with an exact clock.
 12. Beats and marks make no difference to the files of a show that has no beat.
+13. Each frame of a part is exactly that frame of the whole show with the same faults and seed, also for effects that began before the part.
+14. Parts make no difference to the answers and files of a run that has neither `--from` nor `--to`.
 
 ## Other rules
 - Two transmitters overlap when some seat is in both beams. Beams that only cross over an aisle may send different packets together.
@@ -23,6 +25,7 @@
 - A beat's effect ends in a band when its last pulse does, for its slot, for the longest idle slot and for the show's length. The limit of 86,400 s is on the last pulse's offset as it's rounded.
 - A refusal for want of a free slot names the four cues that hold them, in the file's order, in the first group of groups.csv that has none free.
 - Each beat has marks of its own, from its `at` until a faultless band would be dark in all its groups. They go out in rounds, with one mark for each beat that's playing. A round begins when a beat does, and otherwise as late as lets it end within a second of the last one's start. If the air hasn't room for that, the beats take turns in what there is.
+- A band that waits for the show in the middle of a pulse keeps the light that it had when it heard the mark, and goes on from there.
 - Marks aren't repeated, whatever `--copies` is, and they don't change which bands miss a command.
 - Where effects overlap, a band shows the brightest red, green and blue among them.
 - A cue has one slot in all its bands, so some shows with overlapping areas are refused though no band needs a fifth slot.
@@ -36,7 +39,8 @@
 - A cue that lights no group is refused, and so is a wave too slow or too far away for a packet's fields.
 - A wave's pace is rounded to a 64th of a millisecond for each cell, so it may be a few milliseconds off across the hall. It also goes by whole cells, from the position that a group's number stands for.
 - The packet format allows 65,535 groups and 32,767 cues. A cue starts within 24 hours, and positions are within a million meters of 0.
-- A band's wrong light is the sum of its differences from a faultless band of its seat's group, in red, green and blue over all frames, as a share of the sum of the larger of each pair.
-- A seat's blur is worked out in the same way and over the same frames, between that faultless band and what the show asks of the seat's own position. It's 0 if both are dark throughout, and a seat out of reach has none. Only `play` reports it.
+- A band's wrong light is the sum of its differences from a faultless band of its seat's group, in red, green and blue over the frames played, as a share of the sum of the larger of each pair.
+- A seat's blur is worked out in the same way, but always over the whole show's frames, between that faultless band and what the show asks of the seat's own position. It's 0 if both are dark throughout, and a seat out of reach has none. Only `play` reports it.
 - At its own position, a seat takes each cue's color at its x and y, or is dark. A wave reaches it at the written speed, by meters. Of the seats in reach that the cue lights in this way, the first starts at `at`. Each other's wait after that one is rounded once, to the nearest millisecond, and a half goes up. Fades, pulses and overlaps are as for a band.
+- A show that's refused gets its refusal and exit code 1, even if the part has no frames, as when `--to` is before `--from`.
 - Results replace earlier ones of the same name, but never an input, and other files in the folder are left alone. `sample` replaces nothing.
