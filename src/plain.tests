@@ -5,7 +5,7 @@ import ./beat { Beat }
 import ./compiler { Production }
 import ./crowd { Faults }
 import ./packet
-import ./rehearsal { Bookmark, Reel, Rehearsal }
+import ./rehearsal { Bookmark, Excerpt, Reel, Rehearsal }
 import ./section { Outcome }
 
 fn roll(faults: Faults, draw: Int, band: Int) -> F64 {
@@ -135,8 +135,13 @@ fn asked_of(production: Production, group: Int?) -> List<PlainEffect> {
   effects
 }
 
-// Returns a seat's color in each frame, and how its band did.
-pub fn play_seat(production: Production, faults: Faults, seat: Size) -> (List<u32>, Outcome) {
+// Returns a seat's color in each frame that's played, and how its band did.
+pub fn play_seat(
+  production: Production,
+  faults: Faults,
+  seat: Size,
+  excerpt: Excerpt? = none,
+) -> (List<u32>, Outcome) {
   Production { found, cues, broadcast, .. } = production
   index = found.groups.find_where(group => group.seats.has(seat))
   beams = if index is some(at) { copy found.groups[at].beams } else { [] }
@@ -158,6 +163,7 @@ pub fn play_seat(production: Production, faults: Faults, seat: Size) -> (List<u3
       continue
     }
 
+    if excerpt is some(it) and not it.first * 40 <= now < it.end * 40 { continue }
     (shown, planned) = (band.color(broadcast.show_start + now), mix(asked, now))
     colors.push(u32(shown))
     for shift in [0, 8, 16] {

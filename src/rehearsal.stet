@@ -15,16 +15,24 @@ import ./packet
 
 pub const frame_ms = 40
 const frames_per_reel = 8
+const events_per_skip = 64  // A cue's has room for every group, so few are kept at a time.
 const blocks_per_section = 128
 const section_size = blocks_per_section * lanes
 
 // The first frame is at the show's start, and the last is the first that's at or after its end.
 pub fn frame_count_for(length: Int) -> Size { length.ceil_div(frame_ms) + 1 }
 
-// What happens to every section in some frames in a row.
+// The part of a show that's played: its frames from `first` until just before `end`.
+pub data Excerpt { first: Size, end: Size }
+
+fn Excerpt.has(self, frame: Int) -> Bool { @first <= frame < @end }
+
+// What happens to every section from the show's frame `first` until just before `end`. Only the
+// excerpt's frames are among the events.
 pub type Script {
-  pub readonly first: Size,  // how many frames came before
-  pub readonly frame_count: Size,
+  pub readonly first: Size,
+  pub readonly end: Size,
+  shot: Size,  // how many of the excerpt's frames came before
   events: List<Event>,
   show_start: Int,
   is_exact: Bool,
@@ -35,11 +43,13 @@ pub fn Script.play(self, edit section: Section) -> List<Strip> {
   section.play(@events, @first * frame_ms, @show_start, @is_exact)
 }
 
-// A script's frames, each of which has a strip for each section.
+// A script's frames, each of which has a strip for each section. `first` counts from the excerpt's
+// start.
 pub data Reel { first: Size, frames: List<List<Strip>> }
 
 pub fn Reel.blank(script: Script) -> Reel {
-  Reel { first: script.first, frames: List.filled(script.frame_count, []) }
+  frame_count = script.events.count(event => event is :frame(_))
+  Reel { first: script.shot, frames: List.filled(frame_count, []) }
 }
 
 // Adds what the next section showed.
@@ -53,11 +63,11 @@ pub type Caller {
   cues: List<Cue>,
   commands: List<Arrival>,  // and time marks. They come from every transmitter, one after another.
   show_start: Int,
-  pub readonly frame_count: Int,
+  excerpt: Excerpt,
 }
 
 // How much of the show is in the scripts so far.
-pub data Bookmark { frames: Size = 0, cues: Size = 0, commands: Size = 0 }
+pub data Bookmark { frames: Size = 0, shot: Size = 0, cues: Size = 0, commands: Size = 0 }
 
 pub data Rehearsal { caller: Caller, sections: List<Section> }
 
@@ -69,8 +79,13 @@ spec fn was_sent_to(seat: Int, number: u16, venue: Hall, sent: [Transmission]) -
 }
 
 // Returns a rehearsal whose bands have had their lessons, which all end before the first command.
-// It keeps only what it needs of the production, to leave more memory for the film.
-pub fn Rehearsal.new(take production: Production, faults: Faults) -> Rehearsal {
+// It keeps only what it needs of the production, to leave more memory for the film. With no
+// excerpt, it plays the whole show.
+pub fn Rehearsal.new(
+  take production: Production,
+  faults: Faults,
+  chosen: Excerpt? = none,
+) -> Rehearsal {
   spec whole_hall = (old production).venue
   spec timetable = (old production).broadcast.timetable
   proved require production.found.is_of(production.venue)
@@ -114,8 +129,8 @@ pub fn Rehearsal.new(take production: Production, faults: Faults) -> Rehearsal {
     commands.push(ether.carry(each.bytes, Time(each.end)))
   }
 
-  frame_count = frame_count_for(broadcast.length)
-  caller = Caller { found, cues, commands, show_start: broadcast.show_start, frame_count }
+  excerpt = chosen else Excerpt { first: 0, end: frame_count_for(broadcast.length) }
+  caller = Caller { found, cues, commands, show_start: broadcast.show_start, excerpt }
   Rehearsal { caller, sections }
 }
 
@@ -223,12 +238,13 @@ fn send_lessons(lessons: [Transmission], edit ether: Ether) -> List<Turn> {
   turns
 }
 
+// The bands get every packet before the excerpt, as they would in the whole show. After it, they go
+// on until the last cue has started, to find who missed it.
 pub fn Caller.next_script(self, edit mark: Bookmark, is_exact: Bool) -> Script? {
-  (first, count) = (mark.frames, min(@frame_count - mark.frames, frames_per_reel))
-  if count == 0 { return none }
+  (first, shot) = (mark.frames, mark.shot)
   var events = List<Event>()
-  for frame in first..first + count {
-    now = frame * frame_ms
+  while mark.frames < @excerpt.end or mark.cues < @cues.size {
+    now = mark.frames * frame_ms
 
     // All of a cue's packets have arrived by its start, so a band that lacks it then has missed it.
     while @cues.get(mark.cues)?.at is some(at) and at <= now {
@@ -238,11 +254,19 @@ pub fn Caller.next_script(self, edit mark: Bookmark, is_exact: Bool) -> Script? 
     }
 
     @send_until(now, edit mark, edit events)
-    events.push(:frame(now))
+    is_played = @excerpt.has(mark.frames)
+    mark.frames += 1
+    if is_played {
+      events.push(:frame(now))
+      mark.shot += 1
+      if mark.shot - shot == frames_per_reel { break }
+    } else if events.size >= events_per_skip {
+      break
+    }
   }
 
-  mark.frames += count
-  Script { first, frame_count: count, events, show_start: @show_start, is_exact }
+  if mark.frames == first { return none }
+  Script { first, end: mark.frames, shot, events, show_start: @show_start, is_exact }
 }
 
 fn Caller.send_until(self, now: Int, edit mark: Bookmark, edit events: List<Event>) {

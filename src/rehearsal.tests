@@ -16,8 +16,12 @@ fn produce(take venue: Hall, source: Str, copies: compiler.Copies) -> Production
   Production { venue, found, cues, broadcast }
 }
 
-fn played(production: Production, faults: Faults) -> (List<List<u32>>, List<Outcome>) {
-  var rehearsal = Rehearsal(production, faults), frames = List<List<u32>>()
+fn played(
+  production: Production,
+  faults: Faults,
+  excerpt: Excerpt? = none,
+) -> (List<List<u32>>, List<Outcome>) {
+  var rehearsal = Rehearsal(production, faults, excerpt), frames = List<List<u32>>()
   var shades = List.filled(production.venue.seats.size, shade_count)
   for reel in plain.reels_of(edit rehearsal, is_exact: true) {
     expect reel.first == frames.size
@@ -120,6 +124,56 @@ test "with faults, every band does as a plain one would" (seed: u64, rough: Bool
   for seat, outcome in outcomes {
     expect (frames.map(frame => frame[seat]), outcome) == plain.play_seat(production, faults, seat)
   }
+}
+
+// With many copies, the packets outside the excerpt take several scripts.
+test "an excerpt has the whole show's frames and missed cues, and its own wrong light" (
+  seed: u64,
+  rough: Bool,
+) {
+  copies = if seed % 2 == 0 { 1 } else { 12 }
+  production = produce(any_hall(seed), any_show(seed), copies) catch show.BadShow(_) { return }
+  faults = Faults { miss: if rough { 0.8 } else { 0.1 }, drift: 0.1, seed }
+  (all_frames, all_outcomes) = played(production, faults)
+  var rng = random.stream(seed, 3)
+  first = rng.below(all_frames.size)
+  excerpt = Excerpt { first, end: rng.between(first + 1, all_frames.size) }
+
+  (frames, outcomes) = played(production, faults, excerpt)
+  expect frames == all_frames[excerpt.first..excerpt.end]
+  for seat, outcome in outcomes {
+    expect outcome == Outcome { ..all_outcomes[seat], error: outcome.error }
+    expect (frames.map(frame => frame[seat]), outcome)
+      == plain.play_seat(production, faults, seat, excerpt)
+  }
+}
+
+// The bands that are ahead are waiting for a mark in some of these frames.
+test "each frame of a drifting beat is the same when it's played by itself" {
+  source = `{"cues": [{"at": 0, "color": "#f00", "rise": 0.2, "fall": 0.3, `
+    + `"sweep": {"toward": 0, "speed": 10}, "beat": {"bpm": 120, "count": 8}}]}`
+  production = produce(row_hall(9), source, 1)
+  faults = Faults { miss: 0.2, drift: 0.1, seed: 5 }
+  for first, frame in played(production, faults).0 {
+    expect played(production, faults, Excerpt { first, end: first + 1 }).0 == [frame]
+  }
+}
+
+test "the frames outside an excerpt are skipped in a few short scripts, and their cues still count" {
+  cues = List.filled_by(100, at => "\{\"at\": {800 * at}, \"color\": \"#fff\", \"hold\": 1}")
+  production = produce(row_hall(2), "\{\"cues\": [{cues.join(",")}]}", 1)
+  var rehearsal =
+    Rehearsal(production, Faults { miss: 1.0 }, Excerpt { first: 1_000_000, end: 1_000_020 })
+  var mark = Bookmark {}, sizes = List<Int>()
+  while rehearsal.caller.next_script(edit mark, false) is some(script) {
+    sizes.push(script.events.size)
+  }
+
+  // Each cue has one packet.
+  expect sizes.sum() == 2 * 100 + 20 and sizes.size <= 7
+  expect sizes.all(size => size <= events_per_skip)
+  expect plain.reels_of(edit rehearsal, is_exact: false).sum(reel => reel.frames.size) == 20
+  expect rehearsal.outcomes().map(outcome => outcome.missed_cues) == [100, 100]
 }
 
 // Each cue's packet comes as the one before it ends. A slow band is then up to a fifth of a second

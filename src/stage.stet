@@ -13,7 +13,7 @@ import ./section { Section }
 // What no core is using just now.
 type Shelf {
   sections: List<Section?>,
-  next_frames: List<Size>,  // for each section, how many frames it has played
+  next_frames: List<Size>,  // for each section, how many frames it has played or skipped
   returned: Notify,
   easels: Map<Int, Easel> = Map(),  // by core, in whose cache they may still be
 }
@@ -50,7 +50,7 @@ fn play(script: Script, section_count: Size, returned: Notify) -> Reel? {
     }
 
     reel.add(script.play(edit section))
-    Shelves.return_section(index, section, script.first + script.frame_count)
+    Shelves.return_section(index, section, script.end)
   }
 
   reel
@@ -78,7 +78,7 @@ pub fn perform<F: Owned, E: Copy>(
   (count, returned) = (run_through.sections.size, Notify.new())
   with Shelves = Shelf(replace(edit run_through.sections, []), returned) {
     caller = run_through.caller
-    (saved, _) = cores.fold_stream(
+    (saved, last_mark) = cores.fold_stream(
       Bookmark {},
       (edit mark) => caller.next_script(edit mark, is_exact),
       :in_order,
@@ -88,7 +88,7 @@ pub fn perform<F: Owned, E: Copy>(
     )
 
     run_through.sections = List.filled_by(count, index => {
-      Shelves.borrow_section(index, caller.frame_count) else panic("every reel was played")
+      Shelves.borrow_section(index, last_mark.frames) else panic("every reel was played")
     })
 
     saved

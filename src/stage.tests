@@ -2,21 +2,28 @@ import ./compiler { Link, Production }
 import ./crowd { Faults }
 import ./halls { row_hall }
 import ./plain
+import ./rehearsal { Excerpt }
 import ./show
 import ./survey { Survey }
 
-fn short_show() -> Production {
+fn short_show(cue_count: Size, copies: compiler.Copies) -> Production {
   venue = row_hall(3)
   found = Survey(venue)
-  source = `{"cues": [{"at": 0, "color": "#f80", "rise": 0.3, "fall": 0.6}]}`
+  cue: Text = `{"at": 0, "color": "#f80", "rise": 0.3, "fall": 0.6}`
+  source = `{"cues": [` + List.filled(cue_count, cue).join(",") + `]}`
   cues = show.read_cues(source, venue.area(), found.grid)
-  broadcast = compiler.compile(venue, found, cues, Link { baud: 38_400, copies: 2 })
+  broadcast = compiler.compile(venue, found, cues, Link { baud: 38_400, copies })
   Production { venue, found, cues, broadcast }
 }
 
 test "reels that are played at the same time, and started in any order, take their turns" {
-  production = short_show()
-  var in_turn = Rehearsal(production, Faults { drift: 0.1 })
+  // The excerpt's first script has so many packets that it ends before any frame is played.
+  var in_turn = if each(false, true) {
+    Rehearsal(short_show(2, 50), Faults { drift: 0.1 }, Excerpt { first: 5, end: 17 })
+  } else {
+    Rehearsal(short_show(1, 2), Faults { drift: 0.1 })
+  }
+
   in_turn.sections.push(copy in_turn.sections[0])
   var at_once = copy in_turn, mark = Bookmark {}, scripts = List<Script>()
   expected = plain.reels_of(edit in_turn, is_exact: true)
