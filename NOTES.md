@@ -42,5 +42,6 @@
 - A band's wrong light is the sum of its differences from a faultless band of its seat's group, in red, green and blue over the frames played, as a share of the sum of the larger of each pair.
 - A seat's blur is worked out in the same way, but always over the whole show's frames, between that faultless band and what the show asks of the seat's own position. It's 0 if both are dark throughout, and a seat out of reach has none. Only `play` reports it.
 - At its own position, a seat takes each cue's color at its x and y, or is dark. A wave reaches it at the written speed, by meters. Of the seats in reach that the cue lights in this way, the first starts at `at`. Each other's wait after that one is rounded once, to the nearest millisecond, and a half goes up. Fades, pulses and overlaps are as for a band.
+- `--from` and `--to` go by their value, as a show's times do, so `1.5000` and `15e-1` are both 1.5.
 - A show that's refused gets its refusal and exit code 1, even if the part has no frames, as when `--to` is before `--from`.
 - Results replace earlier ones of the same name, but never an input, and other files in the folder are left alone. `sample` replaces nothing.

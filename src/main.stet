@@ -13,7 +13,7 @@ import ./crowd { Faults }
 import ./film { Film }
 import ./gif
 import ./hall { Hall }
-import ./rehearsal { Rehearsal }
+import ./rehearsal { Excerpt, Rehearsal }
 import ./reports
 import ./sample
 import ./section
@@ -49,6 +49,9 @@ data Compiling {
   copies: compiler.Copies = usual_copies,  // how many times each packet is sent
 }
 
+type Millis = Decimal(3)
+type Seconds = Millis where 0 <= it <= 100_000, "must be 0 to 100000 seconds"
+
 data Playing {
   out: cli.File,                           // the folder for the results
   baud: air.Baud = usual_baud,             // the bits that a beam carries each second
@@ -57,6 +60,8 @@ data Playing {
   drift: crowd.Drift = 0.005,              // the share by which a band's clock may be fast or slow
   seed: u64 = 1,                           // decides which bands have which faults
   raw: Bool,                               // also write every band's exact colors to frames.rgb
+  from: Seconds?,                          // play only the frames at or after this time
+  to: Seconds?,                            // play only the frames before this time
 }
 
 data Sampling {
@@ -67,7 +72,11 @@ data Sampling {
 Command is cli.Cli
 Surveying is cli.Cli { out as "-o --out DIR" }
 Compiling is cli.Cli { out as "-o --out DIR" }
-Playing is cli.Cli { out as "-o --out DIR" }
+
+Playing is cli.Cli {
+  out as "-o --out DIR", from as "--from SECONDS", to as "--to SECONDS"
+}
+
 Sampling is cli.Cli { out as "-o --out DIR" }
 
 // The inputs are wrong, or ask for what the bands can't do.
@@ -157,14 +166,24 @@ fn save_film(edit run_through: Rehearsal, view: Canvas, output: Output, edit raw
   })
 }
 
-fn play(take production: Production, options: Playing, output: Output) {
+// Returns none if the options ask for no part, and so the whole show is played.
+fn Playing.excerpt(self, show_length: Int) -> Excerpt? {
+  if @from is none and @to is none { return none }
+  frame_count = rehearsal.frame_count_for(show_length)
+  Excerpt.between(@from?.units else 0, @to?.units, frame_count)
+    else fail cli.invalid("wristbands", "--from and --to leave no frames to play")
+}
+
+fn play(take production: Production, excerpt: Excerpt?, options: Playing, output: Output) {
   proved require production.found.is_of(production.venue)
 
   faults = Faults { miss: options.miss, drift: options.drift, seed: options.seed }
   (view, names) = (Canvas(production.venue), hall.Names.of(production.venue.seats))
   frame_count = rehearsal.frame_count_for(production.broadcast.length)
+
+  // No option changes blur, so it's the whole show's even if there's an excerpt.
   blurs = blur.of_seats(production.venue, production.found, production.cues, frame_count)
-  var run_through = Rehearsal(production, faults), raw_file: Writer? = none
+  var run_through = Rehearsal(production, faults, excerpt), raw_file: Writer? = none
   if options.raw {
     output.save_by("frames.rgb", (edit file) => {
       raw_file = file.take()
@@ -183,7 +202,9 @@ fn play(take production: Production, options: Playing, output: Output) {
   output.save_table("errors.csv", errors_table)
   output.save("errors.gif", errors_map)
   output.save("blur.gif", view.blur_map(blurs))
-  io.write_stdout(reports.errors_summary(outcomes, blurs, frame_count))
+  io.write_stdout(
+    reports.played_summary(excerpt, frame_count) + reports.errors_summary(outcomes, blurs)
+  )
 }
 
 // A designer's own files may have these names, so none is written if any is there.
@@ -220,8 +241,9 @@ fn run(command: Command) {
       output = Output { folder: options.out.path(), inputs }
       link = Link { baud: options.baud, copies: options.copies }
       production = produce(read_hall(seats.path(), transmitters.path()), script.path(), link)
+      excerpt = options.excerpt(production.broadcast.length)
       report_production(production, output)
-      play(production, options, output)
+      play(production, excerpt, options, output)
     }
     :sample(options) => write_sample(options.out.path(), options.seats)
   }
@@ -233,6 +255,7 @@ fn main() -> u8 {
     return match e {
       Refusal(refusal) => io.report(1, "wristbands: {system.unquoted_line(refusal.message)}")
       io.Error(error) => io.report(2, "wristbands: {error}")
+      cli.Error(error) => cli.report(error)
     }
   }
 

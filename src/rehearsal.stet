@@ -25,6 +25,14 @@ pub fn frame_count_for(length: Int) -> Size { length.ceil_div(frame_ms) + 1 }
 // The part of a show that's played: its frames from `first` until just before `end`.
 pub data Excerpt { first: Size, end: Size }
 
+// Returns the show's frames that are at or after `from` and before `to`, unless there are none.
+// Those times are in milliseconds.
+pub fn Excerpt.between(from: Size, to: Size?, frame_count: Size) -> Excerpt? {
+  first = from.ceil_div(frame_ms)
+  end = if to is some(time) { min(time.ceil_div(frame_ms), frame_count) } else { frame_count }
+  if first < end { Excerpt { first, end } } else { none }
+}
+
 fn Excerpt.has(self, frame: Int) -> Bool { @first <= frame < @end }
 
 // What happens to every section from the show's frame `first` until just before `end`. Only the

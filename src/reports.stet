@@ -7,7 +7,7 @@ import ./air { Transmission }
 import ./compiler { Broadcast }
 import ./hall { Hall, Names }
 import ./packet
-import ./rehearsal { Reel }
+import ./rehearsal { Excerpt, Reel, frame_ms }
 import ./section { Outcome, Verdict }
 import ./survey { Grid, Group, Survey }
 
@@ -145,12 +145,19 @@ fn meaning(message: packet.Packet) -> Text {
 
 fn percent(share: F64) -> Text { (share * 100.0).to_fixed(1) }
 
-pub fn errors_summary(outcomes: [Outcome], blurs: [F64?], frame_count: Size) -> Text {
+// With no excerpt, all of the show's frames were played.
+pub fn played_summary(excerpt: Excerpt?, frame_count: Size) -> Text {
+  Excerpt { first, end } = excerpt else return "Played: {counted(frame_count, "frame")}\n"
+  (from, to) = (seconds(first * frame_ms), seconds((end - 1) * frame_ms))
+  "Played: {counted(end - first, "frame")}, from {from} to {to}\n"
+}
+
+pub fn errors_summary(outcomes: [Outcome], blurs: [F64?]) -> Text {
   verdicts = Verdict.all.map(verdict => {
     "{outcomes.count(outcome => outcome.verdict() == verdict).with_commas()} {verdict.label}"
   })
 
-  var text = "Played: {counted(frame_count, "frame")}\nBands: {verdicts.join(", ")}\n"
+  var text = "Bands: {verdicts.join(", ")}\n"
   text += "Missed a cue: {counted(outcomes.count(outcome => outcome.missed_cues > 0), "band")}\n"
   errors =
     outcomes.filter_map(each => if each.verdict() is :out_of_reach { none } else { each.error })
