@@ -1,0 +1,75 @@
+#!/usr/bin/env python3
+"""Plays parts of shows at full size, and compares their files with the whole show's."""
+import csv
+import filecmp
+import json
+import os
+import subprocess
+
+
+def run(*arguments):
+    return subprocess.run([os.environ["PROGRAM"], *arguments], check=True, timeout=120, capture_output=True, text=True).stdout
+
+
+def play(hall, cues, out, *options):
+    with open("parts.json", "w") as file:
+        json.dump({**sample, "cues": cues}, file)
+    return run("play", f"{hall}/seats.csv", f"{hall}/transmitters.csv", "parts.json", "--out", out, *options)
+
+
+def read(path):
+    with open(path, "rb") as file:
+        return file.read()
+
+
+def all_but_wrong_light(folder):
+    with open(f"{folder}/errors.csv", newline="") as file:
+        return [{**row, "wrong_light_percent": ""} for row in csv.DictReader(file)]
+
+
+def gif_overlays(path):
+    """Returns whether each frame lets the one before show through."""
+    data, at, overlays = read(path), 13, []
+    while data[at] != 0x3B:
+        if data[at : at + 2] == b"\x21\xf9":
+            overlays.append(data[at + 3] & 1 == 1)
+        at += 2 if data[at] == 0x21 else 10 + 768 + 1
+        while data[at]:
+            at += data[at] + 1
+        at += 1
+    return overlays
+
+
+run("sample", "--out", "arena")
+sample = json.loads(read("arena/show.json"))
+ripple = {"color": "#0af", "rise": 0.05, "fall": 0.3, "ripple": {"x": -62, "y": 0, "speed": 55}}
+
+# The sample is followed by a beat, and played with rough faults.
+cues = [*sample["cues"], {**ripple, "at": 24, "beat": {"bpm": 128, "count": 12}}]
+faults = ["--miss", "0.3", "--drift", "0.05", "--seed", "9", "--raw"]
+play("arena", cues, "whole", *faults)
+frames, rows = read("whole/frames.rgb"), all_but_wrong_light("whole")
+frame_size = 3 * len(rows)
+for options, first, end in (
+    (["--to", "1"], 0, 25),
+    (["--from", "12.01", "--to", "20.5"], 301, 513),
+    (["--from", "27.3"], 683, len(frames) // frame_size),
+):
+    play("arena", cues, "part", *faults, *options)
+    assert read("part/frames.rgb") == frames[first * frame_size : end * frame_size], options
+    assert gif_overlays("part/show.gif") == [False] + [True] * (end - first - 1), options
+    assert all_but_wrong_light("part") == rows, options
+    for name in ("groups.csv", "groups.gif", "broadcast.csv", "blur.gif"):
+        assert filecmp.cmp(f"part/{name}", f"whole/{name}", shallow=False), (options, name)
+
+# A part that has every frame is the whole show.
+play("arena", cues, "part", *faults, "--from", "0", "--to", "100000")
+for name in os.listdir("whole"):
+    assert filecmp.cmp(f"part/{name}", f"whole/{name}", shallow=False), name
+
+# Ten seconds of a five-minute beat for 80,000 seats, which ends a day into the show.
+run("sample", "--seats", "80000", "--out", "stadium")
+late_beat = [{**ripple, "at": 86_100, "beat": {"bpm": 128, "count": 640}}]
+summary = play("stadium", late_beat, "chorus", "--from", "86380", "--to", "86390")
+assert "Played: 250 frames, from 86380.00 s to 86389.96 s\n" in summary, summary
+assert len(gif_overlays("chorus/show.gif")) == 250
