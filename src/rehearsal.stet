@@ -28,12 +28,27 @@ pub data Excerpt { first: Size, end: Size }
 // Returns the show's frames that are at or after `from` and before `to`, unless there are none.
 // Those times are in milliseconds.
 pub fn Excerpt.between(from: Size, to: Size?, frame_count: Size) -> Excerpt? {
+  claim every frame: Int {
+    is_asked_for = 0 <= frame < frame_count
+      and from <= 40 * frame
+      and (if to is some(time) { 40 * frame < time })
+    is_asked_for == (result is some(it) and it.has(frame))
+  }
+
+  claim if result is some(it) { it.first < it.end }
+
   first = from.ceil_div(frame_ms)
   end = if to is some(time) { min(time.ceil_div(frame_ms), frame_count) } else { frame_count }
   if first < end { Excerpt { first, end } } else { none }
 }
 
 fn Excerpt.has(self, frame: Int) -> Bool { @first <= frame < @end }
+
+spec fn Excerpt.has_frames_of(self, events: [Event]) -> Bool {
+  every event in events {
+    if event is :frame(now) { @has(now / frame_ms) }
+  }
+}
 
 // What happens to every section from the show's frame `first` until just before `end`. Only the
 // excerpt's frames are among the events.
@@ -249,9 +264,17 @@ fn send_lessons(lessons: [Transmission], edit ether: Ether) -> List<Turn> {
 // The bands get every packet before the excerpt, as they would in the whole show. After it, they go
 // on until the last cue has started, to find who missed it.
 pub fn Caller.next_script(self, edit mark: Bookmark, is_exact: Bool) -> Script? {
+  // No frame outside the excerpt is worked out or drawn.
+  claim if result is some(script) { @excerpt.has_frames_of(script.events) }
+
+  // It doesn't stop until the excerpt is over and every cue has started.
+  claim (result is none) == (old mark.frames >= @excerpt.end and old mark.cues >= @cues.size)
+
   (first, shot) = (mark.frames, mark.shot)
   var events = List<Event>()
   while mark.frames < @excerpt.end or mark.cues < @cues.size {
+    invariant @excerpt.has_frames_of(events)
+
     now = mark.frames * frame_ms
 
     // All of a cue's packets have arrived by its start, so a band that lacks it then has missed it.
