@@ -1,7 +1,8 @@
 # Notes
 
 ## Open questions about the spec
-- **Should a part have its own blur?** The ticket for parts takes "the measures of the light" over just the frames played, but rule 7 says that no option changes blur, and the ticket doesn't name that rule. Here, rule 7 holds: with `--from` or `--to`, wrong light is the part's and blur is still the whole show's. So a good song can still hide a blurred chorus. To change that, rule 7 needs an exception for these two options.
+- **Should a part have its own blur?** The ticket for parts takes "the measures of the light" over just the frames played, but rule 7 says that no option changes blur, and the ticket doesn't name that rule. Here, rule 7 holds: with `--from` or `--to`, wrong light is the part's and blur is still the whole show's. So a good song can still hide a blurred chorus. To change that, rule 7 needs an exception for these two options. Blur is also most of the time that a short part of a long show takes.
+- **Must a part's show.gif match the whole show's in every pixel?** Here, rule 13 is about the bands' light, as frames.rgb has it. Where dots overlap or colors share a palette entry, a GIF's pixel depends on when its seat last changed, and finding that would mean drawing the earlier frames. In 22 frames of the sample, 20 matched, and the worst differed in 121 of 404,093 pixels.
 
 ## Rules that must always hold
 1. A band changes its instructions only on hearing a complete packet addressed to it.

@@ -15,15 +15,27 @@ Then open results/show.gif. That's 40,000 bands and a 23-second show, and it tak
 | `compile SEATS TRANSMITTERS SHOW` | broadcast.csv | Each packet's bytes and time, time marks included. `only_from` is blank if all the transmitters send it in step. |
 | `play SEATS TRANSMITTERS SHOW` | show.gif, errors.csv, errors.gif, blur.gif | The show at 25 frames a second, and how each band did. `blur_percent` is blank for a seat out of reach. |
 
-`--baud` and `--copies` set the beams' speed and how often each lesson and command is sent. `--miss`, `--drift` and `--seed` set the faults. `--raw` also writes frames.rgb, which has the exact red, green and blue bytes of each seat in turn, frame after frame. `wristbands play --help` has the defaults. The exit code is 1 if an input is refused, and 2 for a wrong option or a file that can't be read or written. A run that's stopped may leave new results beside old ones.
+`--baud` and `--copies` set the beams' speed and how often each lesson and command is sent. `--miss`, `--drift` and `--seed` set the faults. `--raw` also writes frames.rgb, which has the exact red, green and blue bytes of each seat in turn, frame after frame. `--from` and `--to` play [just a part](#playing-a-part). `wristbands play --help` has the defaults. The exit code is 1 if an input is refused, and 2 for a wrong option or a file that can't be read or written. A run that's stopped may leave new results beside old ones.
 
-`play` prints two measures of the light, each as a share of it over all the frames:
-- **Wrong light** is how far a band was from a faultless band of its seat's group. It comes from missed packets and drift.
-- **Blur** is how far that faultless band is from what the show asks of the seat's own position, with each color taken at the seat and each wave timed by meters. It comes from coarse groups, and no option changes it. The sample's is 4.8% on average. With only its first 29 transmitters that rises to 62.7%, though wrong light falls from 1.6% to 0.8%.
+`play` prints two measures of the light, each as a share of it:
+- **Wrong light** is how far a band was from a faultless band of its seat's group, over the frames played. It comes from missed packets and drift.
+- **Blur** is how far that faultless band is from what the show asks of the seat's own position, with each color taken at the seat and each wave timed by meters, over the whole show. It comes from coarse groups, and no option changes it. The sample's is 4.8% on average. With only its first 29 transmitters that rises to 62.7%, though wrong light falls from 1.6% to 0.8%.
 
 In groups.csv, spaces separate the names in `beams`. Within that cell, a name that has a space or a double quote stands in double quotes, with its own doubled, as in `"Stage Left" Wing "12"""`.
 
 On the map of errors, a band is dark green if under 2% of its light was wrong, and then green (under 5%), yellow (10%), orange (25%) or red. It's magenta if it learned the wrong group, white if it learned none, and blue if no beam reaches it. blur.gif has the same five colors for a seat's blur, at the same steps, and the same blue.
+
+## Playing a part
+    ../wristbands play seats.csv transmitters.csv show.json --out chorus --from 2 --to 4
+
+The show's frames are 40 ms apart, from 0. This plays those at or after 2 s and before 4 s, and prints `Played: 50 frames, from 2.00 s to 3.96 s`. Each time is 0 to 100,000, with at most three decimals. Without `--from`, the part begins with the show. Without `--to`, or with one past the end, it runs to the show's last frame. A part with no frames is a wrong option, and writes nothing.
+
+- show.gif and frames.rgb have only the part's frames. Every band has just the light that it has there in the whole show, with the same faults and seed, even in an effect that began earlier.
+- Wrong light is over just those frames, in the summary, errors.csv and errors.gif. A band that's rightly dark throughout them has 0%.
+- The whole show is still compiled, and may be refused. The groups, broadcast.csv, what each band learned and its missed cues are the whole show's. **So is blur,** which no option changes.
+- A few of show.gif's pixels may differ from the whole show's GIF, where dots overlap or a frame has too many colors for its palette. The part's first frame draws every seat, and the whole show's draws only those that changed.
+
+Ten seconds of a five-minute beat for 80,000 bands take about a fifth as long as all of it, and make a GIF of 35 MB. Most of that time goes to the whole show's blur.
 
 ## The inputs
 Lengths are in meters, on a plan with x to the right and y up. Angles are in degrees, with 0 to the right and 90 up. Times are in seconds.
@@ -87,6 +99,8 @@ These hold for every hall and show that's accepted. `stet prove --list-claims` h
 
 The proof stops at the packets that each stretch of the hall is handed, and at the light that a block of bands returns. That it's handed just the timetable's packets, once each and in order, and that the light gets into the frames, are only tested. So are a fade's levels, and the dice that decide who misses a packet.
 
+**Parts.** Two times pick just the show's frames that are at or after the first and before the second, and are refused only if there are none. The bands are never asked for a frame outside the part, and go on until it's over and every cue has started. Reading the times from the options is only tested, and so is that each of the part's frames is played, with the light that it has in the whole show.
+
 **Groups.** Two seats share a group exactly when the same beams reach them. Each seat is in one group, or else among those that no beam reaches, and each group has a number of its own. Writing them to groups.csv and groups.gif is only tested, as are that `beams` reads back as just a group's own, and that a number is about as near its group's position as there's room for.
 
 **Collisions.** In the timetable, two transmitters that reach one seat never send different packets at the same time, and each packet has time for all its bits. Writing the timetable to broadcast.csv is only tested.
@@ -109,9 +123,10 @@ A compiler that refused every show would meet those. That a show which fits is a
 Besides what's named above:
 - With no faults, every band in reach learns its group and shows just what the show asks of it. That's tried on generated halls and shows, the sample, 65,535 groups, 32,767 cues and 10,000 pulses. Nothing is proved about which lessons are chosen.
 - With no faults, a beat gives the same frames as its pulses written out. With the default drift and no misses, marks keep a band within 10 ms of the show.
+- A part's wrong light is what a plain band makes it over those frames, and its missed cues are the whole show's.
 - Blur is what a plain band and a plain reading of the show make it, and is the same with any options.
 - The vector code gives the same colors as a plain band, with drift and with packets cut short. A packet with one wrong bit is ignored.
 - The tuned code gives the same answers as plain versions that the tests keep: for the choice of masks, a whole rehearsal with faults and its errors, the drawing of a frame and its compression.
 - Reading the inputs and a beat's limits, the waves' directions and speeds, and that a seed gives the same files each time, on one core or several.
 
-test/arena.py checks the full-size sample's groups, collisions, frames and blur with geometry and a band of its own. test/stadium.py pins the bytes of the five-minute show's files. test/beats.py plays long beats at full size, and reads their marks from broadcast.csv.
+test/arena.py checks the full-size sample's groups, collisions, frames and blur with geometry and a band of its own. test/stadium.py pins the bytes of the five-minute show's files. test/beats.py plays long beats at full size, and reads their marks from broadcast.csv. test/parts.py compares parts with the whole show at full size.
