@@ -15,9 +15,11 @@ import ./packet
 
 pub const frame_ms = 40
 const frames_per_reel = 8
-const events_per_skip = 64  // A cue's has room for every group, so few are kept at a time.
 const blocks_per_section = 128
 const section_size = blocks_per_section * lanes
+
+// A script that's skipping frames ends once it has this many events, since each cue's is large.
+const events_per_skip = 64
 
 // The first frame is at the show's start, and the last is the first that's at or after its end.
 pub fn frame_count_for(length: Int) -> Size { length.ceil_div(frame_ms) + 1 }
@@ -89,7 +91,7 @@ pub type Caller {
   excerpt: Excerpt,
 }
 
-// How much of the show is in the scripts so far.
+// How much of the show is in the scripts so far. `shot` counts just the frames that are played.
 pub data Bookmark { frames: Size = 0, shot: Size = 0, cues: Size = 0, commands: Size = 0 }
 
 pub data Rehearsal { caller: Caller, sections: List<Section> }
