@@ -86,34 +86,36 @@ These hold for every hall and show that's accepted. `stet prove --list-claims` h
 
 **Bands.** This is about the packed code that `play` calls, and a packet has no other way to a band.
 - Bytes that aren't a packet change no band. Nor does a packet change a band that's outside its beam, misses it or isn't addressed.
-- Every other band takes the packet's number, or its color, fade, beat and start, or its time, unless it's a repeat. No shortcut keeps a packet from a band that it would change.
+- Every other band obeys the packet, unless it's a repeat. It takes a lesson's group number, a command's color, fade, beat and start, or a mark's time.
 - A band notes each cue that it takes. From then on, it ignores that cue and all earlier ones for that slot, so a repeat never restarts an effect.
 - A band's light depends only on its own clock and effects, whatever the bands beside it have heard. So a repeat, or a packet that it never heard, can't change its light.
 - In the teaching, a band gets a number only from a beam that reaches its seat. After it, packets go to just the seats that some beam reaches.
 
-**Beats.** These are about the same code.
+**Beats.** These are about the same packed code.
 - Each pulse starts at its own rounded offset, and no more than `count` of them start.
 - No packet takes a band back in an effect, and nor does time, at any drift. So it never plays part of a pulse twice, and stays dark once it has finished.
 - A band that holds a beat and hears its mark skips to the mark's time, or waits for it.
 - A mark changes no plain cue, no other beat and no band that lacks its cue. One that gives the true time doesn't change a band with an exact clock.
 
-The proof stops at the packets that each stretch of the hall is handed, and at the light that a block of bands returns. That it's handed just the timetable's packets, once each and in order, and that the light gets into the frames, are only tested. So are a fade's levels, and the dice that decide who misses a packet.
+The proofs about bands and beats go from the packets that the bands are handed to the light that they give. It's only tested that they're handed just the timetable's packets, once each and in order, and that their light gets into the frames. So are a fade's levels, and the dice that decide who misses a packet.
 
-**Parts.** Two times pick just the show's frames that are at or after the first and before the second, and are refused only if there are none. The bands are never asked for a frame outside the part, and go on until it's over and every cue has started. Reading the times from the options is only tested, and so is that each of the part's frames is played, with the light that it has in the whole show.
+**Parts.** Two times pick just the frames that are at or after the first and before the second. The code that steps through a part asks for no other frame, and has more steps until the part is over and every cue has started. The rest is only tested: that `play` hands it the part that `--from` and `--to` ask for, and that each of those frames is played, with the light that it has in the whole show.
 
-**Groups.** Two seats share a group exactly when the same beams reach them. Each seat is in one group, or else among those that no beam reaches, and each group has a number of its own. Writing them to groups.csv and groups.gif is only tested, as are that `beams` reads back as just a group's own, and that a number is about as near its group's position as there's room for.
+**Groups.** Two seats share a group exactly when the same beams reach them. Each seat is in one group, or else among those that no beam reaches, and each group has a number of its own. Writing them to groups.csv and groups.gif is only tested, including the names in `beams`. So is that a group's number stands for a place near its seats.
 
 **Collisions.** In the timetable, two transmitters that reach one seat never send different packets at the same time, and each packet has time for all its bits. Writing the timetable to broadcast.csv is only tested.
 
 **The show.** This is about the bytes in the timetable.
 - A cue's masks take in every group that it lights, and no other, each with its own color.
-- Each command arrives by the time that its cue starts, and has that cue's number, fade, wave and beat. It gives each group the start that the cue has for it, and a cue's commands all have one slot. So a command's repeats have one cue, slot and start.
-- Each time mark goes out from all the transmitters, for a beat that has started, with that cue's slot and the true time. Commands get their times before there are any marks, and each goes out at just that time.
+- Each command arrives by the time that its cue starts, and has that cue's number, fade, wave and beat. A cue's commands all have one slot, and every copy gives a group the start that the cue has for it.
+- Each time mark goes out from all the transmitters, for a beat that has started, with that cue's slot and the true time. No mark moves a command.
 - A slot is never reused while it's playing, up to the end of a beat's last pulse, and the next cue in it has a higher number. That goes by the true time, so a band with a slow clock may still lose light, as described above.
 
-A compiler that refused every show would meet those. That a show which fits is accepted is only tested, and isn't certain: the compiler tries two orders for the packets, and limits its search for slots. The number of copies is only tested too. So are that a beat gets a mark in every second that has room, which cues a refusal names, and that a cue takes the longest idle slot. In a show that can't be played that way throughout, the search that looks ahead is limited as well, so a cue may pass over a slot that would have done.
+None of that says which shows are accepted, and **one that fits may be refused.** The compiler tries only two orders for the packets, and limits its search for slots. Even the order in the file of two cues that start together can decide it.
 
-**What the claims take as given.** They share three things with the code, each of which is only tested: whether a beam reaches a point (`Beam.reaches`), a picture's color at a point (`Cue.color_at`), and a wave's delay at a number (`Wave.delay`). They start from the hall and the cues as they were read.
+The number of copies is only tested, as are that a beat gets a mark in every second that has room, which cues a refusal names, and that a cue takes the longest idle slot. In a crowded show, the limited search may pass over that slot though it would have done.
+
+**What the claims take as given.** They start from the hall and the cues as they were read, and trust the program's geometry, which is only tested: whether a beam reaches a seat (`Beam.reaches`), where the middle of a group is (`center_of`), a cue's color there (`Cue.color_at`), and when a wave gets to a group (`Wave.delay`). So it isn't proved that a picture or a wave lands on the right seats.
 
 ## What's checked as it runs
 - A block of bands is never asked for its light at a time before its latest packet, where the proof about light wouldn't hold.
@@ -122,7 +124,7 @@ A compiler that refused every show would meet those. That a show which fits is a
 ## What's only tested
 Besides what's named above:
 - With no faults, every band in reach learns its group and shows just what the show asks of it. That's tried on generated halls and shows, the sample, 65,535 groups, 32,767 cues and 10,000 pulses. Nothing is proved about which lessons are chosen.
-- With no faults, a beat gives the same frames as its pulses written out. With the default drift and no misses, marks keep a band within 10 ms of the show.
+- With no faults, a beat gives the same frames as its pulses written out. With the default drift, no misses and room in the air, marks keep a band within 10 ms of the show.
 - A part's wrong light is what a plain band makes it over those frames, and its missed cues are the whole show's.
 - Blur is what a plain band and a plain reading of the show make it, and is the same with any options.
 - The vector code gives the same colors as a plain band, with drift and with packets cut short. A packet with one wrong bit is ignored.
