@@ -31,3 +31,44 @@ The ticket takes "the measures of the light" over just the frames played, where 
 **4. A slow band can lose a whole flash, and its figures hardly show it.** With a beam each and `--miss 0`, play three cues of `{"at": 0, "color": "#00f", "hold": 60}`, then `{"at": 0, "color": "#f00", "hold": 0.1, "sweep": {"toward": 0, "speed": 0.2}}` and `{"at": 50.15, "color": "#0f0", "hold": 0.1}`. B never shows red, though it does without the last cue. It's reported with no missed cue and 0.3% wrong light at most.
 
 **5. A part's show.gif can differ from the whole show's by more than "a few pixels".** For the sample with `--seats 80000`, the frame at 20 s differs in 6,348 of the 325,302 pixels that seats cover, though only in shade. With two stands of 1,000 seats that are 70 m apart, the dots overlap. There, one frame of two sweeps differed plainly in 305 of 27,044 pixels, and the part showed dark bands that the whole show's GIF hid. frames.rgb was exact wherever it was compared. The ticket's "exactly that frame" makes no exception for the GIF.
+
+## 2027-01-09, a second review, at b534e15
+**Two bugs found,** both for seats that lie just on the line between two pixels of a picture, as evenly spaced seats often do. There are also two more gaps for the owner. The five above weren't tried again.
+
+### Bugs
+Both are played with `--miss 0 --drift 0 --raw`.
+
+**1. A picture loses whole columns and rows on evenly spaced seats, and is reported as perfect.** The seats are `A,0,0`, `B,0.6,0`, `C,1.2,0`, `D,1.8,0`, `E,2.4,0` and `F,3,0`. Each has a beam of its own, as in `TB,0.6,0,0,360,0.1`.
+
+    {"pictures": {"p": {"colors": {"r": "#f00", "g": "#0f0", "b": "#00f", "y": "#ff0", "w": "#fff"},
+                        "rows": ["rgbyw"]}},
+     "cues": [{"at": 0, "picture": "p", "hold": 1}]}
+
+- **The right answer** is red, green, blue, yellow, white, white. The picture is stretched over the hall, so each stripe is 0.6 m wide, and the same seats give just that when they're 1 m or 6 m apart. No page says which pixel has a seat on the line, but the other choice shows all five colors too: red, red, green, blue, yellow, white. Rule 5 says that every band shows just what the designer wrote, and that a show is never trimmed.
+- **The program gave** red, red, green, yellow, yellow, white. No band is ever blue, and broadcast.csv has no command for `#00f`. It exits with 0, and reports 0.0% wrong light and 0.0% blur.
+- **With one pixel for each seat, it ruins the picture.** Take 20 by 20 seats that are 0.6 m apart, from (0, 0) to (11.4, -11.4), with a beam each. Play a 20 by 20 checkerboard over `{"left": 0, "right": 12, "bottom": -12, "top": 0}`. Then 168 of the 400 seats have the wrong color, again with 0.0% for both measures. Scaled to seats 0.5 m or 1 m apart, the checkerboard is exact.
+- Whole meters aren't safe either. With 22 seats at x = 0 to 21 and 22 stripes from 0 to 22, the seat at 15 repeats the stripe of the one at 14.
+
+**2. Seats are given 100% blur, though their group stands at the same place in the picture.** There are nine seats, at x = 0, 0.7 and 1.4 and y = 0, 1 and 2. Each column has a beam: `L,0,-1,90,1,10`, `M,0.7,-1,90,1,10` and `R,1.4,-1,90,1,10`.
+
+    {"pictures": {"p": {"colors": {"r": "#f00", "b": "#00f"}, "rows": ["rb"]}},
+     "cues": [{"at": 0, "picture": "p", "hold": 1}]}
+
+- **The right answer** is 0% blur for every seat. By NOTES.md, a group takes the color at the middle of its seats, and a seat asks for the color at its own position. The picture changes only with x, which is 0.7 for both, so they're the same color whichever pixel has the line.
+- **The program gave** `Blur: 33.3% for the average band in reach, 100.0% at most`. The middle column's bands are red, and each has 100.0 in errors.csv. With one, two or four seats in each column, they're blue and have 0%.
+
+### For the owner to decide
+**6. One far seat with a beam of its own spoils the whole hall.** README.md says that crowded groups get spread out, but not that a distant room crowds them. To the sample, add the seat `Annex,500,0` and the transmitter `AT,500,0,0,360,2`.
+
+- Positions go from 0.81 m off on average to 44.69 m, and the blur of the sample's first ripple, played alone, from 5.7% to 68.2%. At 300 m those are 2.23 m and 28.4%. The summary gives these figures, but nothing points to the one seat.
+- With the annex at only 200 m, the sample's own show is refused for want of a slot. At 150 m it's accepted.
+
+**7. A run that's stopped leaves large hidden files.** README.md says only that it may leave new results beside old ones. Stopping a five-minute beat for 80,000 seats with `--raw` after two seconds, by Ctrl-C's signal, left 880 MB in `.show.gif.….saving~` and `.frames.rgb.….saving~`. The next `play` into that folder clears the first, but clears the second only if it has `--raw` too.
+
+### What was tried
+This went where the first review didn't, and found nothing else.
+- 1,075 random halls and shows, some nearly a million meters from 0. The lessons in broadcast.csv, replayed by a decoder of my own, taught each group its number. Checksums, copies, `meters_off`, and the waves' paces against the written speeds and directions were right.
+- In those runs, every GIF passed a strict decoder. At each seat's dot, show.gif agreed with frames.rgb as nearly as its palette allows, and the three maps agreed with the tables.
+- Seats just on a beam's edges and range, for 68 fans. The shares of 200,000 bands that miss a lesson or a cue, against `--miss` and `--copies`.
+- The sample at 21 sizes, from 100 to 10,000,000 seats (17 s), and with its seats shuffled. 62,500 groups, crowded into a corner of the grid (4 s), or with 10,000 cues at one instant (15 s and 2.5 GB). 32,000 overlapping cues whose slots need looking ahead (5 s).
+- Odd colors, picture keys and numbers, CSV in other encodings or with stray quotes, odd bytes in the name of `--out`, four signals and a full standard output.
