@@ -1,3 +1,4 @@
+import random
 import ./hall { Hall, Seat, Transmitter }
 
 // Returns the parts of a show's first cue, in a hall of four groups on the corners of a 40 by 30
@@ -42,6 +43,81 @@ test "waves cross the hall in their direction and at their speed" {
 test "a picture's first row is at the top, and a dot is dark" {
   parts = corner_parts(picture_cue(`{"colors": {"r": "#F00", "é": "#00f"}, "rows": ["ré", ".r"]}`))
   expect parts.map(part => (part.group, part.color)) == [(1, 0xf00), (2, 0xf00), (3, 0x00f)]
+}
+
+// One side of a picture, as it's written. Lengths are in tenths of a millionth of a meter.
+data Side { start: Int, length: Int, pixels: Int }
+
+const meter = 10_000_000
+const millionth = 10
+
+fn any_side(edit rng: random.Rng) -> Side {
+  (far, step) =
+    ([0, 100, 990_000][rng.below(3)], [meter, meter / 10, meter / 1000, 1][rng.below(4)])
+  pixels = rng.between(1, 40)
+  Side {
+    start: rng.between(-far, far) * meter + rng.below(1000) * step,
+    length: rng.between(1, 99) * step * (if rng.chance(0.8) { pixels } else { 1 }),
+    pixels,
+  }
+}
+
+// Returns a place that's on a line or an edge, or near one.
+fn Side.any_place(self, edit rng: random.Rng) -> Int {
+  off = [0, 0, -1, 1, -millionth, -millionth - 1, millionth, rng.between(-meter, meter)][rng.below(
+    8
+  )]
+  @start + (rng.between(0, @pixels) * @length / @pixels + off).clamp(0, @length)
+}
+
+// Counts the lines between pixels that a place is past, on or within a millionth of.
+fn Side.pixel_of(self, place: Int) -> Int {
+  lines = List.filled_by(@pixels - 1, before => (before + 1) * @length)
+  lines.count(line => line <= (place + millionth - @start) * @pixels)
+}
+
+fn meters(place: Int) -> F64 { F64(place) / F64(meter) }
+
+// Each pixel's color is its row and its column. `down` runs against y.
+fn numbered_picture(across: Side, down: Side) -> Text {
+  var colors = List<Text>(), rows = List<Text>()
+  for row in 0..down.pixels {
+    var keys = ""
+    for color in 64 * row..64 * row + across.pixels {
+      key = Char.of(u32(0x4e00 + color)) else panic("these are all letters")
+      colors.push("\"{key}\": \"#{color.hex(3)}\"")
+      keys.push_char(key)
+    }
+
+    rows.push("\"{keys}\"")
+  }
+
+  area = "\"left\": {across.start}e-7, \"right\": {across.start + across.length}e-7, "
+    + "\"top\": {-down.start}e-7, \"bottom\": {-down.start - down.length}e-7"
+  picture_cue("\{\"colors\": \{{colors.join(",")}}, \"rows\": [{rows.join(",")}]}")
+    .replace(`"hold"`, "\"area\": \{{area}}, \"hold\"")
+}
+
+test "a seat or a group's middle takes the pixel that its written position gives it" (seed: u64) {
+  var rng = random.new(seed), seats = List<Seat>()
+  (across, down) = (any_side(edit rng), any_side(edit rng))
+  (x, y) = (across.any_place(edit rng), down.any_place(edit rng))
+
+  // The group's seats stand at its middle, or as many on one side of it as on the other.
+  (count, apart) =
+    ([1, 2, 3, 7, 100, 5000][rng.below(6)], rng.below(3) * rng.below(10) * meter / 10)
+  for side in [-1, 0, 1] {
+    seat = Seat { name: "s", x: meters(x + side * apart), y: meters(-y + side * apart) }
+    seats.grow_by(count, seat)
+  }
+
+  beam = Transmitter { name: "t", x: meters(x), y: meters(-y), aim: 0.0, spread: 360.0, range: 9.0 }
+  venue = Hall { seats, transmitters: [beam] }
+  found = Survey(venue)
+  cue = read_cues(numbered_picture(across, down), venue.area(), found.grid)[0]
+  color = Color(64 * down.pixel_of(y) + across.pixel_of(x))
+  expect cue.color_at(venue.seats[count].point()) == color
+  expect cue.parts(found).map(part => part.color) == [color]
 }
 
 test "an area includes its edges" {
