@@ -3,6 +3,7 @@
 ## Open questions about the spec
 - **Should a part have its own blur?** The ticket for parts takes "the measures of the light" over just the frames played, but rule 7 says that no option changes blur, and the ticket doesn't name that rule. Here, rule 7 holds: with `--from` or `--to`, wrong light is the part's and blur is still the whole show's. So a good song can still hide a blurred chorus. To change that, rule 7 needs an exception for these two options. Blur is also most of the time that a short part of a long show takes.
 - **Must a part's show.gif match the whole show's in every pixel?** Here, rule 13 is about the bands' light, as frames.rgb has it. Where dots overlap or colors share a palette entry, a GIF's pixel depends on when its seat last changed, and finding that would mean drawing the earlier frames. In 22 frames of the sample, 20 matched, and the worst differed in 121 of 404,093 pixels.
+- **Which pixel does an area with no width or height have?** All of its lines and both edges are in one place, as when a picture of several rows is stretched over a single row of seats. Here, it has no lines between pixels, and shows the picture's first column or top row.
 
 ## Rules that must always hold
 1. A band changes its instructions only on hearing a complete packet addressed to it.
@@ -19,6 +20,8 @@
 12. Beats and marks make no difference to the files of a show that has no beat.
 13. Each frame of a part is exactly that frame of the whole show with the same faults and seed, also for effects that began before the part.
 14. Parts make no difference to the answers and files of a run that has neither `--from` nor `--to`.
+15. A seat takes the pixel that its written position gives it, whatever the seats' spacing, wherever the hall stands.
+16. The rule for a seat or a group's middle that's on a line between pixels makes no difference to any packet, frame or refusal where none is on one.
 
 ## Other rules
 - Two transmitters overlap when some seat is in both beams. Beams that only cross over an aisle may send different packets together.

@@ -51,7 +51,9 @@ Seats are a CSV file with the columns `name,x,y`. Transmitters have `name,x,y,ai
       ]
     }
 
-A cue has a `color` or a `picture`, which is stretched over its `area`, or else over the whole hall. A dot is dark. Each band fades in for `rise`, stays on for `hold` and fades out for `fall`, which go in steps of 0.01 up to 1, 0.1 up to 10 and 1 up to 60. The first band starts `at` that time, and with a `sweep` or a `ripple` the others wait for the wave.
+A cue has a `color` or a `picture`, which is stretched over its `area`, or else over the whole hall. A dot is dark. A seat or a group's middle that's on the line between two pixels, or within a millionth of a meter of it, takes the pixel to the right, or the one below. The area's right and bottom edges are in its last pixels.
+
+Each band fades in for `rise`, stays on for `hold` and fades out for `fall`, which go in steps of 0.01 up to 1, 0.1 up to 10 and 1 up to 60. The first band starts `at` that time, and with a `sweep` or a `ripple` the others wait for the wave.
 
 ### Beats
 Any cue may have a `beat`, and the bands then count its pulses themselves. This is a ripple on each of 64 beats, at 128 a minute:

@@ -218,11 +218,16 @@ fn WrittenRipple.on(self, grid: Grid) -> packet.Ripple {
   }
 }
 
-// Returns which of `count` equal pixels has a point that's `offset` along a side. Both ends count.
+// A point that's just the margin short of a line is on it, even if the floats leave it a hair
+// further. They're off by less than this, anywhere within a million meters.
+const near_line = hall.margin + 1e-9
+
+// Returns which of `count` equal pixels has a point that's `offset` along a side. Both ends count,
+// and a point on the line between two pixels is in the later one.
 fn pixel_at(offset: F64, side: F64, count: Size) -> Size? {
   if not -hall.margin <= offset <= side + hall.margin { return none }
   if count == 1 or side == 0.0 { return 0 }
-  (offset / side * F64(count)).to_int_clamped(0, count - 1)
+  ((offset + near_line) / side * F64(count)).to_int_clamped(0, count - 1)
 }
 
 pub fn Cue.color_at(self, point: Point) -> Color? {

@@ -1,6 +1,7 @@
 // Finds which seats can be told apart, and gives each group of the others its number.
 part proofs/survey
 
+import math
 import parallel
 import cpu/simd512
 import ./bits
@@ -13,7 +14,13 @@ const max_groups = grid_size * grid_size - 1  // One number means "untaught".
 const least_cell = 0.01                       // meters
 
 // All the seats that exactly these beams reach. Both lists are rising indexes into the hall's.
-pub data Group { number: u16, beams: List<Size>, seats: List<Size>, center: Point }
+pub data Group {
+  number: u16,
+  beams: List<Size>,
+  seats: List<Size>,
+  center: Point,        // which decides its pixel in a picture
+  rough_center: Point,  // which decides its number
+}
 
 // A square grid over the hall, whose cells are the group numbers.
 pub data Grid {
@@ -101,7 +108,8 @@ pub fn Survey.new(venue: Hall) -> Survey {
   if alike.size > max_groups { fail TooManyGroups { count: alike.size } }
 
   var groups = alike.map((signature, seats) => {
-    Group { number: packet.untaught, beams: signature, seats, center: center_of(venue, seats) }
+    (center, rough_center) = (center_of(venue, seats), rough_center_of(venue, seats))
+    Group { number: packet.untaught, beams: signature, seats, center, rough_center }
   })
 
   prove unreached == seats_with([], venue.seats, beams, 0, venue.seats.size)
@@ -127,7 +135,7 @@ fn place(edit groups: [Group]) -> Grid {
 
   // Where groups want the same cell, the one with the most people gets it.
   groups.sort_by_int(group => -group.seats.size)
-  grid = Grid.over(groups.map(group => group.center))
+  grid = Grid.over(groups.map(group => group.rough_center))
   give_numbers(edit groups, grid)
   groups.sort_by_int(group => group.number)
   grid
@@ -141,7 +149,7 @@ fn give_numbers(edit groups: [Group], grid: Grid) {
   claim every group in groups { group.number != packet.untaught }
   claim groups.all_distinct(group => group.number)
 
-  numbers = numbers_for(groups.map(group => grid.in_cells(group.center)))
+  numbers = numbers_for(groups.map(group => grid.in_cells(group.rough_center)))
   for at, edit group in groups { group.number = numbers[at] }
 }
 
@@ -348,7 +356,15 @@ inline fn lanes_reached(beam: Beam, xs: [F64; side_by_side], ys: [F64; side_by_s
   reached
 }
 
+// In a large group that's far from 0, a running sum can leave this millionths of a meter off.
 fn center_of(venue: Hall, seats: [Size]) -> Point {
+  x = math.exact_sum(seats.map(seat => F64(venue.seats[seat].x)))
+  y = math.exact_sum(seats.map(seat => F64(venue.seats[seat].y)))
+  Point { x: x / F64(seats.size), y: y / F64(seats.size) }
+}
+
+// Its rounding settles ties between cells, so any other way to add would renumber some halls.
+fn rough_center_of(venue: Hall, seats: [Size]) -> Point {
   var x = 0.0, y = 0.0
   for seat in seats {
     x += venue.seats[seat].x

@@ -93,7 +93,13 @@ fn any_crowd(seed: u64) -> (List<Group>, F64) {
     }
 
     furthest = max(furthest, center.distance(cell))
-    groups.push(Group { number: packet.untaught, beams: [], seats: [], center })
+    groups.push(Group {
+      number: packet.untaught,
+      beams: [],
+      seats: [],
+      center,
+      rough_center: center,
+    })
   }
 
   if rng.chance(0.5) { rng.shuffle(edit groups) }
