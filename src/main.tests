@@ -484,6 +484,24 @@ test "wrong light is over just the part" with scenarios {
   })
 }
 
+// B's band is lit from 60 s to 61 s, and its seat asks for the second after that.
+test "blur is over just the part, whatever the faults" with scenarios {
+  script = `{"cues": [{"at": 0, "color": "#fff", "hold": 60}, `
+    + `{"at": 60, "color": "#fff", "hold": 1, "sweep": {"toward": 0, "speed": 10}}, `
+    + `{"at": 63, "color": "#fff", "hold": 1}]}`
+  (options, wrong, blur, most_blur) = each(
+    ("{faultless} --from 60 --to 62", "0.0", "50.0", "100.0"),
+    ("{faultless} --from 62 --to 63", "0.0", "0.0", "0.0"),
+    ("--miss 1 --drift 0.1 --seed 7 --from 59 --to 61", "100.0", "25.0", "50.0"),
+  )
+
+  with_tool(() => {
+    expect play_files("A,0,0\nB,10,0\n", "T,0,0,0,360,20\n", script, options).stdout
+      .ends_with(light_lines(wrong, blur, most_blur))
+    expect last_column("out/errors.csv") == ["0.0", most_blur]
+  })
+}
+
 test "a band that's rightly dark in a part has no wrong light, though it missed the cues around it"
     with scenarios {
   script =

@@ -7,14 +7,14 @@ import os
 import subprocess
 
 
-def run(*arguments):
-    return subprocess.run([os.environ["PROGRAM"], *arguments], check=True, timeout=120, capture_output=True, text=True).stdout
+def run(*arguments, timeout=120):
+    return subprocess.run([os.environ["PROGRAM"], *arguments], check=True, timeout=timeout, capture_output=True, text=True).stdout
 
 
-def play(hall, cues, out, *options):
+def play(hall, cues, out, *options, **limits):
     with open("parts.json", "w") as file:
         json.dump({**sample, "cues": cues}, file)
-    return run("play", f"{hall}/seats.csv", f"{hall}/transmitters.csv", "parts.json", "--out", out, *options)
+    return run("play", f"{hall}/seats.csv", f"{hall}/transmitters.csv", "parts.json", "--out", out, *options, **limits)
 
 
 def read(path):
@@ -73,3 +73,9 @@ late_beat = [{**ripple, "at": 86_100, "beat": {"bpm": 128, "count": 640}}]
 summary = play("stadium", late_beat, "chorus", "--from", "86380", "--to", "86390")
 assert "Played: 250 frames, from 86380.00 s to 86389.96 s\n" in summary, summary
 assert len(gif_overlays("chorus/show.gif")) == 250
+
+# No time goes on the pulses outside a part. Measuring all of these takes minutes.
+long_beats = [{**ripple, "at": 4700 * turn, "beat": {"bpm": 128, "count": 10_000}} for turn in range(18)]
+for start in (0, 45_000, 84_000):
+    summary = play("stadium", long_beats, "moment", "--from", f"{start}", "--to", f"{start + 1}", timeout=60)
+    assert "Played: 25 frames" in summary, summary
