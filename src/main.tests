@@ -1,6 +1,7 @@
 // These tests run the real main on a simulated machine.
 import codec
 import csv
+import random
 import server/scenarios { CommandResult, read_file, run_command }
 
 // The left beam reaches a, b and c, the right one c and d, and neither reaches e.
@@ -499,6 +500,35 @@ test "blur is over just the part, whatever the faults" with scenarios {
     expect play_files("A,0,0\nB,10,0\n", "T,0,0,0,360,20\n", script, options).stdout
       .ends_with(light_lines(wrong, blur, most_blur))
     expect last_column("out/errors.csv") == ["0.0", most_blur]
+  })
+}
+
+// Returns a cue that starts in the second after `from`, and is over within four more.
+fn any_cue(from: Int, edit rng: random.Rng) -> Text {
+  "\{\"at\": {1000 * from + rng.below(1000)}e-3, \"color\": \"#{rng.below(4096).hex(3)}\", "
+    + "\"hold\": {rng.between(1, 30)}e-2, \"fall\": {rng.below(20)}e-2, "
+    + "\"sweep\": \{\"toward\": {rng.below(360)}, \"speed\": {rng.between(5, 50)}}, "
+    + "\"beat\": \{\"bpm\": 120, \"count\": {rng.between(1, 4)}}}"
+}
+
+fn blur_results(cues: [Text], options: Str) -> (Text?, List<Text>, List<u8>?) {
+  scenarios.write_file("show", `{"cues": [` + cues.join(",") + "]}")
+  summary = run_command("play seats beams show -o out {options}").stdout
+  expect summary.contains("Blur")
+  (
+    summary.cut_text("Blur").1,
+    last_column("out/errors.csv"),
+    scenarios.read_file_bytes("out/blur.gif"),
+  )
+}
+
+test "a part has the blur of a show with nothing but its cues" (seed: u64) with scenarios {
+  var rng = random.new(seed)
+  ending: Text = `{"at": 9.9, "color": "#000", "hold": 0.1}`  // so that its waves aren't cut off
+  chorus = List.filled_by(rng.between(1, 3), _ => any_cue(5, edit rng)) + [ending]
+  song = chorus + [any_cue(0, edit rng), any_cue(10, edit rng)]
+  with_tool(() => {
+    expect blur_results(song, "--from 5 --to 10 --seed {seed}") == blur_results(chorus, faultless)
   })
 }
 
