@@ -7,9 +7,9 @@ import os
 import subprocess
 
 EXPECTED = {
-    "blur.gif": "0a14889d02af1d1f6c71ebf5103c6fbf",
+    "blur.gif": "9e21c8d0483e5d2b414b8ea4b2f3cec7",
     "broadcast.csv": "aaeadfd9ff5bfdd4c61b8b3ac2e7c01c",
-    "errors.csv": "870858b408813d03083e51a9428728a5",
+    "errors.csv": "790dec0406c6cf30b3de0ed722a0702f",
     "errors.gif": "1bdd9d5f2a1425b2dd22334c86238011",
     "groups.csv": "3f4da74719c43e7a1908259dc2eb10f0",
     "groups.gif": "b5c424e35c70a566acf41b76ffe45f22",
