@@ -1,8 +1,6 @@
 # Notes
 
 ## Open questions about the spec
-- **Should a part have its own blur?** The ticket for parts takes "the measures of the light" over just the frames played, but rule 7 says that no option changes blur, and the ticket doesn't name that rule. Here, rule 7 holds: with `--from` or `--to`, wrong light is the part's and blur is still the whole show's. So a good song can still hide a blurred chorus. To change that, rule 7 needs an exception for these two options. Blur is also most of the time that a short part of a long show takes.
-- **Must a part's show.gif match the whole show's in every pixel?** Here, rule 13 is about the bands' light, as frames.rgb has it. Where dots overlap or colors share a palette entry, a GIF's pixel depends on when its seat last changed, and finding that would mean drawing the earlier frames. In 22 frames of the sample, 20 matched, and the worst differed in 121 of 404,093 pixels.
 - **Which pixel does an area with no width or height have?** All of its lines and both edges are in one place, as when a picture of several rows is stretched over a single row of seats. Here, it has no lines between pixels, and shows the picture's first column or top row.
 
 ## Rules that must always hold
@@ -12,13 +10,13 @@
 4. Two seats share a group exactly when the same beams reach them. Every such seat is reported, and so is every seat that no beam reaches.
 5. If no packet is missed and no clock drifts, every band in reach learns its group and shows just what the designer wrote, on time. A show that the bands can't play is refused, and never trimmed.
 6. The same files, options and seed give the same frames.
-7. Blur depends only on the seats, the transmitters and the show, and never on an option.
+7. Blur depends only on the seats, the transmitters, the show and which frames are played.
 8. No two groups have the same `beams` in groups.csv.
 9. No band plays any part of a pulse twice, or more pulses than `count`, whatever it hears or misses and however its clock drifts.
 10. With no faults, a beat gives the same frames as its pulses written out one by one.
 11. A time mark never moves a command or gets a show refused. It's addressed to the bands that hold its beat, and changes nothing else: no plain cue, no band that missed the cue, and no band with an exact clock.
 12. Beats and marks make no difference to the files of a show that has no beat.
-13. Each frame of a part is exactly that frame of the whole show with the same faults and seed, also for effects that began before the part.
+13. Each frame of a part is exactly that frame of the whole show with the same faults and seed, also for effects that began before the part. That's the bands' light, as frames.rgb has it, and a part's show.gif may differ slightly.
 14. Parts make no difference to the answers and files of a run that has neither `--from` nor `--to`.
 15. A seat takes the pixel that its written position gives it, whatever the seats' spacing, wherever the hall stands.
 16. The rule for a seat or a group's middle that's on a line between pixels makes no difference to any packet, frame or refusal where none is on one.
@@ -44,7 +42,7 @@
 - A wave's pace is rounded to a 64th of a millisecond for each cell, so it may be a few milliseconds off across the hall. It also goes by whole cells, from the position that a group's number stands for.
 - The packet format allows 65,535 groups and 32,767 cues. A cue starts within 24 hours, and positions are within a million meters of 0.
 - A band's wrong light is the sum of its differences from a faultless band of its seat's group, in red, green and blue over the frames played, as a share of the sum of the larger of each pair.
-- A seat's blur is worked out in the same way, but always over the whole show's frames, between that faultless band and what the show asks of the seat's own position. It's 0 if both are dark throughout, and a seat out of reach has none. Only `play` reports it.
+- A seat's blur is worked out in the same way and over the same frames, between that faultless band and what the show asks of the seat's own position. It's 0 if both are dark throughout them, and a seat out of reach has none. Only `play` reports it.
 - At its own position, a seat takes each cue's color at its x and y, or is dark. A wave reaches it at the written speed, by meters. Of the seats in reach that the cue lights in this way, the first starts at `at`. Each other's wait after that one is rounded once, to the nearest millisecond, and a half goes up. Fades, pulses and overlaps are as for a band.
 - `--from` and `--to` go by their value, as a show's times do, so `1.5000` and `15e-1` are both 1.5.
 - A show that's refused gets its refusal and exit code 1, even if the part has no frames, as when `--to` is before `--from`.

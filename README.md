@@ -19,7 +19,7 @@ Then open results/show.gif. That's 40,000 bands and a 23-second show, and it tak
 
 `play` prints two measures of the light, each as a share of it:
 - **Wrong light** is how far a band was from a faultless band of its seat's group, over the frames played. It comes from missed packets and drift.
-- **Blur** is how far that faultless band is from what the show asks of the seat's own position, with each color taken at the seat and each wave timed by meters, over the whole show. It comes from coarse groups, and no option changes it. The sample's is 4.8% on average. With only its first 29 transmitters that rises to 62.7%, though wrong light falls from 1.6% to 0.8%.
+- **Blur** is how far that faultless band is from what the show asks of the seat's own position, with each color taken at the seat and each wave timed by meters, over the frames played. It comes from coarse groups, and no option changes it but `--from` and `--to`. The sample's is 4.8% on average. With only its first 29 transmitters that rises to 62.7%, though wrong light falls from 1.6% to 0.8%.
 
 In groups.csv, spaces separate the names in `beams`. Within that cell, a name that has a space or a double quote stands in double quotes, with its own doubled, as in `"Stage Left" Wing "12"""`.
 
@@ -31,11 +31,11 @@ On the map of errors, a band is dark green if under 2% of its light was wrong, a
 The show's frames are 40 ms apart, from 0. This plays those at or after 2 s and before 4 s, and prints `Played: 50 frames, from 2.00 s to 3.96 s`. Each time is 0 to 100,000, with at most three decimals. Without `--from`, the part begins with the show. Without `--to`, or with one past the end, it runs to the show's last frame. A part with no frames is a wrong option, and writes nothing.
 
 - show.gif and frames.rgb have only the part's frames. Every band has just the light that it has there in the whole show, with the same faults and seed, even in an effect that began earlier.
-- Wrong light is over just those frames, in the summary, errors.csv and errors.gif. A band that's rightly dark throughout them has 0%.
-- The whole show is still compiled, and may be refused. The groups, broadcast.csv, what each band learned and its missed cues are the whole show's. **So is blur,** which no option changes.
+- Wrong light and blur are over just those frames, in the summary, errors.csv, errors.gif and blur.gif. A band that's rightly dark throughout them has no wrong light, and a seat has no blur if it and its faultless band are both dark throughout them.
+- The whole show is still compiled, and may be refused. The groups, broadcast.csv, what each band learned and its missed cues are the whole show's.
 - A few of show.gif's pixels may differ from the whole show's GIF, where dots overlap or a frame has too many colors for its palette. The part's first frame draws every seat, and the whole show's draws only those that changed.
 
-Ten seconds of a five-minute beat for 80,000 bands take about a fifth as long as all of it, and make a GIF of 35 MB. Most of that time goes to the whole show's blur.
+Ten seconds of a five-minute beat for 80,000 bands take about a fifteenth as long as all of it, and make a GIF of 35 MB. No time goes on measuring the pulses outside a part, though the bands still get every packet until it's over and the last cue has started.
 
 ## The inputs
 Lengths are in meters, on a plan with x to the right and y up. Angles are in degrees, with 0 to the right and 90 up. Times are in seconds.
@@ -128,7 +128,7 @@ Besides what's named above:
 - With no faults, every band in reach learns its group and shows just what the show asks of it. That's tried on generated halls and shows, the sample, 65,535 groups, 32,767 cues and 10,000 pulses. Nothing is proved about which lessons are chosen.
 - With no faults, a beat gives the same frames as its pulses written out. With the default drift, no misses and room in the air, marks keep a band within 10 ms of the show.
 - A part's wrong light is what a plain band makes it over those frames, and its missed cues are the whole show's.
-- Blur is what a plain band and a plain reading of the show make it, and is the same with any options.
+- Blur is what a plain band and a plain reading of the show make it, over the whole show or a part, and is the same with any faults and any air.
 - The vector code gives the same colors as a plain band, with drift and with packets cut short. A packet with one wrong bit is ignored.
 - The tuned code gives the same answers as plain versions that the tests keep: for the choice of masks, a whole rehearsal with faults and its errors, the drawing of a frame and its compression.
 - Reading the inputs and a beat's limits, the waves' directions and speeds, and that a seed gives the same files each time, on one core or several.

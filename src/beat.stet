@@ -29,6 +29,16 @@ pub fn Beat.offset(self, pulse: Int) -> Offset {
   Offset((2 * pulse * cycle + @tempo) / (2 * Int(@tempo)))
 }
 
+// Returns how many pulses start before `position` ms after the first.
+pub fn Beat.pulses_before(self, position: Int) -> Size {
+  claim result <= @count
+  claim every pulse in 0..Int(@count) { (pulse < result) == (@offset(pulse) < position) }
+
+  if position <= 0 { return 0 }
+  if position > max_offset { return @count }
+  min(((2 * position - 1) * @tempo).ceil_div(2 * cycle), Int(@count))
+}
+
 // Whether each pulse can be this long, and be over by the time that the next starts.
 pub fn Beat.has_room_for(self, ms: Int) -> Bool { ms <= cycle / Int(@tempo) }
 

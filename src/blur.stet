@@ -1,5 +1,6 @@
 // How far a faultless band of each seat's group is from what the show asks of the seat's own
-// position. It's given neither the broadcast nor the faults, so no option can change it.
+// position, over the frames that are played. It's given neither the broadcast nor the faults, so no
+// option can change it but those that choose the frames.
 //
 // A wave may take far longer over the seats than over their groups, so that any number of cues are
 // on their way to a seat. It therefore works a seat at a time, and only on the frames that are lit.
@@ -8,7 +9,7 @@ import ./beat { Beat }
 import ./hall { Hall, Point }
 import ./packet { Color }
 import ./plan { Fade, Millis }
-import ./rehearsal { frame_ms }
+import ./rehearsal { Excerpt, frame_ms }
 import ./show { Cue }
 import ./survey { Group, Survey }
 
@@ -18,7 +19,7 @@ const seats_per_piece = 1024
 data Place { seat: Size, group: Size, point: Point }
 
 // Returns each seat's blur, as a share of its light, or none if it's out of reach.
-pub fn of_seats(venue: Hall, found: Survey, cues: [Cue], frame_count: Size) -> List<F64?> {
+pub fn of_seats(venue: Hall, found: Survey, cues: [Cue], played: Excerpt) -> List<F64?> {
   var places = List<Place>()
   for index, group in found.groups {
     for seat in group.seats {
@@ -26,9 +27,16 @@ pub fn of_seats(venue: Hall, found: Survey, cues: [Cue], frame_count: Size) -> L
     }
   }
 
-  timings = parallel.map(cues, cue => Timing(cue, found, places))
+  timings = parallel
+    .filled_by(cues.size, index => {
+      if cues[index].at >= played.end * frame_ms { return none }
+      timing = Timing(index, cues, found, places)
+      if timing.latest_end < F64(played.first * frame_ms) { none } else { timing }
+    })
+    .filter_map(timing => timing)
+
   pieces = parallel.filled_by(places.size.ceil_div(seats_per_piece), piece => {
-    measure(places.chunk_up_to(piece, seats_per_piece), found, cues, timings, frame_count)
+    measure(places.chunk_up_to(piece, seats_per_piece), found, cues, timings, played)
   })
 
   var blurs: List<F64?> = List.filled(venue.seats.size, none)
@@ -42,24 +50,32 @@ pub fn of_seats(venue: Hall, found: Survey, cues: [Cue], frame_count: Size) -> L
 // When a cue's wave sets off, so that the first group that it lights starts on time, and likewise
 // the first seat.
 data Timing {
+  cue: Size,          // an index into the show's
   origin: Int,        // when a band would start if its wave had no delay
   least_travel: F64,  // among the seats that are lit
+  latest_end: F64,    // It's over by now in every group and at every seat, to the nearest ms.
   fade: Fade,
 }
 
-fn Timing.new(cue: Cue, found: Survey, places: [Place]) -> Timing {
-  claim result.origin == cue.origin(found)
+fn Timing.new(index: Size, cues: [Cue], found: Survey, places: [Place]) -> Timing {
+  require index < cues.size
+  claim result.cue == index and result.origin == cues[index].origin(found)
 
+  cue = cues[index]
   parts = cue.parts(found)
   first = parts.first() else panic("a cue that lights no group is refused")
-  var least_travel = F64.infinity()
+  var least_travel = F64.infinity(), most_travel = -F64.infinity()
   for place in places {
     travel = cue.travel_ms(place.point)
+    if travel > most_travel { most_travel = travel }
     if travel < least_travel and cue.color_at(place.point) is not none { least_travel = travel }
   }
 
   origin = first.start - cue.wave.delay(found.groups[first.group].number)
-  Timing { origin, least_travel, fade: Fade.of(cue.envelope) }
+  last_group = parts.map(part => part.start).max() else panic("there's a first")
+  last_seat = F64(cue.at) + most_travel - least_travel
+  latest_end = max(F64(last_group), last_seat) + F64(cue.length())
+  Timing { cue: index, origin, least_travel, latest_end, fade: Fade.of(cue.envelope) }
 }
 
 // Half a millisecond goes up, even if the floats leave it a hair short.
@@ -76,27 +92,24 @@ fn measure(
   found: Survey,
   cues: [Cue],
   timings: [Timing],
-  frame_count: Size,
+  played: Excerpt,
 ) -> List<F64> {
-  var band = Track(frame_count), asked = Track(frame_count), blurs = List<F64>()
+  var band = Track(played), asked = Track(played), blurs = List<F64>()
   for at, place in places {
     if at == 0 or places[at - 1].group != place.group {
       band.clear()
       Group { center, number, .. } = found.groups[place.group]
-      for index, cue in cues {
+      for timing in timings {
+        cue = cues[timing.cue]
         color = cue.color_at(center) else continue
-        band.add(
-          color,
-          timings[index].origin + cue.wave.delay(number),
-          timings[index].fade,
-          cue.beat,
-        )
+        band.add(color, timing.origin + cue.wave.delay(number), timing.fade, cue.beat)
       }
     }
 
-    for index, cue in cues {
+    for timing in timings {
+      cue = cues[timing.cue]
       color = cue.color_at(place.point) else continue
-      asked.add(color, timings[index].start_at(place.point, cue), timings[index].fade, cue.beat)
+      asked.add(color, timing.start_at(place.point, cue), timing.fade, cue.beat)
     }
 
     // The larger of two is their sum less the smaller, and the smaller is 0 wherever one is dark.
@@ -109,8 +122,9 @@ fn measure(
   blurs
 }
 
-// One seat's light in each frame.
+// One seat's light in each frame that's played.
 data Track {
+  from: Int,  // the show's time at its first frame
   red: List<u8>,
   green: List<u8>,
   blue: List<u8>,
@@ -118,20 +132,25 @@ data Track {
   total: Int = 0,                // of red, green and blue over all the frames
 }
 
-fn Track.new(frame_count: Size) -> Track {
-  dark = List.filled(frame_count, u8(0))
-  Track { red: dark, green: dark, blue: dark }
+fn Track.new(played: Excerpt) -> Track {
+  dark = List.filled(played.end - played.first, u8(0))
+  Track { from: played.first * frame_ms, red: dark, green: dark, blue: dark }
 }
 
-inline fn Track.add(edit self, color: Color, start: Int, fade: Fade, beat: Beat?) {
+// Of a beat's pulses, it only goes through those that overlap its frames.
+inline fn Track.add(edit self, color: Color, show_time: Int, fade: Fade, beat: Beat?) {
+  start = show_time - @from
   pulses = beat else return @add_pulse(color, start, fade)
-  for pulse in 0..Int(pulses.count) { @add_pulse(color, start + pulses.offset(pulse), fade) }
+  first = pulses.pulses_before(1 - fade.length - start)
+  end = pulses.pulses_before(@red.size * frame_ms - start)
+  for pulse in first..end { @add_pulse(color, start + pulses.offset(pulse), fade) }
 }
 
-// Where effects overlap, it keeps the brightest red, green and blue.
+// `start` counts from its first frame. Where effects overlap, it keeps the brightest red, green and
+// blue.
 simd fn Track.add_pulse(edit self, color: Color, start: Int, fade: Fade) {
-  (first, end) =
-    (start.ceil_div(frame_ms), min((start + fade.length).ceil_div(frame_ms), @red.size))
+  first = max(start.ceil_div(frame_ms), 0)
+  end = min((start + fade.length).ceil_div(frame_ms), @red.size)
   if first >= end { return }
   @lit.push((first, end))
   for frame in first..end {

@@ -14,9 +14,14 @@ fn produce(take venue: Hall, source: Str) -> Production {
   Production { venue, found, cues, broadcast }
 }
 
-fn blurs_of(production: Production) -> List<F64?> {
+fn blurs_of(production: Production, excerpt: Excerpt? = none) -> List<F64?> {
   Production { venue, found, cues, broadcast } = production
-  of_seats(venue, found, cues, rehearsal.frame_count_for(broadcast.length))
+  of_seats(
+    venue,
+    found,
+    cues,
+    excerpt else Excerpt.whole(rehearsal.frame_count_for(broadcast.length)),
+  )
 }
 
 // A cue as a designer has it in mind. Its times are in milliseconds, and its color is none for the
@@ -137,15 +142,20 @@ test "blur is how far a faultless band is from what's asked of its own seat" (se
 
   in_reach =
     venue.seats.filter(seat => venue.transmitters.any(each => each.beam().reaches(seat.point())))
-  for index, blur in blurs_of(production) {
+  frame_count = rehearsal.frame_count_for(production.broadcast.length)
+  first = rng.below(frame_count)
+  played =
+    each(Excerpt.whole(frame_count), Excerpt { first, end: rng.between(first + 1, frame_count) })
+  for index, blur in blurs_of(production, played) {
     seat = venue.seats[index]
     expect (blur is none) == not in_reach.has(seat)
     if blur is none { continue }
     ideal = ideal_band(seat, ideas, in_reach)
     var wrong_light = 0, all_light = 0
-    for frame, color in plain.play_seat(production, Faults {}, index).0 {
+    for frame, color in plain.play_seat(production, Faults {}, index, played).0 {
+      now = (played.first + frame) * 40
       for shift in [0, 8, 16] {
-        (shown, asked) = ((Int(color) >> shift) % 256, (ideal.color(frame * 40) >> shift) % 256)
+        (shown, asked) = ((Int(color) >> shift) % 256, (ideal.color(now) >> shift) % 256)
         wrong_light += (shown - asked).abs()
         all_light += max(shown, asked)
       }
@@ -156,10 +166,10 @@ test "blur is how far a faultless band is from what's asked of its own seat" (se
 }
 
 // Returns the blurs of a row of seats that one beam reaches.
-fn blurs_along(xs: [F64], cues: Str) -> List<F64?> {
+fn blurs_along(xs: [F64], cues: Str, excerpt: Excerpt? = none) -> List<F64?> {
   seats = xs.map(x => Seat { name: "s", x, y: 0.0 })
   beam = Transmitter { name: "t", x: 0.0, y: 0.0, aim: 0.0, spread: 360.0, range: 1e6 }
-  blurs_of(produce(Hall { seats, transmitters: [beam] }, "\{\"cues\": [{cues}]}"))
+  blurs_of(produce(Hall { seats, transmitters: [beam] }, "\{\"cues\": [{cues}]}"), excerpt)
 }
 
 fn white(at: Str, hold: Str, more: Str) -> Text {
@@ -186,6 +196,14 @@ test "a cue that lights a group's middle and none of its seats is all blur" {
 test "a wave counts however late it comes, but only in the frames that are played" {
   cues = white("0", "1", sweep("0.02")) + "," + white("2000", "1", between(100, 900_000))
   expect blurs_along([0.0, 40.0, 1e6], cues) == [0.5, 0.5, 1.0]
+  expect blurs_along([0.0, 40.0, 1e6], cues, Excerpt { first: 50_000, end: 50_001 })
+    == [1.0, 0.0, 1.0]
+}
+
+// The second seat waits 0.5 ms, so its last pulse is the only light at 1.04 s.
+test "a part has the last millisecond of a pulse that began before it" {
+  cue = white("0", "0.04", sweep("100") + `, "beat": {"bpm": 60, "count": 2}`)
+  expect blurs_along([0.02, 0.07], cue, Excerpt { first: 26, end: 27 }) == [0.0, 1.0]
 }
 
 test "groups that run over a piece's end, or are dark throughout, are measured like the others" {

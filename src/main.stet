@@ -180,9 +180,8 @@ fn play(take production: Production, excerpt: Excerpt?, options: Playing, output
   faults = Faults { miss: options.miss, drift: options.drift, seed: options.seed }
   (view, names) = (Canvas(production.venue), hall.Names.of(production.venue.seats))
   frame_count = rehearsal.frame_count_for(production.broadcast.length)
-
-  // No option changes blur, so it's the whole show's even if there's an excerpt.
-  blurs = blur.of_seats(production.venue, production.found, production.cues, frame_count)
+  played = excerpt else Excerpt.whole(frame_count)
+  blurs = blur.of_seats(production.venue, production.found, production.cues, played)
   var run_through = Rehearsal(production, faults, excerpt), raw_file: Writer? = none
   if options.raw {
     output.save_by("frames.rgb", (edit file) => {

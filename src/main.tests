@@ -220,14 +220,14 @@ test "rings around a small area are blurred, though no light is wrong" with scen
   })
 }
 
-test "a sweep's blur starts from the first seat in reach, whatever the options" with scenarios {
+test "a sweep's blur starts from the first seat in reach, whatever the faults and the air"
+    with scenarios {
   script = `{"cues": [{"at": 1, "color": "#0f0", "hold": 1, "sweep": {"toward": 0, "speed": 20}}]}`
   (options, wrong) = each(
     (faultless, "0.0"),
     ("--miss 1 --drift 0.1 --seed 7", "100.0"),
     ("{faultless} --baud 1200 --copies 50 --raw", "0.0"),
-    ("--miss 1 --to 1", "0.0"),
-    ("--miss 1 --from 1.2 --to 1.4", "100.0"),
+    ("--miss 1 --from 1 --to 100", "100.0"),
   )
 
   with_tool(() => {
@@ -235,6 +235,21 @@ test "a sweep's blur starts from the first seat in reach, whatever the options" 
       play_files("Far,-100,0\nA1,0,0\nA2,4,0\nA3,8,0\n", "all,4,0,0,360,5\n", script, options)
     expect result.stdout.ends_with(light_lines(wrong, "21.8", "42.3"))
     expect last_column("out/errors.csv") == ["", "0.0", "23.1", "42.3"]
+  })
+}
+
+test "a part that's before a sweep has no blur, and one that's in it has its own" with scenarios {
+  script = `{"cues": [{"at": 1, "color": "#0f0", "hold": 1, "sweep": {"toward": 0, "speed": 20}}]}`
+  (options, lines, last_blur) = each(
+    ("--miss 1 --to 1", light_lines("0.0", "0.0", "0.0"), "0.0"),
+    ("--miss 1 --from 1.2 --to 1.4", light_lines("100.0", "33.3", "100.0"), "100.0"),
+  )
+
+  with_tool(() => {
+    result =
+      play_files("Far,-100,0\nA1,0,0\nA2,4,0\nA3,8,0\n", "all,4,0,0,360,5\n", script, options)
+    expect result.stdout.ends_with(lines)
+    expect last_column("out/errors.csv") == ["", "0.0", "0.0", last_blur]
   })
 }
 

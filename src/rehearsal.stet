@@ -27,6 +27,8 @@ pub fn frame_count_for(length: Int) -> Size { length.ceil_div(frame_ms) + 1 }
 // The part of a show that's played: its frames from `first` until just before `end`.
 pub data Excerpt { first: Size, end: Size }
 
+pub fn Excerpt.whole(frame_count: Size) -> Excerpt { Excerpt { first: 0, end: frame_count } }
+
 // Returns the show's frames that are at or after `from` and before `to`, unless there are none.
 // Those times are in milliseconds.
 pub fn Excerpt.between(from: Size, to: Size?, frame_count: Size) -> Excerpt? {
@@ -154,7 +156,7 @@ pub fn Rehearsal.new(
     commands.push(ether.carry(each.bytes, Time(each.end)))
   }
 
-  excerpt = chosen else Excerpt { first: 0, end: frame_count_for(broadcast.length) }
+  excerpt = chosen else Excerpt.whole(frame_count_for(broadcast.length))
   caller = Caller { found, cues, commands, show_start: broadcast.show_start, excerpt }
   Rehearsal { caller, sections }
 }

@@ -22,9 +22,14 @@ def read(path):
         return file.read()
 
 
-def all_but_wrong_light(folder):
+def all_but_light(folder):
     with open(f"{folder}/errors.csv", newline="") as file:
-        return [{**row, "wrong_light_percent": ""} for row in csv.DictReader(file)]
+        return [{**row, "wrong_light_percent": "", "blur_percent": ""} for row in csv.DictReader(file)]
+
+
+def blurs(folder):
+    with open(f"{folder}/errors.csv", newline="") as file:
+        return [row["blur_percent"] for row in csv.DictReader(file)], read(f"{folder}/blur.gif")
 
 
 def gif_overlays(path):
@@ -48,7 +53,7 @@ ripple = {"color": "#0af", "rise": 0.05, "fall": 0.3, "ripple": {"x": -62, "y": 
 cues = [*sample["cues"], {**ripple, "at": 24, "beat": {"bpm": 128, "count": 12}}]
 faults = ["--miss", "0.3", "--drift", "0.05", "--seed", "9", "--raw"]
 play("arena", cues, "whole", *faults)
-frames, rows = read("whole/frames.rgb"), all_but_wrong_light("whole")
+frames, rows = read("whole/frames.rgb"), all_but_light("whole")
 frame_size = 3 * len(rows)
 for options, first, end in (
     (["--to", "1"], 0, 25),
@@ -58,9 +63,13 @@ for options, first, end in (
     play("arena", cues, "part", *faults, *options)
     assert read("part/frames.rgb") == frames[first * frame_size : end * frame_size], options
     assert gif_overlays("part/show.gif") == [False] + [True] * (end - first - 1), options
-    assert all_but_wrong_light("part") == rows, options
-    for name in ("groups.csv", "groups.gif", "broadcast.csv", "blur.gif"):
+    assert all_but_light("part") == rows, options
+    for name in ("groups.csv", "groups.gif", "broadcast.csv"):
         assert filecmp.cmp(f"part/{name}", f"whole/{name}", shallow=False), (options, name)
+
+    # Its blur is its own, and is the same with other faults and other air.
+    play("arena", cues, "calm", "--miss", "0", "--copies", "2", *options)
+    assert blurs("part") == blurs("calm") != blurs("whole"), options
 
 # A part that has every frame is the whole show.
 play("arena", cues, "part", *faults, "--from", "0", "--to", "100000")
