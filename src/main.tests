@@ -388,6 +388,25 @@ test "broadcast.csv lists the time marks, and the summary leaves them out" with 
   })
 }
 
+const apart = "A,0,0\nB,10,0\n"
+const a_beam_each = "TA,0,0,0,360,1\nTB,10,0,0,360,1\n"
+
+test "a beat that goes over two seconds without a mark is named, even outside the part"
+    with scenarios {
+  script = `{"cues": [{"at": 8, "color": "#00f", "hold": 1}, `
+    + `{"at": 0, "color": "#fff", "hold": 0.1, "beat": {"bpm": 120, "count": 24}}]}`
+  lines = "2 cues over 11.60 s, as 2 commands, or 145 bytes with repeats\n"
+    + "Time marks: cues[1] goes 2.408 s without one\n"
+  with_tool(() => {
+    expect from_show_line(play_files(apart, a_beam_each, script, "--baud 300 --copies 5 --to 1"))
+      .starts_with("{lines}Played: ")
+    expect from_show_line(run_command("compile seats beams show -o out --baud 300 --copies 5"))
+      == lines
+    expect from_show_line(run_command("compile seats beams show -o out --baud 300 --copies 4"))
+      == "2 cues over 11.60 s, as 2 commands, or 116 bytes with repeats\n"
+  })
+}
+
 test "a beat that's missed counts as one cue" with scenarios {
   with_tool(() => {
     expect play_far_apart(steady_beat, "--miss 1").exit_code == 0
