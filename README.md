@@ -70,6 +70,12 @@ Clocks drift, so from a beat's `at` until its last band is dark, the transmitter
 
 Marks use only the air that commands leave free, so a beat goes without them while a large picture is being sent. Each beat has its own, which take 4 ms each at the default `--baud`, and if there's no room for all of them, the beats take turns. The summary's commands and bytes leave them out.
 
+If a beat goes more than two seconds without a mark, `compile` and `play` add a line after `Show:`, and still exit with 0:
+
+    Time marks: cues[1] goes 2.408 s without one
+
+A stretch runs from the beat's `at` or a mark's end, to its next mark's end or, if there's none, to when its last faultless band is dark. The line gives the whole show's longest, even for a part. It names the cue by its place in the file, from 0, and the first there wins a tie. A higher `--baud`, fewer `--copies` or a simpler picture leaves more air for marks.
+
 With the default faults, the sample's heart pulses 384 times at 128 with under 1% wrong light on average. A five-minute ripple at that tempo for 80,000 bands plays in about three seconds, and makes a GIF of 1 GB.
 
 ## How it works
@@ -115,7 +121,7 @@ The proofs about bands and beats go from the packets that the bands are handed t
 
 None of that says which shows are accepted, and **one that fits may be refused.** The compiler tries only two orders for the packets, and limits its search for slots. Even the order in the file of two cues that start together can decide it.
 
-The number of copies is only tested, as are that a beat gets a mark in every second that has room, which cues a refusal names, and that a cue takes the longest idle slot. In a crowded show, the limited search may pass over that slot though it would have done.
+The number of copies is only tested, as are that a beat gets a mark in every second that has room, the summary's line on a beat that goes without one, which cues a refusal names, and that a cue takes the longest idle slot. In a crowded show, the limited search may pass over that slot though it would have done.
 
 **What the claims take as given.** They start from the hall and the cues as they were read, and trust the program's geometry, which is only tested: whether a beam reaches a seat (`Beam.reaches`), where the middle of a group is (`center_of`), a cue's color there (`Cue.color_at`), and when a wave gets to a group (`Wave.delay`). So it isn't proved that a picture or a wave lands on the right seats.
 

@@ -24,11 +24,15 @@ pub data Link { baud: Baud, copies: Copies }
 
 pub data Broadcast {
   timetable: Air,
-  teaching_end: Int,    // in the timetable's milliseconds
-  show_start: Int,      // likewise
-  length: Int,          // from the show's start until its last band is dark
-  command_count: Size,  // without repeats
+  teaching_end: Int,      // in the timetable's milliseconds
+  show_start: Int,        // likewise
+  length: Int,            // from the show's start until its last band is dark
+  command_count: Size,    // without repeats
+  longest_lapse: Lapse?,  // It's none if there's no beat.
 }
+
+// A stretch in which a beat goes without a time mark. `place` is its cue's, in the file's list.
+pub data Lapse { place: Size, ms: Int }
 
 // A show that's ready to send, and what it was made from.
 pub data Production { venue: Hall, found: Survey, cues: List<Cue>, broadcast: Broadcast }
@@ -181,6 +185,7 @@ pub fn compile(venue: Hall, found: Survey, cues: [Cue], link: Link) -> Broadcast
     show_start,
     length: drafts.map(each => each.end).max() else 0,
     command_count: Size(drafts.sum(each => each.commands.size)),
+    longest_lapse: longest_lapse(cues, drafts, time_marks),
   }
 }
 
@@ -246,6 +251,28 @@ fn book_marks(
     mark = Mark { slot: slots[cue], cue: cue_number(cue), elapsed }
     MarkBooking { mark, start: place.start, end: place.end }
   })
+}
+
+// A lapse runs from a beat's start or a mark's end, to its next mark's end or else to its own. The
+// first cue in the file wins a tie.
+fn longest_lapse(cues: [Cue], drafts: [Draft], time_marks: [MarkBooking]) -> Lapse? {
+  var since = cues.map(cue => cue.at), longest = List.filled(cues.size, 0)
+  for each in time_marks {
+    cue = Int(each.mark.cue) - 1
+    longest[cue] = max(longest[cue], each.end - since[cue])
+    since[cue] = each.end
+  }
+
+  var lapses = List<Lapse>()
+  for index, cue in cues {
+    if cue.beat is none { continue }
+    lapses.push(Lapse {
+      place: cue.place,
+      ms: max(longest[index], drafts[index].end - since[index]),
+    })
+  }
+
+  lapses.min_by(lapse => (-lapse.ms, lapse.place))
 }
 
 fn draft_all(cues: [Cue], found: Survey) -> List<Draft> {

@@ -386,6 +386,17 @@ test "the summary has the longest stretch without a mark, if it's over two secon
   expect broadcast.warnings() == expected
 }
 
+// The plain cue's 50 copies take the air for over 20 s before its start, so the beats get no marks.
+test "two seconds without a mark pass unsaid, and the first beat in the file wins a tie" {
+  (early, late) = (with_beat(stretch(0, 10, 0, 3), 60, 2), with_beat(stretch(1, 10, 0, 3), 60, 2))
+  warnings = compiled([cue("20"), late, early], 50, baud: 300).warnings()
+  expect warnings.is_empty()
+
+  longer = [cue("20"), late, early].map(each => each.replace(`"bpm": 60`, `"bpm": 59.94`))
+  expect compiled(longer, 50, baud: 300).warnings()
+    == ["Time marks: cues[1] goes 2.001 s without one"]
+}
+
 test "an empty show only teaches" {
   broadcast = compiled([])
   expect broadcast.timetable.sent.size == 4 and broadcast.length == 0

@@ -103,6 +103,9 @@ fn is_command(each: Transmission) -> Bool {
   each.sender is :all and packet.decode(each.bytes) is some(:command(_))
 }
 
+// A beat may go this many milliseconds without a time mark, before the summary says so.
+const longest_unreported = 2000
+
 pub fn broadcast_summary(broadcast: Broadcast, cue_count: Size) -> Text {
   sent = broadcast.timetable.sent
   lessons = sent.count(each => each.sender is :only(_))
@@ -111,6 +114,11 @@ pub fn broadcast_summary(broadcast: Broadcast, cue_count: Size) -> Text {
   text += "Show: {counted(cue_count, "cue")} over {seconds(broadcast.length)}, "
   text += "as {counted(broadcast.command_count, "command")}, "
   text += "or {counted(show_bytes, "byte")} with repeats\n"
+  if broadcast.longest_lapse is some(lapse) and lapse.ms > longest_unreported {
+    length = (F64(lapse.ms) / 1000.0).to_fixed(3)
+    text += "Time marks: cues[{lapse.place}] goes {length} s without one\n"
+  }
+
   text
 }
 

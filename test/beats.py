@@ -4,6 +4,7 @@ import csv
 import filecmp
 import json
 import os
+import random
 import re
 import subprocess
 
@@ -20,6 +21,10 @@ def perform(command, hall, cues, *options, out="out"):
 
 def wrong_light(summary):
     return float(re.search(r"Wrong light: (\S+)%", summary)[1])
+
+
+def lapse_lines(summary):
+    return [line for line in summary.splitlines() if line.startswith("Time marks")]
 
 
 def show_packets():
@@ -53,6 +58,7 @@ ripple = {"at": 0, "color": "#0af", "rise": 0.05, "fall": 0.3, "ripple": {"x": -
 pulsing = {**heart, "beat": {"bpm": 128, "count": 384}}
 summary = perform("play", "arena", [pulsing])
 assert "Show: 1 cue over 179.88 s" in summary and wrong_light(summary) < 5, summary
+assert not lapse_lines(summary), summary
 expect_marks(1, 0, 179_881)
 
 # Two more pictures each take the air for seconds, in the middle of two beats.
@@ -60,6 +66,17 @@ flashes = {"at": 0.25, "color": "#111", "hold": 0.1, "beat": {"bpm": 60, "count"
 perform("compile", "arena", [pulsing, flashes, {**heart, "at": 30}, {**heart, "at": 60.5}])
 expect_marks(1, 0, 179_881)
 expect_marks(2, 250, 99_350)
+
+# A detailed picture takes the air for far longer, and the summary says how long.
+dice = random.Random(1)
+pictures["noise"] = {
+    "colors": {key: f"#{(int(key) + 1) * 0x1F3:03x}" for key in "01234567"},
+    "rows": ["".join(dice.choices("01234567", k=100)) for _ in range(100)],
+}
+summary = perform("compile", "arena", [{"at": 100, "picture": "noise", "hold": 1}, pulsing])
+ends = [0, *(end for _, end, meaning in show_packets() if meaning.startswith("time mark")), 179_881]
+longest = max(after - before for before, after in zip(ends, ends[1:]))
+assert longest > 10_000 and lapse_lines(summary) == [f"Time marks: cues[1] goes {longest / 1000:.3f} s without one"], summary
 
 # With no faults, a ripple's beat is its pulses written out.
 slow_beat = [{**ripple, "beat": {"bpm": 70.01, "count": 12}}]
