@@ -2,6 +2,8 @@
 """Stops real runs while they're writing, and looks at what they leave in the folder."""
 import json
 import os
+import pathlib
+import shutil
 import signal
 import subprocess
 import time
@@ -24,15 +26,27 @@ def hidden():
 
 
 def start_writing(arguments, name):
-    """Returns a run that's paused with a new unfinished file for this name, or None if it finished first."""
+    """Returns a run that's paused with a new unfinished file of this name, or None if it was too quick."""
     before = hidden()
     process = subprocess.Popen(command(arguments), stdout=subprocess.DEVNULL, stderr=subprocess.PIPE)
     started.append(process)
     while process.poll() is None:
         if any(name in each for each in hidden() - before):
-            process.send_signal(signal.SIGSTOP)
-            return process
+            os.kill(process.pid, signal.SIGSTOP)
+            os.waitid(os.P_PID, process.pid, os.WSTOPPED | os.WEXITED | os.WNOWAIT)
+            if any(name in each for each in hidden() - before):
+                return process
+            process.send_signal(signal.SIGCONT)
     return None
+
+
+def contents():
+    return {name: pathlib.Path("out", name).read_bytes() for name in os.listdir("out")}
+
+
+def empty_folder():
+    shutil.rmtree("out")
+    os.mkdir("out")
 
 
 def stop(process, sign):
@@ -56,6 +70,49 @@ def check_long_play():
     assert not hidden(), hidden()
 
 
+def check_every_file(arguments):
+    """Stops a command at each file that it writes. What's left is just whole results."""
+    empty_folder()
+    run(*arguments)
+    whole, caught = contents(), 0
+    for name in whole:
+        for sign in (*STOPS, signal.SIGKILL):
+            empty_folder()
+            if process := start_writing(arguments, name):
+                caught += 1
+                stop(process, sign)
+                if sign == signal.SIGKILL:
+                    run("survey", *HALL)
+                    if arguments[0] == "sample":
+                        for result in ("groups.csv", "groups.gif"):
+                            os.remove(f"out/{result}")
+            assert contents().items() <= whole.items(), (arguments, name, sign, hidden())
+    assert caught > 0, arguments
+
+
+def check_others_are_left_alone():
+    """Three runs write at once and two are killed, in a folder with results and other people's files."""
+    empty_folder()
+    run("play", *HALL, "show.json", "--raw", "--to", "1")
+    for name in ("notes.txt", ".notes", ".show.gif.mine.saving~", ".notes.txt.0123456789abcdef.saving~"):
+        pathlib.Path("out", name).write_text("mine")
+    before, theirs = contents(), hidden()
+    first = start_writing(LONG_PLAY, "show.gif")
+    hidden_by_first = hidden()
+    going = start_writing([*LONG_PLAY, "--to", "10"], "show.gif")
+    in_use = hidden() - hidden_by_first
+    stop(start_writing(LONG_PLAY, "show.gif"), signal.SIGKILL)
+    stop(first, signal.SIGKILL)
+    assert len(hidden() - theirs) == 6 and len(in_use) == 2, hidden()
+
+    run("compile", *HALL, "show.json")
+    assert hidden() == theirs | in_use, hidden()
+    assert before.items() <= contents().items()
+    going.send_signal(signal.SIGCONT)
+    assert going.wait(timeout=120) == 0 and hidden() == theirs
+    assert os.path.getsize("out/frames.rgb") == 10 * len(before["frames.rgb"])
+
+
 # A program inherits the signals that its parent ignores.
 for each in STOPS:
     signal.signal(each, signal.SIG_DFL)
@@ -68,6 +125,11 @@ os.mkdir("out")
 started = []
 try:
     check_long_play()
+    check_every_file(["sample", "--seats", "80000"])
+    check_every_file(["survey", *HALL])
+    check_every_file(["compile", *HALL, "show.json"])
+    check_every_file(["play", *HALL, "show.json", "--raw", "--to", "1"])
+    check_others_are_left_alone()
 finally:
     for each in started:
         each.kill()
