@@ -3,6 +3,7 @@ import cli
 import file_changes { Writer }
 import io
 import parallel
+import sockets
 import system
 import ./air
 import ./bands
@@ -82,17 +83,33 @@ Sampling is cli.Cli { out as "-o --out DIR" }
 // The inputs are wrong, or ask for what the bands can't do.
 data Refusal { message: Text }
 
+// A signal came while a file was being saved, and the program ends by it once main returns.
+data Stopped {}
+
+// A signal cancels `save`, which then removes its unfinished file. At any other time there's no
+// such file, so a signal ends the program at once.
+fn stoppable<E>(save: fn() fails E | io.Error) {
+  (_, received) = sockets.until_signal([:int, :term, :hup], 5s, () => {
+    save() catch io.Error { reason: :canceled, .. } { fail Stopped {} }
+  })
+
+  if received is some(signal) {
+    Signals.exit_with_signal(signal)
+    fail Stopped {}
+  }
+}
+
 // The folder for the results, and the files that they mustn't replace.
 data Output { folder: Path, inputs: List<Path> }
 
-fn Output.save_by(self, name: Str, fill: fn(edit Writer) fails io.Error | Refusal) {
+fn Output.save_by(self, name: Str, fill: fn(edit Writer) fails io.Error | Refusal | Stopped) {
   path: Path = "{@folder}/{name}"
   if @inputs.any(input => io.is_same_file(input, path)) {
     fail Refusal { message: "{path}: a result would replace this input" }
   }
 
   io.make_folders(@folder, durable: false)
-  file_changes.save_by_writer(path, durable: false, fill)
+  stoppable(() => file_changes.save_by_writer(path, durable: false, fill))
 }
 
 fn Output.save(self, name: Str, bytes: [u8]) { @save_by(name, (edit file) => file.add(bytes)) }
@@ -158,7 +175,9 @@ fn save_film(edit run_through: Rehearsal, view: Canvas, output: Output, edit raw
     files = stage.perform(edit run_through, Film(view), is_exact, lent, (edit open, footage) => {
       if edit open.raw is some(raw) { raw.add(footage.raw) }
       for lot in footage.frames { open.show.add(lot) }
-    })
+    }) catch rehearsal.Canceled(_) {
+      fail Stopped {}
+    }
 
     show_file = take files.show
     raw_file = take files.raw
@@ -219,7 +238,7 @@ fn write_sample(folder: Path, seats: sample.SeatCount) {
   }
 
   io.make_folders(folder)
-  for (name, bytes) in files { io.save_new("{folder}/{name}", bytes) }
+  for (name, bytes) in files { stoppable(() => io.save_new("{folder}/{name}", bytes)) }
 }
 
 fn run(command: Command) {
@@ -255,6 +274,7 @@ fn main() -> u8 {
       Refusal(refusal) => io.report(1, "wristbands: {system.unquoted_line(refusal.message)}")
       io.Error(error) => io.report(2, "wristbands: {error}")
       cli.Error(error) => cli.report(error)
+      Stopped(_) => 2  // The signal takes this code's place.
     }
   }
 

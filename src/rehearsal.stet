@@ -2,6 +2,7 @@
 // show asked of its seat. The crowd gets nothing but the broadcast's bytes, and the plan never sees
 // those.
 import parallel
+import tasks
 import ./air { Transmission }
 import ./bands { Time, lanes }
 import ./compiler { Production }
@@ -265,14 +266,19 @@ fn send_lessons(lessons: [Transmission], edit ether: Ether) -> List<Turn> {
   turns
 }
 
+// The run was stopped, or an earlier reel couldn't be saved.
+pub data Canceled {}
+
 // The bands get every packet before the excerpt, as they would in the whole show. After it, they go
 // on until the last cue has started, to find who missed it.
 pub fn Caller.next_script(self, edit mark: Bookmark, is_exact: Bool) -> Script? {
   // No frame outside the excerpt is worked out or drawn.
-  claim if result is some(script) { @excerpt.has_frames_of(script.events) }
+  claim if succeeds and result is some(script) { @excerpt.has_frames_of(script.events) }
 
-  // It doesn't stop until the excerpt is over and every cue has started.
-  claim (result is none) == (old mark.frames >= @excerpt.end and old mark.cues >= @cues.size)
+  // Unless it's canceled, it doesn't stop until the excerpt is over and every cue has started.
+  claim if succeeds {
+    (result is none) == (old mark.frames >= @excerpt.end and old mark.cues >= @cues.size)
+  }
 
   (first, shot) = (mark.frames, mark.shot)
   var events = List<Event>()
@@ -283,6 +289,8 @@ pub fn Caller.next_script(self, edit mark: Bookmark, is_exact: Bool) -> Script? 
 
     // All of a cue's packets have arrived by its start, so a band that lacks it then has missed it.
     while @cues.get(mark.cues)?.at is some(at) and at <= now {
+      // Thousands of cues that start together can take many seconds.
+      if not tasks.yield_now() { fail Canceled {} }
       @send_until(at, edit mark, edit events)
       events.push(:cue(Scene(@cues[mark.cues], compiler.cue_number(mark.cues), @found)))
       mark.cues += 1

@@ -6,7 +6,7 @@ import cores
 import net { ThisCore }
 import tasks { Notify }
 import ./film { Easel, Film }
-import ./rehearsal { Bookmark, Reel, Rehearsal, Script }
+import ./rehearsal { Bookmark, Canceled, Reel, Rehearsal, Script }
 import ./reports
 import ./section { Section }
 
@@ -39,14 +39,14 @@ fn Shelf.return_easel(edit self, core: Int, take easel: Easel) { @easels[core] =
 
 locked port Shelves = Shelf { borrow_section, return_section, borrow_easel, return_easel }
 
-// Returns none if it's canceled, as it is once a reel can't be saved.
-fn play(script: Script, section_count: Size, returned: Notify) -> Reel? {
+fn play(script: Script, section_count: Size, returned: Notify) -> Reel {
   var reel = Reel.blank(script)
   for index in 0..section_count {
+    if not tasks.yield_now() { fail Canceled {} }
     next = returned.wait_for_item(() => Shelves.borrow_section(index, script.first))
     var section = match take next {
       :ok(found) => found
-      else => return none
+      else => fail Canceled {}
     }
 
     reel.add(script.play(edit section))
@@ -83,8 +83,8 @@ pub fn perform<F: Owned, E: Copy>(
       (edit mark) => caller.next_script(edit mark, is_exact),
       :in_order,
       files,
-      (take script) => play(script, count, returned).map(reel => develop(reel, movie)),
-      (edit open, take footage) => save(edit open, footage else panic("only a failure cancels")),
+      (take script) => develop(play(script, count, returned), movie),
+      (edit open, take footage) => save(edit open, footage),
     )
 
     run_through.sections = List.filled_by(count, index => {

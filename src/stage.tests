@@ -1,3 +1,4 @@
+import sockets
 import ./compiler { Link, Production }
 import ./crowd { Faults }
 import ./halls { row_hall }
@@ -34,8 +35,24 @@ test "reels that are played at the same time, and started in any order, take the
   simulate(() => {
     returned = Notify.new()
     with Shelves = Shelf(copy at_once.sections, returned) {
-      reels = tasks.map(order, at => play(scripts[at], 2, returned) else panic("none is canceled"))
+      reels = tasks.map(order, at => play(scripts[at], 2, returned))
       expect reels == order.map(at => copy expected[at])
+    }
+  })
+}
+
+test "a signal stops a rehearsal at its next cue or section"
+    with Signals = sockets.FakeSignals.new() {
+  run_through = Rehearsal(short_show(1, 2), Faults {})
+  var mark = Bookmark {}, unread = Bookmark {}
+  script = run_through.caller.next_script(edit mark, false) else panic("the show has frames")
+  returned = Notify.new()
+  Signals.after(1s, :int)
+  _ = sockets.until_signal([:int], 5s, () => {
+    _ = tasks.sleep(2s)
+    expect run_through.caller.next_script(edit unread, false) fails Canceled {}
+    with Shelves = Shelf(copy run_through.sections, returned) {
+      expect play(script, 1, returned) fails Canceled {}
     }
   })
 }
