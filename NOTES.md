@@ -47,3 +47,5 @@
 - `--from` and `--to` go by their value, as a show's times do, so `1.5000` and `15e-1` are both 1.5.
 - A show that's refused gets its refusal and exit code 1, even if the part has no frames, as when `--to` is before `--from`.
 - Results replace earlier ones of the same name, but never an input, and other files in the folder are left alone. `sample` replaces nothing.
+- A run gets five seconds after a signal to remove its unfinished files, and then ends anyway. A signal that was ignored when it started, as under `nohup`, stays ignored.
+- Leftovers are cleared just before groups.csv is written, so a run that's refused clears none. They include `sample`'s, but not another program's. One that can't be removed is passed over in silence.

@@ -15,7 +15,9 @@ Then open results/show.gif. That's 40,000 bands and a 23-second show, and it tak
 | `compile SEATS TRANSMITTERS SHOW` | broadcast.csv | Each packet's bytes and time, time marks included. `only_from` is blank if all the transmitters send it in step. |
 | `play SEATS TRANSMITTERS SHOW` | show.gif, errors.csv, errors.gif, blur.gif | The show at 25 frames a second, and how each band did. `blur_percent` is blank for a seat out of reach. |
 
-`--baud` and `--copies` set the beams' speed and how often each lesson and command is sent. `--miss`, `--drift` and `--seed` set the faults. `--raw` also writes frames.rgb, which has the exact red, green and blue bytes of each seat in turn, frame after frame. `--from` and `--to` play [just a part](#playing-a-part). `wristbands play --help` has the defaults. The exit code is 1 if an input is refused, and 2 for a wrong option or a file that can't be read or written. A run that's stopped may leave new results beside old ones.
+`--baud` and `--copies` set the beams' speed and how often each lesson and command is sent. `--miss`, `--drift` and `--seed` set the faults. `--raw` also writes frames.rgb, which has the exact red, green and blue bytes of each seat in turn, frame after frame. `--from` and `--to` play [just a part](#playing-a-part). `wristbands play --help` has the defaults. The exit code is 1 if an input is refused, and 2 for a wrong option or a file that can't be read or written.
+
+A run that's stopped by Ctrl-C, a termination signal or a hangup removes its unfinished files, and ends by that signal. If it's killed outright, or a second Ctrl-C cuts that short, they stay hidden in the folder until the next `survey`, `compile` or `play` that writes there clears them. Finished results, other files and those of a run that's still going are left alone, so a stopped run may leave new results beside old ones.
 
 `play` prints two measures of the light, each as a share of it:
 - **Wrong light** is how far a band was from a faultless band of its seat's group, over the frames played. It comes from missed packets and drift.

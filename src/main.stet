@@ -1,10 +1,11 @@
 // The command line and the files. No other module reads or writes anything.
 import cli
 import file_changes { Writer }
+import file_trees
 import io
 import parallel
 import sockets
-import system
+import system { Disk }
 import ./air
 import ./bands
 import ./blur
@@ -83,6 +84,38 @@ Sampling is cli.Cli { out as "-o --out DIR" }
 // The inputs are wrong, or ask for what the bands can't do.
 data Refusal { message: Text }
 
+// All that the commands write. Only these files' leftovers are ever cleared.
+const own_names: List<Text> = [
+  "groups.csv", "groups.gif", "broadcast.csv", "show.gif", "frames.rgb", "errors.csv", "errors.gif",
+  "blur.gif", "seats.csv", "transmitters.csv", "show.json",
+]
+
+// Such a name is like .show.gif.0ecb2d1748f604e8.saving~.
+fn is_own_unfinished(name: Str) -> Bool {
+  file_trees.is_unfinished(name)
+    and own_names.any(own => name.strip_prefix(".{own}.")?.count(".") == 1)
+}
+
+// A save that's still going has a lock on this byte of its unfinished file.
+const in_use_byte = 1 << 62
+
+// Removes the unfinished files of runs that were killed. `file_changes.remove_temps` would take
+// other programs' too.
+fn clear_leftovers(folder: Path) {
+  // A folder that's missing or can't be read is for the save to judge.
+  names = io.list_names(folder) catch io.Error { reason: :missing | :not_folder | :denied, .. } {
+    return
+  }
+
+  for name in names {
+    if not is_own_unfinished(name) { continue }
+
+    // One that has gone, or that isn't ours to remove, doesn't stop the run.
+    file = io.open_to_write("{folder}/{name}", create: false) catch _ { continue }
+    if Disk.lock(file.handle, in_use_byte, 1, :exclusive) is :done { _ = Disk.unlink(file.handle) }
+  }
+}
+
 // A signal came while a file was being saved, and the program ends by it once main returns.
 data Stopped {}
 
@@ -103,6 +136,8 @@ fn stoppable<E>(save: fn() fails E | io.Error) {
 data Output { folder: Path, inputs: List<Path> }
 
 fn Output.save_by(self, name: Str, fill: fn(edit Writer) fails io.Error | Refusal | Stopped) {
+  proved require own_names.has(name)
+
   path: Path = "{@folder}/{name}"
   if @inputs.any(input => io.is_same_file(input, path)) {
     fail Refusal { message: "{path}: a result would replace this input" }
@@ -112,9 +147,15 @@ fn Output.save_by(self, name: Str, fill: fn(edit Writer) fails io.Error | Refusa
   stoppable(() => file_changes.save_by_writer(path, durable: false, fill))
 }
 
-fn Output.save(self, name: Str, bytes: [u8]) { @save_by(name, (edit file) => file.add(bytes)) }
+fn Output.save(self, name: Str, bytes: [u8]) {
+  proved require own_names.has(name)
+
+  @save_by(name, (edit file) => file.add(bytes))
+}
 
 fn Output.save_table(self, name: Str, pieces: [Text]) {
+  proved require own_names.has(name)
+
   @save_by(name, (edit file) => {
     for piece in pieces { file.add(piece) }
   })
@@ -153,6 +194,7 @@ fn report_survey(venue: Hall, found: Survey, output: Output) {
     () => Canvas(venue).groups_map(found),
     () => reports.groups_table(venue, found),
   )
+  clear_leftovers(output.folder)
   output.save_table("groups.csv", groups_table)
   output.save("groups.gif", groups_map)
   io.write_stdout(reports.survey_summary(venue, found))

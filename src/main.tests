@@ -92,6 +92,22 @@ test "a result never replaces an input" with scenarios {
   })
 }
 
+test "each command clears what killed runs left, and no other file" with scenarios {
+  command = each("survey seats beams", "compile seats beams show", "play seats beams show")
+  left = [
+    ".frames.rgb.a7e71f263a1340ba", ".frames.rgb.a7e71f263a1340ba-2", ".show.gif.0ecb2d1748f604e8",
+  ].map(name => "out/{name}.saving~")
+  others = ["frames.rgb", ".show.gif.old", ".show.gif.old.0123456789abcdef.saving~"].map(
+    name => "out/{name}"
+  )
+  with_tool(() => {
+    for path in left + others { scenarios.write_file(path, "bytes") }
+    expect run_command("{command} -o out").exit_code == 0
+    expect left.all(path => read_file(path) is none)
+    expect others.all(path => read_file(path) == "bytes")
+  })
+}
+
 test "compile lists every packet" with scenarios {
   with_tool(() => {
     summary = "Teaching: 3 packets in 0.02 s\n"
