@@ -36,7 +36,7 @@
 - Teaching happens once, before the show. A band that misses every copy of a lesson keeps a wrong number to the end.
 - Each band misses each packet independently, with one chance however many beams carry it. Its clock is off by a fixed share, drawn evenly within `--drift`.
 - A group takes the color of a picture at the middle of its seats. If two groups want one cell of the grid, the smaller gets the nearest free one. Where that would put some group over four cells away, all the groups make room for each other instead, if that brings the furthest closer.
-- Cues may be written in any order. broadcast.csv numbers them from 1 in the order that they start, and a message names one by its place in the file, from 0.
+- Cues may be written in any order, though for those that start together it can decide whether the show is refused. broadcast.csv numbers them from 1 in the order that they start, and a message names one by its place in the file, from 0.
 - Where cues compete for the air, the earlier one is sent next to its start. If the slots can't be shared that way, the whole show is booked again with the cue that has the fewest packets left in that place, and a refusal is about this second try. No packet is moved to give a cue a longer idle slot.
 - A cue that lights no group is refused, and so is a wave too slow or too far away for a packet's fields.
 - A wave's pace is rounded to a 64th of a millisecond for each cell, so it may be a few milliseconds off across the hall. It also goes by whole cells, from the position that a group's number stands for.

@@ -35,7 +35,7 @@ The show's frames are 40 ms apart, from 0. This plays those at or after 2 s and 
 - show.gif and frames.rgb have only the part's frames. Every band has just the light that it has there in the whole show, with the same faults and seed, even in an effect that began earlier.
 - Wrong light and blur are over just those frames, in the summary, errors.csv, errors.gif and blur.gif. A band that's rightly dark throughout them has no wrong light, and a seat has no blur if it and its faultless band are both dark throughout them.
 - The whole show is still compiled, and may be refused. The groups, broadcast.csv, what each band learned and its missed cues are the whole show's.
-- A few of show.gif's pixels may differ from the whole show's GIF, where dots overlap or a frame has too many colors for its palette. The part's first frame draws every seat, and the whole show's draws only those that changed.
+- show.gif may differ from the whole show's GIF, as [Limits](#limits) says.
 
 Ten seconds of a five-minute beat for 80,000 bands take about a fifteenth as long as all of it, and make a GIF of 35 MB. No time goes on measuring the pulses outside a part, though the bands still get every packet until it's over and the last cue has started.
 
@@ -80,11 +80,16 @@ A stretch runs from the beat's `at` or a mark's end, to its next mark's end or, 
 
 With the default faults, the sample's heart pulses 384 times at 128 with under 1% wrong light on average. A five-minute ripple at that tempo for 80,000 bands plays in about three seconds, and makes a GIF of 1 GB.
 
+## Limits
+- **A show that fits may be refused, and the order of its cues in the file can decide it.** The compiler tries only two orders for the packets, and limits its search for slots. Cues that start together are taken in the file's order, so swapping two of them can get a show accepted or refused for want of a slot. The message doesn't suggest that.
+- **A slow band can lose a whole flash, and its figures hardly show it.** That happens if a slot is reused sooner after its effect's true end than the band is behind. It falls behind from the packet on, or from a beat's latest mark, by up to 0.25 s in a 50 s wave at the default drift. So it's at risk when its other slots are busy or have only just been used, or when the cue's other bands or a later cue rule them out. It then loses the end of the effect, or all of a short one. That isn't a missed cue, and wrong light is a share of all its light, so a band that lost a 0.1 s flash in a minute of blue had 0.3%. The frames also stop at the show's true end, so they leave out whatever a slow band plays after that.
+- **A part's show.gif can differ from the whole show's,** though frames.rgb is exact. The part's first frame draws every seat, and the whole show's draws only those that changed. Where a frame has too many colors for its palette, thousands of pixels can differ in shade, as 2% of the seats' pixels did in one frame for 80,000 seats. Where dots overlap, another seat can be on top, so one GIF may show a dark band that the other hides.
+- **One distant group coarsens the whole hall's positions,** since a single 256 by 256 grid has to cover every group. One seat that's 500 m from the sample's middle, with a beam of its own, takes the positions from 0.81 m off on average to 44.69 m, and the first ripple's blur from 5.7% to 68.2%. At 200 m, it gets the sample's show refused for want of a slot. The summary gives the positions and the blur, but nothing points to that seat.
+
 ## How it works
 - **A group's number is its position,** as a row and a column on a 256 by 256 grid. So each band works out a wave's delay for itself, and a ripple across the whole hall is one packet of 18 bytes. A picture takes a few masks for each patch of color. Groups that are closer together than the cells get spread out, which bends the waves. The survey says how far off they are, and it counts as blur and not as wrong light.
 - **Teaching takes one lesson for each group.** A lesson says "if your number is A, it's now B", and goes out on a single beam, so it splits the bands in that beam from those outside it.
 - **A band has four slots for effects.** A cue holds one, the same in all its bands, from its first packet to the end of its last fade. It takes the free slot whose last effect in those bands ended longest ago, unless that would leave a later cue with none. A show that needs a fifth is refused, with the four cues that hold the slots in the first such group of groups.csv. A higher `--baud` or fewer `--copies` may make it fit.
-- **A slow band can still lose light** if a slot is reused sooner after its effect's true end than the band is behind. It falls behind from the packet on, or from a beat's latest mark, by up to 0.25 s in a 50 s wave at the default drift. So this happens when its other slots are busy or have only just been used, or when the cue's other bands or a later cue rule them out. It then loses the end of the effect, or all of a short one. The frames also stop at the show's true end, so they leave out whatever a slow band plays after that.
 - **The show is played eight frames at a time,** and each core plays, draws and compresses its own eight. The hall goes from core to core in sections, so the files are the same on any number of cores. Most of the time goes to GIF's compression.
 
 The packet format is at the top of src/packet.stet, the packed bands are in src/bands.stet, one band as the claims see it in src/band.stet, a beat's arithmetic in src/beat.stet, the marks' turns in src/marks.stet, the cores' turns in src/stage.stet and the compression in src/lzw.stet.
@@ -109,7 +114,7 @@ These hold for every hall and show that's accepted. `stet prove --list-claims` h
 
 The proofs about bands and beats go from the packets that the bands are handed to the light that they give. It's only tested that they're handed just the timetable's packets, once each and in order, and that their light gets into the frames. So are a fade's levels, and the dice that decide who misses a packet.
 
-**Parts.** Two times pick just the frames that are at or after the first and before the second. The code that steps through a part asks for no other frame, and has more steps until the part is over and every cue has started. The rest is only tested: that `play` hands it the part that `--from` and `--to` ask for, and that each of those frames is played, with the light that it has in the whole show.
+**Parts.** Two times pick just the frames that are at or after the first and before the second. The code that steps through a part asks for no other frame, and unless it's canceled, has more steps until the part is over and every cue has started. The rest is only tested: that `play` hands it the part that `--from` and `--to` ask for, and that each of those frames is played, with the light that it has in the whole show.
 
 **Groups.** Two seats share a group exactly when the same beams reach them. Each seat is in one group, or else among those that no beam reaches, and each group has a number of its own. Writing them to groups.csv and groups.gif is only tested, including the names in `beams`. So is that a group's number stands for a place near its seats.
 
@@ -119,9 +124,9 @@ The proofs about bands and beats go from the packets that the bands are handed t
 - A cue's masks take in every group that it lights, and no other, each with its own color.
 - Each command arrives by the time that its cue starts, and has that cue's number, fade, wave and beat. A cue's commands all have one slot, and every copy gives a group the start that the cue has for it.
 - Each time mark goes out from all the transmitters, for a beat that has started, with that cue's slot and the true time. No mark moves a command.
-- A slot is never reused while it's playing, up to the end of a beat's last pulse, and the next cue in it has a higher number. That goes by the true time, so a band with a slow clock may still lose light, as described above.
+- A slot is never reused while it's playing, up to the end of a beat's last pulse, and the next cue in it has a higher number. That goes by the true time, so a band with a slow clock may still lose light, as Limits says.
 
-None of that says which shows are accepted, and **one that fits may be refused.** The compiler tries only two orders for the packets, and limits its search for slots. Even the order in the file of two cues that start together can decide it.
+None of that says which shows are accepted, and **one that fits may be refused,** as [Limits](#limits) says.
 
 The number of copies is only tested, as are that a beat gets a mark in every second that has room, the summary's line on a beat that goes without one, which cues a refusal names, and that a cue takes the longest idle slot. In a crowded show, the limited search may pass over that slot though it would have done.
 
@@ -136,9 +141,10 @@ Besides what's named above:
 - With no faults, every band in reach learns its group and shows just what the show asks of it. That's tried on generated halls and shows, the sample, 65,535 groups, 32,767 cues and 10,000 pulses. Nothing is proved about which lessons are chosen.
 - With no faults, a beat gives the same frames as its pulses written out. With the default drift, no misses and room in the air, marks keep a band within 10 ms of the show.
 - A part's wrong light is what a plain band makes it over those frames, and its missed cues are the whole show's.
+- Seats and groups' middles take the pixels that their written positions give them, on and beside the lines, and up to a million meters from 0.
 - Blur is what a plain band and a plain reading of the show make it, over the whole show or a part, and is the same with any faults and any air.
 - The vector code gives the same colors as a plain band, with drift and with packets cut short. A packet with one wrong bit is ignored.
 - The tuned code gives the same answers as plain versions that the tests keep: for the choice of masks, a whole rehearsal with faults and its errors, the drawing of a frame and its compression.
 - Reading the inputs and a beat's limits, the waves' directions and speeds, and that a seed gives the same files each time, on one core or several.
 
-test/arena.py checks the full-size sample's groups, collisions, frames and blur with geometry and a band of its own. test/stadium.py pins the bytes of the five-minute show's files. test/beats.py plays long beats at full size, and reads their marks from broadcast.csv. test/parts.py compares parts with the whole show at full size.
+test/arena.py checks the full-size sample's groups, collisions, frames and blur with geometry and a band of its own. test/stadium.py pins the bytes of the five-minute show's files. test/beats.py plays long beats at full size, and reads their marks from broadcast.csv. test/parts.py compares parts with the whole show at full size. test/stops.py stops and kills real runs as they write, and checks what's left in the folder.
