@@ -37,7 +37,7 @@ The show's frames are 40 ms apart, from 0. This plays those at or after 2 s and 
 - The whole show is still compiled, and may be refused. The groups, broadcast.csv, what each band learned and its missed cues are the whole show's.
 - show.gif may differ from the whole show's GIF, as [Limits](#limits) says.
 
-Ten seconds of a five-minute beat for 80,000 bands take about a fifteenth as long as all of it, and make a GIF of 35 MB. No time goes on measuring the pulses outside a part, though the bands still get every packet until it's over and the last cue has started.
+Ten seconds of a five-minute beat for 80,000 bands take about a fifteenth as long as all of it, and make a GIF of 35 MB. No time goes on measuring the pulses outside a part, though the bands still get every packet before it, and every command after it.
 
 ## The inputs
 Lengths are in meters, on a plan with x to the right and y up. Angles are in degrees, with 0 to the right and 90 up. Times are in seconds.
@@ -112,7 +112,7 @@ These hold for every hall and show that's accepted. `stet prove --list-claims` h
 - A band that holds a beat and hears its mark skips to the mark's time, or waits for it.
 - A mark changes no plain cue, no other beat and no band that lacks its cue. One that gives the true time doesn't change a band with an exact clock.
 
-The proofs about bands and beats go from the packets that the bands are handed to the light that they give. It's only tested that they're handed just the timetable's packets, once each and in order, and that their light gets into the frames. So are a fade's levels, and the dice that decide who misses a packet.
+The proofs about bands and beats go from the packets that the bands are handed to the light that they give. It's only tested that they're handed just the timetable's packets, once each and in order, less the marks after a part, and that their light gets into the frames. So are a fade's levels, and the dice that decide who misses a packet.
 
 **Parts.** Two times pick just the frames that are at or after the first and before the second. The code that steps through a part asks for no other frame, and unless it's canceled, has more steps until the part is over and every cue has started. The rest is only tested: that `play` hands it the part that `--from` and `--to` ask for, and that each of those frames is played, with the light that it has in the whole show.
 

@@ -44,6 +44,8 @@ pub type Arrival {
 }
   claim @message == packet.decode(@bytes)
 
+pub fn Arrival.is_mark(self) -> Bool { @message is some(:mark(_)) }
+
 // `seat` counts from the start of the hall.
 pub spec fn Arrival.is_missed_at(self, seat: Int) -> Bool { roll(@stream, seat) < @least_heard }
 

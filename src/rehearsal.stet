@@ -269,8 +269,8 @@ fn send_lessons(lessons: [Transmission], edit ether: Ether) -> List<Turn> {
 // The run was stopped, or an earlier reel couldn't be saved.
 pub data Canceled {}
 
-// The bands get every packet before the excerpt, as they would in the whole show. After it, they go
-// on until the last cue has started, to find who missed it.
+// The bands get every packet before the excerpt, as they would in the whole show. After it, they
+// get the commands until the last cue has started, to find who missed it.
 pub fn Caller.next_script(self, edit mark: Bookmark, is_exact: Bool) -> Script? {
   // No frame outside the excerpt is worked out or drawn.
   claim if succeeds and result is some(script) { @excerpt.has_frames_of(script.events) }
@@ -314,7 +314,8 @@ pub fn Caller.next_script(self, edit mark: Bookmark, is_exact: Bool) -> Script? 
 
 fn Caller.send_until(self, now: Int, edit mark: Bookmark, edit events: List<Event>) {
   while @commands.get(mark.commands) is some(arrival) and arrival.now <= @show_start + now {
-    events.push(:packet(arrival))
+    // A mark only moves light, and none is measured after the excerpt.
+    if mark.frames < @excerpt.end or not arrival.is_mark() { events.push(:packet(arrival)) }
     mark.commands += 1
   }
 }

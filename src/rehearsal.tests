@@ -176,6 +176,20 @@ test "the frames outside an excerpt are skipped in a few short scripts, and thei
   expect rehearsal.outcomes().map(outcome => outcome.missed_cues) == [100, 100]
 }
 
+test "after an excerpt, the bands get the commands and none of the marks" {
+  pulsing = `{"at": 0, "color": "#fff", "hold": 0.1, "beat": {"bpm": 60, "count": 100}}`
+  source = `{"cues": [` + pulsing + `, {"at": 90, "color": "#f00", "hold": 1}]}`
+  rehearsal = Rehearsal(produce(row_hall(2), source, 1), Faults {}, Excerpt { first: 30, end: 40 })
+  var mark = Bookmark {}, are_marks = List<Bool>()
+  while rehearsal.caller.next_script(edit mark, false) is some(script) {
+    for event in script.events {
+      if event is :packet(arrival) { are_marks.push(arrival.is_mark()) }
+    }
+  }
+
+  expect are_marks == [false, true, true, false]
+}
+
 // Each cue's packet comes as the one before it ends. A slow band is then up to a fifth of a second
 // behind, which is less than three cues take.
 test "a slow band plays all of each effect, if its cues come one at a time" (seed: u64) {
