@@ -1,11 +1,13 @@
 #!/usr/bin/env python3
 """Stops real runs while they're writing, and looks at what they leave in the folder."""
+import fcntl
 import json
 import os
 import pathlib
 import shutil
 import signal
 import subprocess
+import sys
 import time
 
 STOPS = [signal.SIGINT, signal.SIGTERM, signal.SIGHUP]
@@ -26,18 +28,26 @@ def hidden():
 
 
 def start_writing(arguments, name):
-    """Returns a run that's paused with a new unfinished file of this name, or None if it was too quick."""
+    """Returns a run that's paused in the middle of saving this file."""
     before = hidden()
-    process = subprocess.Popen(command(arguments), stdout=subprocess.DEVNULL, stderr=subprocess.PIPE)
+
+    # Linux pauses the run at each write to the folder, so even the briefest save is caught.
+    folder = os.open("out", os.O_RDONLY)
+    fcntl.fcntl(folder, fcntl.F_SETSIG, signal.SIGSTOP)
+    fcntl.fcntl(folder, fcntl.F_NOTIFY, fcntl.DN_MODIFY | fcntl.DN_MULTISHOT)
+    process = subprocess.Popen(
+        command(arguments),
+        stdout=subprocess.DEVNULL,
+        stderr=subprocess.PIPE,
+        preexec_fn=lambda: fcntl.fcntl(folder, fcntl.F_SETOWN, os.getpid()),
+    )
     started.append(process)
-    while process.poll() is None:
-        if any(name in each for each in hidden() - before):
-            os.kill(process.pid, signal.SIGSTOP)
-            os.waitid(os.P_PID, process.pid, os.WSTOPPED | os.WEXITED | os.WNOWAIT)
-            if any(name in each for each in hidden() - before):
-                return process
-            process.send_signal(signal.SIGCONT)
-    return None
+    while os.waitid(os.P_PID, process.pid, os.WSTOPPED | os.WEXITED).si_code == os.CLD_STOPPED:
+        if any(name in each and os.path.getsize(f"out/{each}") > 0 for each in hidden() - before):
+            os.close(folder)
+            return process
+        process.send_signal(signal.SIGCONT)
+    raise AssertionError(f"{arguments} never wrote {name}")
 
 
 def contents():
@@ -74,20 +84,18 @@ def check_every_file(arguments):
     """Stops a command at each file that it writes. What's left is just whole results."""
     empty_folder()
     run(*arguments)
-    whole, caught = contents(), 0
+    whole = contents()
     for name in whole:
         for sign in (*STOPS, signal.SIGKILL):
             empty_folder()
-            if process := start_writing(arguments, name):
-                caught += 1
-                stop(process, sign)
-                if sign == signal.SIGKILL:
-                    run("survey", *HALL)
-                    if arguments[0] == "sample":
-                        for result in ("groups.csv", "groups.gif"):
-                            os.remove(f"out/{result}")
+            stop(start_writing(arguments, name), sign)
+            if sign == signal.SIGKILL:
+                assert hidden()
+                run("survey", *HALL)
+                if arguments[0] == "sample":
+                    for result in ("groups.csv", "groups.gif"):
+                        os.remove(f"out/{result}")
             assert contents().items() <= whole.items(), (arguments, name, sign, hidden())
-    assert caught > 0, arguments
 
 
 def check_others_are_left_alone():
@@ -112,6 +120,10 @@ def check_others_are_left_alone():
     assert going.wait(timeout=120) == 0 and hidden() == theirs
     assert os.path.getsize("out/frames.rgb") == 10 * len(before["frames.rgb"])
 
+
+if not hasattr(fcntl, "F_NOTIFY"):
+    pathlib.Path(os.environ["SKIP_FILE"]).write_text("only Linux can pause a run as it writes")
+    sys.exit()
 
 # A program inherits the signals that its parent ignores.
 for each in STOPS:
