@@ -53,7 +53,7 @@ Seats are a CSV file with the columns `name,x,y`. Transmitters have `name,x,y,ai
       ]
     }
 
-A cue has a `color` or a `picture`, which is stretched over its `area`, or else over the whole hall. A dot is dark. A seat or a group's middle that's on the line between two pixels, or within a millionth of a meter of it, takes the pixel to the right, or the one below. The area's right and bottom edges are in its last pixels.
+A cue has a `color` or a `picture`, which is stretched over its `area`, or else over the whole hall. A dot is dark. A group takes the color at the middle of its seats. A seat or a group's middle that's on the line between two pixels, or within a millionth of a meter of it, takes the pixel to the right, or the one below. The area's right and bottom edges are in its last pixels. An area with no width or height, such as a single row of seats, shows the picture's first column or top row.
 
 Each band fades in for `rise`, stays on for `hold` and fades out for `fall`, which go in steps of 0.01 up to 1, 0.1 up to 10 and 1 up to 60. The first band starts `at` that time, and with a `sweep` or a `ripple` the others wait for the wave.
 
