@@ -1,40 +1,10 @@
 // These tests run the real main on a simulated machine.
 import codec
-import csv
 import random
 import server/scenarios { CommandResult, read_file, run_command }
-
-// The left beam reaches a, b and c, the right one c and d, and neither reaches e.
-const seats = "name,x,y\na,0,0\nb,1,0\nc,5,0\nd,10,0\ne,5,9\n"
-const transmitters = "name,x,y,aim,spread,range\nleft,-1,0,0,40,7\nright,11,0,180,40,7\n"
-const flash = `{"cues": [{"at": 0.04, "color": "#f80", "hold": 0.08}]}`
-
-const hall_summary = """
-  Hall: 5 seats, 2 transmitters, 3 groups
-  Can't be told from another seat: 2 seats
-  Reached by no beam: 1 seat
-  Largest group: 2 seats
-  Positions are off by 0.25 m on average, and 0.50 m at most
-
-  """
-
-fn with_tool(scene: fn()) {
-  files: [(Str, [u8]); 4] = [
-    ("seats", seats),
-    ("beams", transmitters),
-    ("show", flash),
-    ("groups.csv", seats),
-  ]
-  scenarios.run(main, autostart: false, files: files, scene)
-}
-
-fn refusal(message: Str) -> CommandResult {
-  CommandResult { exit_code: 1, stderr: "wristbands: {message}\n" }
-}
-
-fn last_column(path: Str) -> List<Text> {
-  rows = csv.rows(read_file(path) else panic("it was written"), ',')
-  rows[1..].map(row => copy row[row.size - 1])
+import ./commands/tool {
+  a_beam_each, apart, exact_summary, faultless, from_show_line, hall_summary, last_column,
+  light_lines, play_far_apart, play_files, refusal, seats, steady_beat, west_and_east, with_tool,
 }
 
 test "survey reports the seats that can't be told apart" with scenarios {
@@ -161,16 +131,6 @@ test "play writes the frames, and how each band did" with scenarios {
   })
 }
 
-// Plays a hall and a show to the folder `out`.
-fn play_files(seat_rows: Str, beam_rows: Str, script: Str, options: Str) -> CommandResult {
-  scenarios.write_file("seats", "name,x,y\n{seat_rows}")
-  scenarios.write_file("beams", "name,x,y,aim,spread,range\n{beam_rows}")
-  scenarios.write_file("show", script)
-  run_command("play seats beams show -o out {options}")
-}
-
-const west_and_east = "west,0,0,0,360,5\neast,50,0,0,360,5\n"
-
 test "slow bands still flash at the end of a long sweep, though another cue follows"
     with scenarios {
   seat_rows = "A1,0,0\n" + List.filled_by(8, at => "B{at + 1},50,0\n").join("")
@@ -191,13 +151,6 @@ test "slow bands still flash at the end of a long sweep, though another cue foll
 
       """)
   })
-}
-
-const faultless = "--miss 0 --drift 0"
-
-fn light_lines(wrong: Str, blur: Str, most_blur: Str) -> Text {
-  "Wrong light: {wrong}% for the average band in reach, {wrong}% at most\n"
-    + "Blur: {blur}% for the average band in reach, {most_blur}% at most\n"
 }
 
 test "a show that the longest idle slots wouldn't fit still plays as written" with scenarios {
@@ -296,33 +249,17 @@ fn play_picture(places: [Text], picture: Str, more: Str = "") -> CommandResult {
   )
 }
 
-fn six_seats_summary(commands: Str) -> CommandResult {
-  CommandResult {
-    stdout: """
-      Hall: 6 seats, 6 transmitters, 6 groups
-      Can't be told from another seat: 0 seats
-      Reached by no beam: 0 seats
-      Largest group: 1 seat
-      Positions are off by 0.00 m on average, and 0.00 m at most
-      Teaching: 18 packets in 0.01 s
-      Show: 1 cue over 1.00 s, as {commands} bytes with repeats
-      Played: 26 frames
-      Bands: 6 in place, 0 wrong group, 0 untaught, 0 out of reach
-      Missed a cue: 0 bands
-      {light_lines("0.0", "0.0", "0.0")}
-      """,
-  }
-}
-
 test "a seat on the line between pixels takes the one to the right, or below" with scenarios {
   steps = ["0", "0.6", "1.2", "1.8", "2.4", "3"]
   stripes = `{"colors": {"r": "#f00", "g": "#0f0", "b": "#00f", "y": "#ff0", "w": "#fff"}, `
     + `"rows": ["rgbyw"]}`
   one_row = `{"colors": {"b": "#00f"}, "rows": [".", ".", "b", ".", "."]}`
   with_tool(() => {
-    expect play_picture(steps.map(x => "{x},0"), stripes) == six_seats_summary("5 commands, or 240")
+    expect play_picture(steps.map(x => "{x},0"), stripes)
+      == exact_summary(6, "1 cue over 1.00 s, as 5 commands, or 240", "26 frames")
     expect first_frame(6) == "ff0000 00ff00 0000ff ffff00 ffffff ffffff"
-    expect play_picture(steps.map(y => "0,-{y}"), one_row) == six_seats_summary("1 command, or 48")
+    expect play_picture(steps.map(y => "0,-{y}"), one_row)
+      == exact_summary(6, "1 cue over 1.00 s, as 1 command, or 48", "26 frames")
     expect first_frame(6) == "000000 000000 0000ff 000000 000000 000000"
   })
 }
@@ -356,32 +293,6 @@ test "a group on the line between pixels takes its seats' color, and has no blur
   })
 }
 
-// Plays a show to two seats that are 254 m apart, each with a beam of its own.
-fn play_far_apart(script: Str, options: Str = faultless) -> CommandResult {
-  play_files("L,0,0\nR,254,0\n", "west,0,0,0,360,5\neast,254,0,0,360,5\n", script, options)
-}
-
-fn exact_summary(show_line: Str, frames: Int) -> CommandResult {
-  CommandResult {
-    stdout: """
-      Hall: 2 seats, 2 transmitters, 2 groups
-      Can't be told from another seat: 0 seats
-      Reached by no beam: 0 seats
-      Largest group: 1 seat
-      Positions are off by 0.00 m on average, and 0.00 m at most
-      Teaching: 6 packets in 0.01 s
-      Show: {show_line} bytes with repeats
-      Played: {frames} frames
-      Bands: 2 in place, 0 wrong group, 0 untaught, 0 out of reach
-      Missed a cue: 0 bands
-      {light_lines("0.0", "0.0", "0.0")}
-      """,
-  }
-}
-
-const steady_beat =
-  `{"cues": [{"at": 0, "color": "#fff", "hold": 0.1, "beat": {"bpm": 128, "count": 64}}]}`
-
 test "a beat is one cue, and lasts until its last pulse ends" with scenarios {
   sweep = `{"cues": [{"at": 1, "color": "#0af", "rise": 0.1, "fall": 0.3, `
     + `"sweep": {"toward": 0, "speed": 25}, "beat": {"bpm": 120, "count": 16}}]}`
@@ -389,9 +300,11 @@ test "a beat is one cue, and lasts until its last pulse ends" with scenarios {
     + `"cues": [{"at": 0.003, "picture": "p", "hold": 0.02, "beat": {"bpm": 128, "count": 3}}]}`
   with_tool(() => {
     expect play_far_apart(steady_beat)
-      == exact_summary("1 cue over 29.63 s, as 1 command, or 51", 742)
-    expect play_far_apart(sweep) == exact_summary("1 cue over 19.06 s, as 1 command, or 63", 478)
-    expect play_far_apart(picture) == exact_summary("1 cue over 0.96 s, as 2 commands, or 126", 26)
+      == exact_summary(2, "1 cue over 29.63 s, as 1 command, or 51", "742 frames")
+    expect play_far_apart(sweep)
+      == exact_summary(2, "1 cue over 19.06 s, as 1 command, or 63", "478 frames")
+    expect play_far_apart(picture)
+      == exact_summary(2, "1 cue over 0.96 s, as 2 commands, or 126", "26 frames")
   })
 }
 
@@ -403,9 +316,6 @@ test "broadcast.csv lists the time marks, and the summary leaves them out" with 
     expect last_column("out/broadcast.csv")[4..] == [command, command, mark, mark]
   })
 }
-
-const apart = "A,0,0\nB,10,0\n"
-const a_beam_each = "TA,0,0,0,360,1\nTB,10,0,0,360,1\n"
 
 test "a beat that goes over two seconds without a mark is named, even outside the part"
     with scenarios {
@@ -462,7 +372,7 @@ fn four_beats_and(first_hold: Str, fifth: Str) -> Text {
 test "a beat keeps its slot between pulses, and frees it after the last" with scenarios {
   with_tool(() => {
     expect play_far_apart(four_beats_and("2", `{"at": 6.7, "color": "#ff0", "hold": 1}`))
-      == exact_summary("5 cues over 8.00 s, as 5 commands, or 240", 201)
+      == exact_summary(2, "5 cues over 8.00 s, as 5 commands, or 240", "201 frames")
     expect play_far_apart(four_beats_and("0.1", `{"at": 3.2, "color": "#ff0", "hold": 0.1}`))
       == refusal(
         "show: cues[4]: none of the 4 slots is free in some of its bands when its packets start, "
@@ -486,12 +396,6 @@ test "a pulse has to fit in its beat, and the last may start a day in" with scen
   })
 }
 
-// Returns what a run that went well printed from its line on the show onward.
-fn from_show_line(result: CommandResult) -> Text {
-  expect result.exit_code == 0 and result.stderr == ""
-  result.stdout.cut_text("\nShow: ").1 else panic("there's a summary")
-}
-
 test "a part has the frames at or after --from and before --to" with scenarios {
   (options, played) = each(
     ("--from 2 --to 4", "50 frames, from 2.00 s to 3.96 s"),
@@ -502,20 +406,18 @@ test "a part has the frames at or after --from and before --to" with scenarios {
     ("--to 100000", "742 frames, from 0.00 s to 29.64 s"),
   )
 
-  whole = exact_summary("1 cue over 29.63 s, as 1 command, or 51", 742)
   with_tool(() => {
     expect play_far_apart(steady_beat, "{faultless} {options}")
-      == CommandResult { stdout: whole.stdout.replace("742 frames", played) }
+      == exact_summary(2, "1 cue over 29.63 s, as 1 command, or 51", played)
   })
 }
 
 test "a part may start a day into the show" with scenarios {
   script = `{"cues": [{"at": 86400, "color": "#fff", "hold": 1}]}`
-  whole = exact_summary("1 cue over 86401.00 s, as 1 command, or 36", 51)
+  played = "51 frames, from 86399.00 s to 86401.00 s"
   with_tool(() => {
-    expect play_far_apart(script, "{faultless} --from 86399") == CommandResult {
-      stdout: whole.stdout.replace("51 frames", "51 frames, from 86399.00 s to 86401.00 s"),
-    }
+    expect play_far_apart(script, "{faultless} --from 86399")
+      == exact_summary(2, "1 cue over 86401.00 s, as 1 command, or 36", played)
   })
 }
 
