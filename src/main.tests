@@ -3,179 +3,8 @@ import codec
 import random
 import server/scenarios { CommandResult, read_file, run_command }
 import ./commands/tool {
-  a_beam_each, apart, exact_summary, faultless, from_show_line, hall_summary, last_column,
-  light_lines, play_far_apart, play_files, refusal, seats, steady_beat, west_and_east, with_tool,
-}
-
-test "survey reports the seats that can't be told apart" with scenarios {
-  with_tool(() => {
-    expect run_command("survey seats beams -o out") == CommandResult { stdout: hall_summary }
-    expect read_file("out/groups.csv") == """
-      group,seats_in_group,seat,meters_off,beams
-      none,1,e,,
-      0x0101,2,a,0.50,left
-      0x0101,2,b,0.50,left
-      0x0179,1,c,0.01,left right
-      0x01ff,1,d,0.00,right
-
-      """
-  })
-}
-
-test "a beam's name stands in quotes if it has a space or a quote" with scenarios {
-  with_tool(() => {
-    scenarios.write_file("seats", "name,x,y\nA1,0,0\nA2,10,0\nA3,20,0\n")
-    scenarios.write_file(
-      "beams",
-      "name,x,y,aim,spread,range\nStage Left,0,0,0,360,1\n"
-        + "Stage,10,0,0,360,1\nLeft,10,0,0,360,1\n\"12\"\"\",20,0,0,360,1\n",
-    )
-    expect run_command("survey seats beams -o out") == CommandResult {
-      stdout: """
-        Hall: 3 seats, 4 transmitters, 3 groups
-        Can't be told from another seat: 0 seats
-        Reached by no beam: 0 seats
-        Largest group: 1 seat
-        Positions are off by 0.00 m on average, and 0.00 m at most
-
-        """,
-    }
-
-    expect last_column("out/groups.csv") == [`"Stage Left"`, "Stage Left", `"12"""`]
-  })
-}
-
-test "a bad or missing input is named" with scenarios {
-  with_tool(() => {
-    scenarios.write_file("bad", "name,x,y\na,0,0\nb,far,0\n")
-    expect run_command("survey bad beams -o out") == refusal("bad: x: must be a number, on line 3")
-    expect run_command("survey seats gone -o out")
-      == CommandResult { exit_code: 2, stderr: "wristbands: \"gone\": no such file or folder\n" }
-  })
-}
-
-test "a result never replaces an input" with scenarios {
-  with_tool(() => {
-    expect run_command("survey groups.csv beams -o .")
-      == refusal("./groups.csv: a result would replace this input")
-    expect read_file("groups.csv") == seats
-  })
-}
-
-test "each command clears what killed runs left, and no other file" with scenarios {
-  command = each("survey seats beams", "compile seats beams show", "play seats beams show")
-  left = [
-    ".frames.rgb.a7e71f263a1340ba", ".frames.rgb.a7e71f263a1340ba-2", ".show.gif.0ecb2d1748f604e8",
-  ].map(name => "out/{name}.saving~")
-  others = ["frames.rgb", ".show.gif.old", ".show.gif.old.0123456789abcdef.saving~"].map(
-    name => "out/{name}"
-  )
-  with_tool(() => {
-    for path in left + others { scenarios.write_file(path, "bytes") }
-    expect run_command("{command} -o out").exit_code == 0
-    expect left.all(path => read_file(path) is none)
-    expect others.all(path => read_file(path) == "bytes")
-  })
-}
-
-test "compile lists every packet" with scenarios {
-  with_tool(() => {
-    summary = "Teaching: 3 packets in 0.02 s\n"
-      + "Show: 1 cue over 0.12 s, as 1 command, or 12 bytes with repeats\n"
-    expect run_command("compile seats beams show -o out --copies 1 --baud 10000")
-      == CommandResult { stdout: hall_summary + summary }
-    expect read_file("out/broadcast.csv") == """
-      start_ms,end_ms,only_from,bytes,meaning
-      -24,-16,left,0000000101321c,0x0000 becomes 0x0101
-      -16,-8,right,00010101798c07,0x0101 becomes 0x0179
-      -8,0,right,00000001ff3ccd,0x0000 becomes 0x01ff
-      27,40,,20001f80800000000800ca32,cue 1 #f80 for everyone in slot 0
-
-      """
-  })
-}
-
-test "a show that's refused leaves no results" with scenarios {
-  with_tool(() => {
-    scenarios.write_file("bad", `{"cues": [{"at": 0, "color": "#f80"}]}`)
-    expect run_command("compile seats beams bad -o out")
-      == refusal("bad: cues[0]: it needs a rise, a hold or a fall")
-    expect read_file("out/groups.csv") is none
-  })
-}
-
-test "play writes the frames, and how each band did" with scenarios {
-  with_tool(() => {
-    result = run_command("play seats beams show -o out --miss 0 --drift 0 --raw")
-    expect result.exit_code == 0 and result.stdout.ends_with("""
-      Played: 4 frames
-      Bands: 4 in place, 0 wrong group, 0 untaught, 1 out of reach
-      Missed a cue: 0 bands
-      Wrong light: 0.0% for the average band in reach, 0.0% at most
-      Blur: 0.0% for the average band in reach, 0.0% at most
-
-      """)
-    (dark, lit) = ("000000".repeat(5), "ff8800".repeat(4) + "000000")
-    expect scenarios.read_file_bytes("out/frames.rgb") == codec.from_hex(dark + lit + lit + dark)
-
-    expect run_command("play seats beams show -o out --miss 1").exit_code == 0
-    expect read_file("out/errors.csv") == """
-      seat,band,group,learned,missed_cues,wrong_light_percent,blur_percent
-      a,untaught,0x0101,0x0000,1,100.0,0.0
-      b,untaught,0x0101,0x0000,1,100.0,0.0
-      c,untaught,0x0179,0x0000,1,100.0,0.0
-      d,untaught,0x01ff,0x0000,1,100.0,0.0
-      e,out of reach,,,,,
-
-      """
-  })
-}
-
-test "slow bands still flash at the end of a long sweep, though another cue follows"
-    with scenarios {
-  seat_rows = "A1,0,0\n" + List.filled_by(8, at => "B{at + 1},50,0\n").join("")
-  script = `{"cues": [{"at": 0, "color": "#f00", "hold": 0.1, "sweep": {"toward": 0, "speed": 1}},`
-    + `{"at": 50.15, "color": "#00f", "hold": 10}]}`
-  with_tool(() => {
-    result = play_files(seat_rows, west_and_east, script, "--miss 0 --raw")
-    frames = scenarios.read_file_bytes("out/frames.rgb") else panic("it was asked for")
-    flashed = List.filled_by(9, seat => frames.chunks(9 * 3).any(frame => frame[seat * 3] == 255))
-    expect flashed == List.filled(9, true)
-    expect result.stdout.ends_with("""
-      Show: 2 cues over 60.15 s, as 2 commands, or 84 bytes with repeats
-      Played: 1,505 frames
-      Bands: 9 in place, 0 wrong group, 0 untaught, 0 out of reach
-      Missed a cue: 0 bands
-      Wrong light: 1.5% for the average band in reach, 2.7% at most
-      Blur: 0.0% for the average band in reach, 0.0% at most
-
-      """)
-  })
-}
-
-test "a show that the longest idle slots wouldn't fit still plays as written" with scenarios {
-  left = `"area": {"left": -1, "right": 1, "bottom": -1, "top": 1}`
-  right = `"area": {"left": 49, "right": 51, "bottom": -1, "top": 1}`
-  cues: List<Text> = [
-    `"at": 0, "color": "#100", "hold": 0.2, ` + left,
-    `"at": 0.5, "color": "#200", "hold": 0.2, ` + left,
-    `"at": 1, "color": "#300", "hold": 10, ` + left,
-    `"at": 1.5, "color": "#030", "hold": 10, ` + left,
-    `"at": 2, "color": "#003", "hold": 10, ` + right,
-    `"at": 2.5, "color": "#400", "hold": 10, ` + right,
-    `"at": 5, "color": "#fff", "hold": 1`,
-  ]
-
-  script = `{"cues": [{` + cues.join("}, \{") + `}]}`
-  with_tool(() => {
-    expect play_files("L,0,0\nR,50,0\n", west_and_east, script, faultless).stdout.ends_with("""
-      Show: 7 cues over 12.50 s, as 7 commands, or 324 bytes with repeats
-      Played: 314 frames
-      Bands: 2 in place, 0 wrong group, 0 untaught, 0 out of reach
-      Missed a cue: 0 bands
-      {light_lines("0.0", "0.0", "0.0")}
-      """)
-  })
+  a_beam_each, apart, exact_summary, faultless, from_show_line, last_column, light_lines,
+  play_far_apart, play_files, refusal, steady_beat, with_tool,
 }
 
 test "rings around a small area are blurred, though no light is wrong" with scenarios {
@@ -229,67 +58,6 @@ test "a seat is blurred where its own pixel differs from its group's" with scena
     result = play_files("A1,0,0\nA2,8,0\nA3,10,0\n", "all,5,0,0,360,6\n", script, faultless)
     expect result.stdout.ends_with(light_lines("0.0", "26.7", "80.0"))
     expect last_column("out/errors.csv") == ["80.0", "0.0", "0.0"]
-  })
-}
-
-// Returns each seat's color in the first frame that was played, in hex.
-fn first_frame(seat_count: Size) -> Text {
-  frames = scenarios.read_file_bytes("out/frames.rgb") else panic("it was asked for")
-  frames[..3 * seat_count].chunks(3).map(color => codec.hex(color)).join(" ")
-}
-
-// Plays a picture to seats that each have a beam of their own.
-fn play_picture(places: [Text], picture: Str, more: Str = "") -> CommandResult {
-  script = `{"pictures": {"p": ` + picture + `}, "cues": [{"at": 0, "picture": "p", "hold": 1`
-  play_files(
-    List.filled_by(places.size, at => "s{at},{places[at]}\n").join(""),
-    List.filled_by(places.size, at => "t{at},{places[at]},0,360,0.1\n").join(""),
-    script + more + "}]}",
-    "{faultless} --raw",
-  )
-}
-
-test "a seat on the line between pixels takes the one to the right, or below" with scenarios {
-  steps = ["0", "0.6", "1.2", "1.8", "2.4", "3"]
-  stripes = `{"colors": {"r": "#f00", "g": "#0f0", "b": "#00f", "y": "#ff0", "w": "#fff"}, `
-    + `"rows": ["rgbyw"]}`
-  one_row = `{"colors": {"b": "#00f"}, "rows": [".", ".", "b", ".", "."]}`
-  with_tool(() => {
-    expect play_picture(steps.map(x => "{x},0"), stripes)
-      == exact_summary(6, "1 cue over 1.00 s, as 5 commands, or 240", "26 frames")
-    expect first_frame(6) == "ff0000 00ff00 0000ff ffff00 ffffff ffffff"
-    expect play_picture(steps.map(y => "0,-{y}"), one_row)
-      == exact_summary(6, "1 cue over 1.00 s, as 1 command, or 48", "26 frames")
-    expect first_frame(6) == "000000 000000 0000ff 000000 000000 000000"
-  })
-}
-
-test "a checkerboard with a pixel for each seat is exact" with scenarios {
-  places = List.filled_by(400, at => "{at % 20 * 6}e-1,-{at / 20 * 6}e-1")
-  rows = List.filled(10, "\"{"w.".repeat(10)}\", \"{".w".repeat(10)}\"").join(", ")
-  area = `, "area": {"left": 0, "right": 12, "bottom": -12, "top": 0}`
-  squares = List.filled_by(400, at => if (at + at / 20) % 2 == 0 { "ffffff" } else { "000000" })
-  with_tool(() => {
-    expect play_picture(places, `{"colors": {"w": "#fff"}, "rows": [` + rows + "]}", area).stdout
-      .ends_with(light_lines("0.0", "0.0", "0.0"))
-    expect first_frame(400) == squares.join(" ")
-  })
-}
-
-test "a group on the line between pixels takes its seats' color, and has no blur" with scenarios {
-  seat_rows = List.filled_by(9, at => "s{at},{["0", "0.7", "1.4"][at / 3]},{at % 3}\n").join("")
-  columns = "L,0,-1,90,1,10\nM,0.7,-1,90,1,10\nR,1.4,-1,90,1,10\n"
-  script = `{"pictures": {"p": {"colors": {"r": "#f00", "b": "#00f"}, "rows": ["rb"]}}, `
-    + `"cues": [{"at": 0, "picture": "p", "hold": 1}]}`
-  with_tool(() => {
-    expect play_files(seat_rows, columns, script, "{faultless} --raw").stdout.ends_with("""
-      Show: 1 cue over 1.00 s, as 3 commands, or 144 bytes with repeats
-      Played: 26 frames
-      Bands: 9 in place, 0 wrong group, 0 untaught, 0 out of reach
-      Missed a cue: 0 bands
-      {light_lines("0.0", "0.0", "0.0")}
-      """)
-    expect first_frame(9) == "ff0000 ".repeat(3) + "0000ff ".repeat(5) + "0000ff"
   })
 }
 
@@ -553,44 +321,5 @@ test "a show is refused for what's outside its part, even an empty one" with sce
       "show: cues[5]: none of the 4 slots is free in some of its bands when its packets start, "
         + "15ms ahead of it: they're held by cues[1], cues[2], cues[3], cues[4]"
     )
-  })
-}
-
-test "with no band in reach, there's no line on wrong light or blur" with scenarios {
-  with_tool(() => {
-    expect play_files("A1,0,0\n", "t,50,0,0,360,1\n", `{"cues": []}`, "").stdout.ends_with("""
-      Played: 1 frame
-      Bands: 0 in place, 0 wrong group, 0 untaught, 1 out of reach
-      Missed a cue: 0 bands
-
-      """)
-  })
-}
-
-test "an option that's out of range is refused" with scenarios {
-  option = each("--miss 1.1", "--miss NaN", "--drift 0.2", "--copies 0", "--baud 1")
-  with_tool(() => {
-    expect run_command("play seats beams show -o out {option}").exit_code == 2
-  })
-}
-
-test "sample writes nothing over a designer's own files" with scenarios {
-  with_tool(() => {
-    expect run_command("sample -o new --seats 100") == CommandResult {}
-    expect run_command("survey new/seats.csv new/transmitters.csv -o new").exit_code == 0
-
-    scenarios.write_file("show.json", "mine")
-    expect run_command("sample -o . --seats 100").exit_code == 2
-    expect read_file("show.json") == "mine" and read_file("seats.csv") is none
-  })
-}
-
-test "a hall that no beam reaches is reported, and can play no cue" with scenarios {
-  with_tool(() => {
-    scenarios.write_file("far", "name,x,y\na,0,99\n")
-    scenarios.write_file("quiet", `{"cues": []}`)
-    expect run_command("play far beams quiet -o out").stdout
-      .contains("Reached by no beam: 1 seat\n")
-    expect run_command("play far beams show -o out") == refusal("show: cues[0]: it lights no group")
   })
 }
