@@ -1,8 +1,8 @@
 // Cues with a beat, and their time marks.
 import server/scenarios { read_file, run_command }
 import ./tool {
-  a_beam_each, apart, exact_summary, from_show_line, last_column, play_far_apart, play_files,
-  refusal, steady_beat, with_tool,
+  a_beam_each, apart, exact_summary, faultless, from_show_line, light_lines, last_column,
+  play_far_apart, play_files, refusal, steady_beat, with_tool,
 }
 
 fn four_beats_and(first_hold: Str, fifth: Str) -> Text {
@@ -89,5 +89,23 @@ test "a beat that goes over two seconds without a mark is named, even outside th
       == lines
     expect from_show_line(run_command("compile seats beams show -o out --baud 300 --copies 4"))
       == "2 cues over 11.60 s, as 2 commands, or 116 bytes with repeats\n"
+  })
+}
+
+test "of two beats that go as long without a mark, the first in the file is named" with scenarios {
+  script = `{"cues": [{"at": 20, "color": "#00f", "hold": 1}, `
+    + `{"at": 0.1, "color": "#f00", "hold": 1, "beat": {"bpm": 59.94, "count": 2}}, `
+    + `{"at": 0, "color": "#0f0", "hold": 1, "beat": {"bpm": 59.94, "count": 2}}]}`
+  with_tool(() => {
+    result = play_files(apart, a_beam_each, script, "{faultless} --baud 300 --copies 50 --to 1")
+    expect result.stdout.contains("Teaching: 100 packets in 11.75 s\n")
+    expect from_show_line(result) == """
+      3 cues over 21.00 s, as 3 commands, or 2,300 bytes with repeats
+      Time marks: cues[1] goes 2.001 s without one
+      Played: 25 frames, from 0.00 s to 0.96 s
+      Bands: 2 in place, 0 wrong group, 0 untaught, 0 out of reach
+      Missed a cue: 0 bands
+      {light_lines("0.0", "0.0", "0.0")}
+      """
   })
 }

@@ -1,6 +1,8 @@
 // The packets that `compile` lists, and the slots that their cues get.
 import server/scenarios { CommandResult, read_file, run_command }
-import ./tool { faultless, hall_summary, light_lines, play_files, west_and_east, with_tool }
+import ./tool {
+  exact_summary, faultless, hall_summary, light_lines, play_files, west_and_east, with_tool,
+}
 
 test "compile lists every packet" with scenarios {
   with_tool(() => {
@@ -63,5 +65,23 @@ test "a show that the longest idle slots wouldn't fit still plays as written" wi
       Missed a cue: 0 bands
       {light_lines("0.0", "0.0", "0.0")}
       """)
+  })
+}
+
+// They only fit on the second try, in which the cue with the fewest packets left goes last.
+test "pictures that come a little faster than their packets play as written" with scenarios {
+  seat_rows = List.filled_by(4, x => "s{x},{x},0\n").join("")
+  beam_rows = List.filled_by(4, x => "t{x},{x},0,0,360,0.4\n").join("")
+  cues = List.filled_by(8, turn => `{"picture": "p", "hold": 0.1, "at": ` + "{turn * 5}e-1}")
+  script = `{"pictures": {"p": {"colors": {"r": "#f00", "g": "#0f0", "b": "#00f"}, `
+    + `"rows": ["rgb."]}}, "cues": [`
+    + cues.join(", ")
+    + "]}"
+  expected = exact_summary(4, "8 cues over 3.60 s, as 24 commands, or 3,840", "91 frames")
+  with_tool(() => {
+    expect play_files(seat_rows, beam_rows, script, "{faultless} --baud 10000 --copies 10")
+      == CommandResult {
+        stdout: expected.stdout.replace("12 packets in 0.01 s", "40 packets in 0.08 s"),
+      }
   })
 }

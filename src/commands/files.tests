@@ -2,6 +2,11 @@
 import server/scenarios { CommandResult, read_file, run_command }
 import ./tool { refusal, seats, with_tool }
 
+// Returns the bytes of every file, and the folders.
+fn disk_contents() -> (Map<Text, List<u8>>, List<Text>) {
+  scenarios.main_host().edit_disk(disk => (copy disk.files, disk.folders.keys()))
+}
+
 test "a bad or missing input is named" with scenarios {
   with_tool(() => {
     scenarios.write_file("bad", "name,x,y\na,0,0\nb,far,0\n")
@@ -25,6 +30,22 @@ test "a show that's refused leaves no results" with scenarios {
     expect run_command("compile seats beams bad -o out")
       == refusal("bad: cues[0]: it needs a rise, a hold or a fall")
     expect read_file("out/groups.csv") is none
+  })
+}
+
+test "a refused run writes nothing, and leaves the files that it was given" with scenarios {
+  (command, exit_code, message) = each(
+    ("survey twins beams -o out", 1, "twins: two rows have the name A"),
+    ("survey groups.csv beams -o .", 1, "./groups.csv: a result would replace this input"),
+    ("sample -o . --seats 100", 2, `"./show.json": it already exists`),
+  )
+
+  with_tool(() => {
+    scenarios.write_file("twins", "name,x,y\nA,0,0\nA,10,0\n")
+    scenarios.write_file("show.json", `{"cues": []}`)
+    before = disk_contents()
+    expect run_command(command) == CommandResult { exit_code, stderr: "wristbands: {message}\n" }
+    expect disk_contents() == before
   })
 }
 

@@ -63,3 +63,15 @@ test "a group on the line between pixels takes its seats' color, and has no blur
     expect first_frame(9) == "ff0000 ".repeat(3) + "0000ff ".repeat(5) + "0000ff"
   })
 }
+
+test "an area with no height shows the top row, and one with no width the first column"
+    with scenarios {
+  picture = `{"colors": {"r": "#f00", "b": "#00f"}, "rows": ["rr", "b.", "rb"]}`
+  with_tool(() => {
+    expect play_picture(["0,0", "10,0"], picture)
+      == exact_summary(2, "1 cue over 1.00 s, as 1 command, or 36", "26 frames")
+    expect first_frame(2) == "ff0000 ff0000"
+    expect play_picture(["0,10", "0,5", "0,0"], picture).exit_code == 0
+    expect first_frame(3) == "ff0000 0000ff ff0000"
+  })
+}

@@ -1,7 +1,7 @@
 // The frames and the errors that `play` reports, and its options.
 import codec
-import server/scenarios { read_file, run_command }
-import ./tool { play_files, with_tool }
+import server/scenarios { CommandResult, read_file, run_command }
+import ./tool { exact_summary, faultless, play_far_apart, play_files, with_tool }
 
 test "play writes the frames, and how each band did" with scenarios {
   with_tool(() => {
@@ -27,6 +27,16 @@ test "play writes the frames, and how each band did" with scenarios {
       e,out of reach,,,,,
 
       """
+  })
+}
+
+test "a ripple is one command, and the show lasts until it has crossed the hall" with scenarios {
+  script = `{"cues": [{"at": 1, "color": "#0af", "hold": 0.5, `
+    + `"ripple": {"x": 0, "y": 0, "speed": 100}}]}`
+  expected = exact_summary(2, "1 cue over 4.04 s, as 1 command, or 36", "102 frames")
+  with_tool(() => {
+    expect play_far_apart(script, "{faultless} --copies 2")
+      == CommandResult { stdout: expected.stdout.replace("6 packets", "4 packets") }
   })
 }
 

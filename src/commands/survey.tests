@@ -40,6 +40,23 @@ test "a beam's name stands in quotes if it has a space or a quote" with scenario
   })
 }
 
+test "a seat on a beam's edge or at its range is in it" with scenarios {
+  with_tool(() => {
+    scenarios.write_file("seats", "name,x,y\nSide,3,3\nEnd,5,0\nPast,5.01,0\nBehind,-1,0\n")
+    scenarios.write_file("beams", "name,x,y,aim,spread,range\nT,0,0,0,90,5\n")
+    expect run_command("survey seats beams -o out") == CommandResult {
+      stdout: """
+        Hall: 4 seats, 1 transmitter, 1 group
+        Can't be told from another seat: 2 seats
+        Reached by no beam: 2 seats
+        Largest group: 2 seats
+        Positions are off by 1.80 m on average, and 1.80 m at most
+
+        """,
+    }
+  })
+}
+
 test "a hall that no beam reaches is reported, and can play no cue" with scenarios {
   with_tool(() => {
     scenarios.write_file("far", "name,x,y\na,0,99\n")
