@@ -1,18 +1,12 @@
 import random
 import ./beat { Beat }
-import ./compiler { Link, Production }
+import ./compiler { Production }
 import ./crowd { Faults }
 import ./hall { Area, Seat, Transmitter }
 import ./halls { any_hall, row_hall }
 import ./plain { PlainBand, PlainEffect }
 import ./show
-
-fn produce(take venue: Hall, source: Str) -> Production {
-  found = Survey(venue)
-  cues = show.read_cues(source, venue.area(), found.grid)
-  broadcast = compiler.compile(venue, found, cues, Link { baud: 38_400, copies: 1 })
-  Production { venue, found, cues, broadcast }
-}
+import ./shows { produce }
 
 fn blurs_of(production: Production, excerpt: Excerpt? = none) -> List<F64?> {
   Production { venue, found, cues, broadcast } = production

@@ -1,15 +1,14 @@
 import random
 import ./halls { row_hall }
 import ./reports
+import ./shows { produce }
 
 // At the usual speed here, a byte takes a millisecond, and so does the gap after a packet.
 fn compiled(cues: [Text], copies: Copies = 1, seats: Int = 4, baud: Baud = 10_000) -> Broadcast {
-  venue = row_hall(seats)
-  found = Survey(venue)
   picture = `"p": {"colors": {"r": "#f00", "g": "#0f0", "b": "#00f"}, "rows": ["rgb."]}`
   ends = `"ends": {"colors": {"r": "#f00"}, "rows": ["r..r"]}`
   source = `{"pictures": {` + picture + "," + ends + `}, "cues": [` + cues.join(",") + `]}`
-  compile(venue, found, show.read_cues(source, venue.area(), found.grid), Link { baud, copies })
+  produce(row_hall(seats), source, copies, baud).broadcast
 }
 
 fn cue(at: Str, fields: Str = `"color": "#fff"`) -> Text {

@@ -1,20 +1,12 @@
 import random
 import ./beat { Beat }
 import ./bits
-import ./compiler { Link }
 import ./hall { Hall }
 import ./halls { any_hall, row_hall }
 import ./plain
 import ./section { shade_count }
-import ./survey { Survey }
 import ./show
-
-fn produce(take venue: Hall, source: Str, copies: compiler.Copies) -> Production {
-  found = Survey(venue)
-  cues = show.read_cues(source, venue.area(), found.grid)
-  broadcast = compiler.compile(venue, found, cues, Link { baud: 38_400, copies })
-  Production { venue, found, cues, broadcast }
-}
+import ./shows { produce }
 
 fn played(
   production: Production,

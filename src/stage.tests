@@ -1,28 +1,24 @@
 import sockets
-import ./compiler { Link, Production }
 import ./crowd { Faults }
 import ./halls { row_hall }
 import ./plain
 import ./rehearsal { Excerpt }
-import ./show
-import ./survey { Survey }
+import ./shows { produce }
 
-fn short_show(cue_count: Size, copies: compiler.Copies) -> Production {
-  venue = row_hall(3)
-  found = Survey(venue)
-  cue: Text = `{"at": 0, "color": "#f80", "rise": 0.3, "fall": 0.6}`
-  source = `{"cues": [` + List.filled(cue_count, cue).join(",") + `]}`
-  cues = show.read_cues(source, venue.area(), found.grid)
-  broadcast = compiler.compile(venue, found, cues, Link { baud: 38_400, copies })
-  Production { venue, found, cues, broadcast }
-}
+const fade = `{"at": 0, "color": "#f80", "rise": 0.3, "fall": 0.6}`
+const one_fade = `{"cues": [` + fade + "]}"
+const two_fades = `{"cues": [` + fade + ", " + fade + "]}"
 
 test "reels that are played at the same time, and started in any order, take their turns" {
   // The excerpt's first script has so many packets that it ends before any frame is played.
   var in_turn = if each(false, true) {
-    Rehearsal(short_show(2, 50), Faults { drift: 0.1 }, Excerpt { first: 5, end: 17 })
+    Rehearsal(
+      produce(row_hall(3), two_fades, 50),
+      Faults { drift: 0.1 },
+      Excerpt { first: 5, end: 17 },
+    )
   } else {
-    Rehearsal(short_show(1, 2), Faults { drift: 0.1 })
+    Rehearsal(produce(row_hall(3), one_fade, 2), Faults { drift: 0.1 })
   }
 
   in_turn.sections.push(copy in_turn.sections[0])
@@ -43,7 +39,7 @@ test "reels that are played at the same time, and started in any order, take the
 
 test "a signal stops a rehearsal at its next cue or section"
     with Signals = sockets.FakeSignals.new() {
-  run_through = Rehearsal(short_show(1, 2), Faults {})
+  run_through = Rehearsal(produce(row_hall(3), one_fade, 2), Faults {})
   var mark = Bookmark {}, unread = Bookmark {}
   script = run_through.caller.next_script(edit mark, false) else panic("the show has frames")
   returned = Notify.new()
