@@ -2,25 +2,16 @@
 """Plays the sample arena at full size, and judges the files as an outsider would: by README.md and
 the packet format, with its own geometry and its own wristband."""
 import binascii
-import csv
 import filecmp
 import json
 import math
 import os
 import struct
-import subprocess
 from collections import defaultdict
 
+from support import gif_overlays, read, rows, run
+
 INPUTS = ["seats.csv", "transmitters.csv", "show.json"]
-
-
-def run(*arguments):
-    subprocess.run([os.environ["PROGRAM"], *arguments], check=True, timeout=120)
-
-
-def rows(path):
-    with open(path, newline="") as file:
-        return list(csv.DictReader(file))
 
 
 def beams_at(x, y):
@@ -106,22 +97,6 @@ def asked_by(cue, pictures, points, in_reach):
     return {seat: (round((cue["at"] + seconds - first) * 1000), rgb, *fades) for seat, (seconds, rgb) in lit.items()}
 
 
-def gif_frame_count(path):
-    with open(path, "rb") as file:
-        data = file.read()
-    assert data[:6] == b"GIF89a"
-    at, count = 13, 0
-    while data[at] != 0x3B:
-        assert data[at] in (0x21, 0x2C)
-        count += data[at] == 0x2C
-        at += 2 if data[at] == 0x21 else 10 + 768 + 1
-        while data[at]:
-            at += data[at] + 1
-        at += 1
-    assert at == len(data) - 1
-    return count
-
-
 run("sample", "--out", ".")
 run("play", *INPUTS, "--out", "exact", "--miss", "0", "--drift", "0", "--raw")
 seats = rows("seats.csv")
@@ -147,11 +122,10 @@ for heard in set(beams) - {()}:
     assert all(before[1] <= after[0] for before, after in zip(packets, packets[1:])), heard
 
 # The frames are what the broadcast's bytes make a band show.
-with open("exact/frames.rgb", "rb") as file:
-    frames = file.read()
-frame_count = gif_frame_count("exact/show.gif")
+frames = read("exact/frames.rgb")
+frame_count = len(gif_overlays("exact/show.gif"))
 assert len(frames) == frame_count * len(seats) * 3 and frame_count > 500
-assert [gif_frame_count(f"exact/{name}.gif") for name in ("errors", "groups", "blur")] == [1, 1, 1]
+assert [len(gif_overlays(f"exact/{name}.gif")) for name in ("errors", "groups", "blur")] == [1, 1, 1]
 for seat in range(0, len(seats) - 12, 101):
     number, effects = effects_of(beams[seat])
     assert number == int(groups[seat], 16)

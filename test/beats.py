@@ -1,22 +1,18 @@
 #!/usr/bin/env python3
 """Plays long beats to the sample arena at full size, and reads their time marks from broadcast.csv."""
-import csv
 import filecmp
 import json
 import os
 import random
 import re
-import subprocess
 
-
-def run(*arguments):
-    return subprocess.run([os.environ["PROGRAM"], *arguments], check=True, timeout=120, capture_output=True, text=True).stdout
+from support import rows, run
 
 
 def perform(command, hall, cues, *options, out="out"):
     with open("beats.json", "w") as file:
         json.dump({"pictures": pictures, "cues": cues}, file)
-    return run(command, f"{hall}/seats.csv", f"{hall}/transmitters.csv", "beats.json", "--out", out, *options)
+    return run(command, f"{hall}/seats.csv", f"{hall}/transmitters.csv", "beats.json", "--out", out, *options).stdout
 
 
 def wrong_light(summary):
@@ -28,9 +24,8 @@ def lapse_lines(summary):
 
 
 def show_packets():
-    with open("out/broadcast.csv", newline="") as file:
-        rows = [row for row in csv.DictReader(file) if not row["only_from"]]
-    return [(int(row["start_ms"]), int(row["end_ms"]), row["meaning"]) for row in rows]
+    from_all = [row for row in rows("out/broadcast.csv") if not row["only_from"]]
+    return [(int(row["start_ms"]), int(row["end_ms"]), row["meaning"]) for row in from_all]
 
 
 def expect_marks(cue, start, end):

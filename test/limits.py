@@ -2,13 +2,9 @@
 """Runs the most groups and the most cues that a band can count, and one more of each, and then the
 longest cue and the most pulses."""
 import json
-import os
 import re
-import subprocess
 
-
-def run(*arguments):
-    return subprocess.run([os.environ["PROGRAM"], *arguments], capture_output=True, text=True, timeout=120)
+from support import run
 
 
 def write(path, lines):
@@ -20,20 +16,20 @@ def write_square(count):
     write("seats.csv", ["name,x,y", *(f"s{n},{n % 256},{n // 256}" for n in range(count))])
 
 
-def play(cues, pictures={}):
+def play(cues, pictures={}, exit_code=0):
     write("show.json", [json.dumps({"pictures": pictures, "cues": cues})])
-    return run("play", "seats.csv", "beams.csv", "show.json", "--out", "out", "--miss", "0", "--drift", "0")
+    return run("play", "seats.csv", "beams.csv", "show.json", "--out", "out", "--miss", "0", "--drift", "0", exit_code=exit_code)
 
 
 def expect_exact(result, bands):
-    assert result.returncode == 0, result.stderr
     assert f"Bands: {bands} in place, 0 wrong group, 0 untaught" in result.stdout, result.stdout
     assert "Missed a cue: 0 bands" in result.stdout, result.stdout
     assert "Wrong light: 0.0% for the average band in reach, 0.0% at most" in result.stdout, result.stdout
 
 
-def expect_refusal(result, reason):
-    assert result.returncode == 1 and reason in result.stderr, result.stderr
+def expect_refusal(reason, cues, pictures={}):
+    message = play(cues, pictures, exit_code=1).stderr
+    assert reason in message, message
 
 
 # Each row and each column of a square has a beam of its own, from far away.
@@ -53,12 +49,12 @@ expect_exact(fullest, "65,535")
 # Every cell of the grid is taken, and there's one within two meters for each seat.
 assert float(re.search(r"and (\S+) m at most", fullest.stdout)[1]) < 2, fullest.stdout
 write_square(65_536)
-expect_refusal(play([cue], {"noise": noise}), "the beams make 65536 groups")
+expect_refusal("the beams make 65536 groups", [cue], {"noise": noise})
 
 write_square(3)
 flashes = [{"at": n * 2 / 100, "color": f"#{n % 4096:03x}", "hold": 0.03} for n in range(32_768)]
 expect_exact(play(flashes[:-1]), "3")
-expect_refusal(play(flashes), "a band can only count to 32767")
+expect_refusal("a band can only count to 32767", flashes)
 
 # The slowest ripple takes six minutes from corner to corner, and the longest fades three more.
 write("seats.csv", ["name,x,y", "near,0,0", "far,254,254"])

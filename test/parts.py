@@ -1,48 +1,24 @@
 #!/usr/bin/env python3
 """Plays parts of shows at full size, and compares their files with the whole show's."""
-import csv
 import filecmp
 import json
 import os
-import subprocess
 
-
-def run(*arguments, timeout=120):
-    return subprocess.run([os.environ["PROGRAM"], *arguments], check=True, timeout=timeout, capture_output=True, text=True).stdout
+from support import gif_overlays, read, rows, run
 
 
 def play(hall, cues, out, *options, **limits):
     with open("parts.json", "w") as file:
         json.dump({**sample, "cues": cues}, file)
-    return run("play", f"{hall}/seats.csv", f"{hall}/transmitters.csv", "parts.json", "--out", out, *options, **limits)
-
-
-def read(path):
-    with open(path, "rb") as file:
-        return file.read()
+    return run("play", f"{hall}/seats.csv", f"{hall}/transmitters.csv", "parts.json", "--out", out, *options, **limits).stdout
 
 
 def all_but_light(folder):
-    with open(f"{folder}/errors.csv", newline="") as file:
-        return [{**row, "wrong_light_percent": "", "blur_percent": ""} for row in csv.DictReader(file)]
+    return [{**row, "wrong_light_percent": "", "blur_percent": ""} for row in rows(f"{folder}/errors.csv")]
 
 
 def blurs(folder):
-    with open(f"{folder}/errors.csv", newline="") as file:
-        return [row["blur_percent"] for row in csv.DictReader(file)], read(f"{folder}/blur.gif")
-
-
-def gif_overlays(path):
-    """Returns whether each frame lets the one before show through."""
-    data, at, overlays = read(path), 13, []
-    while data[at] != 0x3B:
-        if data[at : at + 2] == b"\x21\xf9":
-            overlays.append(data[at + 3] & 1 == 1)
-        at += 2 if data[at] == 0x21 else 10 + 768 + 1
-        while data[at]:
-            at += data[at] + 1
-        at += 1
-    return overlays
+    return [row["blur_percent"] for row in rows(f"{folder}/errors.csv")], read(f"{folder}/blur.gif")
 
 
 run("sample", "--out", "arena")
@@ -53,8 +29,8 @@ ripple = {"color": "#0af", "rise": 0.05, "fall": 0.3, "ripple": {"x": -62, "y": 
 cues = [*sample["cues"], {**ripple, "at": 24, "beat": {"bpm": 128, "count": 12}}]
 faults = ["--miss", "0.3", "--drift", "0.05", "--seed", "9", "--raw"]
 play("arena", cues, "whole", *faults)
-frames, rows = read("whole/frames.rgb"), all_but_light("whole")
-frame_size = 3 * len(rows)
+frames, bands = read("whole/frames.rgb"), all_but_light("whole")
+frame_size = 3 * len(bands)
 for options, first, end in (
     (["--to", "1"], 0, 25),
     (["--from", "12.01", "--to", "20.5"], 301, 513),
@@ -63,7 +39,7 @@ for options, first, end in (
     play("arena", cues, "part", *faults, *options)
     assert read("part/frames.rgb") == frames[first * frame_size : end * frame_size], options
     assert gif_overlays("part/show.gif") == [False] + [True] * (end - first - 1), options
-    assert all_but_light("part") == rows, options
+    assert all_but_light("part") == bands, options
     for name in ("groups.csv", "groups.gif", "broadcast.csv"):
         assert filecmp.cmp(f"part/{name}", f"whole/{name}", shallow=False), (options, name)
 

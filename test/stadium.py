@@ -4,7 +4,8 @@ pinned here. The frames and the wrong light are those that the first, plain vers
 import hashlib
 import json
 import os
-import subprocess
+
+from support import run
 
 EXPECTED = {
     "blur.gif": "9e21c8d0483e5d2b414b8ea4b2f3cec7",
@@ -17,10 +18,6 @@ EXPECTED = {
 }
 
 
-def run(*arguments):
-    subprocess.run([os.environ["PROGRAM"], *arguments], check=True, timeout=300)
-
-
 def digest(path):
     total = hashlib.sha256()
     with open(path, "rb") as file:
@@ -30,7 +27,7 @@ def digest(path):
 
 
 # The sample's cues come ten times over, with a dark minute in the middle.
-run("sample", "--seats", "80000", "--out", ".")
+run("sample", "--seats", "80000", "--out", ".", timeout=300)
 with open("show.json") as file:
     show = json.load(file)
 starts = [24 * turn + (60 if turn >= 5 else 0) for turn in range(10)]
@@ -38,7 +35,7 @@ show["cues"] = [{**cue, "at": round(cue["at"] + start, 3)} for start in starts f
 with open("long.json", "w") as file:
     json.dump(show, file)
 
-run("play", "seats.csv", "transmitters.csv", "long.json", "--out", "results")
+run("play", "seats.csv", "transmitters.csv", "long.json", "--out", "results", timeout=300)
 found = {name: digest(f"results/{name}") for name in os.listdir("results")}
 os.remove("results/show.gif")  # It's over 300 MB.
 assert found == EXPECTED, found

@@ -10,17 +10,12 @@ import subprocess
 import sys
 import time
 
+from support import command, run
+
 STOPS = [signal.SIGINT, signal.SIGTERM, signal.SIGHUP]
 HALL = ["seats.csv", "transmitters.csv"]
+OUT = ["--out", "out"]
 LONG_PLAY = ["play", *HALL, "beat.json", "--raw"]
-
-
-def command(arguments):
-    return [os.environ["PROGRAM"], *arguments, "--out", "out"]
-
-
-def run(*arguments):
-    subprocess.run(command(arguments), check=True, timeout=120, stdout=subprocess.DEVNULL)
 
 
 def hidden():
@@ -36,7 +31,7 @@ def start_writing(arguments, name):
     fcntl.fcntl(folder, fcntl.F_SETSIG, signal.SIGSTOP)
     fcntl.fcntl(folder, fcntl.F_NOTIFY, fcntl.DN_MODIFY | fcntl.DN_MULTISHOT)
     process = subprocess.Popen(
-        command(arguments),
+        command(*arguments, *OUT),
         stdout=subprocess.DEVNULL,
         stderr=subprocess.PIPE,
         preexec_fn=lambda: fcntl.fcntl(folder, fcntl.F_SETOWN, os.getpid()),
@@ -76,14 +71,14 @@ def check_long_play():
 
     stop(start_writing(LONG_PLAY, "show.gif"), signal.SIGKILL)
     assert len(hidden()) == 2
-    run("play", *HALL, "show.json", "--to", "1")
+    run("play", *HALL, "show.json", "--to", "1", *OUT)
     assert not hidden(), hidden()
 
 
 def check_every_file(arguments):
     """Stops a command at each file that it writes. What's left is just whole results."""
     empty_folder()
-    run(*arguments)
+    run(*arguments, *OUT)
     whole = contents()
     for name in whole:
         for sign in (*STOPS, signal.SIGKILL):
@@ -91,7 +86,7 @@ def check_every_file(arguments):
             stop(start_writing(arguments, name), sign)
             if sign == signal.SIGKILL:
                 assert hidden()
-                run("survey", *HALL)
+                run("survey", *HALL, *OUT)
                 if arguments[0] == "sample":
                     for result in ("groups.csv", "groups.gif"):
                         os.remove(f"out/{result}")
@@ -101,7 +96,7 @@ def check_every_file(arguments):
 def check_others_are_left_alone():
     """Three runs write at once and two are killed, in a folder with results and other people's files."""
     empty_folder()
-    run("play", *HALL, "show.json", "--raw", "--to", "1")
+    run("play", *HALL, "show.json", "--raw", "--to", "1", *OUT)
     for name in ("notes.txt", ".notes", ".show.gif.mine.saving~", ".notes.txt.0123456789abcdef.saving~"):
         pathlib.Path("out", name).write_text("mine")
     before, theirs = contents(), hidden()
@@ -113,7 +108,7 @@ def check_others_are_left_alone():
     stop(first, signal.SIGKILL)
     assert len(hidden() - theirs) == 6 and len(in_use) == 2, hidden()
 
-    run("compile", *HALL, "show.json")
+    run("compile", *HALL, "show.json", *OUT)
     assert hidden() == theirs | in_use, hidden()
     assert before.items() <= contents().items()
     going.send_signal(signal.SIGCONT)
@@ -128,7 +123,7 @@ if not hasattr(fcntl, "F_NOTIFY"):
 # A program inherits the signals that its parent ignores.
 for each in STOPS:
     signal.signal(each, signal.SIG_DFL)
-subprocess.run([os.environ["PROGRAM"], "sample", "--seats", "80000", "--out", "."], check=True, timeout=120)
+run("sample", "--seats", "80000", "--out", ".")
 ripple = {"at": 0, "color": "#0af", "rise": 0.05, "fall": 0.3, "ripple": {"x": 0, "y": 0, "speed": 50}}
 with open("beat.json", "w") as file:
     json.dump({"cues": [{**ripple, "beat": {"bpm": 128, "count": 640}}]}, file)
