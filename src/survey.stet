@@ -18,8 +18,7 @@ pub data Group {
   number: u16,
   beams: List<Size>,
   seats: List<Size>,
-  center: Point,        // which decides its pixel in a picture
-  rough_center: Point,  // which decides its number
+  center: Point,  // the middle of its seats, which decides its pixel in a picture
 }
 
 // A square grid over the hall, whose cells are the group numbers.
@@ -108,20 +107,20 @@ pub fn Survey.new(venue: Hall) -> Survey {
   if alike.size > max_groups { fail TooManyGroups { count: alike.size } }
 
   var groups = alike.map((signature, seats) => {
-    (center, rough_center) = (center_of(venue, seats), rough_center_of(venue, seats))
-    Group { number: packet.untaught, beams: signature, seats, center, rough_center }
+    center = center_of(venue, seats)
+    Group { number: packet.untaught, beams: signature, seats, center }
   })
 
   prove unreached == seats_with([], venue.seats, beams, 0, venue.seats.size)
   prove are_groups(groups, venue.seats, beams)
-  grid = place(edit groups)
+  grid = place(edit groups, venue)
   proof unreached_tell(unreached, venue, beams)
   proof groups_tell(groups, venue, beams)
   Survey { groups, unreached, grid }
 }
 
 // Numbers the groups by a grid over them, and puts them in that order.
-fn place(edit groups: [Group]) -> Grid {
+fn place(edit groups: [Group], venue: Hall) -> Grid {
   claim every later, group in groups {
     group.number != packet.untaught
       and every earlier in 0..later { groups[earlier].number < group.number }
@@ -135,13 +134,30 @@ fn place(edit groups: [Group]) -> Grid {
 
   // Where groups want the same cell, the one with the most people gets it.
   groups.sort_by_int(group => -group.seats.size)
-  grid = Grid.over(groups.map(group => group.rough_center))
-  give_numbers(edit groups, grid)
+  positions = groups.map(group => rough_center_of(venue, group.seats))
+  grid = Grid.over(positions)
+  give_numbers(edit groups, positions, grid)
   groups.sort_by_int(group => group.number)
   grid
 }
 
-fn give_numbers(edit groups: [Group], grid: Grid) {
+// Returns the middle that a group is numbered by, which has no other use. Its running sums can
+// leave it millionths of a meter from the group's `center`, in a large group that's far from 0, and
+// that's enough to put it in the wrong pixel. But their rounding settles ties between cells, so
+// numbering by `center`, or adding in any other way, would renumber some halls.
+fn rough_center_of(venue: Hall, seats: [Size]) -> Point {
+  var x = 0.0, y = 0.0
+  for seat in seats {
+    x += venue.seats[seat].x
+    y += venue.seats[seat].y
+  }
+
+  Point { x: x / F64(seats.size), y: y / F64(seats.size) }
+}
+
+// Gives each group a number that's near its position.
+fn give_numbers(edit groups: [Group], positions: [Point], grid: Grid) {
+  proved require positions.size == groups.size
   claim every at, group in groups {
     group.beams == (old groups)[at].beams and group.seats == (old groups)[at].seats
   }
@@ -149,7 +165,7 @@ fn give_numbers(edit groups: [Group], grid: Grid) {
   claim every group in groups { group.number != packet.untaught }
   claim groups.all_distinct(group => group.number)
 
-  numbers = numbers_for(groups.map(group => grid.in_cells(group.rough_center)))
+  numbers = numbers_for(positions.map(position => grid.in_cells(position)))
   for at, edit group in groups { group.number = numbers[at] }
 }
 
@@ -356,21 +372,10 @@ inline fn lanes_reached(beam: Beam, xs: [F64; side_by_side], ys: [F64; side_by_s
   reached
 }
 
-// In a large group that's far from 0, a running sum can leave this millionths of a meter off.
+// The sums are exact, so that a middle that's on the line between two pixels is found to be on it.
 fn center_of(venue: Hall, seats: [Size]) -> Point {
   x = math.exact_sum(seats.map(seat => F64(venue.seats[seat].x)))
   y = math.exact_sum(seats.map(seat => F64(venue.seats[seat].y)))
-  Point { x: x / F64(seats.size), y: y / F64(seats.size) }
-}
-
-// Its rounding settles ties between cells, so any other way to add would renumber some halls.
-fn rough_center_of(venue: Hall, seats: [Size]) -> Point {
-  var x = 0.0, y = 0.0
-  for seat in seats {
-    x += venue.seats[seat].x
-    y += venue.seats[seat].y
-  }
-
   Point { x: x / F64(seats.size), y: y / F64(seats.size) }
 }
 

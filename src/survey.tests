@@ -93,13 +93,7 @@ fn any_crowd(seed: u64) -> (List<Group>, F64) {
     }
 
     furthest = max(furthest, center.distance(cell))
-    groups.push(Group {
-      number: packet.untaught,
-      beams: [],
-      seats: [],
-      center,
-      rough_center: center,
-    })
+    groups.push(Group { number: packet.untaught, beams: [], seats: [], center })
   }
 
   if rng.chance(0.5) { rng.shuffle(edit groups) }
@@ -110,7 +104,8 @@ test "no group is much further from its number than it has to be" (seed: u64) {
   (crowd, needed) = any_crowd(seed)
   var groups = crowd
   grid = Grid { origin: Point { x: 0.0, y: 0.0 }, cell: 1.0 }
-  give_numbers(edit groups, grid)
+  positions = groups.map(group => group.center)
+  give_numbers(edit groups, positions, grid)
   for group in groups {
     expect grid.position(group.number).distance(group.center) <= 4.0 * needed + 8.0
   }
