@@ -1,5 +1,5 @@
-// Writes GIF files: `opening`, then each `frame`, and then `closing`. Frames don't depend on each
-// other, so they can be made on different cores.
+// Writes GIF files: `opening`, then `add_frame` for each frame, and then `closing`. Frames don't
+// depend on each other, so they can be made on different cores.
 
 pub data Extent { width: u16, height: u16 }
 
