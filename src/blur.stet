@@ -62,8 +62,8 @@ fn Timing.new(index: Size, cues: [Cue], found: Survey, places: [Place]) -> Timin
   claim result.cue == index and result.origin == cues[index].origin(found)
 
   cue = cues[index]
-  parts = cue.parts(found)
-  first = parts.first() else panic("a cue that lights no group is refused")
+  targets = cue.targets(found)
+  first = targets.first() else panic("a cue that lights no group is refused")
   var least_travel = F64.infinity(), most_travel = -F64.infinity()
   for place in places {
     travel = cue.travel_ms(place.point)
@@ -72,7 +72,7 @@ fn Timing.new(index: Size, cues: [Cue], found: Survey, places: [Place]) -> Timin
   }
 
   origin = first.start - cue.wave.delay(found.groups[first.group].number)
-  last_group = parts.map(part => part.start).max() else panic("there's a first")
+  last_group = targets.map(target => target.start).max() else panic("there's a first")
   last_seat = F64(cue.at) + most_travel - least_travel
   latest_end = max(F64(last_group), last_seat) + F64(cue.length())
   Timing { cue: index, origin, least_travel, latest_end, fade: Fade.of(cue.envelope) }

@@ -12,7 +12,7 @@ import ./masks
 import ./packet {
   Address, Color, Command, CueNumber, Elapsed, Mark, Slot, Wait, max_cue, slot_count,
 }
-import ./show { BadShow, Cue, Part, cues_per_batch, start_in_order }
+import ./show { BadShow, Cue, Target, cues_per_batch, start_in_order }
 import ./slot_search { Way }
 import ./survey { Survey }
 import ./teaching
@@ -310,26 +310,26 @@ fn draft(cue: Cue, number: CueNumber, found: Survey) -> Draft? {
   claim if result is some(made) { made.is_of(cue, number, found) }
   claim (result is none) == every group in found.groups { cue.color_for(group) is none }
 
-  parts = cue.parts(found)
-  first = try parts.first()
+  targets = cue.targets(found)
+  first = try targets.first()
   var colors: List<Color?> = List.filled(found.groups.size, none)
   var end = cue.at
   length = cue.length()
-  for done, part in parts {
+  for done, target in targets {
     invariant every index, color in colors {
       color is none or color == cue.color_for(found.groups[index])
     }
 
-    invariant every each in parts[..done] {
+    invariant every each in targets[..done] {
       colors[each.group] == each.color and each.start + length <= end
     }
 
-    colors[part.group] = part.color
-    end = max(end, part.start + length)
+    colors[target.group] = target.color
+    end = max(end, target.start + length)
   }
 
   prove every index, group in found.groups { colors[index] == cue.color_for(group) }
-  palette = Set.of(parts.map(part => part.color)).keys()
+  palette = Set.of(targets.map(target => target.color)).keys()
   prove every group in found.groups {
     if cue.color_for(group) is some(color) { palette.has(color) }
   }
@@ -560,7 +560,7 @@ fn rivals_of(firsts: [Booking], cues: [Cue], found: Survey) -> List<List<Size>> 
     result.size == firsts.size and are_rivals(result, firsts, cues, found)
   }
 
-  var rivals = List<List<Size>>(), batch = List<List<Part>>()
+  var rivals = List<List<Size>>(), batch = List<List<Target>>()
   var holds = List.filled(found.groups.size, List<Hold>())
   for turn, booking in firsts {
     spec batch_start = turn - turn % cues_per_batch
@@ -570,19 +570,19 @@ fn rivals_of(firsts: [Booking], cues: [Cue], found: Survey) -> List<List<Size>> 
       is_held(holds, earlier, cues[firsts[earlier].cue], firsts[turn - 1].end, found)
     }
 
-    invariant turn == batch_start or every at, parts in batch {
-      firsts.get(batch_start + at) is some(first) and cues[first.cue].has_parts(parts, found)
+    invariant turn == batch_start or every at, targets in batch {
+      firsts.get(batch_start + at) is some(first) and cues[first.cue].has_targets(targets, found)
     }
 
     if turn % cues_per_batch == 0 {
       batch = parallel.map(
         firsts[turn..].first_items(cues_per_batch),
-        each => cues[each.cue].parts(found),
+        each => cues[each.cue].targets(found),
       )
     }
 
-    (cue, parts) = (cues[booking.cue], batch[turn % cues_per_batch])
-    others = occupy(edit holds, turn, parts, cue.length(), booking.end) catch full {
+    (cue, targets) = (cues[booking.cue], batch[turn % cues_per_batch])
+    others = occupy(edit holds, turn, targets, cue.length(), booking.end) catch full {
       holders = full.held.map(hold => firsts[hold.turn].cue).sorted_by(each => cues[each].place)
       fail refusal(
         cue,
@@ -598,23 +598,29 @@ fn rivals_of(firsts: [Booking], cues: [Cue], found: Survey) -> List<List<Size>> 
   rivals
 }
 
-// Holds a slot in each part's group, and lets go of the holds there that are over by `now`. Returns
-// the turns of the others, or fails at the first group that has no slot to spare.
-fn occupy(edit holds: [List<Hold>], turn: Size, parts: [Part], length: Int, now: Int) -> BitSet {
+// Holds a slot in each target's group, and lets go of the holds there that are over by `now`.
+// Returns the turns of the others, or fails at the first group that has no slot to spare.
+fn occupy(
+  edit holds: [List<Hold>],
+  turn: Size,
+  targets: [Target],
+  length: Int,
+  now: Int,
+) -> BitSet {
   claim keeps_holds(holds, old holds, now)
   claim if succeeds {
-    every part in parts {
-      is_occupied(part, holds, old holds, result, turn, length, now)
+    every target in targets {
+      is_occupied(target, holds, old holds, result, turn, length, now)
     }
   }
 
   var others = BitSet()
-  for part in parts {
-    edit held = holds[part.group]
+  for target in targets {
+    edit held = holds[target.group]
     held.retain(hold => hold.end > now)
     if held.size >= slot_count { fail Full { held } }
     for hold in held { others.add(hold.turn) }
-    held.push(Hold { turn, end: part.start + length })
+    held.push(Hold { turn, end: target.start + length })
   }
 
   others

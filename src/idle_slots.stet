@@ -2,7 +2,7 @@
 // may still be playing what's in the others.
 import parallel
 import ./packet { Slot, slot_count }
-import ./show { Cue, Part, cues_per_batch }
+import ./show { Cue, Target, cues_per_batch }
 import ./slot_search { Stuck, Way, holders_among, keeps_apart }
 import ./survey { Survey }
 
@@ -22,18 +22,18 @@ pub fn choose(
   require turns.size == rivals.size
   claim if succeeds { result.size == rivals.size and keeps_apart(result, rivals) }
 
-  var chosen = List<Slot>(), batch = List<List<Part>>()
+  var chosen = List<Slot>(), batch = List<List<Target>>()
   var ends: List<Ends> = List.filled(found.groups.size, [never_used; slot_count])
   for turn, cue in turns {
     if turn % cues_per_batch == 0 {
       batch =
-        parallel.map(turns[turn..].first_items(cues_per_batch), each => cues[each].parts(found))
+        parallel.map(turns[turn..].first_items(cues_per_batch), each => cues[each].targets(found))
     }
 
-    parts = batch[turn % cues_per_batch]
+    targets = batch[turn % cues_per_batch]
     holders = holders_among(rivals[turn], chosen)
     var taken: Slot? = none
-    for slot in idlest_first(parts, ends) {
+    for slot in idlest_first(targets, ends) {
       if holders[slot] is not none { continue }
       if edit way is some(ahead) and not ahead.give(turn, slot, rivals) { continue }
       taken = slot
@@ -42,18 +42,18 @@ pub fn choose(
 
     slot = taken else fail Stuck { at: turn }
     length = cues[cue].length()
-    for part in parts { ends[part.group][slot] = part.start + length }
+    for target in targets { ends[target.group][slot] = target.start + length }
     chosen.push(slot)
   }
 
   chosen
 }
 
-// Orders the slots by when their last effects end in these parts' groups. The lowest wins a tie.
-fn idlest_first(parts: [Part], ends: [Ends]) -> List<Slot> {
+// Orders the slots by when their last effects end in these targets' groups. The lowest wins a tie.
+fn idlest_first(targets: [Target], ends: [Ends]) -> List<Slot> {
   var last: Ends = [never_used; slot_count]
-  for part in parts {
-    for slot in 0..slot_count { last[slot] = max(last[slot], ends[part.group][slot]) }
+  for target in targets {
+    for slot in 0..slot_count { last[slot] = max(last[slot], ends[target.group][slot]) }
   }
 
   List.filled_by(slot_count, slot => Slot(slot)).sorted_by(slot => last[slot])

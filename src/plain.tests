@@ -120,11 +120,12 @@ fn mix(effects: [PlainEffect], clock: Int) -> Int {
 fn asked_of(production: Production, group: Int?) -> List<PlainEffect> {
   var effects = List<PlainEffect>()
   for index, cue in production.cues {
-    part = cue.parts(production.found).first_where(part => part.group == group) else continue
+    target =
+      cue.targets(production.found).first_where(target => target.group == group) else continue
     effects.push(PlainEffect {
       cue: index + 1,
-      color: part.color,
-      start: part.start,
+      color: target.color,
+      start: target.start,
       rise: packet.span_ms(cue.envelope.rise),
       hold: packet.span_ms(cue.envelope.hold),
       fall: packet.span_ms(cue.envelope.fall),

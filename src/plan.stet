@@ -33,8 +33,8 @@ pub type Scene {
 
 pub fn Scene.new(cue: Cue, number: CueNumber, found: Survey) -> Scene {
   var asks = List.filled(found.groups.size + 1, unlit)
-  for part in cue.parts(found) {
-    asks[part.group] = u32(((part.start - cue.at) << color_bits) + part.color)
+  for target in cue.targets(found) {
+    asks[target.group] = u32(((target.start - cue.at) << color_bits) + target.color)
   }
 
   rhythm = Rhythm { tempo: cue.beat?.tempo else 0, last: beat.last_offset(cue.beat) }

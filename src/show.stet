@@ -62,9 +62,9 @@ pub type Cue {
 pub fn Cue.length(self) -> Int { beat.last_offset(@beat) + @envelope.ms() }
 
 // What a cue asks of one group, which is an index into the survey's.
-pub data Part { group: Size, color: Color, start: Int }
+pub data Target { group: Size, color: Color, start: Int }
 
-// The cores work out the parts of this many cues at a time.
+// The cores work out the targets of this many cues at a time.
 pub const cues_per_batch = 16
 
 // `path` says where in the file, as in cues[3].
@@ -273,51 +273,51 @@ pub spec fn Cue.end_for(self, group: Group, found: Survey) -> Int {
   @start_for(group, found) + @length()
 }
 
-pub spec fn Cue.has_parts(self, parts: [Part], found: Survey) -> Bool {
-  (every part in parts {
-    found.groups.get(part.group) is some(group)
-      and @color_for(group) == part.color
-      and part.start == @start_for(group, found)
+pub spec fn Cue.has_targets(self, targets: [Target], found: Survey) -> Bool {
+  (every target in targets {
+    found.groups.get(target.group) is some(group)
+      and @color_for(group) == target.color
+      and target.start == @start_for(group, found)
   })
     and every index, group in found.groups {
-      @color_for(group) is none or any part in parts { part.group == index }
+      @color_for(group) is none or any target in targets { target.group == index }
     }
 }
 
-// Returns a part for each group that the cue lights.
-pub fn Cue.parts(self, found: Survey) -> List<Part> {
-  claim @has_parts(result, found)
+// Returns a target for each group that the cue lights.
+pub fn Cue.targets(self, found: Survey) -> List<Target> {
+  claim @has_targets(result, found)
 
   // The cue starts on time.
-  claim every part in result { part.start >= @at }
-  claim result.is_empty() or any part in result { part.start == @at }
+  claim every target in result { target.start >= @at }
+  claim result.is_empty() or any target in result { target.start == @at }
 
-  var parts = List<Part>(), least_delay = Int.max_value()
-  parts.reserve(found.groups.size)
+  var targets = List<Target>(), least_delay = Int.max_value()
+  targets.reserve(found.groups.size)
   for index, group in found.groups {
     invariant least_delay == @least_delay(found.groups[..index])
-    invariant every part in parts {
-      part.group < index
-        and @color_for(found.groups[part.group]) == part.color
-        and part.start == @at + @wave.delay(found.groups[part.group].number)
+    invariant every target in targets {
+      target.group < index
+        and @color_for(found.groups[target.group]) == target.color
+        and target.start == @at + @wave.delay(found.groups[target.group].number)
     }
 
     invariant every at in 0..index {
-      @color_for(found.groups[at]) is none or any part in parts { part.group == at }
+      @color_for(found.groups[at]) is none or any target in targets { target.group == at }
     }
 
-    invariant if parts.is_empty() {
+    invariant if targets.is_empty() {
       least_delay == Int.max_value()
     } else {
-      any part in parts { part.start == @at + least_delay }
+      any target in targets { target.start == @at + least_delay }
     }
 
     color = @color_at(group.center) else continue
     delay = @wave.delay(group.number)
     least_delay = min(least_delay, delay)
-    parts.push(Part { group: index, color, start: @at + delay })
+    targets.push(Target { group: index, color, start: @at + delay })
   }
 
-  for edit part in parts { part.start -= least_delay }
-  parts
+  for edit target in targets { target.start -= least_delay }
+  targets
 }

@@ -1,9 +1,9 @@
 import random
 import ./hall { Hall, Seat, Transmitter }
 
-// Returns the parts of a show's first cue, in a hall of four groups on the corners of a 40 by 30
+// Returns the targets of a show's first cue, in a hall of four groups on the corners of a 40 by 30
 // meter rectangle. They're in the order bottom left, bottom right, top left, top right.
-fn corner_parts(source: Str) -> List<Part> {
+fn corner_targets(source: Str) -> List<Target> {
   corners = [(0.0, 0.0), (40.0, 0.0), (0.0, 30.0), (40.0, 30.0)]
   venue = Hall {
     seats: corners.map(((x, y)) => Seat { name: "{x} {y}", x, y }),
@@ -13,7 +13,7 @@ fn corner_parts(source: Str) -> List<Part> {
   }
 
   found = Survey(venue)
-  read_cues(source, venue.area(), found.grid)[0].parts(found)
+  read_cues(source, venue.area(), found.grid)[0].targets(found)
 }
 
 fn one_cue(fields: Str) -> Text { `{"cues": [{"at": 2, ` + fields + `}]}` }
@@ -25,7 +25,7 @@ fn picture_cue(picture: Str) -> Text {
 
 // A cell here is 16 cm, which a wave at 10 m/s crosses in 16 ms.
 fn starts_near(fields: Str, expected: [Int]) -> Bool {
-  starts = corner_parts(red_cue(fields)).map(part => part.start)
+  starts = corner_targets(red_cue(fields)).map(target => target.start)
   starts.min() == 2000
     and starts.size == expected.size
     and List.filled_by(starts.size, i => (starts[i] - expected[i]).abs()).max() is some(worst)
@@ -41,8 +41,9 @@ test "waves cross the hall in their direction and at their speed" {
 }
 
 test "a picture's first row is at the top, and a dot is dark" {
-  parts = corner_parts(picture_cue(`{"colors": {"r": "#F00", "é": "#00f"}, "rows": ["ré", ".r"]}`))
-  expect parts.map(part => (part.group, part.color)) == [(1, 0xf00), (2, 0xf00), (3, 0x00f)]
+  targets =
+    corner_targets(picture_cue(`{"colors": {"r": "#F00", "é": "#00f"}, "rows": ["ré", ".r"]}`))
+  expect targets.map(target => (target.group, target.color)) == [(1, 0xf00), (2, 0xf00), (3, 0x00f)]
 }
 
 // One side of a picture, as it's written. Lengths are in tenths of a millionth of a meter.
@@ -117,22 +118,22 @@ test "a seat or a group's middle takes the pixel that its written position gives
   cue = read_cues(numbered_picture(across, down), venue.area(), found.grid)[0]
   color = Color(64 * down.pixel_of(y) + across.pixel_of(x))
   expect cue.color_at(venue.seats[count].point()) == color
-  expect cue.parts(found).map(part => part.color) == [color]
+  expect cue.targets(found).map(target => target.color) == [color]
 }
 
 test "an area includes its edges" {
-  parts = corner_parts(red_cue(`"area": {"left": 40, "bottom": 0, "right": 40, "top": 30}`))
-  expect parts.map(part => part.group) == [1, 3]
+  targets = corner_targets(red_cue(`"area": {"left": 40, "bottom": 0, "right": 40, "top": 30}`))
+  expect targets.map(target => target.group) == [1, 3]
 }
 
 test "cues may be written in any order" {
   source =
     `{"cues": [{"at": 9, "color": "#f00", "hold": 1}, {"at": 0.25, "color": "#f00", "hold": 1}]}`
-  expect corner_parts(source)[0].start == 250
+  expect corner_targets(source)[0].start == 250
 }
 
 fn complaint(source: Str) -> Text {
-  _ = corner_parts(source) catch e { return "{e}" }
+  _ = corner_targets(source) catch e { return "{e}" }
   "none"
 }
 
@@ -151,9 +152,9 @@ test "a mistake in a cue is named" {
   }
 
   expect complaint(red_cue(`"rise": 1.25`)).starts_with("cues[0]: a band can't time 1.250 s")
-  expect corner_parts(red_cue(each(`"rise": -1`, `"rize": 1`, `"rise": 0.0001`))) fails json.Error {
-    ..,
-  }
+  expect corner_targets(
+    red_cue(each(`"rise": -1`, `"rize": 1`, `"rise": 0.0001`))
+  ) fails json.Error { .. }
 }
 
 fn beat_cue(at: Str, hold: Str, fields: Str) -> Text {

@@ -172,9 +172,9 @@ spec fn keeps_holds(holds: [List<Hold>], before: [List<Hold>], now: Int) -> Bool
   }
 }
 
-// The part has a hold in its group, and `met` has the turns of those that were still there.
+// The target has a hold in its group, and `met` has the turns of those that were still there.
 spec fn is_occupied(
-  part: Part,
+  target: Target,
   holds: [List<Hold>],
   before: [List<Hold>],
   met: BitSet,
@@ -182,10 +182,11 @@ spec fn is_occupied(
   length: Int,
   now: Int,
 ) -> Bool {
-  part.group < min(holds.size, before.size)
-    and (every hold in before[part.group] { hold.end <= now or met.has(hold.turn) })
-    and (part.start + length <= now
-      or any hold in holds[part.group] { hold.turn == turn and hold.end == part.start + length })
+  target.group < min(holds.size, before.size)
+    and (every hold in before[target.group] { hold.end <= now or met.has(hold.turn) })
+    and (target.start + length <= now or any hold in holds[target.group] {
+      hold.turn == turn and hold.end == target.start + length
+    })
 }
 
 // By that time, a cue is over in all the groups that it shares with the next.
