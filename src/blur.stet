@@ -10,7 +10,7 @@ import ./hall { Hall, Point }
 import ./packet { Color }
 import ./plan { Fade, Millis }
 import ./rehearsal { Excerpt, frame_ms }
-import ./show { Cue }
+import ./show { Cue, Layout }
 import ./survey { Group, Survey }
 
 const seats_per_piece = 1024
@@ -62,8 +62,7 @@ fn Timing.new(index: Size, cues: [Cue], found: Survey, places: [Place]) -> Timin
   claim result.cue == index and result.origin == cues[index].origin(found)
 
   cue = cues[index]
-  targets = cue.targets(found)
-  first = targets.first() else panic("a cue that lights no group is refused")
+  Layout { origin, targets } = cue.layout(found)
   var least_travel = F64.infinity(), most_travel = -F64.infinity()
   for place in places {
     travel = cue.travel_ms(place.point)
@@ -71,8 +70,8 @@ fn Timing.new(index: Size, cues: [Cue], found: Survey, places: [Place]) -> Timin
     if travel < least_travel and cue.color_at(place.point) is not none { least_travel = travel }
   }
 
-  origin = first.start - cue.wave.delay(found.groups[first.group].number)
-  last_group = targets.map(target => target.start).max() else panic("there's a first")
+  last_group =
+    targets.map(target => target.start).max() else panic("a cue that lights no group is refused")
   last_seat = F64(cue.at) + most_travel - least_travel
   latest_end = max(F64(last_group), last_seat) + F64(cue.length())
   Timing { cue: index, origin, least_travel, latest_end, fade: Fade.of(cue.envelope) }

@@ -12,7 +12,7 @@ import ./masks
 import ./packet {
   Address, Color, Command, CueNumber, Elapsed, Mark, Slot, Wait, max_cue, slot_count,
 }
-import ./show { BadShow, Cue, Target, cues_per_batch, start_in_order }
+import ./show { BadShow, Cue, Layout, Target, cues_per_batch, start_in_order }
 import ./slot_search { Way }
 import ./survey { Survey }
 import ./teaching
@@ -310,8 +310,8 @@ fn draft(cue: Cue, number: CueNumber, found: Survey) -> Draft? {
   claim if result is some(made) { made.is_of(cue, number, found) }
   claim (result is none) == every group in found.groups { cue.color_for(group) is none }
 
-  targets = cue.targets(found)
-  first = try targets.first()
+  Layout { origin, targets } = cue.layout(found)
+  if targets.is_empty() { return none }
   var colors: List<Color?> = List.filled(found.groups.size, none)
   var end = cue.at
   length = cue.length()
@@ -354,7 +354,7 @@ fn draft(cue: Cue, number: CueNumber, found: Survey) -> Draft? {
     }))
   }
 
-  Draft { commands, origin: first.start - cue.wave.delay(found.groups[first.group].number), end }
+  Draft { commands, origin, end }
 }
 
 // `colors` has each group's.
@@ -577,7 +577,7 @@ fn rivals_of(firsts: [Booking], cues: [Cue], found: Survey) -> List<List<Size>> 
     if turn % cues_per_batch == 0 {
       batch = parallel.map(
         firsts[turn..].first_items(cues_per_batch),
-        each => cues[each.cue].targets(found),
+        each => cues[each.cue].layout(found).targets,
       )
     }
 

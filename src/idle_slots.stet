@@ -26,8 +26,10 @@ pub fn choose(
   var ends: List<Ends> = List.filled(found.groups.size, [never_used; slot_count])
   for turn, cue in turns {
     if turn % cues_per_batch == 0 {
-      batch =
-        parallel.map(turns[turn..].first_items(cues_per_batch), each => cues[each].targets(found))
+      batch = parallel.map(
+        turns[turn..].first_items(cues_per_batch),
+        each => cues[each].layout(found).targets,
+      )
     }
 
     targets = batch[turn % cues_per_batch]

@@ -120,8 +120,8 @@ fn mix(effects: [PlainEffect], clock: Int) -> Int {
 fn asked_of(production: Production, group: Int?) -> List<PlainEffect> {
   var effects = List<PlainEffect>()
   for index, cue in production.cues {
-    target =
-      cue.targets(production.found).first_where(target => target.group == group) else continue
+    target = cue.layout(production.found).targets.first_where(target => target.group == group)
+      else continue
     effects.push(PlainEffect {
       cue: index + 1,
       color: target.color,

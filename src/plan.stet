@@ -33,7 +33,7 @@ pub type Scene {
 
 pub fn Scene.new(cue: Cue, number: CueNumber, found: Survey) -> Scene {
   var asks = List.filled(found.groups.size + 1, unlit)
-  for target in cue.targets(found) {
+  for target in cue.layout(found).targets {
     asks[target.group] = u32(((target.start - cue.at) << color_bits) + target.color)
   }
 

@@ -64,6 +64,12 @@ pub fn Cue.length(self) -> Int { beat.last_offset(@beat) + @envelope.ms() }
 // What a cue asks of one group, which is an index into the survey's.
 pub data Target { group: Size, color: Color, start: Int }
 
+// What a cue asks of the whole hall.
+pub data Layout {
+  origin: Int,            // when a band would start if its wave had no delay
+  targets: List<Target>,  // one for each group that it lights
+}
+
 // The cores work out the targets of this many cues at a time.
 pub const cues_per_batch = 16
 
@@ -284,13 +290,12 @@ pub spec fn Cue.has_targets(self, targets: [Target], found: Survey) -> Bool {
     }
 }
 
-// Returns a target for each group that the cue lights.
-pub fn Cue.targets(self, found: Survey) -> List<Target> {
-  claim @has_targets(result, found)
+pub fn Cue.layout(self, found: Survey) -> Layout {
+  claim @has_targets(result.targets, found) and result.origin == @origin(found)
 
   // The cue starts on time.
-  claim every target in result { target.start >= @at }
-  claim result.is_empty() or any target in result { target.start == @at }
+  claim every target in result.targets { target.start >= @at }
+  claim result.targets.is_empty() or any target in result.targets { target.start == @at }
 
   var targets = List<Target>(), least_delay = Int.max_value()
   targets.reserve(found.groups.size)
@@ -319,5 +324,5 @@ pub fn Cue.targets(self, found: Survey) -> List<Target> {
   }
 
   for edit target in targets { target.start -= least_delay }
-  targets
+  Layout { origin: @at - least_delay, targets }
 }

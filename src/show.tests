@@ -13,7 +13,7 @@ fn corner_targets(source: Str) -> List<Target> {
   }
 
   found = Survey(venue)
-  read_cues(source, venue.area(), found.grid)[0].targets(found)
+  read_cues(source, venue.area(), found.grid)[0].layout(found).targets
 }
 
 fn one_cue(fields: Str) -> Text { `{"cues": [{"at": 2, ` + fields + `}]}` }
@@ -118,7 +118,7 @@ test "a seat or a group's middle takes the pixel that its written position gives
   cue = read_cues(numbered_picture(across, down), venue.area(), found.grid)[0]
   color = Color(64 * down.pixel_of(y) + across.pixel_of(x))
   expect cue.color_at(venue.seats[count].point()) == color
-  expect cue.targets(found).map(target => target.color) == [color]
+  expect cue.layout(found).targets.map(target => target.color) == [color]
 }
 
 test "an area includes its edges" {
