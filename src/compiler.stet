@@ -12,9 +12,10 @@ import ./masks
 import ./packet {
   Address, Color, Command, CueNumber, Elapsed, Mark, Slot, Wait, max_cue, slot_count,
 }
-import ./show { BadShow, Cue, Layout, Target, cues_per_batch, start_in_order }
+import ./show { BadShow, Cue, Layout, Target, start_in_order }
 import ./slot_search { Way }
 import ./survey { Survey }
+import ./target_queue { TargetQueue }
 import ./teaching
 
 // With this limit, the longest teaching and the longest show fit in a band's clock.
@@ -560,28 +561,18 @@ fn rivals_of(firsts: [Booking], cues: [Cue], found: Survey) -> List<List<Size>> 
     result.size == firsts.size and are_rivals(result, firsts, cues, found)
   }
 
-  var rivals = List<List<Size>>(), batch = List<List<Target>>()
+  turns = firsts.map(each => each.cue)
+  var rivals = List<List<Size>>(), queue = TargetQueue()
   var holds = List.filled(found.groups.size, List<Hold>())
   for turn, booking in firsts {
-    spec batch_start = turn - turn % cues_per_batch
-
     invariant rivals.size == turn and are_rivals(rivals, firsts, cues, found)
     invariant every earlier in 0..turn {
       is_held(holds, earlier, cues[firsts[earlier].cue], firsts[turn - 1].end, found)
     }
 
-    invariant turn == batch_start or every at, targets in batch {
-      firsts.get(batch_start + at) is some(first) and cues[first.cue].has_targets(targets, found)
-    }
+    invariant queue.turn == turn and queue.is_of(turns, cues, found)
 
-    if turn % cues_per_batch == 0 {
-      batch = parallel.map(
-        firsts[turn..].first_items(cues_per_batch),
-        each => cues[each.cue].layout(found).targets,
-      )
-    }
-
-    (cue, targets) = (cues[booking.cue], batch[turn % cues_per_batch])
+    (cue, targets) = (cues[booking.cue], queue.pop(turns, cues, found))
     others = occupy(edit holds, turn, targets, cue.length(), booking.end) catch full {
       holders = full.held.map(hold => firsts[hold.turn].cue).sorted_by(each => cues[each].place)
       fail refusal(

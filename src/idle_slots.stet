@@ -1,10 +1,10 @@
 // Gives each cue the slot that has been idle longest in its bands, since a band with a slow clock
 // may still be playing what's in the others.
-import parallel
 import ./packet { Slot, slot_count }
-import ./show { Cue, Target, cues_per_batch }
+import ./show { Cue, Target }
 import ./slot_search { Stuck, Way, holders_among, keeps_apart }
 import ./survey { Survey }
+import ./target_queue { TargetQueue }
 
 // When each slot's last effect ends in one group.
 type Ends = [Int; slot_count]
@@ -22,17 +22,10 @@ pub fn choose(
   require turns.size == rivals.size
   claim if succeeds { result.size == rivals.size and keeps_apart(result, rivals) }
 
-  var chosen = List<Slot>(), batch = List<List<Target>>()
+  var chosen = List<Slot>(), queue = TargetQueue()
   var ends: List<Ends> = List.filled(found.groups.size, [never_used; slot_count])
   for turn, cue in turns {
-    if turn % cues_per_batch == 0 {
-      batch = parallel.map(
-        turns[turn..].first_items(cues_per_batch),
-        each => cues[each].layout(found).targets,
-      )
-    }
-
-    targets = batch[turn % cues_per_batch]
+    targets = queue.pop(turns, cues, found)
     holders = holders_among(rivals[turn], chosen)
     var taken: Slot? = none
     for slot in idlest_first(targets, ends) {

@@ -70,9 +70,6 @@ pub data Layout {
   targets: List<Target>,  // one for each group that it lights
 }
 
-// The cores work out the targets of this many cues at a time.
-pub const cues_per_batch = 16
-
 // `path` says where in the file, as in cues[3].
 pub data BadShow { path: Text, reason: Text }
 
