@@ -3,16 +3,13 @@
 part proofs/compiler
 
 import bitset { BitSet }
-import parallel
 import ./air { Air, Baud, Transmission }
+import ./drafting { Draft, are_drafts_of, is_part_of }
 import ./hall { Hall }
 import ./idle_slots
-import ./marks { Place, Stretch }
-import ./masks
-import ./packet {
-  Address, Color, Command, CueNumber, Elapsed, Mark, Slot, Wait, max_cue, slot_count,
-}
-import ./show { BadShow, Cue, Layout, Target, start_in_order }
+import ./marks { Stretch }
+import ./packet { Command, Elapsed, Mark, Slot, Wait, max_cue, slot_count }
+import ./show { BadShow, Cue, Target, start_in_order }
 import ./slot_search { Way }
 import ./survey { Survey }
 import ./target_queue { TargetQueue }
@@ -37,13 +34,6 @@ pub data Lapse { place: Size, ms: Int }
 
 // A show that's ready to send, and what it was made from.
 pub data Production { venue: Hall, found: Survey, cues: List<Cue>, broadcast: Broadcast }
-
-// A cue's commands, which still need their slot and their wait. Times from here on are the show's.
-data Draft {
-  commands: List<Command>,
-  origin: Int,  // when a band would start if its wave had no delay
-  end: Int,
-}
 
 // One copy of a command, with its place on the air.
 data Booking { cue: Size, command: Command, start: Int, end: Int }
@@ -163,7 +153,7 @@ pub fn compile(venue: Hall, found: Survey, cues: [Cue], link: Link) -> Broadcast
   }
 
   var timetable = Air(venue, found, link.baud)
-  drafts = draft_all(cues, found)
+  drafts = drafting.draft_all(cues, found)
 
   // The search may give up on a crowded show that the longest idle slots happen to suit. Those are
   // tried alone only at the end, so that they never move the packets of a show that it accepts.
@@ -249,7 +239,7 @@ fn book_marks(
   marks.places_for(beats, busy, air.time_for(packet.mark_size, baud)).map(place => {
     cue = beat_cues[place.beat]
     elapsed = Elapsed(place.end - drafts[cue].origin)
-    mark = Mark { slot: slots[cue], cue: cue_number(cue), elapsed }
+    mark = Mark { slot: slots[cue], cue: drafting.cue_number(cue), elapsed }
     MarkBooking { mark, start: place.start, end: place.end }
   })
 }
@@ -274,119 +264,6 @@ fn longest_lapse(cues: [Cue], drafts: [Draft], time_marks: [MarkBooking]) -> Lap
   }
 
   lapses.min_by(lapse => (-lapse.ms, lapse.place))
-}
-
-fn draft_all(cues: [Cue], found: Survey) -> List<Draft> {
-  claim if succeeds { are_drafts_of(result, cues, found) }
-
-  tried = parallel.filled_by(cues.size, index => draft(cues[index], cue_number(index), found))
-  var drafts = List<Draft>()
-  for index, each in take tried {
-    drafts.push(each else fail refusal(cues[index], "it lights no group"))
-  }
-
-  drafts
-}
-
-// Later cues have higher numbers, since a band ignores a number below the one in its slot.
-pub fn cue_number(index: Size) -> CueNumber { CueNumber(index + 1) }
-
-fn path_of(cue: Cue) -> Text { "cues[{cue.place}]" }
-fn refusal(cue: Cue, reason: Str) -> BadShow { BadShow { path: path_of(cue), reason } }
-
-// The command has the cue's fade, wave and beat, and takes in only groups that the cue gives its
-// color.
-spec fn is_part_of(command: Command, cue: Cue, found: Survey) -> Bool {
-  command.envelope == cue.envelope
-    and command.wave == cue.wave
-    and command.beat == cue.beat
-    and every group in found.groups {
-      if command.address.includes(group.number) { cue.color_for(group) == command.color }
-    }
-}
-
-// Returns none if the cue lights no group.
-fn draft(cue: Cue, number: CueNumber, found: Survey) -> Draft? {
-  // A cue's masks take in just the groups that it lights, each with its own color.
-  claim if result is some(made) { made.is_of(cue, number, found) }
-  claim (result is none) == every group in found.groups { cue.color_for(group) is none }
-
-  Layout { origin, targets } = cue.layout(found)
-  if targets.is_empty() { return none }
-  var colors: List<Color?> = List.filled(found.groups.size, none)
-  var end = cue.at
-  length = cue.length()
-  for done, target in targets {
-    invariant every index, color in colors {
-      color is none or color == cue.color_for(found.groups[index])
-    }
-
-    invariant every each in targets[..done] {
-      colors[each.group] == each.color and each.start + length <= end
-    }
-
-    colors[target.group] = target.color
-    end = max(end, target.start + length)
-  }
-
-  prove every index, group in found.groups { colors[index] == cue.color_for(group) }
-  palette = Set.of(targets.map(target => target.color)).keys()
-  prove every group in found.groups {
-    if cue.color_for(group) is some(color) { palette.has(color) }
-  }
-
-  var commands = List<Command>()
-  for done, color in palette {
-    invariant every group in found.groups {
-      if cue.color_for(group) is some(own) and palette[..done].has(own) {
-        any command in commands { command.address.includes(group.number) }
-      }
-    }
-
-    commands.append(addresses_for(color, colors, found).map(address => Command {
-      address,
-      slot: 0,
-      cue: number,
-      color,
-      wait: 0,
-      envelope: cue.envelope,
-      wave: cue.wave,
-      beat: cue.beat,
-    }))
-  }
-
-  Draft { commands, origin, end }
-}
-
-// `colors` has each group's.
-fn addresses_for(color: Color, colors: [Color?], found: Survey) -> List<Address> {
-  require colors.size == found.groups.size
-  claim every index, group in found.groups {
-    (colors[index] == color) == any address in result { address.includes(group.number) }
-  }
-
-  var wanted = List<u16>(), others = List<u16>()
-  for index, group in found.groups {
-    invariant every number in wanted {
-      any at in 0..index { found.groups[at].number == number and colors[at] == color }
-    }
-
-    invariant every number in others {
-      any at in 0..index { found.groups[at].number == number and colors[at] != color }
-    }
-
-    invariant every at in 0..index {
-      if colors[at] == color {
-        wanted.has(found.groups[at].number)
-      } else {
-        others.has(found.groups[at].number)
-      }
-    }
-
-    if colors[index] == color { wanted.push(group.number) } else { others.push(group.number) }
-  }
-
-  masks.cover(wanted, others)
 }
 
 // Which cue goes next to its start, when several want the air.
@@ -468,9 +345,8 @@ fn book(
     (cue, left) = open.pop() else panic("a cue was just opened")
     if left > 1 { open.push((cue, left - 1)) }
     Draft { commands, origin, .. } = drafts[cue]
-    wait = Wait.of(origin - end) else fail refusal(
-      cues[cue],
-      "its packets or its wave would have to set off more than two hours ahead",
+    wait = Wait.of(origin - end) else fail cues[cue].refusal(
+      "its packets or its wave would have to set off more than two hours ahead"
     )
 
     command = Command { ..commands[(left - 1) % commands.size], wait }
@@ -541,9 +417,8 @@ fn slots_in_turn(firsts: [Booking], cues: [Cue], found: Survey, sharing: Sharing
       idle_slots.choose(turns, cues, found, rivals, Way(possible else fail stuck, rivals))
     }
   } catch e {
-    fail refusal(
-      cues[turns[e.at]],
-      "none of the {slot_count} slots could be kept free in all its bands, though each band has one",
+    fail cues[turns[e.at]].refusal(
+      "none of the {slot_count} slots could be kept free in all its bands, though each band has one"
     )
   }
 }
@@ -575,11 +450,10 @@ fn rivals_of(firsts: [Booking], cues: [Cue], found: Survey) -> List<List<Size>> 
     (cue, targets) = (cues[booking.cue], queue.pop(turns, cues, found))
     others = occupy(edit holds, turn, targets, cue.length(), booking.end) catch full {
       holders = full.held.map(hold => firsts[hold.turn].cue).sorted_by(each => cues[each].place)
-      fail refusal(
-        cue,
+      fail cue.refusal(
         "none of the {slot_count} slots is free in some of its bands when its packets start, "
           + "{Duration.from_ms(cue.at - booking.start)} ahead of it: "
-          + "they're held by {holders.map(each => path_of(cues[each])).join(", ")}",
+          + "they're held by {holders.map(each => cues[each].path()).join(", ")}"
       )
     }
 

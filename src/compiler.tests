@@ -272,7 +272,7 @@ test "a show is accepted if its packets have a way to share the air" (seed: u64)
 test "each command is sent as often as was asked, even when cues tie or start a day in" {
   (copies, at) = (each(1, 2, 50), each("0", "86400"))
   broadcast = compiled([cue(at, `"picture": "p"`), cue(at), cue(at)], copies)
-  var counts = Map<(u16, Address), Int>()
+  var counts = Map<(u16, packet.Address), Int>()
   for (_, command) in broadcast.commands() { counts.increment((command.cue, command.address)) }
   expect counts.values() == List.filled(5, copies)
 }

@@ -13,6 +13,7 @@ import ./section { Event, Outcome, Section, Strip }
 import ./show { Cue }
 import ./survey { Survey }
 import ./packet
+import ./drafting
 
 pub const frame_ms = 40
 const frames_per_reel = 8
@@ -292,7 +293,7 @@ pub fn Caller.next_script(self, edit mark: Bookmark, is_exact: Bool) -> Script? 
       // Thousands of cues that start together can take many seconds.
       if not tasks.yield_now() { fail Canceled {} }
       @send_until(at, edit mark, edit events)
-      events.push(:cue(Scene(@cues[mark.cues], compiler.cue_number(mark.cues), @found)))
+      events.push(:cue(Scene(@cues[mark.cues], drafting.cue_number(mark.cues), @found)))
       mark.cues += 1
     }
 

@@ -77,6 +77,9 @@ BadShow is Shown {
   fn text(self) -> Text { "{@path}: {@reason}" }
 }
 
+pub fn Cue.path(self) -> Text { "cues[{@place}]" }
+pub fn Cue.refusal(self, reason: Str) -> BadShow { BadShow { path: @path(), reason } }
+
 data Mistake { reason: Text }
 
 pub spec fn start_in_order(cues: [Cue]) -> Bool {

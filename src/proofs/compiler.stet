@@ -1,21 +1,7 @@
 // What each of the compiler's stages hands to the next.
 part of compiler
 
-spec fn Draft.is_of(self, cue: Cue, number: Int, found: Survey) -> Bool {
-  @origin == cue.origin(found)
-    and (every command in @commands { command.cue == number and is_part_of(command, cue, found) })
-    and every group in found.groups {
-      if cue.color_for(group) is not none {
-        cue.end_for(group, found) <= @end
-          and any command in @commands { command.address.includes(group.number) }
-      }
-    }
-}
-
-spec fn are_drafts_of(drafts: [Draft], cues: [Cue], found: Survey) -> Bool {
-  drafts.size == cues.size
-    and every index, each in drafts { each.is_of(cues[index], index + 1, found) }
-}
+import ../drafting
 
 spec fn Booking.is_copy_of(self, command: Command, cue: Int) -> Bool {
   @cue == cue and @command == Command { ..command, wait: @command.wait }
