@@ -6,6 +6,12 @@ import ./survey { Group, Survey }
 
 pub type Baud = Int where 300 <= it <= 1_000_000
 
+// With this limit, the longest teaching and the longest show fit in a band's clock.
+pub type Copies = Int where 1 <= it <= 50
+
+// How fast the beams are, and how many times each lesson and command is sent.
+pub data Link { baud: Baud, copies: Copies }
+
 const bits_per_byte = 10  // with a start bit and a stop bit
 const gap_ms = 1          // the silence that ends a packet
 

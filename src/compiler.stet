@@ -3,22 +3,18 @@
 part proofs/compiler
 
 import bitset { BitSet }
-import ./air { Air, Baud, Transmission }
+import ./air { Air, Baud, Link, Transmission }
+import ./air_booking { Booking, are_bookings_of, are_in_turn }
 import ./drafting { Draft, are_drafts_of, is_part_of }
 import ./hall { Hall }
 import ./idle_slots
 import ./marks { Stretch }
-import ./packet { Command, Elapsed, Mark, Slot, Wait, max_cue, slot_count }
+import ./packet { Command, Elapsed, Mark, Slot, max_cue, slot_count }
 import ./show { BadShow, Cue, Target, start_in_order }
 import ./slot_search { Way }
 import ./survey { Survey }
 import ./target_queue { TargetQueue }
 import ./teaching
-
-// With this limit, the longest teaching and the longest show fit in a band's clock.
-pub type Copies = Int where 1 <= it <= 50
-
-pub data Link { baud: Baud, copies: Copies }
 
 pub data Broadcast {
   timetable: Air,
@@ -34,9 +30,6 @@ pub data Lapse { place: Size, ms: Int }
 
 // A show that's ready to send, and what it was made from.
 pub data Production { venue: Hall, found: Survey, cues: List<Cue>, broadcast: Broadcast }
-
-// One copy of a command, with its place on the air.
-data Booking { cue: Size, command: Command, start: Int, end: Int }
 
 // A time mark, with its place on the air.
 data MarkBooking { mark: Mark, start: Int, end: Int }
@@ -266,13 +259,6 @@ fn longest_lapse(cues: [Cue], drafts: [Draft], time_marks: [MarkBooking]) -> Lap
   lapses.min_by(lapse => (-lapse.ms, lapse.place))
 }
 
-// Which cue goes next to its start, when several want the air.
-type Priority =
-  // A large picture's packets flow around the cues before it, which then wait very little.
-  | earliest
-  // The one with the fewest packets left, so that the fewest cues hold a slot while they wait.
-  | shortest
-
 // Whether a search has to find some way to share the slots, before the longest idle ones are tried.
 type Sharing = searched | unsearched
 
@@ -294,69 +280,14 @@ fn arrange(
   }
 
   {
-    booked = book(cues, drafts, link.copies, link.baud, :earliest)
+    booked = air_booking.book(cues, drafts, link, :earliest)
     chosen = choose_slots(cues, booked, found, sharing)
     (booked, chosen)
   } catch BadShow(_) {
-    booked = book(cues, drafts, link.copies, link.baud, :shortest)
+    booked = air_booking.book(cues, drafts, link, :shortest)
     chosen = choose_slots(cues, booked, found, sharing)
     (booked, chosen)
   }
-}
-
-// Fills the air from the end of the show back, so that every copy ends by the time that its cue
-// starts, and as late as it can: a band's clock drifts while it waits. Each copy has its own wait,
-// so it makes no difference which one a band hears.
-fn book(
-  cues: [Cue],
-  drafts: [Draft],
-  copies: Copies,
-  baud: Baud,
-  priority: Priority,
-) -> List<Booking> {
-  require drafts.size == cues.size
-  claim if succeeds { are_bookings_of(result, drafts, cues) }
-  claim if succeeds { are_in_turn(result, baud) }
-
-  var bookings = List<Booking>(), end = Int.max_value()
-  var unopened = cues.size
-  var open = List<(Size, Int)>()  // a cue and how many of its packets are left, with the next last
-  while unopened > 0 or not open.is_empty() {
-    invariant is_booked_back_to(end, bookings, baud)
-
-    // No command is dropped: one that isn't booked yet is among its cue's packets that are left.
-    invariant is_booked_or_open(unopened, drafts, bookings, open)
-
-    if open.is_empty() { end = min(end, cues[unopened - 1].at) }
-    while unopened > 0 and cues[unopened - 1].at >= end {
-      invariant every (cue, _) in open { cue < cues.size and end <= cues[cue].at }
-      invariant is_booked_or_open(unopened, drafts, bookings, open)
-
-      unopened -= 1
-      packets = drafts[unopened].commands.size * copies
-      place = match priority {
-        :earliest => open.size
-        :shortest => open.partition_point(((_, left)) => left >= packets)
-      }
-
-      open.insert(place, (unopened, packets))
-    }
-
-    (cue, left) = open.pop() else panic("a cue was just opened")
-    if left > 1 { open.push((cue, left - 1)) }
-    Draft { commands, origin, .. } = drafts[cue]
-    wait = Wait.of(origin - end) else fail cues[cue].refusal(
-      "its packets or its wave would have to set off more than two hours ahead"
-    )
-
-    command = Command { ..commands[(left - 1) % commands.size], wait }
-    start = end - air.time_for(packet.encode(:command(command)).size, baud)
-    bookings.push(Booking { cue, command, start, end })
-    end = start
-  }
-
-  bookings.reverse()
-  bookings
 }
 
 // Gives each cue a slot that's idle in all its groups when its first packet arrives.

@@ -1,5 +1,7 @@
 import random
+import ./air { Copies }
 import ./halls { row_hall }
+import ./packet { Address }
 import ./reports
 import ./shows { produce }
 

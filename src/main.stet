@@ -6,11 +6,11 @@ import io
 import parallel
 import sockets
 import system { Disk }
-import ./air
+import ./air { Link }
 import ./bands
 import ./blur
 import ./canvas { Canvas }
-import ./compiler { Link, Production }
+import ./compiler { Production }
 import ./crowd { Faults }
 import ./film { Film }
 import ./gif
@@ -46,24 +46,24 @@ const usual_baud = 38_400
 const usual_copies = 3
 
 data Compiling {
-  out: cli.File,                           // the folder for the results
-  baud: air.Baud = usual_baud,             // the bits that a beam carries each second
-  copies: compiler.Copies = usual_copies,  // how many times each packet is sent
+  out: cli.File,                      // the folder for the results
+  baud: air.Baud = usual_baud,        // the bits that a beam carries each second
+  copies: air.Copies = usual_copies,  // how many times each packet is sent
 }
 
 type Millis = Decimal(3)
 type Seconds = Millis where 0 <= it <= 100_000, "must be 0 to 100000 seconds"
 
 data Playing {
-  out: cli.File,                           // the folder for the results
-  baud: air.Baud = usual_baud,             // the bits that a beam carries each second
-  copies: compiler.Copies = usual_copies,  // how many times each packet is sent
-  miss: crowd.Chance = 0.1,                // the chance that a band misses a packet
-  drift: crowd.Drift = 0.005,              // the share by which a band's clock may be fast or slow
-  seed: u64 = 1,                           // decides which bands have which faults
-  raw: Bool,                               // also write every band's exact colors to frames.rgb
-  from: Seconds?,                          // play only the frames at or after this time
-  to: Seconds?,                            // play only the frames before this time
+  out: cli.File,                      // the folder for the results
+  baud: air.Baud = usual_baud,        // the bits that a beam carries each second
+  copies: air.Copies = usual_copies,  // how many times each packet is sent
+  miss: crowd.Chance = 0.1,           // the chance that a band misses a packet
+  drift: crowd.Drift = 0.005,         // the share by which a band's clock may be fast or slow
+  seed: u64 = 1,                      // decides which bands have which faults
+  raw: Bool,                          // also write every band's exact colors to frames.rgb
+  from: Seconds?,                     // play only the frames at or after this time
+  to: Seconds?,                       // play only the frames before this time
 }
 
 data Sampling {

@@ -1,6 +1,6 @@
 // Compiled shows for other modules' tests.
-import ./air { Baud }
-import ./compiler { Copies, Link, Production }
+import ./air { Baud, Copies, Link }
+import ./compiler { Production }
 import ./hall { Hall }
 import ./show
 import ./survey { Survey }
