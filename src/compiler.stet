@@ -3,13 +3,14 @@
 part proofs/compiler
 
 import bitset { BitSet }
-import ./air { Air, Baud, Link, Transmission }
+import ./air { Air, Link, Transmission }
 import ./air_booking { Booking, are_bookings_of, are_in_turn }
 import ./drafting { Draft, are_drafts_of, is_part_of }
 import ./hall { Hall }
 import ./idle_slots
-import ./marks { Stretch }
-import ./packet { Command, Elapsed, Mark, Slot, max_cue, slot_count }
+import ./lapses { Lapse }
+import ./mark_booking { MarkBooking, fit_between }
+import ./packet { Command, Mark, Slot, max_cue, slot_count }
 import ./show { BadShow, Cue, Target, start_in_order }
 import ./slot_search { Way }
 import ./survey { Survey }
@@ -25,14 +26,8 @@ pub data Broadcast {
   longest_lapse: Lapse?,  // It's none if there's no beat.
 }
 
-// A stretch in which a beat goes without a time mark. `place` is its cue's, in the file's list.
-pub data Lapse { place: Size, ms: Int }
-
 // A show that's ready to send, and what it was made from.
 pub data Production { venue: Hall, found: Survey, cues: List<Cue>, broadcast: Broadcast }
-
-// A time mark, with its place on the air.
-data MarkBooking { mark: Mark, start: Int, end: Int }
 
 // A command that ends at `end` gives each group that it includes the cue's color, fade and beat, at
 // the time that the cue has for that group. It also comes before the cue starts.
@@ -156,7 +151,7 @@ pub fn compile(venue: Hall, found: Survey, cues: [Cue], link: Link) -> Broadcast
 
   proof bookings_carry_out(bookings, drafts, cues, found)
 
-  time_marks = book_marks(cues, drafts, bookings, slots, link.baud)
+  time_marks = mark_booking.book(cues, drafts, bookings, slots, link.baud)
   teaching.teach(found, link.copies, edit timetable)
   teaching_end = timetable.end
   show_start = teaching_end + max(0, -(bookings.first()?.start else 0))
@@ -169,7 +164,7 @@ pub fn compile(venue: Hall, found: Survey, cues: [Cue], link: Link) -> Broadcast
     show_start,
     length: drafts.map(each => each.end).max() else 0,
     command_count: Size(drafts.sum(each => each.commands.size)),
-    longest_lapse: longest_lapse(cues, drafts, time_marks),
+    longest_lapse: lapses.longest(cues, drafts, time_marks),
   }
 }
 
@@ -208,55 +203,6 @@ fn send_all(
       done += 1
     }
   }
-}
-
-// The commands have their places by now, so a mark can't move one, and there's no way to fail.
-fn book_marks(
-  cues: [Cue],
-  drafts: [Draft],
-  bookings: [Booking],
-  slots: [Slot],
-  baud: Baud,
-) -> List<MarkBooking> {
-  proved require are_in_turn(bookings, baud)
-  claim fit_between(result, bookings, baud)
-  claim every each in result { each.is_from(drafts, slots, cues) }
-
-  var beat_cues = List<Size>()
-  for index, cue in cues {
-    if cue.beat is not none { beat_cues.push(index) }
-  }
-
-  beats = beat_cues.map(cue => Stretch { start: cues[cue].at, end: drafts[cue].end })
-  busy = bookings.map(each => Stretch { start: each.start, end: each.end })
-  marks.places_for(beats, busy, air.time_for(packet.mark_size, baud)).map(place => {
-    cue = beat_cues[place.beat]
-    elapsed = Elapsed(place.end - drafts[cue].origin)
-    mark = Mark { slot: slots[cue], cue: drafting.cue_number(cue), elapsed }
-    MarkBooking { mark, start: place.start, end: place.end }
-  })
-}
-
-// A lapse runs from a beat's start or a mark's end, to its next mark's end or else to its own. The
-// first cue in the file wins a tie.
-fn longest_lapse(cues: [Cue], drafts: [Draft], time_marks: [MarkBooking]) -> Lapse? {
-  var since = cues.map(cue => cue.at), longest = List.filled(cues.size, 0)
-  for each in time_marks {
-    cue = Int(each.mark.cue) - 1
-    longest[cue] = max(longest[cue], each.end - since[cue])
-    since[cue] = each.end
-  }
-
-  var lapses = List<Lapse>()
-  for index, cue in cues {
-    if cue.beat is none { continue }
-    lapses.push(Lapse {
-      place: cue.place,
-      ms: max(longest[index], drafts[index].end - since[index]),
-    })
-  }
-
-  lapses.min_by(lapse => (-lapse.ms, lapse.place))
 }
 
 // Whether a search has to find some way to share the slots, before the longest idle ones are tried.

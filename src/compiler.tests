@@ -1,5 +1,5 @@
 import random
-import ./air { Copies }
+import ./air { Baud, Copies }
 import ./halls { row_hall }
 import ./packet { Address }
 import ./reports
