@@ -1,18 +1,18 @@
 // Turns a show into everything that the transmitters send: the lessons, and then the commands,
-// with the beats' time marks between them.
+// with the beats' time marks between them. The stages have a module each, and this one
+// calls them in turn, sends what they've booked, and says what's proved of the whole.
 part proofs/compiler
 
 import ./air { Air, Link, Transmission }
 import ./air_booking { Booking, are_bookings_of, are_in_turn }
+import ./arrangement { take_turns }
 import ./drafting { Draft, are_drafts_of, is_part_of }
 import ./hall { Hall }
-import ./idle_slots
 import ./lapses { Lapse }
 import ./mark_booking { MarkBooking, fit_between }
-import ./packet { Command, Mark, Slot, max_cue, slot_count }
+import ./packet { Command, Mark, Slot, max_cue }
 import ./show { BadShow, Cue, start_in_order }
-import ./slot_rivals { are_in_order, is_over_by }
-import ./slot_search { Way }
+import ./slot_rivals { is_over_by }
 import ./survey { Survey }
 import ./teaching
 
@@ -141,13 +141,7 @@ pub fn compile(venue: Hall, found: Survey, cues: [Cue], link: Link) -> Broadcast
 
   var timetable = Air(venue, found, link.baud)
   drafts = drafting.draft_all(cues, found)
-
-  // The search may give up on a crowded show that the longest idle slots happen to suit. Those are
-  // tried alone only at the end, so that they never move the packets of a show that it accepts.
-  (bookings, slots) = arrange(cues, drafts, link, found, :searched) catch BadShow(why) {
-    arrange(cues, drafts, link, found, :unsearched) catch BadShow(_) { fail why }
-  }
-
+  (bookings, slots) = arrangement.arrange(cues, drafts, link, found)
   proof bookings_carry_out(bookings, drafts, cues, found)
 
   time_marks = mark_booking.book(cues, drafts, bookings, slots, link.baud)
@@ -201,100 +195,5 @@ fn send_all(
       _ = timetable.send(:all, bytes, not_before: show_start + booking.start)
       done += 1
     }
-  }
-}
-
-// Whether a search has to find some way to share the slots, before the longest idle ones are tried.
-type Sharing = searched | unsearched
-
-// Returns the bookings, and a slot for each cue.
-fn arrange(
-  cues: [Cue],
-  drafts: [Draft],
-  link: Link,
-  found: Survey,
-  sharing: Sharing,
-) -> (List<Booking>, List<Slot>) {
-  require drafts.size == cues.size
-  claim if succeeds {
-    (bookings, slots) = result
-    are_bookings_of(bookings, drafts, cues)
-      and are_in_turn(bookings, link.baud)
-      and slots.size == cues.size
-      and take_turns(bookings, slots, cues, found)
-  }
-
-  {
-    booked = air_booking.book(cues, drafts, link, :earliest)
-    chosen = choose_slots(cues, booked, found, sharing)
-    (booked, chosen)
-  } catch BadShow(_) {
-    booked = air_booking.book(cues, drafts, link, :shortest)
-    chosen = choose_slots(cues, booked, found, sharing)
-    (booked, chosen)
-  }
-}
-
-// Gives each cue a slot that's idle in all its groups when its first packet arrives.
-fn choose_slots(cues: [Cue], bookings: [Booking], found: Survey, sharing: Sharing) -> List<Slot> {
-  proved require are_in_order(bookings, cues)
-  claim if succeeds {
-    result.size == cues.size and take_turns(bookings, result, cues, found)
-  }
-
-  firsts = first_of_each(bookings, cues.size)
-  chosen = slots_in_turn(firsts, cues, found, sharing)
-  var slots: List<Slot?> = List.filled(cues.size, none)
-  for done, booking in firsts {
-    invariant every at in 0..done { slots[firsts[at].cue] == chosen[at] }
-
-    slots[booking.cue] = chosen[done]
-  }
-
-  slots.map(slot => slot else panic("every cue has a packet"))
-}
-
-// Returns each cue's first booking.
-fn first_of_each(bookings: [Booking], cue_count: Size) -> List<Booking> {
-  proved require every later, booking in bookings {
-    every earlier in 0..later { bookings[earlier].end <= booking.end }
-  }
-
-  claim are_firsts_of(result, bookings)
-
-  var firsts = List<Booking>(), is_booked = List.filled(cue_count, false)
-  for booking in bookings {
-    invariant every cue, has_first in is_booked {
-      has_first == any first in firsts { first.cue == cue }
-    }
-
-    if not replace(edit is_booked[booking.cue], true) { firsts.push(booking) }
-  }
-
-  firsts
-}
-
-// Returns a slot for each of these bookings' cues.
-fn slots_in_turn(firsts: [Booking], cues: [Cue], found: Survey, sharing: Sharing) -> List<Slot> {
-  proved require are_in_order(firsts, cues)
-  claim if succeeds {
-    result.size == firsts.size and are_idle_in_time(result, firsts, cues, found)
-  }
-
-  (turns, rivals) = (firsts.map(each => each.cue), slot_rivals.rivals_of(firsts, cues, found))
-  {
-    possible: List<Slot>? = match sharing {
-      :searched => slot_search.choose(rivals)
-      :unsearched => none
-    }
-
-    // Looking ahead may give up on a slot that would do, so it's only for a show that needs it.
-    idle_slots.choose(turns, cues, found, rivals, none) catch stuck {
-      idle_slots.choose(turns, cues, found, rivals, Way(possible else fail stuck, rivals))
-    }
-  } catch e {
-    fail cues[turns[e.at]].refusal(
-      "none of the {slot_count} slots could be kept free in all its bands, though each band has one"
-    )
   }
 }

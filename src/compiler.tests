@@ -1,8 +1,9 @@
 import random
 import ./air { Baud, Copies }
 import ./halls { row_hall }
-import ./packet { Address }
+import ./packet { Address, slot_count }
 import ./reports
+import ./show { BadShow }
 import ./shows { produce }
 
 // At the usual speed here, a byte takes a millisecond, and so does the gap after a packet.

@@ -1,4 +1,4 @@
-// What each of the compiler's stages hands to the next.
+// The steps from what the stages claim to what's in the timetable.
 part of compiler
 
 import ../drafting
@@ -50,40 +50,6 @@ spec fn has_only_marks(sent: [Transmission], time_marks: [MarkBooking], show_sta
     if mark_in(each) is some(mark) {
       each.sender is :all
         and any booked in time_marks { booked.mark == mark and each.end == show_start + booked.end }
-    }
-  }
-}
-
-spec fn are_firsts_of(firsts: [Booking], bookings: [Booking]) -> Bool {
-  firsts.all_distinct(first => first.cue)
-    and (every first in firsts { bookings.has(first) })
-    and every booking in bookings {
-      any first in firsts { first.cue == booking.cue and first.end <= booking.end }
-    }
-}
-
-spec fn are_idle_in_time(chosen: [Slot], firsts: [Booking], cues: [Cue], found: Survey) -> Bool {
-  require chosen.size <= firsts.size, every first in firsts { first.cue < cues.size }
-
-  every later, slot in chosen {
-    every earlier in 0..later {
-      if chosen[earlier] == slot {
-        is_over_by(firsts[later].end, cues[firsts[earlier].cue], cues[firsts[later].cue], found)
-      }
-    }
-  }
-}
-
-// A cue is over in a slot before any packet of another cue comes for it.
-spec fn take_turns(bookings: [Booking], slots: [Slot], cues: [Cue], found: Survey) -> Bool {
-  require slots.size == cues.size, every booking in bookings { booking.cue < cues.size }
-
-  every later, next in bookings {
-    every earlier in 0..later {
-      cue = bookings[earlier].cue
-      if cue != next.cue and slots[cue] == slots[next.cue] {
-        is_over_by(next.end, cues[cue], cues[next.cue], found)
-      }
     }
   }
 }
