@@ -1,11 +1,9 @@
-// The command line and the files. No other module reads or writes anything.
+// The command line, and the steps of each command. No other module reads an input or prints.
 import cli
 import file_changes { Writer }
-import file_trees
 import io
 import parallel
-import sockets
-import system { Disk }
+import system
 import ./air { Link }
 import ./bands
 import ./blur
@@ -18,6 +16,7 @@ import ./hall { Hall }
 import ./rehearsal { Excerpt, Rehearsal }
 import ./reports
 import ./sample
+import ./saving { Output, Stopped, WouldReplaceInput }
 import ./section
 import ./show
 import ./stage
@@ -84,83 +83,6 @@ Sampling is cli.Cli { out as "-o --out DIR" }
 // The inputs are wrong, or ask for what the bands can't do.
 data Refusal { message: Text }
 
-// All that the commands write. Only these files' leftovers are ever cleared.
-const own_names: List<Text> = [
-  "groups.csv", "groups.gif", "broadcast.csv", "show.gif", "frames.rgb", "errors.csv", "errors.gif",
-  "blur.gif", "seats.csv", "transmitters.csv", "show.json",
-]
-
-// Such a name is like .show.gif.0ecb2d1748f604e8.saving~.
-fn is_own_unfinished(name: Str) -> Bool {
-  file_trees.is_unfinished(name)
-    and own_names.any(own => name.strip_prefix(".{own}.")?.count(".") == 1)
-}
-
-// A save that's still going has a lock on this byte of its unfinished file.
-const in_use_byte = 1 << 62
-
-// Removes the unfinished files of runs that were killed. `file_changes.remove_temps` would take
-// other programs' too.
-fn clear_leftovers(folder: Path) {
-  // A folder that's missing or can't be read is for the save to judge.
-  names = io.list_names(folder) catch io.Error { reason: :missing | :not_folder | :denied, .. } {
-    return
-  }
-
-  for name in names {
-    if not is_own_unfinished(name) { continue }
-
-    // One that has gone, or that isn't ours to remove, doesn't stop the run.
-    file = io.open_to_write("{folder}/{name}", create: false) catch _ { continue }
-    if Disk.lock(file.handle, in_use_byte, 1, :exclusive) is :done { _ = Disk.unlink(file.handle) }
-  }
-}
-
-// A signal came while a file was being saved, and the program ends by it once main returns.
-data Stopped {}
-
-// A signal cancels `save`, which then removes its unfinished file. At any other time there's no
-// such file, so a signal ends the program at once.
-fn stoppable<E>(save: fn() fails E | io.Error) {
-  (_, received) = sockets.until_signal([:int, :term, :hup], 5s, () => {
-    save() catch io.Error { reason: :canceled, .. } { fail Stopped {} }
-  })
-
-  if received is some(signal) {
-    Signals.exit_with_signal(signal)
-    fail Stopped {}
-  }
-}
-
-// The folder for the results, and the files that they mustn't replace.
-data Output { folder: Path, inputs: List<Path> }
-
-fn Output.save_by(self, name: Str, fill: fn(edit Writer) fails io.Error | Refusal | Stopped) {
-  proved require own_names.has(name)
-
-  path: Path = "{@folder}/{name}"
-  if @inputs.any(input => io.is_same_file(input, path)) {
-    fail Refusal { message: "{path}: a result would replace this input" }
-  }
-
-  io.make_folders(@folder, durable: false)
-  stoppable(() => file_changes.save_by_writer(path, durable: false, fill))
-}
-
-fn Output.save(self, name: Str, bytes: [u8]) {
-  proved require own_names.has(name)
-
-  @save_by(name, (edit file) => file.add(bytes))
-}
-
-fn Output.save_table(self, name: Str, pieces: [Text]) {
-  proved require own_names.has(name)
-
-  @save_by(name, (edit file) => {
-    for piece in pieces { file.add(piece) }
-  })
-}
-
 fn read_hall(seats_file: Path, transmitters_file: Path) -> Hall {
   (seats_text, transmitters_text) = (io.read_text(seats_file), io.read_text(transmitters_file))
   seats = hall.read_seats(seats_text) catch e { fail Refusal { message: "{seats_file}: {e}" } }
@@ -194,7 +116,6 @@ fn report_survey(venue: Hall, found: Survey, output: Output) {
     () => Canvas(venue).groups_map(found),
     () => reports.groups_table(venue, found),
   )
-  clear_leftovers(output.folder)
   output.save_table("groups.csv", groups_table)
   output.save("groups.gif", groups_map)
   io.write_stdout(reports.survey_summary(venue, found))
@@ -267,7 +188,7 @@ fn play(take production: Production, excerpt: Excerpt?, options: Playing, output
   )
 }
 
-// A designer's own files may have these names, so none is written if any is there.
+// A designer's own files may have these names, so it replaces nothing.
 fn write_sample(folder: Path, seats: sample.SeatCount) {
   files: [(Str, List<u8>); 3] = [
     ("seats.csv", sample.seats_csv(seats).into_bytes()),
@@ -275,33 +196,29 @@ fn write_sample(folder: Path, seats: sample.SeatCount) {
     ("show.json", sample.show_json),
   ]
 
-  for (name, _) in files {
-    if io.exists("{folder}/{name}") { fail io.error("{folder}/{name}", :exists) }
-  }
-
-  io.make_folders(folder)
-  for (name, bytes) in files { stoppable(() => io.save_new("{folder}/{name}", bytes)) }
+  saving.save_all_new(folder, files)
 }
 
 fn run(command: Command) {
   match command {
     :survey(seats, transmitters, options) => {
-      output = Output { folder: options.out.path(), inputs: [seats.path(), transmitters.path()] }
       venue = read_hall(seats.path(), transmitters.path())
-      report_survey(venue, survey_of(venue), output)
+      found = survey_of(venue)
+      output = Output.prepare(options.out.path(), [seats.path(), transmitters.path()])
+      report_survey(venue, found, output)
     }
     :compile(seats, transmitters, script, options) => {
       inputs: List<Path> = [seats.path(), transmitters.path(), script.path()]
       link = Link { baud: options.baud, copies: options.copies }
       production = produce(read_hall(seats.path(), transmitters.path()), script.path(), link)
-      report_production(production, Output { folder: options.out.path(), inputs })
+      report_production(production, Output.prepare(options.out.path(), inputs))
     }
     :play(seats, transmitters, script, options) => {
       inputs: List<Path> = [seats.path(), transmitters.path(), script.path()]
-      output = Output { folder: options.out.path(), inputs }
       link = Link { baud: options.baud, copies: options.copies }
       production = produce(read_hall(seats.path(), transmitters.path()), script.path(), link)
       excerpt = options.excerpt(production.broadcast.length)
+      output = Output.prepare(options.out.path(), inputs)
       report_production(production, output)
       play(production, excerpt, options, output)
     }
@@ -309,11 +226,14 @@ fn run(command: Command) {
   }
 }
 
+fn refuse(message: Str) -> u8 { io.report(1, "wristbands: {system.unquoted_line(message)}") }
+
 fn main() -> u8 {
   command = cli.read<Command>("wristbands") catch e { return cli.report(e) }
   run(command) catch e {
     return match e {
-      Refusal(refusal) => io.report(1, "wristbands: {system.unquoted_line(refusal.message)}")
+      Refusal(refusal) => refuse(refusal.message)
+      WouldReplaceInput(input) => refuse("{input.path}: a result would replace this input")
       io.Error(error) => io.report(2, "wristbands: {error}")
       cli.Error(error) => cli.report(error)
       Stopped(_) => 2  // The signal takes this code's place.
