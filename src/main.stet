@@ -1,6 +1,5 @@
 // The command line, and the steps of each command. No other module reads an input or prints.
 import cli
-import file_changes { Writer }
 import io
 import parallel
 import system
@@ -10,8 +9,6 @@ import ./blur
 import ./canvas { Canvas }
 import ./compiler { Production }
 import ./crowd { Faults }
-import ./film { Film }
-import ./gif
 import ./hall { Hall }
 import ./rehearsal { Excerpt, Rehearsal }
 import ./reports
@@ -19,7 +16,6 @@ import ./sample
 import ./saving { Output, Stopped, WouldReplaceInput }
 import ./section
 import ./show
-import ./stage
 import ./survey { Survey }
 
 // Nothing reaches a band except by the calls whose claims say what becomes of it.
@@ -128,26 +124,6 @@ fn report_production(production: Production, output: Output) {
   io.write_stdout(reports.broadcast_summary(broadcast, cues.size))
 }
 
-data FilmFiles { show: Writer, raw: Writer? }
-
-fn save_film(edit run_through: Rehearsal, view: Canvas, output: Output, edit raw_file: Writer?) {
-  output.save_by("show.gif", (edit show_file) => {
-    show_file.add(gif.opening(view.extent))
-    is_exact = raw_file is not none
-    lent = FilmFiles { show: show_file.take(), raw: raw_file.take() }
-    files = stage.perform(edit run_through, Film(view), is_exact, lent, (edit open, footage) => {
-      if edit open.raw is some(raw) { raw.add(footage.raw) }
-      for lot in footage.frames { open.show.add(lot) }
-    }) catch rehearsal.Canceled(_) {
-      fail Stopped {}
-    }
-
-    show_file = take files.show
-    raw_file = take files.raw
-    show_file.add(gif.closing)
-  })
-}
-
 // Returns none if the options ask for no part, and so the whole show is played.
 fn Playing.excerpt(self, show_length: Int) -> Excerpt? {
   if @from is none and @to is none { return none }
@@ -164,17 +140,8 @@ fn play(take production: Production, excerpt: Excerpt?, options: Playing, output
   frame_count = rehearsal.frame_count_for(production.broadcast.length)
   played = excerpt else Excerpt.whole(frame_count)
   blurs = blur.of_seats(production.venue, production.found, production.cues, played)
-  var run_through = Rehearsal(production, faults, excerpt), raw_file: Writer? = none
-  if options.raw {
-    output.save_by("frames.rgb", (edit file) => {
-      raw_file = file.take()
-      save_film(edit run_through, view, output, edit raw_file)
-      file = raw_file.take() else panic("it's given back")
-    })
-  } else {
-    save_film(edit run_through, view, output, edit raw_file)
-  }
-
+  var run_through = Rehearsal(production, faults, excerpt)
+  output.save_film(edit run_through, view, options.raw)
   outcomes = run_through.outcomes()
   (errors_map, errors_table) = parallel.both_complete(
     () => view.errors_map(outcomes),
@@ -236,7 +203,7 @@ fn main() -> u8 {
       WouldReplaceInput(input) => refuse("{input.path}: a result would replace this input")
       io.Error(error) => io.report(2, "wristbands: {error}")
       cli.Error(error) => cli.report(error)
-      Stopped(_) => 2  // The signal takes this code's place.
+      Stopped(_) | rehearsal.Canceled(_) => 2  // The signal takes this code's place.
     }
   }
 

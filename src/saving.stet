@@ -1,9 +1,15 @@
-// Saves files whole or not at all, never over an input, and leaves no unfinished ones behind.
+// Saves files whole or not at all, never over an input, and leaves no unfinished ones behind. No
+// other module writes a file.
 import file_changes { Writer }
 import file_trees
 import io
 import sockets
 import system { Disk }
+import ./canvas { Canvas }
+import ./film { Film }
+import ./gif
+import ./rehearsal { Rehearsal }
+import ./stage { Footage }
 
 // All that the commands write. Only these files' leftovers are ever cleared.
 const own_names: List<Text> = [
@@ -25,15 +31,6 @@ pub fn Output.prepare(take folder: Path, take inputs: List<Path>) -> Output {
   Output { folder, inputs }
 }
 
-pub fn Output.save_by<E>(self, name: Str, fill: fn(edit Writer) fails E | io.Error) {
-  proved require own_names.has(name)
-
-  path: Path = "{@folder}/{name}"
-  if @inputs.any(input => io.is_same_file(input, path)) { fail WouldReplaceInput { path } }
-  io.make_folders(@folder, durable: false)
-  stoppable(() => file_changes.save_by_writer(path, durable: false, fill))
-}
-
 pub fn Output.save(self, name: Str, bytes: [u8]) {
   proved require own_names.has(name)
 
@@ -48,6 +45,41 @@ pub fn Output.save_table(self, name: Str, pieces: [Text]) {
   })
 }
 
+// Plays the rehearsal into show.gif, and into frames.rgb as well if `is_raw`. The cores take turns
+// to write, so `perform` takes the writers and returns them.
+pub fn Output.save_film(self, edit run_through: Rehearsal, view: Canvas, is_raw: Bool) {
+  if is_raw {
+    @save_by("frames.rgb", (edit raw) => @save_gif(view, (edit show) => {
+      both = FilmFiles { show: show.take(), raw: raw.take() }
+      files = stage.perform(edit run_through, Film(view), true, both, add_to_both)
+      (show, raw) = (take files.show, take files.raw)
+    }))
+  } else {
+    @save_gif(view, (edit show) => {
+      show = stage.perform(edit run_through, Film(view), false, show.take(), add_frames)
+    })
+  }
+}
+
+fn Output.save_gif<E>(self, view: Canvas, fill: fn(edit Writer) fails E | io.Error) {
+  @save_by("show.gif", (edit show) => {
+    show.add(gif.opening(view.extent))
+    fill(edit show)
+    show.add(gif.closing)
+  })
+}
+
+fn add_frames(edit show: Writer, footage: Footage) {
+  for lot in footage.frames { show.add(lot) }
+}
+
+data FilmFiles { show: Writer, raw: Writer }
+
+fn add_to_both(edit files: FilmFiles, footage: Footage) {
+  files.raw.add(footage.raw)
+  add_frames(edit files.show, footage)
+}
+
 // Saves none of the files if any of their names is taken.
 pub fn save_all_new(folder: Path, files: [(Str, List<u8>)]) {
   for (name, _) in files {
@@ -56,6 +88,15 @@ pub fn save_all_new(folder: Path, files: [(Str, List<u8>)]) {
 
   io.make_folders(folder)
   for (name, bytes) in files { stoppable(() => io.save_new("{folder}/{name}", bytes)) }
+}
+
+fn Output.save_by<E>(self, name: Str, fill: fn(edit Writer) fails E | io.Error) {
+  proved require own_names.has(name)
+
+  path: Path = "{@folder}/{name}"
+  if @inputs.any(input => io.is_same_file(input, path)) { fail WouldReplaceInput { path } }
+  io.make_folders(@folder, durable: false)
+  stoppable(() => file_changes.save_by_writer(path, durable: false, fill))
 }
 
 // A signal cancels `save`, which then removes its unfinished file. At any other time there's no
