@@ -180,8 +180,8 @@ pub fn play_seat(
 
 // Plays each script to each section, all on one core.
 pub fn reels_of(edit run_through: Rehearsal, is_exact: Bool) -> List<Reel> {
-  var mark = Bookmark {}, reels = List<Reel>()
-  while run_through.caller.next_script(edit mark, is_exact) is some(script) {
+  var bookmark = Bookmark {}, reels = List<Reel>()
+  while run_through.caller.next_script(edit bookmark, is_exact) is some(script) {
     var reel = Reel.blank(script)
     for edit section in run_through.sections { reel.add(script.play(edit section)) }
     reels.push(reel)

@@ -86,17 +86,17 @@ pub fn Reel.add(edit self, take strips: List<Strip>) {
   for frame, strip in take strips { @frames[frame].push(strip) }
 }
 
-// Goes through the show's cues and commands, and makes the scripts.
+// Goes through the show's cues and packets, and makes the scripts.
 pub type Caller {
   found: Survey,
   cues: List<Cue>,
-  commands: List<Arrival>,  // and time marks. They come from every transmitter, one after another.
+  packets: List<Arrival>,  // the commands and time marks, which all the transmitters send
   show_start: Int,
   excerpt: Excerpt,
 }
 
 // How much of the show is in the scripts so far. `shot` counts just the frames that are played.
-pub data Bookmark { frames: Size = 0, shot: Size = 0, cues: Size = 0, commands: Size = 0 }
+pub data Bookmark { frames: Size = 0, shot: Size = 0, cues: Size = 0, packets: Size = 0 }
 
 pub data Rehearsal { caller: Caller, sections: List<Section> }
 
@@ -132,8 +132,8 @@ pub fn Rehearsal.new(
   }
 
   // The commands and time marks are the last of the timetable's bytes, at their times.
-  claim every at, arrival in result.caller.commands {
-    timetable.sent.get(timetable.sent.size - result.caller.commands.size + at) is some(each)
+  claim every at, arrival in result.caller.packets {
+    timetable.sent.get(timetable.sent.size - result.caller.packets.size + at) is some(each)
       and arrival.bytes == each.bytes
       and arrival.now == each.end
   }
@@ -148,18 +148,18 @@ pub fn Rehearsal.new(
     section_at(index, groups, venue, found, lessons, faults)
   })
 
-  var commands = List<Arrival>()
-  commands.reserve(sent.size - lesson_count)
+  var packets = List<Arrival>()
+  packets.reserve(sent.size - lesson_count)
   for done, each in sent[lesson_count..] {
-    invariant commands.size == done and every at, arrival in commands {
+    invariant packets.size == done and every at, arrival in packets {
       arrival.bytes == sent[lesson_count + at].bytes and arrival.now == sent[lesson_count + at].end
     }
 
-    commands.push(ether.carry(each.bytes, Time(each.end)))
+    packets.push(ether.carry(each.bytes, Time(each.end)))
   }
 
   excerpt = chosen else Excerpt.whole(frame_count_for(broadcast.length))
-  caller = Caller { found, cues, commands, show_start: broadcast.show_start, excerpt }
+  caller = Caller { found, cues, packets, show_start: broadcast.show_start, excerpt }
   Rehearsal { caller, sections }
 }
 
@@ -272,52 +272,52 @@ pub data Canceled {}
 
 // The bands get every packet before the excerpt, as they would in the whole show. After it, they
 // get the commands until the last cue has started, to find who missed it.
-pub fn Caller.next_script(self, edit mark: Bookmark, is_exact: Bool) -> Script? {
+pub fn Caller.next_script(self, edit bookmark: Bookmark, is_exact: Bool) -> Script? {
   // No frame outside the excerpt is worked out or drawn.
   claim if succeeds and result is some(script) { @excerpt.has_frames_of(script.events) }
 
   // Unless it's canceled, it doesn't stop until the excerpt is over and every cue has started.
   claim if succeeds {
-    (result is none) == (old mark.frames >= @excerpt.end and old mark.cues >= @cues.size)
+    (result is none) == (old bookmark.frames >= @excerpt.end and old bookmark.cues >= @cues.size)
   }
 
-  (first, shot) = (mark.frames, mark.shot)
+  (first, shot) = (bookmark.frames, bookmark.shot)
   var events = List<Event>()
-  while mark.frames < @excerpt.end or mark.cues < @cues.size {
+  while bookmark.frames < @excerpt.end or bookmark.cues < @cues.size {
     invariant @excerpt.has_frames_of(events)
 
-    now = mark.frames * frame_ms
+    now = bookmark.frames * frame_ms
 
     // All of a cue's packets have arrived by its start, so a band that lacks it then has missed it.
-    while @cues.get(mark.cues)?.at is some(at) and at <= now {
+    while @cues.get(bookmark.cues)?.at is some(at) and at <= now {
       // Thousands of cues that start together can take many seconds.
       if not tasks.yield_now() { fail Canceled {} }
-      @send_until(at, edit mark, edit events)
-      events.push(:cue(Scene(@cues[mark.cues], drafting.cue_number(mark.cues), @found)))
-      mark.cues += 1
+      @send_until(at, edit bookmark, edit events)
+      events.push(:cue(Scene(@cues[bookmark.cues], drafting.cue_number(bookmark.cues), @found)))
+      bookmark.cues += 1
     }
 
-    @send_until(now, edit mark, edit events)
-    is_played = @excerpt.has(mark.frames)
-    mark.frames += 1
+    @send_until(now, edit bookmark, edit events)
+    is_played = @excerpt.has(bookmark.frames)
+    bookmark.frames += 1
     if is_played {
       events.push(:frame(now))
-      mark.shot += 1
-      if mark.shot - shot == frames_per_reel { break }
+      bookmark.shot += 1
+      if bookmark.shot - shot == frames_per_reel { break }
     } else if events.size >= events_per_skip {
       break
     }
   }
 
-  if mark.frames == first { return none }
-  Script { first, end: mark.frames, shot, events, show_start: @show_start, is_exact }
+  if bookmark.frames == first { return none }
+  Script { first, end: bookmark.frames, shot, events, show_start: @show_start, is_exact }
 }
 
-fn Caller.send_until(self, now: Int, edit mark: Bookmark, edit events: List<Event>) {
-  while @commands.get(mark.commands) is some(arrival) and arrival.now <= @show_start + now {
+fn Caller.send_until(self, now: Int, edit bookmark: Bookmark, edit events: List<Event>) {
+  while @packets.get(bookmark.packets) is some(arrival) and arrival.now <= @show_start + now {
     // A mark only moves light, and none is measured after the excerpt.
-    if mark.frames < @excerpt.end or not arrival.is_mark() { events.push(:packet(arrival)) }
-    mark.commands += 1
+    if bookmark.frames < @excerpt.end or not arrival.is_mark() { events.push(:packet(arrival)) }
+    bookmark.packets += 1
   }
 }
 

@@ -156,8 +156,8 @@ test "the frames outside an excerpt are skipped in a few short scripts, and thei
   production = produce(row_hall(2), "\{\"cues\": [{cues.join(",")}]}", 1)
   var rehearsal =
     Rehearsal(production, Faults { miss: 1.0 }, Excerpt { first: 1_000_000, end: 1_000_020 })
-  var mark = Bookmark {}, sizes = List<Int>()
-  while rehearsal.caller.next_script(edit mark, false) is some(script) {
+  var bookmark = Bookmark {}, sizes = List<Int>()
+  while rehearsal.caller.next_script(edit bookmark, false) is some(script) {
     sizes.push(script.events.size)
   }
 
@@ -172,8 +172,8 @@ test "after an excerpt, the bands get the commands and none of the marks" {
   pulsing = `{"at": 0, "color": "#fff", "hold": 0.1, "beat": {"bpm": 60, "count": 100}}`
   source = `{"cues": [` + pulsing + `, {"at": 90, "color": "#f00", "hold": 1}]}`
   rehearsal = Rehearsal(produce(row_hall(2), source, 1), Faults {}, Excerpt { first: 30, end: 40 })
-  var mark = Bookmark {}, are_marks = List<Bool>()
-  while rehearsal.caller.next_script(edit mark, false) is some(script) {
+  var bookmark = Bookmark {}, are_marks = List<Bool>()
+  while rehearsal.caller.next_script(edit bookmark, false) is some(script) {
     for event in script.events {
       if event is :packet(arrival) { are_marks.push(arrival.is_mark()) }
     }

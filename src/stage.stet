@@ -78,9 +78,9 @@ pub fn perform<F: Owned, E: Copy>(
   (count, returned) = (run_through.sections.size, Notify.new())
   with Shelves = Shelf(replace(edit run_through.sections, []), returned) {
     caller = run_through.caller
-    (saved, last_mark) = cores.fold_stream(
+    (saved, last_bookmark) = cores.fold_stream(
       Bookmark {},
-      (edit mark) => caller.next_script(edit mark, is_exact),
+      (edit bookmark) => caller.next_script(edit bookmark, is_exact),
       :in_order,
       files,
       (take script) => develop(play(script, count, returned), movie),
@@ -88,7 +88,7 @@ pub fn perform<F: Owned, E: Copy>(
     )
 
     run_through.sections = List.filled_by(count, index => {
-      Shelves.borrow_section(index, last_mark.frames) else panic("every reel was played")
+      Shelves.borrow_section(index, last_bookmark.frames) else panic("every reel was played")
     })
 
     saved

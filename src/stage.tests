@@ -22,9 +22,9 @@ test "reels that are played at the same time, and started in any order, take the
   }
 
   in_turn.sections.push(copy in_turn.sections[0])
-  var at_once = copy in_turn, mark = Bookmark {}, scripts = List<Script>()
+  var at_once = copy in_turn, bookmark = Bookmark {}, scripts = List<Script>()
   expected = plain.reels_of(edit in_turn, is_exact: true)
-  while at_once.caller.next_script(edit mark, true) is some(script) { scripts.push(script) }
+  while at_once.caller.next_script(edit bookmark, true) is some(script) { scripts.push(script) }
   expect scripts.size == 3
 
   order: List<Int> = each([0, 1, 2], [2, 1, 0], [1, 2, 0])
@@ -40,8 +40,8 @@ test "reels that are played at the same time, and started in any order, take the
 test "a signal stops a rehearsal at its next cue or section"
     with Signals = sockets.FakeSignals.new() {
   run_through = Rehearsal(produce(row_hall(3), one_fade, 2), Faults {})
-  var mark = Bookmark {}, unread = Bookmark {}
-  script = run_through.caller.next_script(edit mark, false) else panic("the show has frames")
+  var bookmark = Bookmark {}, unread = Bookmark {}
+  script = run_through.caller.next_script(edit bookmark, false) else panic("the show has frames")
   returned = Notify.new()
   Signals.after(1s, :int)
   _ = sockets.until_signal([:int], 5s, () => {
