@@ -9,9 +9,9 @@ import ./beat { Beat }
 import ./hall { Hall, Point }
 import ./packet { Color }
 import ./plan { Fade, Millis }
-import ./rehearsal { Excerpt, frame_ms }
 import ./show { Cue, Layout }
 import ./survey { Group, Survey }
+import ./timeline { Excerpt, frame_ms }
 
 const seats_per_piece = 1024
 

@@ -6,16 +6,11 @@ import ./hall { Area, Seat, Transmitter }
 import ./halls { any_hall, row_hall }
 import ./plain { PlainBand, PlainEffect }
 import ./show
-import ./shows { produce }
+import ./shows { produce, whole_show }
 
 fn blurs_of(production: Production, excerpt: Excerpt? = none) -> List<F64?> {
-  Production { venue, found, cues, broadcast } = production
-  of_seats(
-    venue,
-    found,
-    cues,
-    excerpt else Excerpt.whole(rehearsal.frame_count_for(broadcast.length)),
-  )
+  Production { venue, found, cues, .. } = production
+  of_seats(venue, found, cues, excerpt else whole_show(production))
 }
 
 // A cue as a designer has it in mind. Its times are in milliseconds, and its color is none for the
@@ -136,10 +131,9 @@ test "blur is how far a faultless band is from what's asked of its own seat" (se
 
   in_reach =
     venue.seats.filter(seat => venue.transmitters.any(each => each.beam().reaches(seat.point())))
-  frame_count = rehearsal.frame_count_for(production.broadcast.length)
+  frame_count = whole_show(production).end
   first = rng.below(frame_count)
-  played =
-    each(Excerpt.whole(frame_count), Excerpt { first, end: rng.between(first + 1, frame_count) })
+  played = each(whole_show(production), Excerpt { first, end: rng.between(first + 1, frame_count) })
   for index, blur in blurs_of(production, played) {
     seat = venue.seats[index]
     expect (blur is none) == not in_reach.has(seat)

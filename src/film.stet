@@ -5,8 +5,9 @@ import ./bits
 import ./canvas { Canvas, Palette, Swatch, first_free_index, unlit_index, unlit_seat }
 import ./gif
 import ./lzw { Coder }
-import ./rehearsal { Reel, frame_ms }
+import ./rehearsal { Reel }
 import ./section { Shade, Strip, shade_count }
+import ./timeline { frame_ms }
 
 pub type Film {
   view: read Canvas,

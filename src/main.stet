@@ -10,13 +10,14 @@ import ./canvas { Canvas }
 import ./compiler { Production }
 import ./crowd { Faults }
 import ./hall { Hall }
-import ./rehearsal { Excerpt, Rehearsal }
+import ./rehearsal { Rehearsal }
 import ./reports
 import ./sample
 import ./saving { Output, Stopped, WouldReplaceInput }
 import ./section
 import ./show
 import ./survey { Survey }
+import ./timeline { Excerpt }
 
 // Nothing reaches a band except by the calls whose claims say what becomes of it.
 claim never uses bands.Block.receive except [crowd.Crowd.deliver]
@@ -124,22 +125,19 @@ fn report_production(production: Production, output: Output) {
   io.write_stdout(reports.broadcast_summary(broadcast, cues.size))
 }
 
-// Returns none if the options ask for no part, and so the whole show is played.
-fn Playing.excerpt(self, show_length: Int) -> Excerpt? {
-  if @from is none and @to is none { return none }
-  frame_count = rehearsal.frame_count_for(show_length)
+// With neither --from nor --to, this is the whole show.
+fn Playing.excerpt(self, show_length: Int) -> Excerpt {
+  frame_count = timeline.frame_count_for(show_length)
   Excerpt.between(@from?.units else 0, @to?.units, frame_count)
     else fail cli.invalid("wristbands", "--from and --to leave no frames to play")
 }
 
-fn play(take production: Production, excerpt: Excerpt?, options: Playing, output: Output) {
+fn play(take production: Production, excerpt: Excerpt, options: Playing, output: Output) {
   proved require production.found.is_of(production.venue)
 
   faults = Faults { miss: options.miss, drift: options.drift, seed: options.seed }
   (view, names) = (Canvas(production.venue), hall.Names.of(production.venue.seats))
-  frame_count = rehearsal.frame_count_for(production.broadcast.length)
-  played = excerpt else Excerpt.whole(frame_count)
-  blurs = blur.of_seats(production.venue, production.found, production.cues, played)
+  blurs = blur.of_seats(production.venue, production.found, production.cues, excerpt)
   var run_through = Rehearsal(production, faults, excerpt)
   output.save_film(edit run_through, view, options.raw)
   outcomes = run_through.outcomes()
@@ -150,9 +148,9 @@ fn play(take production: Production, excerpt: Excerpt?, options: Playing, output
   output.save_table("errors.csv", errors_table)
   output.save("errors.gif", errors_map)
   output.save("blur.gif", view.blur_map(blurs))
-  io.write_stdout(
-    reports.played_summary(excerpt, frame_count) + reports.errors_summary(outcomes, blurs)
-  )
+  played =
+    reports.played_summary(excerpt, with_times: options.from is not none or options.to is not none)
+  io.write_stdout(played + reports.errors_summary(outcomes, blurs))
 }
 
 // A designer's own files may have these names, so it replaces nothing.

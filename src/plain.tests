@@ -5,8 +5,9 @@ import ./beat { Beat }
 import ./compiler { Production }
 import ./crowd { Faults }
 import ./packet
-import ./rehearsal { Bookmark, Excerpt, Reel, Rehearsal }
+import ./rehearsal { Bookmark, Reel, Rehearsal }
 import ./section { Outcome }
+import ./timeline { Excerpt }
 
 fn roll(faults: Faults, draw: Int, band: Int) -> F64 {
   stream = splitmix.mix(splitmix.mix(faults.seed) +% u64.wrap(draw))

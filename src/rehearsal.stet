@@ -8,14 +8,14 @@ import ./bands { Time, lanes }
 import ./compiler { Production }
 import ./crowd { Arrival, Ether, Faults, Turn }
 import ./hall { Hall }
+import ./packet
 import ./plan { Scene }
 import ./section { Event, Outcome, Section, Strip }
 import ./show { Cue }
 import ./survey { Survey }
-import ./packet
+import ./timeline { Excerpt, frame_ms }
 import ./drafting
 
-pub const frame_ms = 40
 const frames_per_reel = 8
 const blocks_per_section = 128
 const section_size = blocks_per_section * lanes
@@ -23,36 +23,9 @@ const section_size = blocks_per_section * lanes
 // A script that's skipping frames ends once it has this many events, since each cue's is large.
 const events_per_skip = 64
 
-// The first frame is at the show's start, and the last is the first that's at or after its end.
-pub fn frame_count_for(length: Int) -> Size { length.ceil_div(frame_ms) + 1 }
-
-// The part of a show that's played: its frames from `first` until just before `end`.
-pub data Excerpt { first: Size, end: Size }
-
-pub fn Excerpt.whole(frame_count: Size) -> Excerpt { Excerpt { first: 0, end: frame_count } }
-
-// Returns the show's frames that are at or after `from` and before `to`, unless there are none.
-// Those times are in milliseconds.
-pub fn Excerpt.between(from: Size, to: Size?, frame_count: Size) -> Excerpt? {
-  claim every frame: Int {
-    is_asked_for = 0 <= frame < frame_count
-      and from <= 40 * frame
-      and (if to is some(time) { 40 * frame < time })
-    is_asked_for == (result is some(it) and it.has(frame))
-  }
-
-  claim if result is some(it) { it.first < it.end }
-
-  first = from.ceil_div(frame_ms)
-  end = if to is some(time) { min(time.ceil_div(frame_ms), frame_count) } else { frame_count }
-  if first < end { Excerpt { first, end } } else { none }
-}
-
-fn Excerpt.has(self, frame: Int) -> Bool { @first <= frame < @end }
-
-spec fn Excerpt.has_frames_of(self, events: [Event]) -> Bool {
+spec fn has_only_frames_of(events: [Event], excerpt: Excerpt) -> Bool {
   every event in events {
-    if event is :frame(now) { @has(now / frame_ms) }
+    if event is :frame(now) { excerpt.has(now / frame_ms) }
   }
 }
 
@@ -108,13 +81,8 @@ spec fn was_sent_to(seat: Int, number: u16, venue: Hall, sent: [Transmission]) -
 }
 
 // Returns a rehearsal whose bands have had their lessons, which all end before the first command.
-// It keeps only what it needs of the production, to leave more memory for the film. With no
-// excerpt, it plays the whole show.
-pub fn Rehearsal.new(
-  take production: Production,
-  faults: Faults,
-  chosen: Excerpt? = none,
-) -> Rehearsal {
+// It keeps only what it needs of the production, to leave more memory for the film.
+pub fn Rehearsal.new(take production: Production, faults: Faults, excerpt: Excerpt) -> Rehearsal {
   spec whole_hall = (old production).venue
   spec timetable = (old production).broadcast.timetable
   proved require production.found.is_of(production.venue)
@@ -158,7 +126,6 @@ pub fn Rehearsal.new(
     packets.push(ether.carry(each.bytes, Time(each.end)))
   }
 
-  excerpt = chosen else Excerpt.whole(frame_count_for(broadcast.length))
   caller = Caller { found, cues, packets, show_start: broadcast.show_start, excerpt }
   Rehearsal { caller, sections }
 }
@@ -274,7 +241,7 @@ pub data Canceled {}
 // get the commands until the last cue has started, to find who missed it.
 pub fn Caller.next_script(self, edit bookmark: Bookmark, is_exact: Bool) -> Script? {
   // No frame outside the excerpt is worked out or drawn.
-  claim if succeeds and result is some(script) { @excerpt.has_frames_of(script.events) }
+  claim if succeeds and result is some(script) { has_only_frames_of(script.events, @excerpt) }
 
   // Unless it's canceled, it doesn't stop until the excerpt is over and every cue has started.
   claim if succeeds {
@@ -284,7 +251,7 @@ pub fn Caller.next_script(self, edit bookmark: Bookmark, is_exact: Bool) -> Scri
   (first, shot) = (bookmark.frames, bookmark.shot)
   var events = List<Event>()
   while bookmark.frames < @excerpt.end or bookmark.cues < @cues.size {
-    invariant @excerpt.has_frames_of(events)
+    invariant has_only_frames_of(events, @excerpt)
 
     now = bookmark.frames * frame_ms
 

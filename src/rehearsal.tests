@@ -6,14 +6,15 @@ import ./halls { any_hall, row_hall }
 import ./plain
 import ./section { shade_count }
 import ./show
-import ./shows { produce }
+import ./shows { produce, whole_show }
 
 fn played(
   production: Production,
   faults: Faults,
   excerpt: Excerpt? = none,
 ) -> (List<List<u32>>, List<Outcome>) {
-  var rehearsal = Rehearsal(production, faults, excerpt), frames = List<List<u32>>()
+  var rehearsal = Rehearsal(production, faults, excerpt else whole_show(production))
+  var frames = List<List<u32>>()
   var shades = List.filled(production.venue.seats.size, shade_count)
   for reel in plain.reels_of(edit rehearsal, is_exact: true) {
     expect reel.first == frames.size
@@ -307,7 +308,7 @@ test "many generated shows have a beat, and are accepted both with it and writte
 
 test "a frame has the seats that changed, and the first has them all" {
   production = produce(row_hall(3), red_wave.replace("#f00", "#100"), 3)
-  var rehearsal = Rehearsal(production, Faults {})
+  var rehearsal = Rehearsal(production, Faults {}, whole_show(production))
   reel = plain.reels_of(edit rehearsal, is_exact: false)[0]
 
   // The reds are 0 0 0, 17 0 0, 8 0 0, 0 10 0, 0 2 12, 0 0 4 and 0 0 0, and a shade has eighths.

@@ -7,9 +7,10 @@ import ./air { Transmission }
 import ./compiler { Broadcast }
 import ./hall { Hall, Names }
 import ./packet
-import ./rehearsal { Excerpt, Reel, frame_ms }
+import ./rehearsal { Reel }
 import ./section { Outcome, Verdict }
 import ./survey { Grid, Group, Survey }
+import ./timeline { Excerpt, frame_ms }
 
 // Returns a CSV file in pieces, which are made on all the cores. `write` adds an item's rows.
 fn table_of(
@@ -153,11 +154,10 @@ fn meaning(message: packet.Packet) -> Text {
 
 fn percent(share: F64) -> Text { (share * 100.0).to_fixed(1) }
 
-// With no excerpt, all of the show's frames were played.
-pub fn played_summary(excerpt: Excerpt?, frame_count: Size) -> Text {
-  Excerpt { first, end } = excerpt else return "Played: {counted(frame_count, "frame")}\n"
-  (from, to) = (seconds(first * frame_ms), seconds((end - 1) * frame_ms))
-  "Played: {counted(end - first, "frame")}, from {from} to {to}\n"
+pub fn played_summary(played: Excerpt, with_times: Bool) -> Text {
+  (from, to) = (seconds(played.first * frame_ms), seconds((played.end - 1) * frame_ms))
+  times = if with_times { ", from {from} to {to}" } else { "" }
+  "Played: {counted(played.end - played.first, "frame")}{times}\n"
 }
 
 pub fn errors_summary(outcomes: [Outcome], blurs: [F64?]) -> Text {

@@ -6,6 +6,7 @@ import ./halls { row_hall }
 import ./packet { Command }
 import ./show
 import ./survey { Survey }
+import ./timeline { Excerpt }
 
 pub fn produce(
   take venue: Hall,
@@ -17,6 +18,10 @@ pub fn produce(
   cues = show.read_cues(source, venue.area(), found.grid)
   broadcast = compiler.compile(venue, found, cues, Link { baud, copies })
   Production { venue, found, cues, broadcast }
+}
+
+pub fn whole_show(production: Production) -> Excerpt {
+  Excerpt { first: 0, end: timeline.frame_count_for(production.broadcast.length) }
 }
 
 // Compiles cues for a row of seats. At the usual speed here, a byte takes a millisecond, and so

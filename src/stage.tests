@@ -2,8 +2,8 @@ import sockets
 import ./crowd { Faults }
 import ./halls { row_hall }
 import ./plain
-import ./rehearsal { Excerpt }
-import ./shows { produce }
+import ./shows { produce, whole_show }
+import ./timeline { Excerpt }
 
 const fade = `{"at": 0, "color": "#f80", "rise": 0.3, "fall": 0.6}`
 const one_fade = `{"cues": [` + fade + "]}"
@@ -18,7 +18,8 @@ test "reels that are played at the same time, and started in any order, take the
       Excerpt { first: 5, end: 17 },
     )
   } else {
-    Rehearsal(produce(row_hall(3), one_fade, 2), Faults { drift: 0.1 })
+    production = produce(row_hall(3), one_fade, 2)
+    Rehearsal(production, Faults { drift: 0.1 }, whole_show(production))
   }
 
   in_turn.sections.push(copy in_turn.sections[0])
@@ -39,7 +40,8 @@ test "reels that are played at the same time, and started in any order, take the
 
 test "a signal stops a rehearsal at its next cue or section"
     with Signals = sockets.FakeSignals.new() {
-  run_through = Rehearsal(produce(row_hall(3), one_fade, 2), Faults {})
+  production = produce(row_hall(3), one_fade, 2)
+  run_through = Rehearsal(production, Faults {}, whole_show(production))
   var bookmark = Bookmark {}, unread = Bookmark {}
   script = run_through.caller.next_script(edit bookmark, false) else panic("the show has frames")
   returned = Notify.new()
