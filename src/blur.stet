@@ -11,7 +11,7 @@ import ./packet { Color }
 import ./plan { Fade, Millis }
 import ./show { Cue, Layout }
 import ./survey { Group, Survey }
-import ./timeline { Excerpt, frame_ms }
+import ./timeline { Part, frame_ms }
 
 const seats_per_piece = 1024
 
@@ -19,7 +19,7 @@ const seats_per_piece = 1024
 data Place { seat: Size, group: Size, point: Point }
 
 // Returns each seat's blur, as a share of its light, or none if it's out of reach.
-pub fn of_seats(venue: Hall, found: Survey, cues: [Cue], played: Excerpt) -> List<F64?> {
+pub fn of_seats(venue: Hall, found: Survey, cues: [Cue], played: Part) -> List<F64?> {
   var places = List<Place>()
   for index, group in found.groups {
     for seat in group.seats {
@@ -91,7 +91,7 @@ fn measure(
   found: Survey,
   cues: [Cue],
   timings: [Timing],
-  played: Excerpt,
+  played: Part,
 ) -> List<F64> {
   var band = Track(played), asked = Track(played), blurs = List<F64>()
   for at, place in places {
@@ -131,7 +131,7 @@ data Track {
   total: Int = 0,                // of red, green and blue over all the frames
 }
 
-fn Track.new(played: Excerpt) -> Track {
+fn Track.new(played: Part) -> Track {
   dark = List.filled(played.end - played.first, u8(0))
   Track { from: played.first * frame_ms, red: dark, green: dark, blue: dark }
 }

@@ -8,9 +8,9 @@ import ./plain { PlainBand, PlainEffect }
 import ./show
 import ./shows { produce, whole_show }
 
-fn blurs_of(production: Production, excerpt: Excerpt? = none) -> List<F64?> {
+fn blurs_of(production: Production, part: Part? = none) -> List<F64?> {
   Production { venue, found, cues, .. } = production
-  of_seats(venue, found, cues, excerpt else whole_show(production))
+  of_seats(venue, found, cues, part else whole_show(production))
 }
 
 // A cue as a designer has it in mind. Its times are in milliseconds, and its color is none for the
@@ -133,7 +133,7 @@ test "blur is how far a faultless band is from what's asked of its own seat" (se
     venue.seats.filter(seat => venue.transmitters.any(each => each.beam().reaches(seat.point())))
   frame_count = whole_show(production).end
   first = rng.below(frame_count)
-  played = each(whole_show(production), Excerpt { first, end: rng.between(first + 1, frame_count) })
+  played = each(whole_show(production), Part { first, end: rng.between(first + 1, frame_count) })
   for index, blur in blurs_of(production, played) {
     seat = venue.seats[index]
     expect (blur is none) == not in_reach.has(seat)
@@ -154,10 +154,10 @@ test "blur is how far a faultless band is from what's asked of its own seat" (se
 }
 
 // Returns the blurs of a row of seats that one beam reaches.
-fn blurs_along(xs: [F64], cues: Str, excerpt: Excerpt? = none) -> List<F64?> {
+fn blurs_along(xs: [F64], cues: Str, part: Part? = none) -> List<F64?> {
   seats = xs.map(x => Seat { name: "s", x, y: 0.0 })
   beam = Transmitter { name: "t", x: 0.0, y: 0.0, aim: 0.0, spread: 360.0, range: 1e6 }
-  blurs_of(produce(Hall { seats, transmitters: [beam] }, "\{\"cues\": [{cues}]}"), excerpt)
+  blurs_of(produce(Hall { seats, transmitters: [beam] }, "\{\"cues\": [{cues}]}"), part)
 }
 
 fn white(at: Str, hold: Str, more: Str) -> Text {
@@ -184,14 +184,13 @@ test "a cue that lights a group's middle and none of its seats is all blur" {
 test "a wave counts however late it comes, but only in the frames that are played" {
   cues = white("0", "1", sweep("0.02")) + "," + white("2000", "1", between(100, 900_000))
   expect blurs_along([0.0, 40.0, 1e6], cues) == [0.5, 0.5, 1.0]
-  expect blurs_along([0.0, 40.0, 1e6], cues, Excerpt { first: 50_000, end: 50_001 })
-    == [1.0, 0.0, 1.0]
+  expect blurs_along([0.0, 40.0, 1e6], cues, Part { first: 50_000, end: 50_001 }) == [1.0, 0.0, 1.0]
 }
 
 // The second seat waits 0.5 ms, so its last pulse is the only light at 1.04 s.
 test "a part has the last millisecond of a pulse that began before it" {
   cue = white("0", "0.04", sweep("100") + `, "beat": {"bpm": 60, "count": 2}`)
-  expect blurs_along([0.02, 0.07], cue, Excerpt { first: 26, end: 27 }) == [0.0, 1.0]
+  expect blurs_along([0.02, 0.07], cue, Part { first: 26, end: 27 }) == [0.0, 1.0]
 }
 
 test "groups that run over a piece's end, or are dark throughout, are measured like the others" {

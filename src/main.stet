@@ -17,7 +17,7 @@ import ./saving { Output, Stopped, WouldReplaceInput }
 import ./section
 import ./show
 import ./survey { Survey }
-import ./timeline { Excerpt }
+import ./timeline { Part }
 
 // Nothing reaches a band except by the calls whose claims say what becomes of it.
 claim never uses bands.Block.receive except [crowd.Crowd.deliver]
@@ -126,19 +126,19 @@ fn report_production(production: Production, output: Output) {
 }
 
 // With neither --from nor --to, this is the whole show.
-fn Playing.excerpt(self, show_length: Int) -> Excerpt {
+fn Playing.part(self, show_length: Int) -> Part {
   frame_count = timeline.frame_count_for(show_length)
-  Excerpt.between(@from?.units else 0, @to?.units, frame_count)
+  Part.between(@from?.units else 0, @to?.units, frame_count)
     else fail cli.invalid("wristbands", "--from and --to leave no frames to play")
 }
 
-fn play(take production: Production, excerpt: Excerpt, options: Playing, output: Output) {
+fn play(take production: Production, part: Part, options: Playing, output: Output) {
   proved require production.found.is_of(production.venue)
 
   faults = Faults { miss: options.miss, drift: options.drift, seed: options.seed }
   (view, names) = (Canvas(production.venue), hall.Names.of(production.venue.seats))
-  blurs = blur.of_seats(production.venue, production.found, production.cues, excerpt)
-  var run_through = Rehearsal(production, faults, excerpt)
+  blurs = blur.of_seats(production.venue, production.found, production.cues, part)
+  var run_through = Rehearsal(production, faults, part)
   output.save_film(edit run_through, view, options.raw)
   outcomes = run_through.outcomes()
   (errors_map, errors_table) = parallel.both_complete(
@@ -149,7 +149,7 @@ fn play(take production: Production, excerpt: Excerpt, options: Playing, output:
   output.save("errors.gif", errors_map)
   output.save("blur.gif", view.blur_map(blurs))
   played =
-    reports.played_summary(excerpt, with_times: options.from is not none or options.to is not none)
+    reports.played_summary(part, with_times: options.from is not none or options.to is not none)
   io.write_stdout(played + reports.errors_summary(outcomes, blurs))
 }
 
@@ -182,10 +182,10 @@ fn run(command: Command) {
       inputs: List<Path> = [seats.path(), transmitters.path(), script.path()]
       link = Link { baud: options.baud, copies: options.copies }
       production = produce(read_hall(seats.path(), transmitters.path()), script.path(), link)
-      excerpt = options.excerpt(production.broadcast.length)
+      part = options.part(production.broadcast.length)
       output = Output.prepare(options.out.path(), inputs)
       report_production(production, output)
-      play(production, excerpt, options, output)
+      play(production, part, options, output)
     }
     :sample(options) => write_sample(options.out.path(), options.seats)
   }

@@ -7,7 +7,7 @@ import ./crowd { Faults }
 import ./packet
 import ./rehearsal { Bookmark, Reel, Rehearsal }
 import ./section { Outcome }
-import ./timeline { Excerpt }
+import ./timeline { Part }
 
 fn roll(faults: Faults, draw: Int, band: Int) -> F64 {
   stream = splitmix.mix(splitmix.mix(faults.seed) +% u64.wrap(draw))
@@ -142,7 +142,7 @@ pub fn play_seat(
   production: Production,
   faults: Faults,
   seat: Size,
-  excerpt: Excerpt? = none,
+  part: Part? = none,
 ) -> (List<u32>, Outcome) {
   Production { found, cues, broadcast, .. } = production
   index = found.groups.find_where(group => group.seats.has(seat))
@@ -165,7 +165,7 @@ pub fn play_seat(
       continue
     }
 
-    if excerpt is some(it) and not it.first * 40 <= now < it.end * 40 { continue }
+    if part is some(it) and not it.first * 40 <= now < it.end * 40 { continue }
     (shown, planned) = (band.color(broadcast.show_start + now), mix(asked, now))
     colors.push(u32(shown))
     for shift in [0, 8, 16] {

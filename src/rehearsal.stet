@@ -13,7 +13,7 @@ import ./plan { Scene }
 import ./section { Event, Outcome, Section, Strip }
 import ./show { Cue }
 import ./survey { Survey }
-import ./timeline { Excerpt, frame_ms }
+import ./timeline { Part, frame_ms }
 import ./drafting
 
 const frames_per_reel = 8
@@ -23,18 +23,18 @@ const section_size = blocks_per_section * lanes
 // A script that's skipping frames ends once it has this many events, since each cue's is large.
 const events_per_skip = 64
 
-spec fn has_only_frames_of(events: [Event], excerpt: Excerpt) -> Bool {
+spec fn has_only_frames_of(events: [Event], part: Part) -> Bool {
   every event in events {
-    if event is :frame(now) { excerpt.has(now / frame_ms) }
+    if event is :frame(now) { part.has(now / frame_ms) }
   }
 }
 
 // What happens to every section from the show's frame `first` until just before `end`. Only the
-// excerpt's frames are among the events.
+// part's frames are among the events.
 pub type Script {
   pub readonly first: Size,
   pub readonly end: Size,
-  shot: Size,  // how many of the excerpt's frames came before
+  shot: Size,  // how many of the part's frames came before
   events: List<Event>,
   show_start: Int,
   is_exact: Bool,
@@ -45,7 +45,7 @@ pub fn Script.play(self, edit section: Section) -> List<Strip> {
   section.play(@events, @first * frame_ms, @show_start, @is_exact)
 }
 
-// A script's frames, each of which has a strip for each section. `first` counts from the excerpt's
+// A script's frames, each of which has a strip for each section. `first` counts from the part's
 // start.
 pub data Reel { first: Size, frames: List<List<Strip>> }
 
@@ -65,7 +65,7 @@ pub type Caller {
   cues: List<Cue>,
   packets: List<Arrival>,  // the commands and time marks, which all the transmitters send
   show_start: Int,
-  excerpt: Excerpt,
+  part: Part,
 }
 
 // How much of the show is in the scripts so far. `shot` counts just the frames that are played.
@@ -82,7 +82,7 @@ spec fn was_sent_to(seat: Int, number: u16, venue: Hall, sent: [Transmission]) -
 
 // Returns a rehearsal whose bands have had their lessons, which all end before the first command.
 // It keeps only what it needs of the production, to leave more memory for the film.
-pub fn Rehearsal.new(take production: Production, faults: Faults, excerpt: Excerpt) -> Rehearsal {
+pub fn Rehearsal.new(take production: Production, faults: Faults, part: Part) -> Rehearsal {
   spec whole_hall = (old production).venue
   spec timetable = (old production).broadcast.timetable
   proved require production.found.is_of(production.venue)
@@ -126,7 +126,7 @@ pub fn Rehearsal.new(take production: Production, faults: Faults, excerpt: Excer
     packets.push(ether.carry(each.bytes, Time(each.end)))
   }
 
-  caller = Caller { found, cues, packets, show_start: broadcast.show_start, excerpt }
+  caller = Caller { found, cues, packets, show_start: broadcast.show_start, part }
   Rehearsal { caller, sections }
 }
 
@@ -237,21 +237,21 @@ fn send_lessons(lessons: [Transmission], edit ether: Ether) -> List<Turn> {
 // The run was stopped, or an earlier reel couldn't be saved.
 pub data Canceled {}
 
-// The bands get every packet before the excerpt, as they would in the whole show. After it, they
+// The bands get every packet before the part, as they would in the whole show. After it, they
 // get the commands until the last cue has started, to find who missed it.
 pub fn Caller.next_script(self, edit bookmark: Bookmark, is_exact: Bool) -> Script? {
-  // No frame outside the excerpt is worked out or drawn.
-  claim if succeeds and result is some(script) { has_only_frames_of(script.events, @excerpt) }
+  // No frame outside the part is worked out or drawn.
+  claim if succeeds and result is some(script) { has_only_frames_of(script.events, @part) }
 
-  // Unless it's canceled, it doesn't stop until the excerpt is over and every cue has started.
+  // Unless it's canceled, it doesn't stop until the part is over and every cue has started.
   claim if succeeds {
-    (result is none) == (old bookmark.frames >= @excerpt.end and old bookmark.cues >= @cues.size)
+    (result is none) == (old bookmark.frames >= @part.end and old bookmark.cues >= @cues.size)
   }
 
   (first, shot) = (bookmark.frames, bookmark.shot)
   var events = List<Event>()
-  while bookmark.frames < @excerpt.end or bookmark.cues < @cues.size {
-    invariant has_only_frames_of(events, @excerpt)
+  while bookmark.frames < @part.end or bookmark.cues < @cues.size {
+    invariant has_only_frames_of(events, @part)
 
     now = bookmark.frames * frame_ms
 
@@ -265,7 +265,7 @@ pub fn Caller.next_script(self, edit bookmark: Bookmark, is_exact: Bool) -> Scri
     }
 
     @send_until(now, edit bookmark, edit events)
-    is_played = @excerpt.has(bookmark.frames)
+    is_played = @part.has(bookmark.frames)
     bookmark.frames += 1
     if is_played {
       events.push(:frame(now))
@@ -282,8 +282,8 @@ pub fn Caller.next_script(self, edit bookmark: Bookmark, is_exact: Bool) -> Scri
 
 fn Caller.send_until(self, now: Int, edit bookmark: Bookmark, edit events: List<Event>) {
   while @packets.get(bookmark.packets) is some(arrival) and arrival.now <= @show_start + now {
-    // A mark only moves light, and none is measured after the excerpt.
-    if bookmark.frames < @excerpt.end or not arrival.is_mark() { events.push(:packet(arrival)) }
+    // A mark only moves light, and none is measured after the part.
+    if bookmark.frames < @part.end or not arrival.is_mark() { events.push(:packet(arrival)) }
     bookmark.packets += 1
   }
 }

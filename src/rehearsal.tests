@@ -11,9 +11,9 @@ import ./shows { produce, whole_show }
 fn played(
   production: Production,
   faults: Faults,
-  excerpt: Excerpt? = none,
+  part: Part? = none,
 ) -> (List<List<u32>>, List<Outcome>) {
-  var rehearsal = Rehearsal(production, faults, excerpt else whole_show(production))
+  var rehearsal = Rehearsal(production, faults, part else whole_show(production))
   var frames = List<List<u32>>()
   var shades = List.filled(production.venue.seats.size, shade_count)
   for reel in plain.reels_of(edit rehearsal, is_exact: true) {
@@ -119,8 +119,8 @@ test "with faults, every band does as a plain one would" (seed: u64, rough: Bool
   }
 }
 
-// With many copies, the packets outside the excerpt take several scripts.
-test "an excerpt has the whole show's frames and missed cues, and its own wrong light" (
+// With many copies, the packets outside the part take several scripts.
+test "a part has the whole show's frames and missed cues, and its own wrong light" (
   seed: u64,
   rough: Bool,
 ) {
@@ -130,14 +130,14 @@ test "an excerpt has the whole show's frames and missed cues, and its own wrong 
   (all_frames, all_outcomes) = played(production, faults)
   var rng = random.stream(seed, 3)
   first = rng.below(all_frames.size)
-  excerpt = Excerpt { first, end: rng.between(first + 1, all_frames.size) }
+  part = Part { first, end: rng.between(first + 1, all_frames.size) }
 
-  (frames, outcomes) = played(production, faults, excerpt)
-  expect frames == all_frames[excerpt.first..excerpt.end]
+  (frames, outcomes) = played(production, faults, part)
+  expect frames == all_frames[part.first..part.end]
   for seat, outcome in outcomes {
     expect outcome == Outcome { ..all_outcomes[seat], error: outcome.error }
     expect (frames.map(frame => frame[seat]), outcome)
-      == plain.play_seat(production, faults, seat, excerpt)
+      == plain.play_seat(production, faults, seat, part)
   }
 }
 
@@ -148,15 +148,15 @@ test "each frame of a drifting beat is the same when it's played by itself" {
   production = produce(row_hall(9), source, 1)
   faults = Faults { miss: 0.2, drift: 0.1, seed: 5 }
   for first, frame in played(production, faults).0 {
-    expect played(production, faults, Excerpt { first, end: first + 1 }).0 == [frame]
+    expect played(production, faults, Part { first, end: first + 1 }).0 == [frame]
   }
 }
 
-test "the frames outside an excerpt are skipped in a few short scripts, and their cues still count" {
+test "the frames outside a part are skipped in a few short scripts, and their cues still count" {
   cues = List.filled_by(100, at => "\{\"at\": {800 * at}, \"color\": \"#fff\", \"hold\": 1}")
   production = produce(row_hall(2), "\{\"cues\": [{cues.join(",")}]}", 1)
   var rehearsal =
-    Rehearsal(production, Faults { miss: 1.0 }, Excerpt { first: 1_000_000, end: 1_000_020 })
+    Rehearsal(production, Faults { miss: 1.0 }, Part { first: 1_000_000, end: 1_000_020 })
   var bookmark = Bookmark {}, sizes = List<Int>()
   while rehearsal.caller.next_script(edit bookmark, false) is some(script) {
     sizes.push(script.events.size)
@@ -169,10 +169,10 @@ test "the frames outside an excerpt are skipped in a few short scripts, and thei
   expect rehearsal.outcomes().map(outcome => outcome.missed_cues) == [100, 100]
 }
 
-test "after an excerpt, the bands get the commands and none of the marks" {
+test "after a part, the bands get the commands and none of the marks" {
   pulsing = `{"at": 0, "color": "#fff", "hold": 0.1, "beat": {"bpm": 60, "count": 100}}`
   source = `{"cues": [` + pulsing + `, {"at": 90, "color": "#f00", "hold": 1}]}`
-  rehearsal = Rehearsal(produce(row_hall(2), source, 1), Faults {}, Excerpt { first: 30, end: 40 })
+  rehearsal = Rehearsal(produce(row_hall(2), source, 1), Faults {}, Part { first: 30, end: 40 })
   var bookmark = Bookmark {}, are_marks = List<Bool>()
   while rehearsal.caller.next_script(edit bookmark, false) is some(script) {
     for event in script.events {

@@ -10,7 +10,7 @@ import ./packet
 import ./rehearsal { Reel }
 import ./section { Outcome, Verdict }
 import ./survey { Grid, Group, Survey }
-import ./timeline { Excerpt, frame_ms }
+import ./timeline { Part, frame_ms }
 
 // Returns a CSV file in pieces, which are made on all the cores. `write` adds an item's rows.
 fn table_of(
@@ -154,7 +154,7 @@ fn meaning(message: packet.Packet) -> Text {
 
 fn percent(share: F64) -> Text { (share * 100.0).to_fixed(1) }
 
-pub fn played_summary(played: Excerpt, with_times: Bool) -> Text {
+pub fn played_summary(played: Part, with_times: Bool) -> Text {
   (from, to) = (seconds(played.first * frame_ms), seconds((played.end - 1) * frame_ms))
   times = if with_times { ", from {from} to {to}" } else { "" }
   "Played: {counted(played.end - played.first, "frame")}{times}\n"

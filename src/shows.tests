@@ -6,7 +6,7 @@ import ./halls { row_hall }
 import ./packet { Command }
 import ./show
 import ./survey { Survey }
-import ./timeline { Excerpt }
+import ./timeline { Part }
 
 pub fn produce(
   take venue: Hall,
@@ -20,8 +20,8 @@ pub fn produce(
   Production { venue, found, cues, broadcast }
 }
 
-pub fn whole_show(production: Production) -> Excerpt {
-  Excerpt { first: 0, end: timeline.frame_count_for(production.broadcast.length) }
+pub fn whole_show(production: Production) -> Part {
+  Part { first: 0, end: timeline.frame_count_for(production.broadcast.length) }
 }
 
 // Compiles cues for a row of seats. At the usual speed here, a byte takes a millisecond, and so

@@ -3,19 +3,19 @@ import ./crowd { Faults }
 import ./halls { row_hall }
 import ./plain
 import ./shows { produce, whole_show }
-import ./timeline { Excerpt }
+import ./timeline { Part }
 
 const fade = `{"at": 0, "color": "#f80", "rise": 0.3, "fall": 0.6}`
 const one_fade = `{"cues": [` + fade + "]}"
 const two_fades = `{"cues": [` + fade + ", " + fade + "]}"
 
 test "reels that are played at the same time, and started in any order, take their turns" {
-  // The excerpt's first script has so many packets that it ends before any frame is played.
+  // The part's first script has so many packets that it ends before any frame is played.
   var in_turn = if each(false, true) {
     Rehearsal(
       produce(row_hall(3), two_fades, 50),
       Faults { drift: 0.1 },
-      Excerpt { first: 5, end: 17 },
+      Part { first: 5, end: 17 },
     )
   } else {
     production = produce(row_hall(3), one_fade, 2)

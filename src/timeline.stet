@@ -6,11 +6,11 @@ pub const frame_ms = 40
 pub fn frame_count_for(length: Int) -> Size { length.ceil_div(frame_ms) + 1 }
 
 // The frames that are played, from `first` until just before `end`. A part may be the whole show.
-pub data Excerpt { first: Size, end: Size }
+pub data Part { first: Size, end: Size }
 
 // Returns the show's frames that are at or after `from` and before `to`, unless there are none.
 // Those times are in milliseconds.
-pub fn Excerpt.between(from: Size, to: Size?, frame_count: Size) -> Excerpt? {
+pub fn Part.between(from: Size, to: Size?, frame_count: Size) -> Part? {
   claim every frame: Int {
     is_asked_for = 0 <= frame < frame_count
       and from <= 40 * frame
@@ -22,7 +22,7 @@ pub fn Excerpt.between(from: Size, to: Size?, frame_count: Size) -> Excerpt? {
 
   first = from.ceil_div(frame_ms)
   end = if to is some(time) { min(time.ceil_div(frame_ms), frame_count) } else { frame_count }
-  if first < end { Excerpt { first, end } } else { none }
+  if first < end { Part { first, end } } else { none }
 }
 
-pub fn Excerpt.has(self, frame: Int) -> Bool { @first <= frame < @end }
+pub fn Part.has(self, frame: Int) -> Bool { @first <= frame < @end }
