@@ -237,8 +237,7 @@ fn send_lessons(lessons: [Transmission], edit ether: Ether) -> List<Turn> {
 // The run was stopped, or an earlier reel couldn't be saved.
 pub data Canceled {}
 
-// The bands get every packet before the part, as they would in the whole show. After it, they
-// get the commands until the last cue has started, to find who missed it.
+// Each script lies wholly before the part, in it or after it.
 pub fn Caller.next_script(self, edit bookmark: Bookmark, is_exact: Bool) -> Script? {
   // No frame outside the part is worked out or drawn.
   claim if succeeds and result is some(script) { has_only_frames_of(script.events, @part) }
@@ -248,42 +247,100 @@ pub fn Caller.next_script(self, edit bookmark: Bookmark, is_exact: Bool) -> Scri
     (result is none) == (old bookmark.frames >= @part.end and old bookmark.cues >= @cues.size)
   }
 
+  claim if succeeds and result is not none { bookmark.frames > old bookmark.frames }
+
   (first, shot) = (bookmark.frames, bookmark.shot)
-  var events = List<Event>()
-  while bookmark.frames < @part.end or bookmark.cues < @cues.size {
-    invariant has_only_frames_of(events, @part)
-
-    now = bookmark.frames * frame_ms
-
-    // All of a cue's packets have arrived by its start, so a band that lacks it then has missed it.
-    while @cues.get(bookmark.cues)?.at is some(at) and at <= now {
-      // Thousands of cues that start together can take many seconds.
-      if not tasks.yield_now() { fail Canceled {} }
-      @send_until(at, edit bookmark, edit events)
-      events.push(:cue(Scene(@cues[bookmark.cues], drafting.cue_number(bookmark.cues), @found)))
-      bookmark.cues += 1
-    }
-
-    @send_until(now, edit bookmark, edit events)
-    is_played = @part.has(bookmark.frames)
-    bookmark.frames += 1
-    if is_played {
-      events.push(:frame(now))
-      bookmark.shot += 1
-      if bookmark.shot - shot == frames_per_reel { break }
-    } else if events.size >= events_per_skip {
-      break
-    }
+  if first >= @part.end and bookmark.cues >= @cues.size { return none }
+  events = if first < @part.first {
+    @before_part(edit bookmark)
+  } else if first < @part.end {
+    @in_part(edit bookmark)
+  } else {
+    @after_part(edit bookmark)
   }
 
-  if bookmark.frames == first { return none }
   Script { first, end: bookmark.frames, shot, events, show_start: @show_start, is_exact }
 }
 
-fn Caller.send_until(self, now: Int, edit bookmark: Bookmark, edit events: List<Event>) {
+// The bands get every packet, as they would in the whole show.
+fn Caller.before_part(self, edit bookmark: Bookmark) -> List<Event> {
+  require bookmark.frames < @part.first
+  claim if succeeds {
+    has_only_frames_of(result, @part) and bookmark.frames > old bookmark.frames
+  }
+
+  var events = List<Event>()
+  while bookmark.frames < @part.first and events.size < events_per_skip {
+    @step(edit bookmark, edit events, :all)
+  }
+
+  events
+}
+
+fn Caller.in_part(self, edit bookmark: Bookmark) -> List<Event> {
+  require @part.has(bookmark.frames)
+  claim if succeeds {
+    has_only_frames_of(result, @part) and bookmark.frames > old bookmark.frames
+  }
+
+  var events = List<Event>()
+  for frame in bookmark.frames..min(bookmark.frames + frames_per_reel, @part.end) {
+    @step(edit bookmark, edit events, :all)
+    events.push(:frame(frame * frame_ms))
+    bookmark.shot += 1
+  }
+
+  events
+}
+
+// The bands get the commands until the last cue has started, to find who missed it. They get no
+// time marks, which only move light that's no longer measured.
+fn Caller.after_part(self, edit bookmark: Bookmark) -> List<Event> {
+  require bookmark.cues < @cues.size
+  claim if succeeds {
+    has_only_frames_of(result, @part) and bookmark.frames > old bookmark.frames
+  }
+
+  var events = List<Event>()
+  while bookmark.cues < @cues.size and events.size < events_per_skip {
+    @step(edit bookmark, edit events, :commands_only)
+  }
+
+  events
+}
+
+// Which packets the bands get.
+type Sending = all | commands_only
+
+// Adds the packets and cues that come by the time of the bookmark's frame, and moves on a frame.
+fn Caller.step(self, edit bookmark: Bookmark, edit events: List<Event>, sending: Sending) {
+  claim if has_only_frames_of(old events, @part) { has_only_frames_of(events, @part) }
+  claim if succeeds { bookmark.frames == old bookmark.frames + 1 }
+
+  now = bookmark.frames * frame_ms
+
+  // All of a cue's packets have arrived by its start, so a band that lacks it then has missed it.
+  while @cues.get(bookmark.cues)?.at is some(at) and at <= now {
+    // Thousands of cues that start together can take many seconds.
+    if not tasks.yield_now() { fail Canceled {} }
+    @send_until(at, edit bookmark, edit events, sending)
+    events.push(:cue(Scene(@cues[bookmark.cues], drafting.cue_number(bookmark.cues), @found)))
+    bookmark.cues += 1
+  }
+
+  @send_until(now, edit bookmark, edit events, sending)
+  bookmark.frames += 1
+}
+
+fn Caller.send_until(
+  self,
+  now: Int,
+  edit bookmark: Bookmark,
+  edit events: List<Event>,
+  sending: Sending,
+) {
   while @packets.get(bookmark.packets) is some(arrival) and arrival.now <= @show_start + now {
-    // A mark only moves light, and none is measured after the part.
-    if bookmark.frames < @part.end or not arrival.is_mark() { events.push(:packet(arrival)) }
+    if sending is :all or not arrival.is_mark() { events.push(:packet(arrival)) }
     bookmark.packets += 1
   }
 }

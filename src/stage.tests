@@ -10,25 +10,19 @@ const one_fade = `{"cues": [` + fade + "]}"
 const two_fades = `{"cues": [` + fade + ", " + fade + "]}"
 
 test "reels that are played at the same time, and started in any order, take their turns" {
-  // The part's first script has so many packets that it ends before any frame is played.
-  var in_turn = if each(false, true) {
-    Rehearsal(
-      produce(row_hall(3), two_fades, 50),
-      Faults { drift: 0.1 },
-      Part { first: 5, end: 17 },
-    )
-  } else {
-    production = produce(row_hall(3), one_fade, 2)
-    Rehearsal(production, Faults { drift: 0.1 }, whole_show(production))
-  }
-
+  // The frames before the part have so many packets that they take two scripts.
+  (short, busy) = (produce(row_hall(3), one_fade, 2), produce(row_hall(3), two_fades, 50))
+  (production, part, count) =
+    each((short, whole_show(short), 3), (busy, Part { first: 5, end: 17 }, 4))
+  var in_turn = Rehearsal(production, Faults { drift: 0.1 }, part)
   in_turn.sections.push(copy in_turn.sections[0])
   var at_once = copy in_turn, bookmark = Bookmark {}, scripts = List<Script>()
   expected = plain.reels_of(edit in_turn, is_exact: true)
   while at_once.caller.next_script(edit bookmark, true) is some(script) { scripts.push(script) }
-  expect scripts.size == 3
+  expect scripts.size == count
 
-  order: List<Int> = each([0, 1, 2], [2, 1, 0], [1, 2, 0])
+  forward = List.filled_by(count, at => at)
+  order = each(forward, forward.reversed(), forward.map(at => (at + 1) % count))
   simulate(() => {
     returned = Notify.new()
     with Shelves = Shelf(copy at_once.sections, returned) {
