@@ -77,6 +77,17 @@ Playing is cli.Cli {
 
 Sampling is cli.Cli { out as "-o --out DIR" }
 
+fn Playing.compiling(self) -> Compiling { Compiling { out: @out, baud: @baud, copies: @copies } }
+
+// With neither --from nor --to, this is the whole show.
+fn Playing.part(self, show_length: Int) -> Part {
+  frame_count = timeline.frame_count_for(show_length)
+  Part.between(@from?.units else 0, @to?.units, frame_count)
+    else fail cli.invalid("wristbands", "--from and --to leave no frames to play")
+}
+
+fn Playing.asks_for_part(self) -> Bool { @from is not none or @to is not none }
+
 // The inputs are wrong, or ask for what the bands can't do.
 data Refusal { message: Text }
 
@@ -94,18 +105,27 @@ fn survey_of(venue: Hall) -> Survey {
   Survey(venue) catch e { fail Refusal { message: "{e}" } }
 }
 
-fn produce(take venue: Hall, show_file: Path, link: Link) -> Production {
+// What `compile` is given, and `play` too.
+data Job { seats: cli.File, transmitters: cli.File, script: cli.File, options: Compiling }
+
+fn Job.produce(self) -> Production {
   claim if succeeds { result.found.is_of(result.venue) }
 
-  source = io.read(show_file)
+  venue = read_hall(@seats.path(), @transmitters.path())
+  source = io.read(@script.path())
   found = survey_of(venue)
   {
     cues = show.read_cues(source, venue.area(), found.grid)
-    broadcast = compiler.compile(venue, found, cues, link)
+    broadcast =
+      compiler.compile(venue, found, cues, Link { baud: @options.baud, copies: @options.copies })
     Production { venue, found, cues, broadcast }
   } catch e {
-    fail Refusal { message: "{show_file}: {e}" }
+    fail Refusal { message: "{@script.path()}: {e}" }
   }
+}
+
+fn Job.prepare_output(self) -> Output {
+  Output.prepare(@options.out.path(), [@seats.path(), @transmitters.path(), @script.path()])
 }
 
 fn report_survey(venue: Hall, found: Survey, output: Output) {
@@ -125,14 +145,7 @@ fn report_production(production: Production, output: Output) {
   io.write_stdout(reports.broadcast_summary(broadcast, cues.size))
 }
 
-// With neither --from nor --to, this is the whole show.
-fn Playing.part(self, show_length: Int) -> Part {
-  frame_count = timeline.frame_count_for(show_length)
-  Part.between(@from?.units else 0, @to?.units, frame_count)
-    else fail cli.invalid("wristbands", "--from and --to leave no frames to play")
-}
-
-fn play(take production: Production, part: Part, options: Playing, output: Output) {
+fn report_rehearsal(take production: Production, part: Part, options: Playing, output: Output) {
   proved require production.found.is_of(production.venue)
 
   faults = Faults { miss: options.miss, drift: options.drift, seed: options.seed }
@@ -148,13 +161,31 @@ fn play(take production: Production, part: Part, options: Playing, output: Outpu
   output.save_table("errors.csv", errors_table)
   output.save("errors.gif", errors_map)
   output.save("blur.gif", view.blur_map(blurs))
-  played =
-    reports.played_summary(part, with_times: options.from is not none or options.to is not none)
+  played = reports.played_summary(part, with_times: options.asks_for_part())
   io.write_stdout(played + reports.errors_summary(outcomes, blurs))
 }
 
+fn run_survey(seats: Path, transmitters: Path, folder: Path) {
+  venue = read_hall(seats, transmitters)
+  found = survey_of(venue)
+  report_survey(venue, found, Output.prepare(folder, [seats, transmitters]))
+}
+
+fn run_compile(job: Job) {
+  production = job.produce()
+  report_production(production, job.prepare_output())
+}
+
+fn run_play(job: Job, options: Playing) {
+  production = job.produce()
+  part = options.part(production.broadcast.length)  // A wrong part has to leave the folder alone.
+  output = job.prepare_output()
+  report_production(production, output)
+  report_rehearsal(production, part, options, output)
+}
+
 // A designer's own files may have these names, so it replaces nothing.
-fn write_sample(folder: Path, seats: sample.SeatCount) {
+fn run_sample(folder: Path, seats: sample.SeatCount) {
   files: [(Str, List<u8>); 3] = [
     ("seats.csv", sample.seats_csv(seats).into_bytes()),
     ("transmitters.csv", sample.transmitters_csv().into_bytes()),
@@ -166,28 +197,13 @@ fn write_sample(folder: Path, seats: sample.SeatCount) {
 
 fn run(command: Command) {
   match command {
-    :survey(seats, transmitters, options) => {
-      venue = read_hall(seats.path(), transmitters.path())
-      found = survey_of(venue)
-      output = Output.prepare(options.out.path(), [seats.path(), transmitters.path()])
-      report_survey(venue, found, output)
-    }
-    :compile(seats, transmitters, script, options) => {
-      inputs: List<Path> = [seats.path(), transmitters.path(), script.path()]
-      link = Link { baud: options.baud, copies: options.copies }
-      production = produce(read_hall(seats.path(), transmitters.path()), script.path(), link)
-      report_production(production, Output.prepare(options.out.path(), inputs))
-    }
-    :play(seats, transmitters, script, options) => {
-      inputs: List<Path> = [seats.path(), transmitters.path(), script.path()]
-      link = Link { baud: options.baud, copies: options.copies }
-      production = produce(read_hall(seats.path(), transmitters.path()), script.path(), link)
-      part = options.part(production.broadcast.length)
-      output = Output.prepare(options.out.path(), inputs)
-      report_production(production, output)
-      play(production, part, options, output)
-    }
-    :sample(options) => write_sample(options.out.path(), options.seats)
+    :survey(seats, transmitters, options) =>
+      run_survey(seats.path(), transmitters.path(), options.out.path())
+    :compile(seats, transmitters, script, options) =>
+      run_compile(Job { seats, transmitters, script, options })
+    :play(seats, transmitters, script, options) =>
+      run_play(Job { seats, transmitters, script, options: options.compiling() }, options)
+    :sample(options) => run_sample(options.out.path(), options.seats)
   }
 }
 
