@@ -313,7 +313,7 @@ fn Caller.after_part(self, edit bookmark: Bookmark) -> List<Event> {
 type Sending = all | commands_only
 
 // Adds the packets and cues that come by the time of the bookmark's frame, and moves on a frame.
-fn Caller.step(self, edit bookmark: Bookmark, edit events: List<Event>, sending: Sending) {
+inline fn Caller.step(self, edit bookmark: Bookmark, edit events: List<Event>, sending: Sending) {
   claim if has_only_frames_of(old events, @part) { has_only_frames_of(events, @part) }
   claim if succeeds { bookmark.frames == old bookmark.frames + 1 }
 
@@ -332,7 +332,7 @@ fn Caller.step(self, edit bookmark: Bookmark, edit events: List<Event>, sending:
   bookmark.frames += 1
 }
 
-fn Caller.send_until(
+inline fn Caller.send_until(
   self,
   now: Int,
   edit bookmark: Bookmark,
