@@ -139,13 +139,7 @@ fn by_cue(chosen: [Slot], firsts: [Booking], cue_count: Size) -> List<Slot> {
   claim every turn, first in firsts { first.cue < cue_count and result[first.cue] == chosen[turn] }
 
   var slots: List<Slot?> = List.filled(cue_count, none)
-  for done, first in firsts {
-    invariant every at in 0..done {
-      firsts[at].cue < cue_count and slots[firsts[at].cue] == chosen[at]
-    }
-
-    slots[first.cue] = chosen[done]
-  }
+  for turn, first in firsts { slots[first.cue] = chosen[turn] }
 
   slots.map(slot => slot else panic("every cue has a packet"))
 }
