@@ -1,5 +1,5 @@
 // Gives a show's commands their places on the air, and its cues their slots. That may take several
-// attempts. Only this module retries anything, and it decides which refusal the user gets.
+// attempts, which are all listed here, along with whose refusal the user gets.
 part proofs/arrangement
 
 import ./air { Baud, Link }

@@ -1,6 +1,6 @@
 // Turns a show into everything that the transmitters send: the lessons, and then the commands,
-// with the beats' time marks between them. The stages have a module each, and this one
-// calls them in turn, sends what they've booked, and says what's proved of the whole.
+// with the beats' time marks between them. The stages have a module each, and this one calls them
+// in turn, sends what they've booked, and says what's proved of the whole.
 part proofs/compiler
 
 import ./air { Air, Link, Transmission }
